@@ -1,0 +1,106 @@
+// The woodpile, the stokers' orders, and how far the one stretches to meet the other.
+import json { Json }
+
+pub const woodpile_size = 180
+pub const night_hours = 12
+pub const most_logs = 12
+
+const stoker_count = 4
+const turn_count = night_hours * stoker_count
+
+// What one stoker can throw in an hour.
+pub type Logs = Int where 0 <= it <= most_logs
+
+// Hour 0 begins at dusk.
+pub type Hour = Int where 0 <= it < night_hours
+
+// They stand in this order up the hill.
+pub table Stoker | called: Str | post: Str {
+  firebox        | "Hana"      | "firebox"
+  low            | "Kenji"     | "low chamber"
+  middle         | "Mio"       | "middle chamber"
+  top            | "Goro"      | "top chamber"
+}
+
+// The stokers take turns at the pile each hour, from the firebox up.
+fn turn(hour: Hour, stoker: Stoker) -> Int { hour * stoker_count + Int(stoker) }
+
+// A number of logs for each stoker in each hour.
+pub data Schedule { turns: List<Logs> = List.filled(turn_count, 0) } where turns.size == turn_count
+pub Schedule is Json
+
+pub fn Schedule.get(self, hour: Hour, stoker: Stoker) -> Logs { @turns[turn(hour, stoker)] }
+
+pub fn Schedule.set(edit self, hour: Hour, stoker: Stoker, logs: Logs) {
+  claim @get(hour, stoker) == logs
+  claim every other_hour: Hour, other: Stoker {
+    (other_hour == hour and other == stoker)
+      or @get(other_hour, other) == old @get(other_hour, other)
+  }
+
+  @turns[turn(hour, stoker)] = logs
+}
+
+pub fn Schedule.total(self) -> Int { @turns.sum(logs => Int(logs)) }
+
+pub type Woodpile { pub readonly burned: Int = 0, pub readonly left: Int = woodpile_size }
+  claim @burned + @left == woodpile_size
+  claim @burned >= 0 and @left >= 0
+
+// Hands over as much of an order as the pile still holds.
+fn Woodpile.hand_out(edit self, order: Logs) -> Logs {
+  logs = min(order, @left)
+  @left -= logs
+  @burned += logs
+  logs
+}
+
+// The night's orders, and the logs that each one really gets.
+pub type Ledger { pub readonly ordered: Schedule, pub readonly filled: Schedule }
+  // Each order gets all that it asks for, or else all that the earlier ones have left.
+  claim every at in 0..turn_count {
+    @filled.turns[at] == min(@ordered.turns[at], woodpile_size - @filled.turns[..at].sum())
+  }
+  // No log is burned that wasn't in the pile, and none is held back while an order waits.
+  claim @filled.turns.sum() == min(@ordered.turns.sum(), woodpile_size)
+
+pub fn Ledger.new(ordered: Schedule) -> Ledger {
+  claim result.ordered == ordered
+
+  var pile = Woodpile {}, turns = List<Logs>()
+  for done, order in ordered.turns {
+    invariant turns.size == done and pile.burned == turns.sum()
+    invariant pile.burned == min(ordered.turns[..done].sum(), woodpile_size)
+    invariant every at in 0..done {
+      turns[at] == min(ordered.turns[at], woodpile_size - turns[..at].sum())
+    }
+
+    turns.push(pile.hand_out(order))
+  }
+
+  Ledger { ordered, filled: Schedule { turns } }
+}
+
+// The pile once the stokers have taken their logs for this many hours.
+pub fn Ledger.pile_after(self, hours: Int) -> Woodpile {
+  require 0 <= hours <= night_hours
+  claim result.burned == @filled.turns[..hours * stoker_count].sum()
+
+  burned = @filled.turns[..hours * stoker_count].sum(logs => Int(logs))
+  Woodpile { burned, left: woodpile_size - burned }
+}
+
+pub fn Ledger.unfilled(self) -> Int {
+  claim result == max(0, @ordered.turns.sum() - woodpile_size)
+
+  @ordered.total() - @filled.total()
+}
+
+// The first hour in which a stoker comes back short.
+pub fn Ledger.short_from(self) -> Hour? {
+  for at in 0..turn_count {
+    if @filled.turns[at] < @ordered.turns[at] { return at / stoker_count }
+  }
+
+  none
+}
