@@ -1,0 +1,83 @@
+// How a pot comes out, given what the night brought to its place. Nothing here knows about the
+// rest of the kiln, so nothing else can decide a finish.
+import ./pots { Pot }
+
+pub const minutes_per_reading = 5
+pub const soak_needed = 45  // In minutes.
+
+// Below this many degrees the clay still holds water, and bursts if it's hurried.
+pub const dry_at = 600
+
+const half_hour = 30 / minutes_per_reading
+
+// What one place went through: its temperature at each reading from dusk to dawn, and the grams of
+// ash that fell there.
+pub data Exposure { degrees: List<Int>, ash: Int } where degrees.size > 0
+
+pub fn Exposure.peak(self) -> Int {
+  claim @degrees.has(result) and every reading in @degrees { reading <= result }
+
+  @degrees.max() else panic("an exposure has a reading")
+}
+
+pub fn Exposure.minutes_at(self, degrees: Int) -> Int {
+  claim result == 5 * @degrees.count(reading => reading >= degrees)
+
+  @degrees.count(reading => reading >= degrees) * minutes_per_reading
+}
+
+// The largest gain in any half hour that began before the clay was dry.
+pub fn Exposure.fastest_rise(self) -> Int {
+  claim every at in half_hour..@degrees.size {
+    if @degrees[at - half_hour] < dry_at { @degrees[at] - @degrees[at - half_hour] <= result }
+  }
+
+  claim result == 0 or any at in half_hour..@degrees.size {
+    @degrees[at - half_hour] < dry_at and @degrees[at] - @degrees[at - half_hour] == result
+  }
+
+  var fastest = 0
+  for at in half_hour..@degrees.size {
+    before = @degrees[at - half_hour]
+    if before < dry_at { fastest = max(fastest, @degrees[at] - before) }
+  }
+
+  fastest
+}
+
+pub table Surface | label: Str {
+  glossy          | "Glossy"
+  raw             | "Raw"
+  cracked         | "Cracked"
+}
+
+// The surface that a pot comes out with, and why.
+pub table Finish | surface: Surface {
+  melted         | :glossy
+  underfired     | :raw
+  short_of_ash   | :raw
+  rushed         | :cracked
+  overfired      | :cracked
+}
+
+pub fn judge(pot: Pot, exposure: Exposure) -> Finish {
+  spec is_rushed = exposure.fastest_rise() > pot.shape.fastest_rise
+  spec is_overfired = any reading in exposure.degrees { reading > pot.glaze.cracks_above }
+  spec has_soaked = exposure.minutes_at(pot.glaze.melts_at) >= soak_needed
+  claim (result.surface == :cracked) == (is_rushed or is_overfired)
+  claim (result.surface == :glossy)
+    == (not is_rushed and not is_overfired and has_soaked and exposure.ash >= pot.glaze.ash_needed)
+
+  // A pot never shines without real heat, or without either a glaze or some ash.
+  claim if result.surface == :glossy { exposure.peak() > 1000 }
+  claim if result.surface == :glossy and pot.glaze == :bare { exposure.ash > 0 }
+
+  // A pot that the fire never found comes out whole.
+  claim if every reading in exposure.degrees { 0 <= reading <= 100 } { result.surface == :raw }
+
+  if exposure.fastest_rise() > pot.shape.fastest_rise { return :rushed }
+  if exposure.peak() > pot.glaze.cracks_above { return :overfired }
+  if exposure.minutes_at(pot.glaze.melts_at) < soak_needed { return :underfired }
+  if exposure.ash < pot.glaze.ash_needed { return :short_of_ash }
+  :melted
+}
