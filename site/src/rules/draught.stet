@@ -1,0 +1,82 @@
+// How the air finds its way from the firebox, round the pots, and out.
+import ./kiln { Chamber, Passage, Space, space_count }
+import ./loading { Loading, joins }
+import ./pressure { Duct }
+
+// How hard the hill pulls. An empty kiln with its flues open draws about 10,000 units of air.
+const pull = 730.0
+
+pub data Stream { from: Space, to: Space, air: Int } where air > 0
+
+pub data Draught {
+  // For each space, the streams that arrive there.
+  inflows: List<List<Stream>>,
+  // Every space, each after all those that feed it.
+  downwind: List<Space>,
+} where inflows.size == space_count
+
+pub fn Draught.of(loading: Loading) -> Draught {
+  claim result.keeps_to_open_passages(loading)
+
+  ducts = open_ducts(loading)
+  pressures = pressure.pressures(ducts)
+  var inflows = List.filled(space_count, List<Stream>())
+  for duct in ducts {
+    stream = stream_along(duct, pressures[duct.from] - pressures[duct.to]) else continue
+    inflows[stream.to].push(stream)
+  }
+
+  spaces: List<Space> = List.filled_by(space_count, space => space)
+  Draught { inflows, downwind: spaces.sorted_by(space => (-pressures[space]).ordered_bits()) }
+}
+
+pub spec fn Draught.keeps_to_open_passages(self, loading: Loading) -> Bool {
+  every space: Space {
+    every stream in @inflows[space] { stream.to == space and joins(loading, stream.from, space) }
+  }
+}
+
+fn open_ducts(loading: Loading) -> List<Duct> {
+  claim every duct in result {
+    joins(loading, duct.from, duct.to) and joins(loading, duct.to, duct.from)
+  }
+
+  kiln.passages
+    .filter(passage => not loading.blocks(passage))
+    .map(passage => Duct { from: passage.from, to: passage.to, ease: ease(loading, passage) })
+}
+
+// The pots at both ends of a passage narrow it.
+fn ease(loading: Loading, passage: Passage) -> F64 {
+  if passage.opening is some(opening) {
+    return F64(passage.width) * if loading.gap(opening) == :half { 0.2 } else { 1.0 }
+  }
+
+  bulk = F64(loading.bulk_in(passage.from) + loading.bulk_in(passage.to))
+  F64(passage.width) / (1.0 + bulk * bulk / 16.0)
+}
+
+fn stream_along(duct: Duct, drop: F64) -> Stream? {
+  air = (pull * duct.ease * drop.abs()).round().to_int_clamped(0, 1_000_000)
+  if air == 0 { return none }
+  if drop > 0.0 {
+    Stream { from: duct.from, to: duct.to, air }
+  } else {
+    Stream { from: duct.to, to: duct.from, air }
+  }
+}
+
+pub fn Draught.streams(self) -> List<Stream> { @inflows.flat_map(streams => streams) }
+
+// The air that passes through a space. Only the firebox takes its air from outside.
+pub fn Draught.air_in(self, space: Space) -> Int {
+  if space != kiln.firebox { return @inflows[space].sum(stream => stream.air) }
+  @streams().filter(stream => stream.from == space).sum(stream => stream.air)
+}
+
+// The air that enters a chamber from the one below.
+pub fn Draught.air_through(self, chamber: Chamber) -> Int {
+  @streams()
+    .filter(stream => chamber.holds(stream.to) and not chamber.holds(stream.from))
+    .sum(stream => stream.air)
+}

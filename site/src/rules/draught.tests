@@ -1,0 +1,50 @@
+import ./helpers { Change, loaded }
+import ./kiln { space_at }
+import ./pots { Pot }
+
+test "as much air leaves each cell as enters it" (changes: List<Change>) {
+  draught = Draught.of(loaded(changes))
+  streams = draught.streams()
+  for space in 0..kiln.cell_count {
+    leaving = streams.filter(stream => stream.from == space).sum(stream => stream.air)
+
+    // Each of a cell's four streams is rounded by up to half a unit.
+    expect (draught.air_in(space) - leaving).abs() <= 2
+  }
+}
+
+test "each space comes after those that feed it" (changes: List<Change>) {
+  draught = Draught.of(loaded(changes))
+  expect draught.downwind.size == space_count
+  for at, space in draught.downwind {
+    expect draught.inflows[space].all(stream => draught.downwind[..at].has(stream.from))
+  }
+}
+
+test "with the vents shut, all the air climbs through every chamber" {
+  draught = Draught.of(Loading {})
+  drawn = draught.air_in(kiln.firebox)
+  expect 9000 < drawn < 11_000
+  for chamber in Chamber.all { expect (draught.air_through(chamber) - drawn).abs() <= 2 }
+}
+
+test "one shut wall stops the whole kiln, until a vent below it is opened" {
+  var loading = loaded([:set(:middle_high, :shut), :set(:middle_low, :shut)])
+  expect Draught.of(loading).streams().is_empty()
+  loading.set_gap(:middle_vent, :open)
+  draught = Draught.of(loading)
+  expect draught.air_through(:middle) > 1000 and draught.air_through(:top) == 0
+}
+
+test "a half-shut flue passes less than an open one" {
+  half = Draught.of(loaded([:set(:top_high, :half), :set(:top_low, :half)]))
+  expect 0 < half.air_in(kiln.chimney) < Draught.of(Loading {}).air_in(kiln.chimney) * 3 / 4
+}
+
+test "air goes round a crowded shelf" {
+  jar = Pot { shape: :jar, glaze: :bare }
+  crowded = Draught.of(loaded(List.filled_by(4, at => Change.put(10 + at, :pot(jar)))))
+  empty = Draught.of(Loading {})
+  expect crowded.air_in(space_at(:low, 2, 3)) < empty.air_in(space_at(:low, 2, 3)) / 2
+  expect crowded.air_in(space_at(:low, 1, 3)) > empty.air_in(space_at(:low, 1, 3))
+}

@@ -1,0 +1,60 @@
+// The kiln as the potter leaves it at dusk: what's on each shelf, and how each opening is set.
+import json { Json }
+import ./kiln { Opening, Passage, Place, Space, place_count }
+import ./pots { Pot }
+
+pub type Item = nothing | brick | pot(Pot)
+pub Item is Json
+
+pub fn Item.as_pot(self) -> Pot? {
+  :pot(pot) = self else return none
+  pot
+}
+
+pub table Gap | label: Str {
+  open        | "Open"
+  half        | "Half"
+  shut        | "Shut"
+}
+
+pub Gap is Json
+
+pub data Loading {
+  items: List<Item> = List.filled(place_count, Item.nothing),
+  gaps: List<Gap> = Opening.all.map(opening => if opening.is_vent() { Gap.shut } else { Gap.open }),
+} where items.size == place_count and gaps.size == Opening.all.size
+
+pub Loading is Json
+
+pub fn Loading.gap(self, opening: Opening) -> Gap { @gaps[Int(opening)] }
+pub fn Loading.set_gap(edit self, opening: Opening, gap: Gap) { @gaps[Int(opening)] = gap }
+pub fn Loading.put(edit self, place: Place, item: Item) { @items[place] = item }
+pub fn Loading.pot_count(self) -> Int { @items.count(item => item is :pot(_)) }
+
+pub fn Loading.item_in(self, space: Space) -> Item {
+  place = kiln.place_in(space) else return :nothing
+  @items[place]
+}
+
+pub fn Loading.bulk_in(self, space: Space) -> Int {
+  pot = @item_in(space).as_pot() else return 0
+  pot.shape.bulk
+}
+
+pub fn Loading.blocks(self, passage: Passage) -> Bool {
+  claim result
+    == (@item_in(passage.from) == :brick
+      or @item_in(passage.to) == :brick
+      or any opening: Opening { passage.opening == opening and @gap(opening) == :shut })
+
+  if passage.opening is some(opening) and @gap(opening) == :shut { return true }
+  @item_in(passage.from) == :brick or @item_in(passage.to) == :brick
+}
+
+// Whether a passage that isn't blocked runs between two spaces, in either direction.
+pub spec fn joins(loading: Loading, a: Space, b: Space) -> Bool {
+  any passage in kiln.passages {
+    not loading.blocks(passage)
+      and ((passage.from == a and passage.to == b) or (passage.from == b and passage.to == a))
+  }
+}
