@@ -9,6 +9,8 @@ const pull = 730.0
 pub data Stream { from: Space, to: Space, air: Int } where air > 0
 
 pub data Draught {
+  // The passages that aren't blocked.
+  ducts: List<Duct>,
   // For each space, the streams that arrive there.
   inflows: List<List<Stream>>,
   // Every space, each after all those that feed it.
@@ -27,13 +29,20 @@ pub fn Draught.of(loading: Loading) -> Draught {
   }
 
   spaces: List<Space> = List.filled_by(space_count, space => space)
-  Draught { inflows, downwind: spaces.sorted_by(space => (-pressures[space]).ordered_bits()) }
+  Draught {
+    ducts,
+    inflows,
+    downwind: spaces.sorted_by(space => (-pressures[space]).ordered_bits()),
+  }
 }
 
 pub spec fn Draught.keeps_to_open_passages(self, loading: Loading) -> Bool {
-  every space: Space {
-    every stream in @inflows[space] { stream.to == space and joins(loading, stream.from, space) }
-  }
+  (every duct in @ducts {
+    joins(loading, duct.from, duct.to) and joins(loading, duct.to, duct.from)
+  })
+    and every space: Space {
+      every stream in @inflows[space] { stream.to == space and joins(loading, stream.from, space) }
+    }
 }
 
 fn open_ducts(loading: Loading) -> List<Duct> {

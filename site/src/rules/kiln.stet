@@ -51,6 +51,10 @@ pub fn cell_of(space: Space) -> Cell? {
 
 pub fn Chamber.holds(self, space: Space) -> Bool { cell_of(space)?.chamber == self }
 
+pub fn share_chamber(a: Space, b: Space) -> Bool {
+  Chamber.all.any(chamber => chamber.holds(a) and chamber.holds(b))
+}
+
 // A cell that has a shelf under it, where a pot can stand.
 pub type Place = Int where 0 <= it < place_count
 
@@ -102,7 +106,7 @@ fn passage_through(opening: Opening) -> Passage {
   Passage {
     from: opening.from,
     to: opening.to,
-    width: if opening.is_vent() { 4 } else { 60 },
+    width: if opening.is_vent() { 8 } else { 60 },
     opening,
   }
 }

@@ -58,3 +58,10 @@ pub spec fn joins(loading: Loading, a: Space, b: Space) -> Bool {
       and ((passage.from == a and passage.to == b) or (passage.from == b and passage.to == a))
   }
 }
+
+// Whether every passage into a set of spaces is blocked.
+pub spec fn is_walled_off(region: Set<Space>, loading: Loading) -> Bool {
+  every from: Space, to: Space {
+    if joins(loading, from, to) and region.has(to) { region.has(from) }
+  }
+}

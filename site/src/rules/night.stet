@@ -1,0 +1,131 @@
+// A whole firing, from dusk to dawn.
+import ./draught { Draught }
+import ./finish { Exposure, Finish, Surface, judge }
+import ./heat { Spots, are_untouched }
+import ./kiln { Place, Space, place_count }
+import ./loading { Loading, is_walled_off }
+import ./pots { Pot }
+import ./wood { Hour, Ledger, Schedule }
+
+pub const readings_per_hour = 60 / finish.minutes_per_reading
+pub const dawn = wood.night_hours * readings_per_hour
+
+// Reading 0 is taken at dusk, before the fire is lit.
+pub type Reading = Int where 0 <= it <= dawn
+
+pub data Piece { place: Place, pot: Pot, exposure: Exposure, finish: Finish }
+
+pub type Night {
+  pub readonly loading: Loading,
+  pub readonly draught: Draught,
+  pub readonly ledger: Ledger,
+  pub readonly history: List<Spots>,
+  pub readonly pieces: List<Piece>,
+} where history.size == dawn + 1
+
+pub fn Night.fire(loading: Loading, orders: Schedule) -> Night {
+  claim result.loading == loading and result.ledger.ordered == orders
+  claim result.draught.keeps_to_open_passages(loading)
+  claim blocked_passages_carry_nothing(result.history, loading, result.ledger.filled)
+  claim are_judged_in_place(result.pieces, loading, result.history)
+
+  draught = Draught.of(loading)
+  ledger = Ledger(orders)
+  history = burn(loading, draught, ledger.filled)
+  Night { loading, draught, ledger, history, pieces: unload(loading, history) }
+}
+
+// Take any part of the kiln where no log is burned, and whose ways in are all blocked. It has no
+// flame, heat or ash at any time of the night.
+spec fn blocked_passages_carry_nothing(
+  history: [Spots],
+  loading: Loading,
+  filled: Schedule,
+) -> Bool {
+  every region: Set<Space> {
+    if is_walled_off(region, loading) and is_unstoked(region, filled) {
+      every spots in history { are_untouched(region, spots) }
+    }
+  }
+}
+
+spec fn is_unstoked(region: Set<Space>, filled: Schedule) -> Bool {
+  every space: Space, hour: Hour {
+    if region.has(space) and heat.stoker_at(space) is some(stoker) { filled.get(hour, stoker) == 0 }
+  }
+}
+
+// Each pot comes out once, with the finish that its own place's heat and ash call for.
+spec fn are_judged_in_place(pieces: [Piece], loading: Loading, history: [Spots]) -> Bool {
+  (every piece in pieces { is_judged_in_place(piece, loading, history) })
+    and (every at in 1..pieces.size { pieces[at - 1].place < pieces[at].place })
+    and every place: Place {
+      if loading.items[place] is :pot(_) {
+        any piece in pieces { piece.place == place }
+      }
+    }
+}
+
+spec fn is_judged_in_place(piece: Piece, loading: Loading, history: [Spots]) -> Bool {
+  space = kiln.place_space(piece.place)
+  loading.items[piece.place] == :pot(piece.pot)
+    and history.size == dawn + 1
+    and piece.exposure.degrees == history.map(spots => spots[space].degrees())
+    and piece.exposure.ash == history[dawn][space].grams_of_ash()
+    and piece.finish == judge(piece.pot, piece.exposure)
+}
+
+fn burn(loading: Loading, draught: Draught, filled: Schedule) -> List<Spots> {
+  proved require draught.keeps_to_open_passages(loading)
+  claim result.size == dawn + 1
+  claim blocked_passages_carry_nothing(result, loading, filled)
+
+  var spots: Spots = heat.cold_kiln()
+  var history: List<Spots> = [spots]
+  for hour in 0..wood.night_hours {
+    invariant history.size == 1 + hour * readings_per_hour and history.last() == spots
+    invariant blocked_passages_carry_nothing(history, loading, filled)
+
+    burning = heat.fires(draught, filled, hour)
+    for step in 0..readings_per_hour {
+      invariant history.size == 1 + hour * readings_per_hour + step and history.last() == spots
+      invariant blocked_passages_carry_nothing(history, loading, filled)
+
+      heat.advance(edit spots, loading, draught, burning)
+      history.push(spots)
+    }
+  }
+
+  history
+}
+
+fn unload(loading: Loading, history: [Spots]) -> List<Piece> {
+  proved require history.size == dawn + 1
+  claim are_judged_in_place(result, loading, history)
+
+  var pieces = List<Piece>()
+  for place in 0..place_count {
+    pot = loading.items[place].as_pot() else continue
+    exposure = exposure_in(kiln.place_space(place), history)
+    pieces.push(Piece { place, pot, exposure, finish: judge(pot, exposure) })
+  }
+
+  pieces
+}
+
+fn exposure_in(space: Space, history: [Spots]) -> Exposure {
+  Exposure {
+    degrees: history.map(spots => spots[space].degrees()),
+    ash: history[dawn][space].grams_of_ash(),
+  }
+}
+
+pub fn Night.exposure_in(self, space: Space) -> Exposure { exposure_in(space, @history) }
+
+pub fn Night.piece_at(self, place: Place) -> read Piece? {
+  @pieces.first_where(piece => piece.place == place)
+}
+
+pub fn Night.count(self, surface: Surface) -> Int {
+  @pieces.count(piece => piece.finish.surface == surface)
+}

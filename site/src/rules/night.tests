@@ -1,0 +1,100 @@
+import ./helpers { Change, loaded }
+import ./kiln { Chamber, space_at }
+import ./notation { scheduled, stacked }
+import ./wood { Logs }
+
+const steady_firebox = "2 3 5 8 11 12 12 12 12 12 12 12"
+
+fn peak(night: Night, chamber: Chamber, row: kiln.Row, column: kiln.Column) -> Int {
+  night.exposure_in(space_at(chamber, row, column)).peak()
+}
+
+fn ash(night: Night, chamber: Chamber, row: kiln.Row, column: kiln.Column) -> Int {
+  night.exposure_in(space_at(chamber, row, column)).ash
+}
+
+test "each chamber is heated by the one below, and is cooler than it" {
+  night = Night.fire(Loading {}, scheduled(steady_firebox))
+  expect peak(night, :low, 2, 3) > peak(night, :middle, 2, 3) + 100
+  expect peak(night, :middle, 2, 3) > peak(night, :top, 2, 3) + 100
+  expect peak(night, :top, 2, 3) > 500
+}
+
+test "a side stoker heats only what's uphill" {
+  night = Night.fire(Loading {}, scheduled("0\n0\n6 6 6 6"))
+  expect peak(night, :low, 2, 5) == 15 and ash(night, :low, 2, 5) == 0
+  expect peak(night, :middle, 2, 3) > 400 and peak(night, :top, 2, 3) > 200
+}
+
+test "a crowded shelf leaves a cold, clean pocket behind it" {
+  clear = Night.fire(stacked("..\n.. .. .. .. Cc"), scheduled(steady_firebox))
+  crowded = Night.fire(stacked("..\nJx Jx Jx Jx Cc"), scheduled(steady_firebox))
+  expect peak(crowded, :low, 2, 5) < peak(clear, :low, 2, 5) - 50
+  expect ash(crowded, :low, 2, 5) < ash(clear, :low, 2, 5) / 2
+}
+
+test "the jar nearest the fire catches far more ash than the one that it shelters" {
+  night = Night.fire(stacked("..\nJx Jx Jx"), scheduled(steady_firebox))
+  expect ash(night, :low, 2, 1) * 2 / 3 > ash(night, :low, 2, 2) > 0
+}
+
+test "a pot that's bricked in on every side stays cold and clean" {
+  night = Night.fire(stacked(".. ##\n## Cc ##\n.. ##"), scheduled(steady_firebox))
+  [piece] = night.pieces else panic("one pot was stacked")
+  expect piece.exposure.peak() == 15 and piece.exposure.ash == 0
+  expect peak(night, :low, 2, 4) > 900
+}
+
+test "a shut wall keeps the chambers above it cold, while a vent lets those below it fire" {
+  loading = loaded([:set(:low_high, :shut), :set(:low_low, :shut), :set(:low_vent, :open)])
+  night = Night.fire(loading, scheduled(steady_firebox))
+  expect peak(night, :low, 3, 1) > 1000
+  for space in space_at(:middle, 0, 0)..kiln.cell_count {
+    expect night.exposure_in(space).peak() == 15 and night.exposure_in(space).ash == 0
+  }
+}
+
+test "with no draught the logs are spent, and heat nothing" {
+  loading = loaded([:set(:top_high, :shut), :set(:top_low, :shut)])
+  night = Night.fire(loading, scheduled("5 5\n5 5"))
+  expect night.ledger.pile_after(12).burned == 20
+  expect night.history[dawn] == heat.cold_kiln()
+}
+
+test "a gentler draught makes the same wood burn hotter" {
+  damped = loaded([:set(:top_high, :half), :set(:top_low, :half)])
+  orders = scheduled("6 6 6 6 6 6")
+  expect peak(Night.fire(damped, orders), :low, 2, 1)
+    > peak(Night.fire(Loading {}, orders), :low, 2, 1) + 100
+}
+
+test "orders beyond the woodpile add no heat" {
+  greedy = Schedule { turns: List.filled(48, 12) }
+  exact = Night.fire(Loading {}, scheduled("12 12 12 12\n12 12 12 12\n12 12 12 12\n12 12 12"))
+  expect exact.ledger.unfilled() == 0
+  expect Night.fire(Loading {}, greedy).history == exact.history
+}
+
+test "the fire is fed in the hour that was ordered" {
+  night = Night.fire(Loading {}, scheduled("0 0 0 8"))
+  expect night.history[36] == heat.cold_kiln()
+  expect night.history[37][kiln.firebox].flame.degrees() > 500
+  expect night.history[48][kiln.firebox].flame.degrees() > 500
+
+  // With the wood gone, only the firebox's hot bricks are left to warm the air.
+  spent = night.history[49][kiln.firebox]
+  expect spent.flame.degrees() < spent.degrees() / 4
+}
+
+test "nothing gets colder than the night or hotter than a flame, and ash never lifts" (
+  changes: List<Change>,
+  turns: [Logs; 48],
+) {
+  night = Night.fire(loaded(changes), Schedule { turns: turns.map(logs => logs) })
+  for at in 1..=dawn by 11 {
+    for space, spot in night.history[at] {
+      expect 15 <= spot.degrees() <= 1565
+      expect spot.ash >= night.history[at - 1][space].ash
+    }
+  }
+}
