@@ -1,0 +1,163 @@
+// The kiln itself: its shell, its rooms, the shelves and the openings.
+import browser
+import math { pi }
+import ../rules/kiln { Chamber, Opening, Space, shelf_count }
+import ../rules/loading { Gap }
+import ./color { Color, hex, noise }
+import ./landscape { lit }
+import ./layout { Rect, arch_rise, chimney, firebox, wall }
+import ./pen { Pen, fill_box }
+
+const roof = 22.0
+
+pub fn draw_shell(pen: Pen, hour: F64) {
+  pen.save()
+  pen.begin_path()
+  add_firebox(pen, 20.0)
+  pen.rect(chimney.x - wall, chimney.y, chimney.width + wall + 18.0, chimney.height + 26.0)
+  for chamber in Chamber.all { add_vault(pen, chamber, wall, roof, 16.0) }
+  pen.fill_style = lit(0x5b4033, hour).css()
+  pen.fill()
+  pen.clip()
+  draw_courses(pen, hour)
+  pen.restore()
+
+  cap = Rect {
+    x: chimney.x - wall - 5.0,
+    y: chimney.y - 4.0,
+    width: chimney.width + wall + 28.0,
+    height: 9.0,
+  }
+
+  fill_box(pen, cap, lit(0x6e4a38, hour).css())
+}
+
+// Bricks over the whole picture, which the shell's outline then cuts to shape.
+fn draw_courses(pen: Pen, hour: F64) {
+  for tone in 0..4 {
+    pen.fill_style = lit(0x8f5a3f, hour).mixed(lit(0xb88a63, hour), F64(tone) / 3.0).css()
+    for course in 5..50 {
+      for at in 4..56 {
+        if (noise(course, salt: at) * 4.0).to_int_clamped(0, 3) != tone { continue }
+        pen.fill_rect(F64(at) * 22.0 - F64(course % 2) * 11.0, F64(course) * 10.0 + 2.0, 20.6, 8.6)
+      }
+    }
+  }
+}
+
+// A chamber's outline, grown by these margins.
+fn add_vault(pen: Pen, chamber: Chamber, side: F64, above: F64, below: F64) {
+  room = layout.room(chamber)
+  pen.move_to(room.x - side, room.bottom() + below)
+  pen.ellipse(room.center().x, room.y, room.width / 2.0 + side, arch_rise + above, 0, pi, 0)
+  pen.line_to(room.right() + side, room.bottom() + below)
+  pen.close_path()
+}
+
+fn add_firebox(pen: Pen, margin: F64) {
+  pen.move_to(firebox.x - margin, firebox.bottom() + margin * 0.8)
+  pen.ellipse(
+    firebox.right(),
+    firebox.y + 110.0,
+    firebox.width + margin,
+    110.0 + margin,
+    0,
+    pi,
+    1.5 * pi,
+  )
+  pen.line_to(firebox.right(), firebox.bottom() + margin * 0.8)
+  pen.close_path()
+}
+
+// `colors` has the color of each space's back wall.
+pub fn draw_rooms(pen: Pen, colors: [Color]) {
+  pen.begin_path()
+  add_firebox(pen, 0.0)
+  pen.rect(firebox.x - 20.0, firebox.bottom() - 46.0, 22, 36)
+  pen.fill_style = colors[kiln.firebox].css()
+  pen.fill()
+
+  flue = pen.create_linear_gradient(0, chimney.bottom(), 0, chimney.y)
+  flue.add_color_stop(0, colors[kiln.chimney].css())
+  flue.add_color_stop(1, colors[kiln.chimney].mixed(hex(0x17110f), 0.7).css())
+  pen.fill_style = flue
+  pen.fill_rect(chimney.x, chimney.y - 4.0, chimney.width, chimney.height + 4.0)
+
+  for chamber in Chamber.all { draw_room(pen, chamber, colors) }
+}
+
+fn draw_room(pen: Pen, chamber: Chamber, colors: [Color]) {
+  room = layout.room(chamber)
+  pen.save()
+  pen.begin_path()
+  add_vault(pen, chamber, 0.0, 0.0, 0.0)
+  pen.clip()
+  for row in 0..kiln.rows {
+    band = pen.create_linear_gradient(room.x, 0, room.right(), 0)
+    for column in 0..kiln.columns {
+      along = (layout.cell(chamber, row, column).center().x - room.x) / room.width
+      band.add_color_stop(along, colors[kiln.space_at(chamber, row, column)].css())
+    }
+
+    pen.fill_style = band
+    pen.fill_rect(
+      room.x,
+      room.bottom() - F64(row + 1) * layout.row_height - 1.0,
+      room.width,
+      layout.row_height + 1.0,
+    )
+  }
+
+  pen.restore()
+}
+
+// Each place has its own board, with a gap beside it that a little flame can slip through.
+pub fn draw_shelves(pen: Pen, color: Str) {
+  for place in 0..kiln.place_count {
+    box = layout.place(place)
+    fill_box(
+      pen,
+      Rect { x: box.x + 1.5, y: box.bottom() - 4.0, width: box.width - 3.0, height: 4.0 },
+      color,
+    )
+  }
+}
+
+pub fn draw_opening(pen: Pen, opening: Opening, gap: Gap, inside: Color, hour: F64) {
+  hole = layout.hole(opening)
+  pen.fill_style = lit(0x3a2820, hour).css()
+  pen.fill_rect(
+    hole.x - if opening.is_vent() { 4.0 } else { 0.0 },
+    hole.y - if opening.is_vent() { 0.0 } else { 4.0 },
+    hole.width + if opening.is_vent() { 8.0 } else { 0.0 },
+    hole.height + if opening.is_vent() { 0.0 } else { 8.0 },
+  )
+  fill_box(pen, hole, inside.css())
+  if gap == :open { return }
+
+  share = if gap == :half { 0.5 } else { 1.0 }
+  plug = if opening.is_vent() {
+    Rect { ..hole, width: hole.width * share }
+  } else {
+    Rect { ..hole, height: hole.height * share }
+  }
+
+  draw_firebrick(pen, plug)
+}
+
+// Firebrick is pale, so that whatever blocks the flame stands out from the walls.
+pub fn draw_firebrick(pen: Pen, box: Rect) {
+  fill_box(pen, box, "#7d6f5c")
+  courses = max(1.0, (box.height / 13.0).round())
+  tall = box.height / courses
+  for course in 0..courses.to_int_clamped(1, 9) {
+    face = Rect {
+      x: box.x + 1.0,
+      y: box.y + F64(course) * tall + 1.0,
+      width: box.width - 2.0,
+      height: tall - 1.6,
+    }
+
+    fill_box(pen, face, if course % 2 == 0 { "#d9cbad" } else { "#c9b999" })
+  }
+}

@@ -1,0 +1,25 @@
+// All that the potter decides before the fire is lit.
+import json { Json }
+import ./loading { Loading }
+import ./notation { scheduled, stacked }
+import ./wood { Schedule }
+
+pub data Plan { loading: Loading = Loading {}, orders: Schedule = Schedule {} }
+pub Plan is Json
+
+const first_shelves = """
+  Cs Cl Bs Co Ca   Cc Cs Bl Co Ca   Bl Cs Co .. Ca
+  Jx Tc Bc Bs Bl   Tx Bc Cs Cl Bo   Tc Bs Cl Co Bo
+  Tx Cc .. Cs Bo   Js Jl Jo Ts Bl   Bx Cc .. Bo Ca
+  Bc Ts Jl Bo Ba   Jx .. Bs Bo Ta   Jl Bl Ta .. Ba
+  """
+
+const first_orders = """
+  2 4 6 9 11 12 12 10 5 2 0 0
+  0 0 0 0  0  0  1  2 6 4 0 0
+  0 0 0 0  0  2  3  5 7 8 4 0
+  0 0 0 0  0  0  0  3 4 5 7 2
+  """
+
+// An apprentice's work, which fires well enough to be worth seeing and leaves room to do better.
+pub const first_plan = Plan { loading: stacked(first_shelves), orders: scheduled(first_orders) }
