@@ -1,16 +1,15 @@
-import browser
-import ./art/layout
-import ./art/pen { fresh_pen }
-import ./art/scene
-import ./rules/plan { first_plan }
-
-fn paint(canvas: HTMLCanvasElement) {
-  pen = fresh_pen(canvas, layout.width, layout.height) else return
-  scene.draw_dusk(pen, first_plan.loading)
-}
+import ./views/planning
+import ./views/stage { Stage }
 
 view Page() {
-  <main>
-    <canvas id="scene" role="img" aria-label="A climbing kiln" on.mount={paint(element)}></canvas>
+  <main class="dark">
+    <hgroup class="masthead">
+      <h1>"Firing the Hill Kiln"</h1>
+      <p>
+        "Stack the pots and write the night's stoking orders. At dawn, read the flame's path in their colors."
+      </p>
+    </hgroup>
+    <Stage/>
+    <section class="bench" aria-label="Workbench"><planning.Bench/></section>
   </main>
 }

@@ -1,11 +1,22 @@
 // All that the potter decides before the fire is lit.
 import json { Json }
-import ./loading { Loading }
+import ./kiln { Place }
+import ./loading { Item, Loading }
 import ./notation { scheduled, stacked }
 import ./wood { Schedule }
 
 pub data Plan { loading: Loading = Loading {}, orders: Schedule = Schedule {} }
 pub Plan is Json
+
+pub type Change = put(Place, Item) | empty_shelves | start_over
+
+pub fn Plan.apply(edit self, change: Change) {
+  match change {
+    :put(place, item) => @loading.put(place, item)
+    :empty_shelves => @loading = Loading { gaps: @loading.gaps }
+    :start_over => self = first_plan
+  }
+}
 
 const first_shelves = """
   Cs Cl Bs Co Ca   Cc Cs Bl Co Ca   Bl Cs Co .. Ca

@@ -1,0 +1,20 @@
+import json
+import test_tabs { BrowserTab, css, open_blank_tab }
+import ./rules/plan { Plan }
+
+// Opens the page at a width where a unit of the picture is one pixel.
+pub fn open_kiln(plan: Plan? = none) -> BrowserTab {
+  tab = open_blank_tab()
+  tab.resize(1280, 900)
+  tab.set_frame_rate(2)
+  if plan is some(saved) { tab.store(:local, "plan", json.encode(saved)) }
+  tab.visit("/")
+  tab
+}
+
+pub fn place(number: Int) -> Text { css("#place-{number}") }
+
+// What a screen reader is told stands in a place.
+pub fn standing(tab: BrowserTab, number: Int) -> Text {
+  tab.name_of(place(number)).cut_text(": ").1 else panic("a place's name says what's there")
+}

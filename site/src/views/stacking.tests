@@ -1,0 +1,97 @@
+import test_tabs { css, open_tab }
+import ../helpers { open_kiln, place, standing }
+import ../rules/plan { Plan }
+
+with test_tabs
+
+test "a click stacks the chosen pot, which is drawn there and kept after a reload" {
+  tab = open_kiln(plan: Plan {})
+
+  // This is the middle of the middle chamber's second shelf.
+  expect tab.color_at(css("#scene"), 694.0, 350.0).b < 40
+  tab.click("Jar")
+  tab.click("Lapis")
+  tab.click("Middle chamber, shelf 2, place 3: empty")
+  expect standing(tab, 27) == "Lapis jar"
+  painted = tab.color_at(css("#scene"), 694.0, 350.0)
+  expect painted.b > 170 and painted.b > painted.r + 30
+  tab.reload()
+  expect standing(tab, 27) == "Lapis jar" and standing(tab, 26) == "empty"
+}
+
+test "a drag stacks a row, stops when it's let go, and is undone in one step" {
+  tab = open_kiln(plan: Plan {})
+  tab.click("Firebrick")
+  tab.hover(place(5))
+  tab.pointer_down()
+  tab.hover(place(6))
+  tab.hover(place(7))
+  tab.pointer_up()
+  tab.hover(place(8))
+  expect [5, 6, 7, 8].map(at => standing(tab, at))
+    == ["Firebrick", "Firebrick", "Firebrick", "empty"]
+  tab.click("Undo")
+  expect [5, 6, 7].all(at => standing(tab, at) == "empty") and tab.is_disabled("Undo")
+  tab.click("Redo")
+  expect [5, 6, 7].all(at => standing(tab, at) == "Firebrick") and tab.is_disabled("Redo")
+}
+
+test "stacking the same pot twice is one change" {
+  tab = open_kiln(plan: Plan {})
+  tab.double_click(place(0))
+  expect standing(tab, 0) == "Celadon bottle"
+  tab.click("Undo")
+  expect standing(tab, 0) == "empty" and tab.is_disabled("Undo")
+}
+
+test "a pot comes out by the hand, a right click or Delete" {
+  tab = open_kiln()
+  expect [0, 1, 2, 3].map(at => standing(tab, at))
+    == ["Celadon bowl", "Shino bottle", "Lapis jar", "Oribe bowl"]
+  tab.right_click(place(0))
+  tab.press_in(place(1), "delete")
+  tab.click("Take out")
+  tab.click(place(2))
+  expect [0, 1, 2, 3].map(at => standing(tab, at)) == ["empty", "empty", "empty", "Oribe bowl"]
+
+  // Picking a glaze puts the hand down.
+  tab.click("Amber")
+  tab.click(place(2))
+  expect standing(tab, 2) == "Amber bottle"
+}
+
+test "the shelves can be stacked from the keyboard" {
+  tab = open_kiln(plan: Plan {})
+  tab.press_in(place(4), "right")
+  tab.press("up")
+  tab.press("enter")
+  expect standing(tab, 25) == "Celadon bottle"
+}
+
+test "emptying the shelves and starting over can both be undone" {
+  tab = open_kiln()
+  tab.click("Empty the shelves")
+  expect standing(tab, 2) == "empty"
+  tab.click("Start over")
+  expect standing(tab, 2) == "Lapis jar"
+  tab.click("Undo")
+  expect standing(tab, 2) == "empty"
+  tab.click("Undo")
+  expect standing(tab, 2) == "Lapis jar"
+}
+
+test "two tabs share a plan, and Undo in one can't erase the other's work" {
+  first = open_kiln(plan: Plan {})
+  second = open_tab("/")
+  first.click(place(0))
+  second.click(place(1))
+  expect standing(first, 1) == "Celadon bottle" and standing(second, 0) == "Celadon bottle"
+  expect first.is_disabled("Undo")
+}
+
+test "a damaged save gives way to the first load" {
+  tab = open_kiln()
+  tab.store(:local, "plan", `{"loading": {"items": ["brick"]}}`)
+  tab.reload()
+  expect standing(tab, 0) == "Celadon bowl"
+}

@@ -1,0 +1,73 @@
+// The plan that the potter is working on, which is saved, and the tools for changing it.
+import storage
+import extra/undo
+import ./rules/loading { Item }
+import ./rules/plan { Change, Plan, first_plan }
+import ./rules/pots { Glaze, Pot, Shape }
+
+var history = undo.History<Plan>.new(max_steps: 200)
+
+live saved = storage.slot("plan", first_plan, on.outside_change: @history.clear())
+
+pub live plan = @saved.value
+pub live can_undo = @history.can_undo()
+pub live can_redo = @history.can_redo()
+
+// A drag makes many changes, which are undone together.
+type Stroke = idle | begun | recorded
+
+var stroke = Stroke.idle
+
+pub live is_stroking = @stroke != :idle
+
+pub fn begin_stroke() { @stroke = :begun }
+
+task end_strokes {
+  loop {
+    await Window.wait_for(["pointerup", "pointercancel", "blur"])
+    @stroke = :idle
+  }
+}
+
+pub fn make(change: Change) {
+  before = @plan
+  @saved.change(it => it.apply(change))
+  if @plan == before or @stroke == :recorded { return }
+  @history.record(before)
+  if @stroke == :begun { @stroke = :recorded }
+}
+
+pub fn undo_change() {
+  var earlier = copy @plan
+  if @history.undo(edit earlier) { restore(earlier) }
+}
+
+pub fn redo_change() {
+  var later = copy @plan
+  if @history.redo(edit later) { restore(later) }
+}
+
+fn restore(restored: Plan) {
+  @saved.set(restored)
+  @stroke = :idle
+}
+
+// What a click on a shelf does.
+pub type Tool = pot(Shape) | brick | take_out
+
+pub var tool = Tool.pot(:bottle)
+pub var glaze = Glaze.celadon
+
+pub live in_hand: Item = match @tool {
+  :pot(shape) => :pot(Pot { shape, glaze: @glaze })
+  :brick => :brick
+  :take_out => :nothing
+}
+
+pub fn pick_tool(picked: Tool) { @tool = picked }
+
+// Someone who picks a glaze means to stack a pot next.
+pub fn pick_glaze(picked: Glaze) {
+  @glaze = picked
+  if @tool is not :pot(_) { @tool = :pot(:bottle) }
+}
