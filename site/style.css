@@ -44,6 +44,10 @@ main {
 .bench { display: grid; gap: 0.75rem; grid-template-columns: minmax(0, 1fr); margin: 0; padding: 0.6rem 1.25rem 1rem }
 .bench > header, .bench footer { display: flex; flex-wrap: wrap; align-items: center; gap: 0.5rem 1rem }
 .bench .end { margin-inline-start: auto }
+.bench [role="tablist"] { max-width: 100%; margin: 0 }
+.bench [role="tabpanel"] { display: grid; gap: 0.6rem; grid-template-columns: minmax(0, 1fr); padding: 0 }
+.bench h2 { display: flex; justify-content: space-between; align-items: baseline; gap: 0.5rem; margin: 0; font-size: 1.1rem; font-weight: 500 }
+.bench h2 small { font: 0.87rem var(--font-sans); color: var(--muted-foreground) }
 .hint { flex: 1 1 20rem; margin: 0; color: var(--muted-foreground) }
 
 .palette { display: flex; flex-wrap: wrap; gap: 0.75rem 1.5rem }
@@ -75,6 +79,11 @@ main {
 .shino { --glaze: #f0d5b8 }
 .celadon { --glaze: #7cc0ae }
 .bare { --glaze: #93452a }
+
+.stations { display: grid; grid-template-columns: repeat(auto-fit, minmax(14rem, 1fr)); gap: 0.5rem }
+.station { display: grid; align-content: start; gap: 0.2rem; padding: 0.5rem 0.75rem; border-radius: 8px; background: var(--panel) }
+.setting { display: flex; justify-content: space-between; align-items: center; gap: 0.5rem; white-space: nowrap }
+.setting button[aria-pressed="true"] { background: #6b4020; color: #fff }
 
 @media (max-width: 640px) {
   .bench { padding-inline: 0.75rem }

@@ -1,3 +1,4 @@
+import widgets/tooltips
 import ./views/planning
 import ./views/stage { Stage }
 
@@ -11,5 +12,6 @@ view Page() {
     </hgroup>
     <Stage/>
     <section class="bench" aria-label="Workbench"><planning.Bench/></section>
+    <tooltips.Tooltips/>
   </main>
 }

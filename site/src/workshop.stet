@@ -1,6 +1,7 @@
 // The plan that the potter is working on, which is saved, and the tools for changing it.
 import storage
 import extra/undo
+import ./rules/draught { Draught }
 import ./rules/loading { Item }
 import ./rules/plan { Change, Plan, first_plan }
 import ./rules/pots { Glaze, Pot, Shape }
@@ -10,6 +11,7 @@ var history = undo.History<Plan>.new(max_steps: 200)
 live saved = storage.slot("plan", first_plan, on.outside_change: @history.clear())
 
 pub live plan = @saved.value
+pub live draught = Draught.of(@plan.loading)
 pub live can_undo = @history.can_undo()
 pub live can_redo = @history.can_redo()
 

@@ -3,8 +3,9 @@ import ./kiln { Chamber, Passage, Space, space_count }
 import ./loading { Loading, joins }
 import ./pressure { Duct }
 
-// How hard the hill pulls. An empty kiln with its flues open draws about 10,000 units of air.
+// How hard the hill pulls, and about how many units of air that draws through an empty kiln.
 const pull = 730.0
+const full_draught = 10_000
 
 pub data Stream { from: Space, to: Space, air: Int } where air > 0
 
@@ -89,3 +90,6 @@ pub fn Draught.air_through(self, chamber: Chamber) -> Int {
     .filter(stream => chamber.holds(stream.to) and not chamber.holds(stream.from))
     .sum(stream => stream.air)
 }
+
+// Rounds up, so that only no air at all is 0%.
+pub fn percent_of_full(air: Int) -> Int { (air * 100).ceil_div(full_draught) }

@@ -80,21 +80,22 @@ pub fn place_in(space: Space) -> Place? {
 }
 
 // The holes in the brickwork, which can be narrowed or shut.
-pub table Opening | label: Str                  | from: Space             | to: Space {
-  firebox_high    | "Firebox, high flue"        | firebox                 | space_at(:low, 2, 0)
-  firebox_low     | "Firebox, low flue"         | firebox                 | space_at(:low, 0, 0)
-  low_vent        | "Low chamber, roof vent"    | space_at(:low, 4, 3)    | above_roof(:low)
-  low_high        | "Low chamber, high flue"    | space_at(:low, 3, 5)    | space_at(:middle, 2, 0)
-  low_low         | "Low chamber, low flue"     | space_at(:low, 1, 5)    | space_at(:middle, 0, 0)
-  middle_vent     | "Middle chamber, roof vent" | space_at(:middle, 4, 3) | above_roof(:middle)
-  middle_high     | "Middle chamber, high flue" | space_at(:middle, 3, 5) | space_at(:top, 2, 0)
-  middle_low      | "Middle chamber, low flue"  | space_at(:middle, 1, 5) | space_at(:top, 0, 0)
-  top_vent        | "Top chamber, roof vent"    | space_at(:top, 4, 3)    | above_roof(:top)
-  top_high        | "Top chamber, high flue"    | space_at(:top, 3, 5)    | chimney
-  top_low         | "Top chamber, low flue"     | space_at(:top, 1, 5)    | chimney
+pub table Opening | room: Str        | part: Str   | from: Space             | to: Space {
+  firebox_high    | "Firebox"        | "High flue" | firebox                 | space_at(:low, 2, 0)
+  firebox_low     | "Firebox"        | "Low flue"  | firebox                 | space_at(:low, 0, 0)
+  low_vent        | "Low chamber"    | "Roof vent" | space_at(:low, 4, 3)    | above_roof(:low)
+  low_high        | "Low chamber"    | "High flue" | space_at(:low, 3, 5)    | space_at(:middle, 2, 0)
+  low_low         | "Low chamber"    | "Low flue"  | space_at(:low, 1, 5)    | space_at(:middle, 0, 0)
+  middle_vent     | "Middle chamber" | "Roof vent" | space_at(:middle, 4, 3) | above_roof(:middle)
+  middle_high     | "Middle chamber" | "High flue" | space_at(:middle, 3, 5) | space_at(:top, 2, 0)
+  middle_low      | "Middle chamber" | "Low flue"  | space_at(:middle, 1, 5) | space_at(:top, 0, 0)
+  top_vent        | "Top chamber"    | "Roof vent" | space_at(:top, 4, 3)    | above_roof(:top)
+  top_high        | "Top chamber"    | "High flue" | space_at(:top, 3, 5)    | chimney
+  top_low         | "Top chamber"    | "Low flue"  | space_at(:top, 1, 5)    | chimney
 }
 
 pub fn Opening.is_vent(self) -> Bool { @to > chimney }
+pub fn Opening.label(self) -> Text { "{@room}, {@part.lower_ascii()}" }
 
 // `width` is how easily air passes while nothing is in the way.
 pub data Passage { from: Space, to: Space, width: Int, opening: Opening? = none }

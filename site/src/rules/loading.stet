@@ -19,6 +19,12 @@ pub table Gap | label: Str {
 
 pub Gap is Json
 
+pub table Gap.next(self) -> Gap {
+  :open => :half
+  :half => :shut
+  :shut => :open
+}
+
 pub data Loading {
   items: List<Item> = List.filled(place_count, Item.nothing),
   gaps: List<Gap> = Opening.all.map(opening => if opening.is_vent() { Gap.shut } else { Gap.open }),

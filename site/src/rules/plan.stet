@@ -1,18 +1,19 @@
 // All that the potter decides before the fire is lit.
 import json { Json }
-import ./kiln { Place }
-import ./loading { Item, Loading }
+import ./kiln { Opening, Place }
+import ./loading { Gap, Item, Loading }
 import ./notation { scheduled, stacked }
 import ./wood { Schedule }
 
 pub data Plan { loading: Loading = Loading {}, orders: Schedule = Schedule {} }
 pub Plan is Json
 
-pub type Change = put(Place, Item) | empty_shelves | start_over
+pub type Change = put(Place, Item) | set_gap(Opening, Gap) | empty_shelves | start_over
 
 pub fn Plan.apply(edit self, change: Change) {
   match change {
     :put(place, item) => @loading.put(place, item)
+    :set_gap(opening, gap) => @loading.set_gap(opening, gap)
     :empty_shelves => @loading = Loading { gaps: @loading.gaps }
     :start_over => self = first_plan
   }

@@ -1,10 +1,28 @@
 // The workbench at dusk, where the night is planned.
 import icons { Icon }
+import widgets/tabs
 import ../workshop
+import ./openings
 import ./stacking
+
+table Task | label: Str {
+  stacking | "Stack the shelves"
+  openings | "Set the openings"
+}
+
+var task_in_hand = Task.stacking
 
 pub view Bench() {
   <header>
+    <tabs.Tabs
+      id="planning"
+      aria-label="Tasks"
+      items={Task.all}
+      selected={@task_in_hand}
+      on.select={@task_in_hand = value}
+    >
+      view label(choice) { {choice.label} }
+    </tabs.Tabs>
     <div class="row end">
       <button
         class="ghost icon"
@@ -25,5 +43,10 @@ pub view Bench() {
       <button class="ghost" on.click={workshop.make(:start_over)}>"Start over"</button>
     </div>
   </header>
-  <stacking.Palette/>
+  <tabs.Panel id="planning">
+    match @task_in_hand {
+      :stacking => <stacking.Palette/>
+      :openings => <openings.Controls/>
+    }
+  </tabs.Panel>
 }

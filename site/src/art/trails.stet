@@ -1,0 +1,88 @@
+// Paths through the kiln that wisps of air and tongues of flame follow. Each takes a turning as
+// often as the air does, so they crowd where the draught is strong.
+import ../rules/draught { Draught, Stream }
+import ../rules/kiln { Opening, Space }
+import ./color { noise }
+import ./layout { Point, center_of }
+
+const air_per_trail = 110
+
+// A curve across one space.
+pub data Leg { space: Space, from: Point, bend: Point, to: Point }
+pub data Trail { legs: List<Leg> }
+
+pub fn trails_of(draught: Draught) -> List<Trail> {
+  var outflows = List.filled(kiln.space_count, List<Stream>())
+  for stream in draught.streams() { outflows[stream.from].push(stream) }
+  List.filled_by(
+    draught.air_in(kiln.firebox).ceil_div(air_per_trail),
+    seed => follow(outflows, seed),
+  )
+}
+
+fn follow(outflows: [List<Stream>], seed: Int) -> Trail {
+  // Each trail keeps to its own side of every space, so that they fill the width of a shelf.
+  lane = Point { x: 22.0 * (noise(seed, salt: 90) - 0.5), y: 30.0 * (noise(seed, salt: 91) - 0.5) }
+  var legs = List<Leg>(), space: Space = kiln.firebox
+  var from = Point { x: layout.firebox.x + 30.0 + lane.x, y: layout.firebox.bottom() - 12.0 }
+  while pick(outflows[space], noise(seed, salt: legs.size)) is some(stream) {
+    to = crossing(stream)
+      + lane * if kiln.share_chamber(stream.from, stream.to) { 1.0 } else { 0.7 }
+    legs.push(Leg { space, from, bend: center_of(space) + lane, to })
+    (space, from) = (stream.to, to)
+  }
+
+  if kiln.is_outdoors(space) { legs.extend(way_out(space, from, lane)) }
+  Trail { legs }
+}
+
+fn pick(streams: [Stream], chance: F64) -> Stream? {
+  var rest = chance * F64(streams.sum(stream => stream.air))
+  for stream in streams {
+    rest -= F64(stream.air)
+    if rest < 0.0 { return stream }
+  }
+
+  none
+}
+
+fn crossing(stream: Stream) -> Point {
+  ends = [stream.from, stream.to]
+  opening = Opening.all.first_where(opening => ends.has(opening.from) and ends.has(opening.to))
+    else return (center_of(stream.from) + center_of(stream.to)) / 2.0
+  layout.hole(opening).center()
+}
+
+fn way_out(space: Space, from: Point, lane: Point) -> List<Leg> {
+  is_chimney = space == kiln.chimney
+  x = if is_chimney { layout.chimney.center().x + lane.x } else { from.x + lane.x }
+  top = if is_chimney { 14.0 } else { from.y - 60.0 }
+  var legs = [
+    Leg { space, from, bend: Point { x, y: from.y - 4.0 }, to: Point { x, y: from.y - 30.0 } },
+  ].map(leg => leg)
+  var y = from.y - 30.0
+  while y > top {
+    legs.push(Leg {
+      space,
+      from: Point { x, y },
+      bend: Point { x, y: y - 20.0 },
+      to: Point { x, y: y - 40.0 },
+    })
+
+    y -= 40.0
+  }
+
+  legs
+}
+
+// `along` counts legs from the firebox, and stops at the trail's two ends.
+pub fn Trail.leg_at(self, along: F64) -> read Leg { @legs[@index_at(along)] }
+
+pub fn Trail.point_at(self, along: F64) -> Point {
+  leg = @leg_at(along)
+  part = (along - F64(@index_at(along))).clamp(0.0, 1.0)
+  rest = 1.0 - part
+  leg.from * (rest * rest) + leg.bend * (2.0 * rest * part) + leg.to * (part * part)
+}
+
+fn Trail.index_at(self, along: F64) -> Int { along.floor().to_int_clamped(0, @legs.size - 1) }
