@@ -39,14 +39,18 @@ main {
 .hotspot:hover { background: #ffffff1c; box-shadow: inset 0 0 0 1.5px #ffe9c9aa }
 .hotspot:focus-visible { outline: 2px solid #fff; outline-offset: -1px }
 
+.tally { position: absolute; right: 21.5%; bottom: 2.5%; display: grid; max-width: 34%; text-align: end; color: #d9c7b4 }
+.tally strong { font: 500 1.3rem var(--font-heading); color: #fff3df }
+.short { color: #ff9d8a }
+
 /* The workbench */
 
-.bench { display: grid; gap: 0.75rem; grid-template-columns: minmax(0, 1fr); margin: 0; padding: 0.6rem 1.25rem 1rem }
+.bench { display: grid; gap: 0.6rem; grid-template-columns: minmax(0, 1fr); margin: 0; padding: 0.4rem 1.25rem }
 .bench > header, .bench footer { display: flex; flex-wrap: wrap; align-items: center; gap: 0.5rem 1rem }
 .bench .end { margin-inline-start: auto }
 .bench [role="tablist"] { max-width: 100%; margin: 0 }
-.bench [role="tabpanel"] { display: grid; gap: 0.6rem; grid-template-columns: minmax(0, 1fr); padding: 0 }
-.bench h2 { display: flex; justify-content: space-between; align-items: baseline; gap: 0.5rem; margin: 0; font-size: 1.1rem; font-weight: 500 }
+.bench [role="tabpanel"] { display: grid; gap: 0.4rem; grid-template-columns: minmax(0, 1fr); padding: 0 }
+.bench h2 { display: flex; justify-content: space-between; align-items: baseline; gap: 0.5rem; margin: 0; font: 500 1.2rem/1.3 var(--font-heading) }
 .bench h2 small { font: 0.87rem var(--font-sans); color: var(--muted-foreground) }
 .hint { flex: 1 1 20rem; margin: 0; color: var(--muted-foreground) }
 
@@ -84,6 +88,15 @@ main {
 .station { display: grid; align-content: start; gap: 0.2rem; padding: 0.5rem 0.75rem; border-radius: 8px; background: var(--panel) }
 .setting { display: flex; justify-content: space-between; align-items: center; gap: 0.5rem; white-space: nowrap }
 .setting button[aria-pressed="true"] { background: #6b4020; color: #fff }
+
+.orders { display: grid; grid-template-columns: repeat(12, 1fr); height: 96px; margin-top: 8px; cursor: crosshair; touch-action: none; user-select: none }
+.orders > div { position: relative; display: flex; flex-direction: column-reverse; min-width: 0; height: 96px; padding-inline: 2px; border-radius: 3px }
+.orders > div:nth-child(6n + 1), .orders > div:nth-child(6n + 2), .orders > div:nth-child(6n + 3) { background: #ffffff08 }
+.orders > div:hover { background: #ffffff1a }
+.orders i { flex: none; height: 7px; margin-top: 1px; border-radius: 4px; background: linear-gradient(#e0ad6c, #a5703a); box-sizing: border-box }
+.orders i.unfilled { border: 1px solid #ff7f6a; background: none }
+.orders b { flex: none; font-size: 0.75rem; font-weight: 500; line-height: 1; text-align: center; color: #d9c7b4 }
+.hours { display: grid; grid-template-columns: repeat(4, 1fr); font-size: 0.75rem; line-height: 1.1; color: var(--muted-foreground) }
 
 @media (max-width: 640px) {
   .bench { padding-inline: 0.75rem }

@@ -3,10 +3,11 @@ import test_tabs { BrowserTab, css, open_blank_tab }
 import ./rules/plan { Plan }
 
 // Opens the page at a width where a unit of the picture is one pixel.
-pub fn open_kiln(plan: Plan? = none) -> BrowserTab {
+pub fn open_kiln(plan: Plan? = none, has_touch: Bool = false) -> BrowserTab {
   tab = open_blank_tab()
   tab.resize(1280, 900)
   tab.set_frame_rate(2)
+  if has_touch { tab.add_touch_screen() }
   if plan is some(saved) { tab.store(:local, "plan", json.encode(saved)) }
   tab.visit("/")
   tab

@@ -5,6 +5,7 @@ import ./rules/draught { Draught }
 import ./rules/loading { Item }
 import ./rules/plan { Change, Plan, first_plan }
 import ./rules/pots { Glaze, Pot, Shape }
+import ./rules/wood { Ledger }
 
 var history = undo.History<Plan>.new(max_steps: 200)
 
@@ -12,6 +13,7 @@ live saved = storage.slot("plan", first_plan, on.outside_change: @history.clear(
 
 pub live plan = @saved.value
 pub live draught = Draught.of(@plan.loading)
+pub live ledger = Ledger(@plan.orders)
 pub live can_undo = @history.can_undo()
 pub live can_redo = @history.can_redo()
 

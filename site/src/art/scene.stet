@@ -2,17 +2,20 @@
 import browser
 import ../rules/kiln { Opening, Place }
 import ../rules/loading { Loading }
+import ../rules/wood { Woodpile }
 import ./color { Color, hex }
 import ./landscape
 import ./layout
 import ./masonry
 import ./pen { Pen }
 import ./pottery
+import ./yard
 
 const soot = 0x241b18
 
 pub fn draw_dusk(pen: Pen, loading: Loading) {
   draw_kiln(pen, loading, 0.0, List.filled(kiln.space_count, hex(soot)))
+  yard.draw_woodpile(pen, Woodpile.full(), 0.0)
   for place, item in loading.items {
     if item is :pot(pot) { at_place(pen, place, () => pottery.draw_unfired(pen, pot)) }
   }

@@ -3,17 +3,25 @@ import json { Json }
 import ./kiln { Opening, Place }
 import ./loading { Gap, Item, Loading }
 import ./notation { scheduled, stacked }
-import ./wood { Schedule }
+import ./wood { Hour, Logs, Schedule, Stoker }
 
 pub data Plan { loading: Loading = Loading {}, orders: Schedule = Schedule {} }
 pub Plan is Json
 
-pub type Change = put(Place, Item) | set_gap(Opening, Gap) | empty_shelves | start_over
+pub type Change =
+  | put(Place, Item)
+  | set_gap(Opening, Gap)
+  | order(Hour, Stoker, Logs)
+  | empty_shelves
+  | clear_orders
+  | start_over
 
 pub fn Plan.apply(edit self, change: Change) {
   match change {
     :put(place, item) => @loading.put(place, item)
     :set_gap(opening, gap) => @loading.set_gap(opening, gap)
+    :order(hour, stoker, logs) => @orders.set(hour, stoker, logs)
+    :clear_orders => @orders = Schedule {}
     :empty_shelves => @loading = Loading { gaps: @loading.gaps }
     :start_over => self = first_plan
   }

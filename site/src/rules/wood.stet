@@ -43,9 +43,15 @@ pub fn Schedule.set(edit self, hour: Hour, stoker: Stoker, logs: Logs) {
 
 pub fn Schedule.total(self) -> Int { @turns.sum(logs => Int(logs)) }
 
+pub fn Schedule.total_for(self, stoker: Stoker) -> Int {
+  List.filled_by(night_hours, hour => Int(@get(hour, stoker))).sum()
+}
+
 pub type Woodpile { pub readonly burned: Int = 0, pub readonly left: Int = woodpile_size }
   claim @burned + @left == woodpile_size
   claim @burned >= 0 and @left >= 0
+
+pub fn Woodpile.full() -> Woodpile { Woodpile {} }
 
 // Hands over as much of an order as the pile still holds.
 fn Woodpile.hand_out(edit self, order: Logs) -> Logs {

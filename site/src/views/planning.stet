@@ -3,11 +3,13 @@ import icons { Icon }
 import widgets/tabs
 import ../workshop
 import ./openings
+import ./orders
 import ./stacking
 
 table Task | label: Str {
   stacking | "Stack the shelves"
   openings | "Set the openings"
+  orders   | "Write the orders"
 }
 
 var task_in_hand = Task.stacking
@@ -47,6 +49,7 @@ pub view Bench() {
     match @task_in_hand {
       :stacking => <stacking.Palette/>
       :openings => <openings.Controls/>
+      :orders => <orders.Sheet/>
     }
   </tabs.Panel>
 }

@@ -5,9 +5,12 @@ import ../art/layout
 import ../art/pen { fresh_pen }
 import ../art/scene
 import ../art/trails { trails_of }
+import ../art/yard
+import ../rules/wood { Stoker }
 import ../workshop
 import ./openings
 import ./stacking
+import ./tally
 
 live trails = trails_of(workshop.draught)
 
@@ -23,12 +26,13 @@ fn animate(canvas: HTMLCanvasElement) {
 
     pen = fresh_pen(canvas, layout.width, layout.height) else return
     air.draw_wisps(pen, @trails, seconds)
+    for stoker in Stoker.all { yard.draw_stoker(pen, stoker, 0.0, false) }
   }
 }
 
 pub view Stage() {
   task paint {
-    restart on workshop.plan
+    restart on workshop.plan.loading
 
     await next_draw()
     pen = fresh_pen(document.element("canvas#scene"), layout.width, layout.height) else return
@@ -45,6 +49,7 @@ pub view Stage() {
       <canvas id="air" aria-hidden="true" on.mount={await animate(element)}></canvas>
       <stacking.Shelves/>
       <openings.Holes/>
+      <tally.Ordered ledger={workshop.ledger}/>
     </div>
   </div>
 }

@@ -1,0 +1,104 @@
+// Writing the stoking orders, as a stack of logs for each stoker in each hour.
+import ../rules/wood { Hour, Logs, Stoker, most_logs, night_hours }
+import ../words
+import ../workshop
+
+pub view Sheet() {
+  <div class="stations">
+    for stoker in Stoker.all { <Orders stoker={stoker}/> }
+  </div>
+  <footer>
+    <p class="hint">
+      "Drag across a chart to set the logs for each hour. Warm the pots slowly at first. "
+      "Each chamber's stoker adds to the heat from below."
+    </p>
+    <button class="ghost small" on.click={workshop.make(:clear_orders)}>"Clear the orders"</button>
+  </footer>
+}
+
+view Orders(stoker: Stoker) {
+  var last_hour: Hour? = none
+  var tab_stop: Hour = 0
+
+  // A quick drag skips some hours, so this fills in all those since the last move.
+  fn draw_to(event: PointerEvent) {
+    hour = (event.x / event.width * F64(night_hours)).floor().to_int_clamped(0, night_hours - 1)
+    logs = ((1.0 - event.y / event.height) * F64(most_logs)).round().to_int_clamped(0, most_logs)
+    from = @last_hour else hour
+    for each_hour in min(from, hour)..=max(from, hour) {
+      if each_hour != from or from == hour { workshop.make(:order(each_hour, stoker, logs)) }
+    }
+
+    @last_hour = hour
+  }
+
+  <div class="station">
+    <h2>
+      "{stoker.called}, {stoker.post}"
+      <small class="share">{workshop.plan.orders.total_for(stoker).with_noun("log", "logs")}</small>
+    </h2>
+    <div
+      id="orders-{stoker.name}"
+      class="orders"
+      role="group"
+      aria-label="{stoker.called}'s orders"
+      on.pointerdown={
+        if event.button != 0 { return }
+        workshop.begin_stroke()
+        @last_hour = none
+        draw_to(event)
+      }
+      on.pointermove={if workshop.is_stroking and @last_hour is not none { draw_to(event) }}
+      on.pointerup={@last_hour = none}
+      on.pointercancel={@last_hour = none}
+    >
+      for hour in 0..night_hours {
+        <Order
+          stoker={stoker}
+          hour={hour}
+          tabindex={if hour == @tab_stop { 0 } else { -1 }}
+          on.focus={@tab_stop = hour}
+        />
+      }
+    </div>
+    <div class="hours" aria-hidden="true">
+      for hour in 0..night_hours by 3 { <span>{words.hour(hour)}</span> }
+    </div>
+  </div>
+}
+
+view Order(stoker: Stoker, hour: Hour, ...div) {
+  live ordered = workshop.ledger.ordered.get(hour, stoker)
+  live filled = workshop.ledger.filled.get(hour, stoker)
+
+  fn order(logs: Int) {
+    workshop.make(:order(hour, stoker, Logs.of(logs) else return))
+  }
+
+  fn go_to(other: Int) {
+    if 0 <= other < night_hours { Window.focus("order-{stoker.name}-{other}") }
+  }
+
+  <div
+    id="order-{stoker.name}-{hour}"
+    role="slider"
+    aria-label="{stoker.called} at {words.hour(hour)}"
+    aria-orientation="vertical"
+    aria-valuemin="0"
+    aria-valuemax={most_logs}
+    aria-valuenow={@ordered}
+    aria-valuetext={words.order(@ordered, @filled)}
+    on.keydown.up.prevent={order(@ordered + 1)}
+    on.keydown.down.prevent={order(@ordered - 1)}
+    on.keydown.home.prevent={order(0)}
+    on.keydown.end.prevent={order(most_logs)}
+    on.keydown.left.prevent={go_to(hour - 1)}
+    on.keydown.right.prevent={go_to(hour + 1)}
+    ...
+  >
+    for log in 0..@ordered { <i class.unfilled={log >= @filled}></i> }
+    if @ordered > 0 {
+      <b>"{@ordered}"</b>
+    }
+  </div>
+}

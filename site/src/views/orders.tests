@@ -1,0 +1,88 @@
+import test_tabs { BrowserTab, css }
+import ../helpers { open_kiln }
+import ../rules/notation { scheduled }
+import ../rules/plan { Plan }
+
+with test_tabs
+
+const hanas_chart = css("#orders-firebox")
+
+fn hanas_orders(tab: BrowserTab) -> Text {
+  List.filled_by(12, hour => tab.count(css("#order-firebox-{hour} i"))).map(n => "{n}").join(" ")
+}
+
+// The point on a chart that stands for these logs in this hour.
+fn spot(tab: BrowserTab, hour: Int, logs: Int) -> (F64, F64) {
+  box = tab.bounding_box(hanas_chart)
+  (box.width * (F64(hour) + 0.5) / 12.0, box.height * (1.0 - F64(logs) / 12.0))
+}
+
+fn point_at(tab: BrowserTab, hour: Int, logs: Int) {
+  (x, y) = spot(tab, hour, logs)
+  tab.point_at(hanas_chart, x, y)
+}
+
+test "the first orders are shown, and add up" {
+  tab = open_kiln()
+  tab.click("Write the orders")
+  expect hanas_orders(tab) == "2 4 6 9 11 12 12 10 5 2 0 0"
+  expect tab.texts(css(".share")) == ["73 logs", "13 logs", "29 logs", "21 logs"]
+  expect tab.texts(css(".tally > *")) == ["136 of 180 logs ordered", "44 to spare"]
+}
+
+test "a drag writes every hour that it passes, stops when it's let go, and is one step to undo" {
+  tab = open_kiln(plan: Plan {})
+  tab.click("Write the orders")
+  point_at(tab, 1, 5)
+  tab.pointer_down()
+  point_at(tab, 4, 5)
+  tab.pointer_up()
+  point_at(tab, 8, 9)
+  expect hanas_orders(tab) == "0 5 5 5 5 0 0 0 0 0 0 0"
+  expect tab.texts(css(".share")) == ["20 logs", "0 logs", "0 logs", "0 logs"]
+  tab.click("Undo")
+  expect hanas_orders(tab) == "0 0 0 0 0 0 0 0 0 0 0 0"
+}
+
+test "a drag that leaves the chart stays within its limits" {
+  tab = open_kiln(plan: Plan {})
+  tab.click("Write the orders")
+  point_at(tab, 11, 3)
+  tab.pointer_down()
+  point_at(tab, 15, 20)
+  tab.pointer_up()
+  expect tab.texts(css(".share")) == ["12 logs", "0 logs", "0 logs", "0 logs"]
+}
+
+test "a touch that's interrupted ends its stroke" {
+  tab = open_kiln(plan: Plan {}, has_touch: true)
+  tab.tap("Write the orders")
+  (x, y) = spot(tab, 2, 6)
+  tab.finger_down(hanas_chart, x, y)
+  tab.cancel_touch()
+  tab.press_in("Hana at 6 pm", "up")
+  tab.tap("Undo")
+  expect hanas_orders(tab) == "0 0 6 0 0 0 0 0 0 0 0 0"
+}
+
+test "orders can be written from the keyboard, from none to twelve" {
+  tab = open_kiln(plan: Plan {})
+  tab.click("Write the orders")
+  tab.press_in("Hana at 6 pm", "down")
+  for key in ["left", "right", "up", "up", "right", "end", "up"] { tab.press(key) }
+  expect hanas_orders(tab) == "0 2 12 0 0 0 0 0 0 0 0 0"
+  tab.click("Clear the orders")
+  expect tab.texts(css(".tally > *")) == ["0 of 180 logs ordered", "180 to spare"]
+}
+
+test "orders beyond the pile are marked as unfilled" {
+  // Eight hours take 176 logs, so at 2 am Hana gets four of her twelve, and Kenji none.
+  orders = scheduled("12 12 12 12 12 12 12 12 12\n10 10 10 10 10 10 10 10 3")
+  tab = open_kiln(plan: Plan { orders })
+  tab.click("Write the orders")
+  expect tab.texts(css(".tally > *"))
+    == ["191 of 180 logs ordered", "The pile runs out at 2 am, and 11 logs go unfilled."]
+  expect tab.count(css("#order-firebox-8 .unfilled")) == 8 and tab.count(css(".unfilled")) == 11
+  expect tab.attribute("Kenji at 2 am", "aria-valuetext") == "3 logs, 3 unfilled"
+  expect tab.attribute("Kenji at 1 am", "aria-valuetext") == "10 logs"
+}
