@@ -98,6 +98,13 @@ main {
 .orders b { flex: none; font-size: 0.75rem; font-weight: 500; line-height: 1; text-align: center; color: #d9c7b4 }
 .hours { display: grid; grid-template-columns: repeat(4, 1fr); font-size: 0.75rem; line-height: 1.1; color: var(--muted-foreground) }
 
+.snag { flex: 1; margin: 0; text-align: end }
+.clock { width: 6.2rem; font: 500 1.5rem var(--font-heading); font-variant-numeric: tabular-nums; white-space: nowrap }
+.timeline { flex: 1 1 9rem; width: auto }
+.thermometer { color: var(--ember); font-variant-numeric: tabular-nums }
+.watch { width: 100%; aspect-ratio: 280 / 100; border-bottom: 1px solid var(--edge) }
+.doing { margin: 0.2rem 0 0; color: var(--muted-foreground) }
+
 @media (max-width: 640px) {
   .bench { padding-inline: 0.75rem }
   .choices { grid-template-columns: repeat(3, 1fr) }

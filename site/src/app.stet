@@ -1,6 +1,9 @@
 import widgets/tooltips
+import ./firing
 import ./views/planning
 import ./views/stage { Stage }
+import ./views/unloading
+import ./views/watching
 
 view Page() {
   <main class="dark">
@@ -11,7 +14,13 @@ view Page() {
       </p>
     </hgroup>
     <Stage/>
-    <section class="bench" aria-label="Workbench"><planning.Bench/></section>
+    <section class="bench" aria-label="Workbench">
+      match firing.night {
+        none => <planning.Bench/>
+        some(night) if firing.is_burning => <watching.Bench night={night}/>
+        some(_) => <unloading.Bench/>
+      }
+    </section>
     <tooltips.Tooltips/>
   </main>
 }

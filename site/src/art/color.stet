@@ -19,6 +19,12 @@ pub fn Color.css(self, opacity: F64 = 1.0) -> Text {
   "rgb({@red.round()} {@green.round()} {@blue.round()} / {opacity.clamp(0.0, 1.0).round_to(3)})"
 }
 
+// How the inside of a kiln looks at each temperature.
+pub const fire_colors = [
+  (150.0, 0x241b18), (500.0, 0x45160f), (700.0, 0x84200f), (900.0, 0xc2410f),
+  (1100.0, 0xec7a1a), (1250.0, 0xfbb040), (1400.0, 0xffe08a), (1550.0, 0xfff6d8),
+]
+
 // A scale is a list of values, in rising order, each with its color.
 pub fn on_scale(scale: [(F64, Int)], value: F64) -> Color {
   above = scale.find_where(stop => stop.0 > value) else return hex(scale[scale.size - 1].1)

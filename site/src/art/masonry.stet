@@ -9,6 +9,7 @@ import ./layout { Rect, arch_rise, chimney, firebox, wall }
 import ./pen { Pen, fill_box }
 
 const roof = 22.0
+const strips_per_row = 9
 
 pub fn draw_shell(pen: Pen, hour: F64) {
   pen.save()
@@ -87,28 +88,30 @@ pub fn draw_rooms(pen: Pen, colors: [Color]) {
 }
 
 fn draw_room(pen: Pen, chamber: Chamber, colors: [Color]) {
-  room = layout.room(chamber)
   pen.save()
   pen.begin_path()
   add_vault(pen, chamber, 0.0, 0.0, 0.0)
   pen.clip()
-  for row in 0..kiln.rows {
-    band = pen.create_linear_gradient(room.x, 0, room.right(), 0)
-    for column in 0..kiln.columns {
-      along = (layout.cell(chamber, row, column).center().x - room.x) / room.width
-      band.add_color_stop(along, colors[kiln.space_at(chamber, row, column)].css())
-    }
+  for strip in 0..kiln.rows * strips_per_row { draw_strip(pen, chamber, strip, colors) }
+  pen.restore()
+}
 
-    pen.fill_style = band
-    pen.fill_rect(
-      room.x,
-      room.bottom() - F64(row + 1) * layout.row_height - 1.0,
-      room.width,
-      layout.row_height + 1.0,
-    )
+// A gradient runs only one way, so a wall is painted in strips that blend each row into the next.
+fn draw_strip(pen: Pen, chamber: Chamber, strip: Int, colors: [Color]) {
+  room = layout.room(chamber)
+  level = (F64(strip) + 0.5) / F64(strips_per_row) - 0.5
+  row = level.floor().to_int_clamped(0, kiln.rows - 2)
+  band = pen.create_linear_gradient(room.x, 0, room.right(), 0)
+  for column in 0..kiln.columns {
+    below = colors[kiln.space_at(chamber, row, column)]
+    above = colors[kiln.space_at(chamber, row + 1, column)]
+    along = (layout.cell(chamber, row, column).center().x - room.x) / room.width
+    band.add_color_stop(along, below.mixed(above, level - F64(row)).css())
   }
 
-  pen.restore()
+  tall = layout.row_height / F64(strips_per_row)
+  pen.fill_style = band
+  pen.fill_rect(room.x, room.bottom() - F64(strip + 1) * tall - 1.0, room.width, tall + 1.0)
 }
 
 // Each place has its own board, with a gap beside it that a little flame can slip through.

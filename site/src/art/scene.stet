@@ -1,13 +1,14 @@
 // Puts the whole picture together.
 import browser
-import ../rules/kiln { Opening, Place }
+import ../rules/kiln { Chamber, Opening, Place }
 import ../rules/loading { Loading }
+import ../rules/night { Night, Reading, readings_per_hour }
 import ../rules/wood { Woodpile }
-import ./color { Color, hex }
+import ./color { Color, fire_colors, hex, on_scale }
 import ./landscape
 import ./layout
 import ./masonry
-import ./pen { Pen }
+import ./pen { Pen, fill_glow }
 import ./pottery
 import ./yard
 
@@ -21,13 +22,32 @@ pub fn draw_dusk(pen: Pen, loading: Loading) {
   }
 }
 
+// The walls are drawn duller than they really glow, and the pots brighter, so the pots stand out.
+pub fn draw_night(pen: Pen, night: Night, reading: Reading) {
+  hour = F64(reading) / F64(readings_per_hour)
+  degrees = night.history[reading].map(spot => F64(spot.degrees()))
+  draw_kiln(pen, night.loading, hour, degrees.map(heat => on_scale(fire_colors, heat - 220.0)))
+  yard.draw_woodpile(pen, night.pile_at(reading), hour)
+  for piece in night.pieces {
+    heat = degrees[kiln.place_space(piece.place)]
+    glow = ((heat - 150.0) / 700.0).clamp(0.0, 0.88)
+    light = on_scale(fire_colors, heat + 110.0)
+    at_place(pen, piece.place, () => pottery.draw_unfired(pen, piece.pot, light: light, glow: glow))
+  }
+
+  for chamber in Chamber.all {
+    heat = degrees[kiln.space_at(chamber, 2, 3)]
+    fill_glow(pen, layout.room(chamber).center(), 290.0, hex(0xff7a24), (heat - 400.0) / 3600.0)
+  }
+}
+
 // Everything but the pots. `colors` has the color of each space's back wall.
 fn draw_kiln(pen: Pen, loading: Loading, hour: F64, colors: [Color]) {
   landscape.draw_sky(pen, hour)
   landscape.draw_hill(pen, hour)
   masonry.draw_shell(pen, hour)
   masonry.draw_rooms(pen, colors)
-  masonry.draw_shelves(pen, "#7a6a5a")
+  masonry.draw_shelves(pen, "#6b5141")
   for opening in Opening.all {
     inside = colors[opening.from].mixed(colors[opening.to], 0.5)
     masonry.draw_opening(pen, opening, loading.gap(opening), inside, hour)

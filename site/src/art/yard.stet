@@ -1,6 +1,5 @@
 // The woodpile and the stokers.
 import browser
-import ../rules/kiln { Chamber }
 import ../rules/wood { Stoker, Woodpile }
 import ./color { hex, noise }
 import ./landscape { lit }
@@ -51,8 +50,8 @@ fn log_center(log: Int) -> Point {
 
 // Hana stands at the firebox's mouth, and the others on the roof above their trenches.
 pub fn feet_of(stoker: Stoker) -> Point {
-  if stoker == :firebox { return Point { x: 62.0, y: layout.firebox.bottom() + 7.0 } }
-  room = layout.room(Chamber.all[Int(stoker) - 1])
+  chamber = stoker.chamber else return Point { x: 66.0, y: layout.firebox.bottom() + 7.0 }
+  room = layout.room(chamber)
   Point { x: room.x + 12.0, y: room.y - 47.0 }
 }
 

@@ -5,7 +5,7 @@ import ./heat { Spots, are_untouched }
 import ./kiln { Place, Space, place_count }
 import ./loading { Loading, is_walled_off }
 import ./pots { Pot }
-import ./wood { Hour, Ledger, Schedule }
+import ./wood { Hour, Ledger, Schedule, Stoker, Woodpile }
 
 pub const readings_per_hour = 60 / finish.minutes_per_reading
 pub const dawn = wood.night_hours * readings_per_hour
@@ -128,4 +128,26 @@ pub fn Night.piece_at(self, place: Place) -> read Piece? {
 
 pub fn Night.count(self, surface: Surface) -> Int {
   @pieces.count(piece => piece.finish.surface == surface)
+}
+
+// The logs that a stoker is throwing in the hour that a reading falls in.
+pub fn Night.logs_at(self, reading: Reading, stoker: Stoker) -> Int {
+  if reading == dawn { 0 } else { @ledger.filled.get(reading / readings_per_hour, stoker) }
+}
+
+pub fn Night.has_air(self, stoker: Stoker) -> Bool {
+  chamber = stoker.chamber else return @draught.air_in(kiln.firebox) > 0
+  @draught.air_through(chamber) > 0
+}
+
+// The stokers fetch an hour's logs as it begins.
+pub fn Night.pile_at(self, reading: Reading) -> Woodpile {
+  @ledger.pile_after(min(reading / readings_per_hour + 1, wood.night_hours))
+}
+
+// What a stoker's thermometer reads through the night. In a chamber, that's its shelves' average.
+pub fn Night.thermometer(self, stoker: Stoker) -> List<Int> {
+  chamber = stoker.chamber else return @exposure_in(kiln.firebox).degrees
+  shelves = List.filled_by(place_count, kiln.place_space).filter(space => chamber.holds(space))
+  @history.map(spots => shelves.sum(space => spots[space].degrees()) / shelves.size)
 }

@@ -98,3 +98,15 @@ test "nothing gets colder than the night or hotter than a flame, and ash never l
     }
   }
 }
+
+test "a chamber's thermometer is the average of its own twenty places" {
+  night = Night.fire(Loading {}, scheduled(steady_firebox))
+  var total = 0
+  for row in 0..4 {
+    for column in 1..=5 {
+      total += night.history[100][space_at(:middle, row, column)].degrees()
+    }
+  }
+
+  expect night.thermometer(:middle)[100] == total / 20
+}

@@ -1,5 +1,6 @@
 // The woodpile, the stokers' orders, and how far the one stretches to meet the other.
 import json { Json }
+import ./kiln { Chamber }
 
 pub const woodpile_size = 180
 pub const night_hours = 12
@@ -15,12 +16,14 @@ pub type Logs = Int where 0 <= it <= most_logs
 pub type Hour = Int where 0 <= it < night_hours
 
 // They stand in this order up the hill.
-pub table Stoker | called: Str | post: Str {
-  firebox        | "Hana"      | "firebox"
-  low            | "Kenji"     | "low chamber"
-  middle         | "Mio"       | "middle chamber"
-  top            | "Goro"      | "top chamber"
+pub table Stoker | called: Str | chamber: Chamber? {
+  firebox        | "Hana"      | none
+  low            | "Kenji"     | :low
+  middle         | "Mio"       | :middle
+  top            | "Goro"      | :top
 }
+
+pub fn Stoker.post(self) -> Text { @chamber?.label else "Firebox" }
 
 // The stokers take turns at the pile each hour, from the firebox up.
 fn turn(hour: Hour, stoker: Stoker) -> Int { hour * stoker_count + Int(stoker) }

@@ -34,7 +34,7 @@ view Orders(stoker: Stoker) {
 
   <div class="station">
     <h2>
-      "{stoker.called}, {stoker.post}"
+      "{stoker.called}, {stoker.post().lower_ascii()}"
       <small class="share">{workshop.plan.orders.total_for(stoker).with_noun("log", "logs")}</small>
     </h2>
     <div

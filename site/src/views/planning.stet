@@ -1,6 +1,8 @@
 // The workbench at dusk, where the night is planned.
 import icons { Icon }
 import widgets/tabs
+import ../firing
+import ../rules/kiln
 import ../workshop
 import ./openings
 import ./orders
@@ -14,6 +16,17 @@ table Task | label: Str {
 
 var task_in_hand = Task.stacking
 
+// The kiln can be lit regardless, but the potter should know.
+live snag = if workshop.draught.air_in(kiln.firebox) == 0 {
+  "No air can get through, so the fire won't draw."
+} else if workshop.plan.loading.pot_count() == 0 {
+  "There are no pots on the shelves."
+} else if workshop.plan.orders.total() == 0 {
+  "Nobody has orders to stoke."
+} else {
+  ""
+}
+
 pub view Bench() {
   <header>
     <tabs.Tabs
@@ -25,6 +38,7 @@ pub view Bench() {
     >
       view label(choice) { {choice.label} }
     </tabs.Tabs>
+    <p class="short snag" role="status">{@snag}</p>
     <div class="row end">
       <button
         class="ghost icon"
@@ -43,6 +57,9 @@ pub view Bench() {
         <Icon name={icons.redo_2}/>
       </button>
       <button class="ghost" on.click={workshop.make(:start_over)}>"Start over"</button>
+      <button class="primary" on.click={firing.light()}>
+        <Icon name={icons.flame}/>"Light the kiln"
+      </button>
     </div>
   </header>
   <tabs.Panel id="planning">

@@ -2,41 +2,52 @@
 import browser
 import ../art/air
 import ../art/layout
-import ../art/pen { fresh_pen }
+import ../art/pen { Pen, fresh_pen }
 import ../art/scene
 import ../art/trails { trails_of }
-import ../art/yard
-import ../rules/wood { Stoker }
+import ../firing
 import ../workshop
 import ./openings
 import ./stacking
 import ./tally
 
-live trails = trails_of(workshop.draught)
+live trails = if firing.night is some(night) {
+  trails_of(night.draught)
+} else {
+  trails_of(workshop.draught)
+}
+
+fn draw_still_parts(pen: Pen) {
+  night = firing.night else return scene.draw_dusk(pen, workshop.plan.loading)
+  scene.draw_night(pen, night, firing.reading)
+}
+
+fn draw_moving_parts(pen: Pen, seconds: F64) {
+  night = firing.night else return air.draw_dusk(pen, @trails, seconds)
+  if firing.is_burning { air.draw_night(pen, night, firing.reading, @trails, seconds) }
+}
 
 // What moves has a canvas of its own, so that the kiln needn't be painted again for each frame.
 fn animate(canvas: HTMLCanvasElement) {
   loop {
     now = await Window.next_frame()
-    seconds = if Window.matches_media("(prefers-reduced-motion: reduce)") {
-      0.0
-    } else {
-      now / 1000.0
-    }
-
+    is_still = Window.matches_media("(prefers-reduced-motion: reduce)")
     pen = fresh_pen(canvas, layout.width, layout.height) else return
-    air.draw_wisps(pen, @trails, seconds)
-    for stoker in Stoker.all { yard.draw_stoker(pen, stoker, 0.0, false) }
+    draw_moving_parts(pen, if is_still { 0.0 } else { now / 1000.0 })
   }
 }
 
 pub view Stage() {
   task paint {
-    restart on workshop.plan.loading
+    restart on workshop.plan.loading, firing.night is none, firing.reading
 
-    await next_draw()
-    pen = fresh_pen(document.element("canvas#scene"), layout.width, layout.height) else return
-    scene.draw_dusk(pen, workshop.plan.loading)
+    loop {
+      await next_draw()
+      draw_still_parts(
+        fresh_pen(document.element("canvas#scene"), layout.width, layout.height) else return
+      )
+      await Window.wait_for(["resize"])
+    }
   }
 
   <div class="hillside">
@@ -47,9 +58,13 @@ pub view Stage() {
         aria-label="A climbing kiln of three chambers, cut open"
       ></canvas>
       <canvas id="air" aria-hidden="true" on.mount={await animate(element)}></canvas>
-      <stacking.Shelves/>
-      <openings.Holes/>
-      <tally.Ordered ledger={workshop.ledger}/>
+      if firing.night is some(night) {
+        <tally.Burned pile={night.pile_at(firing.reading)}/>
+      } else {
+        <stacking.Shelves/>
+        <openings.Holes/>
+        <tally.Ordered ledger={workshop.ledger}/>
+      }
     </div>
   </div>
 }

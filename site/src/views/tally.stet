@@ -1,5 +1,5 @@
 // The count that stands beside the woodpile.
-import ../rules/wood { Ledger, night_hours, woodpile_size }
+import ../rules/wood { Ledger, Woodpile, night_hours, woodpile_size }
 import ../words
 
 pub view Ordered(ledger: Ledger) {
@@ -10,6 +10,13 @@ pub view Ordered(ledger: Ledger) {
     } else {
       <span>"{ledger.pile_after(night_hours).left} to spare"</span>
     }
+  </div>
+}
+
+pub view Burned(pile: Woodpile) {
+  <div class="tally">
+    <strong>"{pile.burned.with_noun("log", "logs")} burned, {pile.left} left"</strong>
+    <span>"of a woodpile of {woodpile_size}"</span>
   </div>
 }
 

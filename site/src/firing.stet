@@ -1,0 +1,42 @@
+// The night that's being watched, if the kiln has been lit.
+import ./rules/night { Night, Reading, dawn }
+import ./workshop
+
+// The whole night is worked out when it's lit, and takes about 23 seconds to watch.
+const time_per_reading = 160ms
+
+pub var night: Night? = none
+pub var reading: Reading = 0
+pub var is_paused = false
+
+pub live is_burning = @night is not none and @reading < dawn
+
+pub fn light() {
+  @night = Night.fire(workshop.plan.loading, workshop.plan.orders)
+  replay()
+}
+
+pub fn replay() {
+  @reading = 0
+  @is_paused = false
+}
+
+pub fn toggle_pause() { @is_paused = not @is_paused }
+
+pub fn look_at(chosen: Int) {
+  @reading = Reading.of(chosen) else return
+  @is_paused = true
+}
+
+pub fn skip_to_dawn() { @reading = dawn }
+
+pub fn return_to_dusk() { @night = none }
+
+task pass_time {
+  run while @is_burning and not @is_paused
+
+  loop {
+    await sleep(time_per_reading)
+    @reading = min(@reading + 1, dawn)
+  }
+}

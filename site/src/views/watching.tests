@@ -1,0 +1,94 @@
+import test_tabs { BrowserTab, css, wait }
+import ../helpers { open_kiln, place }
+import ../rules/helpers as kilns { loaded }
+import ../rules/notation { scheduled }
+import ../rules/plan { Plan, first_plan }
+
+with test_tabs
+
+fn clock(tab: BrowserTab) -> List<Text> { tab.texts(css(".clock")) }
+fn pile(tab: BrowserTab) -> List<Text> { tab.texts(css(".tally strong")) }
+
+test "the night passes by itself, can be paused, and ends at dawn" {
+  tab = open_kiln()
+  tab.click("Light the kiln")
+  expect clock(tab) == ["6:00 pm"] and not tab.is_visible("Stack the shelves")
+  wait(2s)
+  tab.click("Pause")
+  wait(2s)
+  expect clock(tab) == ["7:00 pm"]
+  tab.type("Time of night", "140")
+  tab.click("Play")
+  wait(2s)
+  expect tab.is_visible("Plan the next firing") and pile(tab) == ["136 logs burned, 44 left"]
+  tab.click("Replay the night")
+  expect clock(tab) == ["6:00 pm"] and pile(tab) == ["2 logs burned, 178 left"]
+}
+
+test "the stokers' logs come off the pile hour by hour, until it's empty" {
+  orders = scheduled("12 12 12 12 12 12 12 12 12\n10 10 10 10 10 10 10 10 3\n0")
+  tab = open_kiln(plan: Plan { orders })
+  tab.click("Light the kiln")
+  tab.type("Time of night", "23")
+  expect clock(tab) == ["7:55 pm"] and pile(tab) == ["44 logs burned, 136 left"]
+  expect tab.texts(css(".doing")) == [
+    "Hana throws 12 logs this hour.",
+    "Kenji throws 10 logs this hour.",
+    "Mio rests.",
+    "Goro rests.",
+  ]
+
+  // The 136 logs fill six rows of twenty, and sixteen places of the seventh.
+  expect tab.color_at(css("#scene"), 1200.5, 462.0).r > 170
+  expect tab.color_at(css("#scene"), 1211.0, 462.0).r < 90
+  tab.type("Time of night", "96")
+  expect pile(tab) == ["180 logs burned, 0 left"]
+  expect tab.texts(css(".doing"))[..2]
+    == ["Hana gets only 4 of 12 logs.", "Kenji finds the pile empty."]
+}
+
+test "each thermometer reads its own chamber at the time shown" {
+  night = Night.fire(first_plan.loading, first_plan.orders)
+  tab = open_kiln()
+  tab.click("Light the kiln")
+  expect tab.texts(css(".thermometer")) == List.filled(4, "15 °C")
+  tab.type("Time of night", "30")
+  expect tab.texts(css(".thermometer"))
+    == Stoker.all.map(stoker => "{night.thermometer(stoker)[30]} °C")
+}
+
+test "the chambers behind a shut wall stay dark, and no flame is drawn in them" {
+  loading = loaded([:set(:low_high, :shut), :set(:low_low, :shut), :set(:low_vent, :open)])
+  tab = open_kiln(plan: Plan { loading, orders: scheduled("9 9 9 9 9 9 9") })
+  tab.click("Light the kiln")
+  tab.type("Time of night", "72")
+  wait(1s)
+  heights = List.filled_by(30, at => 280.0 + 4.0 * F64(at))
+  expect tab.color_at(css("#scene"), 350.0, 290.0).r > 180
+  expect heights.any(y => tab.color_at(css("#air"), 270.0, y).a > 0)
+  expect tab.color_at(css("#scene"), 740.0, 290.0).r < 50
+  expect heights.all(y => tab.color_at(css("#air"), 556.0, y).a == 0)
+}
+
+test "going back partway leaves the plan as it was, and the next night starts at dusk" {
+  tab = open_kiln()
+  tab.click("Light the kiln")
+  tab.type("Time of night", "80")
+  expect tab.count(place(0)) == 0
+  tab.click("Back to the plan")
+  expect pile(tab) == ["136 of 180 logs ordered"] and tab.count(place(0)) == 1
+  expect tab.color_at(css("#scene"), 350.0, 250.0).r < 50
+  tab.click("Light the kiln")
+  expect clock(tab) == ["6:00 pm"] and tab.is_visible("Pause")
+}
+
+test "the potter is warned of a firing that can come to nothing" {
+  tab = open_kiln(plan: Plan {})
+  expect tab.texts(css(".snag")) == ["There are no pots on the shelves."]
+  tab.click(place(0))
+  expect tab.texts(css(".snag")) == ["Nobody has orders to stoke."]
+  tab.click("Set the openings")
+  tab.click("Shut: Firebox, high flue")
+  tab.click("Shut: Firebox, low flue")
+  expect tab.texts(css(".snag")) == ["No air can get through, so the fire won't draw."]
+}
