@@ -37,6 +37,7 @@ main {
 
 .hotspot { position: absolute; min-width: 0; min-height: 0; padding: 0; border-radius: 5px; cursor: pointer }
 .hotspot:hover { background: #ffffff1c; box-shadow: inset 0 0 0 1.5px #ffe9c9aa }
+.hotspot[aria-current="true"] { box-shadow: inset 0 0 0 2px var(--ember) }
 .hotspot:focus-visible { outline: 2px solid #fff; outline-offset: -1px }
 
 .tally { position: absolute; right: 21.5%; bottom: 2.5%; display: grid; max-width: 34%; text-align: end; color: #d9c7b4 }
@@ -104,6 +105,24 @@ main {
 .thermometer { color: var(--ember); font-variant-numeric: tabular-nums }
 .watch { width: 100%; aspect-ratio: 280 / 100; border-bottom: 1px solid var(--edge) }
 .doing { margin: 0.2rem 0 0; color: var(--muted-foreground) }
+
+.masthead .harvest { font: 1.45rem var(--font-heading); color: #fff }
+
+.inspector { display: grid; grid-template-columns: 192px minmax(0, 1fr) minmax(0, 500px); gap: 1.25rem; align-items: center }
+#portrait { width: 100%; aspect-ratio: 1; border-radius: 8px }
+#history { width: 100%; aspect-ratio: 500 / 192; border-radius: 8px; background: var(--panel) }
+.story { display: grid; gap: 0.3rem }
+.story p { margin: 0 }
+.bench .story h2 { justify-content: start; align-items: center; font-size: 1.6rem }
+.story .badge { font-family: var(--font-sans) }
+.figures { display: flex; flex-wrap: wrap; gap: 0.3rem 1.4rem; margin: 0.4rem 0 0 }
+.figures dt { font-size: 0.85rem; color: var(--muted-foreground) }
+.figures dd { margin: 0; font-weight: 600 }
+
+@media (max-width: 999px) {
+  .inspector { grid-template-columns: minmax(0, min(30%, 192px)) minmax(0, 1fr); gap: 0.75rem; align-items: start }
+  #history { grid-column: span 2; max-width: 640px }
+}
 
 @media (max-width: 640px) {
   .bench { padding-inline: 0.75rem }

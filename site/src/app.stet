@@ -9,16 +9,21 @@ view Page() {
   <main class="dark">
     <hgroup class="masthead">
       <h1>"Firing the Hill Kiln"</h1>
-      <p>
-        "Stack the pots and write the night's stoking orders. At dawn, read the flame's path in their colors."
-      </p>
+      if firing.night is some(night) and not firing.is_burning {
+        <unloading.Harvest night={night}/>
+      } else {
+        <p>
+          "Stack the pots and write the night's stoking orders. "
+          "At dawn, read the flame's path in their colors."
+        </p>
+      }
     </hgroup>
     <Stage/>
     <section class="bench" aria-label="Workbench">
       match firing.night {
         none => <planning.Bench/>
         some(night) if firing.is_burning => <watching.Bench night={night}/>
-        some(_) => <unloading.Bench/>
+        some(night) => <unloading.Bench night={night}/>
       }
     </section>
     <tooltips.Tooltips/>

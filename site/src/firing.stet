@@ -1,4 +1,5 @@
 // The night that's being watched, if the kiln has been lit.
+import ./rules/kiln { Place }
 import ./rules/night { Night, Reading, dawn }
 import ./workshop
 
@@ -8,11 +9,14 @@ const time_per_reading = 160ms
 pub var night: Night? = none
 pub var reading: Reading = 0
 pub var is_paused = false
+pub var inspected: Place = 0
 
 pub live is_burning = @night is not none and @reading < dawn
 
 pub fn light() {
-  @night = Night.fire(workshop.plan.loading, workshop.plan.orders)
+  fired = Night.fire(workshop.plan.loading, workshop.plan.orders)
+  @inspected = fired.showpiece() else 0
+  @night = fired
   replay()
 }
 
@@ -29,6 +33,8 @@ pub fn look_at(chosen: Int) {
 }
 
 pub fn skip_to_dawn() { @reading = dawn }
+
+pub fn inspect(place: Place) { @inspected = place }
 
 pub fn return_to_dusk() { @night = none }
 

@@ -19,3 +19,11 @@ pub fn place(number: Int) -> Text { css("#place-{number}") }
 pub fn standing(tab: BrowserTab, number: Int) -> Text {
   tab.name_of(place(number)).cut_text(": ").1 else panic("a place's name says what's there")
 }
+
+// Opens the page at dawn, after firing this plan.
+pub fn fired(plan: Plan) -> BrowserTab {
+  tab = open_kiln(plan: plan)
+  tab.click("Light the kiln")
+  tab.click("Skip to dawn")
+  tab
+}

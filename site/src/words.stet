@@ -1,7 +1,8 @@
 // How the page puts things into words.
+import ./rules/finish { soak_needed }
 import ./rules/kiln { Place }
 import ./rules/loading { Item }
-import ./rules/night { Reading, readings_per_hour }
+import ./rules/night { Night, Piece, Reading, readings_per_hour }
 
 pub fn degrees(count: Int) -> Text { "{count.with_commas()} °C" }
 
@@ -34,6 +35,35 @@ pub fn item(thing: Item) -> Text {
     :brick => "Firebrick"
     :pot(pot) => pot.title()
   }
+}
+
+pub fn found_at(night: Night, place: Place) -> Text {
+  piece = night.piece_at(place) else return item(night.loading.items[place])
+  "{piece.pot.title()}, {piece.finish.surface.name}"
+}
+
+// Why a piece came out as it did, and what to try next time.
+pub fn verdict(piece: Piece) -> Text {
+  (shape, glaze) = (piece.pot.shape, piece.pot.glaze)
+  match piece.finish {
+    :melted => "It had the heat to melt, and {ash_marks(piece.exposure.ash)}."
+    :underfired => "It needed {soak_needed} minutes at {degrees(glaze.melts_at)} or more. "
+      + "Give it more wood, a clearer path or a glaze that melts sooner."
+    :short_of_ash => "It was hot enough, but bare clay needs {glaze.ash_needed} g of ash to shine. "
+      + "Stand it in the open, nearer a fire."
+    :rushed =>
+      "It was hurried while still damp. A {shape.name} can gain only {shape.fastest_rise} °C "
+        + "in half an hour, so build the fire more slowly."
+    :overfired =>
+      "It passed {degrees(glaze.cracks_above)}, which is more than {glaze.label.lower_ascii()} "
+        + "can stand. Shelter it, or burn less."
+  }
+}
+
+table ash_marks(grams: Int) -> Str {
+  0..=11  => "stayed almost clear of ash"
+  12..=28 => "ash has freckled the side that met the flame"
+  else    => "so much ash fell on it that it ran"
 }
 
 expect [0, 5, 6, 7, 12].map(hour) == ["6 pm", "11 pm", "midnight", "1 am", "6 am"]

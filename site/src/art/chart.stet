@@ -1,10 +1,16 @@
 // A temperature through the night, as a line.
 import browser
-import ../rules/night { dawn }
+import ../rules/night { Piece, dawn, readings_per_hour }
+import ../rules/wood { night_hours }
+import ../words
 import ./color { fire_colors, on_scale }
 import ./layout { Point, Rect }
-import ./pen { Pen, fill_disc, trace_line }
+import ./pen { Pen, fill_box, fill_disc, trace_line }
 
+pub const width = 500.0
+pub const height = 192.0
+
+const label_color = "#b3a79c"
 const hottest_shown = 1600.0
 
 pub fn point_in(plot: Rect, reading: Int, degrees: Int) -> Point {
@@ -35,4 +41,41 @@ pub fn draw_history(pen: Pen, plot: Rect, degrees: [Int]) {
   pen.stroke_style = "#ffb85c"
   pen.stroke()
   if degrees.size <= dawn { fill_disc(pen, latest.x, latest.y, 3.5, "#fff3df") }
+}
+
+// A piece's whole night, against the band of heat in which its glaze melts without cracking.
+pub fn draw_piece(pen: Pen, piece: Piece) {
+  plot = Rect { x: 54.0, y: 8.0, width: 422.0, height: 160.0 }
+  pen.font = "12px system-ui, sans-serif"
+  pen.text_baseline = :middle
+  draw_axes(pen, plot)
+
+  glaze = piece.pot.glaze
+  (low, high) = (point_in(plot, 0, glaze.melts_at).y, point_in(plot, 0, glaze.cracks_above).y)
+  fill_box(pen, Rect { ..plot, y: high, height: low - high }, "#7fd6a838")
+  pen.text_align = :left
+  pen.fill_style = "#ff9d8a"
+  pen.fill_text("cracks above {words.degrees(glaze.cracks_above)}", plot.x + 6.0, high - 8.0)
+  pen.fill_style = "#9fe0bd"
+  pen.fill_text("melts at {words.degrees(glaze.melts_at)}", plot.x + 6.0, low + 9.0)
+  draw_history(pen, plot, piece.exposure.degrees)
+}
+
+fn draw_axes(pen: Pen, plot: Rect) {
+  pen.text_align = :right
+  for degrees in 0..=1500 by 500 {
+    y = point_in(plot, 0, degrees).y
+    fill_box(pen, Rect { ..plot, y, height: 1.0 }, "#ffffff1c")
+    pen.fill_style = label_color
+    pen.fill_text("{degrees.with_commas()}°", plot.x - 6.0, y)
+  }
+
+  pen.text_align = :center
+  for hour in 0..=night_hours by 3 {
+    pen.fill_text(
+      words.hour(hour),
+      point_in(plot, hour * readings_per_hour, 0).x,
+      plot.bottom() + 13.0,
+    )
+  }
 }

@@ -7,11 +7,11 @@ import ./layout { Point, height, width }
 import ./pen { Pen, add_curve, fill_disc, fill_glow, trace_line }
 
 const zenith = [
-  (0.0, 0x27305c), (1.5, 0x0b1030), (9.5, 0x070b22), (11.2, 0x27335f), (12.0, 0x5b7fb0),
+  (0.0, 0x27305c), (1.5, 0x0b1030), (9.5, 0x070b22), (11.2, 0x27335f), (12.0, 0x35558e),
 ]
 
 const horizon = [
-  (0.0, 0xe08a5c), (1.5, 0x2a2850), (9.5, 0x161c3e), (11.2, 0xa8677a), (12.0, 0xffd9a6),
+  (0.0, 0xe08a5c), (1.5, 0x2a2850), (9.5, 0x161c3e), (11.2, 0xa8677a), (12.0, 0xf6c08e),
 ]
 
 // How much the sky lights the land, from 0 to 1.

@@ -2,17 +2,20 @@
 import browser
 import ../rules/kiln { Chamber, Opening, Place }
 import ../rules/loading { Loading }
-import ../rules/night { Night, Reading, readings_per_hour }
-import ../rules/wood { Woodpile }
+import ../rules/night { Night, Reading, dawn, readings_per_hour }
+import ../rules/wood { Stoker, Woodpile, night_hours }
 import ./color { Color, fire_colors, hex, on_scale }
+import ./glazing
 import ./landscape
 import ./layout
 import ./masonry
 import ./pen { Pen, fill_glow }
 import ./pottery
+import ./trails
 import ./yard
 
 const soot = 0x241b18
+const soot_by_day = 0x463c37
 
 pub fn draw_dusk(pen: Pen, loading: Loading) {
   draw_kiln(pen, loading, 0.0, List.filled(kiln.space_count, hex(soot)))
@@ -38,6 +41,17 @@ pub fn draw_night(pen: Pen, night: Night, reading: Reading) {
   for chamber in Chamber.all {
     heat = degrees[kiln.space_at(chamber, 2, 3)]
     fill_glow(pen, layout.room(chamber).center(), 290.0, hex(0xff7a24), (heat - 400.0) / 3600.0)
+  }
+}
+
+pub fn draw_dawn(pen: Pen, night: Night) {
+  hour = F64(night_hours)
+  draw_kiln(pen, night.loading, hour, List.filled(kiln.space_count, hex(soot_by_day)))
+  yard.draw_woodpile(pen, night.pile_at(dawn), hour)
+  for stoker in Stoker.all { yard.draw_stoker(pen, stoker, 0.0, false) }
+  for piece in night.pieces {
+    wind = trails.wind_in(night.draught, kiln.place_space(piece.place))
+    at_place(pen, piece.place, () => glazing.draw_fired(pen, piece, wind))
   }
 }
 

@@ -86,3 +86,13 @@ pub fn Trail.point_at(self, along: F64) -> Point {
 }
 
 fn Trail.index_at(self, along: F64) -> Int { along.floor().to_int_clamped(0, @legs.size - 1) }
+
+// The direction that the air mostly blows in a space, as a step one unit long.
+pub fn wind_in(draught: Draught, space: Space) -> Point {
+  var wind = Point { x: 0.001, y: 0.0 }
+  for stream in draught.inflows[space] {
+    wind += (center_of(space) - center_of(stream.from)) * F64(stream.air)
+  }
+
+  wind / wind.x.hypot(wind.y)
+}

@@ -1,6 +1,6 @@
 // How a pot comes out, given what the night brought to its place. Nothing here knows about the
 // rest of the kiln, so nothing else can decide a finish.
-import ./pots { Pot }
+import ./pots { Glaze, Pot }
 
 pub const minutes_per_reading = 5
 pub const soak_needed = 45  // In minutes.
@@ -43,6 +43,10 @@ pub fn Exposure.fastest_rise(self) -> Int {
   }
 
   fastest
+}
+
+pub fn Exposure.has_melted(self, glaze: Glaze) -> Bool {
+  @minutes_at(glaze.melts_at) >= soak_needed and @ash >= glaze.ash_needed
 }
 
 pub table Surface | label: Str {

@@ -126,6 +126,11 @@ pub fn Night.piece_at(self, place: Place) -> read Piece? {
   @pieces.first_where(piece => piece.place == place)
 }
 
+// Where the piece stands that a potter would reach for first, which is glossy and rich with ash.
+pub fn Night.showpiece(self) -> Place? {
+  @pieces.max_by(piece => (piece.finish.surface == :glossy, piece.exposure.ash))?.place
+}
+
 pub fn Night.count(self, surface: Surface) -> Int {
   @pieces.count(piece => piece.finish.surface == surface)
 }

@@ -4,6 +4,7 @@ import widgets/tabs
 import ../firing
 import ../rules/kiln
 import ../workshop
+import ./onward { Onward }
 import ./openings
 import ./orders
 import ./stacking
@@ -57,9 +58,9 @@ pub view Bench() {
         <Icon name={icons.redo_2}/>
       </button>
       <button class="ghost" on.click={workshop.make(:start_over)}>"Start over"</button>
-      <button class="primary" on.click={firing.light()}>
+      <Onward class="primary" on.press={firing.light()}>
         <Icon name={icons.flame}/>"Light the kiln"
-      </button>
+      </Onward>
     </div>
   </header>
   <tabs.Panel id="planning">

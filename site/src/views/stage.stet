@@ -10,6 +10,7 @@ import ../workshop
 import ./openings
 import ./stacking
 import ./tally
+import ./unloading
 
 live trails = if firing.night is some(night) {
   trails_of(night.draught)
@@ -19,7 +20,11 @@ live trails = if firing.night is some(night) {
 
 fn draw_still_parts(pen: Pen) {
   night = firing.night else return scene.draw_dusk(pen, workshop.plan.loading)
-  scene.draw_night(pen, night, firing.reading)
+  if firing.is_burning {
+    scene.draw_night(pen, night, firing.reading)
+  } else {
+    scene.draw_dawn(pen, night)
+  }
 }
 
 fn draw_moving_parts(pen: Pen, seconds: F64) {
@@ -59,6 +64,7 @@ pub view Stage() {
       ></canvas>
       <canvas id="air" aria-hidden="true" on.mount={await animate(element)}></canvas>
       if firing.night is some(night) {
+        if not firing.is_burning { <unloading.Shelves night={night}/> }
         <tally.Burned pile={night.pile_at(firing.reading)}/>
       } else {
         <stacking.Shelves/>

@@ -8,6 +8,7 @@ import ../firing
 import ../rules/night { Night, Reading, dawn, readings_per_hour }
 import ../rules/wood { Stoker }
 import ../words
+import ./onward { Onward }
 
 pub view Bench(night: Night) {
   <header>
@@ -32,7 +33,7 @@ pub view Bench(night: Night) {
     />
     <div class="row end">
       <button class="ghost" on.click={firing.return_to_dusk()}>"Back to the plan"</button>
-      <button on.click={firing.skip_to_dawn()}>"Skip to dawn"</button>
+      <Onward on.press={firing.skip_to_dawn()}>"Skip to dawn"</Onward>
     </div>
   </header>
   <div class="stations">

@@ -1,0 +1,108 @@
+import test_tabs { BrowserTab, css }
+import ../helpers { fired, open_kiln, place, standing }
+import ../rules/kiln
+import ../rules/notation { scheduled, stacked }
+import ../rules/plan { Plan }
+
+with test_tabs
+
+// On its third shelf, the low chamber has a pot for each way of coming out. A jar is hurried, an
+// amber cup is overheated, a shino cup is just right, and a bare one is sheltered from the ash. The
+// top chamber is too cool for celadon, and the last cup is bricked in.
+const trial = Plan {
+  loading: stacked("""
+    .. .. .. .. ..   .. .. .. .. ..   .. .. .. .. ..
+    Jx Ca Cs Cx ..   .. .. .. .. ..   Bc .. .. .. ..
+    .. .. .. .. ..   .. .. .. .. ..   .. ## .. .. ..
+    .. .. .. .. ..   .. .. .. .. ..   ## Cl ## .. ..
+    """),
+  orders: scheduled("4 6 8 12 12 12 12 12 12\n0 0 0 1 1 1 1"),
+}
+
+fn story(tab: BrowserTab) -> List<Text> {
+  tab.texts(css("#piece-title, .story .badge, #piece-address"))
+}
+
+fn verdict(tab: BrowserTab) -> Text { tab.texts(css("#verdict")).join("") }
+
+test "each piece is named for how it came out, and the count agrees" {
+  tab = fired(trial)
+  expect [10, 11, 12, 50, 41, 40, 0].map(at => standing(tab, at)) == [
+    "Bare clay jar, cracked",
+    "Amber cup, cracked",
+    "Shino cup, glossy",
+    "Celadon bowl, raw",
+    "Lapis cup, raw",
+    "Firebrick",
+    "empty",
+  ]
+  expect tab.texts(css(".harvest")) == ["1 glossy · 3 raw · 2 cracked"]
+}
+
+test "the best piece is shown first, and each of the others says what went wrong" {
+  tab = fired(trial)
+  expect story(tab) == ["Shino cup", "Glossy", "Low chamber, shelf 3, place 3"]
+  tab.click(place(10))
+  expect verdict(tab).starts_with("It was hurried while still damp. A jar can gain only 170 °C")
+  tab.press("right")
+  expect verdict(tab).starts_with("It passed 1,210 °C, which is more than amber can stand.")
+  tab.click(place(13))
+  expect verdict(tab).starts_with("It was hot enough, but bare clay needs 20 g of ash")
+  tab.click(place(50))
+  expect story(tab) == ["Celadon bowl", "Raw", "Top chamber, shelf 3, place 1"]
+  expect verdict(tab).starts_with("It needed 45 minutes at 1,200 °C or more.")
+  tab.click(place(0))
+  expect tab.is_visible("No pot stood there. Pick one from the shelves.")
+}
+
+test "a piece's figures and chart are those of its own place" {
+  night = Night.fire(trial.loading, trial.orders)
+  space = kiln.space_at(:low, 2, 3)
+  heat = night.history.map(spots => 15 + spots[space].warmth / 100)
+  peak = heat.max() else 0
+  rise = List.filled_by(139, at => if heat[at] < 600 { heat[at + 6] - heat[at] } else { 0 }).max()
+  tab = fired(trial)
+  expect tab.texts(css(".figures dd")) == [
+    "{peak.with_commas()} °C",
+    "{5 * heat.count(degrees => degrees >= 1150)} min",
+    "{rise else 0} °C / 30 min",
+    "{night.history[144][space].ash / 1000} g",
+  ]
+
+  for reading in [18, 70, 120] { expect charts(tab, reading, heat[reading]) }
+  expect not charts(tab, 70, 15)
+  tab.click(place(41))
+  expect tab.texts(css(".figures dd")) == ["15 °C", "0 min", "0 °C / 30 min", "0 g"]
+  expect charts(tab, 70, 15) and not charts(tab, 70, heat[70])
+}
+
+// Whether the chart's line goes through this point. Its plot is 422 by 160 pixels, up to 1,600 °C.
+fn charts(tab: BrowserTab, reading: Int, degrees: Int) -> Bool {
+  color =
+    tab.color_at(css("#history"), 54.0 + 422.0 * F64(reading) / 144.0, 168.0 - F64(degrees) / 10.0)
+  color.a > 200 and color.r > 240 and color.b < 120
+}
+
+test "the same glaze comes out deep where it was hot, and chalky where it was cold" {
+  loading = stacked("..\n.. .. Cl .. ..  .. .. .. .. ..  .. .. .. .. Cl")
+  tab = fired(Plan { loading, orders: scheduled("3 5 7 10 12 12 12 12 12") })
+  expect [12, 54].map(at => standing(tab, at)) == ["Lapis cup, glossy", "Lapis cup, raw"]
+  hot = tab.color_at(css("#scene"), 397.0, 360.0)
+  cold = tab.color_at(css("#scene"), 1097.0, 252.0)
+  expect hot.b > hot.r + 40 and hot.r < 80
+  expect cold.r > 100 and cold.b < cold.r + 40
+}
+
+test "an empty kiln can be fired" {
+  tab = fired(Plan {})
+  expect tab.texts(css(".harvest")) == ["0 glossy · 0 raw · 0 cracked"]
+  expect tab.is_visible("The kiln was fired with no pots in it.")
+}
+
+test "a double click doesn't rush past the night or the dawn" {
+  tab = open_kiln()
+  tab.double_click("Light the kiln")
+  tab.double_click("Skip to dawn")
+  tab.double_click("Plan the next firing")
+  expect tab.is_visible("Light the kiln")
+}
