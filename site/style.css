@@ -37,7 +37,8 @@ main {
 
 .hotspot { position: absolute; min-width: 0; min-height: 0; padding: 0; border-radius: 5px; cursor: pointer }
 .hotspot:hover { background: #ffffff1c; box-shadow: inset 0 0 0 1.5px #ffe9c9aa }
-.hotspot[aria-current="true"] { box-shadow: inset 0 0 0 2px var(--ember) }
+.hotspot[aria-current="true"] { box-shadow: inset 0 0 0 2px #fff3df, 0 0 0 1px #0008 }
+.figure { position: absolute; top: 1px; left: 50%; translate: -50%; padding: 0 3px; border-radius: 3px; font-size: 0.73rem; line-height: 1.25; white-space: nowrap; background: #140e0cc0; color: #fff }
 .hotspot:focus-visible { outline: 2px solid #fff; outline-offset: -1px }
 
 .tally { position: absolute; right: 21.5%; bottom: 2.5%; display: grid; max-width: 34%; text-align: end; color: #d9c7b4 }
@@ -88,7 +89,7 @@ main {
 .stations { display: grid; grid-template-columns: repeat(auto-fit, minmax(14rem, 1fr)); gap: 0.5rem }
 .station { display: grid; align-content: start; gap: 0.2rem; padding: 0.5rem 0.75rem; border-radius: 8px; background: var(--panel) }
 .setting { display: flex; justify-content: space-between; align-items: center; gap: 0.5rem; white-space: nowrap }
-.setting button[aria-pressed="true"] { background: #6b4020; color: #fff }
+.segmented button[aria-pressed="true"] { background: #6b4020; color: #fff }
 
 .orders { display: grid; grid-template-columns: repeat(12, 1fr); height: 96px; margin-top: 8px; cursor: crosshair; touch-action: none; user-select: none }
 .orders > div { position: relative; display: flex; flex-direction: column-reverse; min-width: 0; height: 96px; padding-inline: 2px; border-radius: 3px }

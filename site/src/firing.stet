@@ -1,4 +1,5 @@
 // The night that's being watched, if the kiln has been lit.
+import ./art/lens { Lens }
 import ./rules/kiln { Place }
 import ./rules/night { Night, Reading, dawn }
 import ./workshop
@@ -10,12 +11,14 @@ pub var night: Night? = none
 pub var reading: Reading = 0
 pub var is_paused = false
 pub var inspected: Place = 0
+pub var lens = Lens.pots
 
 pub live is_burning = @night is not none and @reading < dawn
 
 pub fn light() {
   fired = Night.fire(workshop.plan.loading, workshop.plan.orders)
   @inspected = fired.showpiece() else 0
+  @lens = :pots
   @night = fired
   replay()
 }
@@ -35,6 +38,8 @@ pub fn look_at(chosen: Int) {
 pub fn skip_to_dawn() { @reading = dawn }
 
 pub fn inspect(place: Place) { @inspected = place }
+
+pub fn look_through(chosen: Lens) { @lens = chosen }
 
 pub fn return_to_dusk() { @night = none }
 

@@ -126,7 +126,7 @@ fn draw_shine(pen: Pen, shape: Shape) {
   pen.restore()
 }
 
-// One split runs down from the lip, and two finer ones branch off it.
+// One split narrows as it runs down from the lip, and two finer ones branch off it.
 fn draw_cracks(pen: Pen, piece: Piece) {
   tall = pottery.height(piece.pot.shape)
   split = List.filled_by(8, at => Point {
@@ -136,12 +136,14 @@ fn draw_cracks(pen: Pen, piece: Piece) {
   })
 
   pen.stroke_style = "#120806"
-  pen.line_join = :miter
-  pen.line_width = 1.5
-  trace_line(pen, split)
-  pen.stroke()
+  pen.line_cap = :round
+  for at in 1..split.size {
+    pen.line_width = 1.8 - 0.22 * F64(at)
+    trace_line(pen, split[at - 1..at + 1])
+    pen.stroke()
+  }
 
-  pen.line_width = 0.7
+  pen.line_width = 0.4
   for (from, side) in [(split[3], -1.0), (split[4], 1.0)] {
     trace_line(
       pen,

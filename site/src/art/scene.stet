@@ -8,6 +8,7 @@ import ./color { Color, fire_colors, hex, on_scale }
 import ./glazing
 import ./landscape
 import ./layout
+import ./lens { Lens, draw_paths }
 import ./masonry
 import ./pen { Pen, fill_glow }
 import ./pottery
@@ -15,7 +16,6 @@ import ./trails
 import ./yard
 
 const soot = 0x241b18
-const soot_by_day = 0x463c37
 
 pub fn draw_dusk(pen: Pen, loading: Loading) {
   draw_kiln(pen, loading, 0.0, List.filled(kiln.space_count, hex(soot)))
@@ -44,9 +44,10 @@ pub fn draw_night(pen: Pen, night: Night, reading: Reading) {
   }
 }
 
-pub fn draw_dawn(pen: Pen, night: Night) {
+pub fn draw_dawn(pen: Pen, night: Night, lens: Lens) {
   hour = F64(night_hours)
-  draw_kiln(pen, night.loading, hour, List.filled(kiln.space_count, hex(soot_by_day)))
+  draw_kiln(pen, night.loading, hour, lens.walls(night))
+  if lens == :path { draw_paths(pen, night) }
   yard.draw_woodpile(pen, night.pile_at(dawn), hour)
   for stoker in Stoker.all { yard.draw_stoker(pen, stoker, 0.0, false) }
   for piece in night.pieces {

@@ -2,7 +2,7 @@
 import ../art/layout { Rect }
 import ../rules/kiln { Place, place_count, shelf_count, shelf_length }
 
-pub view Hotspot(box: Rect, ...button) {
+pub view Hotspot(box: Rect, figure: Text? = none, ...button) {
   <button
     type="button"
     class="plain hotspot"
@@ -11,7 +11,9 @@ pub view Hotspot(box: Rect, ...button) {
     style.width="{100.0 * box.width / layout.width}%"
     style.height="{100.0 * box.height / layout.height}%"
     ...
-  ></button>
+  >
+    if figure is some(text) { <small class="figure">{text}</small> }
+  </button>
 }
 
 // The place that an arrow key leads to. Left and right go on into the next chamber.

@@ -34,7 +34,7 @@ pub view Inspector(night: Night, piece: Piece) {
       <dl class="figures">
         <div><dt>"Peak"</dt><dd>{words.degrees(piece.exposure.peak())}</dd></div>
         <div>
-          <dt>"Melting heat"</dt>
+          <dt>"At melting heat"</dt>
           <dd>"{piece.exposure.minutes_at(piece.pot.glaze.melts_at)} min"</dd>
         </div>
         <div><dt>"Fastest warming"</dt><dd>"{piece.exposure.fastest_rise()} °C / 30 min"</dd></div>

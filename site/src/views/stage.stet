@@ -23,7 +23,7 @@ fn draw_still_parts(pen: Pen) {
   if firing.is_burning {
     scene.draw_night(pen, night, firing.reading)
   } else {
-    scene.draw_dawn(pen, night)
+    scene.draw_dawn(pen, night, firing.lens)
   }
 }
 
@@ -44,7 +44,7 @@ fn animate(canvas: HTMLCanvasElement) {
 
 pub view Stage() {
   task paint {
-    restart on workshop.plan.loading, firing.night is none, firing.reading
+    restart on workshop.plan.loading, firing.night is none, firing.reading, firing.lens
 
     loop {
       await next_draw()

@@ -1,4 +1,4 @@
-import test_tabs { BrowserTab, css }
+import test_tabs { BrowserTab, css, in_row }
 import ../helpers { fired, open_kiln, place, standing }
 import ../rules/kiln
 import ../rules/notation { scheduled, stacked }
@@ -105,4 +105,42 @@ test "a double click doesn't rush past the night or the dawn" {
   tab.double_click("Skip to dawn")
   tab.double_click("Plan the next firing")
   expect tab.is_visible("Light the kiln")
+}
+
+test "the heat and ash lenses label each pot, and color the wall behind it" {
+  night = Night.fire(trial.loading, trial.orders)
+  exposures = [10, 11, 12, 13, 41, 50].map(at => night.exposure_in(kiln.place_space(at)))
+  tab = fired(trial)
+  expect tab.count(css(".figure")) == 0
+  tab.click("Peak heat")
+  expect tab.texts(css(".figure")) == exposures.map(exposure => "{exposure.peak()}°")
+  expect tab.color_at(css("#scene"), 344.0, 335.0).r > 170
+  expect tab.color_at(css("#scene"), 948.0, 340.0).r < 40
+  tab.click("Ash")
+  expect tab.texts(css(".figure")) == exposures.map(exposure => "{exposure.ash} g")
+  behind_jar = tab.color_at(css("#scene"), 276.0, 332.0)
+  expect behind_jar.g > tab.color_at(css("#scene"), 440.0, 335.0).g + 40
+}
+
+test "the flame's path is drawn only where there was flame" {
+  tab = fired(Plan { orders: scheduled("0\n0\n0\n9 9 9 9") })
+  tab.click("Flame's path")
+  heights = List.filled_by(14, at => 276.0 + 3.0 * F64(at))
+  expect heights.any(y => tab.color_at(css("#scene"), 950.0, y).r > 100)
+  expect heights.all(y => tab.color_at(css("#scene"), 350.0, y).r < 40)
+}
+
+test "the table lists every piece, sorts them, and opens the one that's picked" {
+  tab = fired(trial)
+  figures = tab.texts(css(".figures dd"))
+  tab.click("All pieces")
+  expect tab.texts(css("tbody .badge")) == ["Cracked", "Cracked", "Glossy", "Raw", "Raw", "Raw"]
+  [_, _, peak, minutes, ash, address] =
+    tab.texts(in_row("Shino cup", css("td"))) else panic("a row has six cells")
+  expect ["{peak} °C", "{minutes} min", "{ash} g"] == [figures[0], figures[1], figures[3]]
+  expect address == "Low chamber, shelf 3, place 3"
+  tab.click("Peak (°C)")
+  expect tab.texts(css("tbody .link"))[..2] == ["Lapis cup", "Celadon bowl"]
+  tab.click("Celadon bowl")
+  expect story(tab) == ["Celadon bowl", "Raw", "Top chamber, shelf 3, place 1"]
 }
