@@ -120,6 +120,13 @@ main {
 .figures dt { font-size: 0.85rem; color: var(--muted-foreground) }
 .figures dd { margin: 0; font-weight: 600 }
 
+.commissions { display: grid; grid-template-columns: repeat(auto-fit, minmax(12.5rem, 1fr)); gap: 0.5rem; margin: 0; padding: 0; list-style: none }
+.commissions li { grid-template-rows: auto 1fr; min-height: 8rem; margin: 0; padding: 0.75rem; align-content: stretch }
+.commissions p { margin: 0 }
+.commissions progress { width: 100% }
+.commissions .badge { font-family: var(--font-sans) }
+.met { box-shadow: inset 0 0 0 1px #4c9a6a }
+
 @media (max-width: 999px) {
   .inspector { grid-template-columns: minmax(0, min(30%, 192px)) minmax(0, 1fr); gap: 0.75rem; align-items: start }
   #history { grid-column: span 2; max-width: 640px }

@@ -1,3 +1,4 @@
+import widgets/toasts
 import widgets/tooltips
 import ./firing
 import ./views/planning
@@ -26,6 +27,7 @@ view Page() {
         some(night) => <unloading.Bench night={night}/>
       }
     </section>
+    <toasts.ToastList/>
     <tooltips.Tooltips/>
   </main>
 }

@@ -1,5 +1,7 @@
 // The night that's being watched, if the kiln has been lit.
+import widgets/toasts
 import ./art/lens { Lens }
+import ./order_book
 import ./rules/kiln { Place }
 import ./rules/night { Night, Reading, dawn }
 import ./workshop
@@ -42,6 +44,14 @@ pub fn inspect(place: Place) { @inspected = place }
 pub fn look_through(chosen: Lens) { @lens = chosen }
 
 pub fn return_to_dusk() { @night = none }
+
+task deliver_at_dawn {
+  run while not @is_burning
+
+  for commission in order_book.deliver(@night else return) {
+    toasts.show("{commission.client} is delighted. That's a commission met.", kind: :success)
+  }
+}
 
 task pass_time {
   run while @is_burning and not @is_paused

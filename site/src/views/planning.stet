@@ -4,15 +4,17 @@ import widgets/tabs
 import ../firing
 import ../rules/kiln
 import ../workshop
+import ./clients
 import ./onward { Onward }
 import ./openings
 import ./orders
 import ./stacking
 
-table Task | label: Str {
-  stacking | "Stack the shelves"
-  openings | "Set the openings"
-  orders   | "Write the orders"
+table Task    | label: Str {
+  stacking    | "Stack the shelves"
+  openings    | "Set the openings"
+  orders      | "Write the orders"
+  commissions | "Commissions"
 }
 
 var task_in_hand = Task.stacking
@@ -37,7 +39,10 @@ pub view Bench() {
       selected={@task_in_hand}
       on.select={@task_in_hand = value}
     >
-      view label(choice) { {choice.label} }
+      view label(choice) {
+        {choice.label}
+        if choice == :commissions { " {clients.score}" }
+      }
     </tabs.Tabs>
     <p class="short snag" role="status">{@snag}</p>
     <div class="row end">
@@ -68,6 +73,7 @@ pub view Bench() {
       :stacking => <stacking.Palette/>
       :openings => <openings.Controls/>
       :orders => <orders.Sheet/>
+      :commissions => <clients.Commissions/>
     }
   </tabs.Panel>
 }

@@ -7,14 +7,16 @@ import ../rules/finish { Surface }
 import ../rules/kiln { Place, place_count }
 import ../rules/night { Night }
 import ../words
+import ./clients
 import ./hotspots { Hotspot, follow_arrows }
 import ./inspector { Inspector }
 import ./onward { Onward }
 import ./register { Register }
 
-table Leaf | label: Str {
-  close_up | "Close up"
-  register | "All pieces"
+table Leaf    | label: Str {
+  close_up    | "Close up"
+  register    | "All pieces"
+  commissions | "Commissions"
 }
 
 var leaf = Leaf.close_up
@@ -61,7 +63,10 @@ pub view Bench(night: Night) {
       selected={@leaf}
       on.select={@leaf = value}
     >
-      view label(choice) { {choice.label} }
+      view label(choice) {
+        {choice.label}
+        if choice == :commissions { " {clients.score}" }
+      }
     </tabs.Tabs>
     <div class="segmented end" role="group" aria-label="Show in the kiln">
       for lens in Lens.all {
@@ -82,6 +87,7 @@ pub view Bench(night: Night) {
   <tabs.Panel id="dawn">
     match @leaf {
       :close_up => <CloseUp night={night}/>
+      :commissions => <clients.Commissions/>
       :register => <Register
         night={night}
         on.pick={

@@ -1,0 +1,33 @@
+// What the kiln's customers are hoping for. Each has to be met by a single firing.
+import json { Json }
+import ./night { Night, Piece }
+import ./pots { Pot }
+
+pub table Commission | client: Str         | wanted: Int | wish: Str {
+  tea_house          | "The tea house"     | 20          | "Twenty glossy celadon bowls."
+  collector          | "The collector"     | 3           | "Three glossy jars of bare clay, each with 80 g of ash or more."
+  temple             | "The temple"        | 10          | "Ten glossy shino pieces, none with more than 8 g of ash."
+  woodcutter         | "The woodcutter"    | 40          | "Forty glossy pieces, from 60 logs or fewer."
+  market             | "The autumn market" | 60          | "A glossy piece from every place in the kiln."
+}
+
+pub Commission is Json
+
+// How many of a night's pieces the client would take.
+pub fn Commission.suitable(self, night: Night) -> Int {
+  claim result <= night.count(:glossy)
+
+  if self == :woodcutter and night.ledger.filled.total() > 60 { return 0 }
+  night.pieces.count(piece => piece.finish.surface == :glossy and @suits(piece))
+}
+
+pub fn Commission.is_met_by(self, night: Night) -> Bool { @suitable(night) >= @wanted }
+
+fn Commission.suits(self, piece: Piece) -> Bool {
+  match self {
+    :tea_house => piece.pot == Pot { shape: :bowl, glaze: :celadon }
+    :collector => piece.pot == Pot { shape: :jar, glaze: :bare } and piece.exposure.ash >= 80
+    :temple => piece.pot.glaze == :shino and piece.exposure.ash <= 8
+    :woodcutter | :market => true
+  }
+}

@@ -1,0 +1,42 @@
+import test_tabs { css, wait }
+import ../helpers { fired, open_kiln }
+import ../rules/notation { scheduled, stacked }
+import ../rules/plan { Plan }
+
+with test_tabs
+
+// Four bare jars face the firebox, and catch a whole night's ash.
+const for_the_collector = Plan {
+  loading: stacked("Jx\nJx\nJx\nJx"),
+  orders: scheduled("2 3 4 6 8 10 12 12 12 12 12 12"),
+}
+
+const delight = "The collector is delighted. That's a commission met."
+
+test "a commission is met at dawn, is announced once, and is remembered" {
+  tab = fired(for_the_collector)
+  expect tab.texts(css(".harvest")) == ["4 glossy · 0 raw · 0 cracked"] and tab.is_visible(delight)
+  tab.click("Commissions 1/5")
+  expect tab.texts(css(".tonight")) == [
+    "0 of 20 from this firing",
+    "3 of 3 from this firing",
+    "0 of 10 from this firing",
+    "0 of 40 from this firing",
+    "4 of 60 from this firing",
+  ]
+
+  wait(10s)
+  tab.click("Replay the night")
+  tab.click("Skip to dawn")
+  expect not tab.is_visible(delight)
+  tab.reload()
+  tab.click("Commissions 1/5")
+  expect tab.count(css(".met")) == 1 and tab.has_text(css(".met"), "The collector")
+}
+
+test "a firing that's abandoned before dawn meets nothing" {
+  tab = open_kiln(plan: for_the_collector)
+  tab.click("Light the kiln")
+  tab.click("Back to the plan")
+  expect tab.is_visible("Commissions 0/5")
+}
