@@ -7,7 +7,7 @@ import ./views/unloading
 import ./views/watching
 
 view Page() {
-  <main class="dark">
+  <main class="dark" on.keydown={planning.hear_key(event)}>
     <hgroup class="masthead">
       <h1>"Firing the Hill Kiln"</h1>
       if firing.night is some(night) and not firing.is_burning {

@@ -2,7 +2,7 @@
 import widgets/toasts
 import ./art/lens { Lens }
 import ./order_book
-import ./rules/kiln { Place }
+import ./rules/kiln { Place, place_count, place_space }
 import ./rules/night { Night, Reading, dawn }
 import ./workshop
 
@@ -14,6 +14,9 @@ pub var reading: Reading = 0
 pub var is_paused = false
 pub var inspected: Place = 0
 pub var lens = Lens.pots
+
+// Each place's peak on the last night that was seen through to dawn, to plan the next one by.
+pub var last_peaks: List<Int>? = none
 
 pub live is_burning = @night is not none and @reading < dawn
 
@@ -45,10 +48,12 @@ pub fn look_through(chosen: Lens) { @lens = chosen }
 
 pub fn return_to_dusk() { @night = none }
 
-task deliver_at_dawn {
+task greet_dawn {
   run while not @is_burning
 
-  for commission in order_book.deliver(@night else return) {
+  fired = @night else return
+  @last_peaks = List.filled_by(place_count, place => fired.exposure_in(place_space(place)).peak())
+  for commission in order_book.deliver(fired) {
     toasts.show("{commission.client} is delighted. That's a commission met.", kind: :success)
   }
 }

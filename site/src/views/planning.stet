@@ -1,5 +1,6 @@
 // The workbench at dusk, where the night is planned.
 import icons { Icon }
+import widgets/shortcuts
 import widgets/tabs
 import ../firing
 import ../rules/kiln
@@ -28,6 +29,25 @@ live snag = if workshop.draught.air_in(kiln.firebox) == 0 {
   "Nobody has orders to stoke."
 } else {
   ""
+}
+
+type Shortcut = undo | redo
+
+const commands: List<shortcuts.Command<Shortcut>> = [
+  shortcuts.Command { id: :undo, label: "Undo", keys: "mod+z" },
+  shortcuts.Command { id: :redo, label: "Redo", keys: "mod+shift+z" },
+]
+
+var listener = shortcuts.Listener()
+
+// The plan can't be seen once the kiln is lit, so the keys leave it alone then.
+pub fn hear_key(event: KeyEvent) {
+  if firing.night is not none { return }
+  shortcut = @listener.press(event, commands) else return
+  match shortcut {
+    :undo => workshop.undo_change()
+    :redo => workshop.redo_change()
+  }
 }
 
 pub view Bench() {

@@ -5,11 +5,18 @@ import ../art/layout { Rect }
 import ../art/masonry
 import ../art/pen { fresh_pen }
 import ../art/pottery
+import ../firing
 import ../rules/kiln { Place, place_count }
 import ../rules/pots { Glaze, Pot, Shape }
 import ../words
 import ../workshop { Tool }
 import ./hotspots { Hotspot, follow_arrows }
+
+var shows_peaks = false
+
+fn last_peak(place: Place) -> Text? {
+  if @shows_peaks { "{(try firing.last_peaks)[place]}°" } else { none }
+}
 
 fn stack(place: Place) { workshop.make(:put(place, workshop.in_hand)) }
 fn take_out(place: Place) { workshop.make(:put(place, :nothing)) }
@@ -21,6 +28,7 @@ pub view Shelves() {
     for place in 0..place_count {
       <Hotspot
         box={layout.place(place)}
+        figure={last_peak(place)}
         id="place-{place}"
         aria-label="{words.address(place)}: {words.item(workshop.plan.loading.items[place])}"
         tabindex={if place == @tab_stop { 0 } else { -1 }}
@@ -65,6 +73,11 @@ pub view Palette() {
   </div>
   <footer>
     <p class="hint">{advice(workshop.tool)}</p>
+    if firing.last_peaks is not none {
+      <label>
+        <input type="checkbox" role="switch" checked={edit @shows_peaks}/>"Last firing's peaks"
+      </label>
+    }
     <button class="ghost small" on.click={workshop.make(:empty_shelves)}>
       "Empty the shelves"
     </button>

@@ -95,3 +95,28 @@ test "a damaged save gives way to the first load" {
   tab.reload()
   expect standing(tab, 0) == "Celadon bowl"
 }
+
+test "the keys undo and redo, but not while the kiln burns" {
+  tab = open_kiln(plan: Plan {})
+  tab.click(place(0))
+  tab.press("ctrl+z")
+  expect standing(tab, 0) == "empty"
+  tab.press("ctrl+shift+z")
+  tab.click("Light the kiln")
+  tab.press("ctrl+z")
+  tab.click("Back to the plan")
+  expect standing(tab, 0) == "Celadon bottle"
+}
+
+test "the last firing's peaks can be shown on the shelves while restacking" {
+  tab = open_kiln()
+  expect not tab.is_visible("Last firing's peaks")
+  tab.click("Light the kiln")
+  tab.click("Skip to dawn")
+  tab.click("Peak heat")
+  at_dawn = tab.texts(css("#place-33 .figure"))
+  tab.click("Plan the next firing")
+  expect tab.count(css(".figure")) == 0
+  tab.click("Last firing's peaks")
+  expect tab.count(css(".figure")) == 60 and tab.texts(css("#place-33 .figure")) == at_dawn
+}
