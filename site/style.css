@@ -31,6 +31,7 @@ main {
 
 /* The picture */
 
+.picture { position: relative }
 .hillside { overflow-x: auto }
 .stage { position: relative; min-width: 960px; aspect-ratio: 1280 / 540; user-select: none }
 .stage canvas { position: absolute; inset: 0; width: 100%; height: 100% }
@@ -43,7 +44,15 @@ main {
 
 .tally { position: absolute; right: 21.5%; bottom: 2.5%; display: grid; max-width: 34%; text-align: end; color: #d9c7b4 }
 .tally strong { font: 500 1.3rem var(--font-heading); color: #fff3df }
+.swipe { display: none; margin: 0.3rem 0 0; font-size: 0.85rem; text-align: center; color: var(--muted-foreground) }
 .short { color: #ff9d8a }
+
+/* A narrow screen scrolls along the kiln, so that each pot is big enough to tap. */
+@media (max-width: 959px) {
+  .stage.burning { min-width: 0 }
+  .swipe { display: block }
+  .tally { position: static; display: flex; flex-wrap: wrap; justify-content: center; align-items: baseline; gap: 0 0.75rem; max-width: none; padding: 0.3rem 0.75rem; text-align: center }
+}
 
 /* The workbench */
 
@@ -134,6 +143,10 @@ main {
 
 @media (max-width: 640px) {
   .bench { padding-inline: 0.75rem }
+  .bench [role="tablist"] { flex: 1 1 100%; justify-content: space-between; gap: 0.5rem }
+  .bench [role="tab"] { flex: 0 1 auto; height: auto; white-space: normal; text-align: center }
+  .bench .segmented.end { margin-inline: auto }
+  .snag:not(:empty) { flex-basis: 100%; text-align: center }
   .choices { grid-template-columns: repeat(3, 1fr) }
   .glazes { grid-template-columns: repeat(2, 1fr) }
 }

@@ -8,8 +8,8 @@ pub type Pen = CanvasRenderingContext2D
 
 // Wipes a canvas, and returns a pen that draws in the given units at the screen's own sharpness.
 pub fn fresh_pen(canvas: HTMLCanvasElement, width: F64, height: F64) -> Pen? {
-  scale = (window.device_pixel_ratio * F64(Window.size().0) / layout.width).clamp(1.0, 2.0)
-  sharpness = max(scale, min(window.device_pixel_ratio, 2.0))
+  zoom = max(F64(Window.size().0) / layout.width, 1.0)
+  sharpness = (window.device_pixel_ratio * zoom).clamp(1.0, 2.0)
   across = (width * sharpness).to_int_clamped(1, 4096)
   if canvas.width != across { canvas.width = across }
   down = (height * sharpness).to_int_clamped(1, 4096)

@@ -10,7 +10,7 @@ pub view Sheet() {
   <footer>
     <p class="hint">
       "Drag across a chart to set the logs for each hour. Warm the pots slowly at first. "
-      "Each chamber's stoker adds to the heat from below."
+      "A flame tops out near 1,550 °C, and wood beyond that only makes ash."
     </p>
     <button class="ghost small" on.click={workshop.make(:clear_orders)}>"Clear the orders"</button>
   </footer>

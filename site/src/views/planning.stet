@@ -82,7 +82,7 @@ pub view Bench() {
       >
         <Icon name={icons.redo_2}/>
       </button>
-      <button class="ghost" on.click={workshop.make(:start_over)}>"Start over"</button>
+      <Onward class="ghost" on.press={workshop.make(:start_over)}>"Start over"</Onward>
       <Onward class="primary" on.press={firing.light()}>
         <Icon name={icons.flame}/>"Light the kiln"
       </Onward>

@@ -48,29 +48,30 @@ pub view Stage() {
 
     loop {
       await next_draw()
-      draw_still_parts(
-        fresh_pen(document.element("canvas#scene"), layout.width, layout.height) else return
-      )
+      pen = fresh_pen(document.element("canvas#scene"), layout.width, layout.height) else return
+      draw_still_parts(pen)
       await Window.wait_for(["resize"])
     }
   }
 
-  <div class="hillside">
-    <div class="stage">
-      <canvas
-        id="scene"
-        role="img"
-        aria-label="A climbing kiln of three chambers, cut open"
-      ></canvas>
-      <canvas id="air" aria-hidden="true" on.mount={await animate(element)}></canvas>
-      if firing.night is some(night) {
-        if not firing.is_burning { <unloading.Shelves night={night}/> }
-        <tally.Burned pile={night.pile_at(firing.reading)}/>
-      } else {
-        <stacking.Shelves/>
-        <openings.Holes/>
-        <tally.Ordered ledger={workshop.ledger}/>
-      }
+  <div class="picture">
+    <div class="hillside">
+      <div class="stage" class.burning={firing.is_burning}>
+        <canvas id="scene" role="img" aria-label="A climbing kiln, cut open"></canvas>
+        <canvas id="air" aria-hidden="true" on.mount={await animate(element)}></canvas>
+        match firing.night {
+          none => {
+            <stacking.Shelves/>
+            <openings.Holes/>
+          }
+          some(night) => if not firing.is_burning { <unloading.Shelves night={night}/> }
+        }
+      </div>
     </div>
+    if not firing.is_burning { <p class="swipe">"Swipe sideways to climb the hill."</p> }
+    match firing.night {
+      none => <tally.Ordered ledger={workshop.ledger}/>
+      some(night) => <tally.Burned pile={night.pile_at(firing.reading)}/>
+    }
   </div>
 }

@@ -80,7 +80,7 @@ pub view Bench(night: Night) {
       }
     </div>
     <div class="row end">
-      <button class="ghost" on.click={firing.replay()}>"Replay the night"</button>
+      <Onward class="ghost" on.press={firing.replay()}>"Replay the night"</Onward>
       <Onward class="primary" on.press={firing.return_to_dusk()}>"Plan the next firing"</Onward>
     </div>
   </header>

@@ -99,12 +99,15 @@ test "an empty kiln can be fired" {
   expect tab.is_visible("The kiln was fired with no pots in it.")
 }
 
-test "a double click doesn't rush past the night or the dawn" {
+test "a double click doesn't rush past the night or the dawn, or throw the plan away" {
   tab = open_kiln()
   tab.double_click("Light the kiln")
   tab.double_click("Skip to dawn")
   tab.double_click("Plan the next firing")
-  expect tab.is_visible("Light the kiln")
+  tab.click(place(0))
+  tab.click("Light the kiln")
+  tab.double_click("Back to the plan")
+  expect standing(tab, 0) == "Celadon bottle"
 }
 
 test "the heat and ash lenses label each pot, and color the wall behind it" {

@@ -32,7 +32,7 @@ pub view Bench(night: Night) {
       on.input={firing.look_at(value)}
     />
     <div class="row end">
-      <button class="ghost" on.click={firing.return_to_dusk()}>"Back to the plan"</button>
+      <Onward class="ghost" on.press={firing.return_to_dusk()}>"Back to the plan"</Onward>
       <Onward on.press={firing.skip_to_dawn()}>"Skip to dawn"</Onward>
     </div>
   </header>
