@@ -144,7 +144,7 @@ main {
 @media (max-width: 640px) {
   .bench { padding-inline: 0.75rem }
   .bench [role="tablist"] { flex: 1 1 100%; justify-content: space-between; gap: 0.5rem }
-  .bench [role="tab"] { flex: 0 1 auto; height: auto; white-space: normal; text-align: center }
+  .bench [role="tab"] { flex: 0 1 auto; height: auto; padding-block: 0.25rem; line-height: 1.2; white-space: normal; text-align: center }
   .bench .segmented.end { margin-inline: auto }
   .snag:not(:empty) { flex-basis: 100%; text-align: center }
   .choices { grid-template-columns: repeat(3, 1fr) }

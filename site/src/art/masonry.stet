@@ -128,13 +128,13 @@ pub fn draw_shelves(pen: Pen, color: Str) {
 
 pub fn draw_opening(pen: Pen, opening: Opening, gap: Gap, inside: Color, hour: F64) {
   hole = layout.hole(opening)
-  pen.fill_style = lit(0x3a2820, hour).css()
-  pen.fill_rect(
-    hole.x - if opening.is_vent() { 4.0 } else { 0.0 },
-    hole.y - if opening.is_vent() { 0.0 } else { 4.0 },
-    hole.width + if opening.is_vent() { 8.0 } else { 0.0 },
-    hole.height + if opening.is_vent() { 0.0 } else { 8.0 },
-  )
+  lining = if opening.is_vent() {
+    Rect { ..hole, x: hole.x - 4.0, width: hole.width + 8.0 }
+  } else {
+    Rect { ..hole, y: hole.y - 4.0, height: hole.height + 8.0 }
+  }
+
+  fill_box(pen, lining, lit(0x3a2820, hour).css())
   fill_box(pen, hole, inside.css())
   if gap == :open { return }
 

@@ -53,14 +53,15 @@ fn crossing(stream: Stream) -> Point {
   layout.hole(opening).center()
 }
 
+// The legs that turn upward from the last opening, and rise out of the chimney or a vent.
 fn way_out(space: Space, from: Point, lane: Point) -> List<Leg> {
   is_chimney = space == kiln.chimney
   x = if is_chimney { layout.chimney.center().x + lane.x } else { from.x + lane.x }
   top = if is_chimney { 14.0 } else { from.y - 60.0 }
-  var legs = [
-    Leg { space, from, bend: Point { x, y: from.y - 4.0 }, to: Point { x, y: from.y - 30.0 } },
-  ].map(leg => leg)
   var y = from.y - 30.0
+  var legs: List<Leg> = [
+    Leg { space, from, bend: Point { x, y: from.y - 4.0 }, to: Point { x, y } },
+  ]
   while y > top {
     legs.push(Leg {
       space,

@@ -1,8 +1,7 @@
-// Five minutes of fire: the air takes up heat and ash at each hearth, and leaves them where it
-// goes.
+// Five minutes of fire. The air takes up heat and ash at each hearth, and leaves them on its way.
 //
-// Warmth is in hundredths of a degree above the night air, and settled ash is in milligrams. Whole
-// numbers make a firing come out the same on every machine.
+// Warmth is in hundredths of a degree above the night air, and settled ash is in milligrams.
+// They're whole numbers, so that a claim can say that a place got exactly none.
 import ./draught { Draught, Stream }
 import ./kiln { Space, space_count }
 import ./loading { Loading, is_walled_off }
@@ -46,7 +45,7 @@ pub fn stoker_at(space: Space) -> Stoker? {
   Stoker.all[Int(cell.chamber) + 1]
 }
 
-// For each space, the logs an hour that burn at its hearth, and all the air that they burn in.
+// The logs an hour that burn at a space's hearth, and all the air that they burn in.
 pub data Fire { logs: Int = 0, air: Int = 0 }
 pub type Fires = List<Fire> where it.size == space_count
 
@@ -128,9 +127,14 @@ fn Flame.fed(self, fire: Fire) -> Flame {
 // A bulky pot takes more from the flame, which leaves less for whatever stands behind it.
 fn Spot.absorb(edit self, air: Int, bulk: Int) {
   mass = shelf_mass + mass_per_bulk * bulk
+
+  // The air gives up a percentage of its extra warmth, and then drops a percentage of its ash.
   given = if air > 0 { (@flame.warmth - @warmth) * (12 + 3 * bulk) / 100 } else { 0 }
   @flame.warmth -= given
-  @warmth += given * min(air, 3 * mass) / mass - @warmth / readings_to_cool
+  lost = @warmth / readings_to_cool
+
+  // The limit on the air keeps a space from getting hotter than its flame.
+  @warmth += given * min(air, 3 * mass) / mass - lost
 
   settling = @flame.ash * (3 + 5 * bulk) / 100
   @flame.ash -= settling

@@ -84,11 +84,12 @@ fn burn(loading: Loading, draught: Draught, filled: Schedule) -> List<Spots> {
   var history: List<Spots> = [spots]
   for hour in 0..wood.night_hours {
     invariant history.size == 1 + hour * readings_per_hour and history.last() == spots
-    invariant blocked_passages_carry_nothing(history, loading, filled)
 
     burning = heat.fires(draught, filled, hour)
     for step in 0..readings_per_hour {
       invariant history.size == 1 + hour * readings_per_hour + step and history.last() == spots
+
+      // The rule holds of the night so far, and each step of the fire keeps it.
       invariant blocked_passages_carry_nothing(history, loading, filled)
 
       heat.advance(edit spots, loading, draught, burning)

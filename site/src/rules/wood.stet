@@ -79,10 +79,6 @@ pub fn Ledger.new(ordered: Schedule) -> Ledger {
   var pile = Woodpile {}, turns = List<Logs>()
   for done, order in ordered.turns {
     invariant turns.size == done and pile.burned == turns.sum()
-    invariant pile.burned == min(ordered.turns[..done].sum(), woodpile_size)
-    invariant every at in 0..done {
-      turns[at] == min(ordered.turns[at], woodpile_size - turns[..at].sum())
-    }
 
     turns.push(pile.hand_out(order))
   }
