@@ -147,3 +147,28 @@ test "the table lists every piece, sorts them, and opens the one that's picked" 
   tab.click("Celadon bowl")
   expect story(tab) == ["Celadon bowl", "Raw", "Top chamber, shelf 3, place 1"]
 }
+
+fn shows_shine(tab: BrowserTab) -> Bool { tab.color_at(css("#portrait"), 74.0, 94.0).b > 235 }
+
+fn shows_crack(tab: BrowserTab) -> Bool {
+  List
+    .filled_by(25, at => tab.color_at(css("#portrait"), 74.0 + 2.0 * F64(at), 70.0))
+    .any(color => color.r + color.g + color.b < 45)
+}
+
+test "only a glossy cup is drawn with a shine, and only a cracked one with a crack" {
+  tab = fired(trial)
+  expect shows_shine(tab) and not shows_crack(tab)
+  tab.click(place(11))
+  expect shows_crack(tab) and not shows_shine(tab)
+  tab.click(place(41))
+  expect not shows_shine(tab) and not shows_crack(tab)
+}
+
+test "the chart's band runs from the glaze's melting point to its limit" {
+  tab = fired(trial)
+
+  // The piece is shino, and these are 1,130, 1,170, 1,300 and 1,340 °C.
+  in_band = [55.0, 51.0, 38.0, 34.0].map(y => tab.color_at(css("#history"), 470.0, y).a > 0)
+  expect in_band == [false, true, true, false]
+}

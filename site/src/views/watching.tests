@@ -92,3 +92,14 @@ test "the potter is warned of a firing that can come to nothing" {
   tab.click("Shut: Firebox, low flue")
   expect tab.texts(css(".snag")) == ["No air can get through, so the fire won't draw."]
 }
+
+test "a chamber's chart is drawn as far as the clock, and as high as its own heat" {
+  tab = open_kiln(plan: Plan { orders: scheduled("0\n0\n0\n9 9 9 9 9 9 9 9 9 9 9 9") })
+  tab.click("Light the kiln")
+  tab.type("Time of night", "72")
+  box = tab.bounding_box(css("#watch-top"))
+  (earlier, later, warm) = (0.45 * box.width, 0.55 * box.width, 0.8 * box.height)
+  expect tab.color_at(css("#watch-top"), earlier, warm).a > 0
+  expect tab.color_at(css("#watch-top"), later, warm).a == 0
+  expect tab.color_at(css("#watch-middle"), earlier, warm).a == 0
+}
