@@ -6,7 +6,6 @@ import ../firing
 import ../rules/kiln
 import ../workshop
 import ./clients
-import ./onward { Onward }
 import ./openings
 import ./orders
 import ./stacking
@@ -82,10 +81,10 @@ pub view Bench() {
       >
         <Icon name={icons.redo_2}/>
       </button>
-      <Onward class="ghost" on.press={workshop.make(:start_over)}>"Start over"</Onward>
-      <Onward class="primary" on.press={firing.light()}>
+      <button class="ghost" on.click={workshop.make(:start_over)}>"Start over"</button>
+      <button class="primary" on.click={firing.light()}>
         <Icon name={icons.flame}/>"Light the kiln"
-      </Onward>
+      </button>
     </div>
   </header>
   <tabs.Panel id="planning">

@@ -10,7 +10,6 @@ import ../words
 import ./clients
 import ./hotspots { Hotspot, follow_arrows }
 import ./inspector { Inspector }
-import ./onward { Onward }
 import ./register { Register }
 
 table Leaf    | label: Str {
@@ -80,8 +79,8 @@ pub view Bench(night: Night) {
       }
     </div>
     <div class="row end">
-      <Onward class="ghost" on.press={firing.replay()}>"Replay the night"</Onward>
-      <Onward class="primary" on.press={firing.return_to_dusk()}>"Plan the next firing"</Onward>
+      <button class="ghost" on.click={firing.replay()}>"Replay the night"</button>
+      <button class="primary" on.click={firing.return_to_dusk()}>"Plan the next firing"</button>
     </div>
   </header>
   <tabs.Panel id="dawn">

@@ -8,7 +8,6 @@ import ../firing
 import ../rules/night { Night, Reading, dawn, readings_per_hour }
 import ../rules/wood { Stoker }
 import ../words
-import ./onward { Onward }
 
 pub view Bench(night: Night) {
   <header>
@@ -32,8 +31,8 @@ pub view Bench(night: Night) {
       on.input={firing.look_at(value)}
     />
     <div class="row end">
-      <Onward class="ghost" on.press={firing.return_to_dusk()}>"Back to the plan"</Onward>
-      <Onward on.press={firing.skip_to_dawn()}>"Skip to dawn"</Onward>
+      <button class="ghost" on.click={firing.return_to_dusk()}>"Back to the plan"</button>
+      <button on.click={firing.skip_to_dawn()}>"Skip to dawn"</button>
     </div>
   </header>
   <div class="stations">
