@@ -1,5 +1,5 @@
 // How the air finds its way from the firebox, round the pots, and out.
-import ./kiln { Chamber, Passage, Space, space_count }
+import ./kiln { Chamber, Opening, Passage, Space, space_count }
 import ./loading { Loading, joins }
 import ./pressure { Duct }
 
@@ -84,10 +84,12 @@ pub fn Draught.air_in(self, space: Space) -> Int {
   @streams().filter(stream => stream.from == space).sum(stream => stream.air)
 }
 
-// The air that enters a chamber from the one below.
+// The air that enters a chamber from the one below. Any that comes back down from the one above has
+// been counted already.
 pub fn Draught.air_through(self, chamber: Chamber) -> Int {
-  @streams()
-    .filter(stream => chamber.holds(stream.to) and not chamber.holds(stream.from))
+  Opening.all
+    .filter(opening => chamber.holds(opening.to))
+    .flat_map(flue => @inflows[flue.to].filter(stream => stream.from == flue.from))
     .sum(stream => stream.air)
 }
 

@@ -1,4 +1,4 @@
-import ./helpers { Change, loaded }
+import ./helpers { Change, Crowd, loaded }
 import ./kiln { space_at }
 import ./pots { Pot }
 
@@ -34,6 +34,26 @@ test "one shut wall stops the whole kiln, until a vent below it is opened" {
   loading.set_gap(:middle_vent, :open)
   draught = Draught.of(loading)
   expect draught.air_through(:middle) > 1000 and draught.air_through(:top) == 0
+}
+
+test "air that comes back down through a flue isn't counted twice" {
+  // Some air goes up through one flue and back through the other, on its way to the vent.
+  draught = Draught.of(loaded([
+    :set(:low_vent, :open), :set(:middle_high, :shut), :set(:middle_low, :shut),
+  ]))
+  expect draught.streams()
+    .any(stream => Chamber.middle.holds(stream.from) and Chamber.low.holds(stream.to))
+  expect draught.air_through(:low) == draught.air_in(kiln.firebox)
+  expect 0 < draught.air_through(:middle) < 1000 and draught.air_through(:top) == 0
+}
+
+test "no chamber draws more air than the one below it" (crowd: Crowd) {
+  draught = Draught.of(crowd.loading())
+  expect draught.air_through(:low) == draught.air_in(kiln.firebox)
+
+  // Each of a wall's two streams is rounded by up to half a unit.
+  expect draught.air_through(:middle) <= draught.air_through(:low) + 2
+  expect draught.air_through(:top) <= draught.air_through(:middle) + 2
 }
 
 test "a half-shut flue passes less than an open one" {

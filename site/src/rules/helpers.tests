@@ -15,3 +15,10 @@ pub fn loaded(changes: [Change]) -> Loading {
 
   loading
 }
+
+// A kiln with something chosen for every place and opening, which a few changes seldom give.
+pub data Crowd { items: [Item; 60], gaps: [Gap; 11] }
+
+pub fn Crowd.loading(self) -> Loading {
+  Loading { items: @items.map(item => item), gaps: @gaps.map(gap => gap) }
+}
