@@ -32,6 +32,15 @@ cracks if it ever passes its glaze's limit, or if it warms faster than its shape
 below 600 °C. Otherwise it's glossy if it had 45 minutes in all at its glaze's melting point, and
 raw if it didn't. Bare clay also needs 20 g of ash.
 
+| Glaze | Amber | Oribe | Lapis | Shino | Celadon | Bare clay |
+|-|-|-|-|-|-|-|
+| Melts at (°C) | 1,020 | 1,080 | 1,120 | 1,150 | 1,200 | 1,170 |
+| Cracks above (°C) | 1,210 | 1,260 | 1,290 | 1,320 | 1,340 | 1,400 |
+
+| Shape | Cup | Bowl | Bottle | Jar |
+|-|-|-|-|-|
+| Most that it can gain in half an hour (°C) | 300 | 260 | 220 | 170 |
+
 - Proved: every stacked pot comes out once, judged by just that rule from its own place's readings
   and ash. No pot is glossy without passing 1,000 °C, and one that stays below 100 °C comes out
   whole.

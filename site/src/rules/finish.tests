@@ -1,3 +1,5 @@
+import ./pots { Shape }
+
 const celadon_cup = Pot { shape: :cup, glaze: :celadon }
 const bare_jar = Pot { shape: :jar, glaze: :bare }
 
@@ -38,4 +40,50 @@ test "a jar cracks at a pace that a cup can stand" {
 test "dry clay can be hurried" {
   expect judge(bare_jar, jump(599, 300)) == :rushed
   expect judge(bare_jar, jump(600, 300)) == :underfired
+}
+
+// These are the figures in README.md: each glaze's melting point and its limit.
+table promised_range(glaze: Glaze) -> (Int, Int) {
+  :amber   => (1020, 1210)
+  :oribe   => (1080, 1260)
+  :lapis   => (1120, 1290)
+  :shino   => (1150, 1320)
+  :celadon => (1200, 1340)
+  :bare    => (1170, 1400)
+}
+
+table promised_rise(shape: Shape) -> Int {
+  :cup    => 300
+  :bowl   => 260
+  :bottle => 220
+  :jar    => 170
+}
+
+test "every pot melts and cracks at just the degrees that are promised for its glaze" {
+  for shape in Shape.all {
+    for glaze in Glaze.all {
+      pot = Pot { shape, glaze }
+      (melting, limit) = promised_range(glaze)
+      finishes =
+        [melting - 1, melting, limit, limit + 1].map(top => judge(pot, held(top, 9, ash: 20)))
+      expect finishes == [:underfired, :melted, :melted, :overfired]
+    }
+  }
+}
+
+test "every pot can be warmed just as fast as is promised for its shape" {
+  for shape in Shape.all {
+    for glaze in Glaze.all {
+      pot = Pot { shape, glaze }
+      expect judge(pot, jump(100, promised_rise(shape))) == :underfired
+      expect judge(pot, jump(100, promised_rise(shape) + 1)) == :rushed
+    }
+  }
+}
+
+test "only bare clay needs ash" {
+  for glaze in Glaze.all {
+    finish = judge(Pot { shape: :cup, glaze }, held(1205, 9, ash: 0))
+    expect finish == if glaze == :bare { :short_of_ash } else { :melted }
+  }
 }

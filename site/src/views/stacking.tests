@@ -19,6 +19,24 @@ test "a click stacks the chosen pot, which is drawn there and kept after a reloa
   expect standing(tab, 27) == "Lapis jar" and standing(tab, 26) == "empty"
 }
 
+test "the palette tells the potter what each glaze and shape can stand" {
+  tab = open_kiln()
+  expect tab.texts(css(".glaze small")) == [
+    "1,020–1,210 °C",
+    "1,080–1,260 °C",
+    "1,120–1,290 °C",
+    "1,150–1,320 °C",
+    "1,200–1,340 °C",
+    "+ 20 g ash",
+    "1,170–1,400 °C",
+  ]
+
+  for (shape, rise) in [("Cup", 300), ("Bowl", 260), ("Bottle", 220), ("Jar", 170)] {
+    tab.click(shape)
+    expect tab.has_text(css(".hint"), "cracks if it gains over {rise} °C in half an hour")
+  }
+}
+
 test "a drag stacks a row, stops when it's let go, and is undone in one step" {
   tab = open_kiln(plan: Plan {})
   tab.click("Firebrick")
