@@ -65,12 +65,30 @@ pub table Finish | surface: Surface {
 }
 
 pub fn judge(pot: Pot, exposure: Exposure) -> Finish {
-  spec is_rushed = exposure.fastest_rise() > pot.shape.fastest_rise
+  spec is_rushed = any at in 6..exposure.degrees.size {
+    exposure.degrees[at - 6] < 600
+      and exposure.degrees[at] - exposure.degrees[at - 6] > pot.shape.fastest_rise
+  }
+
   spec is_overfired = any reading in exposure.degrees { reading > pot.glaze.cracks_above }
-  spec has_soaked = exposure.minutes_at(pot.glaze.melts_at) >= soak_needed
+  spec has_soaked = 5 * exposure.degrees.count(reading => reading >= pot.glaze.melts_at) >= 45
   claim (result.surface == :cracked) == (is_rushed or is_overfired)
   claim (result.surface == :glossy)
     == (not is_rushed and not is_overfired and has_soaked and exposure.ash >= pot.glaze.ash_needed)
+
+  // The reason that's given is true of the pot. If several are, it's the first of these.
+  claim (result == :rushed) == is_rushed
+  claim (result == :overfired) == (not is_rushed and is_overfired)
+  claim (result == :underfired) == (not is_rushed and not is_overfired and not has_soaked)
+  claim (result == :short_of_ash)
+    == (not is_rushed and not is_overfired and has_soaked and exposure.ash < pot.glaze.ash_needed)
+
+  // The potter is never sent after ash for a glazed pot, or told to burn less for a cool one.
+  claim if result == :short_of_ash and exposure.ash >= 0 { pot.glaze == :bare }
+  claim if result == :overfired { exposure.peak() > pot.glaze.melts_at }
+
+  // The picture asks `has_melted`, and so a whole pot is painted as melted just if it's glossy.
+  claim if result.surface != :cracked { exposure.has_melted(pot.glaze) == (result == :melted) }
 
   // A pot never shines without real heat, or without either a glaze or some ash.
   claim if result.surface == :glossy { exposure.peak() > 1000 }

@@ -87,3 +87,16 @@ test "only bare clay needs ash" {
     expect finish == if glaze == :bare { :short_of_ash } else { :melted }
   }
 }
+
+test "a pot with two faults is given the one that decided its surface" {
+  hurried = Exposure { degrees: List.filled_by(7, at => 20 + 240 * at), ash: 0 }
+  expect judge(bare_jar, hurried) == :rushed
+  expect judge(bare_jar, held(1401, 1)) == :overfired
+  expect judge(bare_jar, held(1401, 20)) == :overfired
+  expect judge(bare_jar, held(1250, 8)) == :underfired
+}
+
+test "the 45 minutes needn't be all at once" {
+  dipping = held(1250, 4).degrees + List.filled(5, 1250)
+  expect judge(celadon_cup, Exposure { degrees: dipping, ash: 0 }) == :melted
+}

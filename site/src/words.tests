@@ -1,0 +1,34 @@
+import ./rules/finish { Exposure, Finish }
+import ./rules/pots { Glaze, Pot, Shape }
+
+fn said(shape: Shape, glaze: Glaze, finish: Finish, ash: Int = 0) -> Text {
+  verdict(Piece {
+    place: 0,
+    pot: Pot { shape, glaze },
+    exposure: Exposure { degrees: [15], ash },
+    finish,
+  })
+}
+
+test "each fault is explained by the pot's own limit, with advice that would mend it" {
+  expect said(:bowl, :lapis, :rushed)
+    == "It was hurried while still damp. A bowl can gain only 260 °C in half an hour, "
+      + "so build the fire more slowly."
+  expect said(:bowl, :lapis, :overfired)
+    == "It passed 1,290 °C, which is more than lapis can stand. Shelter it, or burn less."
+  expect said(:bowl, :lapis, :underfired)
+    == "It needed 45 minutes at 1,120 °C or more. "
+      + "Give it more wood, a clearer path or a glaze that melts sooner."
+  expect said(:bowl, :bare, :short_of_ash)
+    == "It was hot enough, but bare clay needs 20 g of ash to shine. "
+      + "Stand it in the open, nearer a fire."
+}
+
+test "a glossy pot is described by how much ash fell on it" {
+  expect [11, 12, 28, 29].map(ash => said(:cup, :shino, :melted, ash: ash)) == [
+    "It had the heat to melt, and stayed almost clear of ash.",
+    "It had the heat to melt, and ash has freckled the side that met the flame.",
+    "It had the heat to melt, and ash has freckled the side that met the flame.",
+    "It had the heat to melt, and so much ash fell on it that it ran.",
+  ]
+}
