@@ -1,6 +1,6 @@
 // How the air finds its way from the firebox, round the pots, and out.
 import ./kiln { Chamber, Opening, Passage, Space, space_count }
-import ./loading { Loading, joins }
+import ./loading { Loading, is_clear_between, joined_spaces_are_clear, joins }
 import ./pressure { Duct }
 
 // How hard the hill pulls, and about how many units of air that draws through an empty kiln.
@@ -20,6 +20,13 @@ pub data Draught {
 
 pub fn Draught.of(loading: Loading) -> Draught {
   claim result.keeps_to_open_passages(loading)
+  claim result.crosses_no_block(loading)
+
+  prove every a: Space, b: Space {
+    if joins(loading, a, b) { is_clear_between(loading, a, b) }
+  } by {
+    joined_spaces_are_clear(loading, a, b)
+  }
 
   ducts = open_ducts(loading)
   pressures = pressure.pressures(ducts)
@@ -44,6 +51,13 @@ pub spec fn Draught.keeps_to_open_passages(self, loading: Loading) -> Bool {
     and every space: Space {
       every stream in @inflows[space] { stream.to == space and joins(loading, stream.from, space) }
     }
+}
+
+// This holds of each shut opening and each firebrick by itself, whatever is open beside it.
+pub spec fn Draught.crosses_no_block(self, loading: Loading) -> Bool {
+  (every duct in @ducts { is_clear_between(loading, duct.from, duct.to) }) and every space: Space {
+    every stream in @inflows[space] { is_clear_between(loading, stream.from, space) }
+  }
 }
 
 fn open_ducts(loading: Loading) -> List<Duct> {

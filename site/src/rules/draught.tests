@@ -68,3 +68,59 @@ test "air goes round a crowded shelf" {
   expect crowded.air_in(space_at(:low, 2, 3)) < empty.air_in(space_at(:low, 2, 3)) / 2
   expect crowded.air_in(space_at(:low, 1, 3)) > empty.air_in(space_at(:low, 1, 3))
 }
+
+// Spreads out from the firebox, as far as the open air and no further.
+fn within_reach(loading: Loading) -> Set<Space> {
+  var reached = Set<Space>(), waiting: List<Space> = [kiln.firebox]
+  while waiting.pop() is some(space) {
+    if reached.has(space) or loading.item_in(space) == :brick { continue }
+    reached.add(space)
+    if kiln.is_outdoors(space) { continue }
+    for other in 0..space_count {
+      if kiln.are_neighbors(space, other) { waiting.push(other) }
+    }
+
+    for opening in Opening.all.filter(opening => loading.gap(opening) != :shut) {
+      if opening.from == space { waiting.push(opening.to) }
+      if opening.to == space { waiting.push(opening.from) }
+    }
+  }
+
+  reached
+}
+
+test "the kiln draws just if there's a way out, and only where the firebox's air can reach" (
+  crowd: Crowd,
+) {
+  draught = Draught.of(crowd.loading())
+  reached = within_reach(crowd.loading())
+  has_way_out =
+    reached.has(kiln.chimney) or Chamber.all.any(chamber => reached.has(kiln.above_roof(chamber)))
+  expect (draught.air_in(kiln.firebox) > 0) == has_way_out
+  expect draught.streams().all(stream => reached.has(stream.from) and reached.has(stream.to))
+}
+
+test "a shut flue carries no air, and the open one beside it carries more" {
+  all_open = Loading { gaps: List.filled(Opening.all.size, :open) }
+  for (shut, beside) in [
+    (Opening.firebox_high, Opening.firebox_low),
+    (:low_high, :low_low),
+    (:middle_high, :middle_low),
+    (:top_high, :top_low),
+  ] {
+    for (one, other) in [(shut, beside), (beside, shut)] {
+      var loading = copy all_open
+      loading.set_gap(one, :shut)
+      expect air_along(all_open, one) > 0 and air_along(loading, one) == 0
+      expect air_along(loading, other) > air_along(all_open, other)
+    }
+  }
+}
+
+fn air_along(loading: Loading, opening: Opening) -> Int {
+  ends = [opening.from, opening.to]
+  Draught.of(loading)
+    .streams()
+    .filter(stream => ends.has(stream.from) and ends.has(stream.to))
+    .sum(stream => stream.air)
+}

@@ -39,6 +39,13 @@ pub fn cold_kiln() -> Spots { List.filled(space_count, Spot {}) }
 
 // Whose wood burns in a space.
 pub fn stoker_at(space: Space) -> Stoker? {
+  claim every stoker: Stoker {
+    (result == stoker) == match stoker.chamber {
+      none => space == kiln.firebox
+      some(chamber) => any row: kiln.Row { space == kiln.space_at(chamber, row, 0) }
+    }
+  }
+
   if space == kiln.firebox { return :firebox }
   cell = try kiln.cell_of(space)
   if cell.column != 0 { return none }

@@ -103,6 +103,23 @@ pub data Passage { from: Space, to: Space, width: Int, opening: Opening? = none 
 pub const passages: List<Passage> =
   Chamber.all.flat_map(passages_in) + Opening.all.map(passage_through)
 
+// Whether two spaces are in one chamber, and are side by side or one above the other.
+pub fn are_neighbors(a: Space, b: Space) -> Bool {
+  here = cell_of(a) else return false
+  there = cell_of(b) else return false
+  here.chamber == there.chamber
+    and (here.row - there.row).abs() + (here.column - there.column).abs() == 1
+}
+
+// The build works this out, so that proofs can rely on it. A passage is either an opening or a
+// step to a neighbor.
+pub const passages_fit_the_brickwork: Bool = passages.all(fits_the_brickwork)
+
+pub fn fits_the_brickwork(passage: Passage) -> Bool {
+  opening = passage.opening else return are_neighbors(passage.from, passage.to)
+  passage.from == opening.from and passage.to == opening.to
+}
+
 fn passage_through(opening: Opening) -> Passage {
   Passage {
     from: opening.from,

@@ -33,13 +33,27 @@ pub data Loading {
 pub Loading is Json
 
 pub fn Loading.gap(self, opening: Opening) -> Gap { @gaps[Int(opening)] }
-pub fn Loading.set_gap(edit self, opening: Opening, gap: Gap) { @gaps[Int(opening)] = gap }
+
+pub fn Loading.set_gap(edit self, opening: Opening, gap: Gap) {
+  claim every other: Opening {
+    @gap(other) == if other == opening { gap } else { old @gap(other) }
+  }
+
+  claim @items == old @items
+
+  @gaps[Int(opening)] = gap
+}
+
 pub fn Loading.put(edit self, place: Place, item: Item) { @items[place] = item }
 pub fn Loading.pot_count(self) -> Int { @items.count(item => item is :pot(_)) }
 
 pub fn Loading.item_in(self, space: Space) -> Item {
   place = kiln.place_in(space) else return :nothing
   @items[place]
+}
+
+pub proof fn items_stand_in_their_own_spaces(loading: Loading, place: Place) {
+  claim loading.item_in(kiln.place_space(place)) == loading.items[place]
 }
 
 pub fn Loading.bulk_in(self, space: Space) -> Int {
@@ -62,6 +76,38 @@ pub spec fn joins(loading: Loading, a: Space, b: Space) -> Bool {
   any passage in kiln.passages {
     not loading.blocks(passage)
       and ((passage.from == a and passage.to == b) or (passage.from == b and passage.to == a))
+  }
+}
+
+pub spec fn links(opening: Opening, a: Space, b: Space) -> Bool {
+  (opening.from == a and opening.to == b) or (opening.from == b and opening.to == a)
+}
+
+// What it takes for anything to pass between two spaces, as the potter sees it. Neither holds a
+// firebrick, no shut opening is between them, and only an opening leads through a wall.
+pub spec fn is_clear_between(loading: Loading, a: Space, b: Space) -> Bool {
+  loading.item_in(a) != :brick
+    and loading.item_in(b) != :brick
+    and (every opening: Opening { not (links(opening, a, b) and loading.gap(opening) == :shut) })
+    and (kiln.are_neighbors(a, b) or any opening: Opening { links(opening, a, b) })
+}
+
+pub proof fn joined_spaces_are_clear(loading: Loading, a: Space, b: Space) {
+  require joins(loading, a, b)
+
+  claim is_clear_between(loading, a, b)
+
+  prove kiln.passages_fit_the_brickwork
+  prove every passage in kiln.passages { kiln.fits_the_brickwork(passage) }
+  prove loading.item_in(a) != :brick and loading.item_in(b) != :brick
+  prove kiln.are_neighbors(a, b)
+    or any opening: Opening { links(opening, a, b) and loading.gap(opening) != :shut }
+  prove every opening: Opening {
+    if links(opening, a, b) { not kiln.are_neighbors(a, b) }
+  }
+
+  prove every opening: Opening, other: Opening {
+    if links(opening, a, b) and links(other, a, b) { opening == other }
   }
 }
 
