@@ -1,6 +1,7 @@
 import ./helpers { Change, loaded }
 import ./kiln { Chamber, space_at }
 import ./notation { scheduled, stacked }
+import ./plan { first_plan }
 import ./wood { Logs }
 
 const steady_firebox = "2 3 5 8 11 12 12 12 12 12 12 12"
@@ -109,4 +110,39 @@ test "a chamber's thermometer is the average of its own twenty places" {
   }
 
   expect night.thermometer(:middle)[100] == total / 20
+}
+
+// Lays out a figure for each place as `stacked` does, with the highest shelf first.
+fn charted(night: Night, figure: fn(Exposure) -> Int) -> List<Text> {
+  var lines = List<Text>()
+  for row in reverse 0..4 {
+    var chambers = List<Text>()
+    for chamber in Chamber.all {
+      shelf = List.filled_by(5, at => figure(night.exposure_in(space_at(chamber, row, at + 1))))
+      chambers.push(shelf.map(number => "{number}".pad_start(4)).join(" "))
+    }
+
+    lines.push(chambers.join(" | "))
+  }
+
+  lines
+}
+
+// These figures were recorded from the model, and not worked out by hand. They show when a change
+// would make a potter's saved plan fire differently.
+test "the first plan fires as it always has" {
+  night = Night.fire(first_plan.loading, first_plan.orders)
+  expect Surface.all.map(surface => night.count(surface)) == [48, 5, 2]
+  expect charted(night, exposure => exposure.peak()) == [
+    "1297 1257 1225 1191 1197 | 1317 1281 1252 1223 1233 | 1282 1234 1201 1172 1193",
+    "1275 1207 1164 1134 1112 | 1326 1268 1225 1198 1187 | 1308 1247 1201 1169 1154",
+    "1317 1268 1222 1199 1197 | 1223 1145 1106 1104 1170 | 1317 1266 1220 1203 1207",
+    "1278 1215 1143 1070 1038 | 1291 1194 1172 1136 1113 | 1264 1180 1138 1081 1076",
+  ]
+  expect charted(night, exposure => exposure.ash) == [
+    "  36   32   46   26   40 |   36   32   46   26   42 |   42   22   22    8   33",
+    "  54   26   17   15   12 |   54   32   17   16   21 |   40   23   12   11   15",
+    "  73   29   10   25   48 |   33   22   17   12   25 |   29   15    5   21   18",
+    "  31   34   35   10    9 |   55    4   17   14   15 |   24    8   10    1    5",
+  ]
 }
