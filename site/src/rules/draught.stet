@@ -21,6 +21,7 @@ pub data Draught {
 pub fn Draught.of(loading: Loading) -> Draught {
   claim result.keeps_to_open_passages(loading)
   claim result.crosses_no_block(loading)
+  claim result.is_in_order()
 
   prove every a: Space, b: Space {
     if joins(loading, a, b) { is_clear_between(loading, a, b) }
@@ -32,16 +33,16 @@ pub fn Draught.of(loading: Loading) -> Draught {
   pressures = pressure.pressures(ducts)
   var inflows = List.filled(space_count, List<Stream>())
   for duct in ducts {
-    stream = stream_along(duct, pressures[duct.from] - pressures[duct.to]) else continue
+    invariant inflows.size == space_count and every space: Space {
+      every stream in inflows[space] { height(pressures, stream.from) < height(pressures, space) }
+    }
+
+    stream = stream_along(duct, pressures) else continue
     inflows[stream.to].push(stream)
   }
 
   spaces: List<Space> = List.filled_by(space_count, space => space)
-  Draught {
-    ducts,
-    inflows,
-    downwind: spaces.sorted_by(space => (-pressures[space]).ordered_bits()),
-  }
+  Draught { ducts, inflows, downwind: spaces.sorted_by(space => height(pressures, space)) }
 }
 
 pub spec fn Draught.keeps_to_open_passages(self, loading: Loading) -> Bool {
@@ -57,6 +58,16 @@ pub spec fn Draught.keeps_to_open_passages(self, loading: Loading) -> Bool {
 pub spec fn Draught.crosses_no_block(self, loading: Loading) -> Bool {
   (every duct in @ducts { is_clear_between(loading, duct.from, duct.to) }) and every space: Space {
     every stream in @inflows[space] { is_clear_between(loading, stream.from, space) }
+  }
+}
+
+// Whether `downwind` has every space once, after all those that feed it.
+pub spec fn Draught.is_in_order(self) -> Bool {
+  (every space: Space { @downwind.has(space) }) and every later in 0..@downwind.size {
+    every earlier in 0..later { @downwind[earlier] != @downwind[later] }
+      and every earlier in 0..=later {
+        every stream in @inflows[@downwind[earlier]] { stream.from != @downwind[later] }
+      }
   }
 }
 
@@ -80,7 +91,15 @@ fn ease(loading: Loading, passage: Passage) -> F64 {
   F64(passage.width) / (1.0 + bulk * bulk / 16.0)
 }
 
-fn stream_along(duct: Duct, drop: F64) -> Stream? {
+// Air only ever climbs by this measure, since it rises as the pressure falls.
+fn height(pressures: [F64], space: Space) -> u64 { (-pressures[space]).ordered_bits() }
+
+fn stream_along(duct: Duct, pressures: [F64]) -> Stream? {
+  claim if result is some(stream) {
+    height(pressures, stream.from) < height(pressures, stream.to)
+  }
+
+  drop = pressures[duct.from] - pressures[duct.to]
   air = (pull * duct.ease * drop.abs()).round().to_int_clamped(0, 1_000_000)
   if air == 0 { return none }
   if drop > 0.0 {
