@@ -4,7 +4,7 @@
 // They're whole numbers, so that a claim can say that a place got exactly none.
 import ./draught { Draught, Stream }
 import ./kiln { Space, space_count }
-import ./loading { Loading, is_walled_off }
+import ./loading { Loading, is_walled_off, joins }
 import ./wood { Hour, Schedule, Stoker }
 
 const night_air_degrees = 15
@@ -86,30 +86,180 @@ pub spec fn is_sheltered(region: Set<Space>, loading: Loading, burning: Fires) -
   }
 }
 
+// Whether each space is just what its own hearth and its own inflows have made of it. Nothing else
+// comes into it, so nothing arrives by a blocked passage, whatever burns on either side.
+pub spec fn flames_follow_the_air(
+  before: Spots,
+  after: Spots,
+  loading: Loading,
+  draught: Draught,
+  burning: Fires,
+) -> Bool {
+  every space: Space { is_reached(space, before, after, loading, draught, burning) }
+}
+
+spec fn is_reached(
+  space: Space,
+  before: Spots,
+  after: Spots,
+  loading: Loading,
+  draught: Draught,
+  burning: Fires,
+) -> Bool {
+  any arriving: Flame, air: Int {
+    is_mixture(arriving, draught.inflows[space], after)
+      and draught.air_in(space) returns _
+      and draught.air_in(space) == air
+      and before[space].passed_by(arriving, burning[space], air, loading.bulk_in(space)) returns _
+      and before[space].passed_by(arriving, burning[space], air, loading.bulk_in(space))
+        == after[space]
+  }
+}
+
+// Each stream counts by its share of the air, and no other flame counts at all.
+spec fn is_mixture(flame: Flame, streams: [Stream], spots: Spots) -> Bool {
+  air = streams.sum(stream => stream.air)
+  if air == 0 { return flame == Flame {} }
+  flame.warmth == streams.sum(stream => stream.air * spots[stream.from].flame.warmth) / air
+    and flame.ash == streams.sum(stream => stream.air * spots[stream.from].flame.ash) / air
+}
+
+// Whether a region is bounded by walls and firebricks. Its flues may be open or shut.
+pub spec fn is_screened(region: Set<Space>, loading: Loading) -> Bool {
+  every a: Space, b: Space {
+    if kiln.share_chamber(a, b) and joins(loading, a, b) { region.has(a) == region.has(b) }
+  }
+}
+
+spec fn warmth_in(region: Set<Space>, spots: Spots) -> Int {
+  range_list(0, space_count).sum(space => if region.has(space) { spots[space].warmth } else { 0 })
+}
+
+// Whether only warmth has moved, and none of it into or out of a screened region.
+pub spec fn glow_stays_behind_screens(before: Spots, after: Spots, loading: Loading) -> Bool {
+  (every space: Space {
+    after[space].flame == before[space].flame and after[space].ash == before[space].ash
+  })
+    and every region: Set<Space> {
+      if is_screened(region, loading) { warmth_in(region, after) == warmth_in(region, before) }
+    }
+}
+
+// Whether five minutes passed with the flames and then the glow, and with nothing else.
+pub spec fn is_next(
+  before: Spots,
+  after: Spots,
+  loading: Loading,
+  draught: Draught,
+  burning: Fires,
+) -> Bool {
+  opaque
+
+  any heated: Spots {
+    flames_follow_the_air(before, heated, loading, draught, burning)
+      and glow_stays_behind_screens(heated, after, loading)
+  }
+}
+
 pub fn advance(edit spots: Spots, loading: Loading, draught: Draught, burning: Fires) {
-  proved require draught.keeps_to_open_passages(loading)
+  proved require draught.keeps_to_open_passages(loading) and draught.is_in_order()
+  claim is_next(old spots, spots, loading, draught, burning)
   claim every region: Set<Space> {
     if is_sheltered(region, loading, burning) and are_untouched(region, old spots) {
       are_untouched(region, spots)
     }
   }
 
-  for space in draught.downwind {
-    air = draught.air_in(space)
-    arriving = mixed(draught.inflows[space], spots)
-    spots[space].flame = if air > 0 { arriving.fed(burning[space]) } else { Flame {} }
-    spots[space].absorb(air, loading.bulk_in(space))
+  carry_flames(edit spots, loading, draught, burning)
+  spread_glow(edit spots, loading, draught)
+}
+
+fn carry_flames(edit spots: Spots, loading: Loading, draught: Draught, burning: Fires) {
+  proved require draught.keeps_to_open_passages(loading) and draught.is_in_order()
+  claim flames_follow_the_air(old spots, spots, loading, draught, burning)
+  claim every region: Set<Space> {
+    if is_sheltered(region, loading, burning) and are_untouched(region, old spots) {
+      are_untouched(region, spots)
+    }
   }
 
-  for duct in draught.ducts {
-    if not kiln.share_chamber(duct.from, duct.to) { continue }
-    glow = radiated(spots[duct.from].warmth, spots[duct.to].warmth)
-    spots[duct.from].warmth -= glow
-    spots[duct.to].warmth += glow
+  for done, space in draught.downwind {
+    invariant every at in 0..done {
+      is_reached(draught.downwind[at], old spots, spots, loading, draught, burning)
+    }
+
+    invariant every at in done..draught.downwind.size {
+      spots[draught.downwind[at]] == (old spots)[draught.downwind[at]]
+    }
+
+    spec earlier = spots
+    arriving = mixed(draught.inflows[space], spots)
+    spots[space] = spots[space].passed_by(
+      arriving,
+      burning[space],
+      draught.air_in(space),
+      loading.bulk_in(space),
+    )
+    prove every at in 0..=done {
+      is_reached(draught.downwind[at], old spots, spots, loading, draught, burning)
+    } by {
+      only_sources_are_mixed(draught.inflows[draught.downwind[at]], earlier, spots)
+    }
   }
 }
 
+proof fn only_sources_are_mixed(streams: [Stream], one: Spots, other: Spots) {
+  require every stream in streams { one[stream.from] == other[stream.from] }
+
+  claim every flame: Flame {
+    is_mixture(flame, streams, one) == is_mixture(flame, streams, other)
+  }
+}
+
+proof fn one_change_adds_up(region: Set<Space>, before: Spots, after: Spots, changed: Space) {
+  require every space: Space { space == changed or after[space] == before[space] }
+
+  claim warmth_in(region, after)
+    == warmth_in(region, before)
+      + if region.has(changed) { after[changed].warmth - before[changed].warmth } else { 0 }
+}
+
+fn spread_glow(edit spots: Spots, loading: Loading, draught: Draught) {
+  proved require draught.keeps_to_open_passages(loading)
+  claim glow_stays_behind_screens(old spots, spots, loading)
+  claim every region: Set<Space> {
+    if is_walled_off(region, loading) and are_untouched(region, old spots) {
+      are_untouched(region, spots)
+    }
+  }
+
+  for duct in draught.ducts {
+    invariant glow_stays_behind_screens(old spots, spots, loading)
+
+    if not kiln.share_chamber(duct.from, duct.to) { continue }
+    glow = radiated(spots[duct.from].warmth, spots[duct.to].warmth)
+    spec earlier = spots
+    spots[duct.from].warmth -= glow
+    spec midway = spots
+    spots[duct.to].warmth += glow
+    prove every region: Set<Space> {
+      if is_screened(region, loading) { warmth_in(region, spots) == warmth_in(region, earlier) }
+    } by {
+      one_change_adds_up(region, earlier, midway, duct.from)
+      one_change_adds_up(region, midway, spots, duct.to)
+    }
+  }
+}
+
+// This is told of nothing but its own space, and the air that arrives there.
+fn Spot.passed_by(self, arriving: Flame, fire: Fire, air: Int, bulk: Int) -> Spot {
+  var spot = Spot { ..self, flame: if air > 0 { arriving.fed(fire) } else { Flame {} } }
+  spot.absorb(air, bulk)
+  spot
+}
+
 fn mixed(streams: [Stream], spots: Spots) -> Flame {
+  claim is_mixture(result, streams, spots)
   claim if every stream in streams { spots[stream.from].flame == Flame {} } { result == Flame {} }
 
   var air = 0, warmth = 0, ash = 0

@@ -1,7 +1,7 @@
 // A whole firing, from dusk to dawn.
 import ./draught { Draught }
 import ./finish { Exposure, Finish, Surface, judge }
-import ./heat { Spots, are_untouched }
+import ./heat { Spot, Spots, are_untouched }
 import ./kiln { Place, Space, place_count }
 import ./loading { Loading, is_walled_off }
 import ./pots { Pot }
@@ -22,17 +22,41 @@ pub type Night {
   pub readonly history: List<Spots>,
   pub readonly pieces: List<Piece>,
 } where history.size == dawn + 1
+  claim @draught.keeps_to_open_passages(@loading) and @draught.crosses_no_block(@loading)
+  claim heat_keeps_to_the_draught(@history, @loading, @draught, @ledger.filled)
+  claim blocked_passages_carry_nothing(@history, @loading, @ledger.filled)
+  claim are_judged_in_place(@pieces, @loading, @history)
 
 pub fn Night.fire(loading: Loading, orders: Schedule) -> Night {
   claim result.loading == loading and result.ledger.ordered == orders
-  claim result.draught.keeps_to_open_passages(loading)
-  claim blocked_passages_carry_nothing(result.history, loading, result.ledger.filled)
-  claim are_judged_in_place(result.pieces, loading, result.history)
 
   draught = Draught.of(loading)
   ledger = Ledger(orders)
   history = burn(loading, draught, ledger.filled)
   Night { loading, draught, ledger, history, pieces: unload(loading, history) }
+}
+
+// The kiln starts cold. Each reading follows from the one before, by the draught's own streams and
+// ducts, and by the logs that the stokers really got in that hour.
+spec fn heat_keeps_to_the_draught(
+  history: [Spots],
+  loading: Loading,
+  draught: Draught,
+  filled: Schedule,
+) -> Bool {
+  0 < history.size <= dawn + 1
+    and (every spot in history[0] { spot == Spot {} })
+    and every at in 1..history.size {
+      hour = (at - 1) / readings_per_hour
+      heat.fires(draught, filled, hour) returns _
+        and heat.is_next(
+          history[at - 1],
+          history[at],
+          loading,
+          draught,
+          heat.fires(draught, filled, hour),
+        )
+    }
 }
 
 // Take any part of the kiln where no log is burned, and whose ways in are all blocked. It has no
@@ -76,20 +100,23 @@ spec fn is_judged_in_place(piece: Piece, loading: Loading, history: [Spots]) -> 
 }
 
 fn burn(loading: Loading, draught: Draught, filled: Schedule) -> List<Spots> {
-  proved require draught.keeps_to_open_passages(loading)
+  proved require draught.keeps_to_open_passages(loading) and draught.is_in_order()
   claim result.size == dawn + 1
+  claim heat_keeps_to_the_draught(result, loading, draught, filled)
   claim blocked_passages_carry_nothing(result, loading, filled)
 
   var spots: Spots = heat.cold_kiln()
   var history: List<Spots> = [spots]
   for hour in 0..wood.night_hours {
     invariant history.size == 1 + hour * readings_per_hour and history.last() == spots
+    invariant heat_keeps_to_the_draught(history, loading, draught, filled)
 
     burning = heat.fires(draught, filled, hour)
     for step in 0..readings_per_hour {
       invariant history.size == 1 + hour * readings_per_hour + step and history.last() == spots
 
-      // The rule holds of the night so far, and each step of the fire keeps it.
+      // The rules hold of the night so far, and each step of the fire keeps them.
+      invariant heat_keeps_to_the_draught(history, loading, draught, filled)
       invariant blocked_passages_carry_nothing(history, loading, filled)
 
       heat.advance(edit spots, loading, draught, burning)

@@ -1,5 +1,5 @@
 import ./helpers { Change, loaded }
-import ./kiln { Chamber, space_at }
+import ./kiln { Chamber, Opening, space_at }
 import ./notation { scheduled, stacked }
 import ./plan { first_plan }
 import ./wood { Logs }
@@ -53,6 +53,43 @@ test "a shut wall keeps the chambers above it cold, while a vent lets those belo
   for space in space_at(:middle, 0, 0)..kiln.cell_count {
     expect night.exposure_in(space).peak() == 15 and night.exposure_in(space).ash == 0
   }
+}
+
+// A wall between two chambers: its flues, the vent just below it, and the chamber beyond it.
+table Wall | high: Opening | low: Opening | vent: Opening | beyond: Chamber {
+  lower    | :low_high     | :low_low     | :low_vent     | :middle
+  upper    | :middle_high  | :middle_low  | :middle_vent  | :top
+}
+
+test "with wood thrown on each side of a shut wall, neither side feels the other's" (
+  changes: List<Change>,
+  turns: [Logs; 12],
+  wall: Wall,
+) {
+  loading =
+    loaded(changes + [:set(wall.high, :shut), :set(wall.low, :shut), :set(wall.vent, :open)])
+
+  // These come to 144 logs at most, so that the two sides don't compete for the pile.
+  var near = Schedule {}, both = Schedule {}
+  for at, logs in turns {
+    (hour, stoker) = (at / 4, Stoker.all[at % 4])
+    both.set(hour, stoker, logs)
+    if Int(stoker) <= Int(wall.beyond) { near.set(hour, stoker, logs) }
+  }
+
+  night = Night.fire(loading, both)
+  expect night.history == Night.fire(loading, near).history
+  for space in space_at(wall.beyond, 0, 0)..kiln.cell_count {
+    expect night.history.all(spots => spots[space] == Spot {})
+  }
+}
+
+test "the flame enters a chamber by the flue that's open, and not by the shut one beside it" {
+  orders = scheduled(steady_firebox)
+  by_low = Night.fire(loaded([:set(:low_high, :shut)]), orders)
+  expect peak(by_low, :middle, 0, 1) > peak(by_low, :middle, 2, 1) + 20
+  by_high = Night.fire(loaded([:set(:low_low, :shut)]), orders)
+  expect peak(by_high, :middle, 2, 1) > peak(by_high, :middle, 0, 1) + 20
 }
 
 test "with no draught the logs are spent, and heat nothing" {
