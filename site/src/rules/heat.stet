@@ -5,7 +5,7 @@
 import ./draught { Draught, Stream }
 import ./kiln { Space, space_count }
 import ./loading { Loading, is_walled_off, joins }
-import ./wood { Hour, Schedule, Stoker }
+import ./wood { Hour, Logs, Schedule, Stoker }
 
 const night_air_degrees = 15
 
@@ -53,7 +53,7 @@ pub fn stoker_at(space: Space) -> Stoker? {
 }
 
 // The logs an hour that burn at a space's hearth, and all the air that they burn in.
-pub data Fire { logs: Int = 0, air: Int = 0 }
+pub data Fire { logs: Logs = 0, air: Int = 0 } where air >= 0
 pub type Fires = List<Fire> where it.size == space_count
 
 pub fn fires(draught: Draught, filled: Schedule, hour: Hour) -> Fires {
@@ -84,6 +84,18 @@ pub spec fn is_sheltered(region: Set<Space>, loading: Loading, burning: Fires) -
   is_walled_off(region, loading) and every space: Space {
     if region.has(space) { burning[space].logs == 0 }
   }
+}
+
+// Whether a spot is no colder than the night and no hotter than a flame, and has no less than no
+// ash.
+pub spec fn Spot.is_in_range(self) -> Bool {
+  0 <= @warmth <= hottest_flame and @ash >= 0 and @flame.is_in_range()
+}
+
+spec fn Flame.is_in_range(self) -> Bool { 0 <= @warmth <= hottest_flame and @ash >= 0 }
+
+pub spec fn are_in_range(spots: Spots) -> Bool {
+  every space: Space { spots[space].is_in_range() }
 }
 
 // Whether each space is just what its own hearth and its own inflows have made of it. Nothing else
@@ -164,6 +176,7 @@ pub spec fn is_next(
 pub fn advance(edit spots: Spots, loading: Loading, draught: Draught, burning: Fires) {
   proved require draught.keeps_to_open_passages(loading) and draught.is_in_order()
   claim is_next(old spots, spots, loading, draught, burning)
+  claim if are_in_range(old spots) { are_in_range(spots) }
   claim every region: Set<Space> {
     if is_sheltered(region, loading, burning) and are_untouched(region, old spots) {
       are_untouched(region, spots)
@@ -177,6 +190,7 @@ pub fn advance(edit spots: Spots, loading: Loading, draught: Draught, burning: F
 fn carry_flames(edit spots: Spots, loading: Loading, draught: Draught, burning: Fires) {
   proved require draught.keeps_to_open_passages(loading) and draught.is_in_order()
   claim flames_follow_the_air(old spots, spots, loading, draught, burning)
+  claim if are_in_range(old spots) { are_in_range(spots) }
   claim every region: Set<Space> {
     if is_sheltered(region, loading, burning) and are_untouched(region, old spots) {
       are_untouched(region, spots)
@@ -227,6 +241,7 @@ proof fn one_change_adds_up(region: Set<Space>, before: Spots, after: Spots, cha
 fn spread_glow(edit spots: Spots, loading: Loading, draught: Draught) {
   proved require draught.keeps_to_open_passages(loading)
   claim glow_stays_behind_screens(old spots, spots, loading)
+  claim if are_in_range(old spots) { are_in_range(spots) }
   claim every region: Set<Space> {
     if is_walled_off(region, loading) and are_untouched(region, old spots) {
       are_untouched(region, spots)
@@ -253,6 +268,10 @@ fn spread_glow(edit spots: Spots, loading: Loading, draught: Draught) {
 
 // This is told of nothing but its own space, and the air that arrives there.
 fn Spot.passed_by(self, arriving: Flame, fire: Fire, air: Int, bulk: Int) -> Spot {
+  claim if @is_in_range() and arriving.is_in_range() and air >= 0 and 0 <= bulk <= 5 {
+    result.is_in_range()
+  }
+
   var spot = Spot { ..self, flame: if air > 0 { arriving.fed(fire) } else { Flame {} } }
   spot.absorb(air, bulk)
   spot
@@ -260,10 +279,13 @@ fn Spot.passed_by(self, arriving: Flame, fire: Fire, air: Int, bulk: Int) -> Spo
 
 fn mixed(streams: [Stream], spots: Spots) -> Flame {
   claim is_mixture(result, streams, spots)
+  claim if are_in_range(spots) { result.is_in_range() }
   claim if every stream in streams { spots[stream.from].flame == Flame {} } { result == Flame {} }
 
   var air = 0, warmth = 0, ash = 0
   for stream in streams {
+    invariant if are_in_range(spots) { 0 <= warmth <= air * hottest_flame and ash >= 0 }
+
     air += stream.air
     warmth += stream.air * spots[stream.from].flame.warmth
     ash += stream.air * spots[stream.from].flame.ash
@@ -299,4 +321,10 @@ fn Spot.absorb(edit self, air: Int, bulk: Int) {
 }
 
 // Neighbors warm each other by their glow, which counts for more as they get hotter.
-fn radiated(from: Int, to: Int) -> Int { (from - to) * (10 + (from + to) / 9000) / 1000 }
+fn radiated(from: Int, to: Int) -> Int {
+  claim if 0 <= from <= hottest_flame and 0 <= to <= hottest_flame {
+    min(0, from - to) <= result <= max(0, from - to)
+  }
+
+  (from - to) * (10 + (from + to) / 9000) / 1000
+}

@@ -26,6 +26,11 @@ pub type Night {
   claim heat_keeps_to_the_draught(@history, @loading, @draught, @ledger.filled)
   claim blocked_passages_carry_nothing(@history, @loading, @ledger.filled)
   claim are_judged_in_place(@pieces, @loading, @history)
+  claim every spots in @history {
+    every spot in spots {
+      15 <= spot.degrees() <= 1565 and spot.flame.degrees() <= 1565 and spot.ash >= 0
+    }
+  }
 
 pub fn Night.fire(loading: Loading, orders: Schedule) -> Night {
   claim result.loading == loading and result.ledger.ordered == orders
@@ -104,6 +109,7 @@ fn burn(loading: Loading, draught: Draught, filled: Schedule) -> List<Spots> {
   claim result.size == dawn + 1
   claim heat_keeps_to_the_draught(result, loading, draught, filled)
   claim blocked_passages_carry_nothing(result, loading, filled)
+  claim every spots in result { heat.are_in_range(spots) }
 
   var spots: Spots = heat.cold_kiln()
   var history: List<Spots> = [spots]
