@@ -157,6 +157,11 @@ fn exposure_in(space: Space, history: [Spots]) -> Exposure {
 pub fn Night.exposure_in(self, space: Space) -> Exposure { exposure_in(space, @history) }
 
 pub fn Night.piece_at(self, place: Place) -> read Piece? {
+  claim (result is none) == (@loading.items[place] is not :pot(_))
+  claim if result is some(piece) {
+    piece.place == place and is_judged_in_place(piece, @loading, @history)
+  }
+
   @pieces.first_where(piece => piece.place == place)
 }
 
@@ -171,6 +176,12 @@ pub fn Night.count(self, surface: Surface) -> Int {
 
 // The logs that a stoker is throwing in the hour that a reading falls in.
 pub fn Night.logs_at(self, reading: Reading, stoker: Stoker) -> Int {
+  claim every hour: Hour {
+    if 60 * hour <= 5 * reading < 60 * (hour + 1) { result == @ledger.filled.get(hour, stoker) }
+  }
+
+  claim if reading == dawn { result == 0 }
+
   if reading == dawn { 0 } else { @ledger.filled.get(reading / readings_per_hour, stoker) }
 }
 
@@ -181,6 +192,14 @@ pub fn Night.has_air(self, stoker: Stoker) -> Bool {
 
 // The stokers fetch an hour's logs as it begins.
 pub fn Night.pile_at(self, reading: Reading) -> Woodpile {
+  claim every hour: Hour {
+    if 60 * hour <= 5 * reading < 60 * (hour + 1) {
+      result.burned == @ledger.pile_after(hour + 1).burned
+    }
+  }
+
+  claim if reading == dawn { result.burned == min(@ledger.ordered.turns.sum(), 180) }
+
   @ledger.pile_after(min(reading / readings_per_hour + 1, wood.night_hours))
 }
 

@@ -86,6 +86,32 @@ pub fn Ledger.new(ordered: Schedule) -> Ledger {
   Ledger { ordered, filled: Schedule { turns } }
 }
 
+// Nobody gets more than was ordered. Once one stoker comes back short, there's nothing for anyone
+// further up the hill in that hour, or for anyone in a later hour.
+pub proof fn nobody_jumps_the_queue(
+  ledger: Ledger,
+  hour: Hour,
+  stoker: Stoker,
+  later_hour: Hour,
+  later: Stoker,
+) {
+  claim ledger.filled.get(hour, stoker) <= ledger.ordered.get(hour, stoker)
+  claim if ledger.filled.get(hour, stoker) < ledger.ordered.get(hour, stoker)
+      and (later_hour > hour or (later_hour == hour and Int(later) > Int(stoker))) {
+    ledger.filled.get(later_hour, later) == 0
+  }
+}
+
+// The pile starts full, and each hour takes from it just what the four stokers get.
+pub proof fn the_pile_pays_for_each_hour(ledger: Ledger, hour: Hour) {
+  claim ledger.pile_after(0).left == 180
+  claim ledger.pile_after(hour).left - ledger.pile_after(hour + 1).left
+    == ledger.filled.get(hour, :firebox)
+      + ledger.filled.get(hour, :low)
+      + ledger.filled.get(hour, :middle)
+      + ledger.filled.get(hour, :top)
+}
+
 // The pile once the stokers have taken their logs for this many hours.
 pub fn Ledger.pile_after(self, hours: Int) -> Woodpile {
   require 0 <= hours <= night_hours
@@ -103,8 +129,22 @@ pub fn Ledger.unfilled(self) -> Int {
 
 // The first hour in which a stoker comes back short.
 pub fn Ledger.short_from(self) -> Hour? {
+  claim (result is none) == (@ordered.turns.sum() <= woodpile_size)
+  claim if result is some(hour) {
+    @ordered.turns[..hour * stoker_count].sum()
+      <= woodpile_size
+      < @ordered.turns[..(hour + 1) * stoker_count].sum()
+  }
+
   for at in 0..turn_count {
-    if @filled.turns[at] < @ordered.turns[at] { return at / stoker_count }
+    invariant @filled.turns[..at].sum() == @ordered.turns[..at].sum() <= woodpile_size
+
+    if @filled.turns[at] < @ordered.turns[at] {
+      prove woodpile_size
+        < @ordered.turns[..at + 1].sum()
+        <= @ordered.turns[..(at / stoker_count + 1) * stoker_count].sum()
+      return at / stoker_count
+    }
   }
 
   none
