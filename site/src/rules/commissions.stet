@@ -1,5 +1,6 @@
 // What the kiln's customers are hoping for. Each has to be met by a single firing.
 import json { Json }
+import ./kiln
 import ./night { Night, Piece }
 import ./pots { Pot }
 
@@ -21,7 +22,29 @@ pub fn Commission.suitable(self, night: Night) -> Int {
   night.pieces.count(piece => piece.finish.surface == :glossy and @suits(piece))
 }
 
-pub fn Commission.is_met_by(self, night: Night) -> Bool { @suitable(night) >= @wanted }
+pub fn Commission.is_met_by(self, night: Night) -> Bool {
+  // These follow the words of each wish.
+  claim result == match self {
+    :tea_house => night.pieces.count(
+      piece => is_glossy(piece) and piece.pot.glaze == :celadon and piece.pot.shape == :bowl
+    ) >= 20
+    :collector => night.pieces.count(
+      piece => is_glossy(piece)
+        and piece.pot.glaze == :bare
+        and piece.pot.shape == :jar
+        and piece.exposure.ash >= 80
+    ) >= 3
+    :temple => night.pieces.count(
+      piece => is_glossy(piece) and piece.pot.glaze == :shino and piece.exposure.ash <= 8
+    ) >= 10
+    :woodcutter => night.pieces.count(is_glossy) >= 40 and night.ledger.filled.turns.sum() <= 60
+    :market => night.pieces.count(is_glossy) >= kiln.place_count
+  }
+
+  @suitable(night) >= @wanted
+}
+
+spec fn is_glossy(piece: Piece) -> Bool { piece.finish == :melted }
 
 fn Commission.suits(self, piece: Piece) -> Bool {
   match self {

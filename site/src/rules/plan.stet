@@ -17,6 +17,33 @@ pub type Change =
   | start_over
 
 pub fn Plan.apply(edit self, change: Change) {
+  // A change does what it says, and leaves the rest of the potter's work alone.
+  claim every place: Place {
+    @loading.items[place] == match change {
+      :put(chosen, item) if chosen == place => item
+      :empty_shelves => Item.nothing
+      :start_over => first_plan.loading.items[place]
+      else => (old @loading).items[place]
+    }
+  }
+
+  claim every opening: Opening {
+    @loading.gap(opening) == match change {
+      :set_gap(chosen, gap) if chosen == opening => gap
+      :start_over => first_plan.loading.gap(opening)
+      else => (old @loading).gap(opening)
+    }
+  }
+
+  claim every hour: Hour, stoker: Stoker {
+    @orders.get(hour, stoker) == match change {
+      :order(when, who, logs) if when == hour and who == stoker => logs
+      :clear_orders => 0
+      :start_over => first_plan.orders.get(hour, stoker)
+      else => (old @orders).get(hour, stoker)
+    }
+  }
+
   match change {
     :put(place, item) => @loading.put(place, item)
     :set_gap(opening, gap) => @loading.set_gap(opening, gap)
