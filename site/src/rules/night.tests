@@ -1,4 +1,4 @@
-import ./helpers { Change, loaded }
+import ./helpers { Change, Crowd, loaded }
 import ./kiln { Chamber, Opening, space_at }
 import ./notation { scheduled, stacked }
 import ./plan { first_plan }
@@ -97,6 +97,16 @@ test "with no draught the logs are spent, and heat nothing" {
   night = Night.fire(loading, scheduled("5 5\n5 5"))
   expect night.ledger.pile_after(12).burned == 20
   expect night.history[dawn] == heat.cold_kiln()
+}
+
+test "a stoker is said to have air just if the wood at that hearth has some to burn in" (
+  crowd: Crowd,
+) {
+  night = Night.fire(crowd.loading(), Schedule {})
+  burning = heat.fires(night.draught, night.ledger.filled, 0)
+  hearths = [kiln.firebox, space_at(:low, 0, 0), space_at(:middle, 0, 0), space_at(:top, 0, 0)]
+  expect Stoker.all.map(stoker => night.has_air(stoker))
+    == hearths.map(space => burning[space].air > 0)
 }
 
 test "a gentler draught makes the same wood burn hotter" {

@@ -1,0 +1,148 @@
+// What the picture shows of the night. Motion is turned off, so that every run sees the same frame.
+import test_tabs { BrowserTab, TestColor, css, wait }
+import ../helpers { open_kiln }
+import ../rules/helpers as kilns { loaded }
+import ../rules/notation { scheduled, stacked }
+import ../rules/plan { Plan }
+
+with test_tabs
+
+fn watched(plan: Plan, reading: Int) -> BrowserTab {
+  tab = open_kiln(plan: plan)
+  tab.set_reduced_motion(true)
+  tab.click("Light the kiln")
+  tab.click("Pause")
+  look_at(tab, reading)
+  tab
+}
+
+fn look_at(tab: BrowserTab, reading: Int) {
+  tab.type("Time of night", "{reading}")
+  wait(1s)
+  expect tab.value("Time of night") == "{reading}"
+}
+
+fn air_at(tab: BrowserTab, x: F64, y: F64) -> TestColor { tab.color_at(css("#air"), x, y) }
+
+// A hearth is known by its glow on the ground below it, where no tongue of flame goes.
+fn burning_hearths(tab: BrowserTab) -> List<Bool> {
+  [(161.0, 492.0), (254.0, 492.0), (556.0, 438.0), (858.0, 384.0)].map(
+    ((x, y)) => air_at(tab, x, y).a > 0
+  )
+}
+
+// These points are on the log that each stoker holds out.
+fn throwing_stokers(tab: BrowserTab) -> List<Bool> {
+  [(91.0, 470.0), (273.0, 200.0), (575.0, 146.0), (877.0, 92.0)].map(
+    ((x, y)) => air_at(tab, x, y).a == 255
+  )
+}
+
+// The pieces of flame that cross an upright line.
+fn flames_across(tab: BrowserTab, x: F64, top: Int, bottom: Int) -> List<TestColor> {
+  List
+    .filled_by((bottom - top) / 4, at => air_at(tab, x, F64(top + 4 * at)))
+    .filter(color => color.a > 0)
+}
+
+// This looks across the middle of each chamber's two upper shelves, which no hearth's glow reaches.
+fn flames_by_chamber(tab: BrowserTab) -> List<List<TestColor>> {
+  [
+    flames_across(tab, 440.0, 270, 370),
+    flames_across(tab, 742.0, 216, 316),
+    flames_across(tab, 1044.0, 162, 262),
+  ]
+}
+
+fn flaming_chambers(tab: BrowserTab) -> List<Bool> {
+  flames_by_chamber(tab).map(flames => not flames.is_empty())
+}
+
+test "each stoker throws, and has a fire, in just the hours that were ordered" {
+  tab = watched(Plan { orders: scheduled("3\n0 3\n0 0 3\n0 0 0 3") }, 0)
+  for hour in 0..5 {
+    at_work = List.filled_by(4, stoker => stoker == hour)
+    for reading in [12 * hour, 12 * hour + 11] {
+      look_at(tab, reading)
+      expect burning_hearths(tab) == at_work and throwing_stokers(tab) == at_work
+    }
+  }
+}
+
+test "once the pile is empty, nobody throws and no hearth burns" {
+  // Four hours take 176 logs, which leaves four of her eleven for Hana in the fifth.
+  tab = watched(Plan { orders: scheduled("11 11 11 11 11 11\n".repeat(4).trim()) }, 47)
+  expect burning_hearths(tab) == [true, true, true, true]
+  expect throwing_stokers(tab) == [true, true, true, true]
+  expect air_at(tab, 90.0, 520.0).a > 0
+  look_at(tab, 48)
+  expect burning_hearths(tab) == [true, false, false, false]
+  expect throwing_stokers(tab) == [true, false, false, false]
+
+  // Four logs light less of the ground than eleven did.
+  expect air_at(tab, 90.0, 520.0).a == 0
+  look_at(tab, 60)
+  expect burning_hearths(tab) == [false, false, false, false]
+  expect throwing_stokers(tab) == [false, false, false, false]
+}
+
+const three_each = scheduled("3 3\n3 3\n3 3\n3 3")
+
+test "a hearth beyond a shut wall has no fire, though its stoker throws" {
+  loading = loaded([:set(:low_high, :shut), :set(:low_low, :shut), :set(:low_vent, :open)])
+  tab = watched(Plan { loading, orders: three_each }, 18)
+  expect burning_hearths(tab) == [true, true, false, false]
+  expect throwing_stokers(tab) == [true, true, true, true]
+}
+
+test "with no draught, no hearth has a fire" {
+  loading = loaded([:set(:top_high, :shut), :set(:top_low, :shut)])
+  tab = watched(Plan { loading, orders: three_each }, 18)
+  expect burning_hearths(tab) == [false, false, false, false]
+  expect flaming_chambers(tab) == [false, false, false]
+}
+
+test "flames start at the hearth that's burning, as soon as it's fed" {
+  tab = watched(Plan { orders: scheduled("0\n0\n0 0 0 0 0 0 9\n0 9") }, 11)
+  expect flaming_chambers(tab) == [false, false, false]
+  look_at(tab, 12)
+  expect flaming_chambers(tab) == [false, false, true]
+  look_at(tab, 83)
+  expect flaming_chambers(tab) == [false, true, true]
+}
+
+test "the firebox's flames reach further as the kiln warms, and redden as they climb" {
+  tab = watched(Plan { orders: scheduled("12 12 12 12") }, 0)
+
+  // At first the air is at about 650, 260 and 110 °C, and it shows as flame from 250.
+  expect flaming_chambers(tab) == [true, true, false]
+  look_at(tab, 47)
+  expect flaming_chambers(tab) == [true, true, true]
+
+  // A hot flame is yellow and a cool one is red, so its green tells its heat.
+  [low, middle, top] = flames_by_chamber(tab)
+      .map(flames => flames.sum(color => color.g) / flames.size)
+    else panic("there are three chambers")
+  expect low > middle + 15 and middle > top + 15
+}
+
+test "no flame is drawn in a shut flue or a firebrick, while it goes round them" {
+  var loading = stacked("..\n.. .. ##")
+  loading.set_gap(:low_high, :shut)
+  loading.set_gap(:middle_low, :shut)
+  tab = watched(Plan { loading, orders: scheduled("12 12 12 12") }, 47)
+  flues = [(525.0, 277), (525.0, 385), (827.0, 223), (827.0, 331)]
+  expect flues.map(((x, top)) => flames_across(tab, x, top, top + 36).size > 0)
+    == [false, true, true, false]
+  shelves = [326, 380]
+  expect shelves.map(top => flames_across(tab, 392.0, top, top + 46).size > 0) == [false, true]
+}
+
+test "the flames keep to the kiln that was lit, when another tab changes the plan" {
+  loading = loaded([:set(:low_high, :shut)])
+  tab = watched(Plan { loading, orders: scheduled("12 12 12 12") }, 46)
+  tab.store(:local, "plan", "\{}")
+  look_at(tab, 47)
+  expect flames_across(tab, 525.0, 277, 313).is_empty()
+  expect not flames_across(tab, 525.0, 385, 421).is_empty()
+}
