@@ -1,9 +1,14 @@
 // What the picture shows of the night. Motion is turned off, so that every run sees the same frame.
 import test_tabs { BrowserTab, TestColor, css, wait }
+import ../art/layout
 import ../helpers { open_kiln }
 import ../rules/helpers as kilns { loaded }
+import ../rules/kiln
 import ../rules/notation { scheduled, stacked }
 import ../rules/plan { Plan }
+import ../rules/pots { Pot }
+import ../rules/loading { Item }
+import ../rules/night { Night }
 
 with test_tabs
 
@@ -145,4 +150,65 @@ test "the flames keep to the kiln that was lit, when another tab changes the pla
   look_at(tab, 47)
   expect flames_across(tab, 525.0, 277, 313).is_empty()
   expect not flames_across(tab, 525.0, 385, 421).is_empty()
+}
+
+// Only the middle chamber and the top one are stoked. One jar is bricked in among hot ones.
+const patchwork = Plan {
+  loading: stacked("""
+    Jx .. .. .. ..   .. ## .. .. Jx   Jx .. .. .. Jx
+    .. .. .. .. ..   ## Jx ## Jx ..   .. .. .. .. ..
+    .. .. .. .. Jx   Jx ## Jx .. ..   Jx Jx Jx Jx Jx
+    Jx .. .. .. ..   .. Jx .. .. Jx   .. .. .. .. ..
+    """),
+  orders: scheduled("0\n0\n12 12 12 12 12 12\n3 3 3 3 3 3"),
+}
+
+// The temperature of each place that holds this item, and the color in the middle of it.
+fn heats_and_colors(tab: BrowserTab, reading: Int, item: Item) -> List<(Int, TestColor)> {
+  spots = Night.fire(patchwork.loading, patchwork.orders).history[reading]
+  var found = List<(Int, TestColor)>()
+  for place, standing in patchwork.loading.items {
+    if standing != item { continue }
+    middle = layout.place(place).center()
+    found.push(
+      (
+        spots[kiln.place_space(place)].degrees(),
+        tab.color_at(css("#scene"), middle.x + 2.0, middle.y - 1.0),
+      )
+    )
+  }
+
+  found
+}
+
+test "each pot glows with the heat of its own place, at the time shown" {
+  jar = Item.pot(Pot { shape: :jar, glaze: :bare })
+  tab = watched(patchwork, 0)
+  unfired = heats_and_colors(tab, 0, jar)[0].1
+  for reading in [12, 72, 100] {
+    look_at(tab, reading)
+    jars = heats_and_colors(tab, reading, jar)
+    expect jars.any(((heat, _)) => heat == 15) and jars.any(((heat, _)) => heat > 300)
+    for (heat, color) in jars {
+      if heat <= 150 { expect color == unfired }
+
+      // Clay loses its blue as it turns red, and then gains green on its way to yellow.
+      for (cooler, other) in jars.filter(((cooler, _)) => cooler < heat - 50) {
+        if 200 < heat < 800 { expect color.b < other.b }
+        if cooler > 800 { expect color.g > other.g }
+      }
+    }
+  }
+}
+
+test "the wall behind each place glows with that place's heat" {
+  tab = watched(patchwork, 72)
+  walls = heats_and_colors(tab, 72, :nothing)
+  expect walls.any(((heat, _)) => heat == 15) and walls.any(((heat, _)) => heat > 1200)
+  for (heat, color) in walls {
+    if heat == 15 { expect color.r < 60 }
+    for (_, other) in walls.filter(((cooler, _)) => cooler < heat - 100) {
+      expect color.r > other.r
+    }
+  }
 }
