@@ -159,6 +159,19 @@ test "a chamber's thermometer is the average of its own twenty places" {
   expect night.thermometer(:middle)[100] == total / 20
 }
 
+test "the firebox's thermometer is in the firebox" {
+  night = Night.fire(Loading {}, scheduled(steady_firebox))
+  expect night.thermometer(:firebox) == night.history.map(spots => spots[kiln.firebox].degrees())
+}
+
+test "the showpiece is the glossy pot with the most ash, even if a cracked one has more" {
+  night = Night.fire(stacked("..\nJa Co Co"), scheduled("2 3 5 8 11 12 12 12 12"))
+  [jar, near, far] = night.pieces else panic("three pots were stacked")
+  expect night.pieces.map(piece => piece.finish.surface) == [:cracked, :glossy, :glossy]
+  expect jar.exposure.ash > far.exposure.ash > near.exposure.ash
+  expect night.showpiece() == far.place
+}
+
 // Lays out a figure for each place as `stacked` does, with the highest shelf first.
 fn charted(night: Night, figure: fn(Exposure) -> Int) -> List<Text> {
   var lines = List<Text>()
@@ -191,5 +204,22 @@ test "the first plan fires as it always has" {
     "  54   26   17   15   12 |   54   32   17   16   21 |   40   23   12   11   15",
     "  73   29   10   25   48 |   33   22   17   12   25 |   29   15    5   21   18",
     "  31   34   35   10    9 |   55    4   17   14   15 |   24    8   10    1    5",
+  ]
+}
+
+test "a plan with vents, half-shut flues and firebricks fires as it always has" {
+  var loading = copy first_plan.loading
+  for place in [7, 31, 32, 58] { loading.put(place, :brick) }
+  loading.set_gap(:firebox_high, :half)
+  loading.set_gap(:low_vent, :half)
+  loading.set_gap(:low_low, :shut)
+  loading.set_gap(:middle_vent, :open)
+  loading.set_gap(:top_low, :half)
+  night = Night.fire(loading, first_plan.orders)
+  expect charted(night, exposure => exposure.peak()) == [
+    "1328 1291 1261 1205 1195 | 1311 1293 1248 1110 1057 | 1024  947  880   15 1028",
+    "1255 1192 1151 1079 1070 | 1151   15   15  828  820 | 1122 1052 1014 1017 1037",
+    "1171 1065   15  859  933 | 1117 1014  954  912  954 | 1152 1081 1021  999  989",
+    "1225 1141 1099  986  926 | 1174 1075 1047  998  964 | 1090  980  919  849  836",
   ]
 }

@@ -34,6 +34,18 @@ test "a commission is met at dawn, is announced once, and is remembered" {
   expect tab.count(css(".met")) == 1 and tab.has_text(css(".met"), "The collector")
 }
 
+test "each client asks in words for just what `is_met_by` is proved to require" {
+  tab = open_kiln()
+  tab.click("Commissions 0/5")
+  expect tab.texts(css(".commissions p")) == [
+    "Twenty glossy celadon bowls.",
+    "Three glossy jars of bare clay, each with 80 g of ash or more.",
+    "Ten glossy shino pieces, none with more than 8 g of ash.",
+    "Forty glossy pieces, from 60 logs or fewer.",
+    "A glossy piece from every place in the kiln.",
+  ]
+}
+
 test "a firing that's abandoned before dawn meets nothing" {
   tab = open_kiln(plan: for_the_collector)
   tab.click("Light the kiln")

@@ -1,4 +1,4 @@
-// What the picture shows of the night. Motion is turned off, so that every run sees the same frame.
+// What the picture shows. Motion is turned off, so that every run sees the same frame.
 import test_tabs { BrowserTab, TestColor, css, wait }
 import ../art/layout
 import ../helpers { open_kiln }
@@ -210,5 +210,48 @@ test "the wall behind each place glows with that place's heat" {
     for (_, other) in walls.filter(((cooler, _)) => cooler < heat - 100) {
       expect color.r > other.r
     }
+  }
+}
+
+// The shed has nine rows of twenty, and every other row is set half a log to the right.
+fn logs_in_shed(tab: BrowserTab) -> Int {
+  ends = List.filled_by(180, log => {
+    (row, along) = (log / 20, log % 20)
+    tab.color_at(
+      css("#scene"),
+      1041.5 + 10.6 * F64(along) + 5.3 * F64(row % 2),
+      518.0 - 9.3 * F64(row),
+    )
+  })
+
+  ends.count(color => color.r > 170)
+}
+
+test "the shed holds just the logs that are left, at dusk, in the night and at dawn" {
+  tab = open_kiln()
+  expect logs_in_shed(tab) == 180
+  tab.click("Light the kiln")
+  look_at(tab, 30)
+  expect logs_in_shed(tab) == 180 - 2 - 4 - 6
+  tab.click("Skip to dawn")
+  expect logs_in_shed(tab) == 44
+  tab.click("Plan the next firing")
+  expect logs_in_shed(tab) == 180
+}
+
+// Firebrick is far paler than a cold wall.
+fn pale_places(tab: BrowserTab) -> List<Int> {
+  List.filled_by(kiln.place_count, place => place).filter(place => {
+    middle = layout.place(place).center()
+    tab.color_at(css("#scene"), middle.x, middle.y + 6.0).b > 140
+  })
+}
+
+test "a firebrick is drawn wherever one blocks the way, from dusk to dawn" {
+  tab = open_kiln(plan: Plan { loading: stacked("##\n..\n.. .. .. .. ..  .. .. ##") })
+  expect pale_places(tab) == [15, 27]
+  for step in ["Light the kiln", "Skip to dawn"] {
+    tab.click(step)
+    expect pale_places(tab) == [15, 27]
   }
 }

@@ -76,6 +76,18 @@ test "a piece's figures and chart are those of its own place" {
   expect charts(tab, 70, 15) and not charts(tab, 70, heat[70])
 }
 
+test "each piece's time at melting heat is counted for its own glaze, in the close-up and the table" {
+  night = Night.fire(trial.loading, trial.orders)
+  tab = fired(trial)
+  for (at, title, melting) in [(11, "Amber cup", 1020), (13, "Bare clay cup", 1170)] {
+    minutes = 5 * night.history.count(spots => spots[kiln.place_space(at)].degrees() >= melting)
+    tab.click(place(at))
+    expect minutes > 0 and tab.texts(css(".figures dd"))[1] == "{minutes} min"
+    tab.click("All pieces")
+    expect tab.texts(in_row(title, css("td")))[3] == "{minutes}"
+  }
+}
+
 // Whether the chart's line goes through this point. Its plot is 422 by 160 pixels, up to 1,600 °C.
 fn charts(tab: BrowserTab, reading: Int, degrees: Int) -> Bool {
   color =
