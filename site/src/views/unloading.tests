@@ -1,4 +1,4 @@
-import test_tabs { BrowserTab, css, in_row }
+import test_tabs { BrowserTab, TestColor, css, in_row }
 import ../helpers { fired, open_kiln, place, standing }
 import ../rules/kiln
 import ../rules/notation { scheduled, stacked }
@@ -183,4 +183,55 @@ test "the chart's band runs from the glaze's melting point to its limit" {
   // The piece is shino, and these are 1,130, 1,170, 1,300 and 1,340 °C.
   in_band = [55.0, 51.0, 38.0, 34.0].map(y => tab.color_at(css("#history"), 470.0, y).a > 0)
   expect in_band == [false, true, true, false]
+}
+
+// The bricks make the flame run along the highest shelf, and climb straight up past place 9.
+const ducted = stacked("Cl Cl Cl Cl Cl\n## ## ## ## ..\n.. ## ## ## Cl")
+
+// The average color of a patch of the close-up, which evens out the specks of ash.
+fn patch(tab: BrowserTab, x: F64, y: F64) -> TestColor {
+  colors = List.filled_by(
+    16,
+    at => tab.color_at(css("#portrait"), x + 3.0 * F64(at % 4), y + 3.0 * F64(at / 4)),
+  )
+  TestColor {
+    r: colors.sum(color => color.r) / 16,
+    g: colors.sum(color => color.g) / 16,
+    b: colors.sum(color => color.b) / 16,
+  }
+}
+
+const short_firing = Plan { loading: ducted, orders: scheduled("3 5 7 10 12") }
+
+test "ash shows on the side that met the flame, and more of it shows more" {
+  // Lapis has little red in it, and melted ash has a lot. This cup gets 15 g, and then 40 g.
+  brief = fired(short_firing)
+  brief.click(place(18))
+  thin = patch(brief, 50.0, 115.0)
+  brief.close()
+
+  tab = fired(Plan { loading: ducted, orders: scheduled("3 5 7 10 12 12 12 12 12 12") })
+  tab.click(place(18))
+  (left, right) = (patch(tab, 50.0, 115.0), patch(tab, 130.0, 115.0))
+  expect left.r > right.r + 80 and left.r > thin.r + 40
+
+  // This one met the flame with its foot.
+  tab.click(place(9))
+  (foot, lip) = (patch(tab, 110.0, 135.0), patch(tab, 118.0, 70.0))
+  expect foot.g > lip.g + 50
+}
+
+test "a melted glaze is darker where it was hotter, and one that wasn't held long enough is chalky" {
+  // These reach 1,269, 1,239 and 1,188 °C, and lapis melts at 1,120.
+  tab = fired(short_firing)
+  expect [17, 18, 19].map(at => standing(tab, at))
+    == ["Lapis cup, glossy", "Lapis cup, glossy", "Lapis cup, raw"]
+  var colors = List<TestColor>()
+  for at in [17, 18, 19] {
+    tab.click(place(at))
+    colors.push(patch(tab, 110.0, 135.0))
+  }
+
+  expect colors[0].b < colors[1].b - 10
+  expect colors[1].r < 50 and colors[2].r > 90
 }
