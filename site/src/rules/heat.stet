@@ -86,8 +86,8 @@ pub spec fn is_sheltered(region: Set<Space>, loading: Loading, burning: Fires) -
   }
 }
 
-// Whether a spot is no colder than the night and no hotter than a flame, and has no less than no
-// ash.
+// Whether a spot is no colder than the night and no hotter than a flame, and its ash isn't
+// negative.
 pub spec fn Spot.is_in_range(self) -> Bool {
   0 <= @warmth <= hottest_flame and @ash >= 0 and @flame.is_in_range()
 }
@@ -214,28 +214,14 @@ fn carry_flames(edit spots: Spots, loading: Loading, draught: Draught, burning: 
       draught.air_in(space),
       loading.bulk_in(space),
     )
+
+    // This space feeds none that came before it, so those still hold.
     prove every at in 0..=done {
       is_reached(draught.downwind[at], old spots, spots, loading, draught, burning)
     } by {
       only_sources_are_mixed(draught.inflows[draught.downwind[at]], earlier, spots)
     }
   }
-}
-
-proof fn only_sources_are_mixed(streams: [Stream], one: Spots, other: Spots) {
-  require every stream in streams { one[stream.from] == other[stream.from] }
-
-  claim every flame: Flame {
-    is_mixture(flame, streams, one) == is_mixture(flame, streams, other)
-  }
-}
-
-proof fn one_change_adds_up(region: Set<Space>, before: Spots, after: Spots, changed: Space) {
-  require every space: Space { space == changed or after[space] == before[space] }
-
-  claim warmth_in(region, after)
-    == warmth_in(region, before)
-      + if region.has(changed) { after[changed].warmth - before[changed].warmth } else { 0 }
 }
 
 fn spread_glow(edit spots: Spots, loading: Loading, draught: Draught) {
@@ -249,14 +235,14 @@ fn spread_glow(edit spots: Spots, loading: Loading, draught: Draught) {
   }
 
   for duct in draught.ducts {
-    invariant glow_stays_behind_screens(old spots, spots, loading)
-
     if not kiln.share_chamber(duct.from, duct.to) { continue }
     glow = radiated(spots[duct.from].warmth, spots[duct.to].warmth)
     spec earlier = spots
     spots[duct.from].warmth -= glow
     spec midway = spots
     spots[duct.to].warmth += glow
+
+    // What one end loses the other gains, and no screen lies between them.
     prove every region: Set<Space> {
       if is_screened(region, loading) { warmth_in(region, spots) == warmth_in(region, earlier) }
     } by {
@@ -327,4 +313,20 @@ fn radiated(from: Int, to: Int) -> Int {
   }
 
   (from - to) * (10 + (from + to) / 9000) / 1000
+}
+
+proof fn only_sources_are_mixed(streams: [Stream], one: Spots, other: Spots) {
+  require every stream in streams { one[stream.from] == other[stream.from] }
+
+  claim every flame: Flame {
+    is_mixture(flame, streams, one) == is_mixture(flame, streams, other)
+  }
+}
+
+proof fn one_change_adds_up(region: Set<Space>, before: Spots, after: Spots, changed: Space) {
+  require every space: Space { space == changed or after[space] == before[space] }
+
+  claim warmth_in(region, after)
+    == warmth_in(region, before)
+      + if region.has(changed) { after[changed].warmth - before[changed].warmth } else { 0 }
 }

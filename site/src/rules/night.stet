@@ -114,9 +114,6 @@ fn burn(loading: Loading, draught: Draught, filled: Schedule) -> List<Spots> {
   var spots: Spots = heat.cold_kiln()
   var history: List<Spots> = [spots]
   for hour in 0..wood.night_hours {
-    invariant history.size == 1 + hour * readings_per_hour and history.last() == spots
-    invariant heat_keeps_to_the_draught(history, loading, draught, filled)
-
     burning = heat.fires(draught, filled, hour)
     for step in 0..readings_per_hour {
       invariant history.size == 1 + hour * readings_per_hour + step and history.last() == spots

@@ -139,12 +139,7 @@ pub fn Ledger.short_from(self) -> Hour? {
   for at in 0..turn_count {
     invariant @filled.turns[..at].sum() == @ordered.turns[..at].sum() <= woodpile_size
 
-    if @filled.turns[at] < @ordered.turns[at] {
-      prove woodpile_size
-        < @ordered.turns[..at + 1].sum()
-        <= @ordered.turns[..(at / stoker_count + 1) * stoker_count].sum()
-      return at / stoker_count
-    }
+    if @filled.turns[at] < @ordered.turns[at] { return at / stoker_count }
   }
 
   none
