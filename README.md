@@ -44,29 +44,60 @@ raw if it didn't. Bare clay also needs 20 g of ash.
 - Proved: every stacked pot comes out once, judged by just that rule from its own place's readings
   and ash. No pot is glossy without passing 1,000 °C, and one that stays below 100 °C comes out
   whole.
+- Proved: the reason that's found for a pot is true of it. If several are, it's the first of
+  hurried, too hot, too cool and short of ash.
+- Proved: nothing in the kiln is ever below 15 °C or above 1,565 °C, and no ash is negative.
+- Only tested: the figures in the two tables, at the degree on each side of every limit, and the
+  sentence that the close-up gives for each reason.
 - Only tested: the temperatures and the ash themselves, such as that each chamber is heated by the
-  one below, and that a crowded shelf leaves a cold pocket.
+  one below, and that a crowded shelf leaves a cold pocket. Two firings' figures are recorded from
+  the model. They show when it changes, and not that it's right.
 
 **Blocked passages carry no flame.** A passage is blocked by a shut opening, or by a firebrick at
 either end.
 
-- Proved: air moves only along passages that aren't blocked. If every way into some part of the kiln
-  is blocked and no log is burned there, it has no flame, heat or ash at any time of the night.
-- Only tested: that air does get through the open passages, that as much leaves a space as enters
-  it, that each stoker's logs burn at the right hearth, and that the flame's drawn paths keep out of
-  bricks and shut openings.
+- Proved: no air passes a shut opening, or enters or leaves a firebrick, whatever is open beside it.
+  It moves only between neighbors in a chamber, or through an opening.
+- Proved: at every reading, a space's flame and new ash come only from its own warmth, its own
+  hearth and the air that arrives there. That holds whatever burns on either side of a blocked
+  passage.
+- Proved: the only other way that heat moves is as a glow, and none of that passes from one chamber
+  to another, or into a part that firebricks close off.
+- Proved: if every way into some part of the kiln is blocked and no log is burned there, it has no
+  flame, heat or ash at any time of the night.
+- Only tested: that air does get through the open passages, and that as much leaves a space as
+  enters it. A kiln with no draught at all would meet the proofs.
+- Only tested: that a part which is walled off from the firebox stays cold even if it's stoked, that
+  the glow doesn't jump a lone firebrick, and that the flame's drawn paths keep out of bricks and
+  shut openings. The soft light that's drawn round a fire does spill over walls.
 
 **Logs burned and logs left always equal the woodpile, and orders beyond it go unfilled.** The
 stokers take their logs at the start of each hour, from the firebox up.
 
 - Proved: burned and left always add up to 180, and neither is below zero. Each order gets all that
-  it asks for, or else all that the earlier ones have left.
-- Only tested: the order in which the stokers take their turns, that unfilled orders add no heat,
-  and that the page shows the right hour's pile.
+  it asks for, or else all that the earlier ones have left. Once a stoker comes back short, nobody
+  further up the hill or later in the night gets a log.
+- Proved: each hour takes from the pile just what the stokers get, and each hearth is fed its own
+  stoker's logs for that hour, so an unfilled order never reaches a fire. The pile and the logs that
+  are worked out for a time of night are that hour's.
+- Only tested: how much heat and ash a log gives.
 
-The proofs are about calls that return, and don't rule out a panic. All that the page shows and does
-is only tested, by page tests that read back its figures and its canvases' pixels. A test also meets
-each of the commissions.
+It's also proved that a commission is met just if the firing has the pieces that were asked for,
+and that a change to the plan alters only what it names.
+
+### Where the proofs stop
+
+- They're about calls that return, and don't rule out a panic. Any index or sum that isn't proved
+  safe is checked at run time, and a saved plan is checked as it's read. Tests fire generated kilns
+  and click at random to look for a panic.
+- They take as given how the kiln's spaces are numbered and which of them each opening joins. Tests
+  try all of those.
+- They don't say how much air a hearth or a space is reckoned to have, or how much heat a space takes
+  from its flame and loses to the night.
+- All that the page shows and does is only tested, by page tests that read back its figures and its
+  canvases' pixels. Those cover the hearths, the stokers, the flames, each pot's glow, the bricks,
+  the woodpile, and a fired piece's color, ash, shine and cracks. A test also meets each of the
+  commissions.
 
 ## What was decided here
 
@@ -74,6 +105,8 @@ each of the commissions.
 - The draught depends on the stacking and the openings, and stays the same all night.
 - One shut wall stops the draught of the whole kiln, unless a roof vent below it is open. With no
   draught the logs are still spent, and heat nothing. The page warns of that, but lets you light it.
+- Air can go up through one flue and back down through the other, on its way to a vent. It feeds the
+  hearth that it passes, and counts once in a chamber's draught.
 - Firebrick passes no heat at all, so a pot that's bricked in stays cold.
 - A flame gets no hotter than about 1,550 °C, and more wood then makes only more ash.
 

@@ -28,7 +28,7 @@ pub type Night {
   claim are_judged_in_place(@pieces, @loading, @history)
   claim every spots in @history {
     every spot in spots {
-      15 <= spot.degrees() <= 1565 and spot.flame.degrees() <= 1565 and spot.ash >= 0
+      15 <= spot.degrees() <= 1565 and 15 <= spot.flame.degrees() <= 1565 and spot.ash >= 0
     }
   }
 
