@@ -123,6 +123,13 @@ test "orders beyond the woodpile add no heat" {
   expect Night.fire(Loading {}, greedy).history == exact.history
 }
 
+test "a pot that has been fired dry isn't cracked as damp when the fire is let down and relit" {
+  night = Night.fire(stacked("..\nJx"), scheduled("2 3 4 6 8 10 12 12 12 0 0 12"))
+  [jar] = night.pieces else panic("one pot was stacked")
+  expect jar.exposure.degrees[108] > 1170 and jar.exposure.degrees[132] < 100
+  expect jar.finish == :melted
+}
+
 test "the fire is fed in the hour that was ordered" {
   night = Night.fire(Loading {}, scheduled("0 0 0 8"))
   expect night.history[36] == heat.cold_kiln()
