@@ -97,6 +97,15 @@ pub fn judge(pot: Pot, exposure: Exposure) -> Finish {
   // A pot that the fire never found comes out whole.
   claim if every reading in exposure.degrees { 0 <= reading <= 100 } { result.surface == :raw }
 
+  // Clay that was warmed gently until it was dry is never called damp, whatever comes later.
+  claim every dried, reading in exposure.degrees {
+    if reading >= 600 and every at in 6..min(dried + 6, exposure.degrees.size) {
+      exposure.degrees[at] - exposure.degrees[at - 6] <= pot.shape.fastest_rise
+    } {
+      result != :rushed
+    }
+  }
+
   if exposure.fastest_rise() > pot.shape.fastest_rise { return :rushed }
   if exposure.peak() > pot.glaze.cracks_above { return :overfired }
   if exposure.minutes_at(pot.glaze.melts_at) < soak_needed { return :underfired }
