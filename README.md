@@ -28,9 +28,10 @@ commissions that you've met, but not the night itself. The same plan always fire
 ## The rules that it keeps
 
 **Each pot's finish is decided by the heat and ash at its own position over the whole night.** A pot
-cracks if it ever passes its glaze's limit, or if it warms faster than its shape allows while it's
-below 600 °C. Otherwise it's glossy if it had 45 minutes in all at its glaze's melting point, and
-raw if it didn't. Bare clay also needs 20 g of ash.
+cracks if it ever passes its glaze's limit, or if it gains more than its shape allows in a half hour
+that begins while it's damp. It's damp until it first reaches 600 °C. Otherwise it's glossy if it had
+45 minutes in all at its glaze's melting point, and raw if it didn't. Bare clay also needs 20 g of
+ash.
 
 | Glaze | Amber | Oribe | Lapis | Shino | Celadon | Bare clay |
 |-|-|-|-|-|-|-|
@@ -45,7 +46,7 @@ raw if it didn't. Bare clay also needs 20 g of ash.
   and ash. No pot is glossy without passing 1,000 °C, and one that stays below 100 °C comes out
   whole.
 - Proved: the reason that's found for a pot is true of it. If several are, it's the first of
-  hurried, too hot, too cool and short of ash.
+  hurried, too hot, too cool and short of ash. A pot that dried gently is never called hurried.
 - Proved: nothing in the kiln is ever below 15 °C or above 1,565 °C, and no ash is negative.
 - Only tested: the figures in the two tables, at the degree on each side of every limit, and the
   sentence that the close-up gives for each reason.
@@ -107,6 +108,7 @@ and that a change to the plan alters only what it names.
   draught the logs are still spent, and heat nothing. The page warns of that, but lets you light it.
 - Air can go up through one flue and back down through the other, on its way to a vent. It feeds the
   hearth that it passes, and counts once in a chamber's draught.
+- Dry clay stays dry, so a pot that has cooled can be reheated at any pace.
 - Firebrick passes no heat at all, so a pot that's bricked in stays cold.
 - A flame gets no hotter than about 1,550 °C, and more wood then makes only more ash.
 

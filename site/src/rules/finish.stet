@@ -5,7 +5,7 @@ import ./pots { Glaze, Pot }
 pub const minutes_per_reading = 5
 pub const soak_needed = 45  // In minutes.
 
-// Below this many degrees the clay still holds water, and bursts if it's hurried.
+// Until it first reaches this many degrees, the clay holds water and bursts if it's hurried.
 pub const dry_at = 600
 
 const half_hour = 30 / minutes_per_reading
@@ -26,20 +26,26 @@ pub fn Exposure.minutes_at(self, degrees: Int) -> Int {
   @degrees.count(reading => reading >= degrees) * minutes_per_reading
 }
 
+// Clay that has once been dry stays so, however far it cools.
+spec fn Exposure.is_damp_at(self, at: Int) -> Bool {
+  every earlier, reading in @degrees { earlier > at or reading < 600 }
+}
+
 // The largest gain in any half hour that began before the clay was dry.
 pub fn Exposure.fastest_rise(self) -> Int {
   claim every at in half_hour..@degrees.size {
-    if @degrees[at - half_hour] < dry_at { @degrees[at] - @degrees[at - half_hour] <= result }
+    if @is_damp_at(at - half_hour) { @degrees[at] - @degrees[at - half_hour] <= result }
   }
 
   claim result == 0 or any at in half_hour..@degrees.size {
-    @degrees[at - half_hour] < dry_at and @degrees[at] - @degrees[at - half_hour] == result
+    @is_damp_at(at - half_hour) and @degrees[at] - @degrees[at - half_hour] == result
   }
 
   var fastest = 0
   for at in half_hour..@degrees.size {
     before = @degrees[at - half_hour]
-    if before < dry_at { fastest = max(fastest, @degrees[at] - before) }
+    if before >= dry_at { break }
+    fastest = max(fastest, @degrees[at] - before)
   }
 
   fastest
@@ -66,7 +72,7 @@ pub table Finish | surface: Surface {
 
 pub fn judge(pot: Pot, exposure: Exposure) -> Finish {
   spec is_rushed = any at in 6..exposure.degrees.size {
-    exposure.degrees[at - 6] < 600
+    exposure.is_damp_at(at - 6)
       and exposure.degrees[at] - exposure.degrees[at - 6] > pot.shape.fastest_rise
   }
 

@@ -37,7 +37,10 @@ pub view Inspector(night: Night, piece: Piece) {
           <dt>"At melting heat"</dt>
           <dd>"{piece.exposure.minutes_at(piece.pot.glaze.melts_at)} min"</dd>
         </div>
-        <div><dt>"Fastest warming"</dt><dd>"{piece.exposure.fastest_rise()} °C / 30 min"</dd></div>
+        <div>
+          <dt>"Fastest warming while damp"</dt>
+          <dd>"{piece.exposure.fastest_rise()} °C / 30 min"</dd>
+        </div>
         <div><dt>"Ash"</dt><dd>"{piece.exposure.ash} g"</dd></div>
       </dl>
     </div>
