@@ -1,6 +1,6 @@
 import test_tabs { BrowserTab, css }
 import ../helpers { open_kiln }
-import ../rules/notation { scheduled }
+import ../rules/notation { scheduled, stacked }
 import ../rules/plan { Plan }
 
 with test_tabs
@@ -42,6 +42,27 @@ test "a drag writes every hour that it passes, stops when it's let go, and is on
   expect tab.texts(css(".share")) == ["20 logs", "0 logs", "0 logs", "0 logs"]
   tab.click("Undo")
   expect hanas_orders(tab) == "0 0 0 0 0 0 0 0 0 0 0 0"
+}
+
+// Drags straight across the screen from 6 pm to 5 am, at the height of six logs where it begins.
+fn drag_level(tab: BrowserTab, stoker: Stoker) {
+  box = tab.bounding_box(css("#orders-{stoker.name}"))
+  for hour in [0, 3, 7, 11] {
+    x = box.x + box.width * (F64(hour) + 0.5) / 12.0
+    tab.point_at(css("html"), x, box.y + box.height / 2.0)
+    if hour == 0 { tab.pointer_down() }
+  }
+
+  tab.pointer_up()
+}
+
+test "on a phone, a level drag writes level orders, though its first logs take a warning away" {
+  tab = open_kiln(plan: Plan { loading: stacked("Cc") })
+  tab.resize(390, 1400)
+  tab.click("Write the orders")
+  expect tab.is_visible("Nobody has orders to stoke.")
+  drag_level(tab, :firebox)
+  expect hanas_orders(tab) == "6 6 6 6 6 6 6 6 6 6 6 6"
 }
 
 test "a drag that leaves the chart stays within its limits" {
