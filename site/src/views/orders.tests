@@ -65,6 +65,16 @@ test "on a phone, a level drag writes level orders, though its first logs take a
   expect hanas_orders(tab) == "6 6 6 6 6 6 6 6 6 6 6 6"
 }
 
+// On the way, a warning goes, each stoker's total grows a digit, and the pile runs out.
+test "at any width, whatever the orders make the page say, a level drag writes level orders" {
+  set_time_limit(120s)
+  tab = open_kiln(plan: Plan { loading: stacked("Cc") })
+  tab.resize(each(320, 700, 1000, 1280), 1800)
+  tab.click("Write the orders")
+  for stoker in Stoker.all { drag_level(tab, stoker) }
+  expect tab.texts(css(".orders b")) == List.filled(48, "6")
+}
+
 test "a drag that leaves the chart stays within its limits" {
   tab = open_kiln(plan: Plan {})
   tab.click("Write the orders")
