@@ -20,10 +20,15 @@ view Orders(stoker: Stoker) {
   var last_hour: Hour? = none
   var tab_stop: Hour = 0
 
+  // Where the chart was on the screen as the drag began. New orders can change the text above it,
+  // and so move it under the pointer.
+  var chart_top = 0.0
+
   // A quick drag skips some hours, so this fills in all those since the last move.
   fn draw_to(event: PointerEvent) {
     hour = (event.x / event.width * F64(night_hours)).floor().to_int_clamped(0, night_hours - 1)
-    logs = ((1.0 - event.y / event.height) * F64(most_logs)).round().to_int_clamped(0, most_logs)
+    level = 1.0 - (event.client_y - @chart_top) / event.height
+    logs = (level * F64(most_logs)).round().to_int_clamped(0, most_logs)
     from = @last_hour else hour
     for each_hour in min(from, hour)..=max(from, hour) {
       if each_hour != from or from == hour { workshop.make(:order(each_hour, stoker, logs)) }
@@ -46,6 +51,7 @@ view Orders(stoker: Stoker) {
         if event.button != 0 { return }
         workshop.begin_stroke()
         @last_hour = none
+        @chart_top = event.client_y - event.y
         draw_to(event)
       }
       on.pointermove={if workshop.is_stroking and @last_hour is not none { draw_to(event) }}
