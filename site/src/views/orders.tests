@@ -1,5 +1,5 @@
 import test_tabs { BrowserTab, css }
-import ../helpers { open_kiln }
+import ../helpers { open_kiln, place, standing }
 import ../rules/notation { scheduled, stacked }
 import ../rules/plan { Plan }
 
@@ -83,6 +83,16 @@ test "a drag that leaves the chart stays within its limits" {
   point_at(tab, 15, 20)
   tab.pointer_up()
   expect tab.texts(css(".share")) == ["12 logs", "0 logs", "0 logs", "0 logs"]
+}
+
+test "a drag that's flicked off a chart and over the kiln leaves the pots alone" {
+  tab = open_kiln()
+  tab.click("Write the orders")
+  point_at(tab, 5, 11)
+  tab.pointer_down()
+  tab.hover(place(2))
+  tab.pointer_up()
+  expect standing(tab, 2) == "Lapis jar"
 }
 
 test "a touch that's interrupted ends its stroke" {
