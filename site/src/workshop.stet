@@ -5,7 +5,7 @@ import ./rules/draught { Draught }
 import ./rules/loading { Item }
 import ./rules/plan { Change, Plan, first_plan }
 import ./rules/pots { Glaze, Pot, Shape }
-import ./rules/wood { Ledger }
+import ./rules/wood { Ledger, Stoker }
 
 var history = undo.History<Plan>.new(max_steps: 200)
 
@@ -17,28 +17,34 @@ pub live ledger = Ledger(@plan.orders)
 pub live can_undo = @history.can_undo()
 pub live can_redo = @history.can_redo()
 
-// A drag makes many changes, which are undone together.
-type Stroke = idle | begun | recorded
+// A drag belongs to one pointer, and to the part of the plan where it began. It makes many changes,
+// which are undone together.
+pub type Part = shelves | orders(Stoker)
+data Stroke { part: Part, pointer: Int, is_recorded: Bool = false }
 
-var stroke = Stroke.idle
+var stroke: Stroke? = none
 
-pub live is_stroking = @stroke != :idle
+pub fn begin_stroke(part: Part, event: PointerEvent) {
+  @stroke = Stroke { part, pointer: event.id }
+}
 
-pub fn begin_stroke() { @stroke = :begun }
+pub fn continues_stroke(part: Part, event: PointerEvent) -> Bool {
+  @stroke?.part == part and @stroke?.pointer == event.id
+}
 
 task end_strokes {
   loop {
     await Window.wait_for(["pointerup", "pointercancel", "blur"])
-    @stroke = :idle
+    @stroke = none
   }
 }
 
 pub fn make(change: Change) {
   before = @plan
   @saved.change(it => it.apply(change))
-  if @plan == before or @stroke == :recorded { return }
+  if @plan == before or @stroke?.is_recorded == true { return }
   @history.record(before)
-  if @stroke == :begun { @stroke = :recorded }
+  if edit @stroke is some(stroke) { stroke.is_recorded = true }
 }
 
 pub fn undo_change() {
@@ -53,7 +59,7 @@ pub fn redo_change() {
 
 fn restore(restored: Plan) {
   @saved.set(restored)
-  @stroke = :idle
+  @stroke = none
 }
 
 // What a click on a shelf does.

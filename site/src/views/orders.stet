@@ -49,14 +49,12 @@ view Orders(stoker: Stoker) {
       aria-label="{stoker.called}'s orders"
       on.pointerdown={
         if event.button != 0 { return }
-        workshop.begin_stroke()
+        workshop.begin_stroke(:orders(stoker), event)
         @last_hour = none
         @chart_top = event.client_y - event.y
         draw_to(event)
       }
-      on.pointermove={if workshop.is_stroking and @last_hour is not none { draw_to(event) }}
-      on.pointerup={@last_hour = none}
-      on.pointercancel={@last_hour = none}
+      on.pointermove={if workshop.continues_stroke(:orders(stoker), event) { draw_to(event) }}
     >
       for hour in 0..night_hours {
         <Order

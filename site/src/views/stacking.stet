@@ -38,10 +38,10 @@ pub view Shelves() {
         on.pointerdown={
           // A finger that drags is scrolling the hill, so only its taps stack.
           if event.touch or event.button != 0 { return }
-          workshop.begin_stroke()
+          workshop.begin_stroke(:shelves, event)
           stack(place)
         }
-        on.pointerenter={if workshop.is_stroking { stack(place) }}
+        on.pointerenter={if workshop.continues_stroke(:shelves, event) { stack(place) }}
         on.keydown={
           if event.key is "Delete" | "Backspace" { take_out(place) }
           follow_arrows(event, place)
