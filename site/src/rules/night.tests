@@ -166,6 +166,14 @@ test "a chamber's thermometer is the average of its own twenty places" {
   expect night.thermometer(:middle)[100] == total / 20
 }
 
+test "firebricks don't make a chamber's thermometer read colder than all its pots" {
+  night =
+    Night.fire(stacked("Cc Cc Cc Cc Cc\n".repeat(3) + "## ## ## ## ##"), scheduled(steady_firebox))
+  coolest =
+    night.pieces.map(piece => piece.exposure.degrees[100]).min() else panic("pots were stacked")
+  expect night.thermometer(:low)[100] >= coolest
+}
+
 test "the firebox's thermometer is in the firebox" {
   night = Night.fire(Loading {}, scheduled(steady_firebox))
   expect night.thermometer(:firebox) == night.history.map(spots => spots[kiln.firebox].degrees())
