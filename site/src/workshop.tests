@@ -1,7 +1,6 @@
 import json
 import test_tabs { BrowserTab, css }
 import ./helpers { open_kiln, place }
-import ./rules/wood { Stoker }
 
 with test_tabs
 

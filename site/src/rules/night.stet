@@ -202,7 +202,26 @@ pub fn Night.pile_at(self, reading: Reading) -> Woodpile {
 
 // What a stoker's thermometer reads through the night. In a chamber, that's its shelves' average.
 pub fn Night.thermometer(self, stoker: Stoker) -> List<Int> {
+  claim result.size == dawn + 1
+
+  // It's never cooler or hotter than every place in the chamber that could hold a pot.
+  claim if stoker.chamber is some(room) and any place: Place { @has_shelf(room, place) } {
+    every at: Reading, low: Int, high: Int {
+      if every place: Place {
+        if @has_shelf(room, place) {
+          low <= @history[at][kiln.place_space(place)].degrees() <= high
+        }
+      } {
+        low <= result[at] <= high
+      }
+    }
+  }
+
   chamber = stoker.chamber else return @exposure_in(kiln.firebox).degrees
   shelves = List.filled_by(place_count, kiln.place_space).filter(space => chamber.holds(space))
   @history.map(spots => shelves.sum(space => spots[space].degrees()) / shelves.size)
+}
+
+spec fn Night.has_shelf(self, chamber: kiln.Chamber, place: Place) -> Bool {
+  chamber.holds(kiln.place_space(place)) and @loading.items[place] != :brick
 }
