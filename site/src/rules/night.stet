@@ -200,7 +200,8 @@ pub fn Night.pile_at(self, reading: Reading) -> Woodpile {
   @ledger.pile_after(min(reading / readings_per_hour + 1, wood.night_hours))
 }
 
-// What a stoker's thermometer reads through the night. In a chamber, that's its shelves' average.
+// What a stoker's thermometer reads through the night. In a chamber, that's its shelves' average,
+// leaving out the firebricks, which take no heat. If they fill every place, it reads the crown.
 pub fn Night.thermometer(self, stoker: Stoker) -> List<Int> {
   claim result.size == dawn + 1
 
@@ -218,8 +219,26 @@ pub fn Night.thermometer(self, stoker: Stoker) -> List<Int> {
   }
 
   chamber = stoker.chamber else return @exposure_in(kiln.firebox).degrees
-  shelves = List.filled_by(place_count, kiln.place_space).filter(space => chamber.holds(space))
-  @history.map(spots => shelves.sum(space => spots[space].degrees()) / shelves.size)
+  places: List<Place> = List.filled_by(place_count, place => place)
+  shelves = places.filter(
+    place => chamber.holds(kiln.place_space(place)) and @loading.items[place] != :brick
+  )
+  if shelves.is_empty() {
+    return @exposure_in(kiln.space_at(chamber, kiln.shelf_count, 3)).degrees
+  }
+
+  @history.map(spots => average_degrees(spots, shelves))
+}
+
+fn average_degrees(spots: Spots, places: [Place]) -> Int {
+  require places.size > 0
+  claim every low: Int, high: Int {
+    if every place in places { low <= spots[kiln.place_space(place)].degrees() <= high } {
+      low <= result <= high
+    }
+  }
+
+  places.sum(place => spots[kiln.place_space(place)].degrees()) / places.size
 }
 
 spec fn Night.has_shelf(self, chamber: kiln.Chamber, place: Place) -> Bool {

@@ -174,6 +174,14 @@ test "firebricks don't make a chamber's thermometer read colder than all its pot
   expect night.thermometer(:low)[100] >= coolest
 }
 
+test "a chamber that's all firebrick has its thermometer in the crown" {
+  night = Night.fire(stacked("## ## ## ## ##\n".repeat(4).trim()), scheduled(steady_firebox))
+  expect night.thermometer(:low) == List.filled(dawn + 1, 15)
+  var vented = copy night.loading
+  vented.set_gap(:low_vent, :open)
+  expect Night.fire(vented, scheduled(steady_firebox)).thermometer(:low)[100] > 1000
+}
+
 test "the firebox's thermometer is in the firebox" {
   night = Night.fire(Loading {}, scheduled(steady_firebox))
   expect night.thermometer(:firebox) == night.history.map(spots => spots[kiln.firebox].degrees())
