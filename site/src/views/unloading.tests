@@ -145,6 +145,15 @@ test "the flame's path is drawn only where there was flame" {
   expect heights.all(y => tab.color_at(css("#scene"), 350.0, y).r < 40)
 }
 
+test "the flame's path ends where a small fire's flame died out" {
+  // The air is at about 350 °C in the firebox, and never reaches 250 in the top chamber.
+  tab = fired(Plan { orders: scheduled("3") })
+  tab.click("Flame's path")
+  heights = List.filled_by(14, at => 276.0 + 3.0 * F64(at))
+  expect heights.any(y => tab.color_at(css("#scene"), 350.0, y).r > 100)
+  expect heights.all(y => tab.color_at(css("#scene"), 950.0, y).r < 40)
+}
+
 test "the table lists every piece, sorts them, and opens the one that's picked" {
   tab = fired(trial)
   figures = tab.texts(css(".figures dd"))
