@@ -1,4 +1,5 @@
 import test_tabs { BrowserTab, TestColor, css, in_row }
+import ../art/trails { trails_of }
 import ../helpers { fired, open_kiln, place, standing }
 import ../rules/kiln
 import ../rules/notation { scheduled, stacked }
@@ -152,6 +153,28 @@ test "the flame's path ends where a small fire's flame died out" {
   heights = List.filled_by(14, at => 276.0 + 3.0 * F64(at))
   expect heights.any(y => tab.color_at(css("#scene"), 350.0, y).r > 100)
   expect heights.all(y => tab.color_at(css("#scene"), 950.0, y).r < 40)
+}
+
+// These fires die out on the way, pass too briefly to heat the walls, and start again further up.
+test "the flame's path shows in just those cells where the night had flame" {
+  set_time_limit(120s)
+  plan = Plan { orders: scheduled(each("3", "0\n3", "4 4\n0\n0\n0 0 0 5", "12 12")) }
+  night = Night.fire(plan.loading, plan.orders)
+  tab = fired(plan)
+  tab.click("Flame's path")
+  var seen = Set<kiln.Space>()
+  for trail in trails_of(night.draught) {
+    for at, leg in trail.legs {
+      if leg.space >= kiln.cell_count or seen.has(leg.space) { continue }
+      seen.add(leg.space)
+      point = trail.point_at(F64(at) + 0.5)
+      is_drawn = tab.color_at(css("#scene"), point.x, point.y).r > 50
+      had_flame = night.history.any(spots => spots[leg.space].flame.degrees() >= 250)
+      expect (leg.space, is_drawn) == (leg.space, had_flame)
+    }
+  }
+
+  expect seen.size > 80
 }
 
 test "the table lists every piece, sorts them, and opens the one that's picked" {
