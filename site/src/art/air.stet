@@ -1,6 +1,7 @@
 // All that moves: the air, the flames and the stokers.
 import browser
 import math { pi }
+import ../rules/heat { Spots, dullest_flame }
 import ../rules/night { Night, Reading }
 import ../rules/wood { Stoker }
 import ./color { fire_colors, hex, noise, on_scale }
@@ -9,9 +10,6 @@ import ./pen { Pen, fill_glow, trace_line }
 import ./trails { Trail }
 import ./yard
 
-// Air that's cooler than this doesn't show as flame.
-const dullest_flame = 250.0
-
 pub fn draw_dusk(pen: Pen, trails: [Trail], seconds: F64) {
   draw_wisps(pen, trails, seconds)
   for stoker in Stoker.all { yard.draw_stoker(pen, stoker, 0.0, false) }
@@ -19,8 +17,8 @@ pub fn draw_dusk(pen: Pen, trails: [Trail], seconds: F64) {
 
 pub fn draw_night(pen: Pen, night: Night, reading: Reading, trails: [Trail], seconds: F64) {
   // The flames that are burning now are those that the next reading will find.
-  degrees = night.history[reading + 1].map(spot => F64(spot.flame.degrees()))
-  draw_flames(pen, trails, degrees, seconds)
+  spots = night.history[reading + 1]
+  draw_flames(pen, trails, spots, seconds)
   for stoker in Stoker.all {
     logs = night.logs_at(reading, stoker)
     if logs > 0 and night.has_air(stoker) { draw_hearth(pen, stoker, logs, seconds) }
@@ -49,12 +47,13 @@ fn draw_wisps(pen: Pen, trails: [Trail], seconds: F64) {
   }
 }
 
-fn draw_flames(pen: Pen, trails: [Trail], degrees: [F64], seconds: F64) {
+fn draw_flames(pen: Pen, trails: [Trail], spots: Spots, seconds: F64) {
   for seed, trail in trails {
     for head in heads(trail, seed, seconds * 5.0, 5.0) {
-      heat = degrees[trail.leg_at(head - 0.5).space]
-      if heat < dullest_flame { continue }
-      strength = ((heat - dullest_flame) / 1000.0).clamp(0.0, 1.0)
+      flame = spots[trail.leg_at(head - 0.5).space].flame
+      if not flame.is_visible() { continue }
+      degrees = F64(flame.degrees())
+      strength = ((degrees - F64(dullest_flame)) / 1000.0).clamp(0.0, 1.0)
       spine = List.filled_by(8, at => {
         along = head - 0.26 * F64(at)
         flicker = (along * 3.1 + seconds * 7.0 + F64(seed)).sin()
@@ -62,7 +61,7 @@ fn draw_flames(pen: Pen, trails: [Trail], degrees: [F64], seconds: F64) {
       })
 
       trace_tongue(pen, spine, 2.0 + 4.5 * strength * (0.4 + noise(seed, salt: 2)))
-      pen.fill_style = on_scale(fire_colors, 720.0 + 0.5 * heat).css(0.1 + 0.24 * strength)
+      pen.fill_style = on_scale(fire_colors, 720.0 + 0.5 * degrees).css(0.1 + 0.24 * strength)
       pen.fill()
     }
   }

@@ -4,7 +4,7 @@ import ../rules/finish { Exposure }
 import ../rules/kiln
 import ../rules/night { Night }
 import ./color { Color, hex, on_scale }
-import ./pen { Pen, trace_line }
+import ./pen { Pen }
 import ./trails { trails_of }
 
 pub table Lens | label: Str {
@@ -41,15 +41,18 @@ pub fn Lens.figure(self, exposure: Exposure) -> Text? {
   }
 }
 
-// A trail shows from the first space where it ever carried flame.
+// A trail shows in each space where it ever carried flame.
 pub fn draw_paths(pen: Pen, night: Night) {
-  was_lit = List.filled_by(kiln.space_count, space => night.exposure_in(space).peak() > 250)
+  was_lit = List.filled_by(kiln.space_count, space => night.history.any(spots => spots[space].flame.is_visible()))
   pen.line_width = 2
   pen.stroke_style = "#ffa04030"
   for trail in trails_of(night.draught) {
-    first = trail.legs.find_where(leg => was_lit[leg.space]) else continue
-    steps = 5 * (trail.legs.size - first) + 1
-    trace_line(pen, List.filled_by(steps, step => trail.point_at(F64(first) + F64(step) / 5.0)))
+    pen.begin_path()
+    for leg in trail.legs.filter(leg => was_lit[leg.space]) {
+      pen.move_to(leg.from.x, leg.from.y)
+      pen.quadratic_curve_to(leg.bend.x, leg.bend.y, leg.to.x, leg.to.y)
+    }
+
     pen.stroke()
   }
 }

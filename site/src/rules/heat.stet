@@ -12,6 +12,9 @@ const night_air_degrees = 15
 // A wood flame gets no hotter than this, however much is thrown on it.
 const hottest_flame = 155_000
 
+// Air that's cooler than this many degrees doesn't show as flame.
+pub const dullest_flame = 250
+
 // What a log an hour adds to a single unit of air.
 const warmth_per_log = 115_000_000
 const ash_per_log = 4_500_000
@@ -32,6 +35,7 @@ pub data Spot { warmth: Int = 0, ash: Int = 0, flame: Flame = Flame {} }
 pub fn Spot.degrees(self) -> Int { night_air_degrees + @warmth / 100 }
 pub fn Spot.grams_of_ash(self) -> Int { @ash / 1000 }
 pub fn Flame.degrees(self) -> Int { night_air_degrees + @warmth / 100 }
+pub fn Flame.is_visible(self) -> Bool { @degrees() >= dullest_flame }
 
 pub type Spots = List<Spot> where it.size == space_count
 
