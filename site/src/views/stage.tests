@@ -201,6 +201,20 @@ test "each pot glows with the heat of its own place, at the time shown" {
   }
 }
 
+test "a pot that's bricked in beside a fierce fire is drawn as cold as it is" {
+  plan = Plan {
+    loading: stacked("..\n..\n.. ##\n## Jx ##"),
+    orders: scheduled("12 12 12 12\n12 12 12 12"),
+  }
+
+  jar = layout.place(1).center()
+  tab = watched(plan, 0)
+  unfired = tab.color_at(css("#scene"), jar.x, jar.y)
+  look_at(tab, 47)
+  expect tab.color_at(css("#scene"), jar.x, jar.y) == unfired
+  expect air_at(tab, jar.x, jar.y).a == 0
+}
+
 test "the wall behind each place glows with that place's heat" {
   tab = watched(patchwork, 72)
   walls = heats_and_colors(tab, 72, :nothing)
