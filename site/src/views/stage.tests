@@ -215,6 +215,43 @@ test "a pot that's bricked in beside a fierce fire is drawn as cold as it is" {
   expect air_at(tab, jar.x, jar.y).a == 0
 }
 
+const fierce = "12 12 12 12"
+
+// Each has fire beside something that it doesn't reach: a bricked-in corner, a chamber beyond a
+// shut wall, the chimney, and whatever is downhill.
+const partly_cold: List<Plan> = [
+  Plan {
+    loading: loaded([:put(0, :brick), :put(6, :brick), :put(2, :brick), :set(:firebox_low, :shut)]),
+    orders: scheduled("{fierce}\n{fierce}"),
+  },
+  Plan {
+    loading: loaded([:set(:low_high, :shut), :set(:low_low, :shut), :set(:low_vent, :open)]),
+    orders: scheduled("{fierce}\n{fierce}\n{fierce}"),
+  },
+  Plan {
+    loading: loaded([:set(:top_high, :shut), :set(:top_low, :shut), :set(:top_vent, :open)]),
+    orders: scheduled("0\n0\n{fierce}\n{fierce}"),
+  },
+  Plan { orders: scheduled("0\n{fierce}") },
+]
+
+test "no flame or firelight shows in a shut opening, or anywhere that the fire hasn't reached" {
+  set_time_limit(120s)
+  plan = partly_cold[each(0..4)]
+  spots = Night.fire(plan.loading, plan.orders).history[48]
+  spaces = List.filled_by(kiln.place_count, kiln.place_space) + [kiln.firebox, kiln.chimney]
+  cold = spaces.filter(space => spots[space].degrees() == 15).map(layout.center_of)
+  shut = kiln.Opening.all.filter(opening => plan.loading.gap(opening) == :shut)
+  points = cold + shut.map(opening => layout.hole(opening).center())
+  expect not cold.is_empty()
+
+  tab = watched(plan, 0)
+  unlit = points.map(point => tab.color_at(css("#scene"), point.x, point.y))
+  look_at(tab, 47)
+  expect points.map(point => tab.color_at(css("#scene"), point.x, point.y)) == unlit
+  expect points.filter(point => air_at(tab, point.x, point.y).a > 0) == []
+}
+
 test "the wall behind each place glows with that place's heat" {
   tab = watched(patchwork, 72)
   walls = heats_and_colors(tab, 72, :nothing)
