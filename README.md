@@ -69,8 +69,9 @@ either end.
 - Only tested: that air does get through the open passages, and that as much leaves a space as
   enters it. A kiln with no draught at all would meet the proofs.
 - Only tested: that a part which is walled off from the firebox stays cold even if it's stoked, that
-  the glow doesn't jump a lone firebrick, and that the flame's drawn paths keep out of bricks and
-  shut openings. The soft light that's drawn round a fire does spill over walls.
+  the glow doesn't jump a lone firebrick, and that no flame or firelight is drawn in a brick, a shut
+  opening or any part that the fire hasn't reached. At dawn, the flame's path shows just where the
+  air reached 250 °C.
 
 **Logs burned and logs left always equal the woodpile, and orders beyond it go unfilled.** The
 stokers take their logs at the start of each hour, from the firebox up.

@@ -6,6 +6,7 @@ import ../rules/night { Night, Reading }
 import ../rules/wood { Stoker }
 import ./color { fire_colors, hex, noise, on_scale }
 import ./layout { Point }
+import ./masonry
 import ./pen { Pen, fill_glow, trace_line }
 import ./trails { Trail }
 import ./yard
@@ -18,10 +19,16 @@ pub fn draw_dusk(pen: Pen, trails: [Trail], seconds: F64) {
 pub fn draw_night(pen: Pen, night: Night, reading: Reading, trails: [Trail], seconds: F64) {
   // The flames that are burning now are those that the next reading will find.
   spots = night.history[reading + 1]
-  draw_flames(pen, trails, spots, seconds)
+  masonry.in_fires_reach(pen, night.loading, spots, () => {
+    draw_flames(pen, trails, spots, seconds)
+    for stoker in Stoker.all {
+      logs = night.logs_at(reading, stoker)
+      if logs > 0 and night.has_air(stoker) { draw_hearth(pen, stoker, logs, seconds) }
+    }
+  })
+
   for stoker in Stoker.all {
     logs = night.logs_at(reading, stoker)
-    if logs > 0 and night.has_air(stoker) { draw_hearth(pen, stoker, logs, seconds) }
     stoop = if logs > 0 { 0.5 + 0.5 * (seconds * (2.0 + 0.6 * F64(logs))).sin() } else { 0.0 }
     yard.draw_stoker(pen, stoker, stoop, logs > 0)
   }

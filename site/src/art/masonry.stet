@@ -1,8 +1,9 @@
 // The kiln itself: its shell, its rooms, the shelves and the openings.
 import browser
 import math { pi }
+import ../rules/heat { Spots }
 import ../rules/kiln { Chamber, Opening, Space, shelf_count }
-import ../rules/loading { Gap }
+import ../rules/loading { Gap, Loading }
 import ./color { Color, hex, noise }
 import ./landscape { lit }
 import ./layout { Rect, arch_rise, chimney, firebox, wall }
@@ -69,6 +70,37 @@ fn add_firebox(pen: Pen, margin: F64) {
   pen.line_to(firebox.right(), firebox.bottom() + margin * 0.8)
   pen.close_path()
 }
+
+// Keeps what `draw` paints out of the shut openings, and out of wherever the fire hasn't reached.
+pub fn in_fires_reach(pen: Pen, loading: Loading, spots: Spots, draw: fn()) {
+  pen.save()
+  pen.begin_path()
+  pen.rect(0, 0, layout.width, layout.height)
+  if spots[kiln.firebox].is_cold() { add_firebox(pen, 0.0) }
+  if spots[kiln.chimney].is_cold() { add_box(pen, chimney) }
+  for chamber in Chamber.all {
+    cells = List.filled_by(kiln.cell_count, space => space).filter(space => chamber.holds(space))
+    if cells.all(space => spots[space].is_cold()) {
+      add_vault(pen, chamber, 0.0, 0.0, 0.0)
+      continue
+    }
+
+    for space in cells.filter(space => spots[space].is_cold()) {
+      add_box(pen, layout.place(kiln.place_in(space) else continue))
+    }
+  }
+
+  for opening in Opening.all {
+    if loading.gap(opening) == :shut { add_box(pen, layout.hole(opening)) }
+  }
+
+  // By this rule, each shape is a hole in the first.
+  pen.clip(:evenodd)
+  draw()
+  pen.restore()
+}
+
+fn add_box(pen: Pen, box: Rect) { pen.rect(box.x, box.y, box.width, box.height) }
 
 // `colors` has the color of each space's back wall.
 pub fn draw_rooms(pen: Pen, colors: [Color]) {

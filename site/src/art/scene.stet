@@ -38,10 +38,12 @@ pub fn draw_night(pen: Pen, night: Night, reading: Reading) {
     at_place(pen, piece.place, () => pottery.draw_unfired(pen, piece.pot, light: light, glow: glow))
   }
 
-  for chamber in Chamber.all {
-    heat = degrees[kiln.space_at(chamber, 2, 3)]
-    fill_glow(pen, layout.room(chamber).center(), 290.0, hex(0xff7a24), (heat - 400.0) / 3600.0)
-  }
+  masonry.in_fires_reach(pen, night.loading, night.history[reading], () => {
+    for chamber in Chamber.all {
+      heat = degrees[kiln.space_at(chamber, 2, 3)]
+      fill_glow(pen, layout.room(chamber).center(), 290.0, hex(0xff7a24), (heat - 400.0) / 3600.0)
+    }
+  })
 }
 
 pub fn draw_dawn(pen: Pen, night: Night, lens: Lens) {

@@ -33,6 +33,7 @@ pub data Flame { warmth: Int = 0, ash: Int = 0 }
 pub data Spot { warmth: Int = 0, ash: Int = 0, flame: Flame = Flame {} }
 
 pub fn Spot.degrees(self) -> Int { night_air_degrees + @warmth / 100 }
+pub fn Spot.is_cold(self) -> Bool { @warmth == 0 }
 pub fn Spot.grams_of_ash(self) -> Int { @ash / 1000 }
 pub fn Flame.degrees(self) -> Int { night_air_degrees + @warmth / 100 }
 pub fn Flame.is_visible(self) -> Bool { @degrees() >= dullest_flame }
