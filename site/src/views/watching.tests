@@ -93,6 +93,13 @@ test "the potter is warned of a firing that can come to nothing" {
   expect tab.texts(css(".snag")) == ["No air can get through, so the fire won't draw."]
 }
 
+test "the potter is warned of logs that are ordered beyond a shut wall" {
+  loading = loaded([:set(:low_high, :shut), :set(:low_low, :shut), :set(:low_vent, :open)])
+  tab = open_kiln(plan: Plan { loading, orders: first_plan.orders })
+  tab.click(place(0))
+  expect tab.texts(css(".snag")) == ["No air reaches Mio or Goro, so 50 logs would heat nothing."]
+}
+
 test "a chamber's chart is drawn as far as the clock, and as high as its own heat" {
   tab = open_kiln(plan: Plan { orders: scheduled("0\n0\n0\n9 9 9 9 9 9 9 9 9 9 9 9") })
   tab.click("Light the kiln")
