@@ -1,8 +1,10 @@
+import json
 import test_tabs { BrowserTab, css, wait }
 import ../helpers { open_kiln, place }
 import ../rules/helpers as kilns { loaded }
 import ../rules/notation { scheduled }
 import ../rules/plan { Plan, first_plan }
+import ../rules/wood { Schedule }
 
 with test_tabs
 
@@ -98,6 +100,31 @@ test "the potter is warned of logs that are ordered beyond a shut wall" {
   tab = open_kiln(plan: Plan { loading, orders: first_plan.orders })
   tab.click(place(0))
   expect tab.texts(css(".snag")) == ["No air reaches Mio or Goro, so 50 logs would heat nothing."]
+}
+
+// The air stops nowhere, at the chimney, at a shut wall, or at firebricks before both flues. In the
+// last kiln, a little goes up into the middle chamber and comes back.
+const blockages: List<List<kilns.Change>> = [
+  [],
+  [:set(:top_high, :shut), :set(:top_low, :shut)],
+  [:set(:low_vent, :open), :set(:low_high, :shut), :set(:low_low, :shut)],
+  [:set(:middle_vent, :half), :put(29, :brick), :put(39, :brick)],
+  [:set(:low_vent, :open), :set(:middle_high, :shut), :set(:middle_low, :shut)],
+]
+
+test "whatever stops the air, there's a warning just if a stoker's logs would heat nothing" {
+  set_time_limit(120s)
+  tab = open_kiln()
+  for changes in blockages {
+    loading = loaded(changes + [:put(0, first_plan.loading.items[0])])
+    for stoker in Stoker.all {
+      var orders = Schedule {}
+      orders.set(11, stoker, 5)
+      tab.store(:local, "plan", json.encode(Plan { loading, orders }))
+      is_wasted = Night.fire(loading, orders).history[dawn].all(spot => spot.degrees() == 15)
+      expect tab.has_text(css(".snag"), "No air") == is_wasted
+    }
+  }
 }
 
 test "a chamber's chart is drawn as far as the clock, and as high as its own heat" {
