@@ -105,8 +105,9 @@ and that a change to the plan alters only what it names.
 
 - The kiln is a game's model. Its temperatures are plausible, but don't fire real pots by it.
 - The draught depends on the stacking and the openings, and stays the same all night.
-- One shut wall stops the draught of the whole kiln, unless a roof vent below it is open. With no
-  draught the logs are still spent, and heat nothing. The page warns of that, but lets you light it.
+- One shut wall stops the draught of the whole kiln, unless a roof vent below it is open. At a
+  hearth with no draught the logs are still spent, and heat nothing. The page warns of that, but lets
+  you light it.
 - Air can go up through one flue and back down through the other, on its way to a vent. It feeds the
   hearth that it passes, and counts once in a chamber's draught.
 - Dry clay stays dry, so a pot that has cooled can be reheated at any pace.

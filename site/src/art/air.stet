@@ -23,7 +23,7 @@ pub fn draw_night(pen: Pen, night: Night, reading: Reading, trails: [Trail], sec
     draw_flames(pen, trails, spots, seconds)
     for stoker in Stoker.all {
       logs = night.logs_at(reading, stoker)
-      if logs > 0 and night.has_air(stoker) { draw_hearth(pen, stoker, logs, seconds) }
+      if logs > 0 and night.draught.reaches(stoker) { draw_hearth(pen, stoker, logs, seconds) }
     }
   })
 

@@ -2,6 +2,7 @@
 import ./kiln { Chamber, Opening, Passage, Space, space_count }
 import ./loading { Loading, is_clear_between, joined_spaces_are_clear, joins }
 import ./pressure { Duct }
+import ./wood { Stoker }
 
 // How hard the hill pulls, and about how many units of air that draws through an empty kiln.
 const pull = 730.0
@@ -124,6 +125,11 @@ pub fn Draught.air_through(self, chamber: Chamber) -> Int {
     .filter(opening => chamber.holds(opening.to))
     .flat_map(flue => @inflows[flue.to].filter(stream => stream.from == flue.from))
     .sum(stream => stream.air)
+}
+
+pub fn Draught.reaches(self, stoker: Stoker) -> Bool {
+  chamber = stoker.chamber else return @air_in(kiln.firebox) > 0
+  @air_through(chamber) > 0
 }
 
 // Rounds up, so that only no air at all is 0%.

@@ -182,11 +182,6 @@ pub fn Night.logs_at(self, reading: Reading, stoker: Stoker) -> Int {
   if reading == dawn { 0 } else { @ledger.filled.get(reading / readings_per_hour, stoker) }
 }
 
-pub fn Night.has_air(self, stoker: Stoker) -> Bool {
-  chamber = stoker.chamber else return @draught.air_in(kiln.firebox) > 0
-  @draught.air_through(chamber) > 0
-}
-
 // The stokers fetch an hour's logs as it begins.
 pub fn Night.pile_at(self, reading: Reading) -> Woodpile {
   claim every hour: Hour {

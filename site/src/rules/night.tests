@@ -105,7 +105,7 @@ test "a stoker is said to have air just if the wood at that hearth has some to b
   night = Night.fire(crowd.loading(), Schedule {})
   burning = heat.fires(night.draught, night.ledger.filled, 0)
   hearths = [kiln.firebox, space_at(:low, 0, 0), space_at(:middle, 0, 0), space_at(:top, 0, 0)]
-  expect Stoker.all.map(stoker => night.has_air(stoker))
+  expect Stoker.all.map(stoker => night.draught.reaches(stoker))
     == hearths.map(space => burning[space].air > 0)
 }
 

@@ -3,7 +3,7 @@ import icons { Icon }
 import widgets/shortcuts
 import widgets/tabs
 import ../firing
-import ../rules/kiln
+import ../rules/wood { Stoker }
 import ../workshop
 import ./clients
 import ./openings
@@ -19,9 +19,15 @@ table Task    | label: Str {
 
 var task_in_hand = Task.stacking
 
+live stifled = Stoker.all.filter(stoker => workshop.ledger.filled.total_for(stoker) > 0 and not workshop.draught.reaches(stoker))
+
 // The kiln can be lit regardless, but the potter should know.
-live snag = if workshop.draught.air_in(kiln.firebox) == 0 {
+live snag = if not workshop.draught.reaches(:firebox) {
   "No air can get through, so the fire won't draw."
+} else if not @stifled.is_empty() {
+  names = @stifled.map(stoker => stoker.called).join(" or ")
+  logs = @stifled.sum(stoker => workshop.ledger.filled.total_for(stoker))
+  "No air reaches {names}, so {logs.with_noun("log", "logs")} would heat nothing."
 } else if workshop.plan.loading.pot_count() == 0 {
   "There are no pots on the shelves."
 } else if workshop.plan.orders.total() == 0 {
