@@ -127,3 +127,10 @@ test "orders beyond the pile are marked as unfilled" {
   expect tab.attribute("Kenji at 2 am", "aria-valuetext") == "3 logs, 3 unfilled"
   expect tab.attribute("Kenji at 1 am", "aria-valuetext") == "10 logs"
 }
+
+test "the pile is said to run out in the hour that its last log is taken" {
+  // Five hours take all 180 logs, and then nobody asks for one until 4 am.
+  orders = scheduled("12 12 12 12 12\n".repeat(3) + "0 0 0 0 0 0 0 0 0 0 5")
+  tab = open_kiln(plan: Plan { orders })
+  expect tab.texts(css(".tally .short")) == ["The pile runs out at 10 pm, and 5 logs go unfilled."]
+}
