@@ -136,6 +136,11 @@ pub fn Ledger.short_from(self) -> Hour? {
       < @ordered.turns[..(hour + 1) * stoker_count].sum()
   }
 
+  // The potter is told that the pile runs out then, so it has logs until that hour and none after.
+  claim if result is some(hour) {
+    @pile_after(hour).left > 0 and @pile_after(hour + 1).left == 0
+  }
+
   for at in 0..turn_count {
     invariant @filled.turns[..at].sum() == @ordered.turns[..at].sum() <= woodpile_size
 
