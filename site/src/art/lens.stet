@@ -43,7 +43,10 @@ pub fn Lens.figure(self, exposure: Exposure) -> Text? {
 
 // A trail shows in each space where it ever carried flame.
 pub fn draw_paths(pen: Pen, night: Night) {
-  was_lit = List.filled_by(kiln.space_count, space => night.history.any(spots => spots[space].flame.is_visible()))
+  was_lit = List.filled_by(
+    kiln.space_count,
+    space => night.history.any(spots => spots[space].flame.is_visible()),
+  )
   pen.line_width = 2
   pen.stroke_style = "#ffa04030"
   for trail in trails_of(night.draught) {

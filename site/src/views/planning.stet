@@ -19,7 +19,9 @@ table Task    | label: Str {
 
 var task_in_hand = Task.stacking
 
-live stifled = Stoker.all.filter(stoker => workshop.ledger.filled.total_for(stoker) > 0 and not workshop.draught.reaches(stoker))
+live stifled = Stoker.all.filter(
+  stoker => workshop.ledger.filled.total_for(stoker) > 0 and not workshop.draught.reaches(stoker)
+)
 
 // The kiln can be lit regardless, but the potter should know.
 live snag = if not workshop.draught.reaches(:firebox) {
