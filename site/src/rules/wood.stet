@@ -127,24 +127,25 @@ pub fn Ledger.unfilled(self) -> Int {
   @ordered.total() - @filled.total()
 }
 
-// The first hour in which a stoker comes back short.
-pub fn Ledger.short_from(self) -> Hour? {
+// The hour in which the last log is taken, if the orders ask for more than there is.
+pub fn Ledger.runs_out_at(self) -> Hour? {
   claim (result is none) == (@ordered.turns.sum() <= woodpile_size)
   claim if result is some(hour) {
     @ordered.turns[..hour * stoker_count].sum()
-      <= woodpile_size
-      < @ordered.turns[..(hour + 1) * stoker_count].sum()
+      < woodpile_size
+      <= @ordered.turns[..(hour + 1) * stoker_count].sum()
   }
 
-  // The potter is told that the pile runs out then, so it has logs until that hour and none after.
+  // The pile has logs until that hour, and none after it.
   claim if result is some(hour) {
     @pile_after(hour).left > 0 and @pile_after(hour + 1).left == 0
   }
 
+  if @unfilled() == 0 { return none }
   for at in 0..turn_count {
-    invariant @filled.turns[..at].sum() == @ordered.turns[..at].sum() <= woodpile_size
+    invariant @filled.turns[..at].sum() == @ordered.turns[..at].sum() < woodpile_size
 
-    if @filled.turns[at] < @ordered.turns[at] { return at / stoker_count }
+    if @filled.turns[..at + 1].sum(logs => Int(logs)) == woodpile_size { return at / stoker_count }
   }
 
   none

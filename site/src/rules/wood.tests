@@ -3,7 +3,7 @@ fn everyone_throws(logs: Logs) -> Schedule { Schedule { turns: List.filled(turn_
 test "with no orders the pile is untouched" {
   ledger = Ledger(Schedule {})
   expect ledger.pile_after(night_hours).left == 180
-  expect ledger.unfilled() == 0 and ledger.short_from() is none
+  expect ledger.unfilled() == 0 and ledger.runs_out_at() is none
 }
 
 test "the pile runs out partway through a turn, and later turns get nothing" {
@@ -14,7 +14,7 @@ test "the pile runs out partway through a turn, and later turns get nothing" {
   expect ledger.filled.get(4, :firebox) == 4
   expect ledger.filled.get(4, :low) == 0
   expect ledger.filled.get(11, :firebox) == 0
-  expect ledger.short_from() == 4
+  expect ledger.runs_out_at() == 4
   expect ledger.unfilled() == 528 - 180
 }
 
@@ -22,7 +22,7 @@ test "orders that use the very last log are all filled" {
   var orders = everyone_throws(3)
   for hour in 0..night_hours { orders.set(hour, :firebox, 6) }
   ledger = Ledger(orders)
-  expect ledger.filled == orders and ledger.short_from() is none
+  expect ledger.filled == orders and ledger.runs_out_at() is none
   expect ledger.pile_after(night_hours).left == 0
 }
 

@@ -5,7 +5,7 @@ import ../words
 pub view Ordered(ledger: Ledger) {
   <div class="tally">
     <strong>"{ledger.ordered.total()} of {woodpile_size} logs ordered"</strong>
-    if ledger.short_from() is some(hour) {
+    if ledger.runs_out_at() is some(hour) {
       <span class="short">"The pile runs out at {words.hour(hour)}, and {unfilled(ledger)}."</span>
     } else {
       <span>"{ledger.pile_after(night_hours).left} to spare"</span>
