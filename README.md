@@ -9,6 +9,21 @@ are experimental, and this one has been tried only in Chromium.
     stet prove
     stet release        # writes the site to site/dist
 
+## Questions for the owner
+
+The spec doesn't settle these. Each says what the page does today, and then what it could do.
+
+- **Should a reload keep more?** It keeps the plan and the commissions met, and loses the night, the
+  last firing's peaks and Undo. So after Start over and a reload, the old plan is gone. The page
+  could save those too, or ask before it throws a plan away.
+- **Should a saved plan that can't be read be announced?** The first plan takes its place without a
+  word, and the browser keeps the old text under `plan.unread`. The page could say so.
+- **Should logs with no draught be spent?** They are, after a warning. They could stay on the pile.
+- **Should a fired pot crack if it's reheated quickly?** It doesn't, since dry clay stays dry. It
+  could crack from the shock, with a reason of its own.
+- **Should bare clay that's hot enough, but raw, look paler?** It's as dark as a glossy piece, and
+  lacks only the shine and the melted ash. It could be chalky, as a raw glaze is.
+
 ## How to use it
 
 The kiln opens already loaded, so you can press **Light the kiln** straight away.
@@ -29,9 +44,9 @@ commissions that you've met, but not the night itself. The same plan always fire
 
 **Each pot's finish is decided by the heat and ash at its own position over the whole night.** A pot
 cracks if it ever passes its glaze's limit, or if it gains more than its shape allows in a half hour
-that begins while it's damp. It's damp until it first reaches 600 °C. Otherwise it's glossy if it had
-45 minutes in all at its glaze's melting point, and raw if it didn't. Bare clay also needs 20 g of
-ash.
+that begins while it's damp. It's damp until it first reaches 600 °C. Otherwise it's glossy if it
+had 45 minutes in all at its glaze's melting point, and raw if it didn't. Bare clay also needs 20 g
+of ash.
 
 | Glaze | Amber | Oribe | Lapis | Shino | Celadon | Bare clay |
 |-|-|-|-|-|-|-|
@@ -62,8 +77,8 @@ either end.
 - Proved: at every reading, a space's flame and new ash come only from its own warmth, its own
   hearth and the air that arrives there. That holds whatever burns on either side of a blocked
   passage.
-- Proved: the only other way that heat moves is as a glow, and none of that passes from one chamber
-  to another, or into a part that firebricks close off.
+- Proved: the only other way that heat moves is as a glow, and that never changes the total in a
+  chamber, or in a part that firebricks close off.
 - Proved: if every way into some part of the kiln is blocked and no log is burned there, it has no
   flame, heat or ash at any time of the night.
 - Only tested: that air does get through the open passages, and that as much leaves a space as
@@ -82,10 +97,12 @@ stokers take their logs at the start of each hour, from the firebox up.
 - Proved: each hour takes from the pile just what the stokers get, and each hearth is fed its own
   stoker's logs for that hour, so an unfilled order never reaches a fire. The pile and the logs that
   are worked out for a time of night are that hour's.
-- Only tested: how much heat and ash a log gives.
+- Proved: the hour when the pile is found to run out is the one that takes its last log.
+- Only tested: how much heat and ash a log gives, and the warning about logs that have no air.
 
 It's also proved that a commission is met just if the firing has the pieces that were asked for,
-and that a change to the plan alters only what it names.
+that a change to the plan alters only what it names, and that a chamber's thermometer reads between
+its coolest and hottest places that aren't firebrick.
 
 ### Where the proofs stop
 
@@ -94,8 +111,8 @@ and that a change to the plan alters only what it names.
   and click at random to look for a panic.
 - They take as given how the kiln's spaces are numbered and which of them each opening joins. Tests
   try all of those.
-- They don't say how much air a hearth or a space is reckoned to have, or how much heat a space takes
-  from its flame and loses to the night.
+- They don't say how much air a hearth or a space is reckoned to have, or how much heat a space
+  takes from its flame and loses to the night.
 - All that the page shows and does is only tested, by page tests that read back its figures and its
   canvases' pixels. Those cover the hearths, the stokers, the flames, each pot's glow, the bricks,
   the woodpile, and a fired piece's color, ash, shine and cracks. A test also meets each of the
@@ -106,11 +123,11 @@ and that a change to the plan alters only what it names.
 - The kiln is a game's model. Its temperatures are plausible, but don't fire real pots by it.
 - The draught depends on the stacking and the openings, and stays the same all night.
 - One shut wall stops the draught of the whole kiln, unless a roof vent below it is open. At a
-  hearth with no draught the logs are still spent, and heat nothing. The page warns of that, but lets
-  you light it.
+  hearth with no draught the logs are still spent, and heat nothing. The page warns of that, but
+  lets you light it.
 - Air can go up through one flue and back down through the other, on its way to a vent. It feeds the
   hearth that it passes, and counts once in a chamber's draught.
-- Dry clay stays dry, so a pot that has cooled can be reheated at any pace.
+- A chamber's thermometer is the average of its places, leaving out the firebricks.
 - Firebrick passes no heat at all, so a pot that's bricked in stays cold.
 - A flame gets no hotter than about 1,550 °C, and more wood then makes only more ash.
 
@@ -125,4 +142,5 @@ out these parts:
 
 - extra/sortable, since pots are put in fixed places and not in an order.
 - extra/zoomable, since dragging the picture stacks pots. A phone scrolls along the kiln instead.
-- widgets/dialog, since every change to the plan can be undone, and so needs no "Are you sure?".
+- widgets/dialog, since a change to the plan can be undone, and so needs no "Are you sure?". Undo
+  has 200 steps, and lasts until a reload or a change in another tab.

@@ -93,7 +93,7 @@ pub fn judge(pot: Pot, exposure: Exposure) -> Finish {
   claim if result == :short_of_ash and exposure.ash >= 0 { pot.glaze == :bare }
   claim if result == :overfired { exposure.peak() > pot.glaze.melts_at }
 
-  // The picture asks `has_melted`, and so a whole pot is painted as melted just if it's glossy.
+  // The picture asks `has_melted` of a pot's glaze and ash. Its clay is colored by heat alone.
   claim if result.surface != :cracked { exposure.has_melted(pot.glaze) == (result == :melted) }
 
   // A pot never shines without real heat, or without either a glaze or some ash.
