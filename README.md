@@ -9,21 +9,6 @@ are experimental, and this one has been tried only in Chromium.
     stet prove
     stet release        # writes the site to site/dist
 
-## Questions for the owner
-
-The spec doesn't settle these. Each says what the page does today, and then what it could do.
-
-- **Should a reload keep more?** It keeps the plan and the commissions met, and loses the night, the
-  last firing's peaks and Undo. So after Start over and a reload, the old plan is gone. The page
-  could save those too, or ask before it throws a plan away.
-- **Should a saved plan that can't be read be announced?** The first plan takes its place without a
-  word, and the browser keeps the old text under `plan.unread`. The page could say so.
-- **Should logs with no draught be spent?** They are, after a warning. They could stay on the pile.
-- **Should a fired pot crack if it's reheated quickly?** It doesn't, since dry clay stays dry. It
-  could crack from the shock, with a reason of its own.
-- **Should bare clay that's hot enough, but raw, look paler?** It's as dark as a glossy piece, and
-  lacks only the shine and the melted ash. It could be chalky, as a raw glaze is.
-
 ## How to use it
 
 The kiln opens already loaded, so you can press **Light the kiln** straight away.
@@ -123,13 +108,16 @@ its coolest and hottest places that aren't firebrick.
 - The kiln is a game's model. Its temperatures are plausible, but don't fire real pots by it.
 - The draught depends on the stacking and the openings, and stays the same all night.
 - One shut wall stops the draught of the whole kiln, unless a roof vent below it is open. At a
-  hearth with no draught the logs are still spent, and heat nothing. The page warns of that, but
-  lets you light it.
+  hearth with no draught the logs are still spent, and heat nothing. The page warns of that first,
+  but lets you light it.
 - Air can go up through one flue and back down through the other, on its way to a vent. It feeds the
   hearth that it passes, and counts once in a chamber's draught.
 - A chamber's thermometer is the average of its places, leaving out the firebricks.
 - Firebrick passes no heat at all, so a pot that's bricked in stays cold.
 - A flame gets no hotter than about 1,550 °C, and more wood then makes only more ash.
+- Clay that has dried doesn't crack from quick reheating.
+- Bare clay that's hot but raw stays dark, since its color records the heat.
+- A reload loses the night and the last firing's peaks.
 
 ## The code
 
