@@ -44,6 +44,20 @@ test "a drag writes every hour that it passes, stops when it's let go, and is on
   expect hanas_orders(tab) == "0 0 0 0 0 0 0 0 0 0 0 0"
 }
 
+test "a drag is still one step to undo after a reload" {
+  tab = open_kiln()
+  tab.click("Write the orders")
+  tab.click("Clear the orders")
+  point_at(tab, 1, 5)
+  tab.pointer_down()
+  point_at(tab, 4, 5)
+  tab.pointer_up()
+  tab.reload()
+  expect tab.texts(css(".tally strong")) == ["20 of 180 logs ordered"]
+  tab.click("Undo")
+  expect tab.texts(css(".tally strong")) == ["0 of 180 logs ordered"]
+}
+
 // Drags straight across the screen from 6 pm to 5 am, at the height of six logs where it begins.
 fn drag_level(tab: BrowserTab, stoker: Stoker) {
   box = tab.bounding_box(css("#orders-{stoker.name}"))
