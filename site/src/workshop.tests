@@ -1,4 +1,5 @@
 import json
+import random
 import test_tabs { BrowserTab, css }
 import ./helpers { open_kiln, place, standing }
 
@@ -7,9 +8,13 @@ with test_tabs
 // The shelves and two of the charts, in the order that `parts_changed` gives them.
 const controls: List<Text> = [place(2), css("#orders-low"), css("#orders-middle")]
 
+fn saved_plan(tab: BrowserTab) -> Plan {
+  json.decode<Plan>(tab.stored(:local, "plan") else panic("the plan is saved"))
+}
+
 // This is for a plan that was blank.
 fn parts_changed(tab: BrowserTab) -> List<Bool> {
-  kept = json.decode<Plan>(tab.stored(:local, "plan") else panic("the plan is saved"))
+  kept = saved_plan(tab)
   [kept.loading.pot_count(), kept.orders.total_for(:low), kept.orders.total_for(:middle)].map(
     count => count > 0
   )
@@ -69,4 +74,88 @@ test "emptied shelves and cleared orders come back one at a time, however many r
   tab.reload()
   tab.click("Undo")
   expect pots_stacked(tab) == 55 and tab.is_disabled("Undo")
+}
+
+// Makes one change of any kind, which may leave the plan as it was.
+fn change_something(tab: BrowserTab, kind: Int, at: Int) {
+  match kind {
+    0 => tab.click(place(at))
+    1 => tab.drag(place(at), place(at + 1))
+    2 => tab.click(css(`[aria-label^="Low chamber, high flue"]`))
+    3 => tab.click("Empty the shelves")
+    4 => tab.click("Start over")
+    else => {
+      tab.click("Write the orders")
+      if kind == 5 { tab.click("Clear the orders") } else { tab.click(css("#order-low-{at}")) }
+      tab.click("Stack the shelves")
+    }
+  }
+}
+
+test "whatever is changed, undone or reloaded, Undo gives back the plan that came before" {
+  set_time_limit(120s)
+  var rng = random.new(each(1, 2, 3))
+  tab = open_kiln(plan: first_plan)
+  var earlier = List<Plan>(), later = List<Plan>()
+  for _ in 0..50 {
+    before = saved_plan(tab)
+    match rng.below(20) {
+      0..=8 => {
+        change_something(tab, rng.below(7), rng.below(12))
+        if saved_plan(tab) != before {
+          earlier.push(before)
+          later.clear()
+        }
+      }
+      9..=13 => {
+        tab.press("ctrl+z")
+        if not earlier.is_empty() { later.push(before) }
+        expect saved_plan(tab) == (earlier.pop() else before)
+      }
+      14 | 15 => {
+        tab.press("ctrl+shift+z")
+        if not later.is_empty() { earlier.push(before) }
+        expect saved_plan(tab) == (later.pop() else before)
+      }
+      else => {
+        tab.reload()
+        later.clear()
+        expect saved_plan(tab) == before
+      }
+    }
+
+    expect tab.is_enabled("Undo") == not earlier.is_empty()
+  }
+}
+
+test "the last 20 steps that are still to undo outlast a reload, however many came before" {
+  set_time_limit(120s)
+  tab = open_kiln(plan: Plan {})
+  for at in 0..30 { tab.press_in(place(at), "enter") }
+  for _ in 0..7 { tab.press("ctrl+z") }
+  tab.reload()
+  for left in reverse 3..23 {
+    tab.press("ctrl+z")
+    expect pots_stacked(tab) == left and standing(tab, left) == "empty"
+  }
+}
+
+// A tab that's frozen, or is showing another site, doesn't hear of the change.
+test "a change in another tab clears Undo, whether or not this tab hears of it or reloads" {
+  (is_heard, reloads) = (each(true, false), each(true, false))
+  tab = open_kiln(plan: Plan {})
+  tab.click(place(0))
+  tab.store(:local, "plan", json.encode(first_plan), is_heard: is_heard)
+  if reloads { tab.reload() }
+  tab.press("ctrl+z")
+  expect saved_plan(tab) == first_plan and tab.is_disabled("Undo")
+}
+
+test "a change that follows another tab's unheard one is undone to that tab's plan" {
+  tab = open_kiln(plan: Plan {})
+  tab.click(place(0))
+  tab.store(:local, "plan", json.encode(first_plan), is_heard: false)
+  tab.click(place(1))
+  tab.click("Undo")
+  expect saved_plan(tab) == first_plan and tab.is_disabled("Undo")
 }
