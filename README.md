@@ -22,8 +22,8 @@ The kiln opens already loaded, so you can press **Light the kiln** straight away
    kiln can also show peak heat, ash or the flame's path.
 
 Five commissions give you something to aim for. The arrow keys move among the shelves and the
-orders, Enter stacks, Delete takes out, and Ctrl+Z undoes. Your browser keeps the plan and the
-commissions that you've met, but not the night itself. The same plan always fires the same way.
+orders, Enter stacks, Delete takes out, and Ctrl+Z undoes. Your browser keeps the plan, the last 20
+steps of Undo and the commissions that you've met. The same plan always fires the same way.
 
 ## The rules that it keeps
 
@@ -85,6 +85,12 @@ stokers take their logs at the start of each hour, from the firebox up.
 - Proved: the hour when the pile is found to run out is the one that takes its last log.
 - Only tested: how much heat and ash a log gives, and the warning about logs that have no air.
 
+**Undo gives back exactly the plan that came before,** whether or not the page was reloaded in
+between.
+
+- Only tested: by sessions that mix every kind of change with Undo, Redo and reloads, and with other
+  tabs, damaged steps and full storage.
+
 It's also proved that a commission is met just if the firing has the pieces that were asked for,
 that a change to the plan alters only what it names, and that a chamber's thermometer reads between
 its coolest and hottest places that aren't firebrick.
@@ -117,18 +123,21 @@ its coolest and hottest places that aren't firebrick.
 - A flame gets no hotter than about 1,550 °C, and more wood then makes only more ash.
 - Clay that has dried doesn't crack from quick reheating.
 - Bare clay that's hot but raw stays dark, since its color records the heat.
-- A reload loses the night and the last firing's peaks.
+- A reload loses the night, the last firing's peaks and Redo.
+- Undo has 200 steps, and a drag is one. The last 20 outlast a reload. Each tab has its own, which
+  go when it's closed or when another tab changes the plan. If they can't be kept or read, the plan
+  opens with nothing to undo.
 
 ## The code
 
 - site/src/rules has the kiln, the draught, the heat, the finishes and the wood, with their claims.
 - site/src/art draws on the canvas, and site/src/views has the controls.
-- workshop.stet, firing.stet and order_book.stet, in site/src, hold the page's state.
+- workshop.stet, firing.stet and order_book.stet, in site/src, hold the page's state, and
+  kept_steps.stet carries Undo across a reload.
 
 The page uses Stet's look, icons, tabs, toasts, tooltips, shortcuts, undo and data table. It leaves
 out these parts:
 
 - extra/sortable, since pots are put in fixed places and not in an order.
 - extra/zoomable, since dragging the picture stacks pots. A phone scrolls along the kiln instead.
-- widgets/dialog, since a change to the plan can be undone, and so needs no "Are you sure?". Undo
-  has 200 steps, and lasts until a reload or a change in another tab.
+- widgets/dialog, since a change to the plan can be undone, and so needs no "Are you sure?".

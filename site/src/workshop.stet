@@ -1,15 +1,29 @@
 // The plan that the potter is working on, which is saved, and the tools for changing it.
 import storage
 import extra/undo
+import ./kept_steps
 import ./rules/draught { Draught }
 import ./rules/loading { Item }
 import ./rules/plan { Change, Plan, first_plan }
 import ./rules/pots { Glaze, Pot, Shape }
 import ./rules/wood { Ledger, Stoker }
 
-var history = undo.History<Plan>.new(max_steps: 200)
+live saved = storage.slot("plan", first_plan, on.outside_change: forget_steps())
 
-live saved = storage.slot("plan", first_plan, on.outside_change: @history.clear())
+var history = resumed(kept_steps.leading_to(@saved.found))
+
+fn resumed(earlier: [Plan]) -> undo.History<Plan> {
+  var steps = undo.History<Plan>.new(max_steps: 200)
+  for before in earlier { steps.record(before) }
+  steps
+}
+
+fn keep_steps() { kept_steps.save(copy @history, @plan) }
+
+fn forget_steps() {
+  @history.clear()
+  keep_steps()
+}
 
 pub live plan = @saved.value
 pub live draught = Draught.of(@plan.loading)
@@ -39,20 +53,25 @@ task end_strokes {
   }
 }
 
+// Each change, Undo and Redo reads the plan first, since this tab may have missed another's save.
 pub fn make(change: Change) {
+  @saved.read_again()
   before = @plan
   @saved.change(it => it.apply(change))
-  if @plan == before or @stroke?.is_recorded == true { return }
-  @history.record(before)
+  if @plan == before { return }
+  if @stroke?.is_recorded != true { @history.record(before) }
   if edit @stroke is some(stroke) { stroke.is_recorded = true }
+  keep_steps()
 }
 
 pub fn undo_change() {
+  @saved.read_again()
   var earlier = copy @plan
   if @history.undo(edit earlier) { restore(earlier) }
 }
 
 pub fn redo_change() {
+  @saved.read_again()
   var later = copy @plan
   if @history.redo(edit later) { restore(later) }
 }
@@ -60,6 +79,7 @@ pub fn redo_change() {
 fn restore(restored: Plan) {
   @saved.set(restored)
   @stroke = none
+  keep_steps()
 }
 
 // What a click on a shelf does.

@@ -1,6 +1,6 @@
 import json
 import random
-import test_tabs { BrowserTab, css }
+import test_tabs { BrowserTab, css, open_tab }
 import ./helpers { open_kiln, place, standing }
 
 with test_tabs
@@ -158,4 +158,45 @@ test "a change that follows another tab's unheard one is undone to that tab's pl
   tab.click(place(1))
   tab.click("Undo")
   expect saved_plan(tab) == first_plan and tab.is_disabled("Undo")
+}
+
+test "a reload neither takes up another tab's steps nor brings back those that it cleared" {
+  first = open_kiln(plan: Plan {})
+  first.click(place(0))
+  second = open_tab("/")
+  expect second.is_disabled("Undo")
+  second.click(place(1))
+  second.click(place(2))
+  second.reload()
+  second.click("Undo")
+  second.click("Undo")
+  first.reload()
+  expect pots_stacked(first) == 1 and first.is_disabled("Undo") and second.is_disabled("Undo")
+}
+
+test "if the kept steps can't be read, the plan opens with nothing to undo" {
+  tab = open_kiln(plan: Plan {})
+  tab.click(place(0))
+  kept = tab.stored(:session, "undo") else panic("the steps are kept")
+  damaged = each("", "[]", kept.first_bytes(kept.size - 1), kept.replace("[\"nothing\",", "["))
+  expect damaged != kept
+  tab.store(:session, "undo", damaged)
+  tab.reload()
+  expect standing(tab, 0) == "Celadon bottle" and tab.is_disabled("Undo")
+  tab.click(place(1))
+  tab.reload()
+  tab.click("Undo")
+  expect pots_stacked(tab) == 1 and tab.is_disabled("Undo")
+}
+
+test "when storage is full, Undo works until a reload, and doesn't skip a plan after one" {
+  tab = open_kiln(plan: Plan {})
+  tab.click(place(0))
+  tab.set_storage_full(true)
+  tab.click(place(1))
+  tab.click(place(2))
+  tab.click("Undo")
+  expect pots_stacked(tab) == 2
+  tab.reload()
+  expect pots_stacked(tab) == 1 and tab.is_disabled("Undo")
 }
