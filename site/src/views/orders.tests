@@ -1,4 +1,4 @@
-import test_tabs { BrowserTab, css }
+import test_tabs { BoundingBox, BrowserTab, css }
 import ../helpers { open_kiln, place, standing }
 import ../rules/notation { scheduled, stacked }
 import ../rules/plan { Plan }
@@ -147,4 +147,31 @@ test "the pile is said to run out in the hour that its last log is taken" {
   orders = scheduled("12 12 12 12 12\n".repeat(3) + "0 0 0 0 0 0 0 0 0 0 5")
   tab = open_kiln(plan: Plan { orders })
   expect tab.texts(css(".tally .short")) == ["The pile runs out at 10 pm, and 5 logs go unfilled."]
+}
+
+fn charts(tab: BrowserTab) -> List<BoundingBox> { tab.bounding_boxes(css(".orders")) }
+
+// The window is tall enough that nothing has to be scrolled to.
+fn open_orders(plan: Plan, width: Int) -> BrowserTab {
+  tab = open_kiln(plan: plan)
+  tab.resize(width, 1800)
+  tab.click("Write the orders")
+  tab
+}
+
+test "the charts stay put when the first log takes a warning away" {
+  tab = open_orders(Plan { loading: stacked("Cc") }, each(320, 390, 700, 1280))
+  before = charts(tab)
+  expect tab.is_visible("Nobody has orders to stoke.")
+  tab.press_in("Hana at 6 pm", "up")
+  expect not tab.is_visible("Nobody has orders to stoke.") and charts(tab) == before
+}
+
+test "the charts stay put when the 181st log is ordered" {
+  orders = scheduled("12 12 12 12 12\n".repeat(3).trim())
+  tab = open_orders(Plan { loading: stacked("Cc"), orders }, each(320, 390, 700, 1280))
+  before = charts(tab)
+  tab.press_in("Hana at 5 am", "up")
+  expect tab.is_visible("The pile runs out at 10 pm, and 1 log goes unfilled.")
+  expect charts(tab) == before
 }
