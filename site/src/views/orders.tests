@@ -1,5 +1,8 @@
+import json
 import test_tabs { BoundingBox, BrowserTab, css }
 import ../helpers { open_kiln, place, standing }
+import ../rules/helpers as kilns { loaded }
+import ../rules/loading { Loading }
 import ../rules/notation { scheduled, stacked }
 import ../rules/plan { Plan }
 
@@ -174,4 +177,49 @@ test "the charts stay put when the 181st log is ordered" {
   tab.press_in("Hana at 5 am", "up")
   expect tab.is_visible("The pile runs out at 10 pm, and 1 log goes unfilled.")
   expect charts(tab) == before
+}
+
+// The shortest and the longest of all that orders can make the page say: each warning, totals of
+// one to three digits, and a pile that runs out at midnight.
+const wordy_orders: List<Text> = [
+  "0",
+  "1",
+  "0\n0\n1",
+  "12 12 12 12 12 12 12 12 12 12 12 12\n".repeat(4).trim(),
+  "0\n0\n" + "12 12 12 12 12 12 12 12 12 12 12 12\n".repeat(2).trim(),
+  "0 0 0 12 12 12 12 12 12 12 12 12\n".repeat(4).trim(),
+]
+
+// These are on each side of where the layout changes, and where the charts are narrowest.
+const widths: List<Int> = [
+  320, 360, 390, 430, 485, 560, 640, 641, 730, 800, 880, 959, 960, 1000, 1060, 1120, 1280, 1920,
+]
+
+// The words are inside the window, aren't cut off, and lie over none of the controls.
+fn is_readable(tab: BrowserTab, selector: Str, width: Int) -> Bool {
+  if tab.texts(css(selector)).join("") == "" { return true }
+  box = tab.bounding_box(css(selector))
+  controls = tab.bounding_boxes(css(".bench button, .station"))
+  0.0 <= box.x
+    and box.x + box.width <= F64(width)
+    and not tab.overflows_horizontally(css(selector))
+    and not controls.any(control => control.overlaps(box))
+}
+
+// A page that changed its height would move the charts too, once it was scrolled to the end.
+test "at any width, no orders move a chart or resize the page, and their words can be read" {
+  set_time_limit(240s)
+  walls = loaded([:set(:low_vent, :open), :set(:low_high, :shut), :set(:low_low, :shut)])
+  loading = Loading { ..stacked("Cc"), gaps: walls.gaps }
+  tab = open_orders(Plan { loading }, 320)
+  var first_seen = Map<Int, List<BoundingBox>>()
+  for orders in wordy_orders {
+    tab.store(:local, "plan", json.encode(Plan { loading, orders: scheduled(orders) }))
+    for width in widths {
+      tab.resize(width, 1800)
+      boxes = tab.bounding_boxes(css(".orders, main"))
+      expect (width, boxes) == (width, first_seen.get_or_insert(width, boxes))
+      expect is_readable(tab, ".snag", width) and is_readable(tab, ".tally", width)
+    }
+  }
 }
