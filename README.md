@@ -124,6 +124,8 @@ its coolest and hottest places that aren't firebrick.
 - Clay that has dried doesn't crack from quick reheating.
 - Bare clay that's hot but raw stays dark, since its color records the heat.
 - A reload loses the night, the last firing's peaks and Redo.
+- Changing an order never moves a chart, at any width from 320 up. So the warning, the tally and each
+  stoker's total keep room for their longest words, which leaves a gap when there's no warning.
 - Undo has 200 steps, and a drag is one. The last 20 outlast a reload. Each tab has its own, which
   go when it's closed or when another tab changes the plan. If they can't be kept or read, the plan
   opens with nothing to undo.

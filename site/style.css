@@ -20,6 +20,11 @@ main {
   margin-inline: auto;
 }
 
+/* The longest words lie unseen under the real ones, and set the size. All digits are equally wide. */
+.reserved { display: grid; font-variant-numeric: tabular-nums }
+.reserved::after { content: attr(data-longest); visibility: hidden }
+.reserved > *, .reserved::after { grid-area: 1 / 1 }
+
 .masthead { padding: 1rem }
 .masthead h1 { margin: 0; font-size: 1.9rem; font-weight: 500; color: #fff3df }
 .masthead p { max-width: 24rem; margin: 0.25rem 0 0; color: #f3e2d2 }
@@ -52,6 +57,12 @@ main {
   .stage.burning { min-width: 0 }
   .swipe { display: block }
   .tally { position: static; display: flex; flex-wrap: wrap; justify-content: center; align-items: baseline; gap: 0 0.75rem; max-width: none; padding: 0.3rem 0.75rem; text-align: center }
+  .tally .reserved { flex-basis: 100% }
+}
+
+/* Here the tally lies over the picture, and can't push anything. */
+@media (min-width: 960px) {
+  .tally .reserved::after { content: none }
 }
 
 /* The workbench */
@@ -100,6 +111,8 @@ main {
 .setting { display: flex; justify-content: space-between; align-items: center; gap: 0.5rem; white-space: nowrap }
 .segmented button[aria-pressed="true"] { background: #6b4020; color: #fff }
 
+.share { flex: none; text-align: end }
+.station:has(.orders) { grid-template-rows: 1fr; align-content: stretch }
 .orders { display: grid; grid-template-columns: repeat(12, 1fr); height: 96px; margin-top: 8px; cursor: crosshair; touch-action: none; user-select: none }
 .orders > div { position: relative; display: flex; flex-direction: column-reverse; min-width: 0; height: 96px; padding-inline: 2px; border-radius: 3px }
 .orders > div:nth-child(6n + 1), .orders > div:nth-child(6n + 2), .orders > div:nth-child(6n + 3) { background: #ffffff08 }
@@ -109,7 +122,8 @@ main {
 .orders b { flex: none; font-size: 0.75rem; font-weight: 500; line-height: 1; text-align: center; color: #d9c7b4 }
 .hours { display: grid; grid-template-columns: repeat(4, 1fr); font-size: 0.75rem; line-height: 1.1; color: var(--muted-foreground) }
 
-.snag { flex: 1; margin: 0; text-align: end }
+.snag { flex: 1 1 14rem; margin: 0; line-height: 1.15; text-align: end }
+.snag .reserved { align-items: center }
 .clock { width: 6.2rem; font: 500 1.5rem var(--font-heading); font-variant-numeric: tabular-nums; white-space: nowrap }
 .timeline { flex: 1 1 9rem; width: auto }
 .thermometer { color: var(--ember); font-variant-numeric: tabular-nums }
@@ -146,7 +160,7 @@ main {
   .bench [role="tablist"] { flex: 1 1 100%; justify-content: space-between; gap: 0.5rem }
   .bench [role="tab"] { flex: 0 1 auto; height: auto; padding-block: 0.25rem; line-height: 1.2; white-space: normal; text-align: center }
   .bench .segmented.end { margin-inline: auto }
-  .snag:not(:empty) { flex-basis: 100%; text-align: center }
+  .snag { flex-basis: 100%; text-align: center }
   .choices { grid-template-columns: repeat(3, 1fr) }
   .glazes { grid-template-columns: repeat(2, 1fr) }
 }

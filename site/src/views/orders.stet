@@ -2,6 +2,7 @@
 import ../rules/wood { Hour, Logs, Stoker, most_logs, night_hours }
 import ../words
 import ../workshop
+import ./reserved { Reserved }
 
 pub view Sheet() {
   <div class="stations">
@@ -20,14 +21,10 @@ view Orders(stoker: Stoker) {
   var last_hour: Hour? = none
   var tab_stop: Hour = 0
 
-  // Where the chart was on the screen as the drag began. New orders can change the text above it,
-  // and so move it under the pointer.
-  var chart_top = 0.0
-
   // A quick drag skips some hours, so this fills in all those since the last move.
   fn draw_to(event: PointerEvent) {
     hour = (event.x / event.width * F64(night_hours)).floor().to_int_clamped(0, night_hours - 1)
-    level = 1.0 - (event.client_y - @chart_top) / event.height
+    level = 1.0 - event.y / event.height
     logs = (level * F64(most_logs)).round().to_int_clamped(0, most_logs)
     from = @last_hour else hour
     for each_hour in min(from, hour)..=max(from, hour) {
@@ -40,7 +37,11 @@ view Orders(stoker: Stoker) {
   <div class="station">
     <h2>
       "{stoker.called}, {stoker.post().lower_ascii()}"
-      <small class="share">{workshop.plan.orders.total_for(stoker).with_noun("log", "logs")}</small>
+      <small class="share">
+        <Reserved longest="{night_hours * most_logs} logs">
+          {workshop.plan.orders.total_for(stoker).with_noun("log", "logs")}
+        </Reserved>
+      </small>
     </h2>
     <div
       id="orders-{stoker.name}"
@@ -51,7 +52,6 @@ view Orders(stoker: Stoker) {
         if event.button != 0 { return }
         workshop.begin_stroke(:orders(stoker), event)
         @last_hour = none
-        @chart_top = event.client_y - event.y
         draw_to(event)
       }
       on.pointermove={if workshop.continues_stroke(:orders(stoker), event) { draw_to(event) }}

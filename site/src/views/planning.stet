@@ -3,11 +3,12 @@ import icons { Icon }
 import widgets/shortcuts
 import widgets/tabs
 import ../firing
-import ../rules/wood { Stoker }
+import ../rules/wood { Stoker, woodpile_size }
 import ../workshop
 import ./clients
 import ./openings
 import ./orders
+import ./reserved { Reserved }
 import ./stacking
 
 table Task    | label: Str {
@@ -27,9 +28,7 @@ live stifled = Stoker.all.filter(
 live snag = if not workshop.draught.reaches(:firebox) {
   "No air can get through, so the fire won't draw."
 } else if not @stifled.is_empty() {
-  names = @stifled.map(stoker => stoker.called).join(" or ")
-  logs = @stifled.sum(stoker => workshop.ledger.filled.total_for(stoker))
-  "No air reaches {names}, so {logs.with_noun("log", "logs")} would heat nothing."
+  wasted(@stifled, @stifled.sum(stoker => workshop.ledger.filled.total_for(stoker)))
 } else if workshop.plan.loading.pot_count() == 0 {
   "There are no pots on the shelves."
 } else if workshop.plan.orders.total() == 0 {
@@ -37,6 +36,14 @@ live snag = if not workshop.draught.reaches(:firebox) {
 } else {
   ""
 }
+
+fn wasted(stokers: [Stoker], logs: Int) -> Text {
+  names = stokers.map(stoker => stoker.called).join(" or ")
+  "No air reaches {names}, so {logs.with_noun("log", "logs")} would heat nothing."
+}
+
+// If the firebox draws then so does the low chamber, so only these two can be named.
+const longest_snag = wasted([Stoker.middle, Stoker.top], woodpile_size)
 
 type Shortcut = undo | redo
 
@@ -71,7 +78,7 @@ pub view Bench() {
         if choice == :commissions { " {clients.score}" }
       }
     </tabs.Tabs>
-    <p class="short snag" role="status">{@snag}</p>
+    <p class="short snag" role="status"><Reserved longest={longest_snag}>{@snag}</Reserved></p>
     <div class="row end">
       <button
         class="ghost icon"

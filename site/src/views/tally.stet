@@ -1,15 +1,21 @@
 // The count that stands beside the woodpile.
-import ../rules/wood { Ledger, Woodpile, night_hours, woodpile_size }
+import ../rules/wood { Hour, Ledger, Woodpile, night_hours, woodpile_size }
 import ../words
+import ./reserved { Reserved }
+
+// No hour has a longer name than midnight, and no count has more than three digits.
+const longest_shortfall = shortfall(6, 999)
 
 pub view Ordered(ledger: Ledger) {
   <div class="tally">
     <strong>"{ledger.ordered.total()} of {woodpile_size} logs ordered"</strong>
-    if ledger.runs_out_at() is some(hour) {
-      <span class="short">"The pile runs out at {words.hour(hour)}, and {unfilled(ledger)}."</span>
-    } else {
-      <span>"{ledger.pile_after(night_hours).left} to spare"</span>
-    }
+    <Reserved longest={longest_shortfall}>
+      if ledger.runs_out_at() is some(hour) {
+        <span class="short">{shortfall(hour, ledger.unfilled())}</span>
+      } else {
+        "{ledger.pile_after(night_hours).left} to spare"
+      }
+    </Reserved>
   </div>
 }
 
@@ -20,6 +26,7 @@ pub view Burned(pile: Woodpile) {
   </div>
 }
 
-fn unfilled(ledger: Ledger) -> Text {
-  ledger.unfilled().with_noun("log goes unfilled", "logs go unfilled")
+fn shortfall(hour: Hour, unfilled: Int) -> Text {
+  logs = unfilled.with_noun("log goes unfilled", "logs go unfilled")
+  "The pile runs out at {words.hour(hour)}, and {logs}."
 }
