@@ -200,3 +200,23 @@ test "when storage is full, Undo works until a reload, and doesn't skip a plan a
   tab.reload()
   expect pots_stacked(tab) == 1 and tab.is_disabled("Undo")
 }
+
+const notice = "Your saved plan couldn't be read, so this is the first plan."
+const cut_short = `{"loading":`
+
+fn open_with_text(text: Str) -> BrowserTab {
+  tab = open_kiln()
+  tab.store(:local, "plan", text)
+  tab.reload()
+  tab
+}
+
+test "a saved plan that can't be read is announced until a pot is stacked, and its text is kept" {
+  tab = open_with_text(cut_short)
+  expect tab.is_visible(notice) and pots_stacked(tab) == 55
+  tab.click(place(0))
+  expect not tab.is_visible(notice)
+  tab.reload()
+  expect not tab.is_visible(notice) and standing(tab, 0) == "Celadon bottle"
+  expect tab.stored(:local, "plan.unread") == cut_short
+}
