@@ -124,6 +124,9 @@ its coolest and hottest places that aren't firebrick.
 - Clay that has dried doesn't crack from quick reheating.
 - Bare clay that's hot but raw stays dark, since its color records the heat.
 - A reload loses the night, the last firing's peaks and Redo.
+- If the saved plan can't be read, the first plan stands in, and the page says so until the potter
+  changes the plan or lights the kiln. Either one saves the plan, and the browser then keeps the old
+  text under `plan.unread`. A click that changes nothing doesn't count.
 - Changing an order never moves a chart, at any width from 320 up. So the warning, the tally and each
   stoker's total keep room for their longest words, which leaves a gap when there's no warning.
 - Undo has 200 steps, and a drag is one. The last 20 outlast a reload. Each tab has its own, which

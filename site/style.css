@@ -32,6 +32,7 @@ main {
 @media (min-width: 1000px) {
   .masthead { position: absolute; z-index: 1; padding: 1.25rem 1.5rem; pointer-events: none; text-shadow: 0 1px 8px #10142e }
   .masthead h1 { font-size: 2.2rem }
+  .picture .unread { left: 24rem }
 }
 
 /* The picture */
@@ -46,6 +47,9 @@ main {
 .hotspot[aria-current="true"] { box-shadow: inset 0 0 0 2px #fff3df, 0 0 0 1px #0008 }
 .figure { position: absolute; top: 1px; left: 50%; translate: -50%; padding: 0 3px; border-radius: 3px; font-size: 0.73rem; line-height: 1.25; white-space: nowrap; background: #140e0cc0; color: #fff }
 .hotspot:focus-visible { outline: 2px solid #fff; outline-offset: -1px }
+
+/* This lies over the sky, so that nothing moves when it goes. */
+.unread { position: absolute; top: 0.6rem; inset-inline: 0.75rem; width: fit-content; margin: 0 auto; padding: 0.4rem 0.75rem; pointer-events: none }
 
 .tally { position: absolute; right: 21.5%; bottom: 2.5%; display: grid; max-width: 34%; text-align: end; color: #d9c7b4 }
 .tally strong { font: 500 1.3rem var(--font-heading); color: #fff3df }

@@ -21,6 +21,7 @@ pub var last_peaks: List<Int>? = none
 pub live is_burning = @night is not none and @reading < dawn
 
 pub fn light() {
+  workshop.accept_stand_in()
   fired = Night.fire(workshop.plan.loading, workshop.plan.orders)
   @inspected = fired.showpiece() else 0
   @lens = :pots

@@ -1,4 +1,5 @@
 // The plan that the potter is working on, which is saved, and the tools for changing it.
+import json
 import storage
 import extra/undo
 import ./kept_steps
@@ -8,7 +9,7 @@ import ./rules/plan { Change, Plan, first_plan }
 import ./rules/pots { Glaze, Pot, Shape }
 import ./rules/wood { Ledger, Stoker }
 
-live saved = storage.slot("plan", first_plan, on.outside_change: forget_steps())
+live saved = storage.slot("plan", first_plan, on.outside_change: hear_other_tab())
 
 var history = resumed(kept_steps.leading_to(@saved.found))
 
@@ -20,7 +21,8 @@ fn resumed(earlier: [Plan]) -> undo.History<Plan> {
 
 fn keep_steps() { kept_steps.save(copy @history, @plan) }
 
-fn forget_steps() {
+fn hear_other_tab() {
+  @has_moved_on = false
   @history.clear()
   keep_steps()
 }
@@ -59,6 +61,7 @@ pub fn make(change: Change) {
   before = @plan
   @saved.change(it => it.apply(change))
   if @plan == before { return }
+  @has_moved_on = true
   if @stroke?.is_recorded != true { @history.record(before) }
   if edit @stroke is some(stroke) { stroke.is_recorded = true }
   keep_steps()
@@ -80,6 +83,22 @@ fn restore(restored: Plan) {
   @saved.set(restored)
   @stroke = none
   keep_steps()
+}
+
+// The first plan stands in for a save that can't be read, until the potter changes it or fires it.
+// Full storage can leave the old text in place even then.
+var has_moved_on = false
+
+pub live is_stand_in = @saved.is_unreadable and not @has_moved_on
+
+// The slot won't save a plan that hasn't changed, so this sets the old text aside as it would have.
+pub fn accept_stand_in() {
+  @saved.read_again()
+  if not @is_stand_in { return }
+  @has_moved_on = true
+  if Storage.set(:local, "plan.unread", Storage.get(:local, "plan")) {
+    _ = Storage.set(:local, "plan", json.encode(@plan))
+  }
 }
 
 // What a click on a shelf does.

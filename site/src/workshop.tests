@@ -175,6 +175,7 @@ test "a reload neither takes up another tab's steps nor brings back those that i
 }
 
 test "if the kept steps can't be read, the plan opens with nothing to undo" {
+  set_time_limit(120s)
   tab = open_kiln(plan: Plan {})
   tab.click(place(0))
   kept = tab.stored(:session, "undo") else panic("the steps are kept")

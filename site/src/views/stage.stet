@@ -68,6 +68,11 @@ pub view Stage() {
         }
       </div>
     </div>
+    if workshop.is_stand_in and firing.night is none {
+      <p class="alert warning unread" role="alert">
+        "Your saved plan couldn't be read, so this is the first plan."
+      </p>
+    }
     if not firing.is_burning { <p class="swipe">"Swipe sideways to climb the hill."</p> }
     match firing.night {
       none => <tally.Ordered ledger={workshop.ledger}/>
