@@ -1,7 +1,8 @@
 import test_tabs { BrowserTab, TestColor, css }
-import ../helpers { fired }
+import ../helpers { fired, place }
 import ../rules/notation { stacked }
 import ../rules/plan { Plan }
+import ../rules/pots { Glaze }
 
 with test_tabs
 
@@ -17,4 +18,31 @@ test "the line at 1,500 °C doesn't strike through a bare pot's limit" {
   tab = fired(Plan { loading: stacked("Cx") })
   expect is_grid(color_at(tab, 400, 1500))
   for x in 60..160 by 4 { expect not is_grid(color_at(tab, x, 1500)) }
+}
+
+// Where a label's ink ends, along the row through its middle.
+fn end_of_label(tab: BrowserTab, degrees: Int) -> Int {
+  for x in reverse 60..240 by 2 {
+    if color_at(tab, x, degrees).a > 60 { return x }
+  }
+
+  panic("the label is drawn")
+}
+
+test "for every glaze, the grid lines stop short of both labels, and go on beyond them" {
+  set_time_limit(120s)
+  tab = fired(Plan { loading: stacked("Ca Co Cl Cs Cc\nCx") })
+  for at, glaze in Glaze.all {
+    tab.click(place([15, 16, 17, 18, 19, 10][at]))
+    expect tab.texts(css("#piece-title")) == ["{glaze.label} cup"]
+    for (middle, line) in [(glaze.cracks_above + 80, 1500), (glaze.melts_at - 90, 1000)] {
+      expect is_grid(color_at(tab, 260, line))
+
+      // The letters reach 6 pixels each way, and a line that touched them would look no better.
+      if (middle - line).abs() > 70 { continue }
+      for x in 60..=end_of_label(tab, middle) by 3 {
+        expect (glaze, line, is_grid(color_at(tab, x, line))) == (glaze, line, false)
+      }
+    }
+  }
 }
