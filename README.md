@@ -47,6 +47,9 @@ of ash.
   whole.
 - Proved: the reason that's found for a pot is true of it. If several are, it's the first of
   hurried, too hot, too cool and short of ash. A pot that dried gently is never called hurried.
+- Proved: a half hour is found for each hurried pot, and for no other. It's the pot's fastest
+  warming while damp, and the earliest if several tie. Naming it in the close-up and marking it in
+  red on the chart are only tested.
 - Proved: nothing in the kiln is ever below 15 °C or above 1,565 °C, and no ash is negative.
 - Only tested: the figures in the two tables, at the degree on each side of every limit, and the
   sentence that the close-up gives for each reason.
@@ -127,6 +130,7 @@ its coolest and hottest places that aren't firebrick.
 - If the saved plan can't be read, the first plan stands in, and the page says so until the potter
   changes the plan or lights the kiln. Either one saves the plan, and the browser then keeps the old
   text under `plan.unread`. A click that changes nothing doesn't count.
+- On a piece's chart, a grid line stops short of any label that it would cross.
 - Changing an order never moves a chart, at any width from 320 up. So the warning, the tally and each
   stoker's total keep room for their longest words, which leaves a gap when there's no warning.
 - Undo has 200 steps, and a drag is one. The last 20 outlast a reload. Each tab has its own, which

@@ -1,5 +1,5 @@
 // How the page puts things into words.
-import ./rules/finish { soak_needed }
+import ./rules/finish { half_hour, hurried_from, soak_needed }
 import ./rules/kiln { Place }
 import ./rules/loading { Item }
 import ./rules/night { Night, Piece, Reading, readings_per_hour }
@@ -51,9 +51,12 @@ pub fn verdict(piece: Piece) -> Text {
       + "Give it more wood, a clearer path or a glaze that melts sooner."
     :short_of_ash => "It was hot enough, but bare clay needs {glaze.ash_needed} g of ash to shine. "
       + "Stand it in the open, nearer a fire."
-    :rushed =>
-      "It was hurried while still damp. A {shape.name} can gain only {shape.fastest_rise} °C "
-        + "in half an hour, so build the fire more slowly."
+    :rushed => {
+      from = hurried_from(piece.pot, piece.exposure) else panic("a rushed pot was hurried")
+      "It was hurried from {clock(from)} to {clock(from + half_hour)}, while still damp. "
+        + "A {shape.name} can gain only {shape.fastest_rise} °C in half an hour, "
+        + "so build the fire more slowly."
+    }
     :overfired =>
       "It passed {degrees(glaze.cracks_above)}, which is more than {glaze.label.lower_ascii()} "
         + "can stand. Shelter it, or burn less."

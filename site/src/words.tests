@@ -5,15 +5,16 @@ fn said(shape: Shape, glaze: Glaze, finish: Finish, ash: Int = 0) -> Text {
   verdict(Piece {
     place: 0,
     pot: Pot { shape, glaze },
-    exposure: Exposure { degrees: [15], ash },
+    // It leaps by 400 degrees at 12:15 am.
+    exposure: Exposure { degrees: List.filled(75, 15) + [415], ash },
     finish,
   })
 }
 
 test "each fault is explained by the pot's own limit, with advice that would mend it" {
   expect said(:bowl, :lapis, :rushed)
-    == "It was hurried while still damp. A bowl can gain only 260 °C in half an hour, "
-      + "so build the fire more slowly."
+    == "It was hurried from 11:45 pm to 12:15 am, while still damp. "
+      + "A bowl can gain only 260 °C in half an hour, so build the fire more slowly."
   expect said(:bowl, :lapis, :overfired)
     == "It passed 1,290 °C, which is more than lapis can stand. Shelter it, or burn less."
   expect said(:bowl, :lapis, :underfired)

@@ -1,5 +1,6 @@
 // A temperature through the night, as a line.
 import browser
+import ../rules/finish { half_hour, hurried_from }
 import ../rules/night { Piece, dawn, readings_per_hour }
 import ../rules/wood { night_hours }
 import ../words
@@ -53,12 +54,33 @@ pub fn draw_piece(pen: Pen, piece: Piece) {
   glaze = piece.pot.glaze
   (low, high) = (point_in(plot, 0, glaze.melts_at).y, point_in(plot, 0, glaze.cracks_above).y)
   fill_box(pen, Rect { ..plot, y: high, height: low - high }, "#7fd6a838")
-  pen.text_align = :left
-  pen.fill_style = "#ff9d8a"
-  pen.fill_text("cracks above {words.degrees(glaze.cracks_above)}", plot.x + 6.0, high - 8.0)
-  pen.fill_style = "#9fe0bd"
-  pen.fill_text("melts at {words.degrees(glaze.melts_at)}", plot.x + 6.0, low + 9.0)
+  draw_label(pen, plot, high - 8.0, "cracks above {words.degrees(glaze.cracks_above)}", "#ff9d8a")
+  draw_label(pen, plot, low + 9.0, "melts at {words.degrees(glaze.melts_at)}", "#9fe0bd")
   draw_history(pen, plot, piece.exposure.degrees)
+  if hurried_from(piece.pot, piece.exposure) is some(from) {
+    mark_half_hour(pen, plot, piece.exposure.degrees, from)
+  }
+}
+
+// Thickens that stretch of the line, and fills in below it, down to its time of night.
+fn mark_half_hour(pen: Pen, plot: Rect, degrees: [Int], from: Int) {
+  points = List.filled_by(half_hour + 1, step => point_in(plot, from + step, degrees[from + step]))
+  trace_line(pen, points)
+  pen.line_width = 5.0
+  pen.stroke_style = "#ff4d4d"
+  pen.stroke()
+  pen.line_to(points[half_hour].x, plot.bottom())
+  pen.line_to(points[0].x, plot.bottom())
+  pen.fill_style = "#ff4d4d80"
+  pen.fill()
+}
+
+// Rubs out any grid line that the words would lie on.
+fn draw_label(pen: Pen, plot: Rect, y: F64, text: Str, color: Str) {
+  pen.clear_rect(plot.x, y - 8.0, pen.measure_text(text).width + 12.0, 16.0)
+  pen.text_align = :left
+  pen.fill_style = color
+  pen.fill_text(text, plot.x + 6.0, y)
 }
 
 fn draw_axes(pen: Pen, plot: Rect) {

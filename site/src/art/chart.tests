@@ -1,7 +1,7 @@
 import test_tabs { BrowserTab, TestColor, css }
 import ../helpers { fired, place }
-import ../rules/notation { stacked }
-import ../rules/plan { Plan }
+import ../rules/notation { scheduled, stacked }
+import ../rules/plan { Plan, first_plan }
 import ../rules/pots { Glaze }
 
 with test_tabs
@@ -11,8 +11,8 @@ fn color_at(tab: BrowserTab, x: Int, degrees: Int) -> TestColor {
   tab.color_at(css("#history"), F64(x) + 0.5, 168.5 - F64(degrees) / 10.0)
 }
 
-// Nothing else on the chart is a faint white.
-fn is_grid(color: TestColor) -> Bool { 0 < color.a < 40 and min(color.r, color.b) > 250 }
+// Nothing else on the chart is a faint white. At an opacity of 1, any pale color rounds to white.
+fn is_grid(color: TestColor) -> Bool { 1 < color.a < 40 and min(color.r, color.b) > 250 }
 
 test "the line at 1,500 °C doesn't strike through a bare pot's limit" {
   tab = fired(Plan { loading: stacked("Cx") })
@@ -45,4 +45,33 @@ test "for every glaze, the grid lines stop short of both labels, and go on beyon
       }
     }
   }
+}
+
+// The five-minute steps of the night that are marked in red, just above the axis.
+fn marked(tab: BrowserTab) -> List<Int> {
+  List.filled_by(144, at => at).filter(at => {
+    color = tab.color_at(css("#history"), 54.0 + 422.0 * (F64(at) + 0.5) / 144.0, 166.5)
+    color.a > 140 and color.r > 190 and color.g < 100
+  })
+}
+
+test "a hurried pot names its half hour and marks it, and other pots have no mark" {
+  set_time_limit(120s)
+  tab = fired(first_plan)
+  expect tab.texts(css(".harvest")) == ["48 glossy · 5 raw · 2 cracked"]
+  expect tab.texts(css(".tally strong")) == ["136 logs burned, 44 left"]
+  tab.click("Low chamber, shelf 1, place 3: Lapis jar, cracked")
+  expect tab.has_text(css("#verdict"), "It was hurried from 9:00 pm to 9:30 pm,")
+  expect marked(tab) == [36, 37, 38, 39, 40, 41]
+  tab.click("Middle chamber, shelf 4, place 5: Amber cup, cracked")
+  expect tab.has_text(css("#verdict"), "It passed 1,210 °C") and marked(tab).is_empty()
+  tab.click("Low chamber, shelf 1, place 1: Celadon bowl, glossy")
+  expect marked(tab).is_empty()
+}
+
+test "a pot can be hurried in the night's first half hour" {
+  tab = fired(Plan { ..first_plan, orders: scheduled("12 12 12 12") })
+  tab.click("Low chamber, shelf 1, place 3: Lapis jar, cracked")
+  expect tab.has_text(css("#verdict"), "It was hurried from 6:00 pm to 6:30 pm,")
+  expect marked(tab) == [0, 1, 2, 3, 4, 5]
 }

@@ -8,7 +8,7 @@ pub const soak_needed = 45  // In minutes.
 // Until it first reaches this many degrees, the clay holds water and bursts if it's hurried.
 pub const dry_at = 600
 
-const half_hour = 30 / minutes_per_reading
+pub const half_hour = 30 / minutes_per_reading
 
 // What one place went through: its temperature at each reading from dusk to dawn, and the grams of
 // ash that fell there.
@@ -50,6 +50,38 @@ pub fn Exposure.fastest_rise(self) -> Int {
 
   fastest
 }
+
+// The reading that begins the half hour in which a pot was hurried, if it was.
+pub fn hurried_from(pot: Pot, exposure: Exposure) -> Int? {
+  claim (result is not none) == (judge(pot, exposure) == :rushed)
+
+  // It was damp then, and gained more than it could stand.
+  claim if result is some(from) {
+    0 <= from < exposure.degrees.size - 6
+      and exposure.is_damp_at(from)
+      and exposure.gain_from(from) > pot.shape.fastest_rise
+  }
+
+  // No damp half hour was faster, and no earlier one was as fast.
+  claim if result is some(from) {
+    every other in 0..exposure.degrees.size - 6 {
+      if exposure.is_damp_at(other) {
+        exposure.gain_from(other) <= exposure.gain_from(from)
+          and (other >= from or exposure.gain_from(other) < exposure.gain_from(from))
+      }
+    }
+  }
+
+  fastest = exposure.fastest_rise()
+  if fastest <= pot.shape.fastest_rise { return none }
+  for from in 0..exposure.degrees.size - half_hour {
+    if exposure.degrees[from + half_hour] - exposure.degrees[from] == fastest { return from }
+  }
+
+  none
+}
+
+spec fn Exposure.gain_from(self, at: Int) -> Int { @degrees[at + 6] - @degrees[at] }
 
 pub fn Exposure.has_melted(self, glaze: Glaze) -> Bool {
   @minutes_at(glaze.melts_at) >= soak_needed and @ash >= glaze.ash_needed

@@ -100,3 +100,23 @@ test "the 45 minutes needn't be all at once" {
   dipping = held(1250, 4).degrees + List.filled(5, 1250)
   expect judge(celadon_cup, Exposure { degrees: dipping, ash: 0 }) == :melted
 }
+
+// Gains each of these in turn, over half an hour, with a level half hour after each.
+fn spurts(rises: [Int]) -> Exposure {
+  var degrees: List<Int> = [15]
+  for rise in rises {
+    start = degrees[degrees.size - 1]
+    degrees += List.filled_by(12, at => start + rise * min(at + 1, 6) / 6)
+  }
+
+  Exposure { degrees, ash: 0 }
+}
+
+test "a pot was hurried in its fastest damp half hour, and in the earliest if several tie" {
+  expect hurried_from(bare_jar, spurts([180, 240, 180])) == 12
+  expect hurried_from(bare_jar, spurts([60, 240, 240])) == 12
+  expect hurried_from(bare_jar, spurts([300, 300, 480])) == 0
+  expect hurried_from(bare_jar, jump(100, 171)) == 0
+  expect hurried_from(bare_jar, jump(100, 170)) is none
+  expect hurried_from(celadon_cup, spurts([180, 240, 180])) is none
+}

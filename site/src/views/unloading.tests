@@ -44,7 +44,9 @@ test "the best piece is shown first, and each of the others says what went wrong
   tab = fired(trial)
   expect story(tab) == ["Shino cup", "Glossy", "Low chamber, shelf 3, place 3"]
   tab.click(place(10))
-  expect verdict(tab).starts_with("It was hurried while still damp. A jar can gain only 170 °C")
+  expect verdict(tab).starts_with(
+    "It was hurried from 6:00 pm to 6:30 pm, while still damp. A jar can gain only 170 °C"
+  )
   tab.press("right")
   expect verdict(tab).starts_with("It passed 1,210 °C, which is more than amber can stand.")
   tab.click(place(13))
