@@ -21,9 +21,12 @@ The kiln opens already loaded, so you can press **Light the kiln** straight away
 5. **At dawn,** click a piece for its surface, its temperature history and why it came out so. The
    kiln can also show peak heat, ash or the flame's path.
 
-Five commissions give you something to aim for. The arrow keys move among the shelves and the
-orders, Enter stacks, Delete takes out, and Ctrl+Z undoes. Your browser keeps the plan, the last 20
-steps of Undo and the commissions that you've met. The same plan always fires the same way.
+Five commissions give you something to aim for, and at dawn each card says how near you came. The
+woodcutter's gives the logs burned, if they were more than 60.
+
+The arrow keys move among the shelves and the orders, Enter stacks, Delete takes out, and Ctrl+Z
+undoes. Your browser keeps the plan, the last 20 steps of Undo and the commissions that you've met.
+The same plan always fires the same way.
 
 ## The rules that it keeps
 
@@ -95,8 +98,9 @@ between.
   tabs, damaged steps and full storage.
 
 It's also proved that a commission is met just if the firing has the pieces that were asked for,
-that a change to the plan alters only what it names, and that a chamber's thermometer reads between
-its coolest and hottest places that aren't firebrick.
+that the woodcutter objects just if more than 60 logs were burned and has their true number, that a
+change to the plan alters only what it names, and that a chamber's thermometer reads between its
+coolest and hottest places that aren't firebrick.
 
 ### Where the proofs stop
 

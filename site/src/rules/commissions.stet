@@ -1,7 +1,7 @@
 // What the kiln's customers are hoping for. Each has to be met by a single firing.
 import json { Json }
 import ./kiln
-import ./night { Night, Piece }
+import ./night { Night, Piece, dawn }
 import ./pots { Pot }
 
 pub table Commission | client: Str         | wanted: Int | wish: Str {
@@ -14,11 +14,23 @@ pub table Commission | client: Str         | wanted: Int | wish: Str {
 
 pub Commission is Json
 
+pub const woodcutters_limit = 60  // In logs.
+
+// The logs that a night burned, if they're too many for this client.
+pub fn Commission.too_many_logs(self, night: Night) -> Int? {
+  spec burned = night.pile_at(dawn).burned
+  claim (result is not none) == (self == :woodcutter and burned > 60)
+  claim if result is some(logs) { logs == burned }
+
+  logs = night.ledger.filled.total()
+  if self == :woodcutter and logs > woodcutters_limit { logs } else { none }
+}
+
 // How many of a night's pieces the client would take.
 pub fn Commission.suitable(self, night: Night) -> Int {
   claim result <= night.count(:glossy)
 
-  if self == :woodcutter and night.ledger.filled.total() > 60 { return 0 }
+  if @too_many_logs(night) is not none { return 0 }
   night.pieces.count(piece => piece.finish.surface == :glossy and @suits(piece))
 }
 
@@ -40,6 +52,9 @@ pub fn Commission.is_met_by(self, night: Night) -> Bool {
     :woodcutter => night.pieces.count(is_glossy) >= 40 and night.ledger.filled.turns.sum() <= 60
     :market => night.pieces.count(is_glossy) >= kiln.place_count
   }
+
+  // Nobody complains of a firing that meets their commission.
+  claim if result { @too_many_logs(night) is none }
 
   @suitable(night) >= @wanted
 }

@@ -2,7 +2,7 @@
 import icons { Icon }
 import ../firing
 import ../order_book
-import ../rules/commissions { Commission }
+import ../rules/commissions { Commission, woodcutters_limit }
 
 pub live score = "{Commission.all.count(each => order_book.met.has(each))}/{Commission.all.size}"
 
@@ -19,6 +19,11 @@ pub view Commissions() {
         </h2>
         <p>{commission.wish}</p>
         if firing.night is some(night) {
+          if commission.too_many_logs(night) is some(logs) {
+            <small class="short">
+              "{logs} logs were burned, which is more than {woodcutters_limit}."
+            </small>
+          }
           count = min(commission.suitable(night), commission.wanted)
           <label>
             <small class="tonight">"{count} of {commission.wanted} from this firing"</small>

@@ -1,7 +1,7 @@
 import test_tabs { css, wait }
 import ../helpers { fired, open_kiln }
 import ../rules/notation { scheduled, stacked }
-import ../rules/plan { Plan }
+import ../rules/plan { Plan, first_plan }
 
 with test_tabs
 
@@ -51,4 +51,27 @@ test "a firing that's abandoned before dawn meets nothing" {
   tab.click("Light the kiln")
   tab.click("Back to the plan")
   expect tab.is_visible("Commissions 0/5")
+}
+
+fn complaints(plan: Plan) -> List<Text> {
+  tab = fired(plan)
+  tab.click("Commissions 0/5")
+  said = tab.texts(css(".commissions .short"))
+  expect tab.texts(css(".commissions li:nth-child(4) .short")) == said
+  tab.close()
+  said
+}
+
+test "the woodcutter alone says when too many logs were burned, and how many" {
+  expect complaints(first_plan) == ["136 logs were burned, which is more than 60."]
+  expect complaints(Plan { ..first_plan, orders: scheduled("12 12 12 12") }).is_empty()
+}
+
+test "the woodcutter allows 60 logs and not 61, and doesn't count orders that went unfilled" {
+  set_time_limit(120s)
+  expect complaints(Plan { orders: scheduled("12 12 12 12 12") }).is_empty()
+  expect complaints(Plan { orders: scheduled("12 12 12 12 12 1") })
+    == ["61 logs were burned, which is more than 60."]
+  expect complaints(Plan { orders: scheduled("12 12 12 12 12\n".repeat(4).trim()) })
+    == ["180 logs were burned, which is more than 60."]
 }
