@@ -135,8 +135,8 @@ coolest and hottest places that aren't firebrick.
   changes the plan or lights the kiln. Either one saves the plan, and the browser then keeps the old
   text under `plan.unread`. A click that changes nothing doesn't count.
 - On a piece's chart, a grid line stops short of any label that it would cross.
-- Changing an order never moves a chart, at any width from 320 up. So the warning, the tally and each
-  stoker's total keep room for their longest words, which leaves a gap when there's no warning.
+- Changing an order never moves a chart, at any width from 320 up. So the warning, the tally and
+  each stoker's total keep room for their longest words, which leaves a gap when there's no warning.
 - Undo has 200 steps, and a drag is one. The last 20 outlast a reload. Each tab has its own, which
   go when it's closed or when another tab changes the plan. If they can't be kept or read, the plan
   opens with nothing to undo.
