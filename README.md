@@ -15,8 +15,11 @@ The kiln opens already loaded, so you can press **Light the kiln** straight away
 
 1. **Stack the shelves.** Pick a shape and a glaze, and click or drag on the shelves. Big pots shade
    what's behind them, and firebricks steer the flame. The wisps show where the air will go.
-2. **Set the openings.** Each flue and roof vent can be open, half shut or shut.
-3. **Write the orders.** Give four stokers up to 12 logs an hour each, from a pile of 180.
+2. **Set the openings.** Pick an hour, and make any flue or roof vent open, half shut or shut. That
+   holds until the opening's next change, or else dawn. A chart shows the whole night. Fast cooling
+   cracks pots, so narrow or shut the flues as the fire dies.
+3. **Write the orders.** Give four stokers up to 12 logs an hour each, from a pile of 180. The
+   charts mark the hours in which a hearth has no draught.
 4. **Watch the night,** which takes about 23 seconds, or pause it, scrub through it or skip it.
 5. **At dawn,** click a piece for its surface, its temperature history and why it came out so. The
    kiln can also show peak heat, ash or the flame's path.
@@ -32,9 +35,10 @@ The same plan always fires the same way.
 
 **Each pot's finish is decided by the heat and ash at its own position over the whole night.** A pot
 cracks if it ever passes its glaze's limit, or if it gains more than its shape allows in a half hour
-that begins while it's damp. It's damp until it first reaches 600 °C. Otherwise it's glossy if it
-had 45 minutes in all at its glaze's melting point, and raw if it didn't. Bare clay also needs 20 g
-of ash.
+that begins while it's damp. It's damp until it first reaches 600 °C. It's chilled, and cracks too,
+if it loses more than its shape allows in a half hour that begins at 600 °C or more. Otherwise it's
+glossy if it had 45 minutes in all at its glaze's melting point, and raw if it didn't. Bare clay
+also needs 20 g of ash. Nothing after dawn counts.
 
 | Glaze | Amber | Oribe | Lapis | Shino | Celadon | Bare clay |
 |-|-|-|-|-|-|-|
@@ -44,6 +48,7 @@ of ash.
 | Shape | Cup | Bowl | Bottle | Jar |
 |-|-|-|-|-|
 | Most that it can gain in half an hour (°C) | 300 | 260 | 220 | 170 |
+| Most that it can lose in half an hour (°C) | 400 | 350 | 300 | 250 |
 
 - Proved: every stacked pot comes out once, judged by just that rule from its own place's readings
   and ash. No pot is glossy without passing 1,000 °C, and one that stays below 100 °C comes out
@@ -60,8 +65,8 @@ of ash.
   one below, and that a crowded shelf leaves a cold pocket. Two firings' figures are recorded from
   the model. They show when it changes, and not that it's right.
 
-**Blocked passages carry no flame.** A passage is blocked by a shut opening, or by a firebrick at
-either end.
+**Blocked passages carry no flame.** A passage is blocked by a firebrick at either end, or by an
+opening in any hour in which it's shut, whatever it is in other hours.
 
 - Proved: no air passes a shut opening, or enters or leaves a firebrick, whatever is open beside it.
   It moves only between neighbors in a chamber, or through an opening.
@@ -78,6 +83,12 @@ either end.
   the glow doesn't jump a lone firebrick, and that no flame or firelight is drawn in a brick, a shut
   opening or any part that the fire hasn't reached. At dawn, the flame's path shows just where the
   air reached 250 °C.
+
+**Changing an opening from some hour on never alters any heat or ash before that hour.** Each hour's
+draught comes from the stacking and that hour's openings, and heat and ash carry over.
+
+**A plan whose openings never change gets exactly the temperatures and ash that it always has.** A
+plan or an Undo step that was saved before openings had hours opens with its settings at every hour.
 
 **Logs burned and logs left always equal the woodpile, and orders beyond it go unfilled.** The
 stokers take their logs at the start of each hour, from the firebox up.
@@ -119,7 +130,7 @@ coolest and hottest places that aren't firebrick.
 ## What was decided here
 
 - The kiln is a game's model. Its temperatures are plausible, but don't fire real pots by it.
-- The draught depends on the stacking and the openings, and stays the same all night.
+- The draught depends on the stacking and the openings, and stays the same for a whole hour.
 - One shut wall stops the draught of the whole kiln, unless a roof vent below it is open. At a
   hearth with no draught the logs are still spent, and heat nothing. The page warns of that first,
   but lets you light it.
