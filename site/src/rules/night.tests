@@ -1,5 +1,7 @@
+import random
 import ./helpers { Change, Crowd, loaded }
 import ./kiln { Chamber, Opening, space_at }
+import ./loading { Gap }
 import ./notation { scheduled, stacked }
 import ./plan { first_plan }
 import ./wood { Logs }
@@ -244,5 +246,47 @@ test "a plan with vents, half-shut flues and firebricks fires as it always has" 
     "1255 1192 1151 1079 1070 | 1151   15   15  828  820 | 1122 1052 1014 1017 1037",
     "1171 1065   15  859  933 | 1117 1014  954  912  954 | 1152 1081 1021  999  989",
     "1225 1141 1099  986  926 | 1174 1075 1047  998  964 | 1090  980  919  849  836",
+  ]
+}
+
+// A kiln with a few firebricks, most of its openings passable, and a fire at every hearth.
+fn drawn_by_lot(seed: Int) -> (Loading, Schedule) {
+  var rng = random.new(seed), loading = copy first_plan.loading, orders = Schedule {}
+  for _ in 0..6 {
+    loading.put(rng.below(60), if rng.below(2) == 0 { :brick } else { :nothing })
+  }
+
+  for opening in Opening.all { loading.set_gap(opening, Gap.all[rng.below(5) % 3]) }
+  for turn in 0..48 {
+    orders.turns[turn] = rng.below(if turn % 4 == 0 { 13 } else { 6 })
+  }
+
+  (loading, orders)
+}
+
+// This would change with a hundredth of a degree or a milligram of ash, anywhere and at any time.
+fn fingerprint(night: Night) -> Int {
+  var mixed = 0
+  for spots in night.history {
+    for spot in spots {
+      for figure in [spot.warmth, spot.ash, spot.flame.warmth, spot.flame.ash] {
+        mixed = (mixed * 1009 + figure) % 1_000_000_007
+      }
+    }
+  }
+
+  mixed
+}
+
+// These were recorded before an opening could change during the night.
+test "a plan whose openings never change gets exactly the heat and ash that it always has" {
+  found = List.filled_by(12, seed => {
+    (loading, orders) = drawn_by_lot(seed)
+    fingerprint(Night.fire(loading, orders))
+  })
+
+  expect found == [
+    10838013, 462933235, 202359368, 566759497, 14641485, 507823706,
+    168168322, 567886461, 174836760, 665782059, 262452723, 825875857,
   ]
 }
