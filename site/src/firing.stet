@@ -22,7 +22,7 @@ pub live is_burning = @night is not none and @reading < dawn
 
 pub fn light() {
   workshop.accept_stand_in()
-  fired = Night.fire(workshop.plan.loading, workshop.plan.orders)
+  fired = Night.fire(workshop.plan.loading_in(0), workshop.plan.orders)
   @inspected = fired.showpiece() else 0
   @lens = :pots
   @night = fired

@@ -1,6 +1,8 @@
 import json
 import test_tabs { BrowserTab, css, open_blank_tab }
+import ./rules/loading { Loading }
 import ./rules/plan { Plan }
+import ./rules/wood { Schedule }
 
 // Opens the page at a width where a unit of the picture is one pixel.
 pub fn open_kiln(plan: Plan? = none, has_touch: Bool = false) -> BrowserTab {
@@ -26,4 +28,14 @@ pub fn fired(plan: Plan) -> BrowserTab {
   tab.click("Light the kiln")
   tab.click("Skip to dawn")
   tab
+}
+
+// A plan as the page saved it while an opening had one setting for the whole night.
+pub fn old_save(loading: Loading, orders: Schedule) -> Text {
+  json.fill(
+    `{"loading": {"items": ?, "gaps": ?}, "orders": {"turns": ?}}`,
+    loading.items,
+    loading.gaps.map(gap => gap.name),
+    orders.turns,
+  )
 }

@@ -28,7 +28,7 @@ fn hear_other_tab() {
 }
 
 pub live plan = @saved.value
-pub live draught = Draught.of(@plan.loading)
+pub live draught = Draught.of(@plan.loading_in(0))
 pub live ledger = Ledger(@plan.orders)
 pub live can_undo = @history.can_undo()
 pub live can_redo = @history.can_redo()

@@ -1,7 +1,9 @@
 import json
 import random
 import test_tabs { BrowserTab, css, open_tab }
-import ./helpers { open_kiln, place, standing }
+import ./helpers { old_save, open_kiln, place, standing }
+import ./rules/helpers as kilns { loaded }
+import ./rules/notation { scheduled }
 
 with test_tabs
 
@@ -15,7 +17,7 @@ fn saved_plan(tab: BrowserTab) -> Plan {
 // This is for a plan that was blank.
 fn parts_changed(tab: BrowserTab) -> List<Bool> {
   kept = saved_plan(tab)
-  [kept.loading.pot_count(), kept.orders.total_for(:low), kept.orders.total_for(:middle)].map(
+  [kept.pot_count(), kept.orders.total_for(:low), kept.orders.total_for(:middle)].map(
     count => count > 0
   )
 }
@@ -277,4 +279,29 @@ test "no chart moves when an order takes the notice away, or can't be saved" {
   expect tab.is_visible(notice)
   tab.press_in("Hana at 6 pm", "up")
   expect not tab.is_visible(notice) and tab.bounding_boxes(css(".orders")) == before
+}
+
+test "a plan and its Undo steps from before openings had hours open with their settings all night" {
+  orders = scheduled("1 2 3")
+  loadings = [
+    loaded([:put(3, :brick), :set(:low_vent, :half), :set(:top_low, :shut)]),
+    loaded([:put(3, :brick), :set(:low_vent, :half)]),
+    loaded([:put(3, :brick)]),
+  ]
+
+  [latest, before, first] = loadings.map(loading => old_save(loading, orders)) else panic("three")
+  tab = open_kiln()
+  tab.store(:local, "plan", latest)
+  tab.store(:session, "undo", `{"plan":` + latest + `,"earlier":[` + before + "," + first + "]\}")
+  tab.reload()
+  expect not tab.is_visible(notice) and tab.is_visible("Top chamber, low flue: shut")
+  for undone, loading in loadings {
+    if undone > 0 { tab.click("Undo") }
+    opened = saved_plan(tab)
+    expect List.filled_by(12, hour => opened.loading_in(hour)) == List.filled(12, loading)
+    expect opened.orders == orders
+    tab.reload()
+  }
+
+  expect tab.is_disabled("Undo")
 }

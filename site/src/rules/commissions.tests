@@ -24,7 +24,7 @@ const long_firing = "3 5 7 10 11 11 11 11 11 11\n0\n0 0 0 0 2 3 3 3 3 3\n0 0 0 0
 const quick_firing = "4 7 10 11 11\n0\n0 1 2 3 3\n0 1 1 3 3"
 
 test "the first load meets no commission" {
-  night = Night.fire(first_plan.loading, first_plan.orders)
+  night = Night.fire(first_plan.loading_in(0), first_plan.orders)
   expect not Commission.all.any(commission => commission.is_met_by(night))
 }
 

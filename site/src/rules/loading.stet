@@ -1,4 +1,4 @@
-// The kiln as the potter leaves it at dusk: what's on each shelf, and how each opening is set.
+// The kiln as it stands for an hour: what's on each shelf, and how each opening is set.
 import json { Json }
 import ./kiln { Opening, Passage, Place, Space, place_count }
 import ./pots { Pot }
@@ -45,7 +45,6 @@ pub fn Loading.set_gap(edit self, opening: Opening, gap: Gap) {
 }
 
 pub fn Loading.put(edit self, place: Place, item: Item) { @items[place] = item }
-pub fn Loading.pot_count(self) -> Int { @items.count(item => item is :pot(_)) }
 
 pub fn Loading.item_in(self, space: Space) -> Item {
   place = kiln.place_in(space) else return :nothing

@@ -216,7 +216,7 @@ fn charted(night: Night, figure: fn(Exposure) -> Int) -> List<Text> {
 // These figures were recorded from the model, and not worked out by hand. They show when a change
 // would make a potter's saved plan fire differently.
 test "the first plan fires as it always has" {
-  night = Night.fire(first_plan.loading, first_plan.orders)
+  night = Night.fire(first_plan.loading_in(0), first_plan.orders)
   expect Surface.all.map(surface => night.count(surface)) == [48, 5, 2]
   expect charted(night, exposure => exposure.peak()) == [
     "1297 1257 1225 1191 1197 | 1317 1281 1252 1223 1233 | 1282 1234 1201 1172 1193",
@@ -233,7 +233,7 @@ test "the first plan fires as it always has" {
 }
 
 test "a plan with vents, half-shut flues and firebricks fires as it always has" {
-  var loading = copy first_plan.loading
+  var loading = copy first_plan.loading_in(0)
   for place in [7, 31, 32, 58] { loading.put(place, :brick) }
   loading.set_gap(:firebox_high, :half)
   loading.set_gap(:low_vent, :half)
@@ -251,7 +251,7 @@ test "a plan with vents, half-shut flues and firebricks fires as it always has" 
 
 // A kiln with a few firebricks, most of its openings passable, and a fire at every hearth.
 fn drawn_by_lot(seed: Int) -> (Loading, Schedule) {
-  var rng = random.new(seed), loading = copy first_plan.loading, orders = Schedule {}
+  var rng = random.new(seed), loading = copy first_plan.loading_in(0), orders = Schedule {}
   for _ in 0..6 {
     loading.put(rng.below(60), if rng.below(2) == 0 { :brick } else { :nothing })
   }

@@ -1,16 +1,51 @@
 // All that the potter decides before the fire is lit.
 import json { Json }
-import ./kiln { Opening, Place }
+import ./dampers { Dampers }
+import ./kiln { Opening, Place, place_count }
 import ./loading { Gap, Item, Loading }
 import ./notation { scheduled, stacked }
-import ./wood { Hour, Logs, Schedule, Stoker }
+import ./wood { Hour, Logs, Schedule, Stoker, night_hours }
 
-pub data Plan { loading: Loading = Loading {}, orders: Schedule = Schedule {} }
-pub Plan is Json
+pub data Plan {
+  items: List<Item> = Loading {}.items,
+  dampers: Dampers = Dampers {},
+  orders: Schedule = Schedule {},
+} where items.size == place_count
+
+pub Plan is Json {
+  is_saved = true
+  version = 2
+  fn upgrade(take old: PlanV1) -> Plan { Plan.steady(old.loading, old.orders) }
+}
+
+// A plan as it was saved while an opening had one setting for the whole night.
+data PlanV1 { loading: Loading = Loading {}, orders: Schedule = Schedule {} }
+pub PlanV1 is Json
+
+// A plan whose openings never change.
+pub fn Plan.steady(loading: Loading, orders: Schedule) -> Plan {
+  claim every hour: Hour { result.loading_in(hour) == loading }
+  claim result.orders == orders
+
+  Plan {
+    items: loading.items,
+    dampers: Dampers { hours: List.filled(night_hours, copy loading.gaps) },
+    orders,
+  }
+}
+
+pub fn Plan.loading_in(self, hour: Hour) -> Loading {
+  claim result.items == @items
+  claim every opening: Opening { result.gap(opening) == @dampers.get(hour, opening) }
+
+  Loading { items: @items, gaps: @dampers.hours[hour] }
+}
+
+pub fn Plan.pot_count(self) -> Int { @items.count(item => item is :pot(_)) }
 
 pub type Change =
   | put(Place, Item)
-  | set_gap(Opening, Gap)
+  | set_gap(Hour, Opening, Gap)
   | order(Hour, Stoker, Logs)
   | empty_shelves
   | clear_orders
@@ -19,19 +54,20 @@ pub type Change =
 pub fn Plan.apply(edit self, change: Change) {
   // A change does what it says, and leaves the rest of the potter's work alone.
   claim every place: Place {
-    @loading.items[place] == match change {
+    @items[place] == match change {
       :put(chosen, item) if chosen == place => item
       :empty_shelves => Item.nothing
-      :start_over => first_plan.loading.items[place]
-      else => (old @loading).items[place]
+      :start_over => first_plan.items[place]
+      else => (old @items)[place]
     }
   }
 
-  claim every opening: Opening {
-    @loading.gap(opening) == match change {
-      :set_gap(chosen, gap) if chosen == opening => gap
-      :start_over => first_plan.loading.gap(opening)
-      else => (old @loading).gap(opening)
+  claim every hour: Hour, opening: Opening {
+    @dampers.get(hour, opening) == match change {
+      :set_gap(from, chosen, gap)
+        if chosen == opening and (old @dampers).is_held(opening, from, hour) => gap
+      :start_over => first_plan.dampers.get(hour, opening)
+      else => (old @dampers).get(hour, opening)
     }
   }
 
@@ -45,11 +81,11 @@ pub fn Plan.apply(edit self, change: Change) {
   }
 
   match change {
-    :put(place, item) => @loading.put(place, item)
-    :set_gap(opening, gap) => @loading.set_gap(opening, gap)
+    :put(place, item) => @items[place] = item
+    :set_gap(from, opening, gap) => @dampers.set(from, opening, gap)
     :order(hour, stoker, logs) => @orders.set(hour, stoker, logs)
     :clear_orders => @orders = Schedule {}
-    :empty_shelves => @loading = Loading { gaps: @loading.gaps }
+    :empty_shelves => @items = Loading {}.items
     :start_over => self = first_plan
   }
 }
@@ -69,4 +105,4 @@ const first_orders = """
   """
 
 // An apprentice's work, which fires well enough to be worth seeing and leaves room to do better.
-pub const first_plan = Plan { loading: stacked(first_shelves), orders: scheduled(first_orders) }
+pub const first_plan = Plan { items: stacked(first_shelves).items, orders: scheduled(first_orders) }

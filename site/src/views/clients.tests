@@ -7,7 +7,7 @@ with test_tabs
 
 // Four bare jars face the firebox, and catch a whole night's ash.
 const for_the_collector = Plan {
-  loading: stacked("Jx\nJx\nJx\nJx"),
+  items: stacked("Jx\nJx\nJx\nJx").items,
   orders: scheduled("2 3 4 6 8 10 12 12 12 12 12 12"),
 }
 

@@ -6,7 +6,7 @@ import ../rules/loading { Gap }
 import ../workshop
 import ./hotspots { Hotspot }
 
-fn gap_of(opening: Opening) -> Gap { workshop.plan.loading.gap(opening) }
+fn gap_of(opening: Opening) -> Gap { workshop.plan.dampers.get(0, opening) }
 
 pub view Holes() {
   <div role="group" aria-label="Openings in the brickwork">
@@ -16,7 +16,7 @@ pub view Holes() {
         aria-label="{opening.label()}: {gap_of(opening).name}"
         data-tip="{opening.label()}: {gap_of(opening).name}"
         tabindex="-1"
-        on.click={workshop.make(:set_gap(opening, gap_of(opening).next()))}
+        on.click={workshop.make(:set_gap(0, opening, gap_of(opening).next()))}
       />
     }
   </div>
@@ -57,7 +57,7 @@ view Station(title: Str, air: Int, openings: [Opening]) {
               class="small"
               aria-label="{gap.label}: {opening.label()}"
               aria-pressed={gap_of(opening) == gap}
-              on.click={workshop.make(:set_gap(opening, gap))}
+              on.click={workshop.make(:set_gap(0, opening, gap))}
             >
               {gap.label}
             </button>

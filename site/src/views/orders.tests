@@ -74,7 +74,7 @@ fn drag_level(tab: BrowserTab, stoker: Stoker) {
 }
 
 test "on a phone, a level drag writes level orders, though its first logs take a warning away" {
-  tab = open_kiln(plan: Plan { loading: stacked("Cc") })
+  tab = open_kiln(plan: Plan { items: stacked("Cc").items })
   tab.resize(390, 1400)
   tab.click("Write the orders")
   expect tab.is_visible("Nobody has orders to stoke.")
@@ -85,7 +85,7 @@ test "on a phone, a level drag writes level orders, though its first logs take a
 // On the way, a warning goes, each stoker's total grows a digit, and the pile runs out.
 test "at any width, whatever the orders make the page say, a level drag writes level orders" {
   set_time_limit(120s)
-  tab = open_kiln(plan: Plan { loading: stacked("Cc") })
+  tab = open_kiln(plan: Plan { items: stacked("Cc").items })
   tab.resize(each(320, 700, 1000, 1280), 1800)
   tab.click("Write the orders")
   for stoker in Stoker.all { drag_level(tab, stoker) }
@@ -163,7 +163,7 @@ fn open_orders(plan: Plan, width: Int) -> BrowserTab {
 }
 
 test "the charts stay put when the first log takes a warning away" {
-  tab = open_orders(Plan { loading: stacked("Cc") }, each(320, 390, 700, 1280))
+  tab = open_orders(Plan { items: stacked("Cc").items }, each(320, 390, 700, 1280))
   before = charts(tab)
   expect tab.is_visible("Nobody has orders to stoke.")
   tab.press_in("Hana at 6 pm", "up")
@@ -172,7 +172,7 @@ test "the charts stay put when the first log takes a warning away" {
 
 test "the charts stay put when the 181st log is ordered" {
   orders = scheduled("12 12 12 12 12\n".repeat(3).trim())
-  tab = open_orders(Plan { loading: stacked("Cc"), orders }, each(320, 390, 700, 1280))
+  tab = open_orders(Plan { items: stacked("Cc").items, orders }, each(320, 390, 700, 1280))
   before = charts(tab)
   tab.press_in("Hana at 5 am", "up")
   expect tab.is_visible("The pile runs out at 10 pm, and 1 log goes unfilled.")
@@ -211,10 +211,10 @@ test "at any width, no orders move a chart or resize the page, and their words c
   set_time_limit(240s)
   walls = loaded([:set(:low_vent, :open), :set(:low_high, :shut), :set(:low_low, :shut)])
   loading = Loading { ..stacked("Cc"), gaps: walls.gaps }
-  tab = open_orders(Plan { loading }, 320)
+  tab = open_orders(Plan.steady(loading, scheduled("0")), 320)
   var first_seen = Map<Int, List<BoundingBox>>()
   for orders in wordy_orders {
-    tab.store(:local, "plan", json.encode(Plan { loading, orders: scheduled(orders) }))
+    tab.store(:local, "plan", json.encode(Plan.steady(loading, scheduled(orders))))
     for width in widths {
       tab.resize(width, 1800)
       boxes = tab.bounding_boxes(css(".orders, main"))

@@ -29,7 +29,7 @@ live snag = if not workshop.draught.reaches(:firebox) {
   "No air can get through, so the fire won't draw."
 } else if not @stifled.is_empty() {
   wasted(@stifled, @stifled.sum(stoker => workshop.ledger.filled.total_for(stoker)))
-} else if workshop.plan.loading.pot_count() == 0 {
+} else if workshop.plan.pot_count() == 0 {
   "There are no pots on the shelves."
 } else if workshop.plan.orders.total() == 0 {
   "Nobody has orders to stoke."

@@ -30,7 +30,7 @@ pub view Shelves() {
         box={layout.place(place)}
         figure={last_peak(place)}
         id="place-{place}"
-        aria-label="{words.address(place)}: {words.item(workshop.plan.loading.items[place])}"
+        aria-label="{words.address(place)}: {words.item(workshop.plan.items[place])}"
         tabindex={if place == @tab_stop { 0 } else { -1 }}
         on.focus={@tab_stop = place}
         on.click={stack(place)}

@@ -95,14 +95,14 @@ const three_each = scheduled("3 3\n3 3\n3 3\n3 3")
 
 test "a hearth beyond a shut wall has no fire, though its stoker throws" {
   loading = loaded([:set(:low_high, :shut), :set(:low_low, :shut), :set(:low_vent, :open)])
-  tab = watched(Plan { loading, orders: three_each }, 18)
+  tab = watched(Plan.steady(loading, three_each), 18)
   expect burning_hearths(tab) == [true, true, false, false]
   expect throwing_stokers(tab) == [true, true, true, true]
 }
 
 test "with no draught, no hearth has a fire" {
   loading = loaded([:set(:top_high, :shut), :set(:top_low, :shut)])
-  tab = watched(Plan { loading, orders: three_each }, 18)
+  tab = watched(Plan.steady(loading, three_each), 18)
   expect burning_hearths(tab) == [false, false, false, false]
   expect flaming_chambers(tab) == [false, false, false]
 }
@@ -135,7 +135,7 @@ test "no flame is drawn in a shut flue or a firebrick, while it goes round them"
   var loading = stacked("..\n.. .. ##")
   loading.set_gap(:low_high, :shut)
   loading.set_gap(:middle_low, :shut)
-  tab = watched(Plan { loading, orders: scheduled("12 12 12 12") }, 47)
+  tab = watched(Plan.steady(loading, scheduled("12 12 12 12")), 47)
   flues = [(525.0, 277), (525.0, 385), (827.0, 223), (827.0, 331)]
   expect flues.map(((x, top)) => flames_across(tab, x, top, top + 36).size > 0)
     == [false, true, true, false]
@@ -145,7 +145,7 @@ test "no flame is drawn in a shut flue or a firebrick, while it goes round them"
 
 test "the flames keep to the kiln that was lit, when another tab changes the plan" {
   loading = loaded([:set(:low_high, :shut)])
-  tab = watched(Plan { loading, orders: scheduled("12 12 12 12") }, 46)
+  tab = watched(Plan.steady(loading, scheduled("12 12 12 12")), 46)
   tab.store(:local, "plan", "\{}")
   look_at(tab, 47)
   expect flames_across(tab, 525.0, 277, 313).is_empty()
@@ -154,20 +154,20 @@ test "the flames keep to the kiln that was lit, when another tab changes the pla
 
 // Only the middle chamber and the top one are stoked. One jar is bricked in among hot ones.
 const patchwork = Plan {
-  loading: stacked("""
+  items: stacked("""
     Jx .. .. .. ..   .. ## .. .. Jx   Jx .. .. .. Jx
     .. .. .. .. ..   ## Jx ## Jx ..   .. .. .. .. ..
     .. .. .. .. Jx   Jx ## Jx .. ..   Jx Jx Jx Jx Jx
     Jx .. .. .. ..   .. Jx .. .. Jx   .. .. .. .. ..
-    """),
+    """).items,
   orders: scheduled("0\n0\n12 12 12 12 12 12\n3 3 3 3 3 3"),
 }
 
 // The temperature of each place that holds this item, and the color in the middle of it.
 fn heats_and_colors(tab: BrowserTab, reading: Int, item: Item) -> List<(Int, TestColor)> {
-  spots = Night.fire(patchwork.loading, patchwork.orders).history[reading]
+  spots = Night.fire(patchwork.loading_in(0), patchwork.orders).history[reading]
   var found = List<(Int, TestColor)>()
-  for place, standing in patchwork.loading.items {
+  for place, standing in patchwork.items {
     if standing != item { continue }
     middle = layout.place(place).center()
     found.push(
@@ -203,7 +203,7 @@ test "each pot glows with the heat of its own place, at the time shown" {
 
 test "a pot that's bricked in beside a fierce fire is drawn as cold as it is" {
   plan = Plan {
-    loading: stacked("..\n..\n.. ##\n## Jx ##"),
+    items: stacked("..\n..\n.. ##\n## Jx ##").items,
     orders: scheduled("12 12 12 12\n12 12 12 12"),
   }
 
@@ -220,28 +220,28 @@ const fierce = "12 12 12 12"
 // Each has fire beside something that it doesn't reach: a bricked-in corner, a chamber beyond a
 // shut wall, the chimney, and whatever is downhill.
 const partly_cold: List<Plan> = [
-  Plan {
-    loading: loaded([:put(0, :brick), :put(6, :brick), :put(2, :brick), :set(:firebox_low, :shut)]),
-    orders: scheduled("{fierce}\n{fierce}"),
-  },
-  Plan {
-    loading: loaded([:set(:low_high, :shut), :set(:low_low, :shut), :set(:low_vent, :open)]),
-    orders: scheduled("{fierce}\n{fierce}\n{fierce}"),
-  },
-  Plan {
-    loading: loaded([:set(:top_high, :shut), :set(:top_low, :shut), :set(:top_vent, :open)]),
-    orders: scheduled("0\n0\n{fierce}\n{fierce}"),
-  },
+  Plan.steady(
+    loaded([:put(0, :brick), :put(6, :brick), :put(2, :brick), :set(:firebox_low, :shut)]),
+    scheduled("{fierce}\n{fierce}"),
+  ),
+  Plan.steady(
+    loaded([:set(:low_high, :shut), :set(:low_low, :shut), :set(:low_vent, :open)]),
+    scheduled("{fierce}\n{fierce}\n{fierce}"),
+  ),
+  Plan.steady(
+    loaded([:set(:top_high, :shut), :set(:top_low, :shut), :set(:top_vent, :open)]),
+    scheduled("0\n0\n{fierce}\n{fierce}"),
+  ),
   Plan { orders: scheduled("0\n{fierce}") },
 ]
 
 test "no flame or firelight shows in a shut opening, or anywhere that the fire hasn't reached" {
   set_time_limit(120s)
   plan = partly_cold[each(0..4)]
-  spots = Night.fire(plan.loading, plan.orders).history[48]
+  spots = Night.fire(plan.loading_in(0), plan.orders).history[48]
   spaces = List.filled_by(kiln.place_count, kiln.place_space) + [kiln.firebox, kiln.chimney]
   cold = spaces.filter(space => spots[space].degrees() == 15).map(layout.center_of)
-  shut = kiln.Opening.all.filter(opening => plan.loading.gap(opening) == :shut)
+  shut = kiln.Opening.all.filter(opening => plan.loading_in(0).gap(opening) == :shut)
   points = cold + shut.map(opening => layout.hole(opening).center())
   expect not cold.is_empty()
 
@@ -299,7 +299,7 @@ fn pale_places(tab: BrowserTab) -> List<Int> {
 }
 
 test "a firebrick is drawn wherever one blocks the way, from dusk to dawn" {
-  tab = open_kiln(plan: Plan { loading: stacked("##\n..\n.. .. .. .. ..  .. .. ##") })
+  tab = open_kiln(plan: Plan { items: stacked("##\n..\n.. .. .. .. ..  .. .. ##").items })
   expect pale_places(tab) == [15, 27]
   for step in ["Light the kiln", "Skip to dawn"] {
     tab.click(step)

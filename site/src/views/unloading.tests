@@ -11,12 +11,12 @@ with test_tabs
 // amber cup is overheated, a shino cup is just right, and a bare one is sheltered from the ash. The
 // top chamber is too cool for celadon, and the last cup is bricked in.
 const trial = Plan {
-  loading: stacked("""
+  items: stacked("""
     .. .. .. .. ..   .. .. .. .. ..   .. .. .. .. ..
     Jx Ca Cs Cx ..   .. .. .. .. ..   Bc .. .. .. ..
     .. .. .. .. ..   .. .. .. .. ..   .. ## .. .. ..
     .. .. .. .. ..   .. .. .. .. ..   ## Cl ## .. ..
-    """),
+    """).items,
   orders: scheduled("4 6 8 12 12 12 12 12 12\n0 0 0 1 1 1 1"),
 }
 
@@ -59,7 +59,7 @@ test "the best piece is shown first, and each of the others says what went wrong
 }
 
 test "a piece's figures and chart are those of its own place" {
-  night = Night.fire(trial.loading, trial.orders)
+  night = Night.fire(trial.loading_in(0), trial.orders)
   space = kiln.space_at(:low, 2, 3)
   heat = night.history.map(spots => 15 + spots[space].warmth / 100)
   peak = heat.max() else 0
@@ -80,7 +80,7 @@ test "a piece's figures and chart are those of its own place" {
 }
 
 test "each piece's time at melting heat is counted for its own glaze, in the close-up and the table" {
-  night = Night.fire(trial.loading, trial.orders)
+  night = Night.fire(trial.loading_in(0), trial.orders)
   tab = fired(trial)
   for (at, title, melting) in [(11, "Amber cup", 1020), (13, "Bare clay cup", 1170)] {
     minutes = 5 * night.history.count(spots => spots[kiln.place_space(at)].degrees() >= melting)
@@ -100,7 +100,7 @@ fn charts(tab: BrowserTab, reading: Int, degrees: Int) -> Bool {
 
 test "the same glaze comes out deep where it was hot, and chalky where it was cold" {
   loading = stacked("..\n.. .. Cl .. ..  .. .. .. .. ..  .. .. .. .. Cl")
-  tab = fired(Plan { loading, orders: scheduled("3 5 7 10 12 12 12 12 12") })
+  tab = fired(Plan.steady(loading, scheduled("3 5 7 10 12 12 12 12 12")))
   expect [12, 54].map(at => standing(tab, at)) == ["Lapis cup, glossy", "Lapis cup, raw"]
   hot = tab.color_at(css("#scene"), 397.0, 360.0)
   cold = tab.color_at(css("#scene"), 1097.0, 252.0)
@@ -126,7 +126,7 @@ test "a double click doesn't rush past the night or the dawn, or throw the plan 
 }
 
 test "the heat and ash lenses label each pot, and color the wall behind it" {
-  night = Night.fire(trial.loading, trial.orders)
+  night = Night.fire(trial.loading_in(0), trial.orders)
   exposures = [10, 11, 12, 13, 41, 50].map(at => night.exposure_in(kiln.place_space(at)))
   tab = fired(trial)
   expect tab.count(css(".figure")) == 0
@@ -161,7 +161,7 @@ test "the flame's path ends where a small fire's flame died out" {
 test "the flame's path shows in just those cells where the night had flame" {
   set_time_limit(120s)
   plan = Plan { orders: scheduled(each("3", "0\n3", "4 4\n0\n0\n0 0 0 5", "12 12")) }
-  night = Night.fire(plan.loading, plan.orders)
+  night = Night.fire(plan.loading_in(0), plan.orders)
   tab = fired(plan)
   tab.click("Flame's path")
   var seen = Set<kiln.Space>()
@@ -235,7 +235,7 @@ fn patch(tab: BrowserTab, x: F64, y: F64) -> TestColor {
   }
 }
 
-const short_firing = Plan { loading: ducted, orders: scheduled("3 5 7 10 12") }
+const short_firing = Plan { items: ducted.items, orders: scheduled("3 5 7 10 12") }
 
 test "ash shows on the side that met the flame, and more of it shows more" {
   // Lapis has little red in it, and melted ash has a lot. This cup gets 15 g, and then 40 g.
@@ -244,7 +244,7 @@ test "ash shows on the side that met the flame, and more of it shows more" {
   thin = patch(brief, 50.0, 115.0)
   brief.close()
 
-  tab = fired(Plan { loading: ducted, orders: scheduled("3 5 7 10 12 12 12 12 12 12") })
+  tab = fired(Plan { items: ducted.items, orders: scheduled("3 5 7 10 12 12 12 12 12 12") })
   tab.click(place(18))
   (left, right) = (patch(tab, 50.0, 115.0), patch(tab, 130.0, 115.0))
   expect left.r > right.r + 80 and left.r > thin.r + 40

@@ -50,7 +50,7 @@ test "the stokers' logs come off the pile hour by hour, until it's empty" {
 }
 
 test "each thermometer reads its own chamber at the time shown" {
-  night = Night.fire(first_plan.loading, first_plan.orders)
+  night = Night.fire(first_plan.loading_in(0), first_plan.orders)
   tab = open_kiln()
   tab.click("Light the kiln")
   expect tab.texts(css(".thermometer")) == List.filled(4, "15 °C")
@@ -61,7 +61,7 @@ test "each thermometer reads its own chamber at the time shown" {
 
 test "the chambers behind a shut wall stay dark, and no flame is drawn in them" {
   loading = loaded([:set(:low_high, :shut), :set(:low_low, :shut), :set(:low_vent, :open)])
-  tab = open_kiln(plan: Plan { loading, orders: scheduled("9 9 9 9 9 9 9") })
+  tab = open_kiln(plan: Plan.steady(loading, scheduled("9 9 9 9 9 9 9")))
   tab.click("Light the kiln")
   tab.type("Time of night", "72")
   wait(1s)
@@ -97,7 +97,7 @@ test "the potter is warned of a firing that can come to nothing" {
 
 test "the potter is warned of logs that are ordered beyond a shut wall" {
   loading = loaded([:set(:low_high, :shut), :set(:low_low, :shut), :set(:low_vent, :open)])
-  tab = open_kiln(plan: Plan { loading, orders: first_plan.orders })
+  tab = open_kiln(plan: Plan.steady(loading, first_plan.orders))
   tab.click(place(0))
   expect tab.texts(css(".snag")) == ["No air reaches Mio or Goro, so 50 logs would heat nothing."]
 }
@@ -116,11 +116,11 @@ test "whatever stops the air, there's a warning just if a stoker's logs would he
   set_time_limit(120s)
   tab = open_kiln()
   for changes in blockages {
-    loading = loaded(changes + [:put(0, first_plan.loading.items[0])])
+    loading = loaded(changes + [:put(0, first_plan.items[0])])
     for stoker in Stoker.all {
       var orders = Schedule {}
       orders.set(11, stoker, 5)
-      tab.store(:local, "plan", json.encode(Plan { loading, orders }))
+      tab.store(:local, "plan", json.encode(Plan.steady(loading, orders)))
       is_wasted = Night.fire(loading, orders).history[dawn].all(spot => spot.degrees() == 15)
       expect tab.has_text(css(".snag"), "No air") == is_wasted
     }

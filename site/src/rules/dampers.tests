@@ -1,0 +1,22 @@
+// An opening's night, with the first letter of each hour's setting.
+fn spelled(dampers: Dampers, opening: Opening) -> Text {
+  List.filled_by(12, hour => dampers.get(hour, opening).name.first_bytes(1)).join("")
+}
+
+test "a setting holds until the opening's next change, or else dawn" {
+  var dampers = Dampers {}
+  for (hour, gap, night) in [
+    (9, Gap.half, "ooooooooohhh"),
+    (10, :shut, "ooooooooohss"),
+    (2, :shut, "oossssssshss"),
+    (6, :half, "oosssshhhhss"),
+    (6, :open, "oossssooooss"),
+    (3, :shut, "oossssooooss"),
+    (0, :shut, "ssssssooooss"),
+    (11, :open, "ssssssooooso"),
+  ] {
+    dampers.set(hour, :firebox_high, gap)
+    expect spelled(dampers, :firebox_high) == night
+    expect spelled(dampers, :firebox_low) == "oooooooooooo"
+  }
+}
