@@ -3,7 +3,7 @@ import widgets/toasts
 import ./art/lens { Lens }
 import ./order_book
 import ./rules/kiln { Place, place_count, place_space }
-import ./rules/night { Night, Reading, dawn }
+import ./rules/night { Night, Reading, dawn, hour_at }
 import ./workshop
 
 // The whole night is worked out when it's lit, and takes about 23 seconds to watch.
@@ -19,10 +19,11 @@ pub var lens = Lens.pots
 pub var last_peaks: List<Int>? = none
 
 pub live is_burning = @night is not none and @reading < dawn
+pub live hour = hour_at(@reading)
 
 pub fn light() {
   workshop.accept_stand_in()
-  fired = Night.fire(workshop.plan.loading_in(0), workshop.plan.orders)
+  fired = Night.fire(workshop.plan)
   @inspected = fired.showpiece() else 0
   @lens = :pots
   @night = fired

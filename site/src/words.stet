@@ -38,7 +38,7 @@ pub fn item(thing: Item) -> Text {
 }
 
 pub fn found_at(night: Night, place: Place) -> Text {
-  piece = night.piece_at(place) else return item(night.loading.items[place])
+  piece = night.piece_at(place) else return item(night.plan.items[place])
   "{piece.pot.title()}, {piece.finish.surface.name}"
 }
 

@@ -2,7 +2,7 @@
 import browser
 import math { pi }
 import ../rules/heat { Spots, dullest_flame }
-import ../rules/night { Night, Reading }
+import ../rules/night { Night, Reading, hour_at }
 import ../rules/wood { Stoker }
 import ./color { fire_colors, hex, noise, on_scale }
 import ./layout { Point }
@@ -19,11 +19,14 @@ pub fn draw_dusk(pen: Pen, trails: [Trail], seconds: F64) {
 pub fn draw_night(pen: Pen, night: Night, reading: Reading, trails: [Trail], seconds: F64) {
   // The flames that are burning now are those that the next reading will find.
   spots = night.history[reading + 1]
-  masonry.in_fires_reach(pen, night.loading, spots, () => {
+  hour = hour_at(reading)
+  masonry.in_fires_reach(pen, night.plan.loading_in(hour), spots, () => {
     draw_flames(pen, trails, spots, seconds)
     for stoker in Stoker.all {
       logs = night.logs_at(reading, stoker)
-      if logs > 0 and night.draught.reaches(stoker) { draw_hearth(pen, stoker, logs, seconds) }
+      if logs > 0 and night.draughts[hour].reaches(stoker) {
+        draw_hearth(pen, stoker, logs, seconds)
+      }
     }
   })
 

@@ -49,7 +49,7 @@ pub fn draw_paths(pen: Pen, night: Night) {
   )
   pen.line_width = 2
   pen.stroke_style = "#ffa04030"
-  for trail in trails_of(night.draught) {
+  for trail in trails_of(night.draughts[0]) {
     pen.begin_path()
     for leg in trail.legs.filter(leg => was_lit[leg.space]) {
       pen.move_to(leg.from.x, leg.from.y)

@@ -2,7 +2,7 @@
 import browser
 import ../rules/kiln { Chamber, Opening, Place }
 import ../rules/loading { Loading }
-import ../rules/night { Night, Reading, dawn, readings_per_hour }
+import ../rules/night { Night, Reading, dawn, hour_at, readings_per_hour }
 import ../rules/wood { Stoker, Woodpile, night_hours }
 import ./color { Color, fire_colors, hex, on_scale }
 import ./glazing
@@ -29,7 +29,8 @@ pub fn draw_dusk(pen: Pen, loading: Loading) {
 pub fn draw_night(pen: Pen, night: Night, reading: Reading) {
   hour = F64(reading) / F64(readings_per_hour)
   degrees = night.history[reading].map(spot => F64(spot.degrees()))
-  draw_kiln(pen, night.loading, hour, degrees.map(heat => on_scale(fire_colors, heat - 220.0)))
+  loading = night.plan.loading_in(hour_at(reading))
+  draw_kiln(pen, loading, hour, degrees.map(heat => on_scale(fire_colors, heat - 220.0)))
   yard.draw_woodpile(pen, night.pile_at(reading), hour)
   for piece in night.pieces {
     heat = degrees[kiln.place_space(piece.place)]
@@ -38,7 +39,7 @@ pub fn draw_night(pen: Pen, night: Night, reading: Reading) {
     at_place(pen, piece.place, () => pottery.draw_unfired(pen, piece.pot, light: light, glow: glow))
   }
 
-  masonry.in_fires_reach(pen, night.loading, night.history[reading], () => {
+  masonry.in_fires_reach(pen, loading, night.history[reading], () => {
     for chamber in Chamber.all {
       heat = degrees[kiln.space_at(chamber, 2, 3)]
       fill_glow(pen, layout.room(chamber).center(), 290.0, hex(0xff7a24), (heat - 400.0) / 3600.0)
@@ -48,12 +49,12 @@ pub fn draw_night(pen: Pen, night: Night, reading: Reading) {
 
 pub fn draw_dawn(pen: Pen, night: Night, lens: Lens) {
   hour = F64(night_hours)
-  draw_kiln(pen, night.loading, hour, lens.walls(night))
+  draw_kiln(pen, night.plan.loading_in(hour_at(dawn)), hour, lens.walls(night))
   if lens == :path { draw_paths(pen, night) }
   yard.draw_woodpile(pen, night.pile_at(dawn), hour)
   for stoker in Stoker.all { yard.draw_stoker(pen, stoker, 0.0, false) }
   for piece in night.pieces {
-    wind = trails.wind_in(night.draught, kiln.place_space(piece.place))
+    wind = trails.wind_in(night.draughts[0], kiln.place_space(piece.place))
     at_place(pen, piece.place, () => glazing.draw_fired(pen, piece, wind))
   }
 }

@@ -1,30 +1,31 @@
 import ./finish { Exposure, judge }
+import ./helpers { fired_steadily }
 import ./notation { scheduled, stacked }
 import ./plan { first_plan }
 import ./pots { Glaze, Shape }
 
 // Every shelf is stacked alike, and so is every chamber.
 fn fired(shelf: Str, orders: Str) -> Night {
-  Night.fire(stacked("{shelf} {shelf} {shelf}\n".repeat(4).trim()), scheduled(orders))
+  fired_steadily(stacked("{shelf} {shelf} {shelf}\n".repeat(4).trim()), scheduled(orders))
 }
 
 // Fires again as a potter would, with each pot in a glaze that suits the heat at its place.
 fn reglazed(night: Night) -> Night {
-  var loading = night.loading
+  var loading = night.plan.loading_in(0)
   for piece in night.pieces {
     pots = Glaze.all.map(glaze => Pot { ..piece.pot, glaze })
     pot = pots.first_where(pot => judge(pot, piece.exposure) == :melted) else continue
     loading.put(piece.place, :pot(pot))
   }
 
-  Night.fire(loading, night.ledger.ordered)
+  fired_steadily(loading, night.ledger.ordered)
 }
 
 const long_firing = "3 5 7 10 11 11 11 11 11 11\n0\n0 0 0 0 2 3 3 3 3 3\n0 0 0 0 2 2 2 2 2 2"
 const quick_firing = "4 7 10 11 11\n0\n0 1 2 3 3\n0 1 1 3 3"
 
 test "the first load meets no commission" {
-  night = Night.fire(first_plan.loading_in(0), first_plan.orders)
+  night = Night.fire(first_plan)
   expect not Commission.all.any(commission => commission.is_met_by(night))
 }
 
@@ -37,7 +38,7 @@ test "every commission can be met" {
   // Two chambers of bowls catch the ash before it reaches the temple's cups.
   screened = stacked("{"Bs ".repeat(10)}Cs Cs Cs Cs Cs\n".repeat(4).trim())
   orders = scheduled("3 6 9 10 10\n0\n0 1 2 3 3\n0 1 2 4 4")
-  expect Commission.temple.is_met_by(Night.fire(screened, orders))
+  expect Commission.temple.is_met_by(fired_steadily(screened, orders))
 }
 
 test "the woodcutter takes nothing from a firing of 61 logs" {
@@ -45,7 +46,7 @@ test "the woodcutter takes nothing from a firing of 61 logs" {
   expect night.ledger.filled.total() == 60
   var orders = night.ledger.ordered
   orders.set(11, :top, 1)
-  expect Commission.woodcutter.suitable(Night.fire(night.loading, orders)) == 0
+  expect Commission.woodcutter.suitable(fired_steadily(night.plan.loading_in(0), orders)) == 0
 }
 
 fn piece(shape: Shape, glaze: Glaze, ash: Int) -> Piece {

@@ -1,8 +1,9 @@
 // How the air finds its way from the firebox, round the pots, and out.
 import ./kiln { Chamber, Opening, Passage, Space, space_count }
 import ./loading { Loading, is_clear_between, joined_spaces_are_clear, joins }
+import ./plan { Plan }
 import ./pressure { Duct }
-import ./wood { Stoker }
+import ./wood { Hour, Stoker, night_hours }
 
 // How hard the hill pulls, and about how many units of air that draws through an empty kiln.
 const pull = 730.0
@@ -44,6 +45,32 @@ pub fn Draught.of(loading: Loading) -> Draught {
 
   spaces: List<Space> = List.filled_by(space_count, space => space)
   Draught { ducts, inflows, downwind: spaces.sorted_by(space => height(pressures, space)) }
+}
+
+// A draught for each hour of the night.
+pub type Draughts = List<Draught> where it.size == night_hours
+
+pub fn draughts_of(plan: Plan) -> Draughts {
+  claim are_drawn_through(result, plan)
+
+  var draughts = List<Draught>()
+  for hour in 0..night_hours {
+    // Most hours are like the one before, and the pressures are slow to find.
+    is_unchanged = hour > 0 and plan.dampers.hours[hour] == plan.dampers.hours[hour - 1]
+    draught = if is_unchanged { draughts[hour - 1] } else { Draught.of(plan.loading_in(hour)) }
+    draughts.push(draught)
+  }
+
+  draughts
+}
+
+// Whether each hour's air keeps to the passages that are open in that hour.
+pub spec fn are_drawn_through(draughts: Draughts, plan: Plan) -> Bool {
+  every hour: Hour {
+    draughts[hour].keeps_to_open_passages(plan.loading_in(hour))
+      and draughts[hour].crosses_no_block(plan.loading_in(hour))
+      and draughts[hour].is_in_order()
+  }
 }
 
 pub spec fn Draught.keeps_to_open_passages(self, loading: Loading) -> Bool {

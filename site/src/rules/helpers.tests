@@ -1,5 +1,8 @@
 import ./kiln { Opening, Place }
 import ./loading { Gap, Item, Loading }
+import ./night { Night }
+import ./plan { Plan }
+import ./wood { Schedule }
 
 // A change that a potter could make, from which tests build kilns of every kind.
 pub type Change = put(Place, Item) | set(Opening, Gap)
@@ -21,4 +24,9 @@ pub data Crowd { items: [Item; 60], gaps: [Gap; 11] }
 
 pub fn Crowd.loading(self) -> Loading {
   Loading { items: @items.map(item => item), gaps: @gaps.map(gap => gap) }
+}
+
+// A night in which the openings never change.
+pub fn fired_steadily(loading: Loading, orders: Schedule) -> Night {
+  Night.fire(Plan.steady(loading, orders))
 }

@@ -1,9 +1,10 @@
 // A whole firing, from dusk to dawn.
-import ./draught { Draught }
+import ./draught { Draughts, are_drawn_through, draughts_of }
 import ./finish { Exposure, Finish, Surface, judge }
 import ./heat { Spot, Spots, are_untouched }
 import ./kiln { Place, Space, place_count }
-import ./loading { Loading, is_walled_off }
+import ./loading { Item, is_walled_off }
+import ./plan { Plan }
 import ./pots { Pot }
 import ./wood { Hour, Ledger, Schedule, Stoker, Woodpile }
 
@@ -13,114 +14,127 @@ pub const dawn = wood.night_hours * readings_per_hour
 // Reading 0 is taken at dusk, before the fire is lit.
 pub type Reading = Int where 0 <= it <= dawn
 
+// The hour that the clock shows at a reading. Dawn finds the kiln as the last hour left it.
+pub fn hour_at(reading: Reading) -> Hour {
+  claim 60 * result <= 5 * reading < 60 * (result + 1) or (reading == dawn and result == 11)
+
+  min(reading / readings_per_hour, wood.night_hours - 1)
+}
+
 pub data Piece { place: Place, pot: Pot, exposure: Exposure, finish: Finish }
 
 pub type Night {
-  pub readonly loading: Loading,
-  pub readonly draught: Draught,
+  pub readonly plan: Plan,
+  pub readonly draughts: Draughts,
   pub readonly ledger: Ledger,
   pub readonly history: List<Spots>,
   pub readonly pieces: List<Piece>,
 } where history.size == dawn + 1
-  claim @draught.keeps_to_open_passages(@loading) and @draught.crosses_no_block(@loading)
-  claim heat_keeps_to_the_draught(@history, @loading, @draught, @ledger.filled)
-  claim blocked_passages_carry_nothing(@history, @loading, @ledger.filled)
-  claim are_judged_in_place(@pieces, @loading, @history)
+  claim are_drawn_through(@draughts, @plan)
+  claim heat_keeps_to_the_draught(@history, @plan, @draughts, @ledger.filled)
+  claim blocked_passages_carry_nothing(@history, @plan, @ledger.filled)
+  claim are_judged_in_place(@pieces, @plan.items, @history)
   claim every spots in @history {
     every spot in spots {
       15 <= spot.degrees() <= 1565 and 15 <= spot.flame.degrees() <= 1565 and spot.ash >= 0
     }
   }
 
-pub fn Night.fire(loading: Loading, orders: Schedule) -> Night {
-  claim result.loading == loading and result.ledger.ordered == orders
+pub fn Night.fire(plan: Plan) -> Night {
+  claim result.plan == plan and result.ledger.ordered == plan.orders
 
-  draught = Draught.of(loading)
-  ledger = Ledger(orders)
-  history = burn(loading, draught, ledger.filled)
-  Night { loading, draught, ledger, history, pieces: unload(loading, history) }
+  draughts = draughts_of(plan)
+  ledger = Ledger(plan.orders)
+  history = burn(plan, draughts, ledger.filled)
+  Night { plan, draughts, ledger, history, pieces: unload(plan.items, history) }
 }
 
-// The kiln starts cold. Each reading follows from the one before, by the draught's own streams and
+// The kiln starts cold. Each reading follows from the one before, by that hour's own streams and
 // ducts, and by the logs that the stokers really got in that hour.
 spec fn heat_keeps_to_the_draught(
   history: [Spots],
-  loading: Loading,
-  draught: Draught,
+  plan: Plan,
+  draughts: Draughts,
   filled: Schedule,
 ) -> Bool {
   0 < history.size <= dawn + 1
     and (every spot in history[0] { spot == Spot {} })
     and every at in 1..history.size {
       hour = (at - 1) / readings_per_hour
-      heat.fires(draught, filled, hour) returns _
+      heat.fires(draughts[hour], filled, hour) returns _
         and heat.is_next(
           history[at - 1],
           history[at],
-          loading,
-          draught,
-          heat.fires(draught, filled, hour),
+          plan.loading_in(hour),
+          draughts[hour],
+          heat.fires(draughts[hour], filled, hour),
         )
     }
 }
 
-// Take any part of the kiln where no log is burned, and whose ways in are all blocked. It has no
-// flame, heat or ash at any time of the night.
-spec fn blocked_passages_carry_nothing(
-  history: [Spots],
-  loading: Loading,
-  filled: Schedule,
-) -> Bool {
+// Take any part of the kiln. It has no flame, heat or ash until an hour when a log is burned there,
+// or a way into it is open.
+spec fn blocked_passages_carry_nothing(history: [Spots], plan: Plan, filled: Schedule) -> Bool {
   every region: Set<Space> {
-    if is_walled_off(region, loading) and is_unstoked(region, filled) {
-      every spots in history { are_untouched(region, spots) }
+    every at in 0..history.size {
+      if is_sheltered_until(at, region, plan, filled) { are_untouched(region, history[at]) }
     }
   }
 }
 
-spec fn is_unstoked(region: Set<Space>, filled: Schedule) -> Bool {
-  every space: Space, hour: Hour {
+spec fn is_sheltered_until(reading: Int, region: Set<Space>, plan: Plan, filled: Schedule) -> Bool {
+  every hour: Hour {
+    if hour * readings_per_hour < reading {
+      is_walled_off(region, plan.loading_in(hour)) and is_unstoked(region, filled, hour)
+    }
+  }
+}
+
+spec fn is_unstoked(region: Set<Space>, filled: Schedule, hour: Hour) -> Bool {
+  every space: Space {
     if region.has(space) and heat.stoker_at(space) is some(stoker) { filled.get(hour, stoker) == 0 }
   }
 }
 
 // Each pot comes out once, with the finish that its own place's heat and ash call for.
-spec fn are_judged_in_place(pieces: [Piece], loading: Loading, history: [Spots]) -> Bool {
-  (every piece in pieces { is_judged_in_place(piece, loading, history) })
+spec fn are_judged_in_place(pieces: [Piece], items: [Item], history: [Spots]) -> Bool {
+  (every piece in pieces { is_judged_in_place(piece, items, history) })
     and (every at in 1..pieces.size { pieces[at - 1].place < pieces[at].place })
     and every place: Place {
-      if loading.items[place] is :pot(_) {
+      if items[place] is :pot(_) {
         any piece in pieces { piece.place == place }
       }
     }
 }
 
-spec fn is_judged_in_place(piece: Piece, loading: Loading, history: [Spots]) -> Bool {
+spec fn is_judged_in_place(piece: Piece, items: [Item], history: [Spots]) -> Bool {
   space = kiln.place_space(piece.place)
-  loading.items[piece.place] == :pot(piece.pot)
+  items[piece.place] == :pot(piece.pot)
     and history.size == dawn + 1
     and piece.exposure.degrees == history.map(spots => spots[space].degrees())
     and piece.exposure.ash == history[dawn][space].grams_of_ash()
     and piece.finish == judge(piece.pot, piece.exposure)
 }
 
-fn burn(loading: Loading, draught: Draught, filled: Schedule) -> List<Spots> {
-  proved require draught.keeps_to_open_passages(loading) and draught.is_in_order()
+fn burn(plan: Plan, draughts: Draughts, filled: Schedule) -> List<Spots> {
+  proved require are_drawn_through(draughts, plan)
   claim result.size == dawn + 1
-  claim heat_keeps_to_the_draught(result, loading, draught, filled)
-  claim blocked_passages_carry_nothing(result, loading, filled)
+  claim heat_keeps_to_the_draught(result, plan, draughts, filled)
+  claim blocked_passages_carry_nothing(result, plan, filled)
   claim every spots in result { heat.are_in_range(spots) }
 
   var spots: Spots = heat.cold_kiln()
   var history: List<Spots> = [spots]
   for hour in 0..wood.night_hours {
+    loading = plan.loading_in(hour)
+    draught = draughts[hour]
     burning = heat.fires(draught, filled, hour)
     for step in 0..readings_per_hour {
       invariant history.size == 1 + hour * readings_per_hour + step and history.last() == spots
 
       // The rules hold of the night so far, and each step of the fire keeps them.
-      invariant heat_keeps_to_the_draught(history, loading, draught, filled)
-      invariant blocked_passages_carry_nothing(history, loading, filled)
+      invariant heat_keeps_to_the_draught(history, plan, draughts, filled)
+      invariant blocked_passages_carry_nothing(history, plan, filled)
 
       heat.advance(edit spots, loading, draught, burning)
       history.push(spots)
@@ -130,13 +144,13 @@ fn burn(loading: Loading, draught: Draught, filled: Schedule) -> List<Spots> {
   history
 }
 
-fn unload(loading: Loading, history: [Spots]) -> List<Piece> {
-  proved require history.size == dawn + 1
-  claim are_judged_in_place(result, loading, history)
+fn unload(items: [Item], history: [Spots]) -> List<Piece> {
+  proved require items.size == place_count and history.size == dawn + 1
+  claim are_judged_in_place(result, items, history)
 
   var pieces = List<Piece>()
   for place in 0..place_count {
-    pot = loading.items[place].as_pot() else continue
+    pot = items[place].as_pot() else continue
     exposure = exposure_in(kiln.place_space(place), history)
     pieces.push(Piece { place, pot, exposure, finish: judge(pot, exposure) })
   }
@@ -154,9 +168,9 @@ fn exposure_in(space: Space, history: [Spots]) -> Exposure {
 pub fn Night.exposure_in(self, space: Space) -> Exposure { exposure_in(space, @history) }
 
 pub fn Night.piece_at(self, place: Place) -> read Piece? {
-  claim (result is none) == (@loading.items[place] is not :pot(_))
+  claim (result is none) == (@plan.items[place] is not :pot(_))
   claim if result is some(piece) {
-    piece.place == place and is_judged_in_place(piece, @loading, @history)
+    piece.place == place and is_judged_in_place(piece, @plan.items, @history)
   }
 
   @pieces.first_where(piece => piece.place == place)
@@ -215,9 +229,8 @@ pub fn Night.thermometer(self, stoker: Stoker) -> List<Int> {
 
   chamber = stoker.chamber else return @exposure_in(kiln.firebox).degrees
   places: List<Place> = List.filled_by(place_count, place => place)
-  shelves = places.filter(
-    place => chamber.holds(kiln.place_space(place)) and @loading.items[place] != :brick
-  )
+  shelves =
+    places.filter(place => chamber.holds(kiln.place_space(place)) and @plan.items[place] != :brick)
   if shelves.is_empty() {
     return @exposure_in(kiln.space_at(chamber, kiln.shelf_count, 3)).degrees
   }
@@ -237,5 +250,5 @@ fn average_degrees(spots: Spots, places: [Place]) -> Int {
 }
 
 spec fn Night.has_shelf(self, chamber: kiln.Chamber, place: Place) -> Bool {
-  chamber.holds(kiln.place_space(place)) and @loading.items[place] != :brick
+  chamber.holds(kiln.place_space(place)) and @plan.items[place] != :brick
 }

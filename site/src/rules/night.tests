@@ -1,7 +1,8 @@
 import random
-import ./helpers { Change, Crowd, loaded }
+import ./draught { Draught }
+import ./helpers { Change, Crowd, fired_steadily, loaded }
 import ./kiln { Chamber, Opening, space_at }
-import ./loading { Gap }
+import ./loading { Gap, Loading }
 import ./notation { scheduled, stacked }
 import ./plan { first_plan }
 import ./wood { Logs }
@@ -17,32 +18,32 @@ fn ash(night: Night, chamber: Chamber, row: kiln.Row, column: kiln.Column) -> In
 }
 
 test "each chamber is heated by the one below, and is cooler than it" {
-  night = Night.fire(Loading {}, scheduled(steady_firebox))
+  night = fired_steadily(Loading {}, scheduled(steady_firebox))
   expect peak(night, :low, 2, 3) > peak(night, :middle, 2, 3) + 100
   expect peak(night, :middle, 2, 3) > peak(night, :top, 2, 3) + 100
   expect peak(night, :top, 2, 3) > 500
 }
 
 test "a side stoker heats only what's uphill" {
-  night = Night.fire(Loading {}, scheduled("0\n0\n6 6 6 6"))
+  night = fired_steadily(Loading {}, scheduled("0\n0\n6 6 6 6"))
   expect peak(night, :low, 2, 5) == 15 and ash(night, :low, 2, 5) == 0
   expect peak(night, :middle, 2, 3) > 400 and peak(night, :top, 2, 3) > 200
 }
 
 test "a crowded shelf leaves a cold, clean pocket behind it" {
-  clear = Night.fire(stacked("..\n.. .. .. .. Cc"), scheduled(steady_firebox))
-  crowded = Night.fire(stacked("..\nJx Jx Jx Jx Cc"), scheduled(steady_firebox))
+  clear = fired_steadily(stacked("..\n.. .. .. .. Cc"), scheduled(steady_firebox))
+  crowded = fired_steadily(stacked("..\nJx Jx Jx Jx Cc"), scheduled(steady_firebox))
   expect peak(crowded, :low, 2, 5) < peak(clear, :low, 2, 5) - 50
   expect ash(crowded, :low, 2, 5) < ash(clear, :low, 2, 5) / 2
 }
 
 test "the jar nearest the fire catches far more ash than the one that it shelters" {
-  night = Night.fire(stacked("..\nJx Jx Jx"), scheduled(steady_firebox))
+  night = fired_steadily(stacked("..\nJx Jx Jx"), scheduled(steady_firebox))
   expect ash(night, :low, 2, 1) * 2 / 3 > ash(night, :low, 2, 2) > 0
 }
 
 test "a pot that's bricked in on every side stays cold and clean" {
-  night = Night.fire(stacked(".. ##\n## Cc ##\n.. ##"), scheduled(steady_firebox))
+  night = fired_steadily(stacked(".. ##\n## Cc ##\n.. ##"), scheduled(steady_firebox))
   [piece] = night.pieces else panic("one pot was stacked")
   expect piece.exposure.peak() == 15 and piece.exposure.ash == 0
   expect peak(night, :low, 2, 4) > 900
@@ -50,7 +51,7 @@ test "a pot that's bricked in on every side stays cold and clean" {
 
 test "a shut wall keeps the chambers above it cold, while a vent lets those below it fire" {
   loading = loaded([:set(:low_high, :shut), :set(:low_low, :shut), :set(:low_vent, :open)])
-  night = Night.fire(loading, scheduled(steady_firebox))
+  night = fired_steadily(loading, scheduled(steady_firebox))
   expect peak(night, :low, 3, 1) > 1000
   for space in space_at(:middle, 0, 0)..kiln.cell_count {
     expect night.exposure_in(space).peak() == 15 and night.exposure_in(space).ash == 0
@@ -79,8 +80,8 @@ test "with wood thrown on each side of a shut wall, neither side feels the other
     if Int(stoker) <= Int(wall.beyond) { near.set(hour, stoker, logs) }
   }
 
-  night = Night.fire(loading, both)
-  expect night.history == Night.fire(loading, near).history
+  night = fired_steadily(loading, both)
+  expect night.history == fired_steadily(loading, near).history
   for space in space_at(wall.beyond, 0, 0)..kiln.cell_count {
     expect night.history.all(spots => spots[space] == Spot {})
   }
@@ -88,15 +89,15 @@ test "with wood thrown on each side of a shut wall, neither side feels the other
 
 test "the flame enters a chamber by the flue that's open, and not by the shut one beside it" {
   orders = scheduled(steady_firebox)
-  by_low = Night.fire(loaded([:set(:low_high, :shut)]), orders)
+  by_low = fired_steadily(loaded([:set(:low_high, :shut)]), orders)
   expect peak(by_low, :middle, 0, 1) > peak(by_low, :middle, 2, 1) + 20
-  by_high = Night.fire(loaded([:set(:low_low, :shut)]), orders)
+  by_high = fired_steadily(loaded([:set(:low_low, :shut)]), orders)
   expect peak(by_high, :middle, 2, 1) > peak(by_high, :middle, 0, 1) + 20
 }
 
 test "with no draught the logs are spent, and heat nothing" {
   loading = loaded([:set(:top_high, :shut), :set(:top_low, :shut)])
-  night = Night.fire(loading, scheduled("5 5\n5 5"))
+  night = fired_steadily(loading, scheduled("5 5\n5 5"))
   expect night.ledger.pile_after(12).burned == 20
   expect night.history[dawn] == heat.cold_kiln()
 }
@@ -104,36 +105,36 @@ test "with no draught the logs are spent, and heat nothing" {
 test "a stoker is said to have air just if the wood at that hearth has some to burn in" (
   crowd: Crowd,
 ) {
-  night = Night.fire(crowd.loading(), Schedule {})
-  burning = heat.fires(night.draught, night.ledger.filled, 0)
+  night = fired_steadily(crowd.loading(), Schedule {})
+  burning = heat.fires(night.draughts[0], night.ledger.filled, 0)
   hearths = [kiln.firebox, space_at(:low, 0, 0), space_at(:middle, 0, 0), space_at(:top, 0, 0)]
-  expect Stoker.all.map(stoker => night.draught.reaches(stoker))
+  expect Stoker.all.map(stoker => night.draughts[0].reaches(stoker))
     == hearths.map(space => burning[space].air > 0)
 }
 
 test "a gentler draught makes the same wood burn hotter" {
   damped = loaded([:set(:top_high, :half), :set(:top_low, :half)])
   orders = scheduled("6 6 6 6 6 6")
-  expect peak(Night.fire(damped, orders), :low, 2, 1)
-    > peak(Night.fire(Loading {}, orders), :low, 2, 1) + 100
+  expect peak(fired_steadily(damped, orders), :low, 2, 1)
+    > peak(fired_steadily(Loading {}, orders), :low, 2, 1) + 100
 }
 
 test "orders beyond the woodpile add no heat" {
   greedy = Schedule { turns: List.filled(48, 12) }
-  exact = Night.fire(Loading {}, scheduled("12 12 12 12\n12 12 12 12\n12 12 12 12\n12 12 12"))
+  exact = fired_steadily(Loading {}, scheduled("12 12 12 12\n12 12 12 12\n12 12 12 12\n12 12 12"))
   expect exact.ledger.unfilled() == 0
-  expect Night.fire(Loading {}, greedy).history == exact.history
+  expect fired_steadily(Loading {}, greedy).history == exact.history
 }
 
 test "a pot that has been fired dry isn't cracked as damp when the fire is let down and relit" {
-  night = Night.fire(stacked("..\nJx"), scheduled("2 3 4 6 8 10 12 12 12 0 0 12"))
+  night = fired_steadily(stacked("..\nJx"), scheduled("2 3 4 6 8 10 12 12 12 0 0 12"))
   [jar] = night.pieces else panic("one pot was stacked")
   expect jar.exposure.degrees[108] > 1170 and jar.exposure.degrees[132] < 100
   expect jar.finish == :melted
 }
 
 test "the fire is fed in the hour that was ordered" {
-  night = Night.fire(Loading {}, scheduled("0 0 0 8"))
+  night = fired_steadily(Loading {}, scheduled("0 0 0 8"))
   expect night.history[36] == heat.cold_kiln()
   expect night.history[37][kiln.firebox].flame.degrees() > 500
   expect night.history[48][kiln.firebox].flame.degrees() > 500
@@ -147,7 +148,7 @@ test "nothing gets colder than the night or hotter than a flame, and ash never l
   changes: List<Change>,
   turns: [Logs; 48],
 ) {
-  night = Night.fire(loaded(changes), Schedule { turns: turns.map(logs => logs) })
+  night = fired_steadily(loaded(changes), Schedule { turns: turns.map(logs => logs) })
   for at in 1..=dawn by 11 {
     for space, spot in night.history[at] {
       expect 15 <= spot.degrees() <= 1565
@@ -157,7 +158,7 @@ test "nothing gets colder than the night or hotter than a flame, and ash never l
 }
 
 test "a chamber's thermometer is the average of its own twenty places" {
-  night = Night.fire(Loading {}, scheduled(steady_firebox))
+  night = fired_steadily(Loading {}, scheduled(steady_firebox))
   var total = 0
   for row in 0..4 {
     for column in 1..=5 {
@@ -169,28 +170,30 @@ test "a chamber's thermometer is the average of its own twenty places" {
 }
 
 test "firebricks don't make a chamber's thermometer read colder than all its pots" {
-  night =
-    Night.fire(stacked("Cc Cc Cc Cc Cc\n".repeat(3) + "## ## ## ## ##"), scheduled(steady_firebox))
+  night = fired_steadily(
+    stacked("Cc Cc Cc Cc Cc\n".repeat(3) + "## ## ## ## ##"),
+    scheduled(steady_firebox),
+  )
   coolest =
     night.pieces.map(piece => piece.exposure.degrees[100]).min() else panic("pots were stacked")
   expect night.thermometer(:low)[100] >= coolest
 }
 
 test "a chamber that's all firebrick has its thermometer in the crown" {
-  night = Night.fire(stacked("## ## ## ## ##\n".repeat(4).trim()), scheduled(steady_firebox))
+  night = fired_steadily(stacked("## ## ## ## ##\n".repeat(4).trim()), scheduled(steady_firebox))
   expect night.thermometer(:low) == List.filled(dawn + 1, 15)
-  var vented = copy night.loading
+  var vented = copy night.plan.loading_in(0)
   vented.set_gap(:low_vent, :open)
-  expect Night.fire(vented, scheduled(steady_firebox)).thermometer(:low)[100] > 1000
+  expect fired_steadily(vented, scheduled(steady_firebox)).thermometer(:low)[100] > 1000
 }
 
 test "the firebox's thermometer is in the firebox" {
-  night = Night.fire(Loading {}, scheduled(steady_firebox))
+  night = fired_steadily(Loading {}, scheduled(steady_firebox))
   expect night.thermometer(:firebox) == night.history.map(spots => spots[kiln.firebox].degrees())
 }
 
 test "the showpiece is the glossy pot with the most ash, even if a cracked one has more" {
-  night = Night.fire(stacked("..\nJa Co Co"), scheduled("2 3 5 8 11 12 12 12 12"))
+  night = fired_steadily(stacked("..\nJa Co Co"), scheduled("2 3 5 8 11 12 12 12 12"))
   [jar, near, far] = night.pieces else panic("three pots were stacked")
   expect night.pieces.map(piece => piece.finish.surface) == [:cracked, :glossy, :glossy]
   expect jar.exposure.ash > far.exposure.ash > near.exposure.ash
@@ -216,7 +219,7 @@ fn charted(night: Night, figure: fn(Exposure) -> Int) -> List<Text> {
 // These figures were recorded from the model, and not worked out by hand. They show when a change
 // would make a potter's saved plan fire differently.
 test "the first plan fires as it always has" {
-  night = Night.fire(first_plan.loading_in(0), first_plan.orders)
+  night = Night.fire(first_plan)
   expect Surface.all.map(surface => night.count(surface)) == [48, 5, 2]
   expect charted(night, exposure => exposure.peak()) == [
     "1297 1257 1225 1191 1197 | 1317 1281 1252 1223 1233 | 1282 1234 1201 1172 1193",
@@ -240,7 +243,7 @@ test "a plan with vents, half-shut flues and firebricks fires as it always has" 
   loading.set_gap(:low_low, :shut)
   loading.set_gap(:middle_vent, :open)
   loading.set_gap(:top_low, :half)
-  night = Night.fire(loading, first_plan.orders)
+  night = fired_steadily(loading, first_plan.orders)
   expect charted(night, exposure => exposure.peak()) == [
     "1328 1291 1261 1205 1195 | 1311 1293 1248 1110 1057 | 1024  947  880   15 1028",
     "1255 1192 1151 1079 1070 | 1151   15   15  828  820 | 1122 1052 1014 1017 1037",
@@ -282,11 +285,54 @@ fn fingerprint(night: Night) -> Int {
 test "a plan whose openings never change gets exactly the heat and ash that it always has" {
   found = List.filled_by(12, seed => {
     (loading, orders) = drawn_by_lot(seed)
-    fingerprint(Night.fire(loading, orders))
+    fingerprint(fired_steadily(loading, orders))
   })
 
   expect found == [
     10838013, 462933235, 202359368, 566759497, 14641485, 507823706,
     168168322, 567886461, 174836760, 665782059, 262452723, 825875857,
   ]
+}
+
+// A kiln with a fire at every hearth, whose openings are worked through the night.
+fn worked(changes: [Change], settings: [(Hour, Opening, Gap)]) -> Plan {
+  var plan = Plan.steady(loaded(changes), scheduled("{steady_firebox}\n0 1 1\n2 0 2 0 2\n1 1 1 1"))
+  for (hour, opening, gap) in settings { plan.apply(:set_gap(hour, opening, gap)) }
+  plan
+}
+
+test "each hour has the draught that its own openings would give all night" (
+  changes: List<Change>,
+  settings: List<(Hour, Opening, Gap)>,
+) {
+  plan = worked(changes, settings)
+  for hour, draught in draughts_of(plan) { expect draught == Draught.of(plan.loading_in(hour)) }
+}
+
+test "changing an opening from some hour on alters no heat or ash before that hour" (
+  settings: List<(Hour, Opening, Gap)>,
+  last: (Hour, Opening, Gap),
+) {
+  (before, after) = (Night.fire(worked([], settings)), Night.fire(worked([], settings + [last])))
+  expect before.history[..12 * last.0 + 1] == after.history[..12 * last.0 + 1]
+}
+
+test "a wall that's shut for an hour passes no flame or ash then, and does before and after" {
+  wall = each(Wall.lower, Wall.upper)
+  var plan = Plan { orders: scheduled(steady_firebox) }
+  for (opening, gap) in [(wall.high, Gap.shut), (wall.low, Gap.shut), (wall.vent, Gap.open)] {
+    plan.dampers.hours[6][Int(opening)] = gap
+  }
+
+  history = Night.fire(plan).history
+  for space in space_at(wall.beyond, 0, 0)..kiln.cell_count {
+    expect history[73..85].all(spots => spots[space].flame == heat.Flame {})
+    expect history[84][space].ash == history[72][space].ash
+  }
+
+  // The heat that it had carries over.
+  beyond = space_at(wall.beyond, 2, 1)
+  expect history[72][beyond].degrees() > history[84][beyond].degrees() > 400
+  expect history[71][beyond].ash < history[72][beyond].ash < history[85][beyond].ash
+  expect history[72][beyond].flame.is_visible() and history[85][beyond].flame.is_visible()
 }

@@ -13,7 +13,7 @@ import ./tally
 import ./unloading
 
 live trails = if firing.night is some(night) {
-  trails_of(night.draught)
+  trails_of(night.draughts[firing.hour])
 } else {
   trails_of(workshop.draught)
 }

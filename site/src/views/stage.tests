@@ -7,7 +7,7 @@ import ../rules/kiln
 import ../rules/notation { scheduled, stacked }
 import ../rules/plan { Plan }
 import ../rules/pots { Pot }
-import ../rules/loading { Item }
+import ../rules/loading { Gap, Item }
 import ../rules/night { Night }
 
 with test_tabs
@@ -165,7 +165,7 @@ const patchwork = Plan {
 
 // The temperature of each place that holds this item, and the color in the middle of it.
 fn heats_and_colors(tab: BrowserTab, reading: Int, item: Item) -> List<(Int, TestColor)> {
-  spots = Night.fire(patchwork.loading_in(0), patchwork.orders).history[reading]
+  spots = Night.fire(patchwork).history[reading]
   var found = List<(Int, TestColor)>()
   for place, standing in patchwork.items {
     if standing != item { continue }
@@ -238,7 +238,7 @@ const partly_cold: List<Plan> = [
 test "no flame or firelight shows in a shut opening, or anywhere that the fire hasn't reached" {
   set_time_limit(120s)
   plan = partly_cold[each(0..4)]
-  spots = Night.fire(plan.loading_in(0), plan.orders).history[48]
+  spots = Night.fire(plan).history[48]
   spaces = List.filled_by(kiln.place_count, kiln.place_space) + [kiln.firebox, kiln.chimney]
   cold = spaces.filter(space => spots[space].degrees() == 15).map(layout.center_of)
   shut = kiln.Opening.all.filter(opening => plan.loading_in(0).gap(opening) == :shut)
@@ -304,5 +304,32 @@ test "a firebrick is drawn wherever one blocks the way, from dusk to dawn" {
   for step in ["Light the kiln", "Skip to dawn"] {
     tab.click(step)
     expect pale_places(tab) == [15, 27]
+  }
+}
+
+// A shut opening is plugged with firebrick, which is far paler than any wall.
+fn plugged(tab: BrowserTab) -> List<Bool> {
+  [kiln.Opening.low_vent, :low_high, :low_low].map(opening => {
+    hole = layout.hole(opening)
+    tab.color_at(css("#scene"), hole.right() - 4.0, hole.bottom() - 4.0).b > 140
+  })
+}
+
+test "the openings, the flames and the hearths are those of the time shown" {
+  set_time_limit(120s)
+
+  // The glow of more logs than these would reach the next hearth.
+  var plan = Plan { orders: scheduled("6 6 6 6 6\n0\n6 6 6 6 6") }
+  for (opening, gap) in [(kiln.Opening.low_vent, Gap.open), (:low_high, :shut), (:low_low, :shut)] {
+    plan.dampers.hours[3][Int(opening)] = gap
+  }
+
+  tab = watched(plan, 0)
+  for (reading, is_walled) in [(35, false), (36, true), (48, false), (47, true)] {
+    look_at(tab, reading)
+    expect plugged(tab) == [not is_walled, is_walled, is_walled]
+    expect flaming_chambers(tab)[1..] == [not is_walled, not is_walled]
+    expect flames_across(tab, 525.0, 277, 313).is_empty() == is_walled
+    expect burning_hearths(tab) == [true, false, not is_walled, false]
   }
 }

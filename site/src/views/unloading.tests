@@ -59,7 +59,7 @@ test "the best piece is shown first, and each of the others says what went wrong
 }
 
 test "a piece's figures and chart are those of its own place" {
-  night = Night.fire(trial.loading_in(0), trial.orders)
+  night = Night.fire(trial)
   space = kiln.space_at(:low, 2, 3)
   heat = night.history.map(spots => 15 + spots[space].warmth / 100)
   peak = heat.max() else 0
@@ -80,7 +80,7 @@ test "a piece's figures and chart are those of its own place" {
 }
 
 test "each piece's time at melting heat is counted for its own glaze, in the close-up and the table" {
-  night = Night.fire(trial.loading_in(0), trial.orders)
+  night = Night.fire(trial)
   tab = fired(trial)
   for (at, title, melting) in [(11, "Amber cup", 1020), (13, "Bare clay cup", 1170)] {
     minutes = 5 * night.history.count(spots => spots[kiln.place_space(at)].degrees() >= melting)
@@ -126,7 +126,7 @@ test "a double click doesn't rush past the night or the dawn, or throw the plan 
 }
 
 test "the heat and ash lenses label each pot, and color the wall behind it" {
-  night = Night.fire(trial.loading_in(0), trial.orders)
+  night = Night.fire(trial)
   exposures = [10, 11, 12, 13, 41, 50].map(at => night.exposure_in(kiln.place_space(at)))
   tab = fired(trial)
   expect tab.count(css(".figure")) == 0
@@ -161,11 +161,11 @@ test "the flame's path ends where a small fire's flame died out" {
 test "the flame's path shows in just those cells where the night had flame" {
   set_time_limit(120s)
   plan = Plan { orders: scheduled(each("3", "0\n3", "4 4\n0\n0\n0 0 0 5", "12 12")) }
-  night = Night.fire(plan.loading_in(0), plan.orders)
+  night = Night.fire(plan)
   tab = fired(plan)
   tab.click("Flame's path")
   var seen = Set<kiln.Space>()
-  for trail in trails_of(night.draught) {
+  for trail in trails_of(night.draughts[0]) {
     for at, leg in trail.legs {
       if leg.space >= kiln.cell_count or seen.has(leg.space) { continue }
       seen.add(leg.space)

@@ -1,7 +1,7 @@
 import json
 import test_tabs { BrowserTab, css, wait }
 import ../helpers { open_kiln, place }
-import ../rules/helpers as kilns { loaded }
+import ../rules/helpers as kilns { fired_steadily, loaded }
 import ../rules/notation { scheduled }
 import ../rules/plan { Plan, first_plan }
 import ../rules/wood { Schedule }
@@ -50,7 +50,7 @@ test "the stokers' logs come off the pile hour by hour, until it's empty" {
 }
 
 test "each thermometer reads its own chamber at the time shown" {
-  night = Night.fire(first_plan.loading_in(0), first_plan.orders)
+  night = Night.fire(first_plan)
   tab = open_kiln()
   tab.click("Light the kiln")
   expect tab.texts(css(".thermometer")) == List.filled(4, "15 °C")
@@ -121,7 +121,7 @@ test "whatever stops the air, there's a warning just if a stoker's logs would he
       var orders = Schedule {}
       orders.set(11, stoker, 5)
       tab.store(:local, "plan", json.encode(Plan.steady(loading, orders)))
-      is_wasted = Night.fire(loading, orders).history[dawn].all(spot => spot.degrees() == 15)
+      is_wasted = fired_steadily(loading, orders).history[dawn].all(spot => spot.degrees() == 15)
       expect tab.has_text(css(".snag"), "No air") == is_wasted
     }
   }
