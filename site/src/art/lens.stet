@@ -1,11 +1,12 @@
 // The ways of looking at the kiln at dawn, which show what the pots went through.
 import browser
 import ../rules/finish { Exposure }
-import ../rules/kiln
-import ../rules/night { Night }
+import ../rules/kiln { Opening }
+import ../rules/loading { Gap, Loading }
+import ../rules/night { Night, dawn, hour_at, readings_per_hour }
 import ./color { Color, hex, on_scale }
 import ./pen { Pen }
-import ./trails { trails_of }
+import ./trails { Leg, trails_of }
 
 pub table Lens | label: Str {
   pots         | "Pots"
@@ -32,6 +33,16 @@ pub fn Lens.walls(self, night: Night) -> List<Color> {
   })
 }
 
+// The openings are as the night left them. But the path is the whole night's, so with it each is
+// at its widest, and no flame seems to pass a shut one.
+pub fn Lens.loading(self, night: Night) -> Loading {
+  if self != :path { return night.plan.loading_in(hour_at(dawn)) }
+  Loading {
+    items: night.plan.items,
+    gaps: Opening.all.map(opening => night.plan.dampers.widest(opening)),
+  }
+}
+
 // What's written beside a pot.
 pub fn Lens.figure(self, exposure: Exposure) -> Text? {
   match self {
@@ -41,21 +52,35 @@ pub fn Lens.figure(self, exposure: Exposure) -> Text? {
   }
 }
 
-// A trail shows in each space where it ever carried flame.
 pub fn draw_paths(pen: Pen, night: Night) {
-  was_lit = List.filled_by(
-    kiln.space_count,
-    space => night.history.any(spots => spots[space].flame.is_visible()),
-  )
   pen.line_width = 2
   pen.stroke_style = "#ffa04030"
-  for trail in trails_of(night.draughts[0]) {
+  for strand in lit_strands(night) {
     pen.begin_path()
-    for leg in trail.legs.filter(leg => was_lit[leg.space]) {
+    for leg in strand {
       pen.move_to(leg.from.x, leg.from.y)
       pen.quadratic_curve_to(leg.bend.x, leg.bend.y, leg.to.x, leg.to.y)
     }
 
     pen.stroke()
   }
+}
+
+// An hour's trail shows in each space that had flame in that hour. A strand joins one trail from
+// every hour, so that a route is no brighter for having been taken all night.
+fn lit_strands(night: Night) -> List<List<Leg>> {
+  var strands = List<List<Leg>>()
+  for hour, draught in night.draughts {
+    readings = night.history[hour * readings_per_hour + 1..(hour + 1) * readings_per_hour + 1]
+    was_lit = List.filled_by(
+      kiln.space_count,
+      space => readings.any(spots => spots[space].flame.is_visible()),
+    )
+    for at, trail in trails_of(draught) {
+      if at == strands.size { strands.push([]) }
+      strands[at].extend(trail.legs.filter(leg => was_lit[leg.space] and not strands[at].has(leg)))
+    }
+  }
+
+  strands
 }

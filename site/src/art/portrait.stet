@@ -27,5 +27,5 @@ pub fn draw(pen: Pen, night: Night, piece: Piece) {
   pen.ellipse(1.5, -0.2, 0.9 * pottery.radius(shape), 1.8, 0, 0, tau)
   pen.fill_style = "#00000060"
   pen.fill()
-  glazing.draw_fired(pen, piece, trails.wind_in(night.draughts[0], kiln.place_space(piece.place)))
+  glazing.draw_fired(pen, piece, trails.ash_wind(night, kiln.place_space(piece.place)))
 }

@@ -49,12 +49,12 @@ pub fn draw_night(pen: Pen, night: Night, reading: Reading) {
 
 pub fn draw_dawn(pen: Pen, night: Night, lens: Lens) {
   hour = F64(night_hours)
-  draw_kiln(pen, night.plan.loading_in(hour_at(dawn)), hour, lens.walls(night))
+  draw_kiln(pen, lens.loading(night), hour, lens.walls(night))
   if lens == :path { draw_paths(pen, night) }
   yard.draw_woodpile(pen, night.pile_at(dawn), hour)
   for stoker in Stoker.all { yard.draw_stoker(pen, stoker, 0.0, false) }
   for piece in night.pieces {
-    wind = trails.wind_in(night.draughts[0], kiln.place_space(piece.place))
+    wind = trails.ash_wind(night, kiln.place_space(piece.place))
     at_place(pen, piece.place, () => glazing.draw_fired(pen, piece, wind))
   }
 }

@@ -2,6 +2,7 @@
 // often as the air does, so they crowd where the draught is strong.
 import ../rules/draught { Draught, Stream }
 import ../rules/kiln { Opening, Space }
+import ../rules/night { Night, readings_per_hour }
 import ./color { noise }
 import ./layout { Point, center_of }
 
@@ -14,10 +15,35 @@ pub data Trail { legs: List<Leg> }
 pub fn trails_of(draught: Draught) -> List<Trail> {
   var outflows = List.filled(kiln.space_count, List<Stream>())
   for stream in draught.streams() { outflows[stream.from].push(stream) }
-  List.filled_by(
-    draught.air_in(kiln.firebox).ceil_div(air_per_trail),
-    seed => follow(outflows, seed),
-  )
+  count = draught.air_in(kiln.firebox).ceil_div(air_per_trail)
+  var trails = List.filled_by(count, seed => follow(outflows, seed))
+
+  // Chance can leave out an opening that passes little air, though flame goes that way too.
+  for stream in draught.streams() {
+    if kiln.share_chamber(stream.from, stream.to) { continue }
+    if trails.any(trail => trail.takes(stream)) { continue }
+    trails.push(follow(steered(copy outflows, draught, stream), trails.size))
+  }
+
+  trails
+}
+
+fn Trail.takes(self, stream: Stream) -> Bool {
+  at = @legs.find_where(leg => leg.space == stream.from) else return false
+  @legs.get(at + 1)?.space == stream.to
+}
+
+// Leaves just one way from the firebox, which is how most of this stream's air comes.
+fn steered(
+  take outflows: List<List<Stream>>,
+  draught: Draught,
+  last: Stream,
+) -> List<List<Stream>> {
+  var stream = last
+  loop {
+    outflows[stream.from] = [stream]
+    stream = draught.inflows[stream.from].max_by(inflow => inflow.air) else return outflows
+  }
 }
 
 fn follow(outflows: [List<Stream>], seed: Int) -> Trail {
@@ -88,8 +114,21 @@ pub fn Trail.point_at(self, along: F64) -> Point {
 
 fn Trail.index_at(self, along: F64) -> Int { along.floor().to_int_clamped(0, @legs.size - 1) }
 
+// The direction that a space's ash mostly blew in, as a step one unit long. Each hour counts by the
+// ash that it left there.
+pub fn ash_wind(night: Night, space: Space) -> Point {
+  var wind = Point { x: 0.001, y: 0.0 }
+  for hour, draught in night.draughts {
+    fallen = night.history[(hour + 1) * readings_per_hour][space].ash
+      - night.history[hour * readings_per_hour][space].ash
+    wind += wind_in(draught, space) * F64(fallen)
+  }
+
+  wind / wind.x.hypot(wind.y)
+}
+
 // The direction that the air mostly blows in a space, as a step one unit long.
-pub fn wind_in(draught: Draught, space: Space) -> Point {
+fn wind_in(draught: Draught, space: Space) -> Point {
   var wind = Point { x: 0.001, y: 0.0 }
   for stream in draught.inflows[space] {
     wind += (center_of(space) - center_of(stream.from)) * F64(stream.air)

@@ -13,6 +13,11 @@ pub Dampers is Json
 
 pub fn Dampers.get(self, hour: Hour, opening: Opening) -> Gap { @hours[hour][Int(opening)] }
 
+pub fn Dampers.widest(self, opening: Opening) -> Gap {
+  gaps = @hours.map(settings => settings[Int(opening)])
+  if gaps.has(:open) { :open } else if gaps.has(:half) { :half } else { :shut }
+}
+
 // Whether an opening reaches this hour from an earlier one, or the same one, without a change.
 pub spec fn Dampers.is_held(self, opening: Opening, from: Hour, to: Hour) -> Bool {
   from <= to and every hour: Hour {

@@ -1,7 +1,9 @@
 import test_tabs { BrowserTab, TestColor, css, in_row }
+import ../art/layout
 import ../art/trails { trails_of }
 import ../helpers { fired, open_kiln, place, standing }
-import ../rules/kiln
+import ../rules/kiln { Opening }
+import ../rules/loading { Gap }
 import ../rules/notation { scheduled, stacked }
 import ../rules/plan { Plan }
 
@@ -179,6 +181,36 @@ test "the flame's path shows in just those cells where the night had flame" {
   expect seen.size > 80
 }
 
+// Whether the path crosses an opening. Its walls are dark, and a plug's firebrick has far more
+// blue.
+fn path_crosses(tab: BrowserTab, opening: Opening) -> Bool {
+  middle = layout.hole(opening).center()
+  List.filled_by(11, at => 2.0 * F64(at) - 10.0).any(along => {
+    (x, y) = if opening.is_vent() { (along, 0.0) } else { (0.0, along) }
+    color = tab.color_at(css("#scene"), middle.x + x, middle.y + y)
+    color.r > 45 and color.b < 70
+  })
+}
+
+test "the flame's path shows each hour's route, but not one that only cold air took" {
+  set_time_limit(120s)
+
+  // The middle vent is open only before the fire is lit. Then the flame takes the low vent for an
+  // hour, and the chimney for three, and the kiln is shut.
+  var plan = Plan { orders: scheduled("0 12 12 12 12") }
+  plan.dampers.hours[0][Int(Opening.middle_vent)] = :open
+  for (opening, gap) in [(Opening.low_vent, Gap.open), (:low_high, :shut), (:low_low, :shut)] {
+    plan.dampers.hours[1][Int(opening)] = gap
+  }
+
+  for opening in Opening.all { plan.apply(:set_gap(5, opening, :shut)) }
+  tab = fired(plan)
+  flue = layout.hole(:firebox_low).center()
+  expect tab.color_at(css("#scene"), flue.x, flue.y + 12.0).b > 140
+  tab.click("Flame's path")
+  expect Opening.all.filter(opening => not path_crosses(tab, opening)) == [:middle_vent, :top_vent]
+}
+
 test "the table lists every piece, sorts them, and opens the one that's picked" {
   tab = fired(trial)
   figures = tab.texts(css(".figures dd"))
@@ -253,6 +285,19 @@ test "ash shows on the side that met the flame, and more of it shows more" {
   tab.click(place(9))
   (foot, lip) = (patch(tab, 110.0, 135.0), patch(tab, 118.0, 70.0))
   expect foot.g > lip.g + 50
+}
+
+test "ash lies on the side that met the flame, though the kiln was shut at dusk and at dawn" {
+  var plan = Plan { items: ducted.items, orders: scheduled("0 3 5 7 10 12 12 12 12 12 12") }
+  for hour in [0, 11] {
+    plan.dampers.hours[hour] = List.filled(Opening.all.size, :shut)
+  }
+
+  tab = fired(plan)
+  tab.click(place(18))
+  expect patch(tab, 50.0, 115.0).r > patch(tab, 130.0, 115.0).r + 80
+  tab.click(place(9))
+  expect patch(tab, 110.0, 135.0).g > patch(tab, 118.0, 70.0).g + 50
 }
 
 test "a melted glaze is darker where it was hotter, and one that wasn't held long enough is chalky" {
