@@ -115,6 +115,46 @@ main {
 .setting { display: flex; justify-content: space-between; align-items: center; gap: 0.5rem; white-space: nowrap }
 .segmented button[aria-pressed="true"] { background: #6b4020; color: #fff }
 
+/* The chart of the whole night stands beside the hour's settings, or above them if there's no room. */
+.dampers { display: grid; grid-template-columns: minmax(0, 1fr); gap: 0.5rem; align-items: start }
+.dampers [role="tabpanel"] { container-type: inline-size }
+.dampers .stations { grid-template-columns: repeat(auto-fit, minmax(16rem, 1fr)) }
+.whole-night { gap: 2px; padding: 0.2rem 0.5rem; font-size: 0.72rem; line-height: 16px; color: var(--muted-foreground); user-select: none }
+.room { position: relative; padding-top: 2px; border-top: 1px solid var(--edge) }
+.room b { position: absolute; font-weight: 600; color: #d9c7b4 }
+.band { display: grid; grid-template-columns: 6.2rem minmax(0, 1fr); align-items: center }
+.band > span { padding-inline-end: 0.3rem; text-align: end; white-space: nowrap }
+.bench .band > div { display: grid; grid-template-columns: repeat(12, minmax(0, 1fr)); gap: 0; border: 0; box-shadow: none; overflow: visible }
+.bench .band h2 { color: #fff3df }
+.bench .band [role="tab"] { min-width: 0; height: 2lh; min-height: 0; margin: 0; padding: 0; justify-content: center; border: 0; border-radius: 5px; box-shadow: none; font: inherit; letter-spacing: -0.04em }
+.bench .band [role="tab"][aria-selected="true"] { background: #6b4020; color: #fff }
+
+/* A bar is as thick as its opening is wide. */
+.whole-night i { height: 1lh; background: linear-gradient(var(--bar) 0 0) center / calc(100% - 1px) var(--thickness) no-repeat }
+.band i { cursor: pointer }
+.band i.shown { background-color: #6b4020 }
+.gap-open { --bar: var(--ember); --thickness: 9px }
+.gap-half { --bar: #d9cbad; --thickness: 5px }
+.gap-shut { --bar: #8a7768; --thickness: 1px }
+.legend { display: flex; justify-content: end; gap: 0.9rem; margin: 0 }
+.legend span { display: grid; grid-template-columns: 1rem auto; gap: 0.3rem }
+
+@media (min-width: 1000px) {
+  .dampers { grid-template-columns: 24rem minmax(0, 1fr) }
+  .dampers .stations { grid-template-columns: repeat(2, 1fr) }
+  .whole-night { line-height: 12px }
+
+  /* Drawn tighter, all four stations fit beside the chart. */
+  @container (min-width: 52rem) {
+    .dampers .stations { grid-template-columns: repeat(4, 1fr) }
+    .dampers .stations .station { padding-inline: 0.5rem; font-size: 0.87rem }
+    .dampers .stations h2 { gap: 0.2rem; font-size: 0.95rem; white-space: nowrap }
+    .dampers .stations h2 small { font-size: 0.75rem }
+    .dampers .setting { gap: 0.2rem }
+    .dampers .segmented button { min-width: 0; padding-inline: 0.25rem }
+  }
+}
+
 .share { flex: none; text-align: end }
 .station:has(.orders) { grid-template-rows: 1fr; align-content: stretch }
 .orders { display: grid; grid-template-columns: repeat(12, 1fr); height: 96px; margin-top: 8px; cursor: crosshair; touch-action: none; user-select: none }

@@ -1,8 +1,10 @@
 // How the page puts things into words.
+import ./rules/dampers { Dampers }
 import ./rules/finish { half_hour, hurried_from, soak_needed }
-import ./rules/kiln { Place }
+import ./rules/kiln { Opening, Place }
 import ./rules/loading { Item }
 import ./rules/night { Night, Piece, Reading, readings_per_hour }
+import ./rules/wood { night_hours }
 
 pub fn degrees(count: Int) -> Text { "{count.with_commas()} °C" }
 
@@ -12,15 +14,29 @@ pub fn hour(since_dusk: Int) -> Text {
   if since_dusk < 6 { "{since_dusk + 6} pm" } else { "{since_dusk - 6} am" }
 }
 
+pub fn on_the_dial(since_dusk: Int) -> Int { (since_dusk + 5) % 12 + 1 }
+
 pub fn clock(reading: Reading) -> Text {
   since_dusk = reading / readings_per_hour
   minutes = reading % readings_per_hour * 60 / readings_per_hour
-  "{(since_dusk + 5) % 12 + 1}:{minutes.zero_pad(2)} {if since_dusk < 6 { "pm" } else { "am" }}"
+  "{on_the_dial(since_dusk)}:{minutes.zero_pad(2)} {if since_dusk < 6 { "pm" } else { "am" }}"
 }
 
 pub fn order(ordered: Int, filled: Int) -> Text {
   logs = ordered.with_noun("log", "logs")
   if filled < ordered { "{logs}, {ordered - filled} unfilled" } else { logs }
+}
+
+// An opening's whole night, as in "open until 3 am, half until 4 am, then shut".
+pub fn night_of(dampers: Dampers, opening: Opening) -> Text {
+  var said = ""
+  for at in 1..night_hours {
+    before = dampers.get(at - 1, opening)
+    if dampers.get(at, opening) != before { said.add("{before.name} until {hour(at)}, ") }
+  }
+
+  last = dampers.get(night_hours - 1, opening).name
+  if said.is_empty() { "{last} all night" } else { "{said}then {last}" }
 }
 
 // Shelves are counted from the floor, and places from the fire.

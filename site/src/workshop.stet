@@ -3,11 +3,11 @@ import json
 import storage
 import extra/undo
 import ./kept_steps
-import ./rules/draught { Draught }
+import ./rules/draught { draughts_of }
 import ./rules/loading { Item }
 import ./rules/plan { Change, Plan, first_plan }
 import ./rules/pots { Glaze, Pot, Shape }
-import ./rules/wood { Ledger, Stoker }
+import ./rules/wood { Hour, Ledger, Stoker }
 
 live saved = storage.slot("plan", first_plan, on.outside_change: hear_other_tab())
 
@@ -28,7 +28,7 @@ fn hear_other_tab() {
 }
 
 pub live plan = @saved.value
-pub live draught = Draught.of(@plan.loading_in(0))
+pub live draughts = draughts_of(@plan)
 pub live ledger = Ledger(@plan.orders)
 pub live can_undo = @history.can_undo()
 pub live can_redo = @history.can_redo()
@@ -100,6 +100,24 @@ pub fn accept_stand_in() {
     _ = Storage.set(:local, "plan", json.encode(@plan))
   }
 }
+
+pub table Task | label: Str {
+  stacking     | "Stack the shelves"
+  openings     | "Set the openings"
+  orders       | "Write the orders"
+  commissions  | "Commissions"
+}
+
+pub var task_in_hand = Task.stacking
+var picked_hour: Hour = 0
+
+pub fn pick_task(picked: Task) { @task_in_hand = picked }
+pub fn pick_hour(picked: Hour) { @picked_hour = picked }
+
+// The hour that's shown, with its openings and its draught. The other tasks are done at dusk.
+pub live hour: Hour = if @task_in_hand == :openings { @picked_hour } else { 0 }
+pub live loading = @plan.loading_in(@hour)
+pub live draught = @draughts[@hour]
 
 // What a click on a shelf does.
 pub type Tool = pot(Shape) | brick | take_out

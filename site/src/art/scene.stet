@@ -3,7 +3,7 @@ import browser
 import ../rules/kiln { Chamber, Opening, Place }
 import ../rules/loading { Loading }
 import ../rules/night { Night, Reading, dawn, hour_at, readings_per_hour }
-import ../rules/wood { Stoker, Woodpile, night_hours }
+import ../rules/wood { Hour, Stoker, Woodpile, night_hours }
 import ./color { Color, fire_colors, hex, on_scale }
 import ./glazing
 import ./landscape
@@ -17,7 +17,9 @@ import ./yard
 
 const soot = 0x241b18
 
-pub fn draw_dusk(pen: Pen, loading: Loading) {
+// The sky tells the hour, but the kiln is lit as at dusk, so that its openings stay easy to see.
+pub fn draw_plan(pen: Pen, loading: Loading, hour: Hour) {
+  draw_hillside(pen, F64(hour))
   draw_kiln(pen, loading, 0.0, List.filled(kiln.space_count, hex(soot)))
   yard.draw_woodpile(pen, Woodpile.full(), 0.0)
   for place, item in loading.items {
@@ -30,6 +32,7 @@ pub fn draw_night(pen: Pen, night: Night, reading: Reading) {
   hour = F64(reading) / F64(readings_per_hour)
   degrees = night.history[reading].map(spot => F64(spot.degrees()))
   loading = night.plan.loading_in(hour_at(reading))
+  draw_hillside(pen, hour)
   draw_kiln(pen, loading, hour, degrees.map(heat => on_scale(fire_colors, heat - 220.0)))
   yard.draw_woodpile(pen, night.pile_at(reading), hour)
   for piece in night.pieces {
@@ -49,6 +52,7 @@ pub fn draw_night(pen: Pen, night: Night, reading: Reading) {
 
 pub fn draw_dawn(pen: Pen, night: Night, lens: Lens) {
   hour = F64(night_hours)
+  draw_hillside(pen, hour)
   draw_kiln(pen, lens.loading(night), hour, lens.walls(night))
   if lens == :path { draw_paths(pen, night) }
   yard.draw_woodpile(pen, night.pile_at(dawn), hour)
@@ -59,10 +63,13 @@ pub fn draw_dawn(pen: Pen, night: Night, lens: Lens) {
   }
 }
 
-// Everything but the pots. `colors` has the color of each space's back wall.
-fn draw_kiln(pen: Pen, loading: Loading, hour: F64, colors: [Color]) {
+fn draw_hillside(pen: Pen, hour: F64) {
   landscape.draw_sky(pen, hour)
   landscape.draw_hill(pen, hour)
+}
+
+// All of the kiln but its pots. `colors` has the color of each space's back wall.
+fn draw_kiln(pen: Pen, loading: Loading, hour: F64, colors: [Color]) {
   masonry.draw_shell(pen, hour)
   masonry.draw_rooms(pen, colors)
   masonry.draw_shelves(pen, "#6b5141")

@@ -1,12 +1,16 @@
 // Setting the flues and the roof vents.
+import widgets/tabs
 import ../art/layout
 import ../rules/draught
 import ../rules/kiln { Chamber, Opening }
 import ../rules/loading { Gap }
+import ../rules/wood { Hour, Stoker, night_hours }
+import ../words
 import ../workshop
 import ./hotspots { Hotspot }
 
-fn gap_of(opening: Opening) -> Gap { workshop.plan.dampers.get(0, opening) }
+fn gap_of(opening: Opening) -> Gap { workshop.plan.dampers.get(workshop.hour, opening) }
+fn set(opening: Opening, gap: Gap) { workshop.make(:set_gap(workshop.hour, opening, gap)) }
 
 pub view Holes() {
   <div role="group" aria-label="Openings in the brickwork">
@@ -16,33 +20,92 @@ pub view Holes() {
         aria-label="{opening.label()}: {gap_of(opening).name}"
         data-tip="{opening.label()}: {gap_of(opening).name}"
         tabindex="-1"
-        on.click={workshop.make(:set_gap(0, opening, gap_of(opening).next()))}
+        on.click={set(opening, gap_of(opening).next())}
       />
     }
   </div>
 }
 
+// The openings that lead on from a stoker's hearth.
+fn openings_at(stoker: Stoker) -> List<Opening> {
+  Opening.all.filter(opening => opening.room == stoker.post())
+}
+
 pub view Controls() {
-  <div class="stations">
-    <Station
-      title="Firebox"
-      air={workshop.draught.air_in(kiln.firebox)}
-      openings={[Opening.firebox_high, Opening.firebox_low]}
-    />
-    for chamber in Chamber.all {
-      <Station
-        title={chamber.label}
-        air={workshop.draught.air_through(chamber)}
-        openings={Opening.all.filter(opening => chamber.holds(opening.from))}
-      />
-    }
+  <div class="dampers">
+    <WholeNight/>
+    <tabs.Panel id="hour">
+      <div class="stations">
+        <Station
+          title="Firebox"
+          air={workshop.draught.air_in(kiln.firebox)}
+          openings={[Opening.firebox_high, Opening.firebox_low]}
+        />
+        for chamber in Chamber.all {
+          <Station
+            title={chamber.label}
+            air={workshop.draught.air_through(chamber)}
+            openings={Opening.all.filter(opening => chamber.holds(opening.from))}
+          />
+        }
+      </div>
+      <p class="hint">
+        "Pick an hour. A setting, here or in the picture, holds until that opening's next change. "
+        "A gentler draught makes the same wood burn hotter, but carries its heat less far up the hill."
+      </p>
+    </tabs.Panel>
   </div>
-  <footer>
-    <p class="hint">
-      "A gentler draught makes the same wood burn hotter, but carries its heat less far up the hill. "
-      "You can also click an opening in the picture."
+}
+
+// A row for each opening and a column for each hour, under the tabs that pick one.
+view WholeNight() {
+  <div class="station whole-night">
+    <div class="band">
+      <h2 id="hour-shown">{words.hour(workshop.hour)}</h2>
+      <tabs.Tabs
+        id="hour"
+        aria-label="Hour"
+        items={List.filled_by(night_hours, hour => Hour(hour))}
+        selected={workshop.hour}
+        on.select={workshop.pick_hour(value)}
+      >
+        view label(hour) {
+          <span aria-hidden="true">"{words.on_the_dial(hour)}"</span>
+          <span class="sr-only">{words.hour(hour)}</span>
+        }
+      </tabs.Tabs>
+    </div>
+    for stoker in Stoker.all {
+      <div class="room">
+        <b aria-hidden="true">{stoker.post().cut(' ').0}</b>
+        for opening in openings_at(stoker) { <Band opening={opening}/> }
+      </div>
+    }
+    <p class="legend" aria-hidden="true">
+      for gap in Gap.all { <span><i class="gap-{gap.name}"></i>{gap.label}</span> }
     </p>
-  </footer>
+  </div>
+}
+
+view Band(opening: Opening) {
+  <div
+    id="night-{opening.name}"
+    class="band"
+    role="img"
+    aria-label="{opening.label()}: {words.night_of(workshop.plan.dampers, opening)}"
+  >
+    <span>{opening.part}</span>
+    <div>
+      for hour in 0..night_hours {
+        <i
+          role="presentation"
+          class="gap-{workshop.plan.dampers.get(hour, opening).name}"
+          class.shown={hour == workshop.hour}
+          on.click={workshop.pick_hour(hour)}
+        ></i>
+      }
+    </div>
+  </div>
 }
 
 view Station(title: Str, air: Int, openings: [Opening]) {
@@ -57,7 +120,7 @@ view Station(title: Str, air: Int, openings: [Opening]) {
               class="small"
               aria-label="{gap.label}: {opening.label()}"
               aria-pressed={gap_of(opening) == gap}
-              on.click={workshop.make(:set_gap(0, opening, gap))}
+              on.click={set(opening, gap)}
             >
               {gap.label}
             </button>

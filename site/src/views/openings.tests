@@ -44,3 +44,90 @@ test "shutting a wall stops the draught, and a vent restores it below that wall"
   expect firebox != "draught 0%" and low == firebox and middle == firebox and top == "draught 0%"
   expect not has_wisps_in_top_chamber(tab)
 }
+
+// An opening's row of the chart, with the first letter of each hour's setting.
+fn charted(tab: BrowserTab, opening: Opening) -> Text {
+  List
+    .filled_by(12, hour => {
+      cell = "#night-{opening.name} i:nth-child({hour + 1})"
+      Gap.all.filter(gap => tab.count(css("{cell}.gap-{gap.name}")) == 1)[0].name.first_bytes(1)
+    })
+    .join("")
+}
+
+fn hour_shown(tab: BrowserTab) -> Text { tab.texts(css("#hour-shown")).join("") }
+
+test "an hour is picked by its tab, its column or the keys, and that isn't a step of Undo" {
+  tab = open_kiln()
+  tab.click("Set the openings")
+  expect hour_shown(tab) == "6 pm"
+  tab.click("11 pm")
+  for (key, hour) in [("right", "midnight"), ("end", "5 am"), ("left", "4 am"), ("home", "6 pm")] {
+    tab.press(key)
+    expect hour_shown(tab) == hour
+  }
+
+  tab.click(css("#night-top_low i:nth-child(4)"))
+  expect hour_shown(tab) == "9 pm" and tab.attribute("9 pm", "aria-selected") == "true"
+  expect tab.count(css(".band i.shown:nth-child(4)")) == 11 and tab.count(css(".shown")) == 11
+  expect tab.is_disabled("Undo")
+}
+
+// The picture's plug, its label, the button and the wisps, for a wall that may be shut.
+fn signs_of_a_shut_wall(tab: BrowserTab) -> List<Bool> {
+  [
+    tab.color_at(css("#scene"), 827.0, 253.0).r > 100,
+    tab.is_visible("Middle chamber, high flue: shut"),
+    not has_wisps_in_top_chamber(tab),
+  ]
+}
+
+test "the picture, its wisps and the settings show the hour picked, and other tasks show 6 pm" {
+  set_time_limit(120s)
+  tab = open_kiln(plan: Plan {})
+  tab.click("Set the openings")
+  tab.click("10 pm")
+  tab.click("Shut: Middle chamber, low flue")
+  tab.click("Middle chamber, high flue: open")
+  tab.click("Middle chamber, high flue: half")
+  expect [charted(tab, :middle_high), charted(tab, :middle_low)] == List.filled(2, "oooossssssss")
+  for (hour, is_shut) in [("9 pm", false), ("5 am", true)] {
+    tab.click(hour)
+    expect signs_of_a_shut_wall(tab) == List.filled(3, is_shut)
+    expect tab.attribute("Shut: Middle chamber, high flue", "aria-pressed") == "{is_shut}"
+    expect tab.texts(css(".draught")) == List.filled(4, "draught {if is_shut { 0 } else { 100 }}%")
+  }
+
+  for task in ["Stack the shelves", "Write the orders", "Commissions 0/5"] {
+    tab.click(task)
+    expect signs_of_a_shut_wall(tab) == List.filled(3, false)
+  }
+
+  tab.click("Middle chamber, high flue: open")
+  tab.click("Set the openings")
+  expect hour_shown(tab) == "5 am" and charted(tab, :middle_high) == "hhhhssssssss"
+  expect tab.name_of(css("#night-middle_high"))
+    == "Middle chamber, high flue: half until 10 pm, then shut"
+  expect tab.name_of(css("#night-top_vent")) == "Top chamber, roof vent: shut all night"
+}
+
+test "at any width, the whole night of all eleven openings is in view at once" {
+  set_time_limit(120s)
+  tab = open_kiln(plan: Plan {})
+  tab.click("Set the openings")
+  for width in [320, 390, 640, 900, 999, 1000, 1120, 1264, 1280, 1920] {
+    tab.resize(width, 900)
+    chart = tab.bounding_box(css(".whole-night"))
+    cells = tab.bounding_boxes(css(".band i"))
+    expect cells.size == 132
+      and chart.height < 300.0
+      and not tab.overflows_horizontally(css("html"))
+    expect cells.all(cell => cell.width >= 14.0 and cell.x + cell.width <= chart.x + chart.width)
+    expect not tab.overflows_horizontally(css(".dampers .stations"))
+
+    // Each hour's tab stands over its column.
+    for hour, heading in tab.bounding_boxes(css(`.band [role="tab"]`)) {
+      expect (heading.x - cells[hour].x).abs() < 1.0
+    }
+  }
+}

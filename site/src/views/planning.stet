@@ -4,21 +4,12 @@ import widgets/shortcuts
 import widgets/tabs
 import ../firing
 import ../rules/wood { Stoker, woodpile_size }
-import ../workshop
+import ../workshop { Task }
 import ./clients
 import ./openings
 import ./orders
 import ./reserved { Reserved }
 import ./stacking
-
-table Task    | label: Str {
-  stacking    | "Stack the shelves"
-  openings    | "Set the openings"
-  orders      | "Write the orders"
-  commissions | "Commissions"
-}
-
-var task_in_hand = Task.stacking
 
 live stifled = Stoker.all.filter(
   stoker => workshop.ledger.filled.total_for(stoker) > 0 and not workshop.draught.reaches(stoker)
@@ -70,8 +61,8 @@ pub view Bench() {
       id="planning"
       aria-label="Tasks"
       items={Task.all}
-      selected={@task_in_hand}
-      on.select={@task_in_hand = value}
+      selected={workshop.task_in_hand}
+      on.select={workshop.pick_task(value)}
     >
       view label(choice) {
         {choice.label}
@@ -103,7 +94,7 @@ pub view Bench() {
     </div>
   </header>
   <tabs.Panel id="planning">
-    match @task_in_hand {
+    match workshop.task_in_hand {
       :stacking => <stacking.Palette/>
       :openings => <openings.Controls/>
       :orders => <orders.Sheet/>

@@ -19,7 +19,7 @@ live trails = if firing.night is some(night) {
 }
 
 fn draw_still_parts(pen: Pen) {
-  night = firing.night else return scene.draw_dusk(pen, workshop.plan.loading_in(0))
+  night = firing.night else return scene.draw_plan(pen, workshop.loading, workshop.hour)
   if firing.is_burning {
     scene.draw_night(pen, night, firing.reading)
   } else {
@@ -44,7 +44,7 @@ fn animate(canvas: HTMLCanvasElement) {
 
 pub view Stage() {
   task paint {
-    restart on workshop.plan.loading_in(0), firing.night is none, firing.reading, firing.lens
+    restart on workshop.loading, workshop.hour, firing.night is none, firing.reading, firing.lens
 
     loop {
       await next_draw()
