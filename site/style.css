@@ -161,6 +161,7 @@ main {
 .orders > div { position: relative; display: flex; flex-direction: column-reverse; min-width: 0; height: 96px; padding-inline: 2px; border-radius: 3px }
 .orders > div:nth-child(6n + 1), .orders > div:nth-child(6n + 2), .orders > div:nth-child(6n + 3) { background: #ffffff08 }
 .orders > div:hover { background: #ffffff1a }
+.orders > div.airless { background-image: repeating-linear-gradient(135deg, #8fb4e066 0 1.5px, #0000 1.5px 6px) }
 .orders i { flex: none; height: 7px; margin-top: 1px; border-radius: 4px; background: linear-gradient(#e0ad6c, #a5703a); box-sizing: border-box }
 .orders i.unfilled { border: 1px solid #ff7f6a; background: none }
 .orders b { flex: none; font-size: 0.75rem; font-weight: 500; line-height: 1; text-align: center; color: #d9c7b4 }

@@ -27,6 +27,11 @@ pub fn order(ordered: Int, filled: Int) -> Text {
   if filled < ordered { "{logs}, {ordered - filled} unfilled" } else { logs }
 }
 
+pub fn one_of(names: [Str]) -> Text {
+  if names.size <= 2 { return names.join(" or ") }
+  "{names[..names.size - 1].join(", ")} or {names[names.size - 1]}"
+}
+
 // An opening's whole night, as in "open until 3 am, half until 4 am, then shut".
 pub fn night_of(dampers: Dampers, opening: Opening) -> Text {
   var said = ""
@@ -87,6 +92,7 @@ table ash_marks(grams: Int) -> Str {
 
 expect [0, 5, 6, 7, 12].map(hour) == ["6 pm", "11 pm", "midnight", "1 am", "6 am"]
 expect [1, 71, 72, 144].map(at => clock(at)) == ["6:05 pm", "11:55 pm", "12:00 am", "6:00 am"]
+expect one_of(["Mio"]) == "Mio" and one_of(["Hana", "Mio", "Goro"]) == "Hana, Mio or Goro"
 expect address(0) == "Low chamber, shelf 1, place 1"
 expect address(33) == "Middle chamber, shelf 3, place 4"
 expect address(59) == "Top chamber, shelf 4, place 5"

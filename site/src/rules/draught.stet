@@ -3,7 +3,7 @@ import ./kiln { Chamber, Opening, Passage, Space, space_count }
 import ./loading { Loading, is_clear_between, joined_spaces_are_clear, joins }
 import ./plan { Plan }
 import ./pressure { Duct }
-import ./wood { Hour, Stoker, night_hours }
+import ./wood { Hour, Schedule, Stoker, night_hours }
 
 // How hard the hill pulls, and about how many units of air that draws through an empty kiln.
 const pull = 730.0
@@ -157,6 +157,23 @@ pub fn Draught.air_through(self, chamber: Chamber) -> Int {
 pub fn Draught.reaches(self, stoker: Stoker) -> Bool {
   chamber = stoker.chamber else return @air_in(kiln.firebox) > 0
   @air_through(chamber) > 0
+}
+
+// The logs that are thrown on a hearth in an hour when it has no draught.
+pub fn wasted(filled: Schedule, draughts: Draughts) -> Schedule {
+  claim every hour: Hour, stoker: Stoker {
+    result.get(hour, stoker)
+      == if draughts[hour].reaches(stoker) { 0 } else { filled.get(hour, stoker) }
+  }
+
+  var logs = Schedule {}
+  for hour, draught in draughts {
+    for stoker in Stoker.all {
+      if not draught.reaches(stoker) { logs.set(hour, stoker, filled.get(hour, stoker)) }
+    }
+  }
+
+  logs
 }
 
 // Rounds up, so that only no air at all is 0%.

@@ -50,6 +50,17 @@ pub fn Schedule.total_for(self, stoker: Stoker) -> Int {
   List.filled_by(night_hours, hour => Int(@get(hour, stoker))).sum()
 }
 
+// The first hour in which anyone has a log.
+pub fn Schedule.first_hour(self) -> Hour? {
+  claim (result is none) == (@turns.sum() == 0)
+  claim if result is some(first) {
+    (any stoker: Stoker { @get(first, stoker) > 0 })
+      and every hour: Hour, stoker: Stoker { hour >= first or @get(hour, stoker) == 0 }
+  }
+
+  (try @turns.find_where(logs => logs > 0)) / stoker_count
+}
+
 pub type Woodpile { pub readonly burned: Int = 0, pub readonly left: Int = woodpile_size }
   claim @burned + @left == woodpile_size
   claim @burned >= 0 and @left >= 0

@@ -11,7 +11,8 @@ pub view Sheet() {
   <footer>
     <p class="hint">
       "Drag across a chart to set the logs for each hour. Warm the pots slowly at first. "
-      "A flame tops out near 1,550 °C, and wood beyond that only makes ash."
+      "A flame tops out near 1,550 °C, and wood beyond that only makes ash. "
+      "A hatched hour has no draught."
     </p>
     <button class="ghost small" on.click={workshop.make(:clear_orders)}>"Clear the orders"</button>
   </footer>
@@ -74,6 +75,7 @@ view Orders(stoker: Stoker) {
 view Order(stoker: Stoker, hour: Hour, ...div) {
   live ordered = workshop.ledger.ordered.get(hour, stoker)
   live filled = workshop.ledger.filled.get(hour, stoker)
+  live is_airless = not workshop.draughts[hour].reaches(stoker)
 
   fn order(logs: Int) {
     workshop.make(:order(hour, stoker, Logs.of(logs) else return))
@@ -85,13 +87,14 @@ view Order(stoker: Stoker, hour: Hour, ...div) {
 
   <div
     id="order-{stoker.name}-{hour}"
+    class.airless={@is_airless}
     role="slider"
     aria-label="{stoker.called} at {words.hour(hour)}"
     aria-orientation="vertical"
     aria-valuemin="0"
     aria-valuemax={most_logs}
     aria-valuenow={@ordered}
-    aria-valuetext={words.order(@ordered, @filled)}
+    aria-valuetext="{words.order(@ordered, @filled)}{if @is_airless { ", no draught" } else { "" }}"
     on.keydown.up.prevent={order(@ordered + 1)}
     on.keydown.down.prevent={order(@ordered - 1)}
     on.keydown.home.prevent={order(0)}

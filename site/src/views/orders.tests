@@ -8,6 +8,8 @@ import ../rules/plan { Plan }
 
 with test_tabs
 
+const walled = loaded([:set(:low_vent, :open), :set(:low_high, :shut), :set(:low_low, :shut)])
+
 const hanas_chart = css("#orders-firebox")
 
 fn hanas_orders(tab: BrowserTab) -> Text {
@@ -152,6 +154,25 @@ test "the pile is said to run out in the hour that its last log is taken" {
   expect tab.texts(css(".tally .short")) == ["The pile runs out at 10 pm, and 5 logs go unfilled."]
 }
 
+// The hours that each stoker's chart marks as having no draught.
+fn airless_hours(tab: BrowserTab) -> List<List<Int>> {
+  Stoker.all.map(
+    stoker => List
+      .filled_by(12, hour => hour)
+      .filter(hour => tab.count(css("#order-{stoker.name}-{hour}.airless")) == 1)
+  )
+}
+
+test "each chart marks the hours when its own hearth has no draught, with or without orders" {
+  var plan = Plan { orders: scheduled("0\n0\n0 0 2") }
+  plan.dampers.hours[2] = walled.gaps
+  plan.dampers.hours[7] = List.filled(11, :shut)
+  tab = open_orders(plan, 1280)
+  expect airless_hours(tab) == [[7], [7], [2, 7], [2, 7]]
+  expect tab.attribute("Mio at 8 pm", "aria-valuetext") == "2 logs, no draught"
+  expect tab.attribute("Hana at 8 pm", "aria-valuetext") == "0 logs"
+}
+
 fn charts(tab: BrowserTab) -> List<BoundingBox> { tab.bounding_boxes(css(".orders")) }
 
 // The window is tall enough that nothing has to be scrolled to.
@@ -180,7 +201,7 @@ test "the charts stay put when the 181st log is ordered" {
 }
 
 // The shortest and the longest of all that orders can make the page say: each warning, totals of
-// one to three digits, and a pile that runs out at midnight.
+// one to three digits, a pile that runs out at midnight, and four stokers with no air from then.
 const wordy_orders: List<Text> = [
   "0",
   "1",
@@ -188,6 +209,7 @@ const wordy_orders: List<Text> = [
   "12 12 12 12 12 12 12 12 12 12 12 12\n".repeat(4).trim(),
   "0\n0\n" + "12 12 12 12 12 12 12 12 12 12 12 12\n".repeat(2).trim(),
   "0 0 0 12 12 12 12 12 12 12 12 12\n".repeat(4).trim(),
+  "0 0 0 0 0 0 12 12 12 12 12 12\n".repeat(4).trim(),
 ]
 
 // These are on each side of where the layout changes, and where the charts are narrowest.
@@ -209,12 +231,12 @@ fn is_readable(tab: BrowserTab, selector: Str, width: Int) -> Bool {
 // A page that changed its height would move the charts too, once it was scrolled to the end.
 test "at any width, no orders move a chart or resize the page, and their words can be read" {
   set_time_limit(240s)
-  walls = loaded([:set(:low_vent, :open), :set(:low_high, :shut), :set(:low_low, :shut)])
-  loading = Loading { ..stacked("Cc"), gaps: walls.gaps }
-  tab = open_orders(Plan.steady(loading, scheduled("0")), 320)
+  var plan = Plan.steady(Loading { ..stacked("Cc"), gaps: walled.gaps }, scheduled("0"))
+  for hour in 6..12 { plan.dampers.hours[hour] = List.filled(11, :shut) }
+  tab = open_orders(plan, 320)
   var first_seen = Map<Int, List<BoundingBox>>()
   for orders in wordy_orders {
-    tab.store(:local, "plan", json.encode(Plan.steady(loading, scheduled(orders))))
+    tab.store(:local, "plan", json.encode(Plan { ..plan, orders: scheduled(orders) }))
     for width in widths {
       tab.resize(width, 1800)
       boxes = tab.bounding_boxes(css(".orders, main"))

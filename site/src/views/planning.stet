@@ -3,7 +3,9 @@ import icons { Icon }
 import widgets/shortcuts
 import widgets/tabs
 import ../firing
-import ../rules/wood { Stoker, woodpile_size }
+import ../rules/draught
+import ../rules/wood { Hour, Stoker, woodpile_size }
+import ../words
 import ../workshop { Task }
 import ./clients
 import ./openings
@@ -11,15 +13,13 @@ import ./orders
 import ./reserved { Reserved }
 import ./stacking
 
-live stifled = Stoker.all.filter(
-  stoker => workshop.ledger.filled.total_for(stoker) > 0 and not workshop.draught.reaches(stoker)
-)
+live wasted = draught.wasted(workshop.ledger.filled, workshop.draughts)
 
 // The kiln can be lit regardless, but the potter should know.
-live snag = if not workshop.draught.reaches(:firebox) {
+live snag = if not workshop.draughts.any(hourly => hourly.reaches(:firebox)) {
   "No air can get through, so the fire won't draw."
-} else if not @stifled.is_empty() {
-  wasted(@stifled, @stifled.sum(stoker => workshop.ledger.filled.total_for(stoker)))
+} else if @wasted.first_hour() is some(first) {
+  no_air(Stoker.all.filter(stoker => @wasted.total_for(stoker) > 0), first, @wasted.total())
 } else if workshop.plan.pot_count() == 0 {
   "There are no pots on the shelves."
 } else if workshop.plan.orders.total() == 0 {
@@ -28,13 +28,14 @@ live snag = if not workshop.draught.reaches(:firebox) {
   ""
 }
 
-fn wasted(stokers: [Stoker], logs: Int) -> Text {
-  names = stokers.map(stoker => stoker.called).join(" or ")
-  "No air reaches {names}, so {logs.with_noun("log", "logs")} would heat nothing."
+fn no_air(stokers: [Stoker], first: Hour, logs: Int) -> Text {
+  names = words.one_of(stokers.map(stoker => stoker.called))
+  "No air reaches {names}, first at {words.hour(first)}, "
+    + "so {logs.with_noun("log", "logs")} would heat nothing."
 }
 
-// If the firebox draws then so does the low chamber, so only these two can be named.
-const longest_snag = wasted([Stoker.middle, Stoker.top], woodpile_size)
+// No hour has a longer name than midnight.
+const longest_snag = no_air(Stoker.all, 6, woodpile_size)
 
 type Shortcut = undo | redo
 

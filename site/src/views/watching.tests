@@ -99,7 +99,38 @@ test "the potter is warned of logs that are ordered beyond a shut wall" {
   loading = loaded([:set(:low_high, :shut), :set(:low_low, :shut), :set(:low_vent, :open)])
   tab = open_kiln(plan: Plan.steady(loading, first_plan.orders))
   tab.click(place(0))
-  expect tab.texts(css(".snag")) == ["No air reaches Mio or Goro, so 50 logs would heat nothing."]
+  expect tab.texts(css(".snag"))
+    == ["No air reaches Mio or Goro, first at 11 pm, so 50 logs would heat nothing."]
+}
+
+// Every opening is shut in each of these hours.
+fn clammed(hours: [Int], orders: Str) -> Plan {
+  var plan = Plan { items: first_plan.items, orders: scheduled(orders) }
+  for hour in hours { plan.dampers.hours[hour] = List.filled(11, :shut) }
+  plan
+}
+
+test "the warning counts just the logs that are thrown in an hour with no draught" {
+  set_time_limit(120s)
+  tab = open_kiln()
+  greedy = "12 12 12 12 12 12 12\n".repeat(4).trim()
+  all_but_last = List.filled_by(11, hour => hour)
+  for (plan, warning) in [
+    (clammed([0, 5], "0 3 3 3 3"), ""),
+    (clammed([0, 2, 4], "0 3 1 3\n0\n5 0 0 0 2"), "Hana or Mio, first at 6 pm, so 8 logs"),
+    (clammed([0, 2, 4], "0 3 0 3\n0 0 0 0 1"), "Kenji, first at 10 pm, so 1 log"),
+    // The pile runs out at 9 pm, before Goro's turn.
+    (clammed([3, 4], greedy), "Hana, Kenji or Mio, first at 9 pm, so 36 logs"),
+    (clammed([4, 5], greedy), ""),
+    (clammed(all_but_last, "2 2 0 0 0 0 0 0 0 0 0 9"), "Hana, first at 6 pm, so 4 logs"),
+  ] {
+    tab.store(:local, "plan", json.encode(plan))
+    expect tab.texts(css(".snag")).join("")
+      == if warning == "" { "" } else { "No air reaches {warning} would heat nothing." }
+  }
+
+  tab.store(:local, "plan", json.encode(clammed(all_but_last + [11], "2 2")))
+  expect tab.texts(css(".snag")) == ["No air can get through, so the fire won't draw."]
 }
 
 // The air stops nowhere, at the chimney, at a shut wall, or at firebricks before both flues. In the
