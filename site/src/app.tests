@@ -30,7 +30,7 @@ test "a change of plan in another tab leaves the night that's being watched alon
   tab.click("Pause")
   tab.store(:local, "plan", "\{}")
   tab.click("Skip to dawn")
-  expect tab.texts(css(".tally strong")) == ["136 logs burned, 44 left"]
+  expect tab.texts(css(".tally strong")) == ["123 logs burned, 57 left"]
   expect standing(tab, 2) == "Lapis jar, cracked"
   tab.click("Plan the next firing")
   expect standing(tab, 2) == "empty"

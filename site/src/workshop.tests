@@ -72,7 +72,7 @@ test "emptied shelves and cleared orders come back one at a time, however many r
   tab.reload()
   tab.reload()
   tab.click("Undo")
-  expect ordered(tab) == "136 of 180 logs ordered" and pots_stacked(tab) == 0
+  expect ordered(tab) == "123 of 180 logs ordered" and pots_stacked(tab) == 0
   tab.reload()
   tab.click("Undo")
   expect pots_stacked(tab) == 55 and tab.is_disabled("Undo")
@@ -86,6 +86,12 @@ fn change_something(tab: BrowserTab, kind: Int, at: Int) {
     2 => tab.click(css(`[aria-label^="Low chamber, high flue"]`))
     3 => tab.click("Empty the shelves")
     4 => tab.click("Start over")
+    7 => {
+      tab.click("Set the openings")
+      tab.click(css("#night-low_high i:nth-child({at + 1})"))
+      tab.click("Shut: Low chamber, high flue")
+      tab.click("Stack the shelves")
+    }
     else => {
       tab.click("Write the orders")
       if kind == 5 { tab.click("Clear the orders") } else { tab.click(css("#order-low-{at}")) }
@@ -103,7 +109,7 @@ test "whatever is changed, undone or reloaded, Undo gives back the plan that cam
     before = saved_plan(tab)
     match rng.below(20) {
       0..=8 => {
-        change_something(tab, rng.below(7), rng.below(12))
+        change_something(tab, rng.below(8), rng.below(12))
         if saved_plan(tab) != before {
           earlier.push(before)
           later.clear()

@@ -59,7 +59,7 @@ test "a hurried pot names its half hour and marks it, and other pots have no mar
   set_time_limit(120s)
   tab = fired(first_plan)
   expect tab.texts(css(".harvest")) == ["48 glossy · 5 raw · 2 cracked"]
-  expect tab.texts(css(".tally strong")) == ["136 logs burned, 44 left"]
+  expect tab.texts(css(".tally strong")) == ["123 logs burned, 57 left"]
   tab.click("Low chamber, shelf 1, place 3: Lapis jar, cracked")
   expect tab.has_text(css("#verdict"), "It was hurried from 9:00 pm to 9:30 pm,")
   expect marked(tab) == [36, 37, 38, 39, 40, 41]

@@ -1,7 +1,8 @@
 import ./kiln { Opening, Place }
 import ./loading { Gap, Item, Loading }
 import ./night { Night }
-import ./plan { Plan }
+import ./notation { scheduled }
+import ./plan { Plan, first_plan }
 import ./wood { Schedule }
 
 // A change that a potter could make, from which tests build kilns of every kind.
@@ -29,4 +30,15 @@ pub fn Crowd.loading(self) -> Loading {
 // A night in which the openings never change.
 pub fn fired_steadily(loading: Loading, orders: Schedule) -> Night {
   Night.fire(Plan.steady(loading, orders))
+}
+
+// The first plan as it was before an opening could change, with its flues open all night.
+pub const old_first_plan = Plan {
+  items: first_plan.items,
+  orders: scheduled("""
+    2 4 6 9 11 12 12 10 5 2 0 0
+    0 0 0 0  0  0  1  2 6 4 0 0
+    0 0 0 0  0  2  3  5 7 8 4 0
+    0 0 0 0  0  0  0  3 4 5 7 2
+    """),
 }

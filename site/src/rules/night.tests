@@ -1,6 +1,6 @@
 import random
 import ./draught { Draught }
-import ./helpers { Change, Crowd, fired_steadily, loaded }
+import ./helpers { Change, Crowd, fired_steadily, loaded, old_first_plan }
 import ./kiln { Chamber, Opening, space_at }
 import ./loading { Gap, Loading }
 import ./notation { scheduled, stacked }
@@ -218,8 +218,8 @@ fn charted(night: Night, figure: fn(Exposure) -> Int) -> List<Text> {
 
 // These figures were recorded from the model, and not worked out by hand. They show when a change
 // would make a potter's saved plan fire differently.
-test "the first plan fires as it always has" {
-  night = Night.fire(first_plan)
+test "the old first plan fires as it always has" {
+  night = Night.fire(old_first_plan)
   expect Surface.all.map(surface => night.count(surface)) == [48, 5, 2]
   expect charted(night, exposure => exposure.peak()) == [
     "1297 1257 1225 1191 1197 | 1317 1281 1252 1223 1233 | 1282 1234 1201 1172 1193",
@@ -243,7 +243,7 @@ test "a plan with vents, half-shut flues and firebricks fires as it always has" 
   loading.set_gap(:low_low, :shut)
   loading.set_gap(:middle_vent, :open)
   loading.set_gap(:top_low, :half)
-  night = fired_steadily(loading, first_plan.orders)
+  night = fired_steadily(loading, old_first_plan.orders)
   expect charted(night, exposure => exposure.peak()) == [
     "1328 1291 1261 1205 1195 | 1311 1293 1248 1110 1057 | 1024  947  880   15 1028",
     "1255 1192 1151 1079 1070 | 1151   15   15  828  820 | 1122 1052 1014 1017 1037",
@@ -335,4 +335,19 @@ test "a wall that's shut for an hour passes no flame or ash then, and does befor
   expect history[72][beyond].degrees() > history[84][beyond].degrees() > 400
   expect history[71][beyond].ash < history[72][beyond].ash < history[85][beyond].ash
   expect history[72][beyond].flame.is_visible() and history[85][beyond].flame.is_visible()
+}
+
+test "the first plan's places read as the old one's did, until its flues are narrowed at 3 am" {
+  (now, before) = (Night.fire(first_plan), Night.fire(old_first_plan))
+  expect now.history[..109] == before.history[..109] and now.history[109] != before.history[109]
+  expect Surface.all.map(surface => now.count(surface)) == [48, 5, 2]
+}
+
+test "logs that are thrown into the shut kiln are spent, and change no heat or ash" {
+  var plan = copy first_plan
+  plan.apply(:order(10, :middle, 4))
+  plan.apply(:order(11, :top, 2))
+  night = Night.fire(plan)
+  expect night.pile_at(dawn).burned == 129 and night.pile_at(dawn).left == 51
+  expect night.history == Night.fire(first_plan).history
 }

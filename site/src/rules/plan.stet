@@ -100,9 +100,24 @@ const first_shelves = """
 const first_orders = """
   2 4 6 9 11 12 12 10 5 2 0 0
   0 0 0 0  0  0  1  2 6 4 0 0
-  0 0 0 0  0  2  3  5 7 8 4 0
-  0 0 0 0  0  0  0  3 4 5 7 2
+  0 0 0 0  0  2  3  5 7 8 0 0
+  0 0 0 0  0  0  0  3 4 5 0 0
   """
 
+// The firebox is narrowed for the last hour of stoking, and then clammed up.
+fn first_dampers() -> Dampers {
+  var dampers = Dampers {}
+  for flue in [Opening.firebox_high, Opening.firebox_low] {
+    dampers.set(9, flue, :half)
+    dampers.set(10, flue, :shut)
+  }
+
+  dampers
+}
+
 // An apprentice's work, which fires well enough to be worth seeing and leaves room to do better.
-pub const first_plan = Plan { items: stacked(first_shelves).items, orders: scheduled(first_orders) }
+pub const first_plan = Plan {
+  items: stacked(first_shelves).items,
+  dampers: first_dampers(),
+  orders: scheduled(first_orders),
+}

@@ -63,7 +63,7 @@ fn complaints(plan: Plan) -> List<Text> {
 }
 
 test "the woodcutter alone says when too many logs were burned, and how many" {
-  expect complaints(first_plan) == ["136 logs were burned, which is more than 60."]
+  expect complaints(first_plan) == ["123 logs were burned, which is more than 60."]
   expect complaints(Plan { ..first_plan, orders: scheduled("12 12 12 12") }).is_empty()
 }
 

@@ -1,6 +1,9 @@
+import json
 import test_tabs { BrowserTab, css, wait }
 import ../helpers { open_kiln }
-import ../rules/plan { Plan }
+import ../rules/finish { Surface }
+import ../rules/night { Night }
+import ../rules/plan { Plan, first_plan }
 
 with test_tabs
 
@@ -130,4 +133,75 @@ test "at any width, the whole night of all eleven openings is in view at once" {
       expect (heading.x - cells[hour].x).abs() < 1.0
     }
   }
+}
+
+fn draughts_at(tab: BrowserTab, hour: Str) -> Text {
+  tab.click(hour)
+  tab.texts(css(".draught")).join(" ").replace("draught ", "")
+}
+
+test "the first plan narrows the firebox and then shuts it, and only Start over puts that back" {
+  set_time_limit(120s)
+  tab = open_kiln()
+  tab.click("Set the openings")
+  expect ["2 am", "3 am", "4 am"].map(hour => draughts_at(tab, hour))
+    == ["74% 74% 74% 74%", "55% 55% 55% 55%", "0% 0% 0% 0%"]
+  tab.click("Open: Firebox, low flue")
+  for step in ["Stack the shelves", "Empty the shelves", "Write the orders", "Clear the orders"] {
+    tab.click(step)
+  }
+
+  tab.click("Set the openings")
+  expect charted(tab, :firebox_high) == "ooooooooohss"
+  expect charted(tab, :firebox_low) == "ooooooooohoo"
+  tab.click("Start over")
+  expect charted(tab, :firebox_low) == "ooooooooohss"
+}
+
+test "each setting holds until the next change, and is one step of Undo, even after a reload" {
+  set_time_limit(120s)
+  tab = open_kiln()
+  tab.click("Set the openings")
+  for (hour, gap, night) in [
+    ("8 pm", "Shut", "open until 8 pm, shut until 3 am, half until 4 am, then shut"),
+    ("midnight", "Half", "open until 8 pm, shut until midnight, half until 4 am, then shut"),
+    ("midnight", "Open", "open until 8 pm, shut until midnight, open until 4 am, then shut"),
+    ("1 am", "Open", "open until 8 pm, shut until midnight, open until 4 am, then shut"),
+  ] {
+    tab.click(hour)
+    tab.click("{gap}: Firebox, high flue")
+    expect tab.name_of(css("#night-firebox_high")) == "Firebox, high flue: {night}"
+  }
+
+  tab.reload()
+  tab.click("Set the openings")
+  for night in ["oossssooooss", "oosssshhhhss", "oossssssshss"] {
+    expect charted(tab, :firebox_high) == night
+    tab.click("Undo")
+  }
+
+  expect tab.stored(:local, "plan") == json.encode(first_plan) and tab.is_disabled("Undo")
+}
+
+test "the low chamber can be fired by itself for the first two hours" {
+  set_time_limit(120s)
+  tab = open_kiln()
+  tab.click("Set the openings")
+  for (hour, vent, flues) in [("6 pm", "Open", "Shut"), ("8 pm", "Shut", "Open")] {
+    tab.click(hour)
+    tab.click("{vent}: Low chamber, roof vent")
+    tab.click("{flues}: Low chamber, high flue")
+    tab.click("{flues}: Low chamber, low flue")
+  }
+
+  expect ["7 pm", "8 pm"].map(hour => draughts_at(tab, hour))
+    == ["43% 43% 0% 0%", "74% 74% 74% 74%"]
+  expect tab.texts(css(".snag")).join("") == ""
+  night = Night.fire(json.decode<Plan>(tab.stored(:local, "plan") else panic("the plan is saved")))
+  for place in 20..60 {
+    expect night.exposure_in(kiln.place_space(place)).degrees[..25] == List.filled(25, 15)
+  }
+
+  expect night.exposure_in(kiln.place_space(20)).degrees[25] == 71
+  expect Surface.all.map(surface => night.count(surface)) == [40, 5, 10]
 }

@@ -4,7 +4,7 @@ import ../helpers { open_kiln, place, standing }
 import ../rules/helpers as kilns { loaded }
 import ../rules/loading { Loading }
 import ../rules/notation { scheduled, stacked }
-import ../rules/plan { Plan }
+import ../rules/plan { Plan, first_plan }
 
 with test_tabs
 
@@ -31,8 +31,8 @@ test "the first orders are shown, and add up" {
   tab = open_kiln()
   tab.click("Write the orders")
   expect hanas_orders(tab) == "2 4 6 9 11 12 12 10 5 2 0 0"
-  expect tab.texts(css(".share")) == ["73 logs", "13 logs", "29 logs", "21 logs"]
-  expect tab.texts(css(".tally > *")) == ["136 of 180 logs ordered", "44 to spare"]
+  expect tab.texts(css(".share")) == ["73 logs", "13 logs", "25 logs", "12 logs"]
+  expect tab.texts(css(".tally > *")) == ["123 of 180 logs ordered", "57 to spare"]
 }
 
 test "a drag writes every hour that it passes, stops when it's let go, and is one step to undo" {
@@ -189,6 +189,21 @@ test "the charts stay put when the first log takes a warning away" {
   expect tab.is_visible("Nobody has orders to stoke.")
   tab.press_in("Hana at 6 pm", "up")
   expect not tab.is_visible("Nobody has orders to stoke.") and charts(tab) == before
+}
+
+test "logs that are ordered after the first plan's flues are shut get a warning, and no chart moves" {
+  set_time_limit(120s)
+  tab = open_orders(first_plan, each(320, 1280))
+  before = charts(tab)
+  expect tab.texts(css(".snag")).join("") == ""
+  for _ in 0..4 { tab.press_in("Mio at 4 am", "up") }
+  for _ in 0..2 { tab.press_in("Goro at 5 am", "up") }
+  expect tab.texts(css(".snag"))
+    == ["No air reaches Mio or Goro, first at 4 am, so 6 logs would heat nothing."]
+  expect charts(tab) == before and airless_hours(tab) == List.filled(4, [10, 11])
+  tab.click("Light the kiln")
+  tab.click("Skip to dawn")
+  expect tab.texts(css(".tally strong")) == ["129 logs burned, 51 left"]
 }
 
 test "the charts stay put when the 181st log is ordered" {

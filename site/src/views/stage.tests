@@ -285,7 +285,7 @@ test "the shed holds just the logs that are left, at dusk, in the night and at d
   look_at(tab, 30)
   expect logs_in_shed(tab) == 180 - 2 - 4 - 6
   tab.click("Skip to dawn")
-  expect logs_in_shed(tab) == 44
+  expect logs_in_shed(tab) == 57
   tab.click("Plan the next firing")
   expect logs_in_shed(tab) == 180
 }

@@ -5,7 +5,7 @@ import ../helpers { fired, open_kiln, place, standing }
 import ../rules/kiln { Opening }
 import ../rules/loading { Gap }
 import ../rules/notation { scheduled, stacked }
-import ../rules/plan { Plan }
+import ../rules/plan { Plan, first_plan }
 
 with test_tabs
 
@@ -209,6 +209,12 @@ test "the flame's path shows each hour's route, but not one that only cold air t
   expect tab.color_at(css("#scene"), flue.x, flue.y + 12.0).b > 140
   tab.click("Flame's path")
   expect Opening.all.filter(opening => not path_crosses(tab, opening)) == [:middle_vent, :top_vent]
+}
+
+test "the first plan ends shut, and its flame's path still runs from the firebox to the chimney" {
+  tab = fired(first_plan)
+  tab.click("Flame's path")
+  expect Opening.all.all(opening => path_crosses(tab, opening) != opening.is_vent())
 }
 
 test "the table lists every piece, sorts them, and opens the one that's picked" {

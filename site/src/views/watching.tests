@@ -22,7 +22,7 @@ test "the night passes by itself, can be paused, and ends at dawn" {
   tab.type("Time of night", "140")
   tab.click("Play")
   wait(2s)
-  expect tab.is_visible("Plan the next firing") and pile(tab) == ["136 logs burned, 44 left"]
+  expect tab.is_visible("Plan the next firing") and pile(tab) == ["123 logs burned, 57 left"]
   tab.click("Replay the night")
   expect clock(tab) == ["6:00 pm"] and pile(tab) == ["2 logs burned, 178 left"]
 }
@@ -78,7 +78,7 @@ test "going back partway leaves the plan as it was, and the next night starts at
   tab.type("Time of night", "80")
   expect tab.count(place(0)) == 0
   tab.click("Back to the plan")
-  expect pile(tab) == ["136 of 180 logs ordered"] and tab.count(place(0)) == 1
+  expect pile(tab) == ["123 of 180 logs ordered"] and tab.count(place(0)) == 1
   expect tab.color_at(css("#scene"), 350.0, 250.0).r < 50
   tab.click("Light the kiln")
   expect clock(tab) == ["6:00 pm"] and tab.is_visible("Pause")
@@ -97,7 +97,7 @@ test "the potter is warned of a firing that can come to nothing" {
 
 test "the potter is warned of logs that are ordered beyond a shut wall" {
   loading = loaded([:set(:low_high, :shut), :set(:low_low, :shut), :set(:low_vent, :open)])
-  tab = open_kiln(plan: Plan.steady(loading, first_plan.orders))
+  tab = open_kiln(plan: Plan.steady(loading, kilns.old_first_plan.orders))
   tab.click(place(0))
   expect tab.texts(css(".snag"))
     == ["No air reaches Mio or Goro, first at 11 pm, so 50 logs would heat nothing."]
@@ -167,4 +167,25 @@ test "a chamber's chart is drawn as far as the clock, and as high as its own hea
   expect tab.color_at(css("#watch-top"), earlier, warm).a > 0
   expect tab.color_at(css("#watch-top"), later, warm).a == 0
   expect tab.color_at(css("#watch-middle"), earlier, warm).a == 0
+}
+
+test "the first plan is drawn open until 3 am, and shut with no flame anywhere at 4:30 am" {
+  set_time_limit(120s)
+  tab = open_kiln()
+  tab.set_reduced_motion(true)
+  tab.click("Light the kiln")
+  for (reading, time, is_shut) in [(107, "2:55 am", false), (126, "4:30 am", true)] {
+    tab.type("Time of night", "{reading}")
+    wait(1s)
+    expect clock(tab) == [time]
+    for y in [339.0, 359.0, 447.0, 467.0] {
+      expect (tab.color_at(css("#scene"), 223.0, y).b > 140) == is_shut
+    }
+
+    // These cross the firebox, each chamber and the flues to the chimney.
+    for (x, top) in [(190.0, 340), (400.0, 270), (700.0, 220), (1000.0, 170), (1125.0, 160)] {
+      across = List.filled_by(30, at => tab.color_at(css("#air"), x, F64(top + 4 * at)).a)
+      expect across.all(opacity => opacity == 0) == is_shut
+    }
+  }
 }
