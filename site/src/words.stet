@@ -1,6 +1,6 @@
 // How the page puts things into words.
 import ./rules/dampers { Dampers }
-import ./rules/finish { half_hour, hurried_from, soak_needed }
+import ./rules/finish { chilled_from, half_hour, hurried_from, soak_needed }
 import ./rules/kiln { Opening, Place }
 import ./rules/loading { Item }
 import ./rules/night { Night, Piece, Reading, readings_per_hour }
@@ -81,6 +81,13 @@ pub fn verdict(piece: Piece) -> Text {
     :overfired =>
       "It passed {degrees(glaze.cracks_above)}, which is more than {glaze.label.lower_ascii()} "
         + "can stand. Shelter it, or burn less."
+    :chilled => {
+      from = chilled_from(piece.pot, piece.exposure) else panic("a chilled pot has its half hour")
+      "It was chilled from {clock(from)} to {clock(from + half_hour)}, "
+        + "when it lost {degrees(piece.exposure.fastest_fall())}. "
+        + "A {shape.name} can lose only {shape.fastest_fall} °C in half an hour, "
+        + "so narrow or shut the flues as the fire dies."
+    }
   }
 }
 

@@ -33,3 +33,11 @@ test "a glossy pot is described by how much ash fell on it" {
     "It had the heat to melt, and so much ash fell on it that it ran.",
   ]
 }
+
+test "a chilled pot is told when, what it lost and what it can lose, right up to dawn" {
+  exposure = Exposure { degrees: List.filled(139, 1100) + [1000, 900, 850, 800, 750, 700], ash: 0 }
+  pot = Pot { shape: :bowl, glaze: :lapis }
+  expect verdict(Piece { place: 0, pot, exposure, finish: :chilled })
+    == "It was chilled from 5:30 am to 6:00 am, when it lost 400 °C. "
+      + "A bowl can lose only 350 °C in half an hour, so narrow or shut the flues as the fire dies."
+}

@@ -1,24 +1,32 @@
 import ./finish { Exposure, judge }
-import ./helpers { fired_steadily }
+import ./helpers { clammed_up }
 import ./notation { scheduled, stacked }
-import ./plan { first_plan }
+import ./plan { Plan, first_plan }
 import ./pots { Glaze, Shape }
+import ./wood { Hour }
+
+// The firebox is shut once Hana has thrown her last log.
+fn fired_with_care(shelves: Str, orders: Str) -> Night {
+  plan = Plan { items: stacked(shelves).items, orders: scheduled(orders) }
+  idle = Hour.of(orders.lines()[0].words().list().size) else return Night.fire(plan)
+  Night.fire(clammed_up(plan, idle))
+}
 
 // Every shelf is stacked alike, and so is every chamber.
 fn fired(shelf: Str, orders: Str) -> Night {
-  fired_steadily(stacked("{shelf} {shelf} {shelf}\n".repeat(4).trim()), scheduled(orders))
+  fired_with_care("{shelf} {shelf} {shelf}\n".repeat(4).trim(), orders)
 }
 
 // Fires again as a potter would, with each pot in a glaze that suits the heat at its place.
 fn reglazed(night: Night) -> Night {
-  var loading = night.plan.loading_in(0)
+  var plan = night.plan
   for piece in night.pieces {
     pots = Glaze.all.map(glaze => Pot { ..piece.pot, glaze })
     pot = pots.first_where(pot => judge(pot, piece.exposure) == :melted) else continue
-    loading.put(piece.place, :pot(pot))
+    plan.apply(:put(piece.place, :pot(pot)))
   }
 
-  fired_steadily(loading, night.ledger.ordered)
+  Night.fire(plan)
 }
 
 const long_firing = "3 5 7 10 11 11 11 11 11 11\n0\n0 0 0 0 2 3 3 3 3 3\n0 0 0 0 2 2 2 2 2 2"
@@ -36,9 +44,9 @@ test "every commission can be met" {
   expect Commission.market.is_met_by(reglazed(fired("Ca Ca Ca Ca Ca", long_firing)))
 
   // Two chambers of bowls catch the ash before it reaches the temple's cups.
-  screened = stacked("{"Bs ".repeat(10)}Cs Cs Cs Cs Cs\n".repeat(4).trim())
-  orders = scheduled("3 6 9 10 10\n0\n0 1 2 3 3\n0 1 2 4 4")
-  expect Commission.temple.is_met_by(fired_steadily(screened, orders))
+  screened = "{"Bs ".repeat(10)}Cs Cs Cs Cs Cs\n".repeat(4).trim()
+  orders = "3 6 9 10 10\n0\n0 1 2 3 3\n0 1 2 4 4"
+  expect Commission.temple.is_met_by(fired_with_care(screened, orders))
 }
 
 test "the woodcutter takes nothing from a firing of 61 logs" {
@@ -46,7 +54,7 @@ test "the woodcutter takes nothing from a firing of 61 logs" {
   expect night.ledger.filled.total() == 60
   var orders = night.ledger.ordered
   orders.set(11, :top, 1)
-  expect Commission.woodcutter.suitable(fired_steadily(night.plan.loading_in(0), orders)) == 0
+  expect Commission.woodcutter.suitable(Night.fire(Plan { ..night.plan, orders })) == 0
 }
 
 fn piece(shape: Shape, glaze: Glaze, ash: Int) -> Piece {

@@ -8,6 +8,9 @@ pub const soak_needed = 45  // In minutes.
 // Until it first reaches this many degrees, the clay holds water and bursts if it's hurried.
 pub const dry_at = 600
 
+// A half hour that begins at this many degrees or more can chill a pot.
+pub const chills_from = 600
+
 pub const half_hour = 30 / minutes_per_reading
 
 // What one place went through: its temperature at each reading from dusk to dawn, and the grams of
@@ -83,6 +86,58 @@ pub fn hurried_from(pot: Pot, exposure: Exposure) -> Int? {
 
 spec fn Exposure.gain_from(self, at: Int) -> Int { @degrees[at + 6] - @degrees[at] }
 
+spec fn Exposure.loss_from(self, at: Int) -> Int { @degrees[at] - @degrees[at + 6] }
+
+// The largest loss in any half hour that began hot, and was over by dawn.
+pub fn Exposure.fastest_fall(self) -> Int {
+  claim result >= 0
+  claim every from in 0..@degrees.size - 6 {
+    if @degrees[from] >= 600 { @loss_from(from) <= result }
+  }
+
+  claim result == 0
+    or any from in 0..@degrees.size - 6 { @degrees[from] >= 600 and @loss_from(from) == result }
+
+  var fastest = 0
+  for from in 0..@degrees.size - half_hour { fastest = max(fastest, @hot_fall_from(from)) }
+  fastest
+}
+
+fn Exposure.hot_fall_from(self, from: Int) -> Int {
+  if @degrees[from] >= chills_from { @degrees[from] - @degrees[from + half_hour] } else { 0 }
+}
+
+// The reading that begins the half hour in which a pot was chilled, if that's why it cracked.
+pub fn chilled_from(pot: Pot, exposure: Exposure) -> Int? {
+  claim (result is not none) == (judge(pot, exposure) == :chilled)
+
+  // It was hot then, and lost more than it could stand, which is the figure that's given for it.
+  claim if result is some(from) {
+    0 <= from < exposure.degrees.size - 6
+      and exposure.degrees[from] >= 600
+      and exposure.loss_from(from) > pot.shape.fastest_fall
+      and exposure.loss_from(from) == exposure.fastest_fall()
+  }
+
+  // No hot half hour was faster, and no earlier one was as fast.
+  claim if result is some(from) {
+    every other in 0..exposure.degrees.size - 6 {
+      if exposure.degrees[other] >= 600 {
+        exposure.loss_from(other) <= exposure.loss_from(from)
+          and (other >= from or exposure.loss_from(other) < exposure.loss_from(from))
+      }
+    }
+  }
+
+  if judge(pot, exposure) != :chilled { return none }
+  fastest = exposure.fastest_fall()
+  for from in 0..exposure.degrees.size - half_hour {
+    if exposure.hot_fall_from(from) == fastest { return from }
+  }
+
+  none
+}
+
 pub fn Exposure.has_melted(self, glaze: Glaze) -> Bool {
   @minutes_at(glaze.melts_at) >= soak_needed and @ash >= glaze.ash_needed
 }
@@ -100,6 +155,7 @@ pub table Finish | surface: Surface {
   short_of_ash   | :raw
   rushed         | :cracked
   overfired      | :cracked
+  chilled        | :cracked
 }
 
 pub fn judge(pot: Pot, exposure: Exposure) -> Finish {
@@ -109,17 +165,23 @@ pub fn judge(pot: Pot, exposure: Exposure) -> Finish {
   }
 
   spec is_overfired = any reading in exposure.degrees { reading > pot.glaze.cracks_above }
+  spec is_chilled = any from in 0..exposure.degrees.size - 6 {
+    exposure.degrees[from] >= 600 and exposure.loss_from(from) > pot.shape.fastest_fall
+  }
+
+  spec is_whole = not is_rushed and not is_overfired and not is_chilled
   spec has_soaked = 5 * exposure.degrees.count(reading => reading >= pot.glaze.melts_at) >= 45
-  claim (result.surface == :cracked) == (is_rushed or is_overfired)
+  claim (result.surface == :cracked) == (is_rushed or is_overfired or is_chilled)
   claim (result.surface == :glossy)
-    == (not is_rushed and not is_overfired and has_soaked and exposure.ash >= pot.glaze.ash_needed)
+    == (is_whole and has_soaked and exposure.ash >= pot.glaze.ash_needed)
 
   // The reason that's given is true of the pot. If several are, it's the first of these.
   claim (result == :rushed) == is_rushed
   claim (result == :overfired) == (not is_rushed and is_overfired)
-  claim (result == :underfired) == (not is_rushed and not is_overfired and not has_soaked)
+  claim (result == :chilled) == (not is_rushed and not is_overfired and is_chilled)
+  claim (result == :underfired) == (is_whole and not has_soaked)
   claim (result == :short_of_ash)
-    == (not is_rushed and not is_overfired and has_soaked and exposure.ash < pot.glaze.ash_needed)
+    == (is_whole and has_soaked and exposure.ash < pot.glaze.ash_needed)
 
   // The potter is never sent after ash for a glazed pot, or told to burn less for a cool one.
   claim if result == :short_of_ash and exposure.ash >= 0 { pot.glaze == :bare }
@@ -144,8 +206,17 @@ pub fn judge(pot: Pot, exposure: Exposure) -> Finish {
     }
   }
 
+  // No pot is called chilled if it never glowed, or never lost over 40 degrees between readings.
+  claim if result == :chilled { exposure.peak() >= 600 }
+  claim if every at in 1..exposure.degrees.size {
+    exposure.degrees[at - 1] - exposure.degrees[at] <= 40
+  } {
+    result != :chilled
+  }
+
   if exposure.fastest_rise() > pot.shape.fastest_rise { return :rushed }
   if exposure.peak() > pot.glaze.cracks_above { return :overfired }
+  if exposure.fastest_fall() > pot.shape.fastest_fall { return :chilled }
   if exposure.minutes_at(pot.glaze.melts_at) < soak_needed { return :underfired }
   if exposure.ash < pot.glaze.ash_needed { return :short_of_ash }
   :melted

@@ -3,10 +3,12 @@ import ./pots { Shape }
 const celadon_cup = Pot { shape: :cup, glaze: :celadon }
 const bare_jar = Pot { shape: :jar, glaze: :bare }
 
-// Climbs gently to 1,000 degrees, holds at `top` for some readings, and has cooled by dawn.
+// Climbs gently to 1,000 degrees, holds at `top` for some readings, and then cools by 200 degrees
+// each half hour.
 fn held(top: Int, readings: Int, ash: Int = 0) -> Exposure {
   climb = List.filled_by(50, at => 20 + 20 * at)
-  Exposure { degrees: climb + List.filled(readings, top) + [900, 700], ash }
+  cooling = List.filled_by(18, at => top - 200 * (at / 6 + 1))
+  Exposure { degrees: climb + List.filled(readings, top) + cooling, ash }
 }
 
 // Jumps by `rise` over half an hour, from `start`.
@@ -119,4 +121,59 @@ test "a pot was hurried in its fastest damp half hour, and in the earliest if se
   expect hurried_from(bare_jar, jump(100, 171)) == 0
   expect hurried_from(bare_jar, jump(100, 170)) is none
   expect hurried_from(celadon_cup, spurts([180, 240, 180])) is none
+}
+
+// Climbs gently to the first of these, and moves on to each of the others over half an hour.
+fn passing(stops: [Int]) -> Exposure {
+  var degrees = List.filled_by(60, at => 15 + (stops[0] - 15) * (at + 1) / 60)
+  for at in 1..stops.size {
+    degrees += List.filled_by(
+      6,
+      step => stops[at - 1] + (stops[at] - stops[at - 1]) * (step + 1) / 6,
+    )
+  }
+
+  Exposure { degrees, ash: 0 }
+}
+
+test "a jar is chilled by losing over 250 °C in a half hour that begins at 600 °C or more" {
+  expect judge(bare_jar, passing([900, 650, 600])) == :underfired
+  expect judge(bare_jar, passing([900, 649, 600])) == :chilled
+  expect judge(bare_jar, passing([600, 349, 300])) == :chilled
+  expect judge(bare_jar, passing([599, 599, 100])) == :underfired
+  expect judge(bare_jar, passing([800, 599, 599, 100])) == :underfired
+}
+
+table promised_fall(shape: Shape) -> Int {
+  :cup    => 400
+  :bowl   => 350
+  :bottle => 300
+  :jar    => 250
+}
+
+test "every pot can be cooled just as fast as is promised for its shape" {
+  for shape in Shape.all {
+    for glaze in Glaze.all {
+      pot = Pot { shape, glaze }
+      expect judge(pot, passing([1000, 1000 - promised_fall(shape)])) == :underfired
+      expect judge(pot, passing([1000, 999 - promised_fall(shape)])) == :chilled
+    }
+  }
+}
+
+test "chilling comes after being hurried or too hot, and before being too cool or short of ash" {
+  expect judge(bare_jar, passing([300, 900, 400])) == :rushed
+  expect judge(bare_jar, passing([1401, 900])) == :overfired
+  expect judge(bare_jar, passing([1250, 1250, 1250, 1100])) == :short_of_ash
+  expect judge(bare_jar, passing([1250, 1250, 1250, 900])) == :chilled
+  expect chilled_from(bare_jar, passing([1401, 900])) is none
+}
+
+test "a pot was chilled in its fastest hot half hour, and in the earliest if several tie" {
+  expect chilled_from(bare_jar, passing([1300, 1000, 1000, 640])) == 71
+  expect chilled_from(bare_jar, passing([1300, 1000, 1000, 700])) == 59
+  expect chilled_from(bare_jar, passing([890, 590, 590, 20])) == 59
+  expect [[890, 590, 590, 20], [590, 590, 590, 20], [900, 950, 1000, 1050]].map(
+    stops => passing(stops).fastest_fall()
+  ) == [300, 0, 0]
 }

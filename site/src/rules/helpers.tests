@@ -3,7 +3,7 @@ import ./loading { Gap, Item, Loading }
 import ./night { Night }
 import ./notation { scheduled }
 import ./plan { Plan, first_plan }
-import ./wood { Schedule }
+import ./wood { Hour, Schedule }
 
 // A change that a potter could make, from which tests build kilns of every kind.
 pub type Change = put(Place, Item) | set(Opening, Gap)
@@ -30,6 +30,12 @@ pub fn Crowd.loading(self) -> Loading {
 // A night in which the openings never change.
 pub fn fired_steadily(loading: Loading, orders: Schedule) -> Night {
   Night.fire(Plan.steady(loading, orders))
+}
+
+// Shuts both of the firebox's flues, so that no pot is chilled when the stoking ends.
+pub fn clammed_up(take plan: Plan, from: Hour) -> Plan {
+  for flue in [Opening.firebox_high, Opening.firebox_low] { plan.dampers.set(from, flue, :shut) }
+  plan
 }
 
 // The first plan as it was before an opening could change, with its flues open all night.

@@ -1,6 +1,6 @@
 import random
 import ./draught { Draught }
-import ./helpers { Change, Crowd, fired_steadily, loaded, old_first_plan }
+import ./helpers { Change, Crowd, clammed_up, fired_steadily, loaded, old_first_plan }
 import ./kiln { Chamber, Opening, space_at }
 import ./loading { Gap, Loading }
 import ./notation { scheduled, stacked }
@@ -130,7 +130,9 @@ test "a pot that has been fired dry isn't cracked as damp when the fire is let d
   night = fired_steadily(stacked("..\nJx"), scheduled("2 3 4 6 8 10 12 12 12 0 0 12"))
   [jar] = night.pieces else panic("one pot was stacked")
   expect jar.exposure.degrees[108] > 1170 and jar.exposure.degrees[132] < 100
-  expect jar.finish == :melted
+
+  // Letting the fire down chilled it, but being hurried would have been given first.
+  expect jar.finish == :chilled and jar.exposure.has_melted(:bare)
 }
 
 test "the fire is fed in the hour that was ordered" {
@@ -193,7 +195,8 @@ test "the firebox's thermometer is in the firebox" {
 }
 
 test "the showpiece is the glossy pot with the most ash, even if a cracked one has more" {
-  night = fired_steadily(stacked("..\nJa Co Co"), scheduled("2 3 5 8 11 12 12 12 12"))
+  plan = Plan.steady(stacked("..\nJa Co Co"), scheduled("2 3 5 8 11 12 12 12 12"))
+  night = Night.fire(clammed_up(plan, 9))
   [jar, near, far] = night.pieces else panic("three pots were stacked")
   expect night.pieces.map(piece => piece.finish.surface) == [:cracked, :glossy, :glossy]
   expect jar.exposure.ash > far.exposure.ash > near.exposure.ash
@@ -218,9 +221,8 @@ fn charted(night: Night, figure: fn(Exposure) -> Int) -> List<Text> {
 
 // These figures were recorded from the model, and not worked out by hand. They show when a change
 // would make a potter's saved plan fire differently.
-test "the old first plan fires as it always has" {
+test "the old first plan gets the heat and ash that it always has" {
   night = Night.fire(old_first_plan)
-  expect Surface.all.map(surface => night.count(surface)) == [48, 5, 2]
   expect charted(night, exposure => exposure.peak()) == [
     "1297 1257 1225 1191 1197 | 1317 1281 1252 1223 1233 | 1282 1234 1201 1172 1193",
     "1275 1207 1164 1134 1112 | 1326 1268 1225 1198 1187 | 1308 1247 1201 1169 1154",
@@ -350,4 +352,42 @@ test "logs that are thrown into the shut kiln are spent, and change no heat or a
   night = Night.fire(plan)
   expect night.pile_at(dawn).burned == 129 and night.pile_at(dawn).left == 51
   expect night.history == Night.fire(first_plan).history
+}
+
+// The pieces that are glossy, raw and cracked, and how many of the last are chilled.
+fn harvest(night: Night) -> List<Int> {
+  Surface.all.map(surface => night.count(surface))
+    + [night.pieces.count(piece => piece.finish == :chilled)]
+}
+
+fn cooling(night: Night, place: Place) -> (Finish, Int) {
+  piece = night.piece_at(place) else panic("a pot stands there")
+  (piece.finish, piece.exposure.fastest_fall())
+}
+
+test "the first plan chills nothing, but it does if its flues are left open or opened again" {
+  (shino_cup, lapis_jar, amber_cup) = (15, 2, 39)
+  clammed = Night.fire(first_plan)
+  expect harvest(clammed) == [48, 5, 2, 0] and cooling(clammed, shino_cup) == (:melted, 173)
+
+  open = Night.fire(old_first_plan)
+  expect harvest(open) == [24, 5, 26, 24] and cooling(open, shino_cup) == (:chilled, 544)
+  expect cooling(open, lapis_jar) == (:rushed, 260)
+    and cooling(open, amber_cup) == (:overfired, 432)
+
+  var plan = copy first_plan
+  for flue in [Opening.firebox_high, Opening.firebox_low] { plan.apply(:set_gap(11, flue, :open)) }
+  reopened = Night.fire(plan)
+  expect harvest(reopened) == [40, 5, 10, 8] and cooling(reopened, shino_cup) == (:chilled, 471)
+}
+
+test "shutting the firebox when the stoking ends saves every cup that would have been chilled" {
+  plan = Plan {
+    items: stacked("{"Ca ".repeat(15)}\n".repeat(4).trim()).items,
+    orders: scheduled("4 7 10 11 11\n0\n0 1 2 3 3\n0 1 1 3 3"),
+  }
+
+  (open, shut) = (Night.fire(plan), Night.fire(clammed_up(plan, 5)))
+  expect harvest(open) == [16, 0, 44, 21] and harvest(shut) == [37, 0, 23, 0]
+  expect [open, shut].all(night => night.pieces.count(piece => piece.finish == :overfired) == 23)
 }

@@ -2,12 +2,13 @@
 import json { Json }
 
 // `bulk` is how much of the way a pot blocks. `fastest_rise` is the most degrees that it can gain
-// in half an hour while its clay is still drying, and thick walls can gain the least.
-pub table Shape | label: Str | bulk: Int | fastest_rise: Int {
-  cup           | "Cup"      | 1         | 300
-  bowl          | "Bowl"     | 2         | 260
-  bottle        | "Bottle"   | 3         | 220
-  jar           | "Jar"      | 5         | 170
+// in half an hour while its clay is still drying, and `fastest_fall` the most that it can lose
+// while it's hot. Thick walls can stand the least of either.
+pub table Shape | label: Str | bulk: Int | fastest_rise: Int | fastest_fall: Int {
+  cup           | "Cup"      | 1         | 300               | 400
+  bowl          | "Bowl"     | 2         | 260               | 350
+  bottle        | "Bottle"   | 3         | 220               | 300
+  jar           | "Jar"      | 5         | 170               | 250
 }
 
 pub Shape is Json

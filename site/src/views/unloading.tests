@@ -2,6 +2,7 @@ import test_tabs { BrowserTab, TestColor, css, in_row }
 import ../art/layout
 import ../art/trails { trails_of }
 import ../helpers { fired, open_kiln, place, standing }
+import ../rules/helpers as kilns { clammed_up }
 import ../rules/kiln { Opening }
 import ../rules/loading { Gap }
 import ../rules/notation { scheduled, stacked }
@@ -12,15 +13,18 @@ with test_tabs
 // On its third shelf, the low chamber has a pot for each way of coming out. A jar is hurried, an
 // amber cup is overheated, a shino cup is just right, and a bare one is sheltered from the ash. The
 // top chamber is too cool for celadon, and the last cup is bricked in.
-const trial = Plan {
-  items: stacked("""
-    .. .. .. .. ..   .. .. .. .. ..   .. .. .. .. ..
-    Jx Ca Cs Cx ..   .. .. .. .. ..   Bc .. .. .. ..
-    .. .. .. .. ..   .. .. .. .. ..   .. ## .. .. ..
-    .. .. .. .. ..   .. .. .. .. ..   ## Cl ## .. ..
-    """).items,
-  orders: scheduled("4 6 8 12 12 12 12 12 12\n0 0 0 1 1 1 1"),
-}
+const trial = clammed_up(
+  Plan {
+    items: stacked("""
+      .. .. .. .. ..   .. .. .. .. ..   .. .. .. .. ..
+      Jx Ca Cs Cx ..   .. .. .. .. ..   Bc .. .. .. ..
+      .. .. .. .. ..   .. .. .. .. ..   .. ## .. .. ..
+      .. .. .. .. ..   .. .. .. .. ..   ## Cl ## .. ..
+      """).items,
+    orders: scheduled("4 6 8 12 12 12 12 12 12\n0 0 0 1 1 1 1"),
+  },
+  9,
+)
 
 fn story(tab: BrowserTab) -> List<Text> {
   tab.texts(css("#piece-title, .story .badge, #piece-address"))
@@ -102,7 +106,7 @@ fn charts(tab: BrowserTab, reading: Int, degrees: Int) -> Bool {
 
 test "the same glaze comes out deep where it was hot, and chalky where it was cold" {
   loading = stacked("..\n.. .. Cl .. ..  .. .. .. .. ..  .. .. .. .. Cl")
-  tab = fired(Plan.steady(loading, scheduled("3 5 7 10 12 12 12 12 12")))
+  tab = fired(clammed_up(Plan.steady(loading, scheduled("3 5 7 10 12 12 12 12 12")), 9))
   expect [12, 54].map(at => standing(tab, at)) == ["Lapis cup, glossy", "Lapis cup, raw"]
   hot = tab.color_at(css("#scene"), 397.0, 360.0)
   cold = tab.color_at(css("#scene"), 1097.0, 252.0)
@@ -273,16 +277,16 @@ fn patch(tab: BrowserTab, x: F64, y: F64) -> TestColor {
   }
 }
 
-const short_firing = Plan { items: ducted.items, orders: scheduled("3 5 7 10 12") }
+const short_firing = clammed_up(Plan.steady(ducted, scheduled("3 5 7 9 12")), 5)
 
 test "ash shows on the side that met the flame, and more of it shows more" {
-  // Lapis has little red in it, and melted ash has a lot. This cup gets 15 g, and then 40 g.
+  // Lapis has little red in it, and melted ash has a lot. This cup gets 14 g, and then 40 g.
   brief = fired(short_firing)
   brief.click(place(18))
   thin = patch(brief, 50.0, 115.0)
   brief.close()
 
-  tab = fired(Plan { items: ducted.items, orders: scheduled("3 5 7 10 12 12 12 12 12 12") })
+  tab = fired(clammed_up(Plan.steady(ducted, scheduled("3 5 7 10 12 12 12 12 12 12")), 10))
   tab.click(place(18))
   (left, right) = (patch(tab, 50.0, 115.0), patch(tab, 130.0, 115.0))
   expect left.r > right.r + 80 and left.r > thin.r + 40
@@ -307,7 +311,7 @@ test "ash lies on the side that met the flame, though the kiln was shut at dusk 
 }
 
 test "a melted glaze is darker where it was hotter, and one that wasn't held long enough is chalky" {
-  // These reach 1,269, 1,239 and 1,188 °C, and lapis melts at 1,120.
+  // These reach 1,256, 1,224 and 1,172 °C, and lapis melts at 1,120.
   tab = fired(short_firing)
   expect [17, 18, 19].map(at => standing(tab, at))
     == ["Lapis cup, glossy", "Lapis cup, glossy", "Lapis cup, raw"]
