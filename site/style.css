@@ -184,7 +184,7 @@ main {
 .story p { margin: 0 }
 .bench .story h2 { justify-content: start; align-items: center; font-size: 1.6rem }
 .story .badge { font-family: var(--font-sans) }
-.figures { display: flex; flex-wrap: wrap; gap: 0.3rem 1.4rem; margin: 0.4rem 0 0 }
+.figures { display: flex; flex-wrap: wrap; gap: 0.2rem 1.4rem; margin: 0.3rem 0 0; line-height: 1.25 }
 .figures dt { font-size: 0.85rem; color: var(--muted-foreground) }
 .figures dd { margin: 0; font-weight: 600 }
 

@@ -1,6 +1,6 @@
 // A temperature through the night, as a line.
 import browser
-import ../rules/finish { half_hour, hurried_from }
+import ../rules/finish { chilled_from, half_hour, hurried_from }
 import ../rules/night { Piece, dawn, readings_per_hour }
 import ../rules/wood { night_hours }
 import ../words
@@ -58,20 +58,24 @@ pub fn draw_piece(pen: Pen, piece: Piece) {
   draw_label(pen, plot, low + 9.0, "melts at {words.degrees(glaze.melts_at)}", "#9fe0bd")
   draw_history(pen, plot, piece.exposure.degrees)
   if hurried_from(piece.pot, piece.exposure) is some(from) {
-    mark_half_hour(pen, plot, piece.exposure.degrees, from)
+    mark_half_hour(pen, plot, piece.exposure.degrees, from, "#ff4d4d")
+  }
+
+  if chilled_from(piece.pot, piece.exposure) is some(from) {
+    mark_half_hour(pen, plot, piece.exposure.degrees, from, "#4db8ff")
   }
 }
 
 // Thickens that stretch of the line, and fills in below it, down to its time of night.
-fn mark_half_hour(pen: Pen, plot: Rect, degrees: [Int], from: Int) {
+fn mark_half_hour(pen: Pen, plot: Rect, degrees: [Int], from: Int, color: Str) {
   points = List.filled_by(half_hour + 1, step => point_in(plot, from + step, degrees[from + step]))
   trace_line(pen, points)
   pen.line_width = 5.0
-  pen.stroke_style = "#ff4d4d"
+  pen.stroke_style = color
   pen.stroke()
   pen.line_to(points[half_hour].x, plot.bottom())
   pen.line_to(points[0].x, plot.bottom())
-  pen.fill_style = "#ff4d4d80"
+  pen.fill_style = "{color}80"
   pen.fill()
 }
 

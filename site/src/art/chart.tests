@@ -1,5 +1,6 @@
 import test_tabs { BrowserTab, TestColor, css }
-import ../helpers { fired, place }
+import ../helpers { fired, old_save, open_kiln, place }
+import ../rules/helpers as kilns { old_first_plan }
 import ../rules/notation { scheduled, stacked }
 import ../rules/plan { Plan, first_plan }
 import ../rules/pots { Glaze }
@@ -47,12 +48,18 @@ test "for every glaze, the grid lines stop short of both labels, and go on beyon
   }
 }
 
-// The five-minute steps of the night that are marked in red, just above the axis.
-fn marked(tab: BrowserTab) -> List<Int> {
+// The five-minute steps of the night that are marked in some color, just above the axis.
+fn marked_in(tab: BrowserTab, is_hue: fn(TestColor) -> Bool) -> List<Int> {
   List.filled_by(144, at => at).filter(at => {
     color = tab.color_at(css("#history"), 54.0 + 422.0 * (F64(at) + 0.5) / 144.0, 166.5)
-    color.a > 140 and color.r > 190 and color.g < 100
+    color.a > 140 and is_hue(color)
   })
+}
+
+fn marked(tab: BrowserTab) -> List<Int> { marked_in(tab, color => color.r > 190 and color.g < 100) }
+
+fn marked_blue(tab: BrowserTab) -> List<Int> {
+  marked_in(tab, color => color.b > 190 and color.r < 100)
 }
 
 test "a hurried pot names its half hour and marks it, and other pots have no mark" {
@@ -74,4 +81,55 @@ test "a pot can be hurried in the night's first half hour" {
   tab.click("Low chamber, shelf 1, place 3: Lapis jar, cracked")
   expect tab.has_text(css("#verdict"), "It was hurried from 6:00 pm to 6:30 pm,")
   expect marked(tab) == [0, 1, 2, 3, 4, 5]
+}
+
+fn fastest_cooling(tab: BrowserTab) -> Text { tab.texts(css(".figures dd"))[3] }
+
+test "a chilled pot names its half hour and marks it in blue, unless another reason comes first" {
+  set_time_limit(120s)
+  tab = open_kiln()
+  tab.store(:local, "plan", old_save(old_first_plan.loading_in(0), old_first_plan.orders))
+  tab.reload()
+  tab.click("Set the openings")
+  expect tab.texts(css(".tally strong")) == ["136 of 180 logs ordered"]
+  expect tab.count(css(`.band[aria-label$="flue: open all night"]`)) == 8
+  tab.click("Light the kiln")
+  tab.click("Skip to dawn")
+  expect tab.texts(css(".harvest")) == ["24 glossy · 5 raw · 26 cracked"]
+  tab.click("Low chamber, shelf 4, place 1: Shino cup, cracked")
+  expect tab.has_text(
+    css("#verdict"),
+    "It was chilled from 4:00 am to 4:30 am, when it lost 544 °C.",
+  )
+  expect fastest_cooling(tab) == "544 °C / 30 min"
+  expect marked_blue(tab) == [120, 121, 122, 123, 124, 125] and marked(tab).is_empty()
+  for (piece, reason, lost) in [
+    ("Low chamber, shelf 1, place 3: Lapis jar, cracked", "It was hurried", 260),
+    ("Middle chamber, shelf 4, place 5: Amber cup, cracked", "It passed 1,210 °C", 432),
+  ] {
+    tab.click(piece)
+    expect tab.has_text(css("#verdict"), reason) and fastest_cooling(tab) == "{lost} °C / 30 min"
+    expect marked_blue(tab).is_empty()
+  }
+}
+
+test "the first plan's shino cup cools gently, but is chilled if the flues are opened at 5 am" {
+  set_time_limit(120s)
+  tab = fired(first_plan)
+  tab.click("Low chamber, shelf 4, place 1: Shino cup, glossy")
+  expect fastest_cooling(tab) == "173 °C / 30 min" and marked_blue(tab).is_empty()
+  for step in [
+    "Plan the next firing", "Set the openings", "5 am", "Open: Firebox, high flue",
+    "Open: Firebox, low flue", "Light the kiln", "Skip to dawn",
+  ] {
+    tab.click(step)
+  }
+
+  expect tab.texts(css(".harvest")) == ["40 glossy · 5 raw · 10 cracked"]
+  tab.click("Low chamber, shelf 4, place 1: Shino cup, cracked")
+  expect tab.has_text(
+    css("#verdict"),
+    "It was chilled from 5:00 am to 5:30 am, when it lost 471 °C.",
+  )
+  expect marked_blue(tab) == [132, 133, 134, 135, 136, 137]
 }

@@ -75,3 +75,16 @@ test "the woodcutter allows 60 logs and not 61, and doesn't count orders that we
   expect complaints(Plan { orders: scheduled("12 12 12 12 12\n".repeat(4).trim()) })
     == ["180 logs were burned, which is more than 60."]
 }
+
+test "a commission that was met stays met, though its plan's pots are now chilled" {
+  tab = open_kiln(
+    plan: Plan.steady(stacked("Jx\nJx\nJx\nJx"), scheduled("2 3 4 6 8 10 12 12 12 12"))
+  )
+  tab.store(:local, "commissions", `["collector"]`)
+  tab.reload()
+  tab.click("Light the kiln")
+  tab.click("Skip to dawn")
+  expect tab.texts(css(".harvest")) == ["0 glossy · 0 raw · 4 cracked"]
+  tab.click("Commissions 1/5")
+  expect tab.has_text(css(".met"), "The collector")
+}

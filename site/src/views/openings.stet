@@ -51,7 +51,8 @@ pub view Controls() {
       </div>
       <p class="hint">
         "Pick an hour. A setting, here or in the picture, holds until that opening's next change. "
-        "A gentler draught makes the same wood burn hotter, but carries its heat less far up the hill."
+        "A gentler draught makes the same wood burn hotter, but carries its heat less far up the hill. "
+        "Fast cooling cracks pots, so narrow or shut the flues as the fire dies."
       </p>
     </tabs.Panel>
   </div>

@@ -10,9 +10,9 @@ pub view Sheet() {
   </div>
   <footer>
     <p class="hint">
-      "Drag across a chart to set the logs for each hour. Warm the pots slowly at first. "
-      "A flame tops out near 1,550 °C, and wood beyond that only makes ash. "
-      "A hatched hour has no draught."
+      "Drag across a chart to set the logs. Warm the pots slowly at first. "
+      "A flame tops out near 1,550 °C, and more wood only makes ash. "
+      "Hatched hours have no draught."
     </p>
     <button class="ghost small" on.click={workshop.make(:clear_orders)}>"Clear the orders"</button>
   </footer>

@@ -6,6 +6,7 @@ import ../art/masonry
 import ../art/pen { fresh_pen }
 import ../art/pottery
 import ../firing
+import ../rules/finish { chills_from }
 import ../rules/kiln { Place, place_count }
 import ../rules/pots { Glaze, Pot, Shape }
 import ../words
@@ -88,7 +89,9 @@ fn advice(tool: Tool) -> Text {
   match tool {
     :pot(shape) =>
       "Click or drag on the shelves. A {shape.name} {in_the_way(shape)}, and cracks if it gains "
-        + "over {shape.fastest_rise} °C in half an hour before it's dry."
+        + "over {shape.fastest_rise} °C in half an hour before it's dry. "
+        + "Fast cooling cracks pots too. "
+        + "This one can lose only {shape.fastest_fall} °C in half an hour, from {chills_from} °C up."
     :brick => "Click or drag on the shelves. No flame passes a firebrick, so use them to steer it."
     :take_out =>
       "Click or drag on the shelves to clear them. A right click or Delete does that too."

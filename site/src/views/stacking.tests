@@ -31,9 +31,12 @@ test "the palette tells the potter what each glaze and shape can stand" {
     "1,170–1,400 °C",
   ]
 
-  for (shape, rise) in [("Cup", 300), ("Bowl", 260), ("Bottle", 220), ("Jar", 170)] {
+  for (shape, rise, fall) in [
+    ("Cup", 300, 400), ("Bowl", 260, 350), ("Bottle", 220, 300), ("Jar", 170, 250),
+  ] {
     tab.click(shape)
     expect tab.has_text(css(".hint"), "cracks if it gains over {rise} °C in half an hour")
+    expect tab.has_text(css(".hint"), "can lose only {fall} °C in half an hour, from 600 °C up")
   }
 }
 
@@ -137,4 +140,11 @@ test "the last firing's peaks can be shown on the shelves while restacking" {
   expect tab.count(css(".figure")) == 0
   tab.click("Last firing's peaks")
   expect tab.count(css(".figure")) == 60 and tab.texts(css("#place-33 .figure")) == at_dawn
+}
+
+test "before the kiln is lit, the page says that fast cooling cracks pots" {
+  tab = open_kiln()
+  expect tab.has_text(css(".hint"), "Fast cooling cracks pots")
+  tab.click("Set the openings")
+  expect tab.has_text(css(".hint"), "Fast cooling cracks pots")
 }

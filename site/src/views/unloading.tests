@@ -70,18 +70,21 @@ test "a piece's figures and chart are those of its own place" {
   heat = night.history.map(spots => 15 + spots[space].warmth / 100)
   peak = heat.max() else 0
   rise = List.filled_by(139, at => if heat[at] < 600 { heat[at + 6] - heat[at] } else { 0 }).max()
+  fall = List.filled_by(139, at => if heat[at] >= 600 { heat[at] - heat[at + 6] } else { 0 }).max()
   tab = fired(trial)
   expect tab.texts(css(".figures dd")) == [
     "{peak.with_commas()} °C",
     "{5 * heat.count(degrees => degrees >= 1150)} min",
     "{rise else 0} °C / 30 min",
+    "{fall else 0} °C / 30 min",
     "{night.history[144][space].ash / 1000} g",
   ]
 
   for reading in [18, 70, 120] { expect charts(tab, reading, heat[reading]) }
   expect not charts(tab, 70, 15)
   tab.click(place(41))
-  expect tab.texts(css(".figures dd")) == ["15 °C", "0 min", "0 °C / 30 min", "0 g"]
+  expect tab.texts(css(".figures dd"))
+    == ["15 °C", "0 min", "0 °C / 30 min", "0 °C / 30 min", "0 g"]
   expect charts(tab, 70, 15) and not charts(tab, 70, heat[70])
 }
 
@@ -228,7 +231,7 @@ test "the table lists every piece, sorts them, and opens the one that's picked" 
   expect tab.texts(css("tbody .badge")) == ["Cracked", "Cracked", "Glossy", "Raw", "Raw", "Raw"]
   [_, _, peak, minutes, ash, address] =
     tab.texts(in_row("Shino cup", css("td"))) else panic("a row has six cells")
-  expect ["{peak} °C", "{minutes} min", "{ash} g"] == [figures[0], figures[1], figures[3]]
+  expect ["{peak} °C", "{minutes} min", "{ash} g"] == [figures[0], figures[1], figures[4]]
   expect address == "Low chamber, shelf 3, place 3"
   tab.click("Peak (°C)")
   expect tab.texts(css("tbody .link"))[..2] == ["Lapis cup", "Celadon bowl"]
