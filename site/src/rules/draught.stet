@@ -52,6 +52,7 @@ pub type Draughts = List<Draught> where it.size == night_hours
 
 pub fn draughts_of(plan: Plan) -> Draughts {
   claim are_drawn_through(result, plan)
+  claim every hour: Hour { identical(result[hour], Draught.of(plan.loading_in(hour))) }
 
   var draughts = List<Draught>()
   for hour in 0..night_hours {
@@ -166,14 +167,11 @@ pub fn wasted(filled: Schedule, draughts: Draughts) -> Schedule {
       == if draughts[hour].reaches(stoker) { 0 } else { filled.get(hour, stoker) }
   }
 
-  var logs = Schedule {}
-  for hour, draught in draughts {
-    for stoker in Stoker.all {
-      if not draught.reaches(stoker) { logs.set(hour, stoker, filled.get(hour, stoker)) }
-    }
-  }
-
-  logs
+  Schedule.of((hour, stoker) => if draughts[hour].reaches(stoker) {
+    0
+  } else {
+    filled.get(hour, stoker)
+  })
 }
 
 // Rounds up, so that only no air at all is 0%.

@@ -178,18 +178,20 @@ pub spec fn is_next(
   }
 }
 
-pub fn advance(edit spots: Spots, loading: Loading, draught: Draught, burning: Fires) {
+pub fn advanced(before: Spots, loading: Loading, draught: Draught, burning: Fires) -> Spots {
   proved require draught.keeps_to_open_passages(loading) and draught.is_in_order()
-  claim is_next(old spots, spots, loading, draught, burning)
-  claim if are_in_range(old spots) { are_in_range(spots) }
+  claim is_next(before, result, loading, draught, burning)
+  claim if are_in_range(before) { are_in_range(result) }
   claim every region: Set<Space> {
-    if is_sheltered(region, loading, burning) and are_untouched(region, old spots) {
-      are_untouched(region, spots)
+    if is_sheltered(region, loading, burning) and are_untouched(region, before) {
+      are_untouched(region, result)
     }
   }
 
+  var spots: Spots = copy before
   carry_flames(edit spots, loading, draught, burning)
   spread_glow(edit spots, loading, draught)
+  spots
 }
 
 fn carry_flames(edit spots: Spots, loading: Loading, draught: Draught, burning: Fires) {

@@ -1,9 +1,9 @@
 // A whole firing, from dusk to dawn.
-import ./draught { Draughts, are_drawn_through, draughts_of }
+import ./draught { Draught, Draughts, are_drawn_through, draughts_of }
 import ./finish { Exposure, Finish, Surface, judge }
 import ./heat { Spot, Spots, are_untouched }
-import ./kiln { Place, Space, place_count }
-import ./loading { Item, is_walled_off }
+import ./kiln { Opening, Place, Space, place_count }
+import ./loading { Gap, Item, is_walled_off }
 import ./plan { Plan }
 import ./pots { Pot }
 import ./wood { Hour, Ledger, Schedule, Stoker, Woodpile }
@@ -30,8 +30,13 @@ pub type Night {
   pub readonly history: List<Spots>,
   pub readonly pieces: List<Piece>,
 } where history.size == dawn + 1
+  claim @ledger == Ledger(@plan.orders)
+  claim every hour: Hour {
+    identical(@draughts[hour], Draught.of(@plan.loading_in(hour)))
+  }
   claim are_drawn_through(@draughts, @plan)
   claim heat_keeps_to_the_draught(@history, @plan, @draughts, @ledger.filled)
+  claim goes_step_by_step(@history, @plan, @draughts, @ledger.filled)
   claim blocked_passages_carry_nothing(@history, @plan, @ledger.filled)
   claim are_judged_in_place(@pieces, @plan.items, @history)
   claim every spots in @history {
@@ -70,6 +75,61 @@ spec fn heat_keeps_to_the_draught(
           heat.fires(draughts[hour], filled, hour),
         )
     }
+}
+
+// Nothing decides a reading but the one before, and that hour's loading, draught and logs.
+spec fn goes_step_by_step(
+  history: [Spots],
+  plan: Plan,
+  draughts: Draughts,
+  filled: Schedule,
+) -> Bool {
+  are_drawn_through(draughts, plan) and history.size <= dawn + 1 and every at in 1..history.size {
+    hour = (at - 1) / readings_per_hour
+    history[at] == heat.advanced(
+      history[at - 1],
+      plan.loading_in(hour),
+      draughts[hour],
+      heat.fires(draughts[hour], filled, hour),
+    )
+  }
+}
+
+// Two nights that differ only in their openings read alike for as long as those do.
+proof fn alike_until(one: Night, other: Night, reading: Reading) {
+  require one.plan.items == other.plan.items and one.ledger.filled == other.ledger.filled
+  require every hour: Hour {
+    if hour * readings_per_hour < reading {
+      one.plan.dampers.hours[hour] == other.plan.dampers.hours[hour]
+    }
+  }
+
+  claim one.history[reading] == other.history[reading]
+
+  if reading > 0 { alike_until(one, other, reading - 1) }
+}
+
+// Changing an opening from some hour on alters no heat or ash before that hour.
+pub proof fn a_setting_leaves_the_past_alone(
+  before: Night,
+  after: Night,
+  from: Hour,
+  opening: Opening,
+  gap: Gap,
+  reading: Reading,
+) {
+  require after.plan == with_setting(before.plan, from, opening, gap)
+  require 5 * reading <= 60 * from
+
+  claim after.history[reading] == before.history[reading]
+
+  alike_until(before, after, reading)
+}
+
+spec fn with_setting(plan: Plan, from: Hour, opening: Opening, gap: Gap) -> Plan {
+  var changed = plan
+  changed.apply(:set_gap(from, opening, gap))
+  changed
 }
 
 // Take any part of the kiln. It has no flame, heat or ash until an hour when a log is burned there,
@@ -120,6 +180,7 @@ fn burn(plan: Plan, draughts: Draughts, filled: Schedule) -> List<Spots> {
   proved require are_drawn_through(draughts, plan)
   claim result.size == dawn + 1
   claim heat_keeps_to_the_draught(result, plan, draughts, filled)
+  claim goes_step_by_step(result, plan, draughts, filled)
   claim blocked_passages_carry_nothing(result, plan, filled)
   claim every spots in result { heat.are_in_range(spots) }
 
@@ -134,9 +195,10 @@ fn burn(plan: Plan, draughts: Draughts, filled: Schedule) -> List<Spots> {
 
       // The rules hold of the night so far, and each step of the fire keeps them.
       invariant heat_keeps_to_the_draught(history, plan, draughts, filled)
+      invariant goes_step_by_step(history, plan, draughts, filled)
       invariant blocked_passages_carry_nothing(history, plan, filled)
 
-      heat.advance(edit spots, loading, draught, burning)
+      spots = heat.advanced(spots, loading, draught, burning)
       history.push(spots)
     }
   }

@@ -32,6 +32,12 @@ fn turn(hour: Hour, stoker: Stoker) -> Int { hour * stoker_count + Int(stoker) }
 pub data Schedule { turns: List<Logs> = List.filled(turn_count, 0) } where turns.size == turn_count
 pub Schedule is Json
 
+pub fn Schedule.of(logs: fn(Hour, Stoker) -> Logs) -> Schedule {
+  Schedule {
+    turns: List.filled_by(turn_count, at => logs(at / stoker_count, Stoker.all[at % stoker_count])),
+  }
+}
+
 pub fn Schedule.get(self, hour: Hour, stoker: Stoker) -> Logs { @turns[turn(hour, stoker)] }
 
 pub fn Schedule.set(edit self, hour: Hour, stoker: Stoker, logs: Logs) {
