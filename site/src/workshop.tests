@@ -242,6 +242,7 @@ test "the notice shows just when there's saved text that isn't a plan" {
     whole.first_bytes(whole.size - 1),
     whole.replace("celadon", "tenmoku"),
     whole.replace("12", "13"),
+    whole.replace(`["half",`, "["),
     `{"loading": {"items": ["brick"]}}`,
   ] {
     tab.store(:local, "plan", text)
