@@ -54,41 +54,56 @@ also needs 20 g of ash. Nothing after dawn counts.
   and ash. No pot is glossy without passing 1,000 °C, and one that stays below 100 °C comes out
   whole.
 - Proved: the reason that's found for a pot is true of it. If several are, it's the first of
-  hurried, too hot, too cool and short of ash. A pot that dried gently is never called hurried.
+  hurried, too hot, chilled, too cool and short of ash. A pot that dried gently is never called
+  hurried, and one that never reached 600 °C is never called chilled.
 - Proved: a half hour is found for each hurried pot, and for no other. It's the pot's fastest
   warming while damp, and the earliest if several tie. Naming it in the close-up and marking it in
   red on the chart are only tested.
+- Proved: a pot's fastest cooling is its greatest loss in a half hour that begins at 600 °C or more,
+  or else 0. That half hour is found for each pot whose reason is chilled, and for no other, and
+  it's the earliest if several tie. Showing them, and the blue mark on the chart, are only tested.
 - Proved: nothing in the kiln is ever below 15 °C or above 1,565 °C, and no ash is negative.
 - Only tested: the figures in the two tables, at the degree on each side of every limit, and the
   sentence that the close-up gives for each reason.
 - Only tested: the temperatures and the ash themselves, such as that each chamber is heated by the
-  one below, and that a crowded shelf leaves a cold pocket. Two firings' figures are recorded from
+  one below, and that a crowded shelf leaves a cold pocket. Some firings' figures are recorded from
   the model. They show when it changes, and not that it's right.
 
 **Blocked passages carry no flame.** A passage is blocked by a firebrick at either end, or by an
 opening in any hour in which it's shut, whatever it is in other hours.
 
-- Proved: no air passes a shut opening, or enters or leaves a firebrick, whatever is open beside it.
-  It moves only between neighbors in a chamber, or through an opening.
+- Proved: in each hour, no air passes an opening that's shut then, or enters or leaves a firebrick,
+  whatever is open beside it. It moves only between neighbors in a chamber, or through an opening.
 - Proved: at every reading, a space's flame and new ash come only from its own warmth, its own
   hearth and the air that arrives there. That holds whatever burns on either side of a blocked
   passage.
 - Proved: the only other way that heat moves is as a glow, and that never changes the total in a
   chamber, or in a part that firebricks close off.
-- Proved: if every way into some part of the kiln is blocked and no log is burned there, it has no
-  flame, heat or ash at any time of the night.
+- Proved: a part of the kiln has no flame, heat or ash until an hour when a way into it is open, or
+  a log is burned there.
 - Only tested: that air does get through the open passages, and that as much leaves a space as
   enters it. A kiln with no draught at all would meet the proofs.
 - Only tested: that a part which is walled off from the firebox stays cold even if it's stoked, that
   the glow doesn't jump a lone firebrick, and that no flame or firelight is drawn in a brick, a shut
-  opening or any part that the fire hasn't reached. At dawn, the flame's path shows just where the
-  air reached 250 °C.
+  opening or any part that the fire hasn't reached. At dawn, the flame's path shows each hour's
+  routes just where the air reached 250 °C in that hour.
 
 **Changing an opening from some hour on never alters any heat or ash before that hour.** Each hour's
 draught comes from the stacking and that hour's openings, and heat and ash carry over.
 
+- Proved: whatever the plan, making a setting leaves every reading as it was, up to and including
+  the one that begins its hour. Each hour's draught is the one that its openings would give if they
+  were left so all night.
+- Proved: a setting holds from its hour until that opening's next change, or else dawn, and alters
+  no other opening or hour.
+- Only tested: that the picture, the settings and the draught figures show the hour that's picked
+  or being watched, and that ash is drawn on the side that it came from.
+
 **A plan whose openings never change gets exactly the temperatures and ash that it always has.** A
 plan or an Undo step that was saved before openings had hours opens with its settings at every hour.
+
+- Only tested: twelve firings that were recorded beforehand come out the same, to the hundredth of a
+  degree and the milligram at every reading. Reading the older saves is only tested too.
 
 **Logs burned and logs left always equal the woodpile, and orders beyond it go unfilled.** The
 stokers take their logs at the start of each hour, from the firebox up.
@@ -100,7 +115,10 @@ stokers take their logs at the start of each hour, from the firebox up.
   stoker's logs for that hour, so an unfilled order never reaches a fire. The pile and the logs that
   are worked out for a time of night are that hour's.
 - Proved: the hour when the pile is found to run out is the one that takes its last log.
-- Only tested: how much heat and ash a log gives, and the warning about logs that have no air.
+- Proved: the logs that are found wasted are just those that a stoker gets in an hour when that
+  hearth is reckoned to have no draught, and the first such hour is found.
+- Only tested: how much heat and ash a log gives, whether a hearth has a draught, the warning's
+  words and the marks on the order charts.
 
 **Undo gives back exactly the plan that came before,** whether or not the page was reloaded in
 between.
@@ -134,6 +152,14 @@ coolest and hottest places that aren't firebrick.
 - One shut wall stops the draught of the whole kiln, unless a roof vent below it is open. At a
   hearth with no draught the logs are still spent, and heat nothing. The page warns of that first,
   but lets you light it.
+- A half hour counts for chilling only if it's over by dawn, so the last one begins at 5:30 am.
+- The picked hour is kept while the potter is at another task, and a reload goes back to 6 pm. The
+  sky shows it too. Under another task, a click on an opening sets it from 6 pm.
+- At dawn the openings are drawn as they were at 5 am. Flame's path draws each at its widest of the
+  night, so that no route crosses a shut one.
+- The wisps, the flames and their path are a sample of the air's routes, so the thinnest streams
+  between shelves may not show. Every opening that passes air has at least one.
+- If the wind at a place changed in the night, each hour counts by the ash that it left there.
 - Air can go up through one flue and back down through the other, on its way to a vent. It feeds the
   hearth that it passes, and counts once in a chamber's draught.
 - A chamber's thermometer is the average of its places, leaving out the firebricks.
@@ -145,6 +171,7 @@ coolest and hottest places that aren't firebrick.
 - If the saved plan can't be read, the first plan stands in, and the page says so until the potter
   changes the plan or lights the kiln. Either one saves the plan, and the browser then keeps the old
   text under `plan.unread`. A click that changes nothing doesn't count.
+- A tab that still has the page from before openings had hours can't read a newer save, and says so.
 - On a piece's chart, a grid line stops short of any label that it would cross.
 - Changing an order never moves a chart, at any width from 320 up. So the warning, the tally and
   each stoker's total keep room for their longest words, which leaves a gap when there's no warning.
@@ -154,7 +181,8 @@ coolest and hottest places that aren't firebrick.
 
 ## The code
 
-- site/src/rules has the kiln, the draught, the heat, the finishes and the wood, with their claims.
+- site/src/rules has the kiln, the dampers, the draught, the heat, the finishes and the wood, with
+  their claims.
 - site/src/art draws on the canvas, and site/src/views has the controls.
 - workshop.stet, firing.stet and order_book.stet, in site/src, hold the page's state, and
   kept_steps.stet carries Undo across a reload.
@@ -162,6 +190,8 @@ coolest and hottest places that aren't firebrick.
 The page uses Stet's look, icons, tabs, toasts, tooltips, shortcuts, undo and data table. It leaves
 out these parts:
 
+- extra/data_table for the chart of the openings, since its columns are at least 48 pixels wide, and
+  twelve hours have to fit a phone.
 - extra/sortable, since pots are put in fixed places and not in an order.
 - extra/zoomable, since dragging the picture stacks pots. A phone scrolls along the kiln instead.
 - widgets/dialog, since a change to the plan can be undone, and so needs no "Are you sure?".
