@@ -9,6 +9,12 @@ are experimental, and this one has been tried only in Chromium.
     stet prove
     stet release        # writes the site to site/dist
 
+## A question for the owner
+
+Should a pot that's bricked in get raked ash? The ticket gives it to every pot in the chamber, and
+doesn't mention firebricks. But it's a standing rule that a walled-off part of the kiln gets no ash,
+so that rule was kept: a pot gets none in an hour when no open way leads to it from the hearth.
+
 ## How to use it
 
 The kiln opens already loaded, so you can press **Light the kiln** straight away.
@@ -19,7 +25,8 @@ The kiln opens already loaded, so you can press **Light the kiln** straight away
    holds until the opening's next change, or else dawn. A chart shows the whole night. Fast cooling
    cracks pots, so narrow or shut the flues as the fire dies.
 3. **Write the orders.** Give four stokers up to 12 logs an hour each, from a pile of 180. The
-   charts mark the hours in which a hearth has no draught.
+   charts mark the hours in which a hearth has no draught. Kenji, Mio and Goro each have a switch,
+   **Rake the embers**, which throws more ash over the pots in that stoker's chamber.
 4. **Watch the night,** which takes about 23 seconds, or pause it, scrub through it or skip it.
 5. **At dawn,** click a piece for its surface, its temperature history and why it came out so. The
    kiln can also show peak heat, ash or the flame's path.
@@ -104,6 +111,15 @@ plan or an Undo step that was saved before openings had hours opens with its set
 
 - Only tested: twelve firings that were recorded beforehand come out the same, to the hundredth of a
   degree and the milligram at every reading. Reading the older saves is only tested too.
+
+**Raking adds 1 g of ash to each pot in the stoker's chamber for each log that the stoker burns,** in
+the hour that it's burned. Unfilled orders raise none, and nor do logs at a hearth with no draught.
+Raked ash counts like any other. So it crosses no blocked passage, and a pot that's walled off from
+the hearth gets none.
+
+**Raking changes no temperature, uses no wood, and changes no ash in any other chamber.** A plan in
+which nobody rakes fires exactly as it always has. Nobody rakes in the first plan, or in a plan or
+an Undo step that an earlier page saved. Clear the orders and Start over turn every switch off.
 
 **Logs burned and logs left always equal the woodpile, and orders beyond it go unfilled.** The
 stokers take their logs at the start of each hour, from the firebox up.
