@@ -296,6 +296,24 @@ test "a plan whose openings never change gets exactly the heat and ash that it a
   ]
 }
 
+// A kiln that's drawn by lot, in which some of the openings change during the night.
+fn worked_by_lot(seed: Int) -> Plan {
+  (loading, orders) = drawn_by_lot(seed)
+  var rng = random.new(100 + seed), plan = Plan.steady(loading, orders)
+  for _ in 0..8 {
+    plan.apply(:set_gap(rng.below(12), Opening.all[rng.below(11)], Gap.all[rng.below(3)]))
+  }
+
+  plan
+}
+
+// These were recorded before a stoker could rake.
+test "a plan in which nobody rakes gets exactly the heat and ash that it always has" {
+  plans = [first_plan] + List.filled_by(7, seed => worked_by_lot(seed))
+  expect plans.map(plan => fingerprint(Night.fire(plan)))
+    == [111601118, 997831151, 150535562, 285849785, 260162580, 789269392, 25040921, 142137498]
+}
+
 // A kiln with a fire at every hearth, whose openings are worked through the night.
 fn worked(changes: [Change], settings: [(Hour, Opening, Gap)]) -> Plan {
   var plan = Plan.steady(loaded(changes), scheduled("{steady_firebox}\n0 1 1\n2 0 2 0 2\n1 1 1 1"))
