@@ -39,3 +39,13 @@ pub fn old_save(loading: Loading, orders: Schedule) -> Text {
     orders.turns,
   )
 }
+
+// A plan as the page saved it before anyone could rake.
+pub fn unraked_save(plan: Plan) -> Text {
+  json.fill(
+    `{"stet_version": 2, "items": ?, "dampers": {"hours": ?}, "orders": {"turns": ?}}`,
+    plan.items,
+    plan.dampers.hours.map(gaps => gaps.map(gap => gap.name)),
+    plan.orders.turns,
+  )
+}

@@ -1,7 +1,7 @@
 import json
 import random
 import test_tabs { BrowserTab, css, open_tab }
-import ./helpers { old_save, open_kiln, place, standing }
+import ./helpers { old_save, open_kiln, place, standing, unraked_save }
 import ./rules/helpers as kilns { loaded }
 import ./rules/notation { scheduled }
 
@@ -243,6 +243,7 @@ test "the notice shows just when there's saved text that isn't a plan" {
     whole.replace("celadon", "tenmoku"),
     whole.replace("12", "13"),
     whole.replace(`["half",`, "["),
+    whole.replace("[false,", "["),
     `{"loading": {"items": ["brick"]}}`,
   ] {
     tab.store(:local, "plan", text)
@@ -306,8 +307,30 @@ test "a plan and its Undo steps from before openings had hours open with their s
     if undone > 0 { tab.click("Undo") }
     opened = saved_plan(tab)
     expect List.filled_by(12, hour => opened.loading_in(hour)) == List.filled(12, loading)
-    expect opened.orders == orders
+    expect opened.orders == orders and opened.raking == [false, false, false]
     tab.reload()
+  }
+
+  expect tab.is_disabled("Undo")
+}
+
+test "a plan and its Undo steps from before anyone could rake open whole, with nobody raking" {
+  first = Plan { ..first_plan, orders: scheduled("1 2 3\n4") }
+  var before = copy first
+  before.apply(:set_gap(3, :low_vent, :half))
+  var latest = copy before
+  latest.apply(:put(3, :brick))
+
+  earlier = [before, first].map(unraked_save).join(",")
+  tab = open_kiln()
+  tab.store(:local, "plan", unraked_save(latest))
+  tab.store(:session, "undo", `{"plan":` + unraked_save(latest) + `,"earlier":[` + earlier + "]\}")
+  tab.reload()
+  expect not tab.is_visible(notice) and standing(tab, 3) == "Firebrick"
+  for undone, expected in [latest, before, first] {
+    if undone > 0 { tab.click("Undo") }
+    expect saved_plan(tab) == expected and ordered(tab) == "10 of 180 logs ordered"
+    expect saved_plan(tab).raking == [false, false, false]
   }
 
   expect tab.is_disabled("Undo")

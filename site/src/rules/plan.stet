@@ -1,7 +1,7 @@
 // All that the potter decides before the fire is lit.
 import json { Json }
 import ./dampers { Dampers }
-import ./kiln { Opening, Place, place_count }
+import ./kiln { Chamber, Opening, Place, place_count }
 import ./loading { Gap, Item, Loading }
 import ./notation { scheduled, stacked }
 import ./wood { Hour, Logs, Schedule, Stoker, night_hours }
@@ -10,6 +10,8 @@ pub data Plan {
   items: List<Item> = Loading {}.items,
   dampers: Dampers = Dampers {},
   orders: Schedule = Schedule {},
+  // Whether each chamber's stoker rakes the embers. The firebox has no pots to rake for.
+  raking: [Bool; 3] = [false; 3],
 } where items.size == place_count
 
 pub Plan is Json {
@@ -26,6 +28,7 @@ pub PlanV1 is Json
 pub fn Plan.steady(loading: Loading, orders: Schedule) -> Plan {
   claim every hour: Hour { result.loading_in(hour) == loading }
   claim result.orders == orders
+  claim every chamber: Chamber { not result.is_raked(chamber) }
 
   Plan {
     items: loading.items,
@@ -43,10 +46,13 @@ pub fn Plan.loading_in(self, hour: Hour) -> Loading {
 
 pub fn Plan.pot_count(self) -> Int { @items.count(item => item is :pot(_)) }
 
+pub fn Plan.is_raked(self, chamber: Chamber) -> Bool { @raking[Int(chamber)] }
+
 pub type Change =
   | put(Place, Item)
   | set_gap(Hour, Opening, Gap)
   | order(Hour, Stoker, Logs)
+  | set_raking(Chamber, Bool)
   | empty_shelves
   | clear_orders
   | start_over
@@ -80,11 +86,23 @@ pub fn Plan.apply(edit self, change: Change) {
     }
   }
 
+  claim every chamber: Chamber {
+    @is_raked(chamber) == match change {
+      :set_raking(chosen, is_on) if chosen == chamber => is_on
+      :clear_orders | :start_over => false
+      else => old @is_raked(chamber)
+    }
+  }
+
   match change {
     :put(place, item) => @items[place] = item
     :set_gap(from, opening, gap) => @dampers.set(from, opening, gap)
     :order(hour, stoker, logs) => @orders.set(hour, stoker, logs)
-    :clear_orders => @orders = Schedule {}
+    :set_raking(chamber, is_on) => @raking[Int(chamber)] = is_on
+    :clear_orders => {
+      @orders = Schedule {}
+      @raking.fill(false)
+    }
     :empty_shelves => @items = Loading {}.items
     :start_over => self = first_plan
   }
