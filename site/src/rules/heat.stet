@@ -35,6 +35,7 @@ pub data Spot { warmth: Int = 0, ash: Int = 0, flame: Flame = Flame {} }
 pub fn Spot.degrees(self) -> Int { night_air_degrees + @warmth / 100 }
 pub fn Spot.is_cold(self) -> Bool { @warmth == 0 }
 pub fn Spot.grams_of_ash(self) -> Int { @ash / 1000 }
+pub fn Spot.dusted(self, grams: Int) -> Spot { Spot { ..self, ash: @ash + 1000 * grams } }
 pub fn Flame.degrees(self) -> Int { night_air_degrees + @warmth / 100 }
 pub fn Flame.is_visible(self) -> Bool { @degrees() >= dullest_flame }
 

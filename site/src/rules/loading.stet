@@ -107,3 +107,23 @@ pub spec fn is_walled_off(region: Set<Space>, loading: Loading) -> Bool {
     if joins(loading, from, to) and region.has(to) { region.has(from) }
   }
 }
+
+// Whether every way between two spaces is blocked.
+pub spec fn are_walled_apart(loading: Loading, a: Space, b: Space) -> Bool {
+  any region: Set<Space> { is_walled_off(region, loading) and region.has(a) != region.has(b) }
+}
+
+// The spaces that some open way leads to from this one, whether or not any air takes it.
+pub fn Loading.open_to(self, start: Space) -> Set<Space> {
+  claim every space: Space { result.has(space) == not are_walled_apart(self, start, space) }
+
+  open = kiln.passages.filter(passage => not @blocks(passage))
+  var found = Set<Space>()
+  found.add(start)
+  loop {
+    edge = open.first_where(passage => found.has(passage.from) != found.has(passage.to))
+      else return found
+    found.add(edge.from)
+    found.add(edge.to)
+  }
+}

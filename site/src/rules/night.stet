@@ -6,6 +6,7 @@ import ./kiln { Opening, Place, Space, place_count }
 import ./loading { Gap, Item, is_walled_off }
 import ./plan { Plan }
 import ./pots { Pot }
+import ./raking
 import ./wood { Hour, Ledger, Schedule, Stoker, Woodpile }
 
 pub const readings_per_hour = 60 / finish.minutes_per_reading
@@ -50,7 +51,8 @@ pub fn Night.fire(plan: Plan) -> Night {
 
   draughts = draughts_of(plan)
   ledger = Ledger(plan.orders)
-  history = burn(plan, draughts, ledger.filled)
+  unraked = burn(plan, draughts, ledger.filled)
+  history = rake(unraked, plan, draughts, ledger.filled)
   Night { plan, draughts, ledger, history, pieces: unload(plan.items, history) }
 }
 
@@ -204,6 +206,16 @@ fn burn(plan: Plan, draughts: Draughts, filled: Schedule) -> List<Spots> {
   }
 
   history
+}
+
+// The fire doesn't feel ash that has settled, so raked ash is laid over the fire's own readings. An
+// hour's worth falls as that hour begins, and the next reading finds it.
+fn rake(unraked: [Spots], plan: Plan, draughts: Draughts, filled: Schedule) -> List<Spots> {
+  totals = raking.running_totals(plan, draughts, filled)
+  List.filled_by(dawn + 1, at => {
+    grams = totals[at.ceil_div(readings_per_hour)]
+    List.filled_by(kiln.space_count, space => unraked[at][space].dusted(grams[space]))
+  })
 }
 
 fn unload(items: [Item], history: [Spots]) -> List<Piece> {

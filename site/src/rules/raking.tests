@@ -1,0 +1,172 @@
+import ./commissions { Commission }
+import ./helpers { Crowd, clammed_up }
+import ./kiln { Chamber, Opening, Place, place_space }
+import ./loading { Gap }
+import ./night { Night, Piece, dawn }
+import ./notation { scheduled, stacked }
+import ./plan { first_plan }
+import ./pots { Pot }
+import ./wood { Logs }
+import ./finish
+import ./heat
+
+fn raked(take plan: Plan, chambers: [Chamber]) -> Night {
+  for chamber in chambers { plan.apply(:set_raking(chamber, true)) }
+  Night.fire(plan)
+}
+
+fn piece(night: Night, place: Place) -> Piece {
+  night.piece_at(place) else panic("a pot stands there")
+}
+
+fn ash(night: Night, places: [Place]) -> List<Int> {
+  places.map(place => piece(night, place).exposure.ash)
+}
+
+// What each piece gains if these chambers are raked, from the low chamber's floor on.
+fn gains(plan: Plan, chambers: [Chamber]) -> List<Int> {
+  plain = Night.fire(plan)
+  raked(plan, chambers).pieces.map(it => it.exposure.ash - piece(plain, it.place).exposure.ash)
+}
+
+const top_cup: Place = 46
+const top_bowl: Place = 44
+
+test "on the first plan, Goro's 12 logs give each of his 17 pieces 12 g more" {
+  (plain, night) = (Night.fire(first_plan), raked(first_plan, [:top]))
+  expect finish.Surface.all.map(surface => plain.count(surface)) == [48, 5, 2]
+  expect ash(plain, [top_cup, top_bowl]) == [11, 4] and ash(night, [top_cup, top_bowl]) == [23, 16]
+  expect gains(first_plan, [:top]) == List.filled(38, 0) + List.filled(17, 12)
+  expect night.pieces.all(it => it.exposure.degrees == piece(plain, it.place).exposure.degrees)
+  expect night.pile_at(dawn).burned == 123
+}
+
+test "a bare cup that's short of ash shines if its own chamber is raked" {
+  var plan = copy first_plan
+  plan.apply(:put(top_cup, :pot(Pot { shape: :cup, glaze: :bare })))
+  cups =
+    [raked(plan, []), raked(plan, [:middle]), raked(plan, [:top])].map(it => piece(it, top_cup))
+  expect cups.map(cup => (cup.finish, cup.exposure.ash))
+    == [(:short_of_ash, 11), (:short_of_ash, 11), (:melted, 23)]
+}
+
+test "logs that are thrown into the shut kiln raise no ash" {
+  (low_jar, middle_jar) = (10, 20)
+  var plan = copy first_plan
+  plan.apply(:order(10, :middle, 4))
+  night = raked(plan, Chamber.all)
+  expect ash(Night.fire(plan), [low_jar, middle_jar]) == [54, 52]
+  expect ash(night, [low_jar, middle_jar]) == [67, 77]
+  expect night.pile_at(dawn).burned == 127 and night.pile_at(dawn).left == 53
+}
+
+test "unfilled orders raise no ash" {
+  low_bowl = 4
+  var plan = copy first_plan
+  for hour in 0..10 {
+    plan.apply(:order(hour, :firebox, 12))
+    plan.apply(:order(hour, :low, 7))
+  }
+
+  night = raked(plan, [:low, :top])
+  expect night.ledger.runs_out_at() == 8
+  expect night.ledger.filled.total_for(:low) == 59 and night.ledger.filled.total_for(:top) == 3
+  expect ash(Night.fire(plan), [low_bowl, top_cup]) == [16, 11]
+  expect ash(night, [low_bowl, top_cup]) == [75, 14]
+}
+
+test "Goro's raking spoils the temple's cups, and Mio's doesn't" {
+  shelves = "{"Bs ".repeat(10)}Cs Cs Cs Cs Cs\n".repeat(4).trim()
+  orders = scheduled("3 6 9 10 10\n0\n0 1 2 3 3\n0 1 2 4 4")
+  plan = clammed_up(Plan { items: stacked(shelves).items, orders }, 5)
+  expect Commission.temple.is_met_by(raked(plan, []))
+  expect Commission.temple.is_met_by(raked(plan, [:middle]))
+  expect Commission.temple.suitable(raked(plan, [:top])) == 0
+}
+
+test "raked ash falls in the hour that its logs are burned" {
+  plan = Plan { items: stacked("Cc").items, orders: scheduled("0\n2 0 5 0 0 0 0 0 0 0 0 1") }
+  (plain, night, space) = (Night.fire(plan), raked(plan, [:low]), place_space(15))
+  expect [0, 12, 24, 36, 132, 144].map(
+    at => night.history[at][space].ash - plain.history[at][space].ash
+  ) == [0, 2000, 2000, 7000, 7000, 8000]
+}
+
+test "a pot that's bricked in gets no raked ash, but one in a dead end gets it all" {
+  orders = scheduled("0\n3 4")
+  walled = Plan { items: stacked(".. ## ##\n## Cc Jx ##\n.. ## ## Bc").items, orders }
+  expect gains(walled, [:low]) == [7, 0, 0] and ash(raked(walled, [:low]), [11, 12]) == [0, 0]
+
+  dead_end = Plan { items: stacked(".. ## ##\n## Cc Jx ..\n.. ## ## Bc").items, orders }
+  expect gains(dead_end, [:low]) == [7, 7, 7] and ash(Night.fire(dead_end), [11]) == [0]
+}
+
+test "a pot that's open only to a flue gets raked ash just while there's a way round to it" {
+  shelves = stacked("..\n.. .. .. .. ##\n.. .. .. ## Cc\n.. .. .. .. ##")
+  var plan = Plan { items: shelves.items, orders: scheduled("0\n1 2 4 8") }
+  plan.dampers.hours[1][Int(Opening.low_low)] = :shut
+  plan.dampers.hours[2][Int(Opening.low_high)] = :shut
+  plan.dampers.hours[2][Int(Opening.low_vent)] = :open
+  expect gains(plan, [:low]) == [1 + 8]
+}
+
+// For each space, whether an open way leads there from a chamber's hearth.
+fn is_open(plan: Plan, hour: Hour, chamber: Chamber) -> List<Bool> {
+  loading = plan.loading_in(hour)
+  var seen = List.filled(space_count, false), ahead = [kiln.space_at(chamber, 3, 0)].map(it => it)
+  while ahead.pop() is some(space) {
+    if seen[space] { continue }
+    seen[space] = true
+    for passage in kiln.passages {
+      if passage.from == space and not loading.blocks(passage) { ahead.push(passage.to) }
+      if passage.to == space and not loading.blocks(passage) { ahead.push(passage.from) }
+    }
+  }
+
+  seen
+}
+
+// A plain model, which takes the unraked night and sprinkles it one hour and one pot at a time.
+fn sprinkled(plain: Night, raking: [Bool]) -> List<heat.Spots> {
+  var history = plain.history
+  for hour in 0..12 {
+    for at, stoker in [Stoker.low, Stoker.middle, Stoker.top] {
+      if not raking[at] or plain.draughts[hour].air_through(Chamber.all[at]) == 0 { continue }
+      open = is_open(plain.plan, hour, Chamber.all[at])
+      for pot in plain.pieces.filter(it => it.place / 20 == at and open[place_space(it.place)]) {
+        for reading in 12 * hour + 1..=144 {
+          history[reading][place_space(pot.place)].ash += 1000
+            * plain.ledger.filled.get(hour, stoker)
+        }
+      }
+    }
+  }
+
+  history
+}
+
+test "whatever the plan, raking adds just that ash, and changes nothing else" (
+  crowd: Crowd,
+  settings: List<(Hour, Opening, Gap)>,
+  turns: [Logs; 48],
+  raking: [Bool; 3],
+) {
+  set_time_limit(120s)
+  var plan = Plan { items: crowd.loading().items, orders: Schedule { turns: turns.map(it => it) } }
+  for (hour, opening, gap) in settings { plan.apply(:set_gap(hour, opening, gap)) }
+  (plain, night) = (Night.fire(plan), Night.fire(Plan { ..plan, raking }))
+  expect night.history == sprinkled(plain, raking) and night.ledger == plain.ledger
+}
+
+test "with no firebricks, every pot in a raked chamber gains alike, however it's stacked" (
+  crowd: Crowd,
+) {
+  items = crowd.items.map(item => if item == :brick {
+    :pot(Pot { shape: :jar, glaze: :bare })
+  } else {
+    item
+  })
+
+  plan = Plan { items, orders: scheduled("9\n1 1\n0 3\n0 0 5") }
+  expect gains(plan, Chamber.all) == Night.fire(plan).pieces.map(it => [2, 3, 5][it.place / 20])
+}
