@@ -13,10 +13,11 @@
 
 body { background: var(--background) }
 
-/* The picture is as large as it can be while the workbench still fits under it. */
+/* The picture is as large as it can be while the workbench still fits under it. The orders are the
+   tallest task, but it doesn't go below 1280px for them, since the openings would then take two rows. */
 main {
   position: relative;
-  width: min(100%, max(1120px, (100dvh - 258px) * 1280 / 540));
+  width: min(100%, max(1120px, min(1280px, (100dvh - 258px) * 1280 / 540), (100dvh - 304px) * 1280 / 540));
   margin-inline: auto;
 }
 
@@ -166,6 +167,8 @@ main {
 .orders i.unfilled { border: 1px solid #ff7f6a; background: none }
 .orders b { flex: none; font-size: 0.75rem; font-weight: 500; line-height: 1; text-align: center; color: #d9c7b4 }
 .hours { display: grid; grid-template-columns: repeat(4, 1fr); font-size: 0.75rem; line-height: 1.1; color: var(--muted-foreground) }
+.rake { display: flex; align-items: center; gap: 0.5rem; height: 1.6rem; margin: 0; font-size: 0.87rem; white-space: nowrap }
+#raking-hint { display: block }
 
 .snag { flex: 1 1 14rem; margin: 0; line-height: 1.15; text-align: end }
 .snag .reserved { align-items: center }

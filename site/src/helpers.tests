@@ -22,6 +22,11 @@ pub fn standing(tab: BrowserTab, number: Int) -> Text {
   tab.name_of(place(number)).cut_text(": ").1 else panic("a place's name says what's there")
 }
 
+// Those whose switch for raking is on. The orders have to be showing.
+pub fn rakers(tab: BrowserTab) -> List<Str> {
+  ["Kenji", "Mio", "Goro"].filter(name => tab.is_checked("Rake the embers: {name}"))
+}
+
 // Opens the page at dawn, after firing this plan.
 pub fn fired(plan: Plan) -> BrowserTab {
   tab = open_kiln(plan: plan)

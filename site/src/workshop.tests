@@ -1,7 +1,7 @@
 import json
 import random
 import test_tabs { BrowserTab, css, open_tab }
-import ./helpers { old_save, open_kiln, place, standing, unraked_save }
+import ./helpers { old_save, open_kiln, place, rakers, standing, unraked_save }
 import ./rules/helpers as kilns { loaded }
 import ./rules/notation { scheduled }
 
@@ -92,6 +92,11 @@ fn change_something(tab: BrowserTab, kind: Int, at: Int) {
       tab.click("Shut: Low chamber, high flue")
       tab.click("Stack the shelves")
     }
+    8 => {
+      tab.click("Write the orders")
+      tab.click("Rake the embers: {["Kenji", "Mio", "Goro"][at % 3]}")
+      tab.click("Stack the shelves")
+    }
     else => {
       tab.click("Write the orders")
       if kind == 5 { tab.click("Clear the orders") } else { tab.click(css("#order-low-{at}")) }
@@ -109,7 +114,7 @@ test "whatever is changed, undone or reloaded, Undo gives back the plan that cam
     before = saved_plan(tab)
     match rng.below(20) {
       0..=8 => {
-        change_something(tab, rng.below(8), rng.below(12))
+        change_something(tab, rng.below(9), rng.below(12))
         if saved_plan(tab) != before {
           earlier.push(before)
           later.clear()
@@ -327,10 +332,11 @@ test "a plan and its Undo steps from before anyone could rake open whole, with n
   tab.store(:session, "undo", `{"plan":` + unraked_save(latest) + `,"earlier":[` + earlier + "]\}")
   tab.reload()
   expect not tab.is_visible(notice) and standing(tab, 3) == "Firebrick"
+  tab.click("Write the orders")
   for undone, expected in [latest, before, first] {
     if undone > 0 { tab.click("Undo") }
     expect saved_plan(tab) == expected and ordered(tab) == "10 of 180 logs ordered"
-    expect saved_plan(tab).raking == [false, false, false]
+    expect rakers(tab).is_empty()
   }
 
   expect tab.is_disabled("Undo")

@@ -110,12 +110,16 @@ pub spec fn is_walled_off(region: Set<Space>, loading: Loading) -> Bool {
 
 // Whether every way between two spaces is blocked.
 pub spec fn are_walled_apart(loading: Loading, a: Space, b: Space) -> Bool {
-  any region: Set<Space> { is_walled_off(region, loading) and region.has(a) != region.has(b) }
+  any region: Set<Space> {
+    is_walled_off(region, loading) and region.has(a) != region.has(b)
+  }
 }
 
 // The spaces that some open way leads to from this one, whether or not any air takes it.
 pub fn Loading.open_to(self, start: Space) -> Set<Space> {
-  claim every space: Space { result.has(space) == not are_walled_apart(self, start, space) }
+  claim every space: Space {
+    result.has(space) == not are_walled_apart(self, start, space)
+  }
 
   open = kiln.passages.filter(passage => not @blocks(passage))
   var found = Set<Space>()

@@ -1,4 +1,5 @@
 // Writing the stoking orders, as a stack of logs for each stoker in each hour.
+import ../rules/raking { grams_per_log }
 import ../rules/wood { Hour, Logs, Stoker, most_logs, night_hours }
 import ../words
 import ../workshop
@@ -12,7 +13,11 @@ pub view Sheet() {
     <p class="hint">
       "Drag across a chart to set the logs. Warm the pots slowly at first. "
       "A flame tops out near 1,550 °C, and more wood only makes ash. "
-      "Hatched hours have no draught."
+      "Hatched hours have no draught. "
+      <span id="raking-hint">
+        "Raking gives each pot in the chamber {grams_per_log} g more ash for each log that its "
+        "stoker burns, unless the pot is bricked in."
+      </span>
     </p>
     <button class="ghost small" on.click={workshop.make(:clear_orders)}>"Clear the orders"</button>
   </footer>
@@ -69,6 +74,21 @@ view Orders(stoker: Stoker) {
     <div class="hours" aria-hidden="true">
       for hour in 0..night_hours by 3 { <span>{words.hour(hour)}</span> }
     </div>
+    if stoker.chamber is some(chamber) {
+      <label class="rake">
+        <input
+          type="checkbox"
+          role="switch"
+          aria-label="Rake the embers: {stoker.called}"
+          aria-describedby="raking-hint"
+          checked={workshop.plan.is_raked(chamber)}
+          on.change={workshop.make(:set_raking(chamber, checked))}
+        />
+        "Rake the embers"
+      </label>
+    } else {
+      <p class="rake muted">"No pots here to rake for."</p>
+    }
   </div>
 }
 

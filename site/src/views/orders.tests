@@ -1,6 +1,6 @@
 import json
 import test_tabs { BoundingBox, BrowserTab, css }
-import ../helpers { open_kiln, place, standing }
+import ../helpers { open_kiln, place, rakers, standing }
 import ../rules/helpers as kilns { loaded }
 import ../rules/loading { Loading }
 import ../rules/notation { scheduled, stacked }
@@ -259,4 +259,82 @@ test "at any width, no orders move a chart or resize the page, and their words c
       expect is_readable(tab, ".snag", width) and is_readable(tab, ".tally", width)
     }
   }
+}
+
+test "each stoker but Hana has a switch that starts off, and a line says what raking does" {
+  tab = open_orders(first_plan, 1280)
+  expect tab.texts(css(".station:has([role=switch]) h2")).map(title => title.cut(',').0)
+    == ["Kenji", "Mio", "Goro"]
+  expect tab.texts(css(".station label")) == List.filled(3, "Rake the embers")
+  expect rakers(tab).is_empty()
+  expect tab.texts(css("#raking-hint")) == [
+    "Raking gives each pot in the chamber 1 g more ash for each log that its stoker burns, "
+      + "unless the pot is bricked in.",
+  ]
+}
+
+test "a switch works from the keyboard, and each turn is one step to undo" {
+  tab = open_orders(first_plan, 1280)
+  tab.focus("Kenji at 6 pm")
+  for key in ["tab", "space", "tab", "tab", "space"] { tab.press(key) }
+  expect rakers(tab) == ["Kenji", "Mio"]
+  tab.press("space")
+  expect rakers(tab) == ["Kenji"]
+  tab.press("ctrl+z")
+  expect rakers(tab) == ["Kenji", "Mio"]
+  tab.press("ctrl+z")
+  tab.press("ctrl+z")
+  expect rakers(tab).is_empty() and tab.is_disabled("Undo")
+  tab.press("ctrl+shift+z")
+  expect rakers(tab) == ["Kenji"]
+}
+
+test "at any width, a tap on a switch's words turns it, and moves no chart" {
+  set_time_limit(120s)
+  tab = open_kiln(has_touch: true)
+  tab.tap("Write the orders")
+  for turn, width in [320, 390, 485, 730, 960, 1280] {
+    tab.resize(width, 2000)
+    before = tab.bounding_boxes(css(".orders, main"))
+    for at in 2..=4 { tab.tap(css(".station:nth-child({at}) label")) }
+    expect rakers(tab).size == if turn % 2 == 0 { 3 } else { 0 }
+    expect tab.bounding_boxes(css(".orders, main")) == before
+    expect not tab.overflows_horizontally(css(".station:first-child"))
+      and not tab.overflows_horizontally(css("html"))
+  }
+}
+
+test "in a large window, the four charts are level and the orders need no scrolling" {
+  tab = open_orders(first_plan, 1920)
+  tab.resize(1920, 950)
+  expect charts(tab).all(chart => chart.y == charts(tab)[0].y)
+  expect tab.bounding_box(css("main")).height <= 950.0
+}
+
+test "the switches are saved, and Start over turns them off" {
+  tab = open_orders(first_plan, 1280)
+  for name in ["Kenji", "Goro"] { tab.click("Rake the embers: {name}") }
+  tab.reload()
+  tab.click("Write the orders")
+  expect rakers(tab) == ["Kenji", "Goro"]
+  tab.click("Start over")
+  expect rakers(tab).is_empty()
+}
+
+test "Clear the orders turns the switches off, and Undo brings them back after a reload" {
+  tab = open_kiln()
+  tab.click("Write the orders")
+  for name in ["Mio", "Goro"] { tab.click("Rake the embers: {name}") }
+  tab.click("Clear the orders")
+  tab.reload()
+  tab.click("Write the orders")
+  expect rakers(tab).is_empty()
+  tab.click("Undo")
+  expect tab.texts(css(".tally strong")) == ["123 of 180 logs ordered"]
+  expect rakers(tab) == ["Mio", "Goro"]
+  tab.click("Undo")
+  expect rakers(tab) == ["Mio"]
+  tab.click("Undo")
+  expect tab.stored(:local, "plan") == json.encode(first_plan)
+  expect rakers(tab).is_empty() and tab.is_disabled("Undo")
 }
