@@ -7,6 +7,7 @@ import ../rules/kiln { Opening }
 import ../rules/loading { Gap }
 import ../rules/notation { scheduled, stacked }
 import ../rules/plan { Plan, first_plan }
+import ../rules/pots
 
 with test_tabs
 
@@ -326,4 +327,51 @@ test "a melted glaze is darker where it was hotter, and one that wasn't held lon
 
   expect colors[0].b < colors[1].b - 10
   expect colors[1].r < 50 and colors[2].r > 90
+}
+
+// What the close-up, All pieces and the Ash view say of the ash on the cup at place 46.
+fn top_cups_ash(tab: BrowserTab) -> List<Text> {
+  tab.click(place(46))
+  close_up = tab.texts(css(".figures dd"))[4]
+  tab.click("All pieces")
+  listed = tab.texts(in_row("Top chamber, shelf 2, place 2", css("td")))[4]
+  tab.click("Ash")
+  [close_up, listed] + tab.texts(css("#place-46 .figure"))
+}
+
+test "raked ash counts in the close-up, All pieces and the Ash view, and makes bare clay shine" {
+  set_time_limit(120s)
+  var plan = copy first_plan
+  plan.apply(:put(46, :pot(pots.Pot { shape: :cup, glaze: :bare })))
+  tab = fired(plan)
+  expect standing(tab, 46) == "Bare clay cup, raw" and top_cups_ash(tab) == ["11 g", "11", "11 g"]
+  box = layout.place(46)
+  wall = tab.color_at(css("#scene"), box.x + 4.0, box.y + 20.0)
+
+  for step in ["Plan the next firing", "Write the orders", "Rake the embers: Goro"] {
+    tab.click(step)
+  }
+
+  tab.click("Light the kiln")
+  tab.click("Skip to dawn")
+  expect standing(tab, 46) == "Bare clay cup, glossy"
+    and top_cups_ash(tab) == ["23 g", "23", "23 g"]
+  expect tab.color_at(css("#scene"), box.x + 4.0, box.y + 20.0).g > wall.g + 20
+  expect tab.texts(css(".tally strong")) == ["123 logs burned, 57 left"]
+}
+
+test "raked ash shows on a piece's surface, on the side that met the flame" {
+  set_time_limit(120s)
+  plan = clammed_up(Plan.steady(ducted, scheduled("0\n3 5 7 9 10")), 5)
+  var cheeks = List<(TestColor, TestColor)>()
+  for is_raked in [false, true] {
+    tab = fired(Plan { ..plan, raking: [is_raked, false, false] })
+    tab.click(place(18))
+    expect standing(tab, 18) == "Lapis cup, glossy"
+    cheeks.push((patch(tab, 50.0, 115.0), patch(tab, 130.0, 115.0)))
+    tab.close()
+  }
+
+  [(plain, _), (left, right)] = cheeks else panic("it was fired twice")
+  expect left.r > plain.r + 30 and left.r > right.r + 60
 }
