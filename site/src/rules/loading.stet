@@ -125,8 +125,17 @@ pub fn Loading.open_to(self, start: Space) -> Set<Space> {
   var found = Set<Space>()
   found.add(start)
   loop {
-    edge = open.first_where(passage => found.has(passage.from) != found.has(passage.to))
-      else return found
+    invariant found.has(start)
+    invariant every region: Set<Space>, space: Space {
+      if is_walled_off(region, self) and found.has(space) { region.has(space) == region.has(start) }
+    }
+
+    edge = open.first_where(passage => found.has(passage.from) != found.has(passage.to)) else {
+      prove is_walled_off(found, self)
+      return found
+    }
+
+    prove joins(self, edge.from, edge.to) and joins(self, edge.to, edge.from)
     found.add(edge.from)
     found.add(edge.to)
   }

@@ -2,11 +2,11 @@
 import ./draught { Draught, Draughts, are_drawn_through, draughts_of }
 import ./finish { Exposure, Finish, Surface, judge }
 import ./heat { Spot, Spots, are_untouched }
-import ./kiln { Opening, Place, Space, place_count }
+import ./kiln { Chamber, Opening, Place, Space, place_count }
 import ./loading { Gap, Item, is_walled_off }
 import ./plan { Plan }
 import ./pots { Pot }
-import ./raking
+import ./raking { Grams }
 import ./wood { Hour, Ledger, Schedule, Stoker, Woodpile }
 
 pub const readings_per_hour = 60 / finish.minutes_per_reading
@@ -30,14 +30,19 @@ pub type Night {
   pub readonly ledger: Ledger,
   pub readonly history: List<Spots>,
   pub readonly pieces: List<Piece>,
+  // The history's two parts: what the fire did, and what had been raked by the end of each hour.
+  unraked: ProofOnly<List<Spots>>,
+  raked: ProofOnly<List<Grams>>,
 } where history.size == dawn + 1
   claim @ledger == Ledger(@plan.orders)
   claim every hour: Hour {
     identical(@draughts[hour], Draught.of(@plan.loading_in(hour)))
   }
   claim are_drawn_through(@draughts, @plan)
-  claim heat_keeps_to_the_draught(@history, @plan, @draughts, @ledger.filled)
-  claim goes_step_by_step(@history, @plan, @draughts, @ledger.filled)
+  claim heat_keeps_to_the_draught(@unraked, @plan, @draughts, @ledger.filled)
+  claim goes_step_by_step(@unraked, @plan, @draughts, @ledger.filled)
+  claim raking.add_up(@raked, @plan, @draughts, @ledger.filled)
+  claim is_dusted(@history, @unraked, @raked)
   claim blocked_passages_carry_nothing(@history, @plan, @ledger.filled)
   claim are_judged_in_place(@pieces, @plan.items, @history)
   claim every spots in @history {
@@ -52,8 +57,25 @@ pub fn Night.fire(plan: Plan) -> Night {
   draughts = draughts_of(plan)
   ledger = Ledger(plan.orders)
   unraked = burn(plan, draughts, ledger.filled)
-  history = rake(unraked, plan, draughts, ledger.filled)
-  Night { plan, draughts, ledger, history, pieces: unload(plan.items, history) }
+  raked = raking.running_totals(plan, draughts, ledger.filled)
+  history = dusted(unraked, raked)
+  prove every region: Set<Space>, at: Reading, space: Space {
+    if region.has(space) and is_sheltered_until(at, region, plan, ledger.filled) {
+      raked[(at + 11) / 12][space] == 0
+    }
+  } by {
+    shelter_keeps_raked_ash_out(region, space, (at + 11) / 12, raked, plan, draughts, ledger.filled)
+  }
+
+  Night {
+    plan,
+    draughts,
+    ledger,
+    history,
+    pieces: unload(plan.items, history),
+    unraked: proof_only(unraked),
+    raked: proof_only(raked),
+  }
 }
 
 // The kiln starts cold. Each reading follows from the one before, by that hour's own streams and
@@ -97,7 +119,19 @@ spec fn goes_step_by_step(
   }
 }
 
-// Two nights that differ only in their openings read alike for as long as those do.
+// Each reading is the fire's own, with just the ash that was raked in the hours begun before it.
+spec fn is_dusted(history: [Spots], unraked: [Spots], raked: [Grams]) -> Bool {
+  history.size == 145
+    and unraked.size == 145
+    and raked.size == 13
+    and every at: Reading, space: Space {
+      history[at][space].warmth == unraked[at][space].warmth
+        and history[at][space].flame == unraked[at][space].flame
+        and history[at][space].ash == unraked[at][space].ash + 1000 * raked[(at + 11) / 12][space]
+    }
+}
+
+// In two nights with the same pots and logs, the fire does the same for as long as the openings do.
 proof fn alike_until(one: Night, other: Night, reading: Reading) {
   require one.plan.items == other.plan.items and one.ledger.filled == other.ledger.filled
   require every hour: Hour {
@@ -106,9 +140,75 @@ proof fn alike_until(one: Night, other: Night, reading: Reading) {
     }
   }
 
-  claim one.history[reading] == other.history[reading]
+  claim one.unraked[reading] == other.unraked[reading]
 
   if reading > 0 { alike_until(one, other, reading - 1) }
+}
+
+// So does the raking, at any space whose own chamber is raked in both nights or in neither.
+proof fn raked_alike_until(one: Night, other: Night, hours: Int, space: Space) {
+  require 0 <= hours <= wood.night_hours
+  require one.plan.items == other.plan.items and one.ledger.filled == other.ledger.filled
+  require every hour in 0..hours {
+    one.plan.dampers.hours[hour] == other.plan.dampers.hours[hour]
+  }
+
+  require every chamber: Chamber {
+    if chamber.holds(space) { one.plan.is_raked(chamber) == other.plan.is_raked(chamber) }
+  }
+
+  claim one.raked[hours][space] == other.raked[hours][space]
+
+  if hours > 0 {
+    raked_alike_until(one, other, hours - 1, space)
+    prove identical(one.plan.loading_in(hours - 1), other.plan.loading_in(hours - 1))
+    prove identical(one.draughts[hours - 1], other.draughts[hours - 1])
+  }
+}
+
+// Raking changes no temperature, uses no wood, and changes no ash in any other chamber.
+pub proof fn raking_changes_only_its_own_ash(one: Night, other: Night, at: Reading, space: Space) {
+  require other.plan == Plan { ..one.plan, raking: other.plan.raking }
+
+  claim one.ledger == other.ledger
+  claim one.history[at][space].warmth == other.history[at][space].warmth
+    and one.history[at][space].flame == other.history[at][space].flame
+  claim if every chamber: Chamber {
+    if chamber.holds(space) { one.plan.is_raked(chamber) == other.plan.is_raked(chamber) }
+  } {
+    one.history[at][space].ash == other.history[at][space].ash
+  }
+
+  alike_until(one, other, at)
+  if every chamber: Chamber {
+    if chamber.holds(space) { one.plan.is_raked(chamber) == other.plan.is_raked(chamber) }
+  } {
+    raked_alike_until(one, other, (at + 11) / 12, space)
+  }
+}
+
+// In each hour, a space gains just what's due to it, on top of what it would with nobody raking.
+pub proof fn raking_adds_what_is_due(plain: Night, night: Night, hour: Hour, space: Space) {
+  require plain.plan == Plan { ..night.plan, raking: [false; 3] }
+
+  claim night.ash_fallen(hour, space)
+    == plain.ash_fallen(hour, space)
+      + 1000 * raking.grams_due(space, hour, night.plan, night.draughts[hour], night.ledger.filled)
+
+  // Raking never takes ash away, and never makes any from wood that's still on the pile.
+  spec taken = night.ledger.pile_after(hour).left - night.ledger.pile_after(hour + 1).left
+  claim 0 <= night.ash_fallen(hour, space) - plain.ash_fallen(hour, space) <= 1000 * taken
+
+  wood.the_pile_pays_for_each_hour(night.ledger, hour)
+  alike_until(plain, night, 12 * hour)
+  alike_until(plain, night, 12 * hour + 12)
+  prove plain.raked[hour + 1][space] == plain.raked[hour][space]
+  prove night.ash_fallen(hour, space) - plain.ash_fallen(hour, space)
+    == 1000 * (night.raked[hour + 1][space] - night.raked[hour][space])
+}
+
+spec fn Night.ash_fallen(self, hour: Hour, space: Space) -> Int {
+  @history[12 * hour + 12][space].ash - @history[12 * hour][space].ash
 }
 
 // Changing an opening from some hour on alters no heat or ash before that hour.
@@ -126,6 +226,11 @@ pub proof fn a_setting_leaves_the_past_alone(
   claim after.history[reading] == before.history[reading]
 
   alike_until(before, after, reading)
+  prove every space: Space {
+    after.history[reading][space] == before.history[reading][space]
+  } by {
+    raked_alike_until(before, after, (reading + 11) / 12, space)
+  }
 }
 
 spec fn with_setting(plan: Plan, from: Hour, opening: Opening, gap: Gap) -> Plan {
@@ -155,6 +260,26 @@ spec fn is_sheltered_until(reading: Int, region: Set<Space>, plan: Plan, filled:
 spec fn is_unstoked(region: Set<Space>, filled: Schedule, hour: Hour) -> Bool {
   every space: Space {
     if region.has(space) and heat.stoker_at(space) is some(stoker) { filled.get(hour, stoker) == 0 }
+  }
+}
+
+proof fn shelter_keeps_raked_ash_out(
+  region: Set<Space>,
+  space: Space,
+  hours: Int,
+  raked: [Grams],
+  plan: Plan,
+  draughts: Draughts,
+  filled: Schedule,
+) {
+  require 0 <= hours < raked.size and raking.add_up(raked, plan, draughts, filled)
+  require region.has(space) and is_sheltered_until(hours * readings_per_hour, region, plan, filled)
+
+  claim raked[hours][space] == 0
+
+  if hours > 0 {
+    shelter_keeps_raked_ash_out(region, space, hours - 1, raked, plan, draughts, filled)
+    prove raking.grams_due(space, hours - 1, plan, draughts[hours - 1], filled) == 0
   }
 }
 
@@ -210,10 +335,12 @@ fn burn(plan: Plan, draughts: Draughts, filled: Schedule) -> List<Spots> {
 
 // The fire doesn't feel ash that has settled, so raked ash is laid over the fire's own readings. An
 // hour's worth falls as that hour begins, and the next reading finds it.
-fn rake(unraked: [Spots], plan: Plan, draughts: Draughts, filled: Schedule) -> List<Spots> {
-  totals = raking.running_totals(plan, draughts, filled)
+fn dusted(unraked: [Spots], raked: [Grams]) -> List<Spots> {
+  proved require unraked.size == dawn + 1 and raked.size == wood.night_hours + 1
+  claim is_dusted(result, unraked, raked)
+
   List.filled_by(dawn + 1, at => {
-    grams = totals[at.ceil_div(readings_per_hour)]
+    grams = raked[at.ceil_div(readings_per_hour)]
     List.filled_by(kiln.space_count, space => unraked[at][space].dusted(grams[space]))
   })
 }
@@ -323,6 +450,6 @@ fn average_degrees(spots: Spots, places: [Place]) -> Int {
   places.sum(place => spots[kiln.place_space(place)].degrees()) / places.size
 }
 
-spec fn Night.has_shelf(self, chamber: kiln.Chamber, place: Place) -> Bool {
+spec fn Night.has_shelf(self, chamber: Chamber, place: Place) -> Bool {
   chamber.holds(kiln.place_space(place)) and @plan.items[place] != :brick
 }

@@ -1,6 +1,8 @@
 // The ash that a stoker throws over a chamber's pots by raking the embers.
 import ./draught { Draught, Draughts }
-import ./kiln { space_count }
+import ./heat
+import ./kiln { Chamber, Space, space_count }
+import ./loading { are_walled_apart }
 import ./plan { Plan }
 import ./wood { Hour, Schedule, Stoker, night_hours }
 
@@ -9,8 +11,46 @@ pub const grams_per_log = 1
 // Some grams of ash for each space.
 pub type Grams = List<Int> where it.size == space_count
 
+// A pot is due a gram for each log that its own chamber's stoker gets in an hour, if that stoker
+// rakes, the hearth has a draught, and the pot isn't walled off from it. Nothing else is due any.
+pub spec fn grams_due(
+  space: Space,
+  hour: Hour,
+  plan: Plan,
+  draught: Draught,
+  filled: Schedule,
+) -> Int {
+  chamber = kiln.cell_of(space)?.chamber else return 0
+  stoker: Stoker = match chamber {
+    :low => :low
+    :middle => :middle
+    :top => :top
+  }
+
+  is_due = plan.is_raked(chamber)
+    and plan.loading_in(hour).item_in(space) is :pot(_)
+    and draught.reaches(stoker)
+    and not are_walled_apart(plan.loading_in(hour), kiln.space_at(chamber, 0, 0), space)
+  if is_due { filled.get(hour, stoker) } else { 0 }
+}
+
+// Whether the totals start from nothing, and each hour adds just what's due.
+pub spec fn add_up(totals: [Grams], plan: Plan, draughts: Draughts, filled: Schedule) -> Bool {
+  0 < totals.size <= night_hours + 1 and every space: Space {
+    totals[0][space] == 0 and every hour in 0..totals.size - 1 {
+      totals[hour + 1][space]
+        == totals[hour][space] + grams_due(space, hour, plan, draughts[hour], filled)
+    }
+  }
+}
+
 // What has been raked by dusk, and then by the end of each hour.
 pub fn running_totals(plan: Plan, draughts: Draughts, filled: Schedule) -> List<Grams> {
+  claim result.size == night_hours + 1 and add_up(result, plan, draughts, filled)
+  claim every grams in result {
+    every space: Space { grams[space] >= 0 }
+  }
+
   var totals: List<Grams> = [List.filled(space_count, 0)]
   for hour in 0..night_hours {
     fallen = raked_in(hour, plan, draughts[hour], filled)
@@ -21,19 +61,33 @@ pub fn running_totals(plan: Plan, draughts: Draughts, filled: Schedule) -> List<
 }
 
 fn raked_in(hour: Hour, plan: Plan, draught: Draught, filled: Schedule) -> Grams {
+  claim every space: Space {
+    result[space] == grams_due(space, hour, plan, draught, filled)
+  }
+
   loading = plan.loading_in(hour)
   var grams: Grams = List.filled(space_count, 0)
-  for stoker in Stoker.all {
-    chamber = stoker.chamber else continue
+  for done, chamber in Chamber.all {
+    invariant every space: Space {
+      grams[space]
+        == if kiln.cell_of(space) is some(cell) and Int(cell.chamber) < done {
+          grams_due(space, hour, plan, draught, filled)
+        } else {
+          0
+        }
+    }
+
+    hearth = kiln.space_at(chamber, 0, 0)
+    stoker = heat.stoker_at(hearth) else panic("a trench has a stoker")
     logs = filled.get(hour, stoker)
     if not plan.is_raked(chamber) or logs == 0 or not draught.reaches(stoker) { continue }
 
     // No ash crosses a blocked passage, so a pot that's bricked in gets none.
-    for space in loading.open_to(kiln.space_at(chamber, 0, 0)) {
-      if chamber.holds(space) and loading.item_in(space) is :pot(_) {
-        grams[space] = grams_per_log * logs
-      }
-    }
+    open = loading.open_to(hearth)
+    grams = List.filled_by(space_count, space => {
+      is_due = chamber.holds(space) and open.has(space) and loading.item_in(space) is :pot(_)
+      if is_due { grams_per_log * logs } else { grams[space] }
+    })
   }
 
   grams
