@@ -82,8 +82,8 @@ opening in any hour in which it's shut, whatever it is in other hours.
 - Proved: in each hour, no air passes an opening that's shut then, or enters or leaves a firebrick,
   whatever is open beside it. It moves only between neighbors in a chamber, or through an opening.
 - Proved: at every reading, a space's flame and new ash come only from its own warmth, its own
-  hearth and the air that arrives there. That holds whatever burns on either side of a blocked
-  passage.
+  hearth and the air that arrives there, apart from raked ash, which needs an open way from its
+  hearth. That holds whatever burns on either side of a blocked passage.
 - Proved: the only other way that heat moves is as a glow, and that never changes the total in a
   chamber, or in a part that firebricks close off.
 - Proved: a part of the kiln has no flame, heat or ash until an hour when a way into it is open, or
@@ -117,9 +117,25 @@ the hour that it's burned. Unfilled orders raise none, and nor do logs at a hear
 Raked ash counts like any other. So it crosses no blocked passage, and a pot that's walled off from
 the hearth gets none.
 
+- Proved: in each hour, a pot gains exactly that on top of what it would with nobody raking, if its
+  stoker rakes, that hearth is reckoned to have a draught, and some open way leads from there to the
+  pot. No other pot or space gains any. Raking never takes ash away, or gives a pot more grams than
+  the logs that left the pile in that hour. Finishes and commissions go by the whole of a pot's ash.
+- Only tested: whether a hearth has a draught, that a chamber with no firebricks has an open way to
+  every pot, and that raked ash shows in the close-up, All pieces, the Ash view and on the piece.
+
 **Raking changes no temperature, uses no wood, and changes no ash in any other chamber.** A plan in
 which nobody rakes fires exactly as it always has. Nobody rakes in the first plan, or in a plan or
 an Undo step that an earlier page saved. Clear the orders and Start over turn every switch off.
+
+- Proved: two plans that differ only in their switches use the same logs, and have the same heat and
+  flame everywhere at every reading. They have the same ash too, outside the chambers whose switches
+  differ.
+- Proved: a switch changes nothing else in the plan, Clear the orders and Start over turn them all
+  off, and no other change turns one.
+- Only tested: that the twelve firings above, and eight more whose openings change, come out as they
+  were recorded before anyone could rake. So are the switches on the page, saving them and reading
+  older saves.
 
 **Logs burned and logs left always equal the woodpile, and orders beyond it go unfilled.** The
 stokers take their logs at the start of each hour, from the firebox up.
@@ -181,6 +197,10 @@ coolest and hottest places that aren't firebrick.
 - A chamber's thermometer is the average of its places, leaving out the firebricks.
 - Firebrick passes no heat at all, so a pot that's bricked in stays cold.
 - A flame gets no hotter than about 1,550 °C, and more wood then makes only more ash.
+- An open way for raked ash needn't carry any air. So a pot in a dead end gets it all, and so does
+  one that can be reached only by going out through one flue and back through the other.
+- Raked ash lands only on pots, so the Ash view's empty places look as they did. It's drawn on the
+  side that met that hour's air, or on the left if no air came.
 - Clay that has dried doesn't crack from quick reheating.
 - Bare clay that's hot but raw stays dark, since its color records the heat.
 - A reload loses the night, the last firing's peaks and Redo.
@@ -188,17 +208,20 @@ coolest and hottest places that aren't firebrick.
   changes the plan or lights the kiln. Either one saves the plan, and the browser then keeps the old
   text under `plan.unread`. A click that changes nothing doesn't count.
 - A tab that still has the page from before openings had hours can't read a newer save, and says so.
+- A tab that still has the page from before raking reads a newer save, but fires it unraked, and
+  turns the switches off if it changes the plan.
 - On a piece's chart, a grid line stops short of any label that it would cross.
-- Changing an order never moves a chart, at any width from 320 up. So the warning, the tally and
-  each stoker's total keep room for their longest words, which leaves a gap when there's no warning.
+- Changing an order or a switch never moves a chart, at any width from 320 up. So the warning, the
+  tally and each stoker's total keep room for their longest words, which leaves a gap when there's
+  no warning.
 - Undo has 200 steps, and a drag is one. The last 20 outlast a reload. Each tab has its own, which
   go when it's closed or when another tab changes the plan. If they can't be kept or read, the plan
   opens with nothing to undo.
 
 ## The code
 
-- site/src/rules has the kiln, the dampers, the draught, the heat, the finishes and the wood, with
-  their claims.
+- site/src/rules has the kiln, the dampers, the draught, the heat, the raking, the finishes and the
+  wood, with their claims.
 - site/src/art draws on the canvas, and site/src/views has the controls.
 - workshop.stet, firing.stet and order_book.stet, in site/src, hold the page's state, and
   kept_steps.stet carries Undo across a reload.
