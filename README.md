@@ -112,10 +112,10 @@ plan or an Undo step that was saved before openings had hours opens with its set
 - Only tested: twelve firings that were recorded beforehand come out the same, to the hundredth of a
   degree and the milligram at every reading. Reading the older saves is only tested too.
 
-**Raking adds 1 g of ash to each pot in the stoker's chamber for each log that the stoker burns,** in
-the hour that it's burned. Unfilled orders raise none, and nor do logs at a hearth with no draught.
-Raked ash counts like any other. So it crosses no blocked passage, and a pot that's walled off from
-the hearth gets none.
+**Raking adds 1 g of ash to each pot in the stoker's chamber for each log that the stoker burns,**
+in the hour that it's burned. Unfilled orders raise none, and nor do logs at a hearth with no
+draught. Raked ash counts like any other. So it crosses no blocked passage, and a pot that's walled
+off from the hearth gets none.
 
 - Proved: in each hour, a pot gains exactly that on top of what it would with nobody raking, if its
   stoker rakes, that hearth is reckoned to have a draught, and some open way leads from there to the
