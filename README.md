@@ -40,12 +40,20 @@ The same plan always fires the same way.
 
 ## The rules that it keeps
 
+Each chamber is a grid of *spaces*, and those on its shelves are the *places* where pots stand. Each
+stoker burns logs at a *hearth*. A *reading* of every space is taken every five minutes, and the
+rules go by those readings, in whole degrees and whole grams, rounded down. So 45 minutes is nine
+readings, and 8.9 g of ash counts as 8.
+
+The proofs are about what the page works out, and never about how it shows that. The gaps that the
+rules share are under [Where the proofs stop](#where-the-proofs-stop).
+
 **Each pot's finish is decided by the heat and ash at its own position over the whole night.** A pot
-cracks if it ever passes its glaze's limit, or if it gains more than its shape allows in a half hour
-that begins while it's damp. It's damp until it first reaches 600 °C. It's chilled, and cracks too,
-if it loses more than its shape allows in a half hour that begins at 600 °C or more. Otherwise it's
-glossy if it had 45 minutes in all at its glaze's melting point, and raw if it didn't. Bare clay
-also needs 20 g of ash. Nothing after dawn counts.
+cracks if it's hurried, too hot or chilled. It's *hurried* if it gains more than its shape allows in
+a half hour that begins while it's damp, which it is until it first reaches 600 °C. It's *too hot*
+if it ever passes its glaze's limit. It's *chilled* if it loses more than its shape allows in a half
+hour that begins at 600 °C or more. Otherwise it's glossy if it had 45 minutes in all at its glaze's
+melting point, and raw if it didn't. Bare clay also needs 20 g of ash. Nothing after dawn counts.
 
 | Glaze | Amber | Oribe | Lapis | Shino | Celadon | Bare clay |
 |-|-|-|-|-|-|-|
@@ -60,40 +68,36 @@ also needs 20 g of ash. Nothing after dawn counts.
 - Proved: every stacked pot comes out once, judged by just that rule from its own place's readings
   and ash. No pot is glossy without passing 1,000 °C, and one that stays below 100 °C comes out
   whole.
-- Proved: the reason that's found for a pot is true of it. If several are, it's the first of
-  hurried, too hot, chilled, too cool and short of ash. A pot that dried gently is never called
-  hurried, and one that never reached 600 °C is never called chilled.
-- Proved: a half hour is found for each hurried pot, and for no other. It's the pot's fastest
-  warming while damp, and the earliest if several tie. Naming it in the close-up and marking it in
-  red on the chart are only tested.
+- Proved: a pot's reason is true of it. If several are true, it gets the first of hurried, too hot,
+  chilled, too cool and short of ash. A pot that dried gently is never called hurried, and one that
+  never reached 600 °C is never called chilled.
+- Proved: a hurried pot is given the half hour of its fastest warming while damp, and a chilled pot
+  that of its fastest cooling. If several tie, it's the earliest. No other pot is given one.
 - Proved: a pot's fastest cooling is its greatest loss in a half hour that begins at 600 °C or more,
-  or else 0. That half hour is found for each pot whose reason is chilled, and for no other, and
-  it's the earliest if several tie. Showing them, and the blue mark on the chart, are only tested.
+  or else 0.
 - Proved: nothing in the kiln is ever below 15 °C or above 1,565 °C, and no ash is negative.
-- Only tested: the figures in the two tables, at the degree on each side of every limit, and the
-  sentence that the close-up gives for each reason.
-- Only tested: the temperatures and the ash themselves, such as that each chamber is heated by the
-  one below, and that a crowded shelf leaves a cold pocket. Some firings' figures are recorded from
-  the model. They show when it changes, and not that it's right.
+- Only tested: the figures in the two tables, at the degree on each side of every limit.
+- Only tested: that the close-up gives each reason, and marks a hurried half hour in red and a
+  chilled one in blue.
 
 **Blocked passages carry no flame.** A passage is blocked by a firebrick at either end, or by an
 opening in any hour in which it's shut, whatever it is in other hours.
 
 - Proved: in each hour, no air passes an opening that's shut then, or enters or leaves a firebrick,
   whatever is open beside it. It moves only between neighbors in a chamber, or through an opening.
-- Proved: at every reading, a space's flame and new ash come only from its own warmth, its own
-  hearth and the air that arrives there, apart from raked ash, which needs an open way from its
-  hearth. That holds whatever burns on either side of a blocked passage.
-- Proved: the only other way that heat moves is as a glow, and that never changes the total in a
-  chamber, or in a part that firebricks close off.
+- Proved: a space's flame and new ash depend only on its own warmth and pot, its own hearth and the
+  air that arrives there, whatever burns beyond a blocked passage. Raked ash has its own rule below.
+- Proved: the only other heat that passes between spaces is their glow. That never changes the
+  total in a chamber, or in a part of one that firebricks close off.
 - Proved: a part of the kiln has no flame, heat or ash until an hour when a way into it is open, or
   a log is burned there.
 - Only tested: that air does get through the open passages, and that as much leaves a space as
   enters it. A kiln with no draught at all would meet the proofs.
-- Only tested: that a part which is walled off from the firebox stays cold even if it's stoked, that
-  the glow doesn't jump a lone firebrick, and that no flame or firelight is drawn in a brick, a shut
-  opening or any part that the fire hasn't reached. At dawn, the flame's path shows each hour's
-  routes just where the air reached 250 °C in that hour.
+- Only tested: that a part which is walled off from the firebox stays cold even if it's stoked, and
+  that the glow doesn't jump a lone firebrick.
+- Only tested: that no flame or firelight is drawn in a brick, a shut opening or any part that the
+  fire hasn't reached. At dawn, the flame's path shows each hour's routes just where the air reached
+  250 °C in that hour.
 
 **Changing an opening from some hour on never alters any heat or ash before that hour.** Each hour's
 draught comes from the stacking and that hour's openings, and heat and ash carry over.
@@ -102,12 +106,13 @@ draught comes from the stacking and that hour's openings, and heat and ash carry
   the one that begins its hour. Each hour's draught is the one that its openings would give if they
   were left so all night.
 - Proved: a setting holds from its hour until that opening's next change, or else dawn, and alters
-  no other opening or hour.
+  no other opening or hour. A change is an hour that differs from the one before, so setting the
+  earlier hours to match it removes it.
 - Only tested: that the picture, the settings and the draught figures show the hour that's picked
   or being watched, and that ash is drawn on the side that it came from.
 
-**A plan whose openings never change gets exactly the temperatures and ash that it always has.** A
-plan or an Undo step that was saved before openings had hours opens with its settings at every hour.
+**A plan whose openings never change gets the same temperatures and ash as before openings had
+hours,** if nobody rakes. A plan or an Undo step from then opens with its settings at every hour.
 
 - Only tested: twelve firings that were recorded beforehand come out the same, to the hundredth of a
   degree and the milligram at every reading. Reading the older saves is only tested too.
@@ -117,25 +122,25 @@ in the hour that it's burned. Unfilled orders raise none, and nor do logs at a h
 draught. Raked ash counts like any other. So it crosses no blocked passage, and a pot that's walled
 off from the hearth gets none.
 
-- Proved: in each hour, a pot gains exactly that on top of what it would with nobody raking, if its
-  stoker rakes, that hearth is reckoned to have a draught, and some open way leads from there to the
-  pot. No other pot or space gains any. Raking never takes ash away, or gives a pot more grams than
-  the logs that left the pile in that hour. Finishes and commissions go by the whole of a pot's ash.
-- Only tested: whether a hearth has a draught, that a chamber with no firebricks has an open way to
-  every pot, and that raked ash shows in the close-up, All pieces, the Ash view and on the piece.
+- Proved: in each hour, a pot gains exactly that on top of its other ash, if its stoker rakes, that
+  hearth has a draught, and some open way leads from there to the pot. Nothing else gains any.
+- Proved: raking never takes ash away, or gives a pot more grams in an hour than the number of logs
+  that left the pile then. Finishes and commissions count raked ash.
+- Only tested: that a chamber with no firebricks has an open way to every pot, and that raked ash
+  shows in the close-up, All pieces, the Ash view and on the piece.
 
 **Raking changes no temperature, uses no wood, and changes no ash in any other chamber.** A plan in
-which nobody rakes fires exactly as it always has. Nobody rakes in the first plan, or in a plan or
-an Undo step that an earlier page saved. Clear the orders and Start over turn every switch off.
+which nobody rakes fires exactly as it did before there was raking. Nobody rakes in the first plan,
+or in a plan or an Undo step that an earlier page saved.
 
 - Proved: two plans that differ only in their switches use the same logs, and have the same heat and
   flame everywhere at every reading. They have the same ash too, outside the chambers whose switches
   differ.
-- Proved: a switch changes nothing else in the plan, Clear the orders and Start over turn them all
-  off, and no other change turns one.
+- Proved: a switch changes nothing else in the plan. Clear the orders and Start over turn every
+  switch off, and no other change turns one on or off.
 - Only tested: that the twelve firings above, and eight more whose openings change, come out as they
-  were recorded before anyone could rake. So are the switches on the page, saving them and reading
-  older saves.
+  were recorded before anyone could rake. Saving the switches and reading older saves are only
+  tested too.
 
 **Logs burned and logs left always equal the woodpile, and orders beyond it go unfilled.** The
 stokers take their logs at the start of each hour, from the firebox up.
@@ -143,14 +148,26 @@ stokers take their logs at the start of each hour, from the firebox up.
 - Proved: burned and left always add up to 180, and neither is below zero. Each order gets all that
   it asks for, or else all that the earlier ones have left. Once a stoker comes back short, nobody
   further up the hill or later in the night gets a log.
-- Proved: each hour takes from the pile just what the stokers get, and each hearth is fed its own
-  stoker's logs for that hour, so an unfilled order never reaches a fire. The pile and the logs that
-  are worked out for a time of night are that hour's.
-- Proved: the hour when the pile is found to run out is the one that takes its last log.
-- Proved: the logs that are found wasted are just those that a stoker gets in an hour when that
-  hearth is reckoned to have no draught, and the first such hour is found.
-- Only tested: how much heat and ash a log gives, whether a hearth has a draught, the warning's
-  words and the marks on the order charts.
+- Proved: each hour takes from the pile just what the stokers get, and each hearth is fed just what
+  its own stoker got, so an unfilled order never reaches a fire. At any time of night, the pile and
+  each stoker's logs are those of that hour.
+- Proved: if the orders ask for too much, the pile runs out in the hour that takes its last log.
+- Proved: a log counts as wasted just if a stoker gets it in an hour when that hearth has no
+  draught. The hour that's worked out for the warning is the first with a wasted log.
+- Only tested: that wasted logs heat nothing, the total and the names in the warning, and the marks
+  on the order charts.
+
+**A commission is met just if one firing has the pieces that were asked for,** and for the
+woodcutter, burned 60 logs or fewer.
+
+- Proved: that rule, for all five. The woodcutter objects just if more than 60 logs were burned, and
+  has their true number.
+- Only tested: the count on each card, that a commission stays met, and that each one can be met.
+
+**A change to the plan alters only what it names.** That's proved.
+
+**A chamber's thermometer is the average of its places, leaving out the firebricks.** It's proved to
+read between the coolest and the hottest of them. That it's their average is only tested.
 
 **Undo gives back exactly the plan that came before,** whether or not the page was reloaded in
 between.
@@ -158,24 +175,22 @@ between.
 - Only tested: by sessions that mix every kind of change with Undo, Redo and reloads, and with other
   tabs, damaged steps and full storage.
 
-It's also proved that a commission is met just if the firing has the pieces that were asked for,
-that the woodcutter objects just if more than 60 logs were burned and has their true number, that a
-change to the plan alters only what it names, and that a chamber's thermometer reads between its
-coolest and hottest places that aren't firebrick.
-
 ### Where the proofs stop
 
-- They're about calls that return, and don't rule out a panic. Any index or sum that isn't proved
-  safe is checked at run time, and a saved plan is checked as it's read. Tests fire generated kilns
-  and click at random to look for a panic.
+- They don't rule out a panic, in which a click or a firing stops with an error. Any index or sum
+  that isn't proved safe is checked at run time, and a saved plan is checked as it's read. Tests
+  fire generated kilns and click at random to look for a panic.
 - They take as given how the kiln's spaces are numbered and which of them each opening joins. Tests
   try all of those.
-- They don't say how much air a hearth or a space is reckoned to have, or how much heat a space
-  takes from its flame and loses to the night.
+- They don't say how much air gets anywhere, or even whether a hearth has a draught. That's only
+  tested. Any air at all counts as a draught, even if it's too little to warm a pot.
+- They don't say how much heat and ash a log gives, or how much heat a space takes from its flame
+  and loses to the night. So it's only tested that each chamber is heated by the one below, and that
+  a crowded shelf leaves a cold pocket. Some firings' figures are recorded from the model. They show
+  when it changes, and not that it's right.
 - All that the page shows and does is only tested, by page tests that read back its figures and its
   canvases' pixels. Those cover the hearths, the stokers, the flames, each pot's glow, the bricks,
-  the woodpile, and a fired piece's color, ash, shine and cracks. A test also meets each of the
-  commissions.
+  the woodpile, and a fired piece's color, ash, shine and cracks.
 
 ## What was decided here
 
@@ -194,7 +209,6 @@ coolest and hottest places that aren't firebrick.
 - If the wind at a place changed in the night, each hour counts by the ash that it left there.
 - Air can go up through one flue and back down through the other, on its way to a vent. It feeds the
   hearth that it passes, and counts once in a chamber's draught.
-- A chamber's thermometer is the average of its places, leaving out the firebricks.
 - Firebrick passes no heat at all, so a pot that's bricked in stays cold.
 - A flame gets no hotter than about 1,550 °C, and more wood then makes only more ash.
 - An open way for raked ash needn't carry any air. So a pot in a dead end gets it all, and so does
