@@ -205,3 +205,40 @@ test "the low chamber can be fired by itself for the first two hours" {
   expect night.exposure_in(kiln.place_space(20)).degrees[25] == 71
   expect Surface.all.map(surface => night.count(surface)) == [40, 5, 10]
 }
+
+const firebox_flues: List<Text> = ["Firebox, high flue", "Firebox, low flue"]
+
+// Both of the firebox's rows of the chart. The openings have to be showing.
+fn firebox_rows(tab: BrowserTab) -> List<Text> {
+  [charted(tab, :firebox_high), charted(tab, :firebox_low)]
+}
+
+fn set_firebox(tab: BrowserTab, hour: Str, gap: Str) {
+  tab.click(hour)
+  for flue in firebox_flues { tab.click("{gap}: {flue}") }
+}
+
+fn harvest(tab: BrowserTab) -> Text {
+  tab.click("Light the kiln")
+  tab.click("Skip to dawn")
+  tab.texts(css(".harvest")).join("")
+}
+
+test "clicking each firebox flue round to open again keeps its later settings" {
+  tab = open_kiln()
+  for flue in firebox_flues {
+    for gap in ["open", "half", "shut"] { tab.click("{flue}: {gap}") }
+  }
+
+  tab.click("Set the openings")
+  expect firebox_rows(tab) == List.filled(2, "ooooooooohss")
+  expect harvest(tab) == "48 glossy · 5 raw · 2 cracked"
+}
+
+test "Half and then Open at 6 pm keeps the change at 3 am" {
+  tab = open_kiln()
+  tab.click("Set the openings")
+  set_firebox(tab, "6 pm", "Half")
+  set_firebox(tab, "6 pm", "Open")
+  expect firebox_rows(tab) == List.filled(2, "ooooooooohss")
+}
