@@ -20,3 +20,19 @@ test "a setting holds until the opening's next change, or else dawn" {
     expect spelled(dampers, :firebox_low) == "oooooooooooo"
   }
 }
+
+// With only two openings, settings often meet.
+type Flue = Opening where it is :firebox_high | :firebox_low
+
+test "whatever is tried in an hour, setting it back leaves every hour as it was" (
+  settings: List<(Hour, Flue, Gap)>,
+  tries: List<Gap>,
+) {
+  var dampers = Dampers {}
+  for (hour, flue, gap) in settings { dampers.set(hour, flue, gap) }
+  for hour in 0..12 {
+    var tried = copy dampers
+    for gap in tries + [dampers.get(hour, :firebox_high)] { tried.set(hour, :firebox_high, gap) }
+    expect tried.hours == dampers.hours
+  }
+}
