@@ -106,10 +106,19 @@ draught comes from the stacking and that hour's openings, and heat and ash carry
   the one that begins its hour. Each hour's draught is the one that its openings would give if they
   were left so all night.
 - Proved: a setting holds from its hour until that opening's next change, or else dawn, and alters
-  no other opening or hour. A change is an hour that differs from the one before, so setting the
-  earlier hours to match it removes it.
+  no other opening or hour.
 - Only tested: that the picture, the settings and the draught figures show the hour that's picked
   or being watched, and that ash is drawn on the side that it came from.
+
+**Setting an opening, and then setting it back at the same hour, leaves every hour of the night as
+it was.** A change stays even while the hour before happens to match it, and is then *matched*. It
+goes only when the potter sets its own hour to what the hour before has, or starts over. In an older
+plan or Undo step, the changes are the hours that differ from the one before.
+
+- Proved: setting it back restores every opening's setting in every hour, however many others were
+  tried at that hour in between.
+- Proved: a setting makes its own hour a change just if it differs from the hour before. It adds or
+  removes no other change, and nor does anything else but Start over.
 
 **A plan whose openings never change gets the same temperatures and ash as before openings had
 hours,** if nobody rakes. A plan or an Undo step from then opens with its settings at every hour.

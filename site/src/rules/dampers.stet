@@ -5,9 +5,13 @@ import ./loading { Gap, Loading }
 import ./wood { Hour, night_hours }
 
 pub type Gaps = List<Gap> where it.size == Opening.all.size
+pub type Flags = List<Bool> where it.size == Opening.all.size
 
-pub data Dampers { hours: List<Gaps> = List.filled(night_hours, Loading {}.gaps) }
-  where hours.size == night_hours
+pub data Dampers {
+  hours: List<Gaps> = List.filled(night_hours, Loading {}.gaps),
+  // The changes that `hours` can't show, since the hour before has the same setting for now.
+  matched: List<Flags> = List.filled(night_hours, List.filled(Opening.all.size, false)),
+} where hours.size == night_hours and matched.size == night_hours
 
 pub Dampers is Json
 
@@ -18,10 +22,20 @@ pub fn Dampers.widest(self, opening: Opening) -> Gap {
   if gaps.has(:open) { :open } else if gaps.has(:half) { :half } else { :shut }
 }
 
+// Whether an opening is set afresh as this hour begins, even if that's to what it already has.
+pub fn Dampers.changes_at(self, hour: Hour, opening: Opening) -> Bool {
+  hour > 0 and (@get(hour, opening) != @get(hour - 1, opening) or @matched[hour][Int(opening)])
+}
+
+// Whether there's a change in this hour that the hour before matches for now.
+pub fn Dampers.is_matched(self, hour: Hour, opening: Opening) -> Bool {
+  @changes_at(hour, opening) and @get(hour, opening) == @get(hour - 1, opening)
+}
+
 // Whether an opening reaches this hour from an earlier one, or the same one, without a change.
 pub spec fn Dampers.is_held(self, opening: Opening, from: Hour, to: Hour) -> Bool {
   from <= to and every hour: Hour {
-    if from < hour <= to { @get(hour, opening) == @get(hour - 1, opening) }
+    if from < hour <= to { not @changes_at(hour, opening) }
   }
 }
 
@@ -36,9 +50,24 @@ pub fn Dampers.set(edit self, from: Hour, opening: Opening, gap: Gap) {
       }
   }
 
+  // Its own hour is a change just if it differs from the one before. No other comes or goes.
+  claim every hour: Hour, other: Opening {
+    @changes_at(hour, other)
+      == if other == opening and hour == from {
+        from > 0 and gap != old @get(from - 1, opening)
+      } else {
+        old @changes_at(hour, other)
+      }
+  }
+
   replaced = @get(from, opening)
+  @matched[from][Int(opening)] = false
   for hour in from..night_hours {
-    if @get(hour, opening) != replaced { break }
+    if @get(hour, opening) != replaced or @matched[hour][Int(opening)] {
+      @matched[hour][Int(opening)] = @get(hour, opening) == gap
+      break
+    }
+
     @hours[hour][Int(opening)] = gap
   }
 }

@@ -1,4 +1,5 @@
 import random
+import ./dampers { Dampers }
 import ./draught { Draught }
 import ./helpers { Change, Crowd, clammed_up, fired_steadily, loaded, old_first_plan }
 import ./kiln { Chamber, Opening, space_at }
@@ -302,6 +303,9 @@ fn worked_by_lot(seed: Int) -> Plan {
   var rng = random.new(100 + seed), plan = Plan.steady(loading, orders)
   for _ in 0..8 {
     plan.apply(:set_gap(rng.below(12), Opening.all[rng.below(11)], Gap.all[rng.below(3)]))
+
+    // When these plans were recorded, a change was forgotten once the hour before matched it.
+    plan.dampers = Dampers { hours: plan.dampers.hours }
   }
 
   plan

@@ -77,6 +77,15 @@ pub fn Plan.apply(edit self, change: Change) {
     }
   }
 
+  claim every hour: Hour, opening: Opening {
+    @dampers.changes_at(hour, opening) == match change {
+      :set_gap(from, chosen, gap) if chosen == opening and from == hour =>
+        hour > 0 and gap != (old @dampers).get(hour - 1, opening)
+      :start_over => first_plan.dampers.changes_at(hour, opening)
+      else => (old @dampers).changes_at(hour, opening)
+    }
+  }
+
   claim every hour: Hour, stoker: Stoker {
     @orders.get(hour, stoker) == match change {
       :order(when, who, logs) if when == hour and who == stoker => logs

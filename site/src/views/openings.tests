@@ -163,19 +163,20 @@ test "each setting holds until the next change, and is one step of Undo, even af
   tab = open_kiln()
   tab.click("Set the openings")
   for (hour, gap, night) in [
-    ("8 pm", "Shut", "open until 8 pm, shut until 3 am, half until 4 am, then shut"),
-    ("midnight", "Half", "open until 8 pm, shut until midnight, half until 4 am, then shut"),
-    ("midnight", "Open", "open until 8 pm, shut until midnight, open until 4 am, then shut"),
-    ("1 am", "Open", "open until 8 pm, shut until midnight, open until 4 am, then shut"),
+    ("8 pm", "Shut", "shut until 3 am, half until 4 am"),
+    ("midnight", "Half", "shut until midnight, half until 4 am"),
+    ("midnight", "Open", "shut until midnight, open until 3 am, half until 4 am"),
+    ("1 am", "Open", "shut until midnight, open until 3 am, half until 4 am"),
   ] {
     tab.click(hour)
     tab.click("{gap}: Firebox, high flue")
-    expect tab.name_of(css("#night-firebox_high")) == "Firebox, high flue: {night}"
+    expect tab.name_of(css("#night-firebox_high"))
+      == "Firebox, high flue: open until 8 pm, {night}, then shut"
   }
 
   tab.reload()
   tab.click("Set the openings")
-  for night in ["oossssooooss", "oosssshhhhss", "oossssssshss"] {
+  for night in ["oossssooohss", "oosssshhhhss", "oossssssshss"] {
     expect charted(tab, :firebox_high) == night
     tab.click("Undo")
   }
