@@ -22,8 +22,9 @@ The kiln opens already loaded, so you can press **Light the kiln** straight away
 1. **Stack the shelves.** Pick a shape and a glaze, and click or drag on the shelves. Big pots shade
    what's behind them, and firebricks steer the flame. The wisps show where the air will go.
 2. **Set the openings.** Pick an hour, and make any flue or roof vent open, half shut or shut. That
-   holds until the opening's next change, or else dawn. A chart shows the whole night. Fast cooling
-   cracks pots, so narrow or shut the flues as the fire dies.
+   holds until the opening's next change, or else dawn. A chart shows the whole night, with a white
+   pin at any change that the hour before matches for now. Fast cooling cracks pots, so narrow or
+   shut the flues as the fire dies.
 3. **Write the orders.** Give four stokers up to 12 logs an hour each, from a pile of 180. The
    charts mark the hours in which a hearth has no draught. Kenji, Mio and Goro each have a switch,
    **Rake the embers**, which throws more ash over the pots in that stoker's chamber.
@@ -118,7 +119,9 @@ plan or Undo step, the changes are the hours that differ from the one before.
 - Proved: setting it back restores every opening's setting in every hour, however many others were
   tried at that hour in between.
 - Proved: a setting makes its own hour a change just if it differs from the hour before. It adds or
-  removes no other change, and nor does anything else but Start over.
+  removes no other change, and nor does any other edit but Start over.
+- Only tested: that the chart marks a matched change and a screen reader is told of it, that it's
+  saved and kept by Undo and Redo, and reading older saves.
 
 **A plan whose openings never change gets the same temperatures and ash as before openings had
 hours,** if nobody rakes. A plan or an Undo step from then opens with its settings at every hour.
@@ -211,6 +214,8 @@ between.
 - A half hour counts for chilling only if it's over by dawn, so the last one begins at 5:30 am.
 - The picked hour is kept while the potter is at another task, and a reload goes back to 6 pm. The
   sky shows it too. Under another task, a click on an opening sets it from 6 pm.
+- Choosing the setting that a matched change already has removes that change, and is a step of Undo.
+  So does trying another setting at its own hour and then going back.
 - At dawn the openings are drawn as they were at 5 am. Flame's path draws each at its widest of the
   night, so that no route crosses a shut one.
 - The wisps, the flames and their path are a sample of the air's routes, so the thinnest streams

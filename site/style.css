@@ -137,7 +137,12 @@ main {
 .gap-open { --bar: var(--ember); --thickness: 9px }
 .gap-half { --bar: #d9cbad; --thickness: 5px }
 .gap-shut { --bar: #8a7768; --thickness: 1px }
-.legend { display: flex; justify-content: end; gap: 0.9rem; margin: 0 }
+
+/* A bar doesn't alter at a matched change, so a pin stands where that hour begins. */
+.matched { position: relative }
+.matched::before { content: ""; position: absolute; inset: 0 auto 0 -1.5px; border-left: 3px solid #fff; border-radius: 2px; box-shadow: 0 0 0 1.5px var(--panel) }
+.legend .matched::before { left: 60% }
+.legend { display: flex; justify-content: end; gap: 0.6rem; margin: 0 }
 .legend span { display: grid; grid-template-columns: 1rem auto; gap: 0.3rem }
 
 @media (min-width: 1000px) {

@@ -32,16 +32,20 @@ pub fn one_of(names: [Str]) -> Text {
   "{names[..names.size - 1].join(", ")} or {names[names.size - 1]}"
 }
 
-// An opening's whole night, as in "open until 3 am, half until 4 am, then shut".
+// An opening's whole night, as in "open until 3 am, half until 4 am, then shut", and then any
+// changes that make no difference for now.
 pub fn night_of(dampers: Dampers, opening: Opening) -> Text {
-  var said = ""
+  var said = "", matched = ""
   for at in 1..night_hours {
     before = dampers.get(at - 1, opening)
     if dampers.get(at, opening) != before { said.add("{before.name} until {hour(at)}, ") }
+    if dampers.is_matched(at, opening) {
+      matched.add(". The change to {before.name} at {hour(at)} is matched for now")
+    }
   }
 
   last = dampers.get(night_hours - 1, opening).name
-  if said.is_empty() { "{last} all night" } else { "{said}then {last}" }
+  if said.is_empty() { "{last} all night{matched}" } else { "{said}then {last}{matched}" }
 }
 
 // Shelves are counted from the floor, and places from the fire.

@@ -1,4 +1,5 @@
 import ./rules/finish { Exposure, Finish }
+import ./rules/loading { Gap }
 import ./rules/pots { Glaze, Pot, Shape }
 
 fn said(shape: Shape, glaze: Glaze, finish: Finish, ash: Int = 0) -> Text {
@@ -40,4 +41,19 @@ test "a chilled pot is told when, what it lost and what it can lose, right up to
   expect verdict(Piece { place: 0, pot, exposure, finish: :chilled })
     == "It was chilled from 5:30 am to 6:00 am, when it lost 400 °C. "
       + "A bowl can lose only 350 °C in half an hour, so narrow or shut the flues as the fire dies."
+}
+
+test "each matched change is told, even of an opening that stays the same all night" {
+  var dampers = Dampers {}
+  for (from, gap) in [(2, Gap.half), (6, Gap.shut), (11, Gap.half), (6, Gap.open)] {
+    dampers.set(from, :top_vent, gap)
+  }
+
+  expect night_of(dampers, :top_vent)
+    == "shut until 8 pm, half until midnight, open until 5 am, then half"
+  dampers.set(0, :top_vent, :half)
+  dampers.set(6, :top_vent, :half)
+  expect night_of(dampers, :top_vent)
+    == "half all night. The change to half at 8 pm is matched for now. "
+      + "The change to half at 5 am is matched for now"
 }

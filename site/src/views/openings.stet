@@ -84,6 +84,7 @@ view WholeNight() {
     }
     <p class="legend" aria-hidden="true">
       for gap in Gap.all { <span><i class="gap-{gap.name}"></i>{gap.label}</span> }
+      <span><i class="matched"></i>"Matched change"</span>
     </p>
   </div>
 }
@@ -101,6 +102,7 @@ view Band(opening: Opening) {
         <i
           role="presentation"
           class="gap-{workshop.plan.dampers.get(hour, opening).name}"
+          class.matched={workshop.plan.dampers.is_matched(hour, opening)}
           class.shown={hour == workshop.hour}
           on.click={workshop.pick_hour(hour)}
         ></i>

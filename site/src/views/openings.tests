@@ -1,6 +1,6 @@
 import json
 import test_tabs { BrowserTab, css, wait }
-import ../helpers { open_kiln }
+import ../helpers { open_kiln, unraked_save }
 import ../rules/finish { Surface }
 import ../rules/night { Night }
 import ../rules/plan { Plan, first_plan }
@@ -48,12 +48,14 @@ test "shutting a wall stops the draught, and a vent restores it below that wall"
   expect not has_wisps_in_top_chamber(tab)
 }
 
-// An opening's row of the chart, with the first letter of each hour's setting.
+// An opening's row of the chart, with the first letter of each hour's setting. That's a capital
+// where a matched change is marked.
 fn charted(tab: BrowserTab, opening: Opening) -> Text {
   List
     .filled_by(12, hour => {
       cell = "#night-{opening.name} i:nth-child({hour + 1})"
-      Gap.all.filter(gap => tab.count(css("{cell}.gap-{gap.name}")) == 1)[0].name.first_bytes(1)
+      shown = Gap.all.filter(gap => tab.count(css("{cell}.gap-{gap.name}")) == 1)[0]
+      (if tab.count(css("{cell}.matched")) == 1 { shown.label } else { shown.name }).first_bytes(1)
     })
     .join("")
 }
@@ -162,21 +164,25 @@ test "each setting holds until the next change, and is one step of Undo, even af
   set_time_limit(120s)
   tab = open_kiln()
   tab.click("Set the openings")
+  kept = "shut until midnight, open until 3 am, half until 4 am, then shut"
   for (hour, gap, night) in [
-    ("8 pm", "Shut", "shut until 3 am, half until 4 am"),
-    ("midnight", "Half", "shut until midnight, half until 4 am"),
-    ("midnight", "Open", "shut until midnight, open until 3 am, half until 4 am"),
-    ("1 am", "Open", "shut until midnight, open until 3 am, half until 4 am"),
+    ("8 pm", "Shut", "shut until 3 am, half until 4 am, then shut"),
+    (
+      "midnight",
+      "Half",
+      "shut until midnight, half until 4 am, then shut. The change to half at 3 am is matched for now",
+    ),
+    ("midnight", "Open", kept),
+    ("1 am", "Open", kept),
   ] {
     tab.click(hour)
     tab.click("{gap}: Firebox, high flue")
-    expect tab.name_of(css("#night-firebox_high"))
-      == "Firebox, high flue: open until 8 pm, {night}, then shut"
+    expect tab.name_of(css("#night-firebox_high")) == "Firebox, high flue: open until 8 pm, {night}"
   }
 
   tab.reload()
   tab.click("Set the openings")
-  for night in ["oossssooohss", "oosssshhhhss", "oossssssshss"] {
+  for night in ["oossssooohss", "oosssshhhHss", "oossssssshss"] {
     expect charted(tab, :firebox_high) == night
     tab.click("Undo")
   }
@@ -242,4 +248,68 @@ test "Half and then Open at 6 pm keeps the change at 3 am" {
   set_firebox(tab, "6 pm", "Half")
   set_firebox(tab, "6 pm", "Open")
   expect firebox_rows(tab) == List.filled(2, "ooooooooohss")
+}
+
+test "a matched change is marked, read out and saved, and shows again once it differs" {
+  set_time_limit(120s)
+  tab = open_kiln()
+  tab.click("Set the openings")
+  set_firebox(tab, "6 pm", "Half")
+  expect firebox_rows(tab) == List.filled(2, "hhhhhhhhhHss")
+    and tab.count(css(".band .matched")) == 2
+  expect tab.name_of(css("#night-firebox_low"))
+    == "Firebox, low flue: half until 4 am, then shut. The change to half at 3 am is matched for now"
+  expect harvest(tab) == "23 glossy · 31 raw · 1 cracked"
+  tab.reload()
+  tab.click("Set the openings")
+  set_firebox(tab, "6 pm", "Open")
+  expect firebox_rows(tab) == List.filled(2, "ooooooooohss")
+}
+
+test "a change goes when its own hour is set to what the hour before has" {
+  set_time_limit(120s)
+  tab = open_kiln()
+  tab.click("Set the openings")
+  set_firebox(tab, "3 am", "Open")
+  set_firebox(tab, "6 pm", "Half")
+  expect firebox_rows(tab) == List.filled(2, "hhhhhhhhhhss")
+  set_firebox(tab, "6 pm", "Open")
+  expect firebox_rows(tab) == List.filled(2, "ooooooooooss")
+  expect harvest(tab) == "47 glossy · 5 raw · 3 cracked"
+}
+
+test "removing a matched change is a step of its own, which Undo and Redo keep across a reload" {
+  set_time_limit(120s)
+  tab = open_kiln()
+  tab.click("Set the openings")
+  tab.click("Half: Firebox, high flue")
+  tab.click("3 am")
+  tab.click("Half: Firebox, high flue")
+  expect charted(tab, :firebox_high) == "hhhhhhhhhhss"
+  tab.reload()
+  tab.click("Set the openings")
+  for (step, night) in [
+    ("Undo", "hhhhhhhhhHss"),
+    ("Undo", "ooooooooohss"),
+    ("Redo", "hhhhhhhhhHss"),
+    ("Redo", "hhhhhhhhhhss"),
+  ] {
+    tab.click(step)
+    expect charted(tab, :firebox_high) == night
+  }
+}
+
+test "in an older plan and its Undo steps, the changes are the hours that differ" {
+  var halved = copy first_plan
+  halved.apply(:set_gap(0, :firebox_high, :half))
+  (latest, before) = (unraked_save(halved), unraked_save(first_plan))
+  tab = open_kiln()
+  tab.store(:local, "plan", latest)
+  tab.store(:session, "undo", `{"plan":` + latest + `,"earlier":[` + before + "]\}")
+  tab.reload()
+  tab.click("Set the openings")
+  tab.click("Open: Firebox, high flue")
+  expect charted(tab, :firebox_high) == "ooooooooooss"
+  for step in ["Undo", "Undo", "Shut: Firebox, high flue"] { tab.click(step) }
+  expect charted(tab, :firebox_high) == "ssssssssshss"
 }
