@@ -15,6 +15,30 @@ pub fn open_kiln(plan: Plan? = none, has_touch: Bool = false) -> BrowserTab {
   tab
 }
 
+pub fn open_phone(plan: Plan? = none) -> BrowserTab {
+  tab = open_kiln(plan: plan, has_touch: true)
+  tab.resize(390, 800)
+  tab
+}
+
+// How far down the page has been scrolled.
+pub fn scrolled(tab: BrowserTab) -> F64 { -tab.bounding_box(css("main")).y }
+
+// This goes as far as it can, in a window that's 800 high.
+pub fn scroll_to_middle(tab: BrowserTab, target: Str) {
+  tab.hover(target)
+  tab.scroll_by(target, 0.0, tab.bounding_box(target).y - 400.0)
+}
+
+// Puts a finger on the middle of the target, takes it to each of these offsets from there, and
+// lifts it.
+pub fn slide(tab: BrowserTab, target: Str, offsets: [(F64, F64)]) {
+  box = tab.bounding_box(target)
+  tab.finger_down(target, box.width / 2.0, box.height / 2.0)
+  for (x, y) in offsets { tab.finger_move(target, box.width / 2.0 + x, box.height / 2.0 + y) }
+  tab.finger_up()
+}
+
 pub fn place(number: Int) -> Text { css("#place-{number}") }
 
 // What a screen reader is told stands in a place.

@@ -1,6 +1,8 @@
 import json
 import test_tabs { BoundingBox, BrowserTab, css }
-import ../helpers { open_kiln, place, rakers, standing }
+import ../helpers {
+  open_kiln, open_phone, place, rakers, scroll_to_middle, scrolled, slide, standing,
+}
 import ../rules/helpers as kilns { loaded }
 import ../rules/loading { Loading }
 import ../rules/notation { scheduled, stacked }
@@ -337,4 +339,26 @@ test "Clear the orders turns the switches off, and Undo brings them back after a
   tab.click("Undo")
   expect tab.stored(:local, "plan") == json.encode(first_plan)
   expect rakers(tab).is_empty() and tab.is_disabled("Undo")
+}
+
+test "a swipe up from a chart scrolls a phone, while a tap or a sideways drag writes orders" {
+  tab = open_phone()
+  tab.tap("Write the orders")
+  scroll_to_middle(tab, css("#orders-low"))
+  before = scrolled(tab)
+  slide(tab, "Kenji at 8 pm", [(0.0, -200.0)])
+  expect tab.texts(css(".tally strong")) == ["123 of 180 logs ordered"] and tab.is_disabled("Undo")
+  expect scrolled(tab) > before + 150.0
+
+  tab.finger_down("Kenji at 8 pm", 14.0, 1.0)
+  tab.finger_up()
+  expect tab.attribute("Kenji at 8 pm", "aria-valuenow") == "12"
+  expect tab.texts(css(".tally strong")) == ["135 of 180 logs ordered"]
+
+  scroll_to_middle(tab, css("#orders-top"))
+  slide(tab, "Goro at 6 pm", [(2.0 * tab.bounding_box("Goro at 6 pm").width, 0.0)])
+  expect tab.texts(css("#orders-top b")) == ["6", "6", "6", "3", "4", "5"]
+  tab.press("ctrl+z")
+  expect tab.texts(css("#orders-top b")) == ["3", "4", "5"]
+  expect tab.texts(css(".tally strong")) == ["135 of 180 logs ordered"]
 }
