@@ -1,5 +1,5 @@
 import test_tabs { BrowserTab, css }
-import ./helpers { open_kiln, place, standing }
+import ./helpers { open_kiln, open_phone, place, scroll_to_middle, scrolled, slide, standing }
 
 with test_tabs
 
@@ -45,4 +45,38 @@ test "nothing that's clicked at random breaks the page, at dusk or at dawn" {
   tab.click("Light the kiln")
   tab.click("Skip to dawn")
   tab.run_random_steps(40)
+}
+
+// Each task, with every kind of thing that changes the plan under it.
+const controls: List<(Text, List<Text>)> = [
+  ("Stack the shelves", [place(6), "Firebox, low flue: open", "Start over"]),
+  ("Set the openings", ["Shut: Firebox, low flue"]),
+  ("Write the orders", ["Hana at 8 pm", "Mio at 2 am", "Rake the embers: Mio"]),
+]
+
+// These go up and down by turns: straight, leaning, after a wobble, and before turning aside.
+const swipes: List<List<(F64, F64)>> = [
+  [(0.0, -60.0)],
+  [(-40.0, 60.0)],
+  [(6.0, 2.0), (6.0, -60.0)],
+  [(0.0, 40.0), (40.0, 40.0)],
+]
+
+test "wherever a swipe up or down sets off, it scrolls, and leaves the plan, Undo and Redo alone" {
+  set_time_limit(120s)
+  tab = open_phone()
+  for target in [place(0), place(1), "Undo"] { tab.tap(target) }
+  kept = [tab.stored(:local, "plan"), tab.stored(:session, "undo")]
+  (task, targets) = controls[each(0..controls.size)]
+  tab.tap(task)
+  for target in targets {
+    scroll_to_middle(tab, target)
+    for at, swipe in swipes {
+      before = scrolled(tab)
+      slide(tab, target, swipe)
+      is_kept = [tab.stored(:local, "plan"), tab.stored(:session, "undo")] == kept
+      expect is_kept and tab.is_enabled("Redo")
+      expect if at % 2 == 0 { scrolled(tab) > before } else { scrolled(tab) < before }
+    }
+  }
 }
