@@ -25,9 +25,10 @@ The kiln opens already loaded, so you can press **Light the kiln** straight away
    holds until the opening's next change, or else dawn. A chart shows the whole night, with a white
    pin at any change that the hour before matches for now. Fast cooling cracks pots, so narrow or
    shut the flues as the fire dies.
-3. **Write the orders.** Give four stokers up to 12 logs an hour each, from a pile of 180. The
-   charts mark the hours in which a hearth has no draught. Kenji, Mio and Goro each have a switch,
-   **Rake the embers**, which throws more ash over the pots in that stoker's chamber.
+3. **Write the orders.** Give four stokers up to 12 logs an hour each, from a pile of 180. Click or
+   tap an hour, or drag across a chart. A finger draws if it sets off sideways, and otherwise
+   scrolls. The charts mark the hours in which a hearth has no draught. Kenji, Mio and Goro each
+   have a switch, **Rake the embers**, which throws more ash over the pots in that stoker's chamber.
 4. **Watch the night,** which takes about 23 seconds, or pause it, scrub through it or skip it.
 5. **At dawn,** click a piece for its surface, its temperature history and why it came out so. The
    kiln can also show peak heat, ash or the flame's path.
@@ -178,6 +179,10 @@ woodcutter, burned 60 logs or fewer.
 
 **A change to the plan alters only what it names.** That's proved.
 
+**Scrolling never changes the plan,** or Undo and Redo.
+
+- Only tested: by swipes from every kind of control, with an emulated finger.
+
 **A chamber's thermometer is the average of its places, leaving out the firebricks.** It's proved to
 read between the coolest and the hottest of them. That it's their average is only tested.
 
@@ -242,6 +247,8 @@ between.
 - Changing an order or a switch never moves a chart, at any width from 320 up. So the warning, the
   tally and each stoker's total keep room for their longest words, which leaves a gap when there's
   no warning.
+- A finger on an order chart has set off once it has gone 10 pixels. If that was more sideways than
+  up or down, it draws until it's lifted, wherever it goes next.
 - Undo has 200 steps, and a drag is one. The last 20 outlast a reload. Each tab has its own, which
   go when it's closed or when another tab changes the plan. If they can't be kept or read, the plan
   opens with nothing to undo.

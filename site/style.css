@@ -163,7 +163,7 @@ main {
 
 .share { flex: none; text-align: end }
 .station:has(.orders) { grid-template-rows: 1fr; align-content: stretch }
-.orders { display: grid; grid-template-columns: repeat(12, 1fr); height: 96px; margin-top: 8px; cursor: crosshair; touch-action: none; user-select: none }
+.orders { display: grid; grid-template-columns: repeat(12, 1fr); height: 96px; margin-top: 8px; cursor: crosshair; touch-action: pan-y; user-select: none }
 .orders > div { position: relative; display: flex; flex-direction: column-reverse; min-width: 0; height: 96px; padding-inline: 2px; border-radius: 3px }
 .orders > div:nth-child(6n + 1), .orders > div:nth-child(6n + 2), .orders > div:nth-child(6n + 3) { background: #ffffff08 }
 .orders > div:hover { background: #ffffff1a }

@@ -57,7 +57,7 @@ const controls: List<(Text, List<Text>)> = [
 // These go up and down by turns: straight, leaning, after a wobble, and before turning aside.
 const swipes: List<List<(F64, F64)>> = [
   [(0.0, -60.0)],
-  [(-40.0, 60.0)],
+  [(40.0, 60.0)],
   [(6.0, 2.0), (6.0, -60.0)],
   [(0.0, 40.0), (40.0, 40.0)],
 ]

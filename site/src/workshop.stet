@@ -48,10 +48,12 @@ pub fn continues_stroke(part: Part, event: PointerEvent) -> Bool {
   @stroke?.part == part and @stroke?.pointer == event.id
 }
 
+pub fn end_stroke() { @stroke = none }
+
 task end_strokes {
   loop {
     await Window.wait_for(["pointerup", "pointercancel", "blur"])
-    @stroke = none
+    end_stroke()
   }
 }
 
@@ -81,7 +83,7 @@ pub fn redo_change() {
 
 fn restore(restored: Plan) {
   @saved.set(restored)
-  @stroke = none
+  end_stroke()
   keep_steps()
 }
 

@@ -42,6 +42,7 @@ test "a finger that scrolls the hill stacks nothing while another is writing ord
   tab = open_kiln(plan: Plan {}, has_touch: true)
   tab.tap("Write the orders")
   tab.finger_down(css("#orders-low"), 20.0, 40.0)
+  tab.finger_move(css("#orders-low"), 50.0, 40.0)
   tab.finger_down(place(2), 10.0, 10.0, finger: 2)
   expect parts_changed(tab) == [false, true, false]
 }

@@ -11,7 +11,7 @@ pub view Sheet() {
   </div>
   <footer>
     <p class="hint">
-      "Drag across a chart to set the logs. Warm the pots slowly at first. "
+      "Click, tap or drag sideways on a chart to set the logs. Warm the pots slowly at first. "
       "A flame tops out near 1,550 °C, and more wood only makes ash. "
       "Hatched hours have no draught. "
       <span id="raking-hint">
@@ -23,7 +23,12 @@ pub view Sheet() {
   </footer>
 }
 
+// A finger has to go this many pixels before it has set off in any direction.
+const wobble = 10.0
+
 view Orders(stoker: Stoker) {
+  // A press that has written nothing yet, since it may turn out to be a swipe.
+  var landing: PointerEvent? = none
   var last_hour: Hour? = none
   var tab_stop: Hour = 0
 
@@ -38,6 +43,21 @@ view Orders(stoker: Stoker) {
     }
 
     @last_hour = hour
+  }
+
+  fn draw_landing() { draw_to(@landing.take() else return) }
+
+  fn follow(event: PointerEvent) {
+    if not workshop.continues_stroke(:orders(stoker), event) { return }
+    if @landing is some(from) {
+      across = (event.client_x - from.client_x).abs()
+      upright = (event.client_y - from.client_y).abs()
+      if max(across, upright) < wobble { return }
+      if upright >= across { return workshop.end_stroke() }
+    }
+
+    draw_landing()
+    draw_to(event)
   }
 
   <div class="station">
@@ -57,10 +77,15 @@ view Orders(stoker: Stoker) {
       on.pointerdown={
         if event.button != 0 { return }
         workshop.begin_stroke(:orders(stoker), event)
+        @landing = event
         @last_hour = none
-        draw_to(event)
       }
-      on.pointermove={if workshop.continues_stroke(:orders(stoker), event) { draw_to(event) }}
+      // A mouse sends this at once. A finger sends it only after a tap, and not if that just stopped
+      // the page from gliding.
+      on.mousedown={if event.button == 0 { draw_landing() }}
+      on.pointermove={follow(event)}
+      // Once a finger is drawing, the browser mustn't take it for a swipe.
+      on.touchmove={if @last_hour is not none { event.prevent_default() }}
     >
       for hour in 0..night_hours {
         <Order

@@ -120,7 +120,8 @@ test "a touch that's interrupted ends its stroke" {
   tab = open_kiln(plan: Plan {}, has_touch: true)
   tab.tap("Write the orders")
   (x, y) = spot(tab, 2, 6)
-  tab.finger_down(hanas_chart, x, y)
+  tab.finger_down(hanas_chart, x - 6.0, y)
+  tab.finger_move(hanas_chart, x + 6.0, y)
   tab.cancel_touch()
   tab.press_in("Hana at 6 pm", "up")
   tab.tap("Undo")
@@ -361,4 +362,39 @@ test "a swipe up from a chart scrolls a phone, while a tap or a sideways drag wr
   tab.press("ctrl+z")
   expect tab.texts(css("#orders-top b")) == ["3", "4", "5"]
   expect tab.texts(css(".tally strong")) == ["135 of 180 logs ordered"]
+}
+
+test "a finger that has set off sideways goes on drawing up or down, and scrolls nothing" {
+  tab = open_phone(plan: Plan {})
+  tab.tap("Write the orders")
+  scroll_to_middle(tab, hanas_chart)
+  before = scrolled(tab)
+  across = each(12.0, -12.0)
+  slide(tab, "Hana at 8 pm", [(across, 0.0), (across, -32.0), (5.0 * across, -32.0)])
+  expect hanas_orders(tab)
+    == if across > 0.0 { "0 0 10 10 10 0 0 0 0 0 0 0" } else { "10 10 10 0 0 0 0 0 0 0 0 0" }
+  expect scrolled(tab) == before
+  tab.press("ctrl+z")
+  expect hanas_orders(tab) == "0 0 0 0 0 0 0 0 0 0 0 0" and tab.is_disabled("Undo")
+}
+
+test "a tap that wobbles sets just its own hour, and one that's interrupted sets nothing" {
+  tab = open_phone(plan: Plan {})
+  tab.tap("Write the orders")
+  scroll_to_middle(tab, hanas_chart)
+  tab.finger_down("Hana at 6 pm", 14.0, 48.0)
+  tab.cancel_touch()
+  slide(tab, "Hana at 8 pm", [(3.0, -7.0)])
+  expect hanas_orders(tab) == "0 0 6 0 0 0 0 0 0 0 0 0"
+  expect tab.has_text(css(".hint"), "Click, tap or drag sideways on a chart to set the logs.")
+}
+
+test "a mouse sets an hour as it's pressed, and can drag straight up" {
+  tab = open_orders(Plan {}, 390)
+  point_at(tab, 2, 3)
+  tab.pointer_down()
+  expect hanas_orders(tab) == "0 0 3 0 0 0 0 0 0 0 0 0"
+  point_at(tab, 2, 9)
+  tab.pointer_up()
+  expect hanas_orders(tab) == "0 0 9 0 0 0 0 0 0 0 0 0"
 }

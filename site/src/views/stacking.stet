@@ -38,7 +38,7 @@ pub view Shelves() {
         on.contextmenu.prevent={take_out(place)}
         on.pointerdown={
           // A finger that drags is scrolling the hill, so only its taps stack.
-          if event.touch or event.button != 0 { return }
+          if event.touch or event.pen or event.button != 0 { return }
           workshop.begin_stroke(:shelves, event)
           stack(place)
         }
