@@ -1,4 +1,4 @@
-import test_tabs { css, open_tab }
+import test_tabs { css, open_tab, wait }
 import ../helpers { open_kiln, place, standing }
 import ../rules/plan { Plan }
 
@@ -147,4 +147,35 @@ test "before the kiln is lit, the page says that fast cooling cracks pots" {
   expect tab.has_text(css(".hint"), "Fast cooling cracks pots")
   tab.click("Set the openings")
   expect tab.has_text(css(".hint"), "Fast cooling cracks pots")
+}
+
+test "under the other tasks, nothing that's done to a shelf changes it" {
+  tab = open_kiln()
+  for task in ["Set the openings", "Write the orders", "Commissions 0/5"] {
+    tab.click(task)
+    tab.click(place(9))
+    tab.right_click(place(9))
+    tab.drag(place(8), place(9))
+    for key in ["enter", "delete"] { tab.press_in(place(9), key) }
+    expect standing(tab, 9) == "Oribe bowl" and tab.is_disabled("Undo")
+  }
+
+  tab.click("Stack the shelves")
+  tab.click(place(9))
+  expect standing(tab, 9) == "Celadon bottle"
+}
+
+test "a double click that leaves a firing stacks nothing, and a click a second later does" {
+  set_time_limit(120s)
+  tab = open_kiln()
+  tab.resize(each(480, 420, 580), 900)
+  for (steps, way_out) in [(1, "Back to the plan"), (2, "Plan the next firing")] {
+    for step in ["Light the kiln", "Skip to dawn"][..steps] { tab.click(step) }
+    tab.double_click(way_out)
+    expect tab.stored(:local, "plan") is none and tab.is_disabled("Undo")
+  }
+
+  wait(1s)
+  tab.click(place(6))
+  expect standing(tab, 6) == "Celadon bottle"
 }
