@@ -5,6 +5,12 @@ import ./views/planning
 import ./views/stage { Stage }
 import ./views/unloading
 import ./views/watching
+import ./workshop
+
+// Whatever is pressed, a place changes only while the potter can see what's in hand.
+claim before workshop.make(change) {
+  if change is :put(_, _) { workshop.task_in_hand == :stacking }
+}
 
 view Page() {
   <main class="dark" on.keydown={planning.hear_key(event)}>

@@ -80,3 +80,44 @@ test "wherever a swipe up or down sets off, it scrolls, and leaves the plan, Und
     }
   }
 }
+
+const tasks: List<Text> = [
+  "Stack the shelves", "Set the openings", "Write the orders", "Commissions 0/5",
+]
+
+fn is_untouched(tab: BrowserTab, task: Str) -> Bool {
+  tab.stored(:local, "plan") is none
+    and tab.is_disabled("Undo")
+    and tab.attribute(task, "aria-selected") == "true"
+}
+
+// At these sizes the pointer ends up over a task, an opening, a shelf or another button.
+test "whatever comes under the pointer, a double click that leaves a firing changes nothing" {
+  set_time_limit(120s)
+  tab = open_kiln()
+  (width, height) = each((320, 600), (390, 800), (580, 900), (1280, 900))
+  tab.resize(width, height)
+  for task in tasks[..3] {
+    tab.click(task)
+    for (steps, way_out) in [(1, "Back to the plan"), (2, "Plan the next firing")] {
+      for step in ["Light the kiln", "Skip to dawn"][..steps] { tab.click(step) }
+      tab.double_click(way_out)
+      expect is_untouched(tab, task)
+    }
+  }
+}
+
+// A shorter task lets the page slip down, which can bring a shelf under the pointer.
+test "however far the page is scrolled, a double click on a task changes only the task" {
+  set_time_limit(120s)
+  tab = open_kiln()
+  tab.resize(each(700, 1000), 600)
+  for from in tasks {
+    for to in tasks.filter(other => other != from) {
+      tab.click(from)
+      tab.scroll_by(from, 0.0, tab.bounding_box(from).y)
+      tab.double_click(to)
+      expect is_untouched(tab, to)
+    }
+  }
+}

@@ -35,7 +35,10 @@ pub fn scroll_to_middle(tab: BrowserTab, target: Str) {
 pub fn slide(tab: BrowserTab, target: Str, offsets: [(F64, F64)]) {
   box = tab.bounding_box(target)
   tab.finger_down(target, box.width / 2.0, box.height / 2.0)
-  for (x, y) in offsets { tab.finger_move(target, box.width / 2.0 + x, box.height / 2.0 + y) }
+  for (x, y) in offsets {
+    tab.finger_move(target, box.width / 2.0 + x, box.height / 2.0 + y)
+  }
+
   tab.finger_up()
 }
 
