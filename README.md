@@ -179,9 +179,15 @@ woodcutter, burned 60 logs or fewer.
 
 **A change to the plan alters only what it names.** That's proved.
 
-**Scrolling never changes the plan,** or Undo and Redo.
+**Scrolling, changing task and leaving a firing never change the plan.** A place on the shelves
+answers only under Stack the shelves, while the openings in the picture answer under every task. If
+the first half of a double click puts something else under the pointer, the second changes nothing.
 
-- Only tested: by swipes from every kind of control, with an emulated finger.
+- Proved: no press, drag or key stacks or empties a place under another task. Start over, Undo and
+  Redo still can.
+- Only tested: that swipes from every kind of control scroll, and leave the plan, Undo and Redo
+  alone, with an emulated finger. So are double clicks on the tasks and on the buttons that leave a
+  firing.
 
 **A chamber's thermometer is the average of its places, leaving out the firebricks.** It's proved to
 read between the coolest and the hottest of them. That it's their average is only tested.
@@ -249,6 +255,7 @@ between.
   no warning.
 - A finger on an order chart has set off once it has gone 10 pixels. If that was more sideways than
   up or down, it draws until it's lifted, wherever it goes next.
+- Under the other tasks, the arrow keys and a screen reader can still go over the shelves.
 - Undo has 200 steps, and a drag is one. The last 20 outlast a reload. Each tab has its own, which
   go when it's closed or when another tab changes the plan. If they can't be kept or read, the plan
   opens with nothing to undo.

@@ -45,6 +45,7 @@ main {
 
 .hotspot { position: absolute; min-width: 0; min-height: 0; padding: 0; border-radius: 5px; cursor: pointer }
 .hotspot:hover { background: #ffffff1c; box-shadow: inset 0 0 0 1.5px #ffe9c9aa }
+.hotspot[aria-disabled="true"] { background: none; box-shadow: none; opacity: 1; cursor: default }
 .hotspot[aria-current="true"] { box-shadow: inset 0 0 0 2px #fff3df, 0 0 0 1px #0008 }
 .figure { position: absolute; top: 1px; left: 50%; translate: -50%; padding: 0 3px; border-radius: 3px; font-size: 0.73rem; line-height: 1.25; white-space: nowrap; background: #140e0cc0; color: #fff }
 .hotspot:focus-visible { outline: 2px solid #fff; outline-offset: -1px }

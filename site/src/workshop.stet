@@ -57,6 +57,33 @@ task end_strokes {
   }
 }
 
+// How many presses there have been anywhere, and which was the last that a part of the plan took.
+var presses = 0
+var last_taken = 0
+
+task count_presses {
+  loop {
+    await Window.wait_for(["pointerdown"])
+    @presses += 1
+  }
+}
+
+// The shelves and the charts answer at a mousedown. A mouse sends that at once, but a finger or a
+// pen only after a tap, and never if it's scrolling or stopping the page from gliding.
+//
+// They refuse the rest of a double click that began on something else, which has put them under the
+// pointer. Stet drops just the click of such a press.
+pub fn takes_press(event: PointerEvent) -> Bool {
+  if event.button != 0 { return false }
+  if event.click_count > 1 and @last_taken != @presses - 1 {
+    end_stroke()
+    return false
+  }
+
+  @last_taken = @presses
+  true
+}
+
 // Each change, Undo and Redo reads the plan first, since this tab may have missed another's save.
 pub fn make(change: Change) {
   @saved.read_again()

@@ -80,9 +80,7 @@ view Orders(stoker: Stoker) {
         @landing = event
         @last_hour = none
       }
-      // A mouse sends this at once. A finger sends it only after a tap, and not if that just
-      // stopped the page from gliding.
-      on.mousedown={if event.button == 0 { draw_landing() }}
+      on.mousedown={if workshop.takes_press(event) { draw_landing() }}
       on.pointermove={follow(event)}
       // Once a finger is drawing, the browser mustn't take it for a swipe.
       on.touchmove={if @last_hour is not none { event.prevent_default() }}

@@ -8,6 +8,7 @@ import ../art/pottery
 import ../firing
 import ../rules/finish { chills_from }
 import ../rules/kiln { Place, place_count }
+import ../rules/loading { Item }
 import ../rules/pots { Glaze, Pot, Shape }
 import ../words
 import ../workshop { Tool }
@@ -19,8 +20,14 @@ fn last_peak(place: Place) -> Text? {
   if @shows_peaks { "{(try firing.last_peaks)[place]}°" } else { none }
 }
 
-fn stack(place: Place) { workshop.make(:put(place, workshop.in_hand)) }
-fn take_out(place: Place) { workshop.make(:put(place, :nothing)) }
+live is_stacking = workshop.task_in_hand == :stacking
+
+fn put(place: Place, item: Item) {
+  if @is_stacking { workshop.make(:put(place, item)) }
+}
+
+fn stack(place: Place) { put(place, workshop.in_hand) }
+fn take_out(place: Place) { put(place, :nothing) }
 
 pub view Shelves() {
   var tab_stop: Place = 0
@@ -32,16 +39,16 @@ pub view Shelves() {
         figure={last_peak(place)}
         id="place-{place}"
         aria-label="{words.address(place)}: {words.item(workshop.plan.items[place])}"
+        aria-disabled={not @is_stacking}
         tabindex={if place == @tab_stop { 0 } else { -1 }}
         on.focus={@tab_stop = place}
         on.click={stack(place)}
         on.contextmenu.prevent={take_out(place)}
         on.pointerdown={
           // A finger that drags is scrolling the hill, so only its taps stack.
-          if event.touch or event.pen or event.button != 0 { return }
-          workshop.begin_stroke(:shelves, event)
-          stack(place)
+          if not event.touch and event.button == 0 { workshop.begin_stroke(:shelves, event) }
         }
+        on.mousedown={if workshop.takes_press(event) { stack(place) }}
         on.pointerenter={if workshop.continues_stroke(:shelves, event) { stack(place) }}
         on.keydown={
           if event.key is "Delete" | "Backspace" { take_out(place) }

@@ -1,5 +1,5 @@
 import test_tabs { css, open_tab, wait }
-import ../helpers { open_kiln, place, standing }
+import ../helpers { open_kiln, open_phone, place, standing }
 import ../rules/plan { Plan }
 
 with test_tabs
@@ -178,4 +178,35 @@ test "a double click that leaves a firing stacks nothing, and a click a second l
   wait(1s)
   tab.click(place(6))
   expect standing(tab, 6) == "Celadon bottle"
+}
+
+test "under every task the openings answer and the peaks show, but the shelves say when they won't" {
+  set_time_limit(120s)
+  tab = open_kiln()
+  for step in ["Light the kiln", "Skip to dawn", "Plan the next firing", "Last firing's peaks"] {
+    tab.click(step)
+  }
+
+  for (task, gap, disabled) in [
+    ("Set the openings", "open", 60),
+    ("Write the orders", "half", 60),
+    ("Commissions 0/5", "shut", 60),
+    ("Stack the shelves", "open", 0),
+  ] {
+    tab.click(task)
+    expect tab.count(css(`.hotspot[aria-disabled="true"]`)) == disabled
+    expect tab.texts(css(".figure")).size == 60
+    tab.click("Low chamber, low flue: {gap}")
+  }
+
+  expect tab.is_visible("Low chamber, low flue: half")
+}
+
+test "on a phone, a tap that just misses a flue leaves the pot beside it alone" {
+  tab = open_phone()
+  tab.tap("Set the openings")
+  box = tab.bounding_box(place(9))
+  tab.finger_down(place(9), box.width - 4.0, box.height / 2.0)
+  tab.finger_up()
+  expect standing(tab, 9) == "Oribe bowl" and tab.is_disabled("Undo")
 }
