@@ -174,7 +174,6 @@ main {
 .orders b { flex: none; font-size: 0.75rem; font-weight: 500; line-height: 1; text-align: center; color: #d9c7b4 }
 .hours { display: grid; grid-template-columns: repeat(4, 1fr); font-size: 0.75rem; line-height: 1.1; color: var(--muted-foreground) }
 .rake { display: flex; align-items: center; gap: 0.5rem; height: 1.6rem; margin: 0; font-size: 0.87rem; white-space: nowrap }
-#raking-hint { display: block }
 
 .snag { flex: 1 1 14rem; margin: 0; line-height: 1.15; text-align: end }
 .snag .reserved { align-items: center }

@@ -309,9 +309,10 @@ test "at any width, a tap on a switch's words turns it, and moves no chart" {
 
 test "in a large window, the four charts are level and the orders need no scrolling" {
   tab = open_orders(first_plan, 1920)
-  tab.resize(1920, 950)
+  (width, height) = each((1920, 950), (1280, 850))
+  tab.resize(width, height)
   expect charts(tab).all(chart => chart.y == charts(tab)[0].y)
-  expect tab.bounding_box(css("main")).height <= 950.0
+  expect tab.bounding_box(css("main")).height <= F64(height)
 }
 
 test "the switches are saved, and Start over turns them off" {
