@@ -1,6 +1,6 @@
 import json
 import test_tabs { BrowserTab, css, wait }
-import ../helpers { open_kiln, place }
+import ../helpers { open_kiln, open_phone, place, scrolled }
 import ../rules/helpers as kilns { fired_steadily, loaded }
 import ../rules/notation { scheduled }
 import ../rules/plan { Plan, first_plan }
@@ -188,4 +188,22 @@ test "the first plan is drawn open until 3 am, and shut with no flame anywhere a
       expect across.all(opacity => opacity == 0) == is_shut
     }
   }
+}
+
+fn shows_whole_picture(tab: BrowserTab, height: Int) -> Bool {
+  picture = tab.bounding_box(css("#scene"))
+  0.0 <= picture.y and picture.y + picture.height <= F64(height)
+}
+
+test "on a phone that's scrolled down, lighting the kiln or replaying the night shows the picture" {
+  tab = open_phone()
+  tab.scroll_by("Light the kiln", 0.0, 300.0)
+  expect scrolled(tab) == 300.0
+  tab.tap("Light the kiln")
+  expect shows_whole_picture(tab, 800)
+  tab.tap("Skip to dawn")
+  tab.scroll_by("Replay the night", 0.0, 300.0)
+  expect not shows_whole_picture(tab, 800)
+  tab.tap("Replay the night")
+  expect shows_whole_picture(tab, 800)
 }
