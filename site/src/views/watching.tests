@@ -207,3 +207,36 @@ test "on a phone that's scrolled down, lighting the kiln or replaying the night 
   tab.tap("Replay the night")
   expect shows_whole_picture(tab, 800)
 }
+
+// The keyboard can press a button wherever the page is. The last two windows have room for the
+// picture, and little else.
+test "wherever the page is, a night begins with the whole picture in view, and scrolls only for that" {
+  set_time_limit(120s)
+  tab = open_kiln()
+  (width, height) = each((390, 800), (1280, 900), (800, 390), (1280, 500))
+  tab.resize(width, height)
+  for offset in [0.0, 60.0, 300.0, 2000.0] {
+    for (start, stop) in [
+      ("Light the kiln", "Skip to dawn"), ("Replay the night", "Back to the plan"),
+    ] {
+      tab.focus(start)
+      tab.scroll_by(start, 0.0, offset - scrolled(tab))
+      (before, was_in_view) = (scrolled(tab), shows_whole_picture(tab, height))
+      tab.press("enter")
+      expect shows_whole_picture(tab, height) and tab.is_focused("Pause")
+      if was_in_view { expect scrolled(tab) == before }
+      tab.click(stop)
+    }
+  }
+}
+
+test "the potter can scroll away from the burning kiln, and isn't brought back" {
+  tab = open_phone()
+  tab.tap("Light the kiln")
+  tab.scroll_by("Pause", 0.0, 320.0)
+  for step in ["Pause", "Play"] {
+    tab.tap(step)
+    wait(1s)
+    expect scrolled(tab) == 320.0
+  }
+}
