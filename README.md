@@ -30,6 +30,7 @@ The kiln opens already loaded, so you can press **Light the kiln** straight away
    scrolls. The charts mark the hours in which a hearth has no draught. Kenji, Mio and Goro each
    have a switch, **Rake the embers**, which throws more ash over the pots in that stoker's chamber.
 4. **Watch the night,** which takes about 23 seconds, or pause it, scrub through it or skip it.
+   Lighting or replaying it scrolls just enough to show the whole picture, and only that once.
 5. **At dawn,** click a piece for its surface, its temperature history and why it came out so. The
    kiln can also show peak heat, ash or the flame's path.
 

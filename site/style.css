@@ -43,6 +43,9 @@ main {
 .stage { position: relative; min-width: 960px; aspect-ratio: 1280 / 540; user-select: none }
 .stage canvas { position: absolute; inset: 0; width: 100%; height: 100% }
 
+/* A scroll is rounded to a whole pixel, which could cut off the picture's edge. */
+#scene { scroll-margin-block: 0.5px }
+
 .hotspot { position: absolute; min-width: 0; min-height: 0; padding: 0; border-radius: 5px; cursor: pointer }
 .hotspot:hover { background: #ffffff1c; box-shadow: inset 0 0 0 1.5px #ffe9c9aa }
 .hotspot[aria-disabled="true"] { background: none; box-shadow: none; opacity: 1; cursor: default }

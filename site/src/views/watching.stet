@@ -9,12 +9,19 @@ import ../rules/night { Night, Reading, dawn, readings_per_hour }
 import ../rules/wood { Stoker }
 import ../words
 
+// The picture may shrink as the night begins, and slip out of the window. Only it decides how far
+// to scroll, so the focus doesn't.
+fn begin_watching(pause: HTMLElement) {
+  pause.focus(prevent_scroll: true)
+  Window.scroll_into_view("scene")
+}
+
 pub view Bench(night: Night) {
   <header>
     <strong class="clock" role="timer">{words.clock(firing.reading)}</strong>
     <button
       class="icon"
-      autofocus
+      on.mount={begin_watching(element)}
       aria-label={if firing.is_paused { "Play" } else { "Pause" }}
       on.click={firing.toggle_pause()}
     >
