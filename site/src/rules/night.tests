@@ -318,6 +318,13 @@ test "a plan in which nobody rakes gets exactly the heat and ash that it always 
     == [111601118, 997831151, 150535562, 285849785, 260162580, 789269392, 25040921, 142137498]
 }
 
+// These were recorded while raked ash could still go round by the flues.
+test "a raked plan with no pot bricked in gets exactly the heat and ash that it always has" {
+  plans = [first_plan] + List.filled_by(7, seed => worked_by_lot(seed))
+  expect plans.map(plan => fingerprint(Night.fire(Plan { ..plan, raking: [true; 3] })))
+    == [907165284, 962554163, 913651932, 122061190, 499482105, 92750432, 249550223, 608968982]
+}
+
 // A kiln with a fire at every hearth, whose openings are worked through the night.
 fn worked(changes: [Change], settings: [(Hour, Opening, Gap)]) -> Plan {
   var plan = Plan.steady(loaded(changes), scheduled("{steady_firebox}\n0 1 1\n2 0 2 0 2\n1 1 1 1"))

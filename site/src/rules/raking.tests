@@ -170,3 +170,22 @@ test "with no firebricks, every pot in a raked chamber gains alike, however it's
   plan = Plan { items, orders: scheduled("9\n1 1\n0 3\n0 0 5") }
   expect gains(plan, Chamber.all) == Night.fire(plan).pieces.map(it => [2, 3, 5][it.place / 20])
 }
+
+fn bricked(places: [Place]) -> Plan {
+  var plan = copy first_plan
+  for place in places { plan.apply(:put(place, :brick)) }
+  plan
+}
+
+test "raked ash doesn't go round by the flues to a pot that's bricked off from its chamber" {
+  (amber_cup, lapis_jar, lapis_bowl) = (49, 40, 29)
+  top = raked(bricked([44, 48, 54]), [:top])
+  expect piece(top, amber_cup).exposure.peak() == 15
+  expect ash(top, [amber_cup, lapis_jar]) == [0, 18]
+  expect ash(raked(bricked([24, 28, 34]), [:middle]), [lapis_bowl]) == [0]
+}
+
+test "the bowl in the dead end below a firebrick gets all of Kenji's raked ash" {
+  plan = bricked([9])
+  expect [raked(plan, []), raked(plan, [:low])].map(night => ash(night, [4])[0]) == [0, 13]
+}
