@@ -115,6 +115,22 @@ pub spec fn are_walled_apart(loading: Loading, a: Space, b: Space) -> Bool {
   }
 }
 
+// Whether no open passage leads into a set of spaces from their own chambers, whatever the flues do.
+pub spec fn is_bricked_off(region: Set<Space>, loading: Loading) -> Bool {
+  every from: Space, to: Space {
+    if joins(loading, from, to) and kiln.share_chamber(from, to) and region.has(to) {
+      region.has(from)
+    }
+  }
+}
+
+// Whether every way between two spaces is blocked, or else leaves their chamber.
+pub spec fn are_bricked_apart(loading: Loading, a: Space, b: Space) -> Bool {
+  any region: Set<Space> {
+    is_bricked_off(region, loading) and region.has(a) != region.has(b)
+  }
+}
+
 // The spaces that some open way leads to from this one, whether or not any air takes it.
 pub fn Loading.open_to(self, start: Space) -> Set<Space> {
   claim every space: Space {

@@ -2,7 +2,9 @@
 import ./draught { Draught, Draughts }
 import ./heat
 import ./kiln { Chamber, Space, space_count }
-import ./loading { are_walled_apart }
+import ./loading {
+  are_bricked_apart, is_bricked_off, is_clear_between, joined_spaces_are_clear, joins,
+}
 import ./plan { Plan }
 import ./wood { Hour, Schedule, Stoker, night_hours }
 
@@ -12,7 +14,8 @@ pub const grams_per_log = 1
 pub type Grams = List<Int> where it.size == space_count
 
 // A pot is due a gram for each log that its own chamber's stoker gets in an hour, if that stoker
-// rakes, the hearth has a draught, and the pot isn't walled off from it. Nothing else is due any.
+// rakes, the hearth has a draught, and an open way leads from it to the pot without leaving the
+// chamber. Nothing else is due any.
 pub spec fn grams_due(
   space: Space,
   hour: Hour,
@@ -30,8 +33,38 @@ pub spec fn grams_due(
   is_due = plan.is_raked(chamber)
     and plan.loading_in(hour).item_in(space) is :pot(_)
     and draught.reaches(stoker)
-    and not are_walled_apart(plan.loading_in(hour), kiln.space_at(chamber, 0, 0), space)
+    and not are_bricked_apart(plan.loading_in(hour), kiln.space_at(chamber, 0, 0), space)
   if is_due { filled.get(hour, stoker) } else { 0 }
+}
+
+// Take any places on the shelves that have only firebricks and brickwork round them. No raked ash
+// is due there, however the flues are set.
+pub proof fn bricked_in_pots_are_due_nothing(
+  pocket: Set<Space>,
+  space: Space,
+  hour: Hour,
+  plan: Plan,
+  draught: Draught,
+  filled: Schedule,
+) {
+  require pocket.has(space) and every inside: Space, beside: Space {
+    if pocket.has(inside) {
+      kiln.place_in(inside) is not none
+        and if kiln.are_neighbors(beside, inside) {
+          pocket.has(beside) or plan.loading_in(hour).item_in(beside) == :brick
+        }
+    }
+  }
+
+  claim grams_due(space, hour, plan, draught, filled) == 0
+
+  prove every from: Space, to: Space {
+    if joins(plan.loading_in(hour), from, to) { is_clear_between(plan.loading_in(hour), from, to) }
+  } by {
+    joined_spaces_are_clear(plan.loading_in(hour), from, to)
+  }
+
+  prove is_bricked_off(pocket, plan.loading_in(hour))
 }
 
 // Whether the totals start from nothing, and each hour adds just what's due.

@@ -110,17 +110,15 @@ test "a pot that's open only to a flue gets raked ash just while there's a way r
   expect gains(plan, [:low]) == [1 + 8]
 }
 
-// For each space, whether an open way leads there from a chamber's hearth.
+// For each space, whether it can be walked to from a chamber's trench, round the firebricks.
 fn is_open(plan: Plan, hour: Hour, chamber: Chamber) -> List<Bool> {
-  loading = plan.loading_in(hour)
-  var seen = List.filled(space_count, false), ahead = [kiln.space_at(chamber, 3, 0)].map(it => it)
-  while ahead.pop() is some(space) {
-    if seen[space] { continue }
+  var seen = List.filled(space_count, false), ahead: List<(Int, Int)> = [(3, 0)]
+  while ahead.pop() is some((row, column)) {
+    if not (0 <= row < 5 and 0 <= column < 6) { continue }
+    space = kiln.space_at(chamber, row, column)
+    if seen[space] or plan.loading_in(hour).item_in(space) == :brick { continue }
     seen[space] = true
-    for passage in kiln.passages {
-      if passage.from == space and not loading.blocks(passage) { ahead.push(passage.to) }
-      if passage.to == space and not loading.blocks(passage) { ahead.push(passage.from) }
-    }
+    ahead.extend([(row - 1, column), (row + 1, column), (row, column - 1), (row, column + 1)])
   }
 
   seen
@@ -156,6 +154,18 @@ test "whatever the plan, raking adds just that ash, and changes nothing else" (
   for (hour, opening, gap) in settings { plan.apply(:set_gap(hour, opening, gap)) }
   (plain, night) = (Night.fire(plan), Night.fire(Plan { ..plan, raking }))
   expect night.history == sprinkled(plain, raking) and night.ledger == plain.ledger
+}
+
+test "however firebricks stand by a chamber's flues, raking reaches just the pots that are open" {
+  set_time_limit(120s)
+  first = 20 * each(0..3)
+  for choice in 0..32 {
+    places = [3, 4, 8, 14, 19].map(at => Place(first + at))
+    plan = bricked(
+      List.filled_by(5, at => at).filter(at => (choice >> at) % 2 == 1).map(at => places[at])
+    )
+    expect raked(plan, Chamber.all).history == sprinkled(Night.fire(plan), [true; 3])
+  }
 }
 
 test "with no firebricks, every pot in a raked chamber gains alike, however it's stacked" (
