@@ -9,12 +9,6 @@ are experimental, and this one has been tried only in Chromium.
     stet prove
     stet release        # writes the site to site/dist
 
-## A question for the owner
-
-Should a pot that's bricked in get raked ash? The ticket gives it to every pot in the chamber, and
-doesn't mention firebricks. But it's a standing rule that a walled-off part of the kiln gets no ash,
-so that rule was kept: a pot gets none in an hour when no open way leads to it from the hearth.
-
 ## How to use it
 
 The kiln opens already loaded, so you can press **Light the kiln** straight away.
@@ -133,15 +127,18 @@ hours,** if nobody rakes. A plan or an Undo step from then opens with its settin
 
 **Raking adds 1 g of ash to each pot in the stoker's chamber for each log that the stoker burns,**
 in the hour that it's burned. Unfilled orders raise none, and nor do logs at a hearth with no
-draught. Raked ash counts like any other. So it crosses no blocked passage, and a pot that's walled
-off from the hearth gets none.
+draught. Raked ash counts like any other. It reaches a pot only by an open way from the hearth that
+stays inside that chamber. So a bricked-in pot gets none, and one in a dead end gets it all.
 
 - Proved: in each hour, a pot gains exactly that on top of its other ash, if its stoker rakes, that
-  hearth has a draught, and some open way leads from there to the pot. Nothing else gains any.
+  hearth has a draught, and such a way leads from there to the pot. Nothing else gains any.
+- Proved: places that have only firebricks and the kiln's walls round them get no raked ash, however
+  the flues are set.
 - Proved: raking never takes ash away, or gives a pot more grams in an hour than the number of logs
   that left the pile then. Finishes and commissions count raked ash.
 - Only tested: that a chamber with no firebricks has an open way to every pot, and that raked ash
-  shows in the close-up, All pieces, the Ash view and on the piece.
+  shows in the close-up, All pieces, the Ash view and on the piece. Eight raked firings with no pot
+  bricked in come out as they were recorded before raked ash kept to its chamber.
 
 **Raking changes no temperature, uses no wood, and changes no ash in any other chamber.** A plan in
 which nobody rakes fires exactly as it did before there was raking. Nobody rakes in the first plan,
@@ -237,8 +234,6 @@ between.
   hearth that it passes, and counts once in a chamber's draught.
 - Firebrick passes no heat at all, so a pot that's bricked in stays cold.
 - A flame gets no hotter than about 1,550 °C, and more wood then makes only more ash.
-- An open way for raked ash needn't carry any air. So a pot in a dead end gets it all, and so does
-  one that can be reached only by going out through one flue and back through the other.
 - Raked ash lands only on pots, so the Ash view's empty places look as they did. It's drawn on the
   side that met that hour's air, or on the left if no air came.
 - Clay that has dried doesn't crack from quick reheating.

@@ -108,14 +108,8 @@ pub spec fn is_walled_off(region: Set<Space>, loading: Loading) -> Bool {
   }
 }
 
-// Whether every way between two spaces is blocked.
-pub spec fn are_walled_apart(loading: Loading, a: Space, b: Space) -> Bool {
-  any region: Set<Space> {
-    is_walled_off(region, loading) and region.has(a) != region.has(b)
-  }
-}
-
-// Whether no open passage leads into a set of spaces from their own chambers, whatever the flues do.
+// Whether no open passage leads into a set of spaces from their own chambers, whatever the flues
+// do.
 pub spec fn is_bricked_off(region: Set<Space>, loading: Loading) -> Bool {
   every from: Space, to: Space {
     if joins(loading, from, to) and kiln.share_chamber(from, to) and region.has(to) {
@@ -131,23 +125,28 @@ pub spec fn are_bricked_apart(loading: Loading, a: Space, b: Space) -> Bool {
   }
 }
 
-// The spaces that some open way leads to from this one, whether or not any air takes it.
+// The spaces that some open way leads to from this one without leaving its chamber, whether or not
+// any air takes it.
 pub fn Loading.open_to(self, start: Space) -> Set<Space> {
   claim every space: Space {
-    result.has(space) == not are_walled_apart(self, start, space)
+    result.has(space) == not are_bricked_apart(self, start, space)
   }
 
-  open = kiln.passages.filter(passage => not @blocks(passage))
+  open = kiln.passages.filter(
+    passage => kiln.share_chamber(passage.from, passage.to) and not @blocks(passage)
+  )
   var found = Set<Space>()
   found.add(start)
   loop {
     invariant found.has(start)
     invariant every region: Set<Space>, space: Space {
-      if is_walled_off(region, self) and found.has(space) { region.has(space) == region.has(start) }
+      if is_bricked_off(region, self) and found.has(space) {
+        region.has(space) == region.has(start)
+      }
     }
 
     edge = open.first_where(passage => found.has(passage.from) != found.has(passage.to)) else {
-      prove is_walled_off(found, self)
+      prove is_bricked_off(found, self)
       return found
     }
 

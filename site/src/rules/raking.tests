@@ -101,13 +101,13 @@ test "a pot that's bricked in gets no raked ash, but one in a dead end gets it a
   expect gains(dead_end, [:low]) == [7, 7, 7] and ash(Night.fire(dead_end), [11]) == [0]
 }
 
-test "a pot that's open only to a flue gets raked ash just while there's a way round to it" {
+test "a pot that's open only to a flue gets no raked ash, however the flues are set" {
   shelves = stacked("..\n.. .. .. .. ##\n.. .. .. ## Cc\n.. .. .. .. ##")
   var plan = Plan { items: shelves.items, orders: scheduled("0\n1 2 4 8") }
   plan.dampers.hours[1][Int(Opening.low_low)] = :shut
   plan.dampers.hours[2][Int(Opening.low_high)] = :shut
   plan.dampers.hours[2][Int(Opening.low_vent)] = :open
-  expect gains(plan, [:low]) == [1 + 8]
+  expect gains(plan, [:low]) == [0]
 }
 
 // For each space, whether it can be walked to from a chamber's trench, round the firebricks.
