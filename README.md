@@ -181,8 +181,8 @@ woodcutter, burned 60 logs or fewer.
 answers only under Stack the shelves, while the openings in the picture answer under every task. If
 the first half of a double click puts something else under the pointer, the second changes nothing.
 
-- Proved: no press, drag or key stacks or empties a place under another task. Start over, Undo and
-  Redo still can.
+- Proved: under another task, no single place is ever stacked or emptied. Start over, Undo and Redo
+  still change the shelves. That they do answer under Stack the shelves is only tested.
 - Only tested: that swipes from every kind of control scroll, and leave the plan, Undo and Redo
   alone, with an emulated finger. So are double clicks on the tasks and on the buttons that leave a
   firing.
@@ -209,9 +209,10 @@ between.
   and loses to the night. So it's only tested that each chamber is heated by the one below, and that
   a crowded shelf leaves a cold pocket. Some firings' figures are recorded from the model. They show
   when it changes, and not that it's right.
-- All that the page shows and does is only tested, by page tests that read back its figures and its
-  canvases' pixels. Those cover the hearths, the stokers, the flames, each pot's glow, the bricks,
-  the woodpile, and a fired piece's color, ash, shine and cracks.
+- The proof that a place changes only under Stack the shelves rests on Stet's experimental model of
+  a page. All else that the page shows and does is only tested, by page tests that read back its
+  figures and its canvases' pixels. Those cover the hearths, the stokers, the flames, each pot's
+  glow, the bricks, the woodpile, and a fired piece's color, ash, shine and cracks.
 
 ## What was decided here
 
@@ -243,8 +244,9 @@ between.
   changes the plan or lights the kiln. Either one saves the plan, and the browser then keeps the old
   text under `plan.unread`. A click that changes nothing doesn't count.
 - A tab that still has the page from before openings had hours can't read a newer save, and says so.
-- A tab that still has the page from before raking reads a newer save, but fires it unraked, and
-  turns the switches off if it changes the plan.
+- A tab that still has a later page than that, but not this one, reads a newer save without its
+  matched changes, and without its switches if it's from before raking. It can't save over that
+  plan, and says so.
 - On a piece's chart, a grid line stops short of any label that it would cross.
 - Changing an order or a switch never moves a chart, at any width from 320 up. So the warning, the
   tally and each stoker's total keep room for their longest words, which leaves a gap when there's
