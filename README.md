@@ -184,8 +184,8 @@ the first half of a double click puts something else under the pointer, the seco
 - Proved: under another task, no single place is ever stacked or emptied. Start over, Undo and Redo
   still change the shelves. That they do answer under Stack the shelves is only tested.
 - Only tested: that swipes from every kind of control scroll, and leave the plan, Undo and Redo
-  alone, with an emulated finger. So are double clicks on the tasks and on the buttons that leave a
-  firing.
+  alone, with an emulated finger. Double clicks on the tasks and on the buttons that leave a firing
+  are only tested too.
 
 **A chamber's thermometer is the average of its places, leaving out the firebricks.** It's proved to
 read between the coolest and the hottest of them. That it's their average is only tested.
@@ -244,9 +244,8 @@ between.
   changes the plan or lights the kiln. Either one saves the plan, and the browser then keeps the old
   text under `plan.unread`. A click that changes nothing doesn't count.
 - A tab that still has the page from before openings had hours can't read a newer save, and says so.
-- A tab that still has a later page than that, but not this one, reads a newer save without its
-  matched changes, and without its switches if it's from before raking. It can't save over that
-  plan, and says so.
+- A tab that still has the page from before raking, or before matched changes, reads a newer save
+  without the parts that it doesn't know. It can't save over that plan, and says so.
 - On a piece's chart, a grid line stops short of any label that it would cross.
 - Changing an order or a switch never moves a chart, at any width from 320 up. So the warning, the
   tally and each stoker's total keep room for their longest words, which leaves a gap when there's
