@@ -344,3 +344,18 @@ test "a plan and its Undo steps from before anyone could rake open whole, with n
 
   expect tab.is_disabled("Undo")
 }
+
+test "Undo goes back 200 steps, and no further" {
+  set_time_limit(240s)
+  tab = open_kiln()
+  tab.click("Write the orders")
+  tab.focus("Kenji at 6 pm")
+  for turn in 0..201 {
+    tab.press(if turn % 2 == 0 { "up" } else { "down" })
+  }
+
+  for _ in 0..199 { tab.press("ctrl+z") }
+  tab.click("Undo")
+  expect tab.attribute("Kenji at 6 pm", "aria-valuenow") == "1"
+  expect ordered(tab) == "124 of 180 logs ordered" and tab.is_disabled("Undo")
+}

@@ -199,3 +199,10 @@ test "the bowl in the dead end below a firebrick gets all of Kenji's raked ash" 
   plan = bricked([9])
   expect [raked(plan, []), raked(plan, [:low])].map(night => ash(night, [4])[0]) == [0, 13]
 }
+
+test "raked ash gets past a wall of firebricks by going under the arch" {
+  (amber_bowl, amber_cup) = (44, 49)
+  plan = bricked([41, 46, 51, 56])
+  expect ash(raked(plan, []), [amber_bowl, amber_cup]) == [0, 12]
+  expect ash(raked(plan, [:top]), [amber_bowl, amber_cup]) == [12, 24]
+}

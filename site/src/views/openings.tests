@@ -313,3 +313,21 @@ test "in an older plan and its Undo steps, the changes are the hours that differ
   for step in ["Undo", "Undo", "Shut: Firebox, high flue"] { tab.click(step) }
   expect charted(tab, :firebox_high) == "ssssssssshss"
 }
+
+test "a later change is matched, removed and outlasted as the hours before it are set" {
+  set_time_limit(120s)
+  tab = open_kiln()
+  tab.click("Set the openings")
+  for (hour, gap, night) in [
+    ("6 pm", "Half", "hhhhhhhhhHss"),
+    ("3 am", "Shut", "hhhhhhhhhsSs"),
+    ("3 am", "Half", "hhhhhhhhhhss"),
+    ("6 pm", "Open", "ooooooooooss"),
+  ] {
+    tab.click(hour)
+    tab.click("{gap}: Firebox, high flue")
+    expect charted(tab, :firebox_high) == night
+  }
+
+  expect harvest(tab) == "47 glossy · 5 raw · 3 cracked"
+}

@@ -399,3 +399,14 @@ test "a mouse sets an hour as it's pressed, and can drag straight up" {
   tab.pointer_up()
   expect hanas_orders(tab) == "0 0 9 0 0 0 0 0 0 0 0 0"
 }
+
+test "a double click on an hour is one step to undo, and a right click is none" {
+  tab = open_orders(first_plan, 1280)
+  tab.double_click("Kenji at 8 pm")
+  expect tab.attribute("Kenji at 8 pm", "aria-valuenow") == "6"
+  expect tab.texts(css(".tally strong")) == ["129 of 180 logs ordered"]
+  tab.click("Undo")
+  expect tab.texts(css(".tally strong")) == ["123 of 180 logs ordered"] and tab.is_disabled("Undo")
+  tab.right_click("Kenji at 8 pm")
+  expect tab.texts(css(".tally strong")) == ["123 of 180 logs ordered"] and tab.is_disabled("Undo")
+}

@@ -210,3 +210,27 @@ test "on a phone, a tap that just misses a flue leaves the pot beside it alone" 
   tab.finger_up()
   expect standing(tab, 9) == "Oribe bowl" and tab.is_disabled("Undo")
 }
+
+test "a reload forgets the last firing's peaks, and the hour that was picked" {
+  tab = open_kiln()
+  for step in ["Light the kiln", "Skip to dawn", "Plan the next firing"] { tab.click(step) }
+  expect tab.is_visible("Last firing's peaks")
+  for step in ["Set the openings", "3 am"] { tab.click(step) }
+  expect tab.texts(css("#hour-shown")) == ["3 am"]
+  tab.reload()
+  expect tab.is_visible("Empty the shelves") and not tab.is_visible("Last firing's peaks")
+  tab.click("Set the openings")
+  expect tab.texts(css("#hour-shown")) == ["6 pm"]
+}
+
+test "under another task the arrow keys go over the shelves, but Backspace takes nothing out" {
+  tab = open_kiln()
+  tab.click("Write the orders")
+  tab.press_in(place(4), "right")
+  expect tab.is_focused("Middle chamber, shelf 1, place 1: Bare clay jar")
+  tab.press("backspace")
+  expect standing(tab, 20) == "Bare clay jar" and tab.is_disabled("Undo")
+  tab.click("Stack the shelves")
+  tab.press_in(place(20), "backspace")
+  expect standing(tab, 20) == "empty"
+}

@@ -375,3 +375,35 @@ test "raked ash shows on a piece's surface, on the side that met the flame" {
   [(plain, _), (left, right)] = cheeks else panic("it was fired twice")
   expect left.r > plain.r + 30 and left.r > right.r + 60
 }
+
+// Whether firebrick plugs the left half of the middle chamber's vent, and then the right half.
+fn middle_vents_plugs(tab: BrowserTab) -> List<Bool> {
+  hole = layout.hole(:middle_vent)
+  [hole.x + 4.0, hole.right() - 4.0].map(
+    x => tab.color_at(css("#scene"), x, hole.bottom() - 4.0).b > 140
+  )
+}
+
+test "a vent that was half open for an hour is shut at dawn, and half shut on the flame's path" {
+  var plan = copy first_plan
+  plan.apply(:set_gap(6, :middle_vent, :half))
+  plan.apply(:set_gap(7, :middle_vent, :shut))
+  tab = fired(plan)
+  expect tab.texts(css(".harvest")) == ["48 glossy · 5 raw · 2 cracked"]
+  expect middle_vents_plugs(tab) == [true, true]
+  tab.click("Flame's path")
+  expect middle_vents_plugs(tab) == [true, false] and path_crosses(tab, :middle_vent)
+}
+
+test "a replay keeps the view and the piece that were picked, and a new firing picks afresh" {
+  set_time_limit(120s)
+  tab = fired(first_plan)
+  for step in ["Ash", place(2), "Replay the night", "Skip to dawn"] { tab.click(step) }
+  expect tab.attribute("Ash", "aria-pressed") == "true"
+  expect story(tab) == ["Lapis jar", "Cracked", "Low chamber, shelf 1, place 3"]
+  for step in ["Plan the next firing", "Light the kiln", "Skip to dawn"] { tab.click(step) }
+  expect tab.attribute("Pots", "aria-pressed") == "true"
+  expect story(tab) == ["Bare clay bottle", "Glossy", "Low chamber, shelf 2, place 1"]
+  figures = tab.texts(css(".figures dd"))
+  expect figures[0] == "1,317 °C" and figures[4] == "73 g"
+}
