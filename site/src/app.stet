@@ -1,5 +1,6 @@
 import widgets/toasts
 import widgets/tooltips
+import ./bench
 import ./firing
 import ./views/planning
 import ./views/stage { Stage }
@@ -9,7 +10,7 @@ import ./workshop
 
 // Whatever is pressed, a place changes only while the potter can see what's in hand.
 claim before workshop.make(change) {
-  if change is :put(_, _) { workshop.task_in_hand == :stacking }
+  if change is :put(_, _) { bench.task_in_hand == :stacking }
 }
 
 view Page() {

@@ -1,4 +1,4 @@
-// The plan that the potter is working on, which is saved, and the tools for changing it.
+// The plan that the potter is working on, which is saved, and its steps of Undo.
 import json
 import storage
 import extra/undo
@@ -6,7 +6,6 @@ import ./kept_steps
 import ./rules/draught { draughts_of }
 import ./rules/loading { Item }
 import ./rules/plan { Change, Plan, first_plan }
-import ./rules/pots { Glaze, Pot, Shape }
 import ./rules/wood { Hour, Ledger, Stoker }
 
 live saved = storage.slot("plan", first_plan, on.outside_change: hear_other_tab())
@@ -128,42 +127,4 @@ pub fn accept_stand_in() {
   if Storage.set(:local, "plan.unread", Storage.get(:local, "plan")) {
     _ = Storage.set(:local, "plan", json.encode(@plan))
   }
-}
-
-pub table Task | label: Str {
-  stacking     | "Stack the shelves"
-  openings     | "Set the openings"
-  orders       | "Write the orders"
-  commissions  | "Commissions"
-}
-
-pub var task_in_hand = Task.stacking
-var picked_hour: Hour = 0
-
-pub fn pick_task(picked: Task) { @task_in_hand = picked }
-pub fn pick_hour(picked: Hour) { @picked_hour = picked }
-
-// The hour that's shown, with its openings and its draught. The other tasks are done at dusk.
-pub live hour: Hour = if @task_in_hand == :openings { @picked_hour } else { 0 }
-pub live loading = @plan.loading_in(@hour)
-pub live draught = @draughts[@hour]
-
-// What a click on a shelf does.
-pub type Tool = pot(Shape) | brick | take_out
-
-pub var tool = Tool.pot(:bottle)
-pub var glaze = Glaze.celadon
-
-pub live in_hand: Item = match @tool {
-  :pot(shape) => :pot(Pot { shape, glaze: @glaze })
-  :brick => :brick
-  :take_out => :nothing
-}
-
-pub fn pick_tool(picked: Tool) { @tool = picked }
-
-// Someone who picks a glaze means to stack a pot next.
-pub fn pick_glaze(picked: Glaze) {
-  @glaze = picked
-  if @tool is not :pot(_) { @tool = :pot(:bottle) }
 }

@@ -1,6 +1,7 @@
 // Setting the flues and the roof vents.
 import widgets/tabs
 import ../art/layout
+import ../bench
 import ../rules/draught
 import ../rules/kiln { Chamber, Opening }
 import ../rules/loading { Gap }
@@ -9,8 +10,8 @@ import ../words
 import ../workshop
 import ./hotspots { Hotspot }
 
-fn gap_of(opening: Opening) -> Gap { workshop.plan.dampers.get(workshop.hour, opening) }
-fn set(opening: Opening, gap: Gap) { workshop.make(:set_gap(workshop.hour, opening, gap)) }
+fn gap_of(opening: Opening) -> Gap { workshop.plan.dampers.get(bench.hour, opening) }
+fn set(opening: Opening, gap: Gap) { workshop.make(:set_gap(bench.hour, opening, gap)) }
 
 pub view Holes() {
   <div role="group" aria-label="Openings in the brickwork">
@@ -38,13 +39,13 @@ pub view Controls() {
       <div class="stations">
         <Station
           title="Firebox"
-          air={workshop.draught.air_in(kiln.firebox)}
+          air={bench.draught.air_in(kiln.firebox)}
           openings={[Opening.firebox_high, Opening.firebox_low]}
         />
         for chamber in Chamber.all {
           <Station
             title={chamber.label}
-            air={workshop.draught.air_through(chamber)}
+            air={bench.draught.air_through(chamber)}
             openings={Opening.all.filter(opening => chamber.holds(opening.from))}
           />
         }
@@ -62,13 +63,13 @@ pub view Controls() {
 view WholeNight() {
   <div class="station whole-night">
     <div class="band">
-      <h2 id="hour-shown">{words.hour(workshop.hour)}</h2>
+      <h2 id="hour-shown">{words.hour(bench.hour)}</h2>
       <tabs.Tabs
         id="hour"
         aria-label="Hour"
         items={List.filled_by(night_hours, hour => Hour(hour))}
-        selected={workshop.hour}
-        on.select={workshop.pick_hour(value)}
+        selected={bench.hour}
+        on.select={bench.pick_hour(value)}
       >
         view label(hour) {
           <span aria-hidden="true">"{words.on_the_dial(hour)}"</span>
@@ -103,8 +104,8 @@ view Band(opening: Opening) {
           role="presentation"
           class="gap-{workshop.plan.dampers.get(hour, opening).name}"
           class.matched={workshop.plan.dampers.is_matched(hour, opening)}
-          class.shown={hour == workshop.hour}
-          on.click={workshop.pick_hour(hour)}
+          class.shown={hour == bench.hour}
+          on.click={bench.pick_hour(hour)}
         ></i>
       }
     </div>

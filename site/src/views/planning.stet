@@ -2,11 +2,12 @@
 import icons { Icon }
 import widgets/shortcuts
 import widgets/tabs
+import ../bench { Task }
 import ../firing
 import ../rules/draught
 import ../rules/wood { Hour, Stoker, woodpile_size }
 import ../words
-import ../workshop { Task }
+import ../workshop
 import ./clients
 import ./openings
 import ./orders
@@ -62,8 +63,8 @@ pub view Bench() {
       id="planning"
       aria-label="Tasks"
       items={Task.all}
-      selected={workshop.task_in_hand}
-      on.select={workshop.pick_task(value)}
+      selected={bench.task_in_hand}
+      on.select={bench.pick_task(value)}
     >
       view label(choice) {
         {choice.label}
@@ -95,7 +96,7 @@ pub view Bench() {
     </div>
   </header>
   <tabs.Panel id="planning">
-    match workshop.task_in_hand {
+    match bench.task_in_hand {
       :stacking => <stacking.Palette/>
       :openings => <openings.Controls/>
       :orders => <orders.Sheet/>

@@ -5,13 +5,14 @@ import ../art/layout { Rect }
 import ../art/masonry
 import ../art/pen { fresh_pen }
 import ../art/pottery
+import ../bench { Tool }
 import ../firing
 import ../rules/finish { chills_from }
 import ../rules/kiln { Place, place_count }
 import ../rules/loading { Item }
 import ../rules/pots { Glaze, Pot, Shape }
 import ../words
-import ../workshop { Tool }
+import ../workshop
 import ./hotspots { Hotspot, follow_arrows }
 
 var shows_peaks = false
@@ -20,13 +21,13 @@ fn last_peak(place: Place) -> Text? {
   if @shows_peaks { "{(try firing.last_peaks)[place]}°" } else { none }
 }
 
-live is_stacking = workshop.task_in_hand == :stacking
+live is_stacking = bench.task_in_hand == :stacking
 
 fn put(place: Place, item: Item) {
   if @is_stacking { workshop.make(:put(place, item)) }
 }
 
-fn stack(place: Place) { put(place, workshop.in_hand) }
+fn stack(place: Place) { put(place, bench.in_hand) }
 fn take_out(place: Place) { put(place, :nothing) }
 
 pub view Shelves() {
@@ -65,8 +66,8 @@ pub view Palette() {
       for shape in Shape.all {
         <ToolButton tool={:pot(shape)} label={shape.label}>
           <canvas
-            key={workshop.glaze}
-            on.mount={paint_sample(element, Pot { shape, glaze: workshop.glaze })}
+            key={bench.glaze}
+            on.mount={paint_sample(element, Pot { shape, glaze: bench.glaze })}
           ></canvas>
         </ToolButton>
       }
@@ -80,7 +81,7 @@ pub view Palette() {
     </div>
   </div>
   <footer>
-    <p class="hint">{advice(workshop.tool)}</p>
+    <p class="hint">{advice(bench.tool)}</p>
     if firing.last_peaks is not none {
       <label>
         <input type="checkbox" role="switch" checked={edit @shows_peaks}/>"Last firing's peaks"
@@ -113,11 +114,7 @@ table in_the_way(shape: Shape) -> Str {
 }
 
 view ToolButton(tool: Tool, label: Str, children: view()) {
-  <button
-    class="plain choice"
-    aria-pressed={workshop.tool == tool}
-    on.click={workshop.pick_tool(tool)}
-  >
+  <button class="plain choice" aria-pressed={bench.tool == tool} on.click={bench.pick_tool(tool)}>
     children()
     <span>{label}</span>
   </button>
@@ -128,8 +125,8 @@ view GlazeButton(glaze: Glaze) {
     class="plain choice glaze"
     aria-label={glaze.label}
     aria-describedby="range-{glaze.name}"
-    aria-pressed={workshop.glaze == glaze}
-    on.click={workshop.pick_glaze(glaze)}
+    aria-pressed={bench.glaze == glaze}
+    on.click={bench.pick_glaze(glaze)}
   >
     <span class="swatch {glaze.name}"></span>
     <span>

@@ -5,6 +5,7 @@ import ../art/layout
 import ../art/pen { Pen, fresh_pen }
 import ../art/scene
 import ../art/trails { trails_of }
+import ../bench
 import ../firing
 import ../workshop
 import ./openings
@@ -15,11 +16,11 @@ import ./unloading
 live trails = if firing.night is some(night) {
   trails_of(night.draughts[firing.hour])
 } else {
-  trails_of(workshop.draught)
+  trails_of(bench.draught)
 }
 
 fn draw_still_parts(pen: Pen) {
-  night = firing.night else return scene.draw_plan(pen, workshop.loading, workshop.hour)
+  night = firing.night else return scene.draw_plan(pen, bench.loading, bench.hour)
   if firing.is_burning {
     scene.draw_night(pen, night, firing.reading)
   } else {
@@ -44,7 +45,7 @@ fn animate(canvas: HTMLCanvasElement) {
 
 pub view Stage() {
   task paint {
-    restart on workshop.loading, workshop.hour, firing.night is none, firing.reading, firing.lens
+    restart on bench.loading, bench.hour, firing.night is none, firing.reading, firing.lens
 
     loop {
       await next_draw()
