@@ -49,6 +49,16 @@ pub fn standing(tab: BrowserTab, number: Int) -> Text {
   tab.name_of(place(number)).cut_text(": ").1 else panic("a place's name says what's there")
 }
 
+pub fn pots_stacked(tab: BrowserTab) -> Int {
+  tab.count(css(`[aria-label="Shelves"] button:not([aria-label$="empty"])`))
+}
+
+pub fn saved_plan(tab: BrowserTab) -> Plan {
+  json.decode<Plan>(tab.stored(:local, "plan") else panic("the plan is saved"))
+}
+
+pub const unread_notice = "Your saved plan couldn't be read, so this is the first plan."
+
 // Those whose switch for raking is on. The orders have to be showing.
 pub fn rakers(tab: BrowserTab) -> List<Str> {
   ["Kenji", "Mio", "Goro"].filter(name => tab.is_checked("Rake the embers: {name}"))

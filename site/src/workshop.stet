@@ -1,12 +1,11 @@
 // The plan that the potter is working on, which is saved, and its steps of Undo.
-import json
 import storage
 import extra/undo
 import ./kept_steps
 import ./rules/draught { draughts_of }
-import ./rules/loading { Item }
 import ./rules/plan { Change, Plan, first_plan }
-import ./rules/wood { Hour, Ledger, Stoker }
+import ./rules/wood { Ledger, Stoker }
+import ./stand_in
 
 live saved = storage.slot("plan", first_plan, on.outside_change: hear_other_tab())
 
@@ -21,7 +20,7 @@ fn resumed(earlier: [Plan]) -> undo.History<Plan> {
 fn keep_steps() { kept_steps.save(copy @history, @plan) }
 
 fn hear_other_tab() {
-  @has_moved_on = false
+  stand_in.note_other_tab()
   @history.clear()
   keep_steps()
 }
@@ -89,7 +88,7 @@ pub fn make(change: Change) {
   before = @plan
   @saved.change(it => it.apply(change))
   if @plan == before { return }
-  @has_moved_on = true
+  stand_in.note_change()
   if @stroke?.is_recorded != true { @history.record(before) }
   if edit @stroke is some(stroke) { stroke.is_recorded = true }
   keep_steps()
@@ -113,18 +112,9 @@ fn restore(restored: Plan) {
   keep_steps()
 }
 
-// The first plan stands in for a save that can't be read, until the potter changes it or fires it.
-// Full storage can leave the old text in place even then.
-var has_moved_on = false
+pub live is_stand_in = @saved.is_unreadable and not stand_in.has_moved_on
 
-pub live is_stand_in = @saved.is_unreadable and not @has_moved_on
-
-// The slot won't save a plan that hasn't changed, so this sets the old text aside as it would have.
 pub fn accept_stand_in() {
   @saved.read_again()
-  if not @is_stand_in { return }
-  @has_moved_on = true
-  if Storage.set(:local, "plan.unread", Storage.get(:local, "plan")) {
-    _ = Storage.set(:local, "plan", json.encode(@plan))
-  }
+  if @is_stand_in { stand_in.accept(@plan) }
 }

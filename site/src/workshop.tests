@@ -1,7 +1,10 @@
 import json
 import random
 import test_tabs { BrowserTab, css, open_tab }
-import ./helpers { old_save, open_kiln, place, rakers, standing, unraked_save }
+import ./helpers {
+  old_save, open_kiln, place, pots_stacked, rakers, saved_plan, standing, unraked_save,
+  unread_notice,
+}
 import ./rules/helpers as kilns { loaded }
 import ./rules/notation { scheduled }
 
@@ -9,10 +12,6 @@ with test_tabs
 
 // The shelves and two of the charts, in the order that `parts_changed` gives them.
 const controls: List<Text> = [place(2), css("#orders-low"), css("#orders-middle")]
-
-fn saved_plan(tab: BrowserTab) -> Plan {
-  json.decode<Plan>(tab.stored(:local, "plan") else panic("the plan is saved"))
-}
 
 // This is for a plan that was blank.
 fn parts_changed(tab: BrowserTab) -> List<Bool> {
@@ -62,10 +61,6 @@ test "a plan that Start over threw away can be brought back after a reload" {
 }
 
 fn ordered(tab: BrowserTab) -> Text { tab.texts(css(".tally strong")).join("") }
-
-fn pots_stacked(tab: BrowserTab) -> Int {
-  tab.count(css(`[aria-label="Shelves"] button:not([aria-label$="empty"])`))
-}
 
 test "emptied shelves and cleared orders come back one at a time, however many reloads there are" {
   tab = open_kiln()
@@ -218,85 +213,6 @@ test "when storage is full, Undo works until a reload, and doesn't skip a plan a
   expect pots_stacked(tab) == 1 and tab.is_disabled("Undo")
 }
 
-const notice = "Your saved plan couldn't be read, so this is the first plan."
-const cut_short = `{"loading":`
-
-fn open_with_text(text: Str) -> BrowserTab {
-  tab = open_kiln()
-  tab.store(:local, "plan", text)
-  tab.reload()
-  tab
-}
-
-test "a saved plan that can't be read is announced until a pot is stacked, and its text is kept" {
-  tab = open_with_text(cut_short)
-  expect tab.is_visible(notice) and pots_stacked(tab) == 55
-  tab.click(place(0))
-  expect not tab.is_visible(notice)
-  tab.reload()
-  expect not tab.is_visible(notice) and standing(tab, 0) == "Celadon bottle"
-  expect tab.stored(:local, "plan.unread") == cut_short
-}
-
-test "the notice shows just when there's saved text that isn't a plan" {
-  set_time_limit(120s)
-  whole = json.encode(first_plan)
-  tab = open_kiln()
-  expect not tab.is_visible(notice)
-  for text in [
-    whole,
-    "",
-    "[]",
-    whole.first_bytes(whole.size - 1),
-    whole.replace("celadon", "tenmoku"),
-    whole.replace("12", "13"),
-    whole.replace(`["half",`, "["),
-    whole.replace("[false,", "["),
-    `{"loading": {"items": ["brick"]}}`,
-  ] {
-    tab.store(:local, "plan", text)
-    tab.reload()
-    expect tab.is_visible(notice) == (text != whole) and pots_stacked(tab) == 55
-  }
-}
-
-test "the notice lasts until the plan is really changed or fired, and then goes for good" {
-  set_time_limit(120s)
-  tab = open_with_text(cut_short)
-  tab.click("Start over")
-  tab.right_click(place(7))
-  tab.press("ctrl+z")
-  tab.reload()
-  expect tab.is_visible(notice)
-  for step in each(["Empty the shelves", "Undo"], ["Light the kiln", "Back to the plan"]) {
-    tab.click(step)
-    expect not tab.is_visible(notice)
-  }
-
-  tab.reload()
-  expect not tab.is_visible(notice) and saved_plan(tab) == first_plan
-  expect tab.stored(:local, "plan.unread") == cut_short
-}
-
-test "when storage is full, the notice still goes, and the old text stays where it was" {
-  tab = open_with_text(cut_short)
-  tab.set_storage_full(true)
-  expect tab.is_visible(notice)
-  tab.click(each("Empty the shelves", "Light the kiln"))
-  expect not tab.is_visible(notice) and tab.stored(:local, "plan") == cut_short
-}
-
-test "no chart moves when an order takes the notice away, or can't be saved" {
-  tab = open_with_text(cut_short)
-  tab.resize(each(320, 1280), 1800)
-  tab.set_storage_full(true)
-  tab.click("Write the orders")
-  before = tab.bounding_boxes(css(".orders"))
-  expect tab.is_visible(notice)
-  tab.press_in("Hana at 6 pm", "up")
-  expect not tab.is_visible(notice) and tab.bounding_boxes(css(".orders")) == before
-}
-
 test "a plan and its Undo steps from before openings had hours open with their settings all night" {
   orders = scheduled("1 2 3")
   loadings = [
@@ -310,7 +226,7 @@ test "a plan and its Undo steps from before openings had hours open with their s
   tab.store(:local, "plan", latest)
   tab.store(:session, "undo", `{"plan":` + latest + `,"earlier":[` + before + "," + first + "]\}")
   tab.reload()
-  expect not tab.is_visible(notice) and tab.is_visible("Top chamber, low flue: shut")
+  expect not tab.is_visible(unread_notice) and tab.is_visible("Top chamber, low flue: shut")
   for undone, loading in loadings {
     if undone > 0 { tab.click("Undo") }
     opened = saved_plan(tab)
@@ -334,7 +250,7 @@ test "a plan and its Undo steps from before anyone could rake open whole, with n
   tab.store(:local, "plan", unraked_save(latest))
   tab.store(:session, "undo", `{"plan":` + unraked_save(latest) + `,"earlier":[` + earlier + "]\}")
   tab.reload()
-  expect not tab.is_visible(notice) and standing(tab, 3) == "Firebrick"
+  expect not tab.is_visible(unread_notice) and standing(tab, 3) == "Firebrick"
   tab.click("Write the orders")
   for undone, expected in [latest, before, first] {
     if undone > 0 { tab.click("Undo") }
