@@ -2,9 +2,10 @@
 import storage
 import extra/undo
 import ./kept_steps
+import ./presses
 import ./rules/draught { draughts_of }
 import ./rules/plan { Change, Plan, first_plan }
-import ./rules/wood { Ledger, Stoker }
+import ./rules/wood { Ledger }
 import ./stand_in
 
 live saved = storage.slot("plan", first_plan, on.outside_change: hear_other_tab())
@@ -31,57 +32,6 @@ pub live ledger = Ledger(@plan.orders)
 pub live can_undo = @history.can_undo()
 pub live can_redo = @history.can_redo()
 
-// A drag belongs to one pointer, and to the part of the plan where it began. It makes many changes,
-// which are undone together.
-pub type Part = shelves | orders(Stoker)
-data Stroke { part: Part, pointer: Int, is_recorded: Bool = false }
-
-var stroke: Stroke? = none
-
-pub fn begin_stroke(part: Part, event: PointerEvent) {
-  @stroke = Stroke { part, pointer: event.id }
-}
-
-pub fn continues_stroke(part: Part, event: PointerEvent) -> Bool {
-  @stroke?.part == part and @stroke?.pointer == event.id
-}
-
-pub fn end_stroke() { @stroke = none }
-
-task end_strokes {
-  loop {
-    await Window.wait_for(["pointerup", "pointercancel", "blur"])
-    end_stroke()
-  }
-}
-
-// How many presses there have been anywhere, and which was the last that a part of the plan took.
-var presses = 0
-var last_taken = 0
-
-task count_presses {
-  loop {
-    await Window.wait_for(["pointerdown"])
-    @presses += 1
-  }
-}
-
-// The shelves and the charts answer at a mousedown. A mouse sends that at once, but a finger or a
-// pen only after a tap, and never if it's scrolling or stopping the page from gliding.
-//
-// They refuse the rest of a double click that began on something else, which has put them under the
-// pointer. Stet drops just the click of such a press.
-pub fn takes_press(event: PointerEvent) -> Bool {
-  if event.button != 0 { return false }
-  if event.click_count > 1 and @last_taken != @presses - 1 {
-    end_stroke()
-    return false
-  }
-
-  @last_taken = @presses
-  true
-}
-
 // Each change, Undo and Redo reads the plan first, since this tab may have missed another's save.
 pub fn make(change: Change) {
   @saved.read_again()
@@ -89,8 +39,8 @@ pub fn make(change: Change) {
   @saved.change(it => it.apply(change))
   if @plan == before { return }
   stand_in.note_change()
-  if @stroke?.is_recorded != true { @history.record(before) }
-  if edit @stroke is some(stroke) { stroke.is_recorded = true }
+  if not presses.stroke_has_changed_plan() { @history.record(before) }
+  presses.note_change()
   keep_steps()
 }
 
@@ -108,7 +58,7 @@ pub fn redo_change() {
 
 fn restore(restored: Plan) {
   @saved.set(restored)
-  end_stroke()
+  presses.end_stroke()
   keep_steps()
 }
 

@@ -1,4 +1,5 @@
 // Writing the stoking orders, as a stack of logs for each stoker in each hour.
+import ../presses { Line, Pad }
 import ../rules/raking { grams_per_log }
 import ../rules/wood { Hour, Logs, Stoker, most_logs, night_hours }
 import ../words
@@ -23,42 +24,25 @@ pub view Sheet() {
   </footer>
 }
 
-// A finger has to go this many pixels before it has set off in any direction.
-const wobble = 10.0
+fn hour_under(pointer: PointerEvent) -> Hour {
+  (pointer.x / pointer.width * F64(night_hours)).floor().to_int_clamped(0, night_hours - 1)
+}
+
+fn logs_under(pointer: PointerEvent) -> Logs {
+  level = 1.0 - pointer.y / pointer.height
+  (level * F64(most_logs)).round().to_int_clamped(0, most_logs)
+}
+
+// A quick drag skips some hours, so this fills in all those since the last move.
+fn write(stoker: Stoker, line: Line) {
+  (from, to, logs) = (hour_under(line.from), hour_under(line.to), logs_under(line.to))
+  for hour in min(from, to)..=max(from, to) {
+    if hour != from or from == to { workshop.make(:order(hour, stoker, logs)) }
+  }
+}
 
 view Orders(stoker: Stoker) {
-  // A press that has written nothing yet, since it may turn out to be a swipe.
-  var landing: PointerEvent? = none
-  var last_hour: Hour? = none
   var tab_stop: Hour = 0
-
-  // A quick drag skips some hours, so this fills in all those since the last move.
-  fn draw_to(event: PointerEvent) {
-    hour = (event.x / event.width * F64(night_hours)).floor().to_int_clamped(0, night_hours - 1)
-    level = 1.0 - event.y / event.height
-    logs = (level * F64(most_logs)).round().to_int_clamped(0, most_logs)
-    from = @last_hour else hour
-    for each_hour in min(from, hour)..=max(from, hour) {
-      if each_hour != from or from == hour { workshop.make(:order(each_hour, stoker, logs)) }
-    }
-
-    @last_hour = hour
-  }
-
-  fn draw_landing() { draw_to(@landing.take() else return) }
-
-  fn follow(event: PointerEvent) {
-    if not workshop.continues_stroke(:orders(stoker), event) { return }
-    if @landing is some(from) {
-      across = (event.client_x - from.client_x).abs()
-      upright = (event.client_y - from.client_y).abs()
-      if max(across, upright) < wobble { return }
-      if upright >= across { return workshop.end_stroke() }
-    }
-
-    draw_landing()
-    draw_to(event)
-  }
 
   <div class="station">
     <h2>
@@ -69,21 +53,13 @@ view Orders(stoker: Stoker) {
         </Reserved>
       </small>
     </h2>
-    <div
+    <Pad
+      stoker={stoker}
       id="orders-{stoker.name}"
       class="orders"
       role="group"
       aria-label="{stoker.called}'s orders"
-      on.pointerdown={
-        if event.button != 0 { return }
-        workshop.begin_stroke(:orders(stoker), event)
-        @landing = event
-        @last_hour = none
-      }
-      on.mousedown={if workshop.takes_press(event) { draw_landing() }}
-      on.pointermove={follow(event)}
-      // Once a finger is drawing, the browser mustn't take it for a swipe.
-      on.touchmove={if @last_hour is not none { event.prevent_default() }}
+      on.draw={write(stoker, value)}
     >
       for hour in 0..night_hours {
         <Order
@@ -93,7 +69,7 @@ view Orders(stoker: Stoker) {
           on.focus={@tab_stop = hour}
         />
       }
-    </div>
+    </Pad>
     <div class="hours" aria-hidden="true">
       for hour in 0..night_hours by 3 { <span>{words.hour(hour)}</span> }
     </div>

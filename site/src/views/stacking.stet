@@ -7,6 +7,7 @@ import ../art/pen { fresh_pen }
 import ../art/pottery
 import ../bench { Tool }
 import ../firing
+import ../presses
 import ../rules/finish { chills_from }
 import ../rules/kiln { Place, place_count }
 import ../rules/loading { Item }
@@ -45,12 +46,9 @@ pub view Shelves() {
         on.focus={@tab_stop = place}
         on.click={stack(place)}
         on.contextmenu.prevent={take_out(place)}
-        on.pointerdown={
-          // A finger that drags is scrolling the hill, so only its taps stack.
-          if not event.touch and event.button == 0 { workshop.begin_stroke(:shelves, event) }
-        }
-        on.mousedown={if workshop.takes_press(event) { stack(place) }}
-        on.pointerenter={if workshop.continues_stroke(:shelves, event) { stack(place) }}
+        on.pointerdown={presses.land_on_shelves(event)}
+        on.mousedown={if presses.takes_press(event) { stack(place) }}
+        on.pointerenter={if presses.is_dragging_on_shelves(event) { stack(place) }}
         on.keydown={
           if event.key is "Delete" | "Backspace" { take_out(place) }
           follow_arrows(event, place)
