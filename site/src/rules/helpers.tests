@@ -27,6 +27,9 @@ pub fn Crowd.loading(self) -> Loading {
   Loading { items: @items.map(item => item), gaps: @gaps.map(gap => gap) }
 }
 
+// Orders for Hana alone, who builds the fire slowly and keeps it up until dawn.
+pub const steady_firebox = "2 3 5 8 11 12 12 12 12 12 12 12"
+
 // A night in which the openings never change.
 pub fn fired_steadily(loading: Loading, orders: Schedule) -> Night {
   Night.fire(Plan.steady(loading, orders))

@@ -4,7 +4,7 @@ import ./finish { Exposure, Finish, Surface, judge }
 import ./heat { Spot, Spots, are_untouched }
 import ./kiln { Chamber, Opening, Place, Space, place_count }
 import ./loading { Gap, Item, is_walled_off }
-import ./plan { Plan }
+import ./plan { Plan, with_setting }
 import ./pots { Pot }
 import ./raking { Grams }
 import ./wood { Hour, Ledger, Schedule, Stoker, Woodpile }
@@ -233,31 +233,6 @@ pub proof fn a_setting_leaves_the_past_alone(
   }
 }
 
-// Trying a setting costs nothing. Whatever is tried, the next setting in that hour gives the night
-// that it would have given by itself, and setting it back leaves every hour as it was.
-pub proof fn a_setting_can_be_taken_back(
-  plan: Plan,
-  from: Hour,
-  opening: Opening,
-  tried: Gap,
-  next: Gap,
-) {
-  spec after = with_setting(with_setting(plan, from, opening, tried), from, opening, next).dampers
-  claim every hour: Hour, other: Opening {
-    after.get(hour, other) == with_setting(plan, from, opening, next).dampers.get(hour, other)
-  }
-
-  claim if next == plan.dampers.get(from, opening) {
-    every hour: Hour, other: Opening { after.get(hour, other) == plan.dampers.get(hour, other) }
-  }
-}
-
-spec fn with_setting(plan: Plan, from: Hour, opening: Opening, gap: Gap) -> Plan {
-  var changed = plan
-  changed.apply(:set_gap(from, opening, gap))
-  changed
-}
-
 // Take any part of the kiln. It has no flame, heat or ash until an hour when a log is burned there,
 // or a way into it is open.
 spec fn blocked_passages_carry_nothing(history: [Spots], plan: Plan, filled: Schedule) -> Bool {
@@ -427,48 +402,4 @@ pub fn Night.pile_at(self, reading: Reading) -> Woodpile {
   claim if reading == dawn { result.burned == min(@ledger.ordered.turns.sum(), 180) }
 
   @ledger.pile_after(min(reading / readings_per_hour + 1, wood.night_hours))
-}
-
-// What a stoker's thermometer reads through the night. In a chamber, that's its shelves' average,
-// leaving out the firebricks, which take no heat. If they fill every place, it reads the crown.
-pub fn Night.thermometer(self, stoker: Stoker) -> List<Int> {
-  claim result.size == dawn + 1
-
-  // It's never cooler or hotter than every place in the chamber that could hold a pot.
-  claim if stoker.chamber is some(room) and any place: Place { @has_shelf(room, place) } {
-    every at: Reading, low: Int, high: Int {
-      if every place: Place {
-        if @has_shelf(room, place) {
-          low <= @history[at][kiln.place_space(place)].degrees() <= high
-        }
-      } {
-        low <= result[at] <= high
-      }
-    }
-  }
-
-  chamber = stoker.chamber else return @exposure_in(kiln.firebox).degrees
-  places: List<Place> = List.filled_by(place_count, place => place)
-  shelves =
-    places.filter(place => chamber.holds(kiln.place_space(place)) and @plan.items[place] != :brick)
-  if shelves.is_empty() {
-    return @exposure_in(kiln.space_at(chamber, kiln.shelf_count, 3)).degrees
-  }
-
-  @history.map(spots => average_degrees(spots, shelves))
-}
-
-fn average_degrees(spots: Spots, places: [Place]) -> Int {
-  require places.size > 0
-  claim every low: Int, high: Int {
-    if every place in places { low <= spots[kiln.place_space(place)].degrees() <= high } {
-      low <= result <= high
-    }
-  }
-
-  places.sum(place => spots[kiln.place_space(place)].degrees()) / places.size
-}
-
-spec fn Night.has_shelf(self, chamber: Chamber, place: Place) -> Bool {
-  chamber.holds(kiln.place_space(place)) and @plan.items[place] != :brick
 }

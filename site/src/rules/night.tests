@@ -1,14 +1,14 @@
 import random
 import ./dampers { Dampers }
 import ./draught { Draught }
-import ./helpers { Change, Crowd, clammed_up, fired_steadily, loaded, old_first_plan }
+import ./helpers {
+  Change, Crowd, clammed_up, fired_steadily, loaded, old_first_plan, steady_firebox,
+}
 import ./kiln { Chamber, Opening, space_at }
 import ./loading { Gap, Loading }
 import ./notation { scheduled, stacked }
 import ./plan { first_plan }
 import ./wood { Logs }
-
-const steady_firebox = "2 3 5 8 11 12 12 12 12 12 12 12"
 
 fn peak(night: Night, chamber: Chamber, row: kiln.Row, column: kiln.Column) -> Int {
   night.exposure_in(space_at(chamber, row, column)).peak()
@@ -158,41 +158,6 @@ test "nothing gets colder than the night or hotter than a flame, and ash never l
       expect spot.ash >= night.history[at - 1][space].ash
     }
   }
-}
-
-test "a chamber's thermometer is the average of its own twenty places" {
-  night = fired_steadily(Loading {}, scheduled(steady_firebox))
-  var total = 0
-  for row in 0..4 {
-    for column in 1..=5 {
-      total += night.history[100][space_at(:middle, row, column)].degrees()
-    }
-  }
-
-  expect night.thermometer(:middle)[100] == total / 20
-}
-
-test "firebricks don't make a chamber's thermometer read colder than all its pots" {
-  night = fired_steadily(
-    stacked("Cc Cc Cc Cc Cc\n".repeat(3) + "## ## ## ## ##"),
-    scheduled(steady_firebox),
-  )
-  coolest =
-    night.pieces.map(piece => piece.exposure.degrees[100]).min() else panic("pots were stacked")
-  expect night.thermometer(:low)[100] >= coolest
-}
-
-test "a chamber that's all firebrick has its thermometer in the crown" {
-  night = fired_steadily(stacked("## ## ## ## ##\n".repeat(4).trim()), scheduled(steady_firebox))
-  expect night.thermometer(:low) == List.filled(dawn + 1, 15)
-  var vented = copy night.plan.loading_in(0)
-  vented.set_gap(:low_vent, :open)
-  expect fired_steadily(vented, scheduled(steady_firebox)).thermometer(:low)[100] > 1000
-}
-
-test "the firebox's thermometer is in the firebox" {
-  night = fired_steadily(Loading {}, scheduled(steady_firebox))
-  expect night.thermometer(:firebox) == night.history.map(spots => spots[kiln.firebox].degrees())
 }
 
 test "the showpiece is the glossy pot with the most ash, even if a cracked one has more" {

@@ -117,6 +117,31 @@ pub fn Plan.apply(edit self, change: Change) {
   }
 }
 
+// Trying a setting costs nothing. Whatever is tried, the next setting in that hour gives the night
+// that it would have given by itself, and setting it back leaves every hour as it was.
+pub proof fn a_setting_can_be_taken_back(
+  plan: Plan,
+  from: Hour,
+  opening: Opening,
+  tried: Gap,
+  next: Gap,
+) {
+  spec after = with_setting(with_setting(plan, from, opening, tried), from, opening, next).dampers
+  claim every hour: Hour, other: Opening {
+    after.get(hour, other) == with_setting(plan, from, opening, next).dampers.get(hour, other)
+  }
+
+  claim if next == plan.dampers.get(from, opening) {
+    every hour: Hour, other: Opening { after.get(hour, other) == plan.dampers.get(hour, other) }
+  }
+}
+
+pub spec fn with_setting(plan: Plan, from: Hour, opening: Opening, gap: Gap) -> Plan {
+  var changed = plan
+  changed.apply(:set_gap(from, opening, gap))
+  changed
+}
+
 const first_shelves = """
   Cs Cl Bs Co Ca   Cc Cs Bl Co Ca   Bl Cs Co .. Ca
   Jx Tc Bc Bs Bl   Tx Bc Cs Cl Bo   Tc Bs Cl Co Bo

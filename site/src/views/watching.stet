@@ -6,6 +6,7 @@ import ../art/layout { Rect }
 import ../art/pen { fresh_pen }
 import ../firing
 import ../rules/night { Night, Reading, dawn, readings_per_hour }
+import ../rules/thermometer
 import ../rules/wood { Stoker }
 import ../words
 
@@ -48,7 +49,7 @@ pub view Bench(night: Night) {
 }
 
 view Watch(night: Night, stoker: Stoker) {
-  live degrees = night.thermometer(stoker)
+  live degrees = thermometer.readings(night, stoker)
 
   task paint {
     restart on firing.reading

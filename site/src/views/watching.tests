@@ -56,7 +56,7 @@ test "each thermometer reads its own chamber at the time shown" {
   expect tab.texts(css(".thermometer")) == List.filled(4, "15 °C")
   tab.type("Time of night", "30")
   expect tab.texts(css(".thermometer"))
-    == Stoker.all.map(stoker => "{night.thermometer(stoker)[30]} °C")
+    == Stoker.all.map(stoker => "{thermometer.readings(night, stoker)[30]} °C")
 }
 
 test "the chambers behind a shut wall stay dark, and no flame is drawn in them" {
