@@ -1,5 +1,8 @@
 import test_tabs { BrowserTab, css }
-import ./helpers { open_kiln, open_phone, place, scroll_to_middle, scrolled, slide, standing }
+import ./helpers {
+  fire, fire_until, open_kiln, open_phone, place, scroll_to_middle, scrolled, slide, standing,
+  tally, ways_out,
+}
 
 with test_tabs
 
@@ -30,7 +33,7 @@ test "a change of plan in another tab leaves the night that's being watched alon
   tab.click("Pause")
   tab.store(:local, "plan", "\{}")
   tab.click("Skip to dawn")
-  expect tab.texts(css(".tally strong")) == ["123 logs burned, 57 left"]
+  expect tally(tab) == "123 logs burned, 57 left"
   expect standing(tab, 2) == "Lapis jar, cracked"
   tab.click("Plan the next firing")
   expect standing(tab, 2) == "empty"
@@ -42,8 +45,7 @@ test "nothing that's clicked at random breaks the page, at dusk or at dawn" {
   tab.set_frame_rate(1)
   tab.run_random_steps(40)
   tab.reload()
-  tab.click("Light the kiln")
-  tab.click("Skip to dawn")
+  fire(tab)
   tab.run_random_steps(40)
 }
 
@@ -99,8 +101,8 @@ test "whatever comes under the pointer, a double click that leaves a firing chan
   tab.resize(width, height)
   for task in tasks[..3] {
     tab.click(task)
-    for (steps, way_out) in [(1, "Back to the plan"), (2, "Plan the next firing")] {
-      for step in ["Light the kiln", "Skip to dawn"][..steps] { tab.click(step) }
+    for way_out in ways_out {
+      fire_until(tab, way_out)
       tab.double_click(way_out)
       expect is_untouched(tab, task)
     }

@@ -64,11 +64,45 @@ pub fn rakers(tab: BrowserTab) -> List<Str> {
   ["Kenji", "Mio", "Goro"].filter(name => tab.is_checked("Rake the embers: {name}"))
 }
 
-// Opens the page at dawn, after firing this plan.
-pub fn fired(plan: Plan) -> BrowserTab {
-  tab = open_kiln(plan: plan)
+// All that's said by the one element that a selector finds.
+fn text_of(tab: BrowserTab, selector: Str) -> Text {
+  [text] = tab.texts(css(selector)) else panic("just one element shows")
+  text
+}
+
+// The count beside the woodpile, of the logs that are ordered or have been burned.
+pub fn tally(tab: BrowserTab) -> Text { text_of(tab, ".tally strong") }
+
+// The count at dawn of the glossy, raw and cracked pieces.
+pub fn harvest(tab: BrowserTab) -> Text { text_of(tab, ".harvest") }
+
+pub fn fire(tab: BrowserTab) {
   tab.click("Light the kiln")
   tab.click("Skip to dawn")
+}
+
+// The buttons that leave a firing, in the night and at dawn.
+pub const ways_out: List<Text> = ["Back to the plan", "Plan the next firing"]
+
+pub fn fire_until(tab: BrowserTab, way_out: Str) {
+  if way_out == "Back to the plan" { tab.click("Light the kiln") } else { fire(tab) }
+}
+
+pub fn open_at_dawn(plan: Plan) -> BrowserTab {
+  tab = open_kiln(plan: plan)
+  fire(tab)
+  tab
+}
+
+// Opens the page on this saved text, with these steps of Undo behind it, the latest first.
+pub fn open_saved(plan: Str, earlier: [Text] = []) -> BrowserTab {
+  tab = open_kiln()
+  tab.store(:local, "plan", plan)
+  if not earlier.is_empty() {
+    tab.store(:session, "undo", `{"plan":` + plan + `,"earlier":[` + earlier.join(",") + "]\}")
+  }
+
+  tab.reload()
   tab
 }
 

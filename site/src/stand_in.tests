@@ -1,20 +1,13 @@
 import test_tabs { BrowserTab, css }
-import ./helpers { open_kiln, place, pots_stacked, saved_plan, standing, unread_notice }
+import ./helpers { open_kiln, open_saved, place, pots_stacked, saved_plan, standing, unread_notice }
 import ./rules/plan { first_plan }
 
 with test_tabs
 
 const cut_short = `{"loading":`
 
-fn open_with_text(text: Str) -> BrowserTab {
-  tab = open_kiln()
-  tab.store(:local, "plan", text)
-  tab.reload()
-  tab
-}
-
 test "a saved plan that can't be read is announced until a pot is stacked, and its text is kept" {
-  tab = open_with_text(cut_short)
+  tab = open_saved(cut_short)
   expect tab.is_visible(unread_notice) and pots_stacked(tab) == 55
   tab.click(place(0))
   expect not tab.is_visible(unread_notice)
@@ -47,7 +40,7 @@ test "the notice shows just when there's saved text that isn't a plan" {
 
 test "the notice lasts until the plan is really changed or fired, and then goes for good" {
   set_time_limit(120s)
-  tab = open_with_text(cut_short)
+  tab = open_saved(cut_short)
   tab.click("Start over")
   tab.right_click(place(7))
   tab.press("ctrl+z")
@@ -64,7 +57,7 @@ test "the notice lasts until the plan is really changed or fired, and then goes 
 }
 
 test "when storage is full, the notice still goes, and the old text stays where it was" {
-  tab = open_with_text(cut_short)
+  tab = open_saved(cut_short)
   tab.set_storage_full(true)
   expect tab.is_visible(unread_notice)
   tab.click(each("Empty the shelves", "Light the kiln"))
@@ -72,7 +65,7 @@ test "when storage is full, the notice still goes, and the old text stays where 
 }
 
 test "no chart moves when an order takes the notice away, or can't be saved" {
-  tab = open_with_text(cut_short)
+  tab = open_saved(cut_short)
   tab.resize(each(320, 1280), 1800)
   tab.set_storage_full(true)
   tab.click("Write the orders")

@@ -2,8 +2,8 @@ import json
 import random
 import test_tabs { BrowserTab, css, open_tab }
 import ./helpers {
-  old_save, open_kiln, place, pots_stacked, rakers, saved_plan, standing, unraked_save,
-  unread_notice,
+  old_save, open_kiln, open_saved, place, pots_stacked, rakers, saved_plan, standing, tally,
+  unraked_save, unread_notice,
 }
 import ./rules/helpers as kilns { loaded }
 import ./rules/notation { scheduled }
@@ -22,8 +22,6 @@ test "a plan that Start over threw away can be brought back after a reload" {
   expect standing(tab, 0) == "Celadon bowl" and tab.is_disabled("Undo")
 }
 
-fn ordered(tab: BrowserTab) -> Text { tab.texts(css(".tally strong")).join("") }
-
 test "emptied shelves and cleared orders come back one at a time, however many reloads there are" {
   tab = open_kiln()
   tab.click("Empty the shelves")
@@ -32,7 +30,7 @@ test "emptied shelves and cleared orders come back one at a time, however many r
   tab.reload()
   tab.reload()
   tab.click("Undo")
-  expect ordered(tab) == "123 of 180 logs ordered" and pots_stacked(tab) == 0
+  expect tally(tab) == "123 of 180 logs ordered" and pots_stacked(tab) == 0
   tab.reload()
   tab.click("Undo")
   expect pots_stacked(tab) == 55 and tab.is_disabled("Undo")
@@ -183,11 +181,8 @@ test "a plan and its Undo steps from before openings had hours open with their s
     loaded([:put(3, :brick)]),
   ]
 
-  [latest, before, first] = loadings.map(loading => old_save(loading, orders)) else panic("three")
-  tab = open_kiln()
-  tab.store(:local, "plan", latest)
-  tab.store(:session, "undo", `{"plan":` + latest + `,"earlier":[` + before + "," + first + "]\}")
-  tab.reload()
+  saves = loadings.map(loading => old_save(loading, orders))
+  tab = open_saved(saves[0], earlier: saves[1..])
   expect not tab.is_visible(unread_notice) and tab.is_visible("Top chamber, low flue: shut")
   for undone, loading in loadings {
     if undone > 0 { tab.click("Undo") }
@@ -207,16 +202,12 @@ test "a plan and its Undo steps from before anyone could rake open whole, with n
   var latest = copy before
   latest.apply(:put(3, :brick))
 
-  earlier = [before, first].map(unraked_save).join(",")
-  tab = open_kiln()
-  tab.store(:local, "plan", unraked_save(latest))
-  tab.store(:session, "undo", `{"plan":` + unraked_save(latest) + `,"earlier":[` + earlier + "]\}")
-  tab.reload()
+  tab = open_saved(unraked_save(latest), earlier: [before, first].map(unraked_save))
   expect not tab.is_visible(unread_notice) and standing(tab, 3) == "Firebrick"
   tab.click("Write the orders")
   for undone, expected in [latest, before, first] {
     if undone > 0 { tab.click("Undo") }
-    expect saved_plan(tab) == expected and ordered(tab) == "10 of 180 logs ordered"
+    expect saved_plan(tab) == expected and tally(tab) == "10 of 180 logs ordered"
     expect rakers(tab).is_empty()
   }
 
@@ -235,5 +226,5 @@ test "Undo goes back 200 steps, and no further" {
   for _ in 0..199 { tab.press("ctrl+z") }
   tab.click("Undo")
   expect tab.attribute("Kenji at 6 pm", "aria-valuenow") == "1"
-  expect ordered(tab) == "124 of 180 logs ordered" and tab.is_disabled("Undo")
+  expect tally(tab) == "124 of 180 logs ordered" and tab.is_disabled("Undo")
 }

@@ -1,5 +1,5 @@
 import test_tabs { BrowserTab, TestColor, css }
-import ../helpers { fired, old_save, open_kiln, place }
+import ../helpers { fire, harvest, old_save, open_at_dawn, open_saved, place, tally }
 import ../rules/helpers as kilns { old_first_plan }
 import ../rules/notation { scheduled, stacked }
 import ../rules/plan { Plan, first_plan }
@@ -16,7 +16,7 @@ fn color_at(tab: BrowserTab, x: Int, degrees: Int) -> TestColor {
 fn is_grid(color: TestColor) -> Bool { 1 < color.a < 40 and min(color.r, color.b) > 250 }
 
 test "the line at 1,500 °C doesn't strike through a bare pot's limit" {
-  tab = fired(Plan { items: stacked("Cx").items })
+  tab = open_at_dawn(Plan { items: stacked("Cx").items })
   expect is_grid(color_at(tab, 400, 1500))
   for x in 60..160 by 4 { expect not is_grid(color_at(tab, x, 1500)) }
 }
@@ -32,7 +32,7 @@ fn end_of_label(tab: BrowserTab, degrees: Int) -> Int {
 
 test "for every glaze, the grid lines stop short of both labels, and go on beyond them" {
   set_time_limit(120s)
-  tab = fired(Plan { items: stacked("Ca Co Cl Cs Cc\nCx").items })
+  tab = open_at_dawn(Plan { items: stacked("Ca Co Cl Cs Cc\nCx").items })
   for at, glaze in Glaze.all {
     tab.click(place([15, 16, 17, 18, 19, 10][at]))
     expect tab.texts(css("#piece-title")) == ["{glaze.label} cup"]
@@ -64,9 +64,9 @@ fn marked_blue(tab: BrowserTab) -> List<Int> {
 
 test "a hurried pot names its half hour and marks it, and other pots have no mark" {
   set_time_limit(120s)
-  tab = fired(first_plan)
-  expect tab.texts(css(".harvest")) == ["48 glossy · 5 raw · 2 cracked"]
-  expect tab.texts(css(".tally strong")) == ["123 logs burned, 57 left"]
+  tab = open_at_dawn(first_plan)
+  expect harvest(tab) == "48 glossy · 5 raw · 2 cracked"
+  expect tally(tab) == "123 logs burned, 57 left"
   tab.click("Low chamber, shelf 1, place 3: Lapis jar, cracked")
   expect tab.has_text(css("#verdict"), "It was hurried from 9:00 pm to 9:30 pm,")
   expect marked(tab) == [36, 37, 38, 39, 40, 41]
@@ -77,7 +77,7 @@ test "a hurried pot names its half hour and marks it, and other pots have no mar
 }
 
 test "a pot can be hurried in the night's first half hour" {
-  tab = fired(Plan { ..first_plan, orders: scheduled("12 12 12 12") })
+  tab = open_at_dawn(Plan { ..first_plan, orders: scheduled("12 12 12 12") })
   tab.click("Low chamber, shelf 1, place 3: Lapis jar, cracked")
   expect tab.has_text(css("#verdict"), "It was hurried from 6:00 pm to 6:30 pm,")
   expect marked(tab) == [0, 1, 2, 3, 4, 5]
@@ -87,15 +87,12 @@ fn fastest_cooling(tab: BrowserTab) -> Text { tab.texts(css(".figures dd"))[3] }
 
 test "a chilled pot names its half hour and marks it in blue, unless another reason comes first" {
   set_time_limit(120s)
-  tab = open_kiln()
-  tab.store(:local, "plan", old_save(old_first_plan.loading_in(0), old_first_plan.orders))
-  tab.reload()
+  tab = open_saved(old_save(old_first_plan.loading_in(0), old_first_plan.orders))
   tab.click("Set the openings")
-  expect tab.texts(css(".tally strong")) == ["136 of 180 logs ordered"]
+  expect tally(tab) == "136 of 180 logs ordered"
   expect tab.count(css(`.band[aria-label$="flue: open all night"]`)) == 8
-  tab.click("Light the kiln")
-  tab.click("Skip to dawn")
-  expect tab.texts(css(".harvest")) == ["24 glossy · 5 raw · 26 cracked"]
+  fire(tab)
+  expect harvest(tab) == "24 glossy · 5 raw · 26 cracked"
   tab.click("Low chamber, shelf 4, place 1: Shino cup, cracked")
   expect tab.has_text(
     css("#verdict"),
@@ -115,17 +112,13 @@ test "a chilled pot names its half hour and marks it in blue, unless another rea
 
 test "the first plan's shino cup cools gently, but is chilled if the flues are opened at 5 am" {
   set_time_limit(120s)
-  tab = fired(first_plan)
+  tab = open_at_dawn(first_plan)
   tab.click("Low chamber, shelf 4, place 1: Shino cup, glossy")
   expect fastest_cooling(tab) == "173 °C / 30 min" and marked_blue(tab).is_empty()
-  for step in [
-    "Plan the next firing", "Set the openings", "5 am", "Open: Firebox, high flue",
-    "Open: Firebox, low flue", "Light the kiln", "Skip to dawn",
-  ] {
-    tab.click(step)
-  }
-
-  expect tab.texts(css(".harvest")) == ["40 glossy · 5 raw · 10 cracked"]
+  for step in ["Plan the next firing", "Set the openings", "5 am"] { tab.click(step) }
+  for flue in ["high", "low"] { tab.click("Open: Firebox, {flue} flue") }
+  fire(tab)
+  expect harvest(tab) == "40 glossy · 5 raw · 10 cracked"
   tab.click("Low chamber, shelf 4, place 1: Shino cup, cracked")
   expect tab.has_text(
     css("#verdict"),

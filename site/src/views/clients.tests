@@ -1,5 +1,5 @@
 import test_tabs { css, wait }
-import ../helpers { fired, open_kiln }
+import ../helpers { fire, harvest, open_at_dawn, open_kiln }
 import ../rules/helpers as kilns { clammed_up }
 import ../rules/notation { scheduled, stacked }
 import ../rules/plan { Plan, first_plan }
@@ -15,8 +15,8 @@ const for_the_collector = Plan {
 const delight = "The collector is delighted. That's a commission met."
 
 test "a commission is met at dawn, is announced once, and is remembered" {
-  tab = fired(for_the_collector)
-  expect tab.texts(css(".harvest")) == ["4 glossy · 0 raw · 0 cracked"] and tab.is_visible(delight)
+  tab = open_at_dawn(for_the_collector)
+  expect harvest(tab) == "4 glossy · 0 raw · 0 cracked" and tab.is_visible(delight)
   tab.click("Commissions 1/5")
   expect tab.texts(css(".tonight")) == [
     "0 of 20 from this firing",
@@ -55,7 +55,7 @@ test "a firing that's abandoned before dawn meets nothing" {
 }
 
 fn complaints(plan: Plan) -> List<Text> {
-  tab = fired(plan)
+  tab = open_at_dawn(plan)
   tab.click("Commissions 0/5")
   said = tab.texts(css(".commissions .short"))
   expect tab.texts(css(".commissions li:nth-child(4) .short")) == said
@@ -83,9 +83,8 @@ test "a commission that was met stays met, though its plan's pots are now chille
   )
   tab.store(:local, "commissions", `["collector"]`)
   tab.reload()
-  tab.click("Light the kiln")
-  tab.click("Skip to dawn")
-  expect tab.texts(css(".harvest")) == ["0 glossy · 0 raw · 4 cracked"]
+  fire(tab)
+  expect harvest(tab) == "0 glossy · 0 raw · 4 cracked"
   tab.click("Commissions 1/5")
   expect tab.has_text(css(".met"), "The collector")
 }
@@ -96,7 +95,7 @@ test "the temple's card counts raked ash against its cups" {
   orders = scheduled("3 6 9 10 10\n0\n0 1 2 3 3\n0 1 2 4 4")
   (raking, suitable) =
     each(([false, false, false], 10), ([false, true, false], 10), ([false, false, true], 0))
-  tab = fired(clammed_up(Plan { items: stacked(shelves).items, orders, raking }, 5))
+  tab = open_at_dawn(clammed_up(Plan { items: stacked(shelves).items, orders, raking }, 5))
   tab.click(css("[role=tab]:last-child"))
   expect tab.texts(css(".tonight"))[2] == "{suitable} of 10 from this firing"
 }

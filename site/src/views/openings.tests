@@ -1,6 +1,6 @@
 import json
 import test_tabs { BrowserTab, css, wait }
-import ../helpers { open_kiln, unraked_save }
+import ../helpers { fire, harvest, open_kiln, open_saved, saved_plan, unraked_save }
 import ../rules/finish { Surface }
 import ../rules/night { Night }
 import ../rules/plan { Plan, first_plan }
@@ -204,7 +204,7 @@ test "the low chamber can be fired by itself for the first two hours" {
   expect ["7 pm", "8 pm"].map(hour => draughts_at(tab, hour))
     == ["43% 43% 0% 0%", "74% 74% 74% 74%"]
   expect tab.texts(css(".snag")).join("") == ""
-  night = Night.fire(json.decode<Plan>(tab.stored(:local, "plan") else panic("the plan is saved")))
+  night = Night.fire(saved_plan(tab))
   for place in 20..60 {
     expect night.exposure_in(kiln.place_space(place)).degrees[..25] == List.filled(25, 15)
   }
@@ -225,12 +225,6 @@ fn set_firebox(tab: BrowserTab, hour: Str, gap: Str) {
   for flue in firebox_flues { tab.click("{gap}: {flue}") }
 }
 
-fn harvest(tab: BrowserTab) -> Text {
-  tab.click("Light the kiln")
-  tab.click("Skip to dawn")
-  tab.texts(css(".harvest")).join("")
-}
-
 test "clicking each firebox flue round to open again keeps its later settings" {
   tab = open_kiln()
   for flue in firebox_flues {
@@ -239,6 +233,7 @@ test "clicking each firebox flue round to open again keeps its later settings" {
 
   tab.click("Set the openings")
   expect firebox_rows(tab) == List.filled(2, "ooooooooohss")
+  fire(tab)
   expect harvest(tab) == "48 glossy · 5 raw · 2 cracked"
 }
 
@@ -259,6 +254,7 @@ test "a matched change is marked, read out and saved, and shows again once it di
     and tab.count(css(".band .matched")) == 2
   expect tab.name_of(css("#night-firebox_low"))
     == "Firebox, low flue: half until 4 am, then shut. The change to half at 3 am is matched for now"
+  fire(tab)
   expect harvest(tab) == "23 glossy · 31 raw · 1 cracked"
   tab.reload()
   tab.click("Set the openings")
@@ -275,6 +271,7 @@ test "a change goes when its own hour is set to what the hour before has" {
   expect firebox_rows(tab) == List.filled(2, "hhhhhhhhhhss")
   set_firebox(tab, "6 pm", "Open")
   expect firebox_rows(tab) == List.filled(2, "ooooooooooss")
+  fire(tab)
   expect harvest(tab) == "47 glossy · 5 raw · 3 cracked"
 }
 
@@ -302,11 +299,7 @@ test "removing a matched change is a step of its own, which Undo and Redo keep a
 test "in an older plan and its Undo steps, the changes are the hours that differ" {
   var halved = copy first_plan
   halved.apply(:set_gap(0, :firebox_high, :half))
-  (latest, before) = (unraked_save(halved), unraked_save(first_plan))
-  tab = open_kiln()
-  tab.store(:local, "plan", latest)
-  tab.store(:session, "undo", `{"plan":` + latest + `,"earlier":[` + before + "]\}")
-  tab.reload()
+  tab = open_saved(unraked_save(halved), earlier: [unraked_save(first_plan)])
   tab.click("Set the openings")
   tab.click("Open: Firebox, high flue")
   expect charted(tab, :firebox_high) == "ooooooooooss"
@@ -329,5 +322,6 @@ test "a later change is matched, removed and outlasted as the hours before it ar
     expect charted(tab, :firebox_high) == night
   }
 
+  fire(tab)
   expect harvest(tab) == "47 glossy · 5 raw · 3 cracked"
 }

@@ -1,7 +1,7 @@
 import json
 import test_tabs { BoundingBox, BrowserTab, css }
 import ../helpers {
-  open_kiln, open_phone, place, rakers, scroll_to_middle, scrolled, slide, standing,
+  fire, open_kiln, open_phone, place, rakers, scroll_to_middle, scrolled, slide, standing, tally,
 }
 import ../rules/helpers as kilns { loaded }
 import ../rules/loading { Loading }
@@ -60,9 +60,9 @@ test "a drag is still one step to undo after a reload" {
   point_at(tab, 4, 5)
   tab.pointer_up()
   tab.reload()
-  expect tab.texts(css(".tally strong")) == ["20 of 180 logs ordered"]
+  expect tally(tab) == "20 of 180 logs ordered"
   tab.click("Undo")
-  expect tab.texts(css(".tally strong")) == ["0 of 180 logs ordered"]
+  expect tally(tab) == "0 of 180 logs ordered"
 }
 
 // Drags straight across the screen from 6 pm to 5 am, at the height of six logs where it begins.
@@ -204,9 +204,8 @@ test "logs that are ordered after the first plan's flues are shut get a warning,
   expect tab.texts(css(".snag"))
     == ["No air reaches Mio or Goro, first at 4 am, so 6 logs would heat nothing."]
   expect charts(tab) == before and airless_hours(tab) == List.filled(4, [10, 11])
-  tab.click("Light the kiln")
-  tab.click("Skip to dawn")
-  expect tab.texts(css(".tally strong")) == ["129 logs burned, 51 left"]
+  fire(tab)
+  expect tally(tab) == "129 logs burned, 51 left"
 }
 
 test "the charts stay put when the 181st log is ordered" {
@@ -334,7 +333,7 @@ test "Clear the orders turns the switches off, and Undo brings them back after a
   tab.click("Write the orders")
   expect rakers(tab).is_empty()
   tab.click("Undo")
-  expect tab.texts(css(".tally strong")) == ["123 of 180 logs ordered"]
+  expect tally(tab) == "123 of 180 logs ordered"
   expect rakers(tab) == ["Mio", "Goro"]
   tab.click("Undo")
   expect rakers(tab) == ["Mio"]
@@ -349,20 +348,20 @@ test "a swipe up from a chart scrolls a phone, while a tap or a sideways drag wr
   scroll_to_middle(tab, css("#orders-low"))
   before = scrolled(tab)
   slide(tab, "Kenji at 8 pm", [(0.0, -200.0)])
-  expect tab.texts(css(".tally strong")) == ["123 of 180 logs ordered"] and tab.is_disabled("Undo")
+  expect tally(tab) == "123 of 180 logs ordered" and tab.is_disabled("Undo")
   expect scrolled(tab) > before + 150.0
 
   tab.finger_down("Kenji at 8 pm", 14.0, 1.0)
   tab.finger_up()
   expect tab.attribute("Kenji at 8 pm", "aria-valuenow") == "12"
-  expect tab.texts(css(".tally strong")) == ["135 of 180 logs ordered"]
+  expect tally(tab) == "135 of 180 logs ordered"
 
   scroll_to_middle(tab, css("#orders-top"))
   slide(tab, "Goro at 6 pm", [(2.0 * tab.bounding_box("Goro at 6 pm").width, 0.0)])
   expect tab.texts(css("#orders-top b")) == ["6", "6", "6", "3", "4", "5"]
   tab.press("ctrl+z")
   expect tab.texts(css("#orders-top b")) == ["3", "4", "5"]
-  expect tab.texts(css(".tally strong")) == ["135 of 180 logs ordered"]
+  expect tally(tab) == "135 of 180 logs ordered"
 }
 
 test "a finger that has set off sideways goes on drawing up or down, and scrolls nothing" {
@@ -404,9 +403,9 @@ test "a double click on an hour is one step to undo, and a right click is none" 
   tab = open_orders(first_plan, 1280)
   tab.double_click("Kenji at 8 pm")
   expect tab.attribute("Kenji at 8 pm", "aria-valuenow") == "6"
-  expect tab.texts(css(".tally strong")) == ["129 of 180 logs ordered"]
+  expect tally(tab) == "129 of 180 logs ordered"
   tab.click("Undo")
-  expect tab.texts(css(".tally strong")) == ["123 of 180 logs ordered"] and tab.is_disabled("Undo")
+  expect tally(tab) == "123 of 180 logs ordered" and tab.is_disabled("Undo")
   tab.right_click("Kenji at 8 pm")
-  expect tab.texts(css(".tally strong")) == ["123 of 180 logs ordered"] and tab.is_disabled("Undo")
+  expect tally(tab) == "123 of 180 logs ordered" and tab.is_disabled("Undo")
 }

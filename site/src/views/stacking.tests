@@ -1,5 +1,5 @@
 import test_tabs { css, open_tab, wait }
-import ../helpers { open_kiln, open_phone, place, standing }
+import ../helpers { fire, fire_until, open_kiln, open_phone, open_saved, place, standing, ways_out }
 import ../rules/plan { Plan }
 
 with test_tabs
@@ -111,9 +111,7 @@ test "two tabs share a plan, and Undo in one can't erase the other's work" {
 }
 
 test "a damaged save gives way to the first load" {
-  tab = open_kiln()
-  tab.store(:local, "plan", `{"loading": {"items": ["brick"]}}`)
-  tab.reload()
+  tab = open_saved(`{"loading": {"items": ["brick"]}}`)
   expect standing(tab, 0) == "Celadon bowl"
 }
 
@@ -132,8 +130,7 @@ test "the keys undo and redo, but not while the kiln burns" {
 test "the last firing's peaks can be shown on the shelves while restacking" {
   tab = open_kiln()
   expect not tab.is_visible("Last firing's peaks")
-  tab.click("Light the kiln")
-  tab.click("Skip to dawn")
+  fire(tab)
   tab.click("Peak heat")
   at_dawn = tab.texts(css("#place-33 .figure"))
   tab.click("Plan the next firing")
@@ -169,8 +166,8 @@ test "a double click that leaves a firing stacks nothing, and a click a second l
   set_time_limit(120s)
   tab = open_kiln()
   tab.resize(each(480, 420, 580), 900)
-  for (steps, way_out) in [(1, "Back to the plan"), (2, "Plan the next firing")] {
-    for step in ["Light the kiln", "Skip to dawn"][..steps] { tab.click(step) }
+  for way_out in ways_out {
+    fire_until(tab, way_out)
     tab.double_click(way_out)
     expect tab.stored(:local, "plan") is none and tab.is_disabled("Undo")
   }
@@ -183,10 +180,8 @@ test "a double click that leaves a firing stacks nothing, and a click a second l
 test "under every task the openings answer and the peaks show, but the shelves say when they won't" {
   set_time_limit(120s)
   tab = open_kiln()
-  for step in ["Light the kiln", "Skip to dawn", "Plan the next firing", "Last firing's peaks"] {
-    tab.click(step)
-  }
-
+  fire(tab)
+  for step in ["Plan the next firing", "Last firing's peaks"] { tab.click(step) }
   for (task, gap, disabled) in [
     ("Set the openings", "open", 60),
     ("Write the orders", "half", 60),
@@ -213,7 +208,8 @@ test "on a phone, a tap that just misses a flue leaves the pot beside it alone" 
 
 test "a reload forgets the last firing's peaks, and the hour that was picked" {
   tab = open_kiln()
-  for step in ["Light the kiln", "Skip to dawn", "Plan the next firing"] { tab.click(step) }
+  fire(tab)
+  tab.click("Plan the next firing")
   expect tab.is_visible("Last firing's peaks")
   for step in ["Set the openings", "3 am"] { tab.click(step) }
   expect tab.texts(css("#hour-shown")) == ["3 am"]

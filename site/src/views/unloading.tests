@@ -1,7 +1,7 @@
 import test_tabs { BrowserTab, TestColor, css, in_row }
 import ../art/layout
 import ../art/trails { trails_of }
-import ../helpers { fired, open_kiln, place, standing }
+import ../helpers { fire, harvest, open_at_dawn, open_kiln, place, standing, tally }
 import ../rules/helpers as kilns { clammed_up }
 import ../rules/kiln { Opening }
 import ../rules/loading { Gap }
@@ -34,7 +34,7 @@ fn story(tab: BrowserTab) -> List<Text> {
 fn verdict(tab: BrowserTab) -> Text { tab.texts(css("#verdict")).join("") }
 
 test "each piece is named for how it came out, and the count agrees" {
-  tab = fired(trial)
+  tab = open_at_dawn(trial)
   expect [10, 11, 12, 50, 41, 40, 0].map(at => standing(tab, at)) == [
     "Bare clay jar, cracked",
     "Amber cup, cracked",
@@ -44,11 +44,11 @@ test "each piece is named for how it came out, and the count agrees" {
     "Firebrick",
     "empty",
   ]
-  expect tab.texts(css(".harvest")) == ["1 glossy · 3 raw · 2 cracked"]
+  expect harvest(tab) == "1 glossy · 3 raw · 2 cracked"
 }
 
 test "the best piece is shown first, and each of the others says what went wrong" {
-  tab = fired(trial)
+  tab = open_at_dawn(trial)
   expect story(tab) == ["Shino cup", "Glossy", "Low chamber, shelf 3, place 3"]
   tab.click(place(10))
   expect verdict(tab).starts_with(
@@ -72,7 +72,7 @@ test "a piece's figures and chart are those of its own place" {
   peak = heat.max() else 0
   rise = List.filled_by(139, at => if heat[at] < 600 { heat[at + 6] - heat[at] } else { 0 }).max()
   fall = List.filled_by(139, at => if heat[at] >= 600 { heat[at] - heat[at + 6] } else { 0 }).max()
-  tab = fired(trial)
+  tab = open_at_dawn(trial)
   expect tab.texts(css(".figures dd")) == [
     "{peak.with_commas()} °C",
     "{5 * heat.count(degrees => degrees >= 1150)} min",
@@ -91,7 +91,7 @@ test "a piece's figures and chart are those of its own place" {
 
 test "each piece's time at melting heat is counted for its own glaze, in the close-up and the table" {
   night = Night.fire(trial)
-  tab = fired(trial)
+  tab = open_at_dawn(trial)
   for (at, title, melting) in [(11, "Amber cup", 1020), (13, "Bare clay cup", 1170)] {
     minutes = 5 * night.history.count(spots => spots[kiln.place_space(at)].degrees() >= melting)
     tab.click(place(at))
@@ -110,7 +110,7 @@ fn charts(tab: BrowserTab, reading: Int, degrees: Int) -> Bool {
 
 test "the same glaze comes out deep where it was hot, and chalky where it was cold" {
   loading = stacked("..\n.. .. Cl .. ..  .. .. .. .. ..  .. .. .. .. Cl")
-  tab = fired(clammed_up(Plan.steady(loading, scheduled("3 5 7 10 12 12 12 12 12")), 9))
+  tab = open_at_dawn(clammed_up(Plan.steady(loading, scheduled("3 5 7 10 12 12 12 12 12")), 9))
   expect [12, 54].map(at => standing(tab, at)) == ["Lapis cup, glossy", "Lapis cup, raw"]
   hot = tab.color_at(css("#scene"), 397.0, 360.0)
   cold = tab.color_at(css("#scene"), 1097.0, 252.0)
@@ -119,8 +119,8 @@ test "the same glaze comes out deep where it was hot, and chalky where it was co
 }
 
 test "an empty kiln can be fired" {
-  tab = fired(Plan {})
-  expect tab.texts(css(".harvest")) == ["0 glossy · 0 raw · 0 cracked"]
+  tab = open_at_dawn(Plan {})
+  expect harvest(tab) == "0 glossy · 0 raw · 0 cracked"
   expect tab.is_visible("The kiln was fired with no pots in it.")
 }
 
@@ -138,7 +138,7 @@ test "a double click doesn't rush past the night or the dawn, or throw the plan 
 test "the heat and ash lenses label each pot, and color the wall behind it" {
   night = Night.fire(trial)
   exposures = [10, 11, 12, 13, 41, 50].map(at => night.exposure_in(kiln.place_space(at)))
-  tab = fired(trial)
+  tab = open_at_dawn(trial)
   expect tab.count(css(".figure")) == 0
   tab.click("Peak heat")
   expect tab.texts(css(".figure")) == exposures.map(exposure => "{exposure.peak()}°")
@@ -151,7 +151,7 @@ test "the heat and ash lenses label each pot, and color the wall behind it" {
 }
 
 test "the flame's path is drawn only where there was flame" {
-  tab = fired(Plan { orders: scheduled("0\n0\n0\n9 9 9 9") })
+  tab = open_at_dawn(Plan { orders: scheduled("0\n0\n0\n9 9 9 9") })
   tab.click("Flame's path")
   heights = List.filled_by(14, at => 276.0 + 3.0 * F64(at))
   expect heights.any(y => tab.color_at(css("#scene"), 950.0, y).r > 100)
@@ -160,7 +160,7 @@ test "the flame's path is drawn only where there was flame" {
 
 test "the flame's path ends where a small fire's flame died out" {
   // The air is at about 350 °C in the firebox, and never reaches 250 in the top chamber.
-  tab = fired(Plan { orders: scheduled("3") })
+  tab = open_at_dawn(Plan { orders: scheduled("3") })
   tab.click("Flame's path")
   heights = List.filled_by(14, at => 276.0 + 3.0 * F64(at))
   expect heights.any(y => tab.color_at(css("#scene"), 350.0, y).r > 100)
@@ -172,7 +172,7 @@ test "the flame's path shows in just those cells where the night had flame" {
   set_time_limit(120s)
   plan = Plan { orders: scheduled(each("3", "0\n3", "4 4\n0\n0\n0 0 0 5", "12 12")) }
   night = Night.fire(plan)
-  tab = fired(plan)
+  tab = open_at_dawn(plan)
   tab.click("Flame's path")
   var seen = Set<kiln.Space>()
   for trail in trails_of(night.draughts[0]) {
@@ -212,7 +212,7 @@ test "the flame's path shows each hour's route, but not one that only cold air t
   }
 
   for opening in Opening.all { plan.apply(:set_gap(5, opening, :shut)) }
-  tab = fired(plan)
+  tab = open_at_dawn(plan)
   flue = layout.hole(:firebox_low).center()
   expect tab.color_at(css("#scene"), flue.x, flue.y + 12.0).b > 140
   tab.click("Flame's path")
@@ -220,13 +220,13 @@ test "the flame's path shows each hour's route, but not one that only cold air t
 }
 
 test "the first plan ends shut, and its flame's path still runs from the firebox to the chimney" {
-  tab = fired(first_plan)
+  tab = open_at_dawn(first_plan)
   tab.click("Flame's path")
   expect Opening.all.all(opening => path_crosses(tab, opening) != opening.is_vent())
 }
 
 test "the table lists every piece, sorts them, and opens the one that's picked" {
-  tab = fired(trial)
+  tab = open_at_dawn(trial)
   figures = tab.texts(css(".figures dd"))
   tab.click("All pieces")
   expect tab.texts(css("tbody .badge")) == ["Cracked", "Cracked", "Glossy", "Raw", "Raw", "Raw"]
@@ -249,7 +249,7 @@ fn shows_crack(tab: BrowserTab) -> Bool {
 }
 
 test "only a glossy cup is drawn with a shine, and only a cracked one with a crack" {
-  tab = fired(trial)
+  tab = open_at_dawn(trial)
   expect shows_shine(tab) and not shows_crack(tab)
   tab.click(place(11))
   expect shows_crack(tab) and not shows_shine(tab)
@@ -258,7 +258,7 @@ test "only a glossy cup is drawn with a shine, and only a cracked one with a cra
 }
 
 test "the chart's band runs from the glaze's melting point to its limit" {
-  tab = fired(trial)
+  tab = open_at_dawn(trial)
 
   // The piece is shino, and these are 1,130, 1,170, 1,300 and 1,340 °C.
   in_band = [55.0, 51.0, 38.0, 34.0].map(y => tab.color_at(css("#history"), 470.0, y).a > 0)
@@ -285,12 +285,12 @@ const short_firing = clammed_up(Plan.steady(ducted, scheduled("3 5 7 9 12")), 5)
 
 test "ash shows on the side that met the flame, and more of it shows more" {
   // Lapis has little red in it, and melted ash has a lot. This cup gets 14 g, and then 40 g.
-  brief = fired(short_firing)
+  brief = open_at_dawn(short_firing)
   brief.click(place(18))
   thin = patch(brief, 50.0, 115.0)
   brief.close()
 
-  tab = fired(clammed_up(Plan.steady(ducted, scheduled("3 5 7 10 12 12 12 12 12 12")), 10))
+  tab = open_at_dawn(clammed_up(Plan.steady(ducted, scheduled("3 5 7 10 12 12 12 12 12 12")), 10))
   tab.click(place(18))
   (left, right) = (patch(tab, 50.0, 115.0), patch(tab, 130.0, 115.0))
   expect left.r > right.r + 80 and left.r > thin.r + 40
@@ -307,7 +307,7 @@ test "ash lies on the side that met the flame, though the kiln was shut at dusk 
     plan.dampers.hours[hour] = List.filled(Opening.all.size, :shut)
   }
 
-  tab = fired(plan)
+  tab = open_at_dawn(plan)
   tab.click(place(18))
   expect patch(tab, 50.0, 115.0).r > patch(tab, 130.0, 115.0).r + 80
   tab.click(place(9))
@@ -316,7 +316,7 @@ test "ash lies on the side that met the flame, though the kiln was shut at dusk 
 
 test "a melted glaze is darker where it was hotter, and one that wasn't held long enough is chalky" {
   // These reach 1,256, 1,224 and 1,172 °C, and lapis melts at 1,120.
-  tab = fired(short_firing)
+  tab = open_at_dawn(short_firing)
   expect [17, 18, 19].map(at => standing(tab, at))
     == ["Lapis cup, glossy", "Lapis cup, glossy", "Lapis cup, raw"]
   var colors = List<TestColor>()
@@ -343,7 +343,7 @@ test "raked ash counts in the close-up, All pieces and the Ash view, and makes b
   set_time_limit(120s)
   var plan = copy first_plan
   plan.apply(:put(46, :pot(pots.Pot { shape: :cup, glaze: :bare })))
-  tab = fired(plan)
+  tab = open_at_dawn(plan)
   expect standing(tab, 46) == "Bare clay cup, raw" and top_cups_ash(tab) == ["11 g", "11", "11 g"]
   box = layout.place(46)
   wall = tab.color_at(css("#scene"), box.x + 4.0, box.y + 20.0)
@@ -352,12 +352,11 @@ test "raked ash counts in the close-up, All pieces and the Ash view, and makes b
     tab.click(step)
   }
 
-  tab.click("Light the kiln")
-  tab.click("Skip to dawn")
+  fire(tab)
   expect standing(tab, 46) == "Bare clay cup, glossy"
     and top_cups_ash(tab) == ["23 g", "23", "23 g"]
   expect tab.color_at(css("#scene"), box.x + 4.0, box.y + 20.0).g > wall.g + 20
-  expect tab.texts(css(".tally strong")) == ["123 logs burned, 57 left"]
+  expect tally(tab) == "123 logs burned, 57 left"
 }
 
 test "raked ash shows on a piece's surface, on the side that met the flame" {
@@ -365,7 +364,7 @@ test "raked ash shows on a piece's surface, on the side that met the flame" {
   plan = clammed_up(Plan.steady(ducted, scheduled("0\n3 5 7 9 10")), 5)
   var cheeks = List<(TestColor, TestColor)>()
   for is_raked in [false, true] {
-    tab = fired(Plan { ..plan, raking: [is_raked, false, false] })
+    tab = open_at_dawn(Plan { ..plan, raking: [is_raked, false, false] })
     tab.click(place(18))
     expect standing(tab, 18) == "Lapis cup, glossy"
     cheeks.push((patch(tab, 50.0, 115.0), patch(tab, 130.0, 115.0)))
@@ -388,8 +387,8 @@ test "a vent that was half open for an hour is shut at dawn, and half shut on th
   var plan = copy first_plan
   plan.apply(:set_gap(6, :middle_vent, :half))
   plan.apply(:set_gap(7, :middle_vent, :shut))
-  tab = fired(plan)
-  expect tab.texts(css(".harvest")) == ["48 glossy · 5 raw · 2 cracked"]
+  tab = open_at_dawn(plan)
+  expect harvest(tab) == "48 glossy · 5 raw · 2 cracked"
   expect middle_vents_plugs(tab) == [true, true]
   tab.click("Flame's path")
   expect middle_vents_plugs(tab) == [true, false] and path_crosses(tab, :middle_vent)
@@ -397,11 +396,12 @@ test "a vent that was half open for an hour is shut at dawn, and half shut on th
 
 test "a replay keeps the view and the piece that were picked, and a new firing picks afresh" {
   set_time_limit(120s)
-  tab = fired(first_plan)
+  tab = open_at_dawn(first_plan)
   for step in ["Ash", place(2), "Replay the night", "Skip to dawn"] { tab.click(step) }
   expect tab.attribute("Ash", "aria-pressed") == "true"
   expect story(tab) == ["Lapis jar", "Cracked", "Low chamber, shelf 1, place 3"]
-  for step in ["Plan the next firing", "Light the kiln", "Skip to dawn"] { tab.click(step) }
+  tab.click("Plan the next firing")
+  fire(tab)
   expect tab.attribute("Pots", "aria-pressed") == "true"
   expect story(tab) == ["Bare clay bottle", "Glossy", "Low chamber, shelf 2, place 1"]
   figures = tab.texts(css(".figures dd"))

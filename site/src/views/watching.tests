@@ -1,6 +1,6 @@
 import json
 import test_tabs { BrowserTab, css, wait }
-import ../helpers { open_kiln, open_phone, place, scrolled }
+import ../helpers { open_kiln, open_phone, place, scrolled, tally }
 import ../rules/helpers as kilns { fired_steadily, loaded }
 import ../rules/notation { scheduled }
 import ../rules/plan { Plan, first_plan }
@@ -9,7 +9,6 @@ import ../rules/wood { Schedule }
 with test_tabs
 
 fn clock(tab: BrowserTab) -> List<Text> { tab.texts(css(".clock")) }
-fn pile(tab: BrowserTab) -> List<Text> { tab.texts(css(".tally strong")) }
 
 test "the night passes by itself, can be paused, and ends at dawn" {
   tab = open_kiln()
@@ -22,9 +21,9 @@ test "the night passes by itself, can be paused, and ends at dawn" {
   tab.type("Time of night", "140")
   tab.click("Play")
   wait(2s)
-  expect tab.is_visible("Plan the next firing") and pile(tab) == ["123 logs burned, 57 left"]
+  expect tab.is_visible("Plan the next firing") and tally(tab) == "123 logs burned, 57 left"
   tab.click("Replay the night")
-  expect clock(tab) == ["6:00 pm"] and pile(tab) == ["2 logs burned, 178 left"]
+  expect clock(tab) == ["6:00 pm"] and tally(tab) == "2 logs burned, 178 left"
 }
 
 test "the stokers' logs come off the pile hour by hour, until it's empty" {
@@ -32,7 +31,7 @@ test "the stokers' logs come off the pile hour by hour, until it's empty" {
   tab = open_kiln(plan: Plan { orders })
   tab.click("Light the kiln")
   tab.type("Time of night", "23")
-  expect clock(tab) == ["7:55 pm"] and pile(tab) == ["44 logs burned, 136 left"]
+  expect clock(tab) == ["7:55 pm"] and tally(tab) == "44 logs burned, 136 left"
   expect tab.texts(css(".doing")) == [
     "Hana throws 12 logs this hour.",
     "Kenji throws 10 logs this hour.",
@@ -44,7 +43,7 @@ test "the stokers' logs come off the pile hour by hour, until it's empty" {
   expect tab.color_at(css("#scene"), 1200.5, 462.0).r > 170
   expect tab.color_at(css("#scene"), 1211.0, 462.0).r < 90
   tab.type("Time of night", "96")
-  expect pile(tab) == ["180 logs burned, 0 left"]
+  expect tally(tab) == "180 logs burned, 0 left"
   expect tab.texts(css(".doing"))[..2]
     == ["Hana gets only 4 of 12 logs.", "Kenji finds the pile empty."]
 }
@@ -78,7 +77,7 @@ test "going back partway leaves the plan as it was, and the next night starts at
   tab.type("Time of night", "80")
   expect tab.count(place(0)) == 0
   tab.click("Back to the plan")
-  expect pile(tab) == ["123 of 180 logs ordered"] and tab.count(place(0)) == 1
+  expect tally(tab) == "123 of 180 logs ordered" and tab.count(place(0)) == 1
   expect tab.color_at(css("#scene"), 350.0, 250.0).r < 50
   tab.click("Light the kiln")
   expect clock(tab) == ["6:00 pm"] and tab.is_visible("Pause")
