@@ -1,4 +1,4 @@
-import ../rules/helpers { Change, Crowd, loaded }
+import ../rules/helpers { Crowd, Tweak, loaded, low_chamber_alone, with_openings }
 import ../rules/loading { Loading }
 import ../rules/notation { scheduled }
 import ../rules/plan { Plan, first_plan }
@@ -9,8 +9,8 @@ fn is_well_inside(point: Point, box: Rect) -> Bool {
   box.x + 4.0 < point.x < box.right() - 4.0 and box.y + 4.0 < point.y < box.bottom() - 4.0
 }
 
-test "no trail is drawn through a firebrick or a shut opening" (changes: List<Change>) {
-  loading = loaded(changes)
+test "no trail is drawn through a firebrick or a shut opening" (tweaks: List<Tweak>) {
+  loading = loaded(tweaks)
   var blocked = Opening.all.filter(opening => loading.gap(opening) == :shut).map(layout.hole)
   for place, item in loading.items {
     if item == :brick { blocked.push(layout.place(place)) }
@@ -54,10 +54,8 @@ test "a trail goes through each opening that passes air, however little" (crowd:
 
 test "ash blows the way that the air did while it fell, whatever the air did before and after" {
   space = kiln.space_at(:low, 3, 4)
-  vented = loaded([:set(:low_vent, :open), :set(:low_high, :shut), :set(:low_low, :shut)])
-  (burning, idle) = each((vented, Loading {}), (Loading {}, vented))
-  var plan = Plan.steady(idle, scheduled("0 0 0 0 0 9"))
-  plan.dampers.hours[5] = burning.gaps
+  (burning, idle) = each((low_chamber_alone, Loading {}), (Loading {}, low_chamber_alone))
+  plan = with_openings(Plan.steady(idle, scheduled("0 0 0 0 0 9")), burning, [5])
   wind = ash_wind(Night.fire(plan), space)
   (from_burning, from_idle) =
     (wind - wind_in(Draught.of(burning), space), wind - wind_in(Draught.of(idle), space))

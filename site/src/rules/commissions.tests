@@ -1,20 +1,17 @@
 import ./finish { Exposure, judge }
-import ./helpers { clammed_up }
+import ./helpers { clammed_up, for_the_temple }
 import ./notation { scheduled, stacked }
 import ./plan { Plan, first_plan }
 import ./pots { Glaze, Shape }
 import ./wood { Hour }
 
-// The firebox is shut once Hana has thrown her last log.
-fn fired_with_care(shelves: Str, orders: Str) -> Night {
+// Every shelf is stacked alike, and so is every chamber. The firebox is shut once Hana has thrown
+// her last log.
+fn fired_full_of(shelf: Str, orders: Str) -> Night {
+  shelves = "{shelf} {shelf} {shelf}\n".repeat(4).trim()
   plan = Plan { items: stacked(shelves).items, orders: scheduled(orders) }
   idle = Hour.of(orders.lines()[0].words().list().size) else return Night.fire(plan)
   Night.fire(clammed_up(plan, idle))
-}
-
-// Every shelf is stacked alike, and so is every chamber.
-fn fired(shelf: Str, orders: Str) -> Night {
-  fired_with_care("{shelf} {shelf} {shelf}\n".repeat(4).trim(), orders)
 }
 
 // Fires again as a potter would, with each pot in a glaze that suits the heat at its place.
@@ -38,19 +35,17 @@ test "the first load meets no commission" {
 }
 
 test "every commission can be met" {
-  expect Commission.tea_house.is_met_by(fired("Bc Bc Bc Bc Bc", long_firing))
-  expect Commission.collector.is_met_by(fired("Jx .. .. .. ..", "2 3 4 6 8 10 12 12 12 12 12 12"))
-  expect Commission.woodcutter.is_met_by(reglazed(fired("Ca Ca Ca Ca Ca", quick_firing)))
-  expect Commission.market.is_met_by(reglazed(fired("Ca Ca Ca Ca Ca", long_firing)))
-
-  // Two chambers of bowls catch the ash before it reaches the temple's cups.
-  screened = "{"Bs ".repeat(10)}Cs Cs Cs Cs Cs\n".repeat(4).trim()
-  orders = "3 6 9 10 10\n0\n0 1 2 3 3\n0 1 2 4 4"
-  expect Commission.temple.is_met_by(fired_with_care(screened, orders))
+  expect Commission.tea_house.is_met_by(fired_full_of("Bc Bc Bc Bc Bc", long_firing))
+  expect Commission.collector.is_met_by(
+    fired_full_of("Jx .. .. .. ..", "2 3 4 6 8 10 12 12 12 12 12 12")
+  )
+  expect Commission.woodcutter.is_met_by(reglazed(fired_full_of("Ca Ca Ca Ca Ca", quick_firing)))
+  expect Commission.market.is_met_by(reglazed(fired_full_of("Ca Ca Ca Ca Ca", long_firing)))
+  expect Commission.temple.is_met_by(Night.fire(for_the_temple))
 }
 
 test "the woodcutter takes nothing from a firing of 61 logs" {
-  night = reglazed(fired("Ca Ca Ca Ca Ca", quick_firing))
+  night = reglazed(fired_full_of("Ca Ca Ca Ca Ca", quick_firing))
   expect night.ledger.filled.total() == 60
   var orders = night.ledger.ordered
   orders.set(11, :top, 1)

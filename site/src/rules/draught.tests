@@ -1,9 +1,9 @@
-import ./helpers { Change, Crowd, loaded }
+import ./helpers { Crowd, Tweak, loaded }
 import ./kiln { space_at }
 import ./pots { Pot }
 
-test "as much air leaves each cell as enters it" (changes: List<Change>) {
-  draught = Draught.of(loaded(changes))
+test "as much air leaves each cell as enters it" (tweaks: List<Tweak>) {
+  draught = Draught.of(loaded(tweaks))
   streams = draught.streams()
   for space in 0..kiln.cell_count {
     leaving = streams.filter(stream => stream.from == space).sum(stream => stream.air)
@@ -13,8 +13,8 @@ test "as much air leaves each cell as enters it" (changes: List<Change>) {
   }
 }
 
-test "each space comes after those that feed it" (changes: List<Change>) {
-  draught = Draught.of(loaded(changes))
+test "each space comes after those that feed it" (tweaks: List<Tweak>) {
+  draught = Draught.of(loaded(tweaks))
   expect draught.downwind.size == space_count
   for at, space in draught.downwind {
     expect draught.inflows[space].all(stream => draught.downwind[..at].has(stream.from))
@@ -63,7 +63,7 @@ test "a half-shut flue passes less than an open one" {
 
 test "air goes round a crowded shelf" {
   jar = Pot { shape: :jar, glaze: :bare }
-  crowded = Draught.of(loaded(List.filled_by(4, at => Change.put(10 + at, :pot(jar)))))
+  crowded = Draught.of(loaded(List.filled_by(4, at => Tweak.put(10 + at, :pot(jar)))))
   empty = Draught.of(Loading {})
   expect crowded.air_in(space_at(:low, 2, 3)) < empty.air_in(space_at(:low, 2, 3)) / 2
   expect crowded.air_in(space_at(:low, 1, 3)) > empty.air_in(space_at(:low, 1, 3))

@@ -1,17 +1,17 @@
-import ./kiln { Opening, Place }
+import ./kiln { Chamber, Opening, Place }
 import ./loading { Gap, Item, Loading }
 import ./night { Night }
-import ./notation { scheduled }
+import ./notation { scheduled, stacked }
 import ./plan { Plan, first_plan }
 import ./wood { Hour, Schedule }
 
-// A change that a potter could make, from which tests build kilns of every kind.
-pub type Change = put(Place, Item) | set(Opening, Gap)
+// One thing that's done to an empty kiln, from which tests build loadings of every kind.
+pub type Tweak = put(Place, Item) | set(Opening, Gap)
 
-pub fn loaded(changes: [Change]) -> Loading {
+pub fn loaded(tweaks: [Tweak]) -> Loading {
   var loading = Loading {}
-  for change in changes {
-    match change {
+  for tweak in tweaks {
+    match tweak {
       :put(place, item) => loading.put(place, item)
       :set(opening, gap) => loading.set_gap(opening, gap)
     }
@@ -20,7 +20,21 @@ pub fn loaded(changes: [Change]) -> Loading {
   loading
 }
 
-// A kiln with something chosen for every place and opening, which a few changes seldom give.
+// A wall between two chambers: its flues, the vent just below it, and the chamber beyond it.
+pub table Wall | high: Opening | low: Opening | vent: Opening | beyond: Chamber {
+  lower        | :low_high     | :low_low     | :low_vent     | :middle
+  upper        | :middle_high  | :middle_low  | :middle_vent  | :top
+}
+
+// Shuts both flues, and opens the vent so that the chambers below still draw.
+pub fn Wall.shut(self) -> List<Tweak> {
+  [:set(@high, :shut), :set(@low, :shut), :set(@vent, :open)]
+}
+
+pub const low_chamber_alone = loaded(Wall.lower.shut())
+pub const all_shut = Loading { gaps: List.filled(Opening.all.size, :shut) }
+
+// A kiln with something chosen for every place and opening, which a few tweaks seldom give.
 pub data Crowd { items: [Item; 60], gaps: [Gap; 11] }
 
 pub fn Crowd.loading(self) -> Loading {
@@ -40,6 +54,21 @@ pub fn clammed_up(take plan: Plan, from: Hour) -> Plan {
   for flue in [Opening.firebox_high, Opening.firebox_low] { plan.dampers.set(from, flue, :shut) }
   plan
 }
+
+// Sets every opening as a loading has it, for just these hours.
+pub fn with_openings(take plan: Plan, loading: Loading, hours: [Hour]) -> Plan {
+  for hour in hours { plan.dampers.hours[hour] = loading.gaps }
+  plan
+}
+
+// Two chambers of bowls catch the ash before it reaches the temple's cups.
+pub const for_the_temple = clammed_up(
+  Plan {
+    items: stacked("{"Bs ".repeat(10)}Cs Cs Cs Cs Cs\n".repeat(4).trim()).items,
+    orders: scheduled("3 6 9 10 10\n0\n0 1 2 3 3\n0 1 2 4 4"),
+  },
+  5,
+)
 
 // The first plan as it was before an opening could change, with its flues open all night.
 pub const old_first_plan = Plan {

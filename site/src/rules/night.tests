@@ -2,7 +2,8 @@ import random
 import ./dampers { Dampers }
 import ./draught { Draught }
 import ./helpers {
-  Change, Crowd, clammed_up, fired_steadily, loaded, old_first_plan, steady_firebox,
+  Crowd, Tweak, Wall, clammed_up, fired_steadily, loaded, low_chamber_alone, old_first_plan,
+  steady_firebox, with_openings,
 }
 import ./kiln { Chamber, Opening, space_at }
 import ./loading { Gap, Loading }
@@ -51,27 +52,19 @@ test "a pot that's bricked in on every side stays cold and clean" {
 }
 
 test "a shut wall keeps the chambers above it cold, while a vent lets those below it fire" {
-  loading = loaded([:set(:low_high, :shut), :set(:low_low, :shut), :set(:low_vent, :open)])
-  night = fired_steadily(loading, scheduled(steady_firebox))
+  night = fired_steadily(low_chamber_alone, scheduled(steady_firebox))
   expect peak(night, :low, 3, 1) > 1000
   for space in space_at(:middle, 0, 0)..kiln.cell_count {
     expect night.exposure_in(space).peak() == 15 and night.exposure_in(space).ash == 0
   }
 }
 
-// A wall between two chambers: its flues, the vent just below it, and the chamber beyond it.
-table Wall | high: Opening | low: Opening | vent: Opening | beyond: Chamber {
-  lower    | :low_high     | :low_low     | :low_vent     | :middle
-  upper    | :middle_high  | :middle_low  | :middle_vent  | :top
-}
-
 test "with wood thrown on each side of a shut wall, neither side feels the other's" (
-  changes: List<Change>,
+  tweaks: List<Tweak>,
   turns: [Logs; 12],
   wall: Wall,
 ) {
-  loading =
-    loaded(changes + [:set(wall.high, :shut), :set(wall.low, :shut), :set(wall.vent, :open)])
+  loading = loaded(tweaks + wall.shut())
 
   // These come to 144 logs at most, so that the two sides don't compete for the pile.
   var near = Schedule {}, both = Schedule {}
@@ -148,10 +141,10 @@ test "the fire is fed in the hour that was ordered" {
 }
 
 test "nothing gets colder than the night or hotter than a flame, and ash never lifts" (
-  changes: List<Change>,
+  tweaks: List<Tweak>,
   turns: [Logs; 48],
 ) {
-  night = fired_steadily(loaded(changes), Schedule { turns: turns.map(logs => logs) })
+  night = fired_steadily(loaded(tweaks), Schedule { turns: turns.map(logs => logs) })
   for at in 1..=dawn by 11 {
     for space, spot in night.history[at] {
       expect 15 <= spot.degrees() <= 1565
@@ -170,7 +163,7 @@ test "the showpiece is the glossy pot with the most ash, even if a cracked one h
 }
 
 // Lays out a figure for each place as `stacked` does, with the highest shelf first.
-fn charted(night: Night, figure: fn(Exposure) -> Int) -> List<Text> {
+fn by_shelf(night: Night, figure: fn(Exposure) -> Int) -> List<Text> {
   var lines = List<Text>()
   for row in reverse 0..4 {
     var chambers = List<Text>()
@@ -189,13 +182,13 @@ fn charted(night: Night, figure: fn(Exposure) -> Int) -> List<Text> {
 // would make a potter's saved plan fire differently.
 test "the old first plan gets the heat and ash that it always has" {
   night = Night.fire(old_first_plan)
-  expect charted(night, exposure => exposure.peak()) == [
+  expect by_shelf(night, exposure => exposure.peak()) == [
     "1297 1257 1225 1191 1197 | 1317 1281 1252 1223 1233 | 1282 1234 1201 1172 1193",
     "1275 1207 1164 1134 1112 | 1326 1268 1225 1198 1187 | 1308 1247 1201 1169 1154",
     "1317 1268 1222 1199 1197 | 1223 1145 1106 1104 1170 | 1317 1266 1220 1203 1207",
     "1278 1215 1143 1070 1038 | 1291 1194 1172 1136 1113 | 1264 1180 1138 1081 1076",
   ]
-  expect charted(night, exposure => exposure.ash) == [
+  expect by_shelf(night, exposure => exposure.ash) == [
     "  36   32   46   26   40 |   36   32   46   26   42 |   42   22   22    8   33",
     "  54   26   17   15   12 |   54   32   17   16   21 |   40   23   12   11   15",
     "  73   29   10   25   48 |   33   22   17   12   25 |   29   15    5   21   18",
@@ -212,7 +205,7 @@ test "a plan with vents, half-shut flues and firebricks fires as it always has" 
   loading.set_gap(:middle_vent, :open)
   loading.set_gap(:top_low, :half)
   night = fired_steadily(loading, old_first_plan.orders)
-  expect charted(night, exposure => exposure.peak()) == [
+  expect by_shelf(night, exposure => exposure.peak()) == [
     "1328 1291 1261 1205 1195 | 1311 1293 1248 1110 1057 | 1024  947  880   15 1028",
     "1255 1192 1151 1079 1070 | 1151   15   15  828  820 | 1122 1052 1014 1017 1037",
     "1171 1065   15  859  933 | 1117 1014  954  912  954 | 1152 1081 1021  999  989",
@@ -291,17 +284,17 @@ test "a raked plan with no pot bricked in gets exactly the heat and ash that it 
 }
 
 // A kiln with a fire at every hearth, whose openings are worked through the night.
-fn worked(changes: [Change], settings: [(Hour, Opening, Gap)]) -> Plan {
-  var plan = Plan.steady(loaded(changes), scheduled("{steady_firebox}\n0 1 1\n2 0 2 0 2\n1 1 1 1"))
+fn worked(tweaks: [Tweak], settings: [(Hour, Opening, Gap)]) -> Plan {
+  var plan = Plan.steady(loaded(tweaks), scheduled("{steady_firebox}\n0 1 1\n2 0 2 0 2\n1 1 1 1"))
   for (hour, opening, gap) in settings { plan.apply(:set_gap(hour, opening, gap)) }
   plan
 }
 
 test "each hour has the draught that its own openings would give all night" (
-  changes: List<Change>,
+  tweaks: List<Tweak>,
   settings: List<(Hour, Opening, Gap)>,
 ) {
-  plan = worked(changes, settings)
+  plan = worked(tweaks, settings)
   for hour, draught in draughts_of(plan) { expect draught == Draught.of(plan.loading_in(hour)) }
 }
 
@@ -315,11 +308,7 @@ test "changing an opening from some hour on alters no heat or ash before that ho
 
 test "a wall that's shut for an hour passes no flame or ash then, and does before and after" {
   wall = each(Wall.lower, Wall.upper)
-  var plan = Plan { orders: scheduled(steady_firebox) }
-  for (opening, gap) in [(wall.high, Gap.shut), (wall.low, Gap.shut), (wall.vent, Gap.open)] {
-    plan.dampers.hours[6][Int(opening)] = gap
-  }
-
+  plan = with_openings(Plan { orders: scheduled(steady_firebox) }, loaded(wall.shut()), [6])
   history = Night.fire(plan).history
   for space in space_at(wall.beyond, 0, 0)..kiln.cell_count {
     expect history[73..85].all(spots => spots[space].flame == heat.Flame {})
@@ -349,7 +338,7 @@ test "logs that are thrown into the shut kiln are spent, and change no heat or a
 }
 
 // The pieces that are glossy, raw and cracked, and how many of the last are chilled.
-fn harvest(night: Night) -> List<Int> {
+fn counts(night: Night) -> List<Int> {
   Surface.all.map(surface => night.count(surface))
     + [night.pieces.count(piece => piece.finish == :chilled)]
 }
@@ -362,17 +351,17 @@ fn cooling(night: Night, place: Place) -> (Finish, Int) {
 test "the first plan chills nothing, but it does if its flues are left open or opened again" {
   (shino_cup, lapis_jar, amber_cup) = (15, 2, 39)
   clammed = Night.fire(first_plan)
-  expect harvest(clammed) == [48, 5, 2, 0] and cooling(clammed, shino_cup) == (:melted, 173)
+  expect counts(clammed) == [48, 5, 2, 0] and cooling(clammed, shino_cup) == (:melted, 173)
 
   open = Night.fire(old_first_plan)
-  expect harvest(open) == [24, 5, 26, 24] and cooling(open, shino_cup) == (:chilled, 544)
+  expect counts(open) == [24, 5, 26, 24] and cooling(open, shino_cup) == (:chilled, 544)
   expect cooling(open, lapis_jar) == (:rushed, 260)
     and cooling(open, amber_cup) == (:overfired, 432)
 
   var plan = copy first_plan
   for flue in [Opening.firebox_high, Opening.firebox_low] { plan.apply(:set_gap(11, flue, :open)) }
   reopened = Night.fire(plan)
-  expect harvest(reopened) == [40, 5, 10, 8] and cooling(reopened, shino_cup) == (:chilled, 471)
+  expect counts(reopened) == [40, 5, 10, 8] and cooling(reopened, shino_cup) == (:chilled, 471)
 }
 
 test "shutting the firebox when the stoking ends saves every cup that would have been chilled" {
@@ -382,6 +371,6 @@ test "shutting the firebox when the stoking ends saves every cup that would have
   }
 
   (open, shut) = (Night.fire(plan), Night.fire(clammed_up(plan, 5)))
-  expect harvest(open) == [16, 0, 44, 21] and harvest(shut) == [37, 0, 23, 0]
+  expect counts(open) == [16, 0, 44, 21] and counts(shut) == [37, 0, 23, 0]
   expect [open, shut].all(night => night.pieces.count(piece => piece.finish == :overfired) == 23)
 }

@@ -1,5 +1,5 @@
 import ./commissions { Commission }
-import ./helpers { Crowd, clammed_up }
+import ./helpers { Crowd, for_the_temple, loaded, with_openings }
 import ./kiln { Chamber, Opening, Place, place_space }
 import ./loading { Gap }
 import ./night { Night, Piece, dawn }
@@ -76,12 +76,9 @@ test "unfilled orders raise no ash" {
 }
 
 test "Goro's raking spoils the temple's cups, and Mio's doesn't" {
-  shelves = "{"Bs ".repeat(10)}Cs Cs Cs Cs Cs\n".repeat(4).trim()
-  orders = scheduled("3 6 9 10 10\n0\n0 1 2 3 3\n0 1 2 4 4")
-  plan = clammed_up(Plan { items: stacked(shelves).items, orders }, 5)
-  expect Commission.temple.is_met_by(raked(plan, []))
-  expect Commission.temple.is_met_by(raked(plan, [:middle]))
-  expect Commission.temple.suitable(raked(plan, [:top])) == 0
+  expect Commission.temple.is_met_by(raked(for_the_temple, []))
+  expect Commission.temple.is_met_by(raked(for_the_temple, [:middle]))
+  expect Commission.temple.suitable(raked(for_the_temple, [:top])) == 0
 }
 
 test "raked ash falls in the hour that its logs are burned" {
@@ -104,9 +101,8 @@ test "a pot that's bricked in gets no raked ash, but one in a dead end gets it a
 test "a pot that's open only to a flue gets no raked ash, however the flues are set" {
   shelves = stacked("..\n.. .. .. .. ##\n.. .. .. ## Cc\n.. .. .. .. ##")
   var plan = Plan { items: shelves.items, orders: scheduled("0\n1 2 4 8") }
-  plan.dampers.hours[1][Int(Opening.low_low)] = :shut
-  plan.dampers.hours[2][Int(Opening.low_high)] = :shut
-  plan.dampers.hours[2][Int(Opening.low_vent)] = :open
+  plan = with_openings(plan, loaded([:set(:low_low, :shut)]), [1])
+  plan = with_openings(plan, loaded([:set(:low_high, :shut), :set(:low_vent, :open)]), [2])
   expect gains(plan, [:low]) == [0]
 }
 

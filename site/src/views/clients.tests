@@ -1,6 +1,6 @@
 import test_tabs { css, wait }
 import ../helpers { fire, harvest, open_at_dawn, open_kiln }
-import ../rules/helpers as kilns { clammed_up }
+import ../rules/helpers as kilns { for_the_temple }
 import ../rules/notation { scheduled, stacked }
 import ../rules/plan { Plan, first_plan }
 
@@ -91,11 +91,9 @@ test "a commission that was met stays met, though its plan's pots are now chille
 
 test "the temple's card counts raked ash against its cups" {
   set_time_limit(120s)
-  shelves = "{"Bs ".repeat(10)}Cs Cs Cs Cs Cs\n".repeat(4).trim()
-  orders = scheduled("3 6 9 10 10\n0\n0 1 2 3 3\n0 1 2 4 4")
   (raking, suitable) =
     each(([false, false, false], 10), ([false, true, false], 10), ([false, false, true], 0))
-  tab = open_at_dawn(clammed_up(Plan { items: stacked(shelves).items, orders, raking }, 5))
+  tab = open_at_dawn(Plan { ..for_the_temple, raking })
   tab.click(css("[role=tab]:last-child"))
   expect tab.texts(css(".tonight"))[2] == "{suitable} of 10 from this firing"
 }

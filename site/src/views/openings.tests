@@ -50,7 +50,7 @@ test "shutting a wall stops the draught, and a vent restores it below that wall"
 
 // An opening's row of the chart, with the first letter of each hour's setting. That's a capital
 // where a matched change is marked.
-fn charted(tab: BrowserTab, opening: Opening) -> Text {
+fn chart_row(tab: BrowserTab, opening: Opening) -> Text {
   List
     .filled_by(12, hour => {
       cell = "#night-{opening.name} i:nth-child({hour + 1})"
@@ -95,7 +95,8 @@ test "the picture, its wisps and the settings show the hour picked, and other ta
   tab.click("Shut: Middle chamber, low flue")
   tab.click("Middle chamber, high flue: open")
   tab.click("Middle chamber, high flue: half")
-  expect [charted(tab, :middle_high), charted(tab, :middle_low)] == List.filled(2, "oooossssssss")
+  expect [chart_row(tab, :middle_high), chart_row(tab, :middle_low)]
+    == List.filled(2, "oooossssssss")
   for (hour, is_shut) in [("9 pm", false), ("5 am", true)] {
     tab.click(hour)
     expect signs_of_a_shut_wall(tab) == List.filled(3, is_shut)
@@ -110,7 +111,7 @@ test "the picture, its wisps and the settings show the hour picked, and other ta
 
   tab.click("Middle chamber, high flue: open")
   tab.click("Set the openings")
-  expect hour_shown(tab) == "5 am" and charted(tab, :middle_high) == "hhhhssssssss"
+  expect hour_shown(tab) == "5 am" and chart_row(tab, :middle_high) == "hhhhssssssss"
   expect tab.name_of(css("#night-middle_high"))
     == "Middle chamber, high flue: half until 10 pm, then shut"
   expect tab.name_of(css("#night-top_vent")) == "Top chamber, roof vent: shut all night"
@@ -154,10 +155,10 @@ test "the first plan narrows the firebox and then shuts it, and only Start over 
   }
 
   tab.click("Set the openings")
-  expect charted(tab, :firebox_high) == "ooooooooohss"
-  expect charted(tab, :firebox_low) == "ooooooooohoo"
+  expect chart_row(tab, :firebox_high) == "ooooooooohss"
+  expect chart_row(tab, :firebox_low) == "ooooooooohoo"
   tab.click("Start over")
-  expect charted(tab, :firebox_low) == "ooooooooohss"
+  expect chart_row(tab, :firebox_low) == "ooooooooohss"
 }
 
 test "each setting holds until the next change, and is one step of Undo, even after a reload" {
@@ -183,7 +184,7 @@ test "each setting holds until the next change, and is one step of Undo, even af
   tab.reload()
   tab.click("Set the openings")
   for night in ["oossssooohss", "oosssshhhHss", "oossssssshss"] {
-    expect charted(tab, :firebox_high) == night
+    expect chart_row(tab, :firebox_high) == night
     tab.click("Undo")
   }
 
@@ -217,7 +218,7 @@ const firebox_flues: List<Text> = ["Firebox, high flue", "Firebox, low flue"]
 
 // Both of the firebox's rows of the chart. The openings have to be showing.
 fn firebox_rows(tab: BrowserTab) -> List<Text> {
-  [charted(tab, :firebox_high), charted(tab, :firebox_low)]
+  [chart_row(tab, :firebox_high), chart_row(tab, :firebox_low)]
 }
 
 fn set_firebox(tab: BrowserTab, hour: Str, gap: Str) {
@@ -282,7 +283,7 @@ test "removing a matched change is a step of its own, which Undo and Redo keep a
   tab.click("Half: Firebox, high flue")
   tab.click("3 am")
   tab.click("Half: Firebox, high flue")
-  expect charted(tab, :firebox_high) == "hhhhhhhhhhss"
+  expect chart_row(tab, :firebox_high) == "hhhhhhhhhhss"
   tab.reload()
   tab.click("Set the openings")
   for (step, night) in [
@@ -292,7 +293,7 @@ test "removing a matched change is a step of its own, which Undo and Redo keep a
     ("Redo", "hhhhhhhhhhss"),
   ] {
     tab.click(step)
-    expect charted(tab, :firebox_high) == night
+    expect chart_row(tab, :firebox_high) == night
   }
 }
 
@@ -302,9 +303,9 @@ test "in an older plan and its Undo steps, the changes are the hours that differ
   tab = open_saved(unraked_save(halved), earlier: [unraked_save(first_plan)])
   tab.click("Set the openings")
   tab.click("Open: Firebox, high flue")
-  expect charted(tab, :firebox_high) == "ooooooooooss"
+  expect chart_row(tab, :firebox_high) == "ooooooooooss"
   for step in ["Undo", "Undo", "Shut: Firebox, high flue"] { tab.click(step) }
-  expect charted(tab, :firebox_high) == "ssssssssshss"
+  expect chart_row(tab, :firebox_high) == "ssssssssshss"
 }
 
 test "a later change is matched, removed and outlasted as the hours before it are set" {
@@ -319,7 +320,7 @@ test "a later change is matched, removed and outlasted as the hours before it ar
   ] {
     tab.click(hour)
     tab.click("{gap}: Firebox, high flue")
-    expect charted(tab, :firebox_high) == night
+    expect chart_row(tab, :firebox_high) == night
   }
 
   fire(tab)

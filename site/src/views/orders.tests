@@ -3,14 +3,12 @@ import test_tabs { BoundingBox, BrowserTab, css }
 import ../helpers {
   fire, open_kiln, open_phone, place, rakers, scroll_to_middle, scrolled, slide, standing, tally,
 }
-import ../rules/helpers as kilns { loaded }
+import ../rules/helpers as kilns { all_shut, low_chamber_alone, with_openings }
 import ../rules/loading { Loading }
 import ../rules/notation { scheduled, stacked }
 import ../rules/plan { Plan, first_plan }
 
 with test_tabs
-
-const walled = loaded([:set(:low_vent, :open), :set(:low_high, :shut), :set(:low_low, :shut)])
 
 const hanas_chart = css("#orders-firebox")
 
@@ -167,16 +165,14 @@ fn airless_hours(tab: BrowserTab) -> List<List<Int>> {
 }
 
 test "each chart marks the hours when its own hearth has no draught, with or without orders" {
-  var plan = Plan { orders: scheduled("0\n0\n0 0 2") }
-  plan.dampers.hours[2] = walled.gaps
-  plan.dampers.hours[7] = List.filled(11, :shut)
-  tab = open_orders(plan, 1280)
+  walled = with_openings(Plan { orders: scheduled("0\n0\n0 0 2") }, low_chamber_alone, [2])
+  tab = open_orders(with_openings(walled, all_shut, [7]), 1280)
   expect airless_hours(tab) == [[7], [7], [2, 7], [2, 7]]
   expect tab.attribute("Mio at 8 pm", "aria-valuetext") == "2 logs, no draught"
   expect tab.attribute("Hana at 8 pm", "aria-valuetext") == "0 logs"
 }
 
-fn charts(tab: BrowserTab) -> List<BoundingBox> { tab.bounding_boxes(css(".orders")) }
+fn chart_boxes(tab: BrowserTab) -> List<BoundingBox> { tab.bounding_boxes(css(".orders")) }
 
 // The window is tall enough that nothing has to be scrolled to.
 fn open_orders(plan: Plan, width: Int) -> BrowserTab {
@@ -188,22 +184,22 @@ fn open_orders(plan: Plan, width: Int) -> BrowserTab {
 
 test "the charts stay put when the first log takes a warning away" {
   tab = open_orders(Plan { items: stacked("Cc").items }, each(320, 390, 700, 1280))
-  before = charts(tab)
+  before = chart_boxes(tab)
   expect tab.is_visible("Nobody has orders to stoke.")
   tab.press_in("Hana at 6 pm", "up")
-  expect not tab.is_visible("Nobody has orders to stoke.") and charts(tab) == before
+  expect not tab.is_visible("Nobody has orders to stoke.") and chart_boxes(tab) == before
 }
 
 test "logs that are ordered after the first plan's flues are shut get a warning, and no chart moves" {
   set_time_limit(120s)
   tab = open_orders(first_plan, each(320, 1280))
-  before = charts(tab)
+  before = chart_boxes(tab)
   expect tab.texts(css(".snag")).join("") == ""
   for _ in 0..4 { tab.press_in("Mio at 4 am", "up") }
   for _ in 0..2 { tab.press_in("Goro at 5 am", "up") }
   expect tab.texts(css(".snag"))
     == ["No air reaches Mio or Goro, first at 4 am, so 6 logs would heat nothing."]
-  expect charts(tab) == before and airless_hours(tab) == List.filled(4, [10, 11])
+  expect chart_boxes(tab) == before and airless_hours(tab) == List.filled(4, [10, 11])
   fire(tab)
   expect tally(tab) == "129 logs burned, 51 left"
 }
@@ -211,10 +207,10 @@ test "logs that are ordered after the first plan's flues are shut get a warning,
 test "the charts stay put when the 181st log is ordered" {
   orders = scheduled("12 12 12 12 12\n".repeat(3).trim())
   tab = open_orders(Plan { items: stacked("Cc").items, orders }, each(320, 390, 700, 1280))
-  before = charts(tab)
+  before = chart_boxes(tab)
   tab.press_in("Hana at 5 am", "up")
   expect tab.is_visible("The pile runs out at 10 pm, and 1 log goes unfilled.")
-  expect charts(tab) == before
+  expect chart_boxes(tab) == before
 }
 
 // The shortest and the longest of all that orders can make the page say: each warning, totals of
@@ -248,8 +244,8 @@ fn is_readable(tab: BrowserTab, selector: Str, width: Int) -> Bool {
 // A page that changed its height would move the charts too, once it was scrolled to the end.
 test "at any width, no orders move a chart or resize the page, and their words can be read" {
   set_time_limit(240s)
-  var plan = Plan.steady(Loading { ..stacked("Cc"), gaps: walled.gaps }, scheduled("0"))
-  for hour in 6..12 { plan.dampers.hours[hour] = List.filled(11, :shut) }
+  walled = Plan.steady(Loading { ..low_chamber_alone, items: stacked("Cc").items }, scheduled("0"))
+  plan = with_openings(walled, all_shut, [6, 7, 8, 9, 10, 11])
   tab = open_orders(plan, 320)
   var first_seen = Map<Int, List<BoundingBox>>()
   for orders in wordy_orders {
@@ -310,7 +306,7 @@ test "in a large window, the four charts are level and the orders need no scroll
   tab = open_orders(first_plan, 1920)
   (width, height) = each((1920, 950), (1280, 850))
   tab.resize(width, height)
-  expect charts(tab).all(chart => chart.y == charts(tab)[0].y)
+  expect chart_boxes(tab).all(chart => chart.y == chart_boxes(tab)[0].y)
   expect tab.bounding_box(css("main")).height <= F64(height)
 }
 

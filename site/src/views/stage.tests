@@ -2,7 +2,7 @@
 import test_tabs { BrowserTab, TestColor, css, wait }
 import ../art/layout
 import ../helpers { open_kiln }
-import ../rules/helpers as kilns { loaded }
+import ../rules/helpers as kilns { loaded, low_chamber_alone, with_openings }
 import ../rules/kiln
 import ../rules/notation { scheduled, stacked }
 import ../rules/plan { Plan }
@@ -94,8 +94,7 @@ test "once the pile is empty, nobody throws and no hearth burns" {
 const three_each = scheduled("3 3\n3 3\n3 3\n3 3")
 
 test "a hearth beyond a shut wall has no fire, though its stoker throws" {
-  loading = loaded([:set(:low_high, :shut), :set(:low_low, :shut), :set(:low_vent, :open)])
-  tab = watched(Plan.steady(loading, three_each), 18)
+  tab = watched(Plan.steady(low_chamber_alone, three_each), 18)
   expect burning_hearths(tab) == [true, true, false, false]
   expect throwing_stokers(tab) == [true, true, true, true]
 }
@@ -224,10 +223,7 @@ const partly_cold: List<Plan> = [
     loaded([:put(0, :brick), :put(6, :brick), :put(2, :brick), :set(:firebox_low, :shut)]),
     scheduled("{fierce}\n{fierce}"),
   ),
-  Plan.steady(
-    loaded([:set(:low_high, :shut), :set(:low_low, :shut), :set(:low_vent, :open)]),
-    scheduled("{fierce}\n{fierce}\n{fierce}"),
-  ),
+  Plan.steady(low_chamber_alone, scheduled("{fierce}\n{fierce}\n{fierce}")),
   Plan.steady(
     loaded([:set(:top_high, :shut), :set(:top_low, :shut), :set(:top_vent, :open)]),
     scheduled("0\n0\n{fierce}\n{fierce}"),
@@ -319,12 +315,8 @@ test "the openings, the flames and the hearths are those of the time shown" {
   set_time_limit(120s)
 
   // The glow of more logs than these would reach the next hearth.
-  var plan = Plan { orders: scheduled("6 6 6 6 6\n0\n6 6 6 6 6") }
-  for (opening, gap) in [(kiln.Opening.low_vent, Gap.open), (:low_high, :shut), (:low_low, :shut)] {
-    plan.dampers.hours[3][Int(opening)] = gap
-  }
-
-  tab = watched(plan, 0)
+  orders = scheduled("6 6 6 6 6\n0\n6 6 6 6 6")
+  tab = watched(with_openings(Plan { orders }, low_chamber_alone, [3]), 0)
   for (reading, is_walled) in [(35, false), (36, true), (48, false), (47, true)] {
     look_at(tab, reading)
     expect plugged(tab) == [not is_walled, is_walled, is_walled]

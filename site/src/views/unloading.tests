@@ -2,9 +2,8 @@ import test_tabs { BrowserTab, TestColor, css, in_row }
 import ../art/layout
 import ../art/trails { trails_of }
 import ../helpers { fire, harvest, open_at_dawn, open_kiln, place, standing, tally }
-import ../rules/helpers as kilns { clammed_up }
+import ../rules/helpers as kilns { all_shut, clammed_up, loaded, low_chamber_alone, with_openings }
 import ../rules/kiln { Opening }
-import ../rules/loading { Gap }
 import ../rules/notation { scheduled, stacked }
 import ../rules/plan { Plan, first_plan }
 import ../rules/pots
@@ -81,12 +80,12 @@ test "a piece's figures and chart are those of its own place" {
     "{night.history[144][space].ash / 1000} g",
   ]
 
-  for reading in [18, 70, 120] { expect charts(tab, reading, heat[reading]) }
-  expect not charts(tab, 70, 15)
+  for reading in [18, 70, 120] { expect is_plotted(tab, reading, heat[reading]) }
+  expect not is_plotted(tab, 70, 15)
   tab.click(place(41))
   expect tab.texts(css(".figures dd"))
     == ["15 °C", "0 min", "0 °C / 30 min", "0 °C / 30 min", "0 g"]
-  expect charts(tab, 70, 15) and not charts(tab, 70, heat[70])
+  expect is_plotted(tab, 70, 15) and not is_plotted(tab, 70, heat[70])
 }
 
 test "each piece's time at melting heat is counted for its own glaze, in the close-up and the table" {
@@ -102,7 +101,7 @@ test "each piece's time at melting heat is counted for its own glaze, in the clo
 }
 
 // Whether the chart's line goes through this point. Its plot is 422 by 160 pixels, up to 1,600 °C.
-fn charts(tab: BrowserTab, reading: Int, degrees: Int) -> Bool {
+fn is_plotted(tab: BrowserTab, reading: Int, degrees: Int) -> Bool {
   color =
     tab.color_at(css("#history"), 54.0 + 422.0 * F64(reading) / 144.0, 168.0 - F64(degrees) / 10.0)
   color.a > 200 and color.r > 240 and color.b < 120
@@ -206,11 +205,8 @@ test "the flame's path shows each hour's route, but not one that only cold air t
   // The middle vent is open only before the fire is lit. Then the flame takes the low vent for an
   // hour, and the chimney for three, and the kiln is shut.
   var plan = Plan { orders: scheduled("0 12 12 12 12") }
-  plan.dampers.hours[0][Int(Opening.middle_vent)] = :open
-  for (opening, gap) in [(Opening.low_vent, Gap.open), (:low_high, :shut), (:low_low, :shut)] {
-    plan.dampers.hours[1][Int(opening)] = gap
-  }
-
+  plan = with_openings(plan, loaded([:set(:middle_vent, :open)]), [0])
+  plan = with_openings(plan, low_chamber_alone, [1])
   for opening in Opening.all { plan.apply(:set_gap(5, opening, :shut)) }
   tab = open_at_dawn(plan)
   flue = layout.hole(:firebox_low).center()
@@ -302,12 +298,8 @@ test "ash shows on the side that met the flame, and more of it shows more" {
 }
 
 test "ash lies on the side that met the flame, though the kiln was shut at dusk and at dawn" {
-  var plan = Plan { items: ducted.items, orders: scheduled("0 3 5 7 10 12 12 12 12 12 12") }
-  for hour in [0, 11] {
-    plan.dampers.hours[hour] = List.filled(Opening.all.size, :shut)
-  }
-
-  tab = open_at_dawn(plan)
+  plan = Plan { items: ducted.items, orders: scheduled("0 3 5 7 10 12 12 12 12 12 12") }
+  tab = open_at_dawn(with_openings(plan, all_shut, [0, 11]))
   tab.click(place(18))
   expect patch(tab, 50.0, 115.0).r > patch(tab, 130.0, 115.0).r + 80
   tab.click(place(9))

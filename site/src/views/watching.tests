@@ -1,10 +1,12 @@
 import json
 import test_tabs { BrowserTab, css, wait }
 import ../helpers { open_kiln, open_phone, place, scrolled, tally }
-import ../rules/helpers as kilns { fired_steadily, loaded }
+import ../rules/helpers as kilns {
+  Tweak, Wall, all_shut, fired_steadily, loaded, low_chamber_alone, old_first_plan, with_openings,
+}
 import ../rules/notation { scheduled }
 import ../rules/plan { Plan, first_plan }
-import ../rules/wood { Schedule }
+import ../rules/wood { Hour, Schedule }
 
 with test_tabs
 
@@ -59,8 +61,7 @@ test "each thermometer reads its own chamber at the time shown" {
 }
 
 test "the chambers behind a shut wall stay dark, and no flame is drawn in them" {
-  loading = loaded([:set(:low_high, :shut), :set(:low_low, :shut), :set(:low_vent, :open)])
-  tab = open_kiln(plan: Plan.steady(loading, scheduled("9 9 9 9 9 9 9")))
+  tab = open_kiln(plan: Plan.steady(low_chamber_alone, scheduled("9 9 9 9 9 9 9")))
   tab.click("Light the kiln")
   tab.type("Time of night", "72")
   wait(1s)
@@ -95,49 +96,45 @@ test "the potter is warned of a firing that can come to nothing" {
 }
 
 test "the potter is warned of logs that are ordered beyond a shut wall" {
-  loading = loaded([:set(:low_high, :shut), :set(:low_low, :shut), :set(:low_vent, :open)])
-  tab = open_kiln(plan: Plan.steady(loading, kilns.old_first_plan.orders))
+  tab = open_kiln(plan: Plan.steady(low_chamber_alone, old_first_plan.orders))
   tab.click(place(0))
   expect tab.texts(css(".snag"))
     == ["No air reaches Mio or Goro, first at 11 pm, so 50 logs would heat nothing."]
 }
 
-// Every opening is shut in each of these hours.
-fn clammed(hours: [Int], orders: Str) -> Plan {
-  var plan = Plan { items: first_plan.items, orders: scheduled(orders) }
-  for hour in hours { plan.dampers.hours[hour] = List.filled(11, :shut) }
-  plan
+fn shut_in(hours: [Hour], orders: Str) -> Plan {
+  with_openings(Plan { items: first_plan.items, orders: scheduled(orders) }, all_shut, hours)
 }
 
 test "the warning counts just the logs that are thrown in an hour with no draught" {
   set_time_limit(120s)
   tab = open_kiln()
   greedy = "12 12 12 12 12 12 12\n".repeat(4).trim()
-  all_but_last = List.filled_by(11, hour => hour)
+  all_but_last = List.filled_by(11, hour => Hour(hour))
   for (plan, warning) in [
-    (clammed([0, 5], "0 3 3 3 3"), ""),
-    (clammed([0, 2, 4], "0 3 1 3\n0\n5 0 0 0 2"), "Hana or Mio, first at 6 pm, so 8 logs"),
-    (clammed([0, 2, 4], "0 3 0 3\n0 0 0 0 1"), "Kenji, first at 10 pm, so 1 log"),
+    (shut_in([0, 5], "0 3 3 3 3"), ""),
+    (shut_in([0, 2, 4], "0 3 1 3\n0\n5 0 0 0 2"), "Hana or Mio, first at 6 pm, so 8 logs"),
+    (shut_in([0, 2, 4], "0 3 0 3\n0 0 0 0 1"), "Kenji, first at 10 pm, so 1 log"),
     // The pile runs out at 9 pm, before Goro's turn.
-    (clammed([3, 4], greedy), "Hana, Kenji or Mio, first at 9 pm, so 36 logs"),
-    (clammed([4, 5], greedy), ""),
-    (clammed(all_but_last, "2 2 0 0 0 0 0 0 0 0 0 9"), "Hana, first at 6 pm, so 4 logs"),
+    (shut_in([3, 4], greedy), "Hana, Kenji or Mio, first at 9 pm, so 36 logs"),
+    (shut_in([4, 5], greedy), ""),
+    (shut_in(all_but_last, "2 2 0 0 0 0 0 0 0 0 0 9"), "Hana, first at 6 pm, so 4 logs"),
   ] {
     tab.store(:local, "plan", json.encode(plan))
     expect tab.texts(css(".snag")).join("")
       == if warning == "" { "" } else { "No air reaches {warning} would heat nothing." }
   }
 
-  tab.store(:local, "plan", json.encode(clammed(all_but_last + [11], "2 2")))
+  tab.store(:local, "plan", json.encode(shut_in(all_but_last + [11], "2 2")))
   expect tab.texts(css(".snag")) == ["No air can get through, so the fire won't draw."]
 }
 
 // The air stops nowhere, at the chimney, at a shut wall, or at firebricks before both flues. In the
 // last kiln, a little goes up into the middle chamber and comes back.
-const blockages: List<List<kilns.Change>> = [
+const blockages: List<List<Tweak>> = [
   [],
   [:set(:top_high, :shut), :set(:top_low, :shut)],
-  [:set(:low_vent, :open), :set(:low_high, :shut), :set(:low_low, :shut)],
+  Wall.lower.shut(),
   [:set(:middle_vent, :half), :put(29, :brick), :put(39, :brick)],
   [:set(:low_vent, :open), :set(:middle_high, :shut), :set(:middle_low, :shut)],
 ]
@@ -145,8 +142,8 @@ const blockages: List<List<kilns.Change>> = [
 test "whatever stops the air, there's a warning just if a stoker's logs would heat nothing" {
   set_time_limit(120s)
   tab = open_kiln()
-  for changes in blockages {
-    loading = loaded(changes + [:put(0, first_plan.items[0])])
+  for tweaks in blockages {
+    loading = loaded(tweaks + [:put(0, first_plan.items[0])])
     for stoker in Stoker.all {
       var orders = Schedule {}
       orders.set(11, stoker, 5)
