@@ -16,7 +16,7 @@ fn color_at(tab: BrowserTab, x: Int, degrees: Int) -> TestColor {
 fn is_grid(color: TestColor) -> Bool { 1 < color.a < 40 and min(color.r, color.b) > 250 }
 
 test "the line at 1,500 °C doesn't strike through a bare pot's limit" {
-  tab = open_at_dawn(Plan { items: stacked("Cx").items })
+  tab = open_at_dawn(Plan { items: stacked("Cx") })
   expect is_grid(color_at(tab, 400, 1500))
   for x in 60..160 by 4 { expect not is_grid(color_at(tab, x, 1500)) }
 }
@@ -32,7 +32,7 @@ fn end_of_label(tab: BrowserTab, degrees: Int) -> Int {
 
 test "for every glaze, the grid lines stop short of both labels, and go on beyond them" {
   set_time_limit(120s)
-  tab = open_at_dawn(Plan { items: stacked("Ca Co Cl Cs Cc\nCx").items })
+  tab = open_at_dawn(Plan { items: stacked("Ca Co Cl Cs Cc\nCx") })
   for at, glaze in Glaze.all {
     tab.click(place([15, 16, 17, 18, 19, 10][at]))
     expect tab.texts(css("#piece-title")) == ["{glaze.label} cup"]

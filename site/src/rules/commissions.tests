@@ -9,7 +9,7 @@ import ./wood { Hour }
 // her last log.
 fn fired_full_of(shelf: Str, orders: Str) -> Night {
   shelves = "{shelf} {shelf} {shelf}\n".repeat(4).trim()
-  plan = Plan { items: stacked(shelves).items, orders: scheduled(orders) }
+  plan = Plan { items: stacked(shelves), orders: scheduled(orders) }
   idle = Hour.of(orders.lines()[0].words().list().size) else return Night.fire(plan)
   Night.fire(clammed_up(plan, idle))
 }

@@ -29,10 +29,9 @@ test "with the vents shut, all the air climbs through every chamber" {
 }
 
 test "one shut wall stops the whole kiln, until a vent below it is opened" {
-  var loading = loaded([:set(:middle_high, :shut), :set(:middle_low, :shut)])
+  loading = loaded([:set(:middle_high, :shut), :set(:middle_low, :shut)])
   expect Draught.of(loading).streams().is_empty()
-  loading.set_gap(:middle_vent, :open)
-  draught = Draught.of(loading)
+  draught = Draught.of(loaded([:set(:middle_vent, :open)], from: loading))
   expect draught.air_through(:middle) > 1000 and draught.air_through(:top) == 0
 }
 
@@ -109,8 +108,7 @@ test "a shut flue carries no air, and the open one beside it carries more" {
     (:top_high, :top_low),
   ] {
     for (one, other) in [(shut, beside), (beside, shut)] {
-      var loading = copy all_open
-      loading.set_gap(one, :shut)
+      loading = loaded([:set(one, :shut)], from: all_open)
       expect air_along(all_open, one) > 0 and air_along(loading, one) == 0
       expect air_along(loading, other) > air_along(all_open, other)
     }

@@ -1,5 +1,5 @@
+import ./helpers { shelved }
 import ./kiln { space_at }
-import ./notation { stacked }
 
 // What each space's warmth is after a moment of glow, with one space at 1,000 degrees.
 fn after_glow(hot: Space, loading: Loading) -> List<Int> {
@@ -13,7 +13,7 @@ test "a hot shelf warms its neighbors, but nothing beyond a firebrick" {
   (hot, beside, beyond) = (space_at(:low, 3, 1), space_at(:low, 3, 2), space_at(:low, 3, 3))
   open = after_glow(hot, Loading {})
   expect open[hot] < 100_000 and open[beside] > 1000 and open[beyond] > 0
-  bricked = after_glow(hot, stacked(".. ##"))
+  bricked = after_glow(hot, shelved(".. ##"))
   expect bricked[beside] == 0 and bricked[beyond] == 0
 }
 

@@ -5,20 +5,23 @@ import ./notation { scheduled, stacked }
 import ./plan { Plan, first_plan }
 import ./wood { Hour, Schedule }
 
-// One thing that's done to an empty kiln, from which tests build loadings of every kind.
+// One thing that's done to a kiln, from which tests build loadings of every kind.
 pub type Tweak = put(Place, Item) | set(Opening, Gap)
 
-pub fn loaded(tweaks: [Tweak]) -> Loading {
-  var loading = Loading {}
+pub fn loaded(tweaks: [Tweak], from: Loading = Loading {}) -> Loading {
+  var loading = copy from
   for tweak in tweaks {
     match tweak {
-      :put(place, item) => loading.put(place, item)
-      :set(opening, gap) => loading.set_gap(opening, gap)
+      :put(place, item) => loading.items[place] = item
+      :set(opening, gap) => loading.gaps[Int(opening)] = gap
     }
   }
 
   loading
 }
+
+// These shelves, with the flues open and the vents shut.
+pub fn shelved(shelves: Str) -> Loading { Loading { items: stacked(shelves) } }
 
 // A wall between two chambers: its flues, the vent just below it, and the chamber beyond it.
 pub table Wall | high: Opening | low: Opening | vent: Opening | beyond: Chamber {
@@ -64,7 +67,7 @@ pub fn with_openings(take plan: Plan, loading: Loading, hours: [Hour]) -> Plan {
 // Two chambers of bowls catch the ash before it reaches the temple's cups.
 pub const for_the_temple = clammed_up(
   Plan {
-    items: stacked("{"Bs ".repeat(10)}Cs Cs Cs Cs Cs\n".repeat(4).trim()).items,
+    items: stacked("{"Bs ".repeat(10)}Cs Cs Cs Cs Cs\n".repeat(4).trim()),
     orders: scheduled("3 6 9 10 10\n0\n0 1 2 3 3\n0 1 2 4 4"),
   },
   5,

@@ -34,18 +34,6 @@ pub Loading is Json
 
 pub fn Loading.gap(self, opening: Opening) -> Gap { @gaps[Int(opening)] }
 
-pub fn Loading.set_gap(edit self, opening: Opening, gap: Gap) {
-  claim every other: Opening {
-    @gap(other) == if other == opening { gap } else { old @gap(other) }
-  }
-
-  claim @items == old @items
-
-  @gaps[Int(opening)] = gap
-}
-
-pub fn Loading.put(edit self, place: Place, item: Item) { @items[place] = item }
-
 pub fn Loading.item_in(self, space: Space) -> Item {
   place = kiln.place_in(space) else return :nothing
   @items[place]

@@ -1,7 +1,7 @@
 import ./draught { Draught }
 import ./helpers {
   Crowd, Tweak, Wall, clammed_up, fired_steadily, loaded, low_chamber_alone, old_first_plan,
-  steady_firebox, with_openings,
+  shelved, steady_firebox, with_openings,
 }
 import ./kiln { Chamber, Opening, space_at }
 import ./loading { Gap, Loading }
@@ -31,19 +31,19 @@ test "a side stoker heats only what's uphill" {
 }
 
 test "a crowded shelf leaves a cold, clean pocket behind it" {
-  clear = fired_steadily(stacked("..\n.. .. .. .. Cc"), scheduled(steady_firebox))
-  crowded = fired_steadily(stacked("..\nJx Jx Jx Jx Cc"), scheduled(steady_firebox))
+  clear = fired_steadily(shelved("..\n.. .. .. .. Cc"), scheduled(steady_firebox))
+  crowded = fired_steadily(shelved("..\nJx Jx Jx Jx Cc"), scheduled(steady_firebox))
   expect peak(crowded, :low, 2, 5) < peak(clear, :low, 2, 5) - 50
   expect ash(crowded, :low, 2, 5) < ash(clear, :low, 2, 5) / 2
 }
 
 test "the jar nearest the fire catches far more ash than the one that it shelters" {
-  night = fired_steadily(stacked("..\nJx Jx Jx"), scheduled(steady_firebox))
+  night = fired_steadily(shelved("..\nJx Jx Jx"), scheduled(steady_firebox))
   expect ash(night, :low, 2, 1) * 2 / 3 > ash(night, :low, 2, 2) > 0
 }
 
 test "a pot that's bricked in on every side stays cold and clean" {
-  night = fired_steadily(stacked(".. ##\n## Cc ##\n.. ##"), scheduled(steady_firebox))
+  night = fired_steadily(shelved(".. ##\n## Cc ##\n.. ##"), scheduled(steady_firebox))
   [piece] = night.pieces else panic("one pot was stacked")
   expect piece.exposure.peak() == 15 and piece.exposure.ash == 0
   expect peak(night, :low, 2, 4) > 900
@@ -119,7 +119,7 @@ test "orders beyond the woodpile add no heat" {
 }
 
 test "a pot that has been fired dry isn't cracked as damp when the fire is let down and relit" {
-  night = fired_steadily(stacked("..\nJx"), scheduled("2 3 4 6 8 10 12 12 12 0 0 12"))
+  night = fired_steadily(shelved("..\nJx"), scheduled("2 3 4 6 8 10 12 12 12 0 0 12"))
   [jar] = night.pieces else panic("one pot was stacked")
   expect jar.exposure.degrees[108] > 1170 and jar.exposure.degrees[132] < 100
 
@@ -152,7 +152,7 @@ test "nothing gets colder than the night or hotter than a flame, and ash never l
 }
 
 test "the showpiece is the glossy pot with the most ash, even if a cracked one has more" {
-  plan = Plan.steady(stacked("..\nJa Co Co"), scheduled("2 3 5 8 11 12 12 12 12"))
+  plan = Plan.steady(shelved("..\nJa Co Co"), scheduled("2 3 5 8 11 12 12 12 12"))
   night = Night.fire(clammed_up(plan, 9))
   [jar, near, far] = night.pieces else panic("three pots were stacked")
   expect night.pieces.map(piece => piece.finish.surface) == [:cracked, :glossy, :glossy]
@@ -243,7 +243,7 @@ test "the first plan chills nothing, but it does if its flues are left open or o
 
 test "shutting the firebox when the stoking ends saves every cup that would have been chilled" {
   plan = Plan {
-    items: stacked("{"Ca ".repeat(15)}\n".repeat(4).trim()).items,
+    items: stacked("{"Ca ".repeat(15)}\n".repeat(4).trim()),
     orders: scheduled("4 7 10 11 11\n0\n0 1 2 3 3\n0 1 1 3 3"),
   }
 

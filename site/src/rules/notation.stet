@@ -1,22 +1,22 @@
 // A short way to write a kiln down, for the first load and for tests.
-import ./kiln { shelf_count, shelf_length }
-import ./loading { Item, Loading }
+import ./kiln { place_count, shelf_count, shelf_length }
+import ./loading { Item }
 import ./pots { Glaze, Pot, Shape }
 import ./wood { Logs, Schedule, Stoker }
 
 // Each line is a shelf across all three chambers, with the highest shelf first. A word is ".." for
 // nothing, "##" for a brick, or a shape's letter and then a glaze's.
-pub fn stacked(shelves: Str) -> Loading {
-  var loading = Loading {}
+pub fn stacked(shelves: Str) -> List<Item> {
+  var items = List.filled(place_count, Item.nothing)
   for line_number, line in shelves.lines() {
     row = shelf_count - 1 - line_number
     for at, word in line.words().list() {
       chamber = at / shelf_length
-      loading.put((chamber * shelf_count + row) * shelf_length + at % shelf_length, item(word))
+      items[(chamber * shelf_count + row) * shelf_length + at % shelf_length] = item(word)
     }
   }
 
-  loading
+  items
 }
 
 fn item(word: Str) -> Item {

@@ -169,7 +169,7 @@ fn first_dampers() -> Dampers {
 
 // An apprentice's work, which fires well enough to be worth seeing and leaves room to do better.
 pub const first_plan = Plan {
-  items: stacked(first_shelves).items,
+  items: stacked(first_shelves),
   dampers: first_dampers(),
   orders: scheduled(first_orders),
 }

@@ -82,7 +82,7 @@ test "Goro's raking spoils the temple's cups, and Mio's doesn't" {
 }
 
 test "raked ash falls in the hour that its logs are burned" {
-  plan = Plan { items: stacked("Cc").items, orders: scheduled("0\n2 0 5 0 0 0 0 0 0 0 0 1") }
+  plan = Plan { items: stacked("Cc"), orders: scheduled("0\n2 0 5 0 0 0 0 0 0 0 0 1") }
   (plain, night, space) = (Night.fire(plan), raked(plan, [:low]), place_space(15))
   expect [0, 12, 24, 36, 132, 144].map(
     at => night.history[at][space].ash - plain.history[at][space].ash
@@ -91,16 +91,16 @@ test "raked ash falls in the hour that its logs are burned" {
 
 test "a pot that's bricked in gets no raked ash, but one in a dead end gets it all" {
   orders = scheduled("0\n3 4")
-  walled = Plan { items: stacked(".. ## ##\n## Cc Jx ##\n.. ## ## Bc").items, orders }
+  walled = Plan { items: stacked(".. ## ##\n## Cc Jx ##\n.. ## ## Bc"), orders }
   expect gains(walled, [:low]) == [7, 0, 0] and ash(raked(walled, [:low]), [11, 12]) == [0, 0]
 
-  dead_end = Plan { items: stacked(".. ## ##\n## Cc Jx ..\n.. ## ## Bc").items, orders }
+  dead_end = Plan { items: stacked(".. ## ##\n## Cc Jx ..\n.. ## ## Bc"), orders }
   expect gains(dead_end, [:low]) == [7, 7, 7] and ash(Night.fire(dead_end), [11]) == [0]
 }
 
 test "a pot that's open only to a flue gets no raked ash, however the flues are set" {
-  shelves = stacked("..\n.. .. .. .. ##\n.. .. .. ## Cc\n.. .. .. .. ##")
-  var plan = Plan { items: shelves.items, orders: scheduled("0\n1 2 4 8") }
+  items = stacked("..\n.. .. .. .. ##\n.. .. .. ## Cc\n.. .. .. .. ##")
+  var plan = Plan { items, orders: scheduled("0\n1 2 4 8") }
   plan = with_openings(plan, loaded([:set(:low_low, :shut)]), [1])
   plan = with_openings(plan, loaded([:set(:low_high, :shut), :set(:low_vent, :open)]), [2])
   expect gains(plan, [:low]) == [0]

@@ -3,7 +3,7 @@
 import random
 import ./dampers { Dampers }
 import ./finish { Exposure }
-import ./helpers { fired_steadily, old_first_plan }
+import ./helpers { Tweak, fired_steadily, loaded, old_first_plan }
 import ./kiln { Chamber, Opening, space_at }
 import ./loading { Gap, Loading }
 import ./night { Night }
@@ -43,14 +43,13 @@ test "the old first plan gets the heat and ash that it always has" {
 }
 
 test "a plan with vents, half-shut flues and firebricks fires as it always has" {
-  var loading = copy first_plan.loading_in(0)
-  for place in [7, 31, 32, 58] { loading.put(place, :brick) }
-  loading.set_gap(:firebox_high, :half)
-  loading.set_gap(:low_vent, :half)
-  loading.set_gap(:low_low, :shut)
-  loading.set_gap(:middle_vent, :open)
-  loading.set_gap(:top_low, :half)
-  night = fired_steadily(loading, old_first_plan.orders)
+  tweaks: List<Tweak> = [
+    :put(7, :brick), :put(31, :brick), :put(32, :brick), :put(58, :brick),
+    :set(:firebox_high, :half), :set(:low_vent, :half), :set(:low_low, :shut),
+    :set(:middle_vent, :open), :set(:top_low, :half),
+  ]
+
+  night = fired_steadily(loaded(tweaks, from: first_plan.loading_in(0)), old_first_plan.orders)
   expect by_shelf(night, exposure => exposure.peak()) == [
     "1328 1291 1261 1205 1195 | 1311 1293 1248 1110 1057 | 1024  947  880   15 1028",
     "1255 1192 1151 1079 1070 | 1151   15   15  828  820 | 1122 1052 1014 1017 1037",
@@ -61,17 +60,17 @@ test "a plan with vents, half-shut flues and firebricks fires as it always has" 
 
 // A kiln with a few firebricks, most of its openings passable, and a fire at every hearth.
 fn drawn_by_lot(seed: Int) -> (Loading, Schedule) {
-  var rng = random.new(seed), loading = copy first_plan.loading_in(0), orders = Schedule {}
+  var rng = random.new(seed), tweaks = List<Tweak>(), orders = Schedule {}
   for _ in 0..6 {
-    loading.put(rng.below(60), if rng.below(2) == 0 { :brick } else { :nothing })
+    tweaks.push(:put(rng.below(60), if rng.below(2) == 0 { :brick } else { :nothing }))
   }
 
-  for opening in Opening.all { loading.set_gap(opening, Gap.all[rng.below(5) % 3]) }
+  for opening in Opening.all { tweaks.push(:set(opening, Gap.all[rng.below(5) % 3])) }
   for turn in 0..48 {
     orders.turns[turn] = rng.below(if turn % 4 == 0 { 13 } else { 6 })
   }
 
-  (loading, orders)
+  (loaded(tweaks, from: first_plan.loading_in(0)), orders)
 }
 
 // This would change with a hundredth of a degree or a milligram of ash, anywhere and at any time.

@@ -1,4 +1,4 @@
-import ./helpers { fired_steadily, steady_firebox }
+import ./helpers { fired_steadily, loaded, shelved, steady_firebox }
 import ./kiln { space_at }
 import ./loading { Loading }
 import ./notation { scheduled, stacked }
@@ -17,7 +17,7 @@ test "a chamber's thermometer is the average of its own twenty places" {
 
 test "firebricks don't make a chamber's thermometer read colder than all its pots" {
   night = fired_steadily(
-    stacked("Cc Cc Cc Cc Cc\n".repeat(3) + "## ## ## ## ##"),
+    shelved("Cc Cc Cc Cc Cc\n".repeat(3) + "## ## ## ## ##"),
     scheduled(steady_firebox),
   )
   coolest =
@@ -26,10 +26,9 @@ test "firebricks don't make a chamber's thermometer read colder than all its pot
 }
 
 test "a chamber that's all firebrick has its thermometer in the crown" {
-  night = fired_steadily(stacked("## ## ## ## ##\n".repeat(4).trim()), scheduled(steady_firebox))
+  night = fired_steadily(shelved("## ## ## ## ##\n".repeat(4).trim()), scheduled(steady_firebox))
   expect readings(night, :low) == List.filled(dawn + 1, 15)
-  var vented = copy night.plan.loading_in(0)
-  vented.set_gap(:low_vent, :open)
+  vented = loaded([:set(:low_vent, :open)], from: night.plan.loading_in(0))
   expect readings(fired_steadily(vented, scheduled(steady_firebox)), :low)[100] > 1000
 }
 

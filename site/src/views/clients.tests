@@ -8,7 +8,7 @@ with test_tabs
 
 // Four bare jars face the firebox, and catch a whole night's ash.
 const for_the_collector = Plan {
-  items: stacked("Jx\nJx\nJx\nJx").items,
+  items: stacked("Jx\nJx\nJx\nJx"),
   orders: scheduled("2 3 4 6 8 10 12 12 12 12 12 12"),
 }
 
@@ -78,9 +78,7 @@ test "the woodcutter allows 60 logs and not 61, and doesn't count orders that we
 }
 
 test "a commission that was met stays met, though its plan's pots are now chilled" {
-  tab = open_kiln(
-    plan: Plan.steady(stacked("Jx\nJx\nJx\nJx"), scheduled("2 3 4 6 8 10 12 12 12 12"))
-  )
+  tab = open_kiln(plan: Plan { ..for_the_collector, orders: scheduled("2 3 4 6 8 10 12 12 12 12") })
   tab.store(:local, "commissions", `["collector"]`)
   tab.reload()
   fire(tab)

@@ -76,7 +76,7 @@ fn drag_level(tab: BrowserTab, stoker: Stoker) {
 }
 
 test "on a phone, a level drag writes level orders, though its first logs take a warning away" {
-  tab = open_kiln(plan: Plan { items: stacked("Cc").items })
+  tab = open_kiln(plan: Plan { items: stacked("Cc") })
   tab.resize(390, 1400)
   tab.click("Write the orders")
   expect tab.is_visible("Nobody has orders to stoke.")
@@ -87,7 +87,7 @@ test "on a phone, a level drag writes level orders, though its first logs take a
 // On the way, a warning goes, each stoker's total grows a digit, and the pile runs out.
 test "at any width, whatever the orders make the page say, a level drag writes level orders" {
   set_time_limit(120s)
-  tab = open_kiln(plan: Plan { items: stacked("Cc").items })
+  tab = open_kiln(plan: Plan { items: stacked("Cc") })
   tab.resize(each(320, 700, 1000, 1280), 1800)
   tab.click("Write the orders")
   for stoker in Stoker.all { drag_level(tab, stoker) }
@@ -183,7 +183,7 @@ fn open_orders(plan: Plan, width: Int) -> BrowserTab {
 }
 
 test "the charts stay put when the first log takes a warning away" {
-  tab = open_orders(Plan { items: stacked("Cc").items }, each(320, 390, 700, 1280))
+  tab = open_orders(Plan { items: stacked("Cc") }, each(320, 390, 700, 1280))
   before = chart_boxes(tab)
   expect tab.is_visible("Nobody has orders to stoke.")
   tab.press_in("Hana at 6 pm", "up")
@@ -206,7 +206,7 @@ test "logs that are ordered after the first plan's flues are shut get a warning,
 
 test "the charts stay put when the 181st log is ordered" {
   orders = scheduled("12 12 12 12 12\n".repeat(3).trim())
-  tab = open_orders(Plan { items: stacked("Cc").items, orders }, each(320, 390, 700, 1280))
+  tab = open_orders(Plan { items: stacked("Cc"), orders }, each(320, 390, 700, 1280))
   before = chart_boxes(tab)
   tab.press_in("Hana at 5 am", "up")
   expect tab.is_visible("The pile runs out at 10 pm, and 1 log goes unfilled.")
@@ -244,7 +244,7 @@ fn is_readable(tab: BrowserTab, selector: Str, width: Int) -> Bool {
 // A page that changed its height would move the charts too, once it was scrolled to the end.
 test "at any width, no orders move a chart or resize the page, and their words can be read" {
   set_time_limit(240s)
-  walled = Plan.steady(Loading { ..low_chamber_alone, items: stacked("Cc").items }, scheduled("0"))
+  walled = Plan.steady(Loading { ..low_chamber_alone, items: stacked("Cc") }, scheduled("0"))
   plan = with_openings(walled, all_shut, [6, 7, 8, 9, 10, 11])
   tab = open_orders(plan, 320)
   var first_seen = Map<Int, List<BoundingBox>>()

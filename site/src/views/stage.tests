@@ -2,7 +2,7 @@
 import test_tabs { BrowserTab, TestColor, css, wait }
 import ../art/layout
 import ../helpers { open_kiln }
-import ../rules/helpers as kilns { loaded, low_chamber_alone, with_openings }
+import ../rules/helpers as kilns { loaded, low_chamber_alone, shelved, with_openings }
 import ../rules/kiln
 import ../rules/notation { scheduled, stacked }
 import ../rules/plan { Plan }
@@ -131,9 +131,8 @@ test "the firebox's flames reach further as the kiln warms, and redden as they c
 }
 
 test "no flame is drawn in a shut flue or a firebrick, while it goes round them" {
-  var loading = stacked("..\n.. .. ##")
-  loading.set_gap(:low_high, :shut)
-  loading.set_gap(:middle_low, :shut)
+  loading =
+    loaded([:set(:low_high, :shut), :set(:middle_low, :shut)], from: shelved("..\n.. .. ##"))
   tab = watched(Plan.steady(loading, scheduled("12 12 12 12")), 47)
   flues = [(525.0, 277), (525.0, 385), (827.0, 223), (827.0, 331)]
   expect flues.map(((x, top)) => flames_across(tab, x, top, top + 36).size > 0)
@@ -158,7 +157,7 @@ const patchwork = Plan {
     .. .. .. .. ..   ## Jx ## Jx ..   .. .. .. .. ..
     .. .. .. .. Jx   Jx ## Jx .. ..   Jx Jx Jx Jx Jx
     Jx .. .. .. ..   .. Jx .. .. Jx   .. .. .. .. ..
-    """).items,
+    """),
   orders: scheduled("0\n0\n12 12 12 12 12 12\n3 3 3 3 3 3"),
 }
 
@@ -202,7 +201,7 @@ test "each pot glows with the heat of its own place, at the time shown" {
 
 test "a pot that's bricked in beside a fierce fire is drawn as cold as it is" {
   plan = Plan {
-    items: stacked("..\n..\n.. ##\n## Jx ##").items,
+    items: stacked("..\n..\n.. ##\n## Jx ##"),
     orders: scheduled("12 12 12 12\n12 12 12 12"),
   }
 
@@ -295,7 +294,7 @@ fn pale_places(tab: BrowserTab) -> List<Int> {
 }
 
 test "a firebrick is drawn wherever one blocks the way, from dusk to dawn" {
-  tab = open_kiln(plan: Plan { items: stacked("##\n..\n.. .. .. .. ..  .. .. ##").items })
+  tab = open_kiln(plan: Plan { items: stacked("##\n..\n.. .. .. .. ..  .. .. ##") })
   expect pale_places(tab) == [15, 27]
   for step in ["Light the kiln", "Skip to dawn"] {
     tab.click(step)

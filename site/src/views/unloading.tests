@@ -2,7 +2,9 @@ import test_tabs { BrowserTab, TestColor, css, in_row }
 import ../art/layout
 import ../art/trails { trails_of }
 import ../helpers { fire, harvest, open_at_dawn, open_kiln, place, standing, tally }
-import ../rules/helpers as kilns { all_shut, clammed_up, loaded, low_chamber_alone, with_openings }
+import ../rules/helpers as kilns {
+  all_shut, clammed_up, loaded, low_chamber_alone, shelved, with_openings,
+}
 import ../rules/kiln { Opening }
 import ../rules/notation { scheduled, stacked }
 import ../rules/plan { Plan, first_plan }
@@ -20,7 +22,7 @@ const trial = clammed_up(
       Jx Ca Cs Cx ..   .. .. .. .. ..   Bc .. .. .. ..
       .. .. .. .. ..   .. .. .. .. ..   .. ## .. .. ..
       .. .. .. .. ..   .. .. .. .. ..   ## Cl ## .. ..
-      """).items,
+      """),
     orders: scheduled("4 6 8 12 12 12 12 12 12\n0 0 0 1 1 1 1"),
   },
   9,
@@ -108,7 +110,7 @@ fn is_plotted(tab: BrowserTab, reading: Int, degrees: Int) -> Bool {
 }
 
 test "the same glaze comes out deep where it was hot, and chalky where it was cold" {
-  loading = stacked("..\n.. .. Cl .. ..  .. .. .. .. ..  .. .. .. .. Cl")
+  loading = shelved("..\n.. .. Cl .. ..  .. .. .. .. ..  .. .. .. .. Cl")
   tab = open_at_dawn(clammed_up(Plan.steady(loading, scheduled("3 5 7 10 12 12 12 12 12")), 9))
   expect [12, 54].map(at => standing(tab, at)) == ["Lapis cup, glossy", "Lapis cup, raw"]
   hot = tab.color_at(css("#scene"), 397.0, 360.0)
@@ -262,7 +264,7 @@ test "the chart's band runs from the glaze's melting point to its limit" {
 }
 
 // The bricks make the flame run along the highest shelf, and climb straight up past place 9.
-const ducted = stacked("Cl Cl Cl Cl Cl\n## ## ## ## ..\n.. ## ## ## Cl")
+const ducted = shelved("Cl Cl Cl Cl Cl\n## ## ## ## ..\n.. ## ## ## Cl")
 
 // The average color of a patch of the close-up, which evens out the specks of ash.
 fn patch(tab: BrowserTab, x: F64, y: F64) -> TestColor {
