@@ -60,14 +60,20 @@ pub fn Dampers.set(edit self, from: Hour, opening: Opening, gap: Gap) {
       }
   }
 
-  replaced = @get(from, opening)
+  until = @next_change(from, opening)
+  for hour in from..until { @hours[hour][Int(opening)] = gap }
   @matched[from][Int(opening)] = false
-  for hour in from..night_hours {
-    if @get(hour, opening) != replaced or @matched[hour][Int(opening)] {
-      @matched[hour][Int(opening)] = @get(hour, opening) == gap
-      break
-    }
 
-    @hours[hour][Int(opening)] = gap
+  // The next change has to outlast this setting, or else trying one and setting it back would lose
+  // that change. If the two are now alike, only its flag can show that it's there.
+  if until < night_hours { @matched[until][Int(opening)] = @get(until, opening) == gap }
+}
+
+// The hour of an opening's first change after this one, or else dawn.
+fn Dampers.next_change(self, after: Hour, opening: Opening) -> Int {
+  for hour in after + 1..night_hours {
+    if @changes_at(hour, opening) { return hour }
   }
+
+  night_hours
 }
