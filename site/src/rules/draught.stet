@@ -155,10 +155,13 @@ pub fn Draught.air_through(self, chamber: Chamber) -> Int {
     .sum(stream => stream.air)
 }
 
-pub fn Draught.reaches(self, stoker: Stoker) -> Bool {
-  chamber = stoker.chamber else return @air_in(kiln.firebox) > 0
-  @air_through(chamber) > 0
+// The air that a stoker's hearth has to burn in.
+pub fn Draught.air_at(self, stoker: Stoker) -> Int {
+  chamber = stoker.chamber else return @air_in(kiln.firebox)
+  @air_through(chamber)
 }
+
+pub fn Draught.reaches(self, stoker: Stoker) -> Bool { @air_at(stoker) > 0 }
 
 // The logs that are thrown on a hearth in an hour when it has no draught.
 pub fn wasted(filled: Schedule, draughts: Draughts) -> Schedule {

@@ -3,7 +3,7 @@ import widgets/tabs
 import ../art/layout
 import ../bench
 import ../rules/draught
-import ../rules/kiln { Chamber, Opening }
+import ../rules/kiln { Opening }
 import ../rules/loading { Gap }
 import ../rules/wood { Hour, Stoker, night_hours }
 import ../words
@@ -27,9 +27,9 @@ pub view Holes() {
   </div>
 }
 
-// The openings that lead on from a stoker's hearth.
+// The openings that lead out of a stoker's room. The firebox and its stoker both have no chamber.
 fn openings_at(stoker: Stoker) -> List<Opening> {
-  Opening.all.filter(opening => opening.room == stoker.post())
+  Opening.all.filter(opening => kiln.cell_of(opening.from)?.chamber == stoker.chamber)
 }
 
 pub view Controls() {
@@ -37,18 +37,7 @@ pub view Controls() {
     <WholeNight/>
     <tabs.Panel id="hour">
       <div class="stations">
-        <Station
-          title="Firebox"
-          air={bench.draught.air_in(kiln.firebox)}
-          openings={[Opening.firebox_high, Opening.firebox_low]}
-        />
-        for chamber in Chamber.all {
-          <Station
-            title={chamber.label}
-            air={bench.draught.air_through(chamber)}
-            openings={Opening.all.filter(opening => chamber.holds(opening.from))}
-          />
-        }
+        for stoker in Stoker.all { <Station stoker={stoker}/> }
       </div>
       <p class="hint">
         "Pick an hour. A setting, here or in the picture, holds until that opening's next change. "
@@ -112,10 +101,12 @@ view Band(opening: Opening) {
   </div>
 }
 
-view Station(title: Str, air: Int, openings: [Opening]) {
+view Station(stoker: Stoker) {
+  live percent = draught.percent_of_full(bench.draught.air_at(stoker))
+
   <div class="station">
-    <h2>{title} <small class="draught">"draught {draught.percent_of_full(air)}%"</small></h2>
-    for opening in openings {
+    <h2>{stoker.post()} <small class="draught">"draught {@percent}%"</small></h2>
+    for opening in openings_at(stoker) {
       <div class="setting">
         <span>{opening.part}</span>
         <div class="segmented" role="group" aria-label={opening.label()}>

@@ -60,6 +60,23 @@ fn chart_row(tab: BrowserTab, opening: Opening) -> Text {
     .join("")
 }
 
+test "the chart and the settings both give each room its own openings" {
+  tab = open_kiln()
+  tab.click("Set the openings")
+  for at, room in ["Firebox", "Low chamber", "Middle chamber", "Top chamber"] {
+    parts = ["roof vent", "high flue", "low flue"][if at == 0 { 1 } else { 0 }..]
+    station = ".stations .station:nth-child({at + 1})"
+    chart = ".room:nth-child({at + 2})"
+    expect tab.has_text(css("{station} h2"), room)
+    expect tab.count(css("{station} .setting")) == parts.size
+    expect tab.count(css("{chart} .band")) == parts.size
+    for part in parts {
+      expect tab.count(css("{station} [aria-label='{room}, {part}']")) == 1
+      expect tab.count(css("{chart} [aria-label^='{room}, {part}:']")) == 1
+    }
+  }
+}
+
 fn hour_shown(tab: BrowserTab) -> Text { tab.texts(css("#hour-shown")).join("") }
 
 test "an hour is picked by its tab, its column or the keys, and that isn't a step of Undo" {
