@@ -4,7 +4,7 @@
 // They're whole numbers, so that a claim can say that a place got exactly none.
 import ./draught { Draught, Stream }
 import ./kiln { Space, space_count }
-import ./loading { Loading, is_walled_off, joins }
+import ./loading { Loading, is_bricked_off, is_walled_off }
 import ./wood { Hour, Logs, Schedule, Stoker }
 
 const night_air_degrees = 15
@@ -142,24 +142,17 @@ spec fn is_mixture(flame: Flame, streams: [Stream], spots: Spots) -> Bool {
     and flame.ash == streams.sum(stream => stream.air * spots[stream.from].flame.ash) / air
 }
 
-// Whether a region is bounded by walls and firebricks. Its flues may be open or shut.
-pub spec fn is_screened(region: Set<Space>, loading: Loading) -> Bool {
-  every a: Space, b: Space {
-    if kiln.share_chamber(a, b) and joins(loading, a, b) { region.has(a) == region.has(b) }
-  }
-}
-
 spec fn warmth_in(region: Set<Space>, spots: Spots) -> Int {
   range_list(0, space_count).sum(space => if region.has(space) { spots[space].warmth } else { 0 })
 }
 
-// Whether only warmth has moved, and none of it into or out of a screened region.
-pub spec fn glow_stays_behind_screens(before: Spots, after: Spots, loading: Loading) -> Bool {
+// Whether only warmth has moved, and none of it into or out of a region that's bricked off.
+pub spec fn glow_stays_behind_bricks(before: Spots, after: Spots, loading: Loading) -> Bool {
   (every space: Space {
     after[space].flame == before[space].flame and after[space].ash == before[space].ash
   })
     and every region: Set<Space> {
-      if is_screened(region, loading) { warmth_in(region, after) == warmth_in(region, before) }
+      if is_bricked_off(region, loading) { warmth_in(region, after) == warmth_in(region, before) }
     }
 }
 
@@ -175,7 +168,7 @@ pub spec fn is_next(
 
   any heated: Spots {
     flames_follow_the_air(before, heated, loading, draught, burning)
-      and glow_stays_behind_screens(heated, after, loading)
+      and glow_stays_behind_bricks(heated, after, loading)
   }
 }
 
@@ -234,7 +227,7 @@ fn carry_flames(edit spots: Spots, loading: Loading, draught: Draught, burning: 
 
 fn spread_glow(edit spots: Spots, loading: Loading, draught: Draught) {
   proved require draught.keeps_to_open_passages(loading)
-  claim glow_stays_behind_screens(old spots, spots, loading)
+  claim glow_stays_behind_bricks(old spots, spots, loading)
   claim if are_in_range(old spots) { are_in_range(spots) }
   claim every region: Set<Space> {
     if is_walled_off(region, loading) and are_untouched(region, old spots) {
@@ -250,9 +243,9 @@ fn spread_glow(edit spots: Spots, loading: Loading, draught: Draught) {
     spec midway = spots
     spots[duct.to].warmth += glow
 
-    // What one end loses the other gains, and no screen lies between them.
+    // What one end loses the other gains, and no brick lies between them.
     prove every region: Set<Space> {
-      if is_screened(region, loading) { warmth_in(region, spots) == warmth_in(region, earlier) }
+      if is_bricked_off(region, loading) { warmth_in(region, spots) == warmth_in(region, earlier) }
     } by {
       one_change_adds_up(region, earlier, midway, duct.from)
       one_change_adds_up(region, midway, spots, duct.to)

@@ -96,8 +96,8 @@ pub spec fn is_walled_off(region: Set<Space>, loading: Loading) -> Bool {
   }
 }
 
-// Whether no open passage leads into a set of spaces from their own chambers, whatever the flues
-// do.
+// Whether no open passage leads into a set of spaces from their own chambers, so that only walls
+// and firebricks bound it there. Unlike a set that's walled off, it may have an open flue.
 pub spec fn is_bricked_off(region: Set<Space>, loading: Loading) -> Bool {
   every from: Space, to: Space {
     if joins(loading, from, to) and kiln.share_chamber(from, to) and region.has(to) {
@@ -115,7 +115,7 @@ pub spec fn are_bricked_apart(loading: Loading, a: Space, b: Space) -> Bool {
 
 // The spaces that some open way leads to from this one without leaving its chamber, whether or not
 // any air takes it.
-pub fn Loading.open_to(self, start: Space) -> Set<Space> {
+pub fn Loading.open_within_chamber(self, start: Space) -> Set<Space> {
   claim every space: Space {
     result.has(space) == not are_bricked_apart(self, start, space)
   }

@@ -1,6 +1,5 @@
 // The ash that a stoker throws over a chamber's pots by raking the embers.
 import ./draught { Draught, Draughts }
-import ./heat
 import ./kiln { Chamber, Space, space_count }
 import ./loading {
   are_bricked_apart, is_bricked_off, is_clear_between, joined_spaces_are_clear, joins,
@@ -100,23 +99,24 @@ fn raked_in(hour: Hour, plan: Plan, draught: Draught, filled: Schedule) -> Grams
 
   loading = plan.loading_in(hour)
   var grams: Grams = List.filled(space_count, 0)
-  for done, chamber in Chamber.all {
+  for done, stoker in Stoker.all {
+    // The stokers go up the hill, after the firebox's, who has no chamber.
     invariant every space: Space {
       grams[space]
-        == if kiln.cell_of(space) is some(cell) and Int(cell.chamber) < done {
+        == if kiln.cell_of(space) is some(cell) and Int(cell.chamber) + 1 < done {
           grams_due(space, hour, plan, draught, filled)
         } else {
           0
         }
     }
 
-    hearth = kiln.space_at(chamber, 0, 0)
-    stoker = heat.stoker_at(hearth) else panic("a trench has a stoker")
+    chamber = stoker.chamber else continue
     logs = filled.get(hour, stoker)
     if not plan.is_raked(chamber) or logs == 0 or not draught.reaches(stoker) { continue }
 
     // No ash crosses a blocked passage, so a pot that's bricked in gets none.
-    open = loading.open_to(hearth)
+    hearth = kiln.space_at(chamber, 0, 0)
+    open = loading.open_within_chamber(hearth)
     grams = List.filled_by(space_count, space => {
       is_due = chamber.holds(space) and open.has(space) and loading.item_in(space) is :pot(_)
       if is_due { grams_per_log * logs } else { grams[space] }
