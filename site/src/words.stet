@@ -72,24 +72,24 @@ pub fn verdict(piece: Piece) -> Text {
   (shape, glaze) = (piece.pot.shape, piece.pot.glaze)
   match piece.finish {
     :melted => "It had the heat to melt, and {ash_marks(piece.exposure.ash)}."
-    :underfired => "It needed {soak_needed} minutes at {degrees(glaze.melts_at)} or more. "
+    :too_cool => "It needed {soak_needed} minutes at {degrees(glaze.melts_at)} or more. "
       + "Give it more wood, a clearer path or a glaze that melts sooner."
     :short_of_ash => "It was hot enough, but bare clay needs {glaze.ash_needed} g of ash to shine. "
       + "Stand it in the open, nearer a fire."
-    :rushed => {
-      from = hurried_from(piece.pot, piece.exposure) else panic("a rushed pot was hurried")
+    :hurried => {
+      from = hurried_from(piece.pot, piece.exposure) else panic("a hurried pot has its half hour")
       "It was hurried from {clock(from)} to {clock(from + half_hour)}, while still damp. "
-        + "A {shape.name} can gain only {shape.fastest_rise} °C in half an hour, "
+        + "A {shape.name} can gain only {shape.warming_limit} °C in half an hour, "
         + "so build the fire more slowly."
     }
-    :overfired =>
+    :too_hot =>
       "It passed {degrees(glaze.cracks_above)}, which is more than {glaze.label.lower_ascii()} "
         + "can stand. Shelter it, or burn less."
     :chilled => {
       from = chilled_from(piece.pot, piece.exposure) else panic("a chilled pot has its half hour")
       "It was chilled from {clock(from)} to {clock(from + half_hour)}, "
-        + "when it lost {degrees(piece.exposure.fastest_fall())}. "
-        + "A {shape.name} can lose only {shape.fastest_fall} °C in half an hour, "
+        + "when it lost {degrees(piece.exposure.fastest_cooling())}. "
+        + "A {shape.name} can lose only {shape.cooling_limit} °C in half an hour, "
         + "so narrow or shut the flues as the fire dies."
     }
   }

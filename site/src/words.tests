@@ -13,12 +13,12 @@ fn said(shape: Shape, glaze: Glaze, finish: Finish, ash: Int = 0) -> Text {
 }
 
 test "each fault is explained by the pot's own limit, with advice that would mend it" {
-  expect said(:bowl, :lapis, :rushed)
+  expect said(:bowl, :lapis, :hurried)
     == "It was hurried from 11:45 pm to 12:15 am, while still damp. "
       + "A bowl can gain only 260 °C in half an hour, so build the fire more slowly."
-  expect said(:bowl, :lapis, :overfired)
+  expect said(:bowl, :lapis, :too_hot)
     == "It passed 1,290 °C, which is more than lapis can stand. Shelter it, or burn less."
-  expect said(:bowl, :lapis, :underfired)
+  expect said(:bowl, :lapis, :too_cool)
     == "It needed 45 minutes at 1,120 °C or more. "
       + "Give it more wood, a clearer path or a glaze that melts sooner."
   expect said(:bowl, :bare, :short_of_ash)

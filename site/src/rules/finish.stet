@@ -35,7 +35,7 @@ spec fn Exposure.is_damp_at(self, at: Int) -> Bool {
 }
 
 // The largest gain in any half hour that began before the clay was dry.
-pub fn Exposure.fastest_rise(self) -> Int {
+pub fn Exposure.fastest_warming(self) -> Int {
   claim every at in half_hour..@degrees.size {
     if @is_damp_at(at - half_hour) { @degrees[at] - @degrees[at - half_hour] <= result }
   }
@@ -56,13 +56,13 @@ pub fn Exposure.fastest_rise(self) -> Int {
 
 // The reading that begins the half hour in which a pot was hurried, if it was.
 pub fn hurried_from(pot: Pot, exposure: Exposure) -> Int? {
-  claim (result is not none) == (judge(pot, exposure) == :rushed)
+  claim (result is not none) == (judge(pot, exposure) == :hurried)
 
   // It was damp then, and gained more than it could stand.
   claim if result is some(from) {
     0 <= from < exposure.degrees.size - 6
       and exposure.is_damp_at(from)
-      and exposure.gain_from(from) > pot.shape.fastest_rise
+      and exposure.gain_from(from) > pot.shape.warming_limit
   }
 
   // No damp half hour was faster, and no earlier one was as fast.
@@ -75,8 +75,8 @@ pub fn hurried_from(pot: Pot, exposure: Exposure) -> Int? {
     }
   }
 
-  fastest = exposure.fastest_rise()
-  if fastest <= pot.shape.fastest_rise { return none }
+  fastest = exposure.fastest_warming()
+  if fastest <= pot.shape.warming_limit { return none }
   for from in 0..exposure.degrees.size - half_hour {
     if exposure.degrees[from + half_hour] - exposure.degrees[from] == fastest { return from }
   }
@@ -89,7 +89,7 @@ spec fn Exposure.gain_from(self, at: Int) -> Int { @degrees[at + 6] - @degrees[a
 spec fn Exposure.loss_from(self, at: Int) -> Int { @degrees[at] - @degrees[at + 6] }
 
 // The largest loss in any half hour that began hot, and was over by dawn.
-pub fn Exposure.fastest_fall(self) -> Int {
+pub fn Exposure.fastest_cooling(self) -> Int {
   claim result >= 0
   claim every from in 0..@degrees.size - 6 {
     if @degrees[from] >= 600 { @loss_from(from) <= result }
@@ -115,8 +115,8 @@ pub fn chilled_from(pot: Pot, exposure: Exposure) -> Int? {
   claim if result is some(from) {
     0 <= from < exposure.degrees.size - 6
       and exposure.degrees[from] >= 600
-      and exposure.loss_from(from) > pot.shape.fastest_fall
-      and exposure.loss_from(from) == exposure.fastest_fall()
+      and exposure.loss_from(from) > pot.shape.cooling_limit
+      and exposure.loss_from(from) == exposure.fastest_cooling()
   }
 
   // No hot half hour was faster, and no earlier one was as fast.
@@ -130,7 +130,7 @@ pub fn chilled_from(pot: Pot, exposure: Exposure) -> Int? {
   }
 
   if judge(pot, exposure) != :chilled { return none }
-  fastest = exposure.fastest_fall()
+  fastest = exposure.fastest_cooling()
   for from in 0..exposure.degrees.size - half_hour {
     if exposure.hot_fall_from(from) == fastest { return from }
   }
@@ -151,41 +151,41 @@ pub table Surface | label: Str {
 // The surface that a pot comes out with, and why.
 pub table Finish | surface: Surface {
   melted         | :glossy
-  underfired     | :raw
+  too_cool       | :raw
   short_of_ash   | :raw
-  rushed         | :cracked
-  overfired      | :cracked
+  hurried        | :cracked
+  too_hot        | :cracked
   chilled        | :cracked
 }
 
 pub fn judge(pot: Pot, exposure: Exposure) -> Finish {
-  spec is_rushed = any at in 6..exposure.degrees.size {
+  spec is_hurried = any at in 6..exposure.degrees.size {
     exposure.is_damp_at(at - 6)
-      and exposure.degrees[at] - exposure.degrees[at - 6] > pot.shape.fastest_rise
+      and exposure.degrees[at] - exposure.degrees[at - 6] > pot.shape.warming_limit
   }
 
-  spec is_overfired = any reading in exposure.degrees { reading > pot.glaze.cracks_above }
+  spec is_too_hot = any reading in exposure.degrees { reading > pot.glaze.cracks_above }
   spec is_chilled = any from in 0..exposure.degrees.size - 6 {
-    exposure.degrees[from] >= 600 and exposure.loss_from(from) > pot.shape.fastest_fall
+    exposure.degrees[from] >= 600 and exposure.loss_from(from) > pot.shape.cooling_limit
   }
 
-  spec is_whole = not is_rushed and not is_overfired and not is_chilled
+  spec is_whole = not is_hurried and not is_too_hot and not is_chilled
   spec has_soaked = 5 * exposure.degrees.count(reading => reading >= pot.glaze.melts_at) >= 45
-  claim (result.surface == :cracked) == (is_rushed or is_overfired or is_chilled)
+  claim (result.surface == :cracked) == (is_hurried or is_too_hot or is_chilled)
   claim (result.surface == :glossy)
     == (is_whole and has_soaked and exposure.ash >= pot.glaze.ash_needed)
 
   // The reason that's given is true of the pot. If several are, it's the first of these.
-  claim (result == :rushed) == is_rushed
-  claim (result == :overfired) == (not is_rushed and is_overfired)
-  claim (result == :chilled) == (not is_rushed and not is_overfired and is_chilled)
-  claim (result == :underfired) == (is_whole and not has_soaked)
+  claim (result == :hurried) == is_hurried
+  claim (result == :too_hot) == (not is_hurried and is_too_hot)
+  claim (result == :chilled) == (not is_hurried and not is_too_hot and is_chilled)
+  claim (result == :too_cool) == (is_whole and not has_soaked)
   claim (result == :short_of_ash)
     == (is_whole and has_soaked and exposure.ash < pot.glaze.ash_needed)
 
   // The potter is never sent after ash for a glazed pot, or told to burn less for a cool one.
   claim if result == :short_of_ash and exposure.ash >= 0 { pot.glaze == :bare }
-  claim if result == :overfired { exposure.peak() > pot.glaze.melts_at }
+  claim if result == :too_hot { exposure.peak() > pot.glaze.melts_at }
 
   // The picture asks `has_melted` of a pot's glaze and ash. Its clay is colored by heat alone.
   claim if result.surface != :cracked { exposure.has_melted(pot.glaze) == (result == :melted) }
@@ -200,9 +200,9 @@ pub fn judge(pot: Pot, exposure: Exposure) -> Finish {
   // Clay that was warmed gently until it was dry is never called damp, whatever comes later.
   claim every dried, reading in exposure.degrees {
     if reading >= 600 and every at in 6..min(dried + 6, exposure.degrees.size) {
-      exposure.degrees[at] - exposure.degrees[at - 6] <= pot.shape.fastest_rise
+      exposure.degrees[at] - exposure.degrees[at - 6] <= pot.shape.warming_limit
     } {
-      result != :rushed
+      result != :hurried
     }
   }
 
@@ -214,10 +214,10 @@ pub fn judge(pot: Pot, exposure: Exposure) -> Finish {
     result != :chilled
   }
 
-  if exposure.fastest_rise() > pot.shape.fastest_rise { return :rushed }
-  if exposure.peak() > pot.glaze.cracks_above { return :overfired }
-  if exposure.fastest_fall() > pot.shape.fastest_fall { return :chilled }
-  if exposure.minutes_at(pot.glaze.melts_at) < soak_needed { return :underfired }
+  if exposure.fastest_warming() > pot.shape.warming_limit { return :hurried }
+  if exposure.peak() > pot.glaze.cracks_above { return :too_hot }
+  if exposure.fastest_cooling() > pot.shape.cooling_limit { return :chilled }
+  if exposure.minutes_at(pot.glaze.melts_at) < soak_needed { return :too_cool }
   if exposure.ash < pot.glaze.ash_needed { return :short_of_ash }
   :melted
 }

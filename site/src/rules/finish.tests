@@ -18,30 +18,30 @@ fn jump(start: Int, rise: Int) -> Exposure {
 
 test "a glaze needs 45 minutes at its melting point" {
   expect judge(celadon_cup, held(1200, 9)) == :melted
-  expect judge(celadon_cup, held(1200, 8)) == :underfired
-  expect judge(celadon_cup, held(1199, 40)) == :underfired
+  expect judge(celadon_cup, held(1200, 8)) == :too_cool
+  expect judge(celadon_cup, held(1199, 40)) == :too_cool
 }
 
 test "one reading above its limit cracks a pot, however it ends the night" {
   expect judge(celadon_cup, held(1340, 9)) == :melted
-  expect judge(celadon_cup, held(1341, 1)) == :overfired
+  expect judge(celadon_cup, held(1341, 1)) == :too_hot
 }
 
 test "bare clay needs ash as well as heat" {
   expect judge(bare_jar, held(1250, 20, ash: 20)) == :melted
   expect judge(bare_jar, held(1250, 20, ash: 19)) == :short_of_ash
-  expect judge(bare_jar, held(1100, 20, ash: 90)) == :underfired
+  expect judge(bare_jar, held(1100, 20, ash: 90)) == :too_cool
 }
 
 test "a jar cracks at a pace that a cup can stand" {
-  expect judge(bare_jar, jump(100, 170)) == :underfired
-  expect judge(bare_jar, jump(100, 171)) == :rushed
-  expect judge(celadon_cup, jump(100, 171)) == :underfired
+  expect judge(bare_jar, jump(100, 170)) == :too_cool
+  expect judge(bare_jar, jump(100, 171)) == :hurried
+  expect judge(celadon_cup, jump(100, 171)) == :too_cool
 }
 
 test "dry clay can be hurried" {
-  expect judge(bare_jar, jump(599, 300)) == :rushed
-  expect judge(bare_jar, jump(600, 300)) == :underfired
+  expect judge(bare_jar, jump(599, 300)) == :hurried
+  expect judge(bare_jar, jump(600, 300)) == :too_cool
 }
 
 // These are the figures in README.md: each glaze's melting point and its limit.
@@ -54,7 +54,7 @@ table promised_range(glaze: Glaze) -> (Int, Int) {
   :bare    => (1170, 1400)
 }
 
-table promised_rise(shape: Shape) -> Int {
+table promised_warming(shape: Shape) -> Int {
   :cup    => 300
   :bowl   => 260
   :bottle => 220
@@ -68,7 +68,7 @@ test "every pot melts and cracks at just the degrees that are promised for its g
       (melting, limit) = promised_range(glaze)
       finishes =
         [melting - 1, melting, limit, limit + 1].map(top => judge(pot, held(top, 9, ash: 20)))
-      expect finishes == [:underfired, :melted, :melted, :overfired]
+      expect finishes == [:too_cool, :melted, :melted, :too_hot]
     }
   }
 }
@@ -77,8 +77,8 @@ test "every pot can be warmed just as fast as is promised for its shape" {
   for shape in Shape.all {
     for glaze in Glaze.all {
       pot = Pot { shape, glaze }
-      expect judge(pot, jump(100, promised_rise(shape))) == :underfired
-      expect judge(pot, jump(100, promised_rise(shape) + 1)) == :rushed
+      expect judge(pot, jump(100, promised_warming(shape))) == :too_cool
+      expect judge(pot, jump(100, promised_warming(shape) + 1)) == :hurried
     }
   }
 }
@@ -92,10 +92,10 @@ test "only bare clay needs ash" {
 
 test "a pot with two faults is given the one that decided its surface" {
   hurried = Exposure { degrees: List.filled_by(7, at => 20 + 240 * at), ash: 0 }
-  expect judge(bare_jar, hurried) == :rushed
-  expect judge(bare_jar, held(1401, 1)) == :overfired
-  expect judge(bare_jar, held(1401, 20)) == :overfired
-  expect judge(bare_jar, held(1250, 8)) == :underfired
+  expect judge(bare_jar, hurried) == :hurried
+  expect judge(bare_jar, held(1401, 1)) == :too_hot
+  expect judge(bare_jar, held(1401, 20)) == :too_hot
+  expect judge(bare_jar, held(1250, 8)) == :too_cool
 }
 
 test "the 45 minutes needn't be all at once" {
@@ -137,14 +137,14 @@ fn passing(stops: [Int]) -> Exposure {
 }
 
 test "a jar is chilled by losing over 250 °C in a half hour that begins at 600 °C or more" {
-  expect judge(bare_jar, passing([900, 650, 600])) == :underfired
+  expect judge(bare_jar, passing([900, 650, 600])) == :too_cool
   expect judge(bare_jar, passing([900, 649, 600])) == :chilled
   expect judge(bare_jar, passing([600, 349, 300])) == :chilled
-  expect judge(bare_jar, passing([599, 599, 100])) == :underfired
-  expect judge(bare_jar, passing([800, 599, 599, 100])) == :underfired
+  expect judge(bare_jar, passing([599, 599, 100])) == :too_cool
+  expect judge(bare_jar, passing([800, 599, 599, 100])) == :too_cool
 }
 
-table promised_fall(shape: Shape) -> Int {
+table promised_cooling(shape: Shape) -> Int {
   :cup    => 400
   :bowl   => 350
   :bottle => 300
@@ -155,15 +155,15 @@ test "every pot can be cooled just as fast as is promised for its shape" {
   for shape in Shape.all {
     for glaze in Glaze.all {
       pot = Pot { shape, glaze }
-      expect judge(pot, passing([1000, 1000 - promised_fall(shape)])) == :underfired
-      expect judge(pot, passing([1000, 999 - promised_fall(shape)])) == :chilled
+      expect judge(pot, passing([1000, 1000 - promised_cooling(shape)])) == :too_cool
+      expect judge(pot, passing([1000, 999 - promised_cooling(shape)])) == :chilled
     }
   }
 }
 
 test "chilling comes after being hurried or too hot, and before being too cool or short of ash" {
-  expect judge(bare_jar, passing([300, 900, 400])) == :rushed
-  expect judge(bare_jar, passing([1401, 900])) == :overfired
+  expect judge(bare_jar, passing([300, 900, 400])) == :hurried
+  expect judge(bare_jar, passing([1401, 900])) == :too_hot
   expect judge(bare_jar, passing([1250, 1250, 1250, 1100])) == :short_of_ash
   expect judge(bare_jar, passing([1250, 1250, 1250, 900])) == :chilled
   expect chilled_from(bare_jar, passing([1401, 900])) is none
@@ -174,6 +174,6 @@ test "a pot was chilled in its fastest hot half hour, and in the earliest if sev
   expect chilled_from(bare_jar, passing([1300, 1000, 1000, 700])) == 59
   expect chilled_from(bare_jar, passing([890, 590, 590, 20])) == 59
   expect [[890, 590, 590, 20], [590, 590, 590, 20], [900, 950, 1000, 1050]].map(
-    stops => passing(stops).fastest_fall()
+    stops => passing(stops).fastest_cooling()
   ) == [300, 0, 0]
 }

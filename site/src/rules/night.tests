@@ -222,7 +222,7 @@ fn counts(night: Night) -> List<Int> {
 
 fn cooling(night: Night, place: Place) -> (Finish, Int) {
   piece = night.piece_at(place) else panic("a pot stands there")
-  (piece.finish, piece.exposure.fastest_fall())
+  (piece.finish, piece.exposure.fastest_cooling())
 }
 
 test "the first plan chills nothing, but it does if its flues are left open or opened again" {
@@ -232,8 +232,7 @@ test "the first plan chills nothing, but it does if its flues are left open or o
 
   open = Night.fire(old_first_plan)
   expect counts(open) == [24, 5, 26, 24] and cooling(open, shino_cup) == (:chilled, 544)
-  expect cooling(open, lapis_jar) == (:rushed, 260)
-    and cooling(open, amber_cup) == (:overfired, 432)
+  expect cooling(open, lapis_jar) == (:hurried, 260) and cooling(open, amber_cup) == (:too_hot, 432)
 
   var plan = copy first_plan
   for flue in [Opening.firebox_high, Opening.firebox_low] { plan.apply(:set_gap(11, flue, :open)) }
@@ -249,5 +248,5 @@ test "shutting the firebox when the stoking ends saves every cup that would have
 
   (open, shut) = (Night.fire(plan), Night.fire(clammed_up(plan, 5)))
   expect counts(open) == [16, 0, 44, 21] and counts(shut) == [37, 0, 23, 0]
-  expect [open, shut].all(night => night.pieces.count(piece => piece.finish == :overfired) == 23)
+  expect [open, shut].all(night => night.pieces.count(piece => piece.finish == :too_hot) == 23)
 }

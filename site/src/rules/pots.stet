@@ -1,14 +1,14 @@
 // The pots that can be stacked, and what each can stand.
 import json { Json }
 
-// `bulk` is how much of the way a pot blocks. `fastest_rise` is the most degrees that it can gain
-// in half an hour while its clay is still drying, and `fastest_fall` the most that it can lose
+// `bulk` is how much of the way a pot blocks. `warming_limit` is the most degrees that it can gain
+// in half an hour while its clay is still drying, and `cooling_limit` the most that it can lose
 // while it's hot. Thick walls can stand the least of either.
-pub table Shape | label: Str | bulk: Int | fastest_rise: Int | fastest_fall: Int {
-  cup           | "Cup"      | 1         | 300               | 400
-  bowl          | "Bowl"     | 2         | 260               | 350
-  bottle        | "Bottle"   | 3         | 220               | 300
-  jar           | "Jar"      | 5         | 170               | 250
+pub table Shape | label: Str | bulk: Int | warming_limit: Int | cooling_limit: Int {
+  cup           | "Cup"      | 1         | 300                | 400
+  bowl          | "Bowl"     | 2         | 260                | 350
+  bottle        | "Bottle"   | 3         | 220                | 300
+  jar           | "Jar"      | 5         | 170                | 250
 }
 
 pub Shape is Json

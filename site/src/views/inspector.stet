@@ -39,11 +39,11 @@ pub view Inspector(night: Night, piece: Piece) {
         </div>
         <div>
           <dt>"Fastest warming while damp"</dt>
-          <dd>"{piece.exposure.fastest_rise()} °C / 30 min"</dd>
+          <dd>"{piece.exposure.fastest_warming()} °C / 30 min"</dd>
         </div>
         <div>
           <dt>"Fastest cooling while hot"</dt>
-          <dd>"{piece.exposure.fastest_fall()} °C / 30 min"</dd>
+          <dd>"{piece.exposure.fastest_cooling()} °C / 30 min"</dd>
         </div>
         <div><dt>"Ash"</dt><dd>"{piece.exposure.ash} g"</dd></div>
       </dl>

@@ -95,9 +95,9 @@ fn advice(tool: Tool) -> Text {
   match tool {
     :pot(shape) =>
       "Click or drag on the shelves. A {shape.name} {in_the_way(shape)}, and cracks if it gains "
-        + "over {shape.fastest_rise} °C in half an hour before it's dry. "
+        + "over {shape.warming_limit} °C in half an hour before it's dry. "
         + "Fast cooling cracks pots too. "
-        + "This one can lose only {shape.fastest_fall} °C in half an hour, from {chills_from} °C up."
+        + "This one can lose only {shape.cooling_limit} °C in half an hour, from {chills_from} °C up."
     :brick => "Click or drag on the shelves. No flame passes a firebrick, so use them to steer it."
     :take_out =>
       "Click or drag on the shelves to clear them. A right click or Delete does that too."
