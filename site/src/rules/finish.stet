@@ -34,21 +34,23 @@ spec fn Exposure.is_damp_at(self, at: Int) -> Bool {
   every earlier, reading in @degrees { earlier > at or reading < 600 }
 }
 
-// The largest gain in any half hour that began before the clay was dry.
+// A half hour is always known by the reading that begins it.
+spec fn Exposure.gain_from(self, from: Int) -> Int { @degrees[from + 6] - @degrees[from] }
+spec fn Exposure.loss_from(self, from: Int) -> Int { @degrees[from] - @degrees[from + 6] }
+
+// The largest gain in any half hour that began damp, and was over by dawn.
 pub fn Exposure.fastest_warming(self) -> Int {
-  claim every at in half_hour..@degrees.size {
-    if @is_damp_at(at - half_hour) { @degrees[at] - @degrees[at - half_hour] <= result }
+  claim every from in 0..@degrees.size - 6 {
+    if @is_damp_at(from) { @gain_from(from) <= result }
   }
 
-  claim result == 0 or any at in half_hour..@degrees.size {
-    @is_damp_at(at - half_hour) and @degrees[at] - @degrees[at - half_hour] == result
-  }
+  claim result == 0
+    or any from in 0..@degrees.size - 6 { @is_damp_at(from) and @gain_from(from) == result }
 
   var fastest = 0
-  for at in half_hour..@degrees.size {
-    before = @degrees[at - half_hour]
-    if before >= dry_at { break }
-    fastest = max(fastest, @degrees[at] - before)
+  for from in 0..@degrees.size - half_hour {
+    if @degrees[from] >= dry_at { break }
+    fastest = max(fastest, @degrees[from + half_hour] - @degrees[from])
   }
 
   fastest
@@ -83,10 +85,6 @@ pub fn hurried_from(pot: Pot, exposure: Exposure) -> Int? {
 
   none
 }
-
-spec fn Exposure.gain_from(self, at: Int) -> Int { @degrees[at + 6] - @degrees[at] }
-
-spec fn Exposure.loss_from(self, at: Int) -> Int { @degrees[at] - @degrees[at + 6] }
 
 // The largest loss in any half hour that began hot, and was over by dawn.
 pub fn Exposure.fastest_cooling(self) -> Int {
@@ -159,9 +157,8 @@ pub table Finish | surface: Surface {
 }
 
 pub fn judge(pot: Pot, exposure: Exposure) -> Finish {
-  spec is_hurried = any at in 6..exposure.degrees.size {
-    exposure.is_damp_at(at - 6)
-      and exposure.degrees[at] - exposure.degrees[at - 6] > pot.shape.warming_limit
+  spec is_hurried = any from in 0..exposure.degrees.size - 6 {
+    exposure.is_damp_at(from) and exposure.gain_from(from) > pot.shape.warming_limit
   }
 
   spec is_too_hot = any reading in exposure.degrees { reading > pot.glaze.cracks_above }
@@ -199,8 +196,8 @@ pub fn judge(pot: Pot, exposure: Exposure) -> Finish {
 
   // Clay that was warmed gently until it was dry is never called damp, whatever comes later.
   claim every dried, reading in exposure.degrees {
-    if reading >= 600 and every at in 6..min(dried + 6, exposure.degrees.size) {
-      exposure.degrees[at] - exposure.degrees[at - 6] <= pot.shape.warming_limit
+    if reading >= 600 and every from in 0..min(dried, exposure.degrees.size - 6) {
+      exposure.gain_from(from) <= pot.shape.warming_limit
     } {
       result != :hurried
     }
