@@ -1,12 +1,31 @@
 import test_tabs { BrowserTab, css }
 import ./helpers {
-  fire, fire_until, open_kiln, open_phone, place, scroll_to_middle, scrolled, slide, standing,
-  tally, ways_out,
+  fire, fire_until, harvest, open_kiln, open_phone, place, scroll_to_middle, scrolled, slide,
+  standing, tally, ways_out,
 }
 
 with test_tabs
 
 fn fits(tab: BrowserTab) -> Bool { not tab.overflows_horizontally(css("html")) }
+
+test "README.md's first firing goes as it's told, and saves the lapis jar" {
+  set_time_limit(120s)
+  tab = open_kiln()
+  fire(tab)
+  expect harvest(tab) == "48 glossy · 5 raw · 2 cracked"
+  tab.click("Low chamber, shelf 1, place 3: Lapis jar, cracked")
+  expect tab.has_text(css("#verdict"), "It was hurried from 9:00 pm to 9:30 pm, while still damp.")
+  for step in ["Plan the next firing", "Write the orders"] { tab.click(step) }
+  expect tab.attribute("Hana at 9 pm", "aria-valuenow") == "9"
+
+  // This is a log's height below the top of her nine.
+  tab.point_at("Hana at 9 pm", 10.0, 32.0)
+  tab.pointer_down()
+  tab.pointer_up()
+  expect tab.attribute("Hana at 9 pm", "aria-valuenow") == "8"
+  fire(tab)
+  expect standing(tab, 2) == "Lapis jar, glossy" and harvest(tab) == "49 glossy · 5 raw · 1 cracked"
+}
 
 test "every part of the page fits a phone, and a tap stacks a pot" {
   tab = open_kiln(has_touch: true)
@@ -22,8 +41,8 @@ test "every part of the page fits a phone, and a tap stacks a pot" {
     "All pieces",
   ] {
     tab.click(step)
-    tally = tab.bounding_box(css(".tally"))
-    expect fits(tab) and tally.x + tally.width <= 390.0
+    box = tab.bounding_box(css(".tally"))
+    expect fits(tab) and box.x + box.width <= 390.0
   }
 }
 
