@@ -1,4 +1,4 @@
-import test_tabs { BrowserTab, css }
+import test_tabs { css }
 import ./helpers { open_kiln, open_saved, place, pots_stacked, saved_plan, standing, unread_notice }
 import ./rules/plan { first_plan }
 

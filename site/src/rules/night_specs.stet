@@ -85,6 +85,7 @@ spec fn is_unstoked(region: Set<Space>, filled: Schedule, hour: Hour) -> Bool {
   }
 }
 
+// `burn` shows that the fire leaves a sheltered part alone, and this shows that raking does too.
 proof fn shelter_keeps_raked_ash_out(
   raked: [Grams],
   plan: Plan,

@@ -100,7 +100,7 @@ fn raked_in(hour: Hour, plan: Plan, draught: Draught, filled: Schedule) -> Grams
   loading = plan.loading_in(hour)
   var grams: Grams = List.filled(space_count, 0)
   for done, stoker in Stoker.all {
-    // The stokers go up the hill, after the firebox's, who has no chamber.
+    // The firebox's stoker comes first, so a chamber's turn is one more than its number.
     invariant every space: Space {
       grams[space]
         == if kiln.cell_of(space) is some(cell) and Int(cell.chamber) + 1 < done {

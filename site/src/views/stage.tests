@@ -7,7 +7,7 @@ import ../rules/kiln
 import ../rules/notation { scheduled, stacked }
 import ../rules/plan { Plan }
 import ../rules/pots { Pot }
-import ../rules/loading { Gap, Item }
+import ../rules/loading { Item }
 import ../rules/night { Night }
 
 with test_tabs
